@@ -1,0 +1,21 @@
+// Who sits on the council, and when.
+import json { Json }
+import server/store
+import ./names { Id, Label }
+
+pub const max_members = 1_000
+
+// A time in office, from `starts` up to but not including `ends`.
+pub data Term { starts: Moment, ends: Moment? }
+  where ends is not some(end) or starts < end, "a term must end after it starts"
+
+pub Term is Json
+
+pub type Terms = List<Term> where it.size <= 50, "may have at most 50 terms"
+
+pub data Member { name: Label, terms: Terms }
+pub Member is Json
+
+// All of this is public.
+pub type Council { pub members: store.Table<Id, Member> = store.Table() }
+pub Council is store.Tables
