@@ -38,3 +38,35 @@ test "a member needs a usable id, and terms that run forward" with scenarios {
     expect clerk.post("/members", body).status() == 400
   })
 }
+
+test "a clerk ends a member's term, and anyone can see that" with scenarios {
+  with_server(() => {
+    clerk = log_in("head")
+    _ = add_member(clerk, "ann")
+    resigned =
+      `{"name":"Ann","terms":[{"starts":"2020-01-01T00:00:00Z","ends":"2024-06-01T00:00:00Z"}]}`
+    expect anonymous().put("/members/ann", resigned).status() == 401
+    expect clerk.put("/members/bo", resigned).status() == 404
+    expect clerk.put("/members/ann", resigned).status() == 204
+    expect anonymous().get("/members").text_at("members.0.terms.0.ends")
+      == "2024-06-01T00:00:00.000Z"
+  })
+}
+
+fn add_rulebook(clerk: TestClient, id: Str, quorum: Str = `{"more_than":"1/2"}`) -> Reply {
+  body = `{"id":"ID","quorum":{"needs":QUORUM,"recused":"not_counted"},"majorities":{`
+    + `"simple":{"needs":{"more_than":"1/2"},"of":"votes_cast"},`
+    + `"two-thirds":{"needs":{"at_least":"2/3"},"of":"in_office"}}}`
+  clerk.post("/rulebooks", body.replace("ID", id).replace("QUORUM", quorum))
+}
+
+test "a clerk adds a rulebook, which anyone can read and nobody can replace" with scenarios {
+  with_server(() => {
+    clerk = log_in("head")
+    expect add_rulebook(anonymous(), "2020").status() == 401
+    expect add_rulebook(clerk, "2020", `{"at_least":"3/2"}`).status() == 400
+    expect add_rulebook(clerk, "2020").status() == 201
+    expect add_rulebook(clerk, "2020", `{"members":1}`).text_at("error") == "id_taken"
+    expect anonymous().get("/rulebooks").text_at("rulebooks.0.quorum.needs.more_than") == "1/2"
+  })
+}

@@ -1,7 +1,7 @@
 // The stored data, and the rules that every change to it has to pass.
 import server/saved_state { Tx }
 import server/store
-import ./council { Council, max_members }
+import ./council { Council, max_members, max_rulebooks }
 
 pub const clerk_role = 1
 
@@ -19,8 +19,17 @@ pub State is saved_state.Stored {
   fn rules(before: State, after: State, edit tx: Tx) {
     State { council } = after  // A new field won't compile until it's listed here.
 
-    is_unchanged = council.members.all_changes(before.council.members, (_, _, _) => false)
+    is_unchanged = is_council_unchanged(before.council, council)
     tx.guard_rule("only a clerk changes the record", tx.role >= clerk_role or is_unchanged)
+
+    rulebooks_stay = council.rulebooks.all_old_rows(before.council.rulebooks, _ => false)
+    tx.guard_rule("a rulebook is never edited or removed", rulebooks_stay)
+
+    tx.guard_rule(
+      "the number of rulebooks is limited",
+      council.rulebooks.size() <= max_rulebooks,
+      message: "The council can't have more than 1,000 rulebooks.",
+    )
 
     tx.guard_rule(
       "the number of members is limited",
@@ -28,4 +37,10 @@ pub State is saved_state.Stored {
       message: "The council can't have more than 1,000 members, past and present.",
     )
   }
+}
+
+fn is_council_unchanged(before: Council, after: Council) -> Bool {
+  Council { members, rulebooks } = after
+  members.all_changes(before.members, (_, _, _) => false)
+    and rulebooks.all_changes(before.rulebooks, (_, _, _) => false)
 }

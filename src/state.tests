@@ -1,10 +1,12 @@
 // These tests break each rule in `State.rules` on purpose. The routes never do, so nothing else
 // would notice if a rule were weakened or removed.
 import ./council { Member }
+import ./rulebook { Majority, Quorum, Rulebook }
 
 fn is_allowed(role: Int, make_edit: fn(edit State)) -> Bool {
   var before = State {}
   add_member(edit before, "ann")
+  put_rulebook(edit before, "first")
   var after = copy before, tx = saved_state.fake_tx("someone", Moment.epoch(), role: role)
   make_edit(edit after)
   saved_state.run_rules(before, after, edit tx)
@@ -15,13 +17,31 @@ fn add_member(edit state: State, id: Str) {
   state.council.members.put(id, Member { name: "A member", terms: [] })
 }
 
-test "only a clerk changes the members" {
+fn put_rulebook(edit state: State, id: Str, quorum_size: rulebook.Headcount = 1) {
+  state.council.rulebooks.put(id, Rulebook {
+    quorum: Quorum { needs: :members(quorum_size), recused: :not_counted },
+    majorities: Map.of_pairs([("simple", Majority { needs: :members(1), of: :present })]),
+  })
+}
+
+test "only a clerk changes the record" {
   role = each(0, 1, 2)
   expect is_allowed(role, state => add_member(edit state, "bo")) == (role > 0)
+  expect is_allowed(role, state => put_rulebook(edit state, "second")) == (role > 0)
   expect is_allowed(role, _ => {})
 }
 
 test "a council has at most 1,000 members" {
   expect is_allowed(1, state => for i in 1..1_000 { add_member(edit state, "m{i}") })
   expect not is_allowed(1, state => for i in 1..1_001 { add_member(edit state, "m{i}") })
+}
+
+test "a council has at most 1,000 rulebooks" {
+  expect is_allowed(1, state => for i in 1..1_000 { put_rulebook(edit state, "r{i}") })
+  expect not is_allowed(1, state => for i in 1..1_001 { put_rulebook(edit state, "r{i}") })
+}
+
+test "a rulebook is never edited or removed" {
+  expect not is_allowed(2, state => put_rulebook(edit state, "first", 2))
+  expect not is_allowed(2, state => state.council.rulebooks.remove("first"))
 }
