@@ -1,16 +1,25 @@
 // The clerks' accounts. Nobody else signs in, and nobody signs up by themselves.
-import server/http { Anyone, NoLimit, Request, Response, SignedIn }
+import error
+import json { Json }
+import server/account { Password }
+import server/http { Created, Reply, Anyone, NoLimit, Request, Response, SignedIn }
 import server/members
 import server/verbs { Verbs }
-import ./state { database }
+import ./state { clerk_role, database, head_clerk_role }
 
 pub type Clerk = http.Staff<Text>
 
 pub fn add_routes(edit router: http.Router<Text>) {
   router.write("POST /logout", log_out)
+  router.read("GET /clerks", list)
+  router.write("DELETE /clerks/:id", remove)
 
   // Hashing a password needs a longer time limit.
-  router.with(members.slow, group => { group.write("POST /login", log_in) })
+  router.with(members.slow, group => {
+    group.write("POST /login", log_in)
+    group.write("POST /password", change_password)
+    group.write("POST /clerks", add)
+  })
 }
 
 // server/members limits how often this is tried.
@@ -20,4 +29,48 @@ fn log_in(_: Anyone<NoLimit>, request: Request) -> Response {
 
 fn log_out(caller: SignedIn<Text>, request: Request) -> Response {
   members.log_out(request, caller, database)
+}
+
+data NewPassword is Json { old_password: Password, new_password: Password }
+
+fn change_password(caller: SignedIn<Text>, request: Request, form: NewPassword) -> Response {
+  members.new_password(request, caller, form.old_password, form.new_password, database, (_, it) => {
+    it.to_response()
+  })
+}
+
+fn require_head(clerk: Clerk) {
+  if clerk.role < head_clerk_role { fail error.forbidden(code: "not_head_clerk") }
+}
+
+data Account is Json { id: Text, name: Text, is_head: Bool }
+data AccountList is Json { clerks: List<Account> }
+
+fn list(_: Clerk) -> AccountList {
+  AccountList {
+    clerks: database.members().list().items.map(it => {
+      Account { id: it.id, name: it.name, is_head: it.role >= head_clerk_role }
+    }),
+  }
+}
+
+data NewClerk is Json { name: Text, password: Text }
+
+fn add(head: Clerk, request: Request, new: NewClerk) -> Response {
+  require_head(head)
+  hash = members.hash_password(new.password, database)
+  database.write(request, head, (_, tx) => {
+    added = members.add_account(edit tx, new.name, hash, database)
+    members.set_role(edit tx, added.id, clerk_role, members.as_staff(head), database)
+    Created(Account { id: added.id, name: added.name, is_head: false }).respond()
+  })
+}
+
+// This ends their sessions too. The library refuses to remove a head clerk.
+fn remove(head: Clerk, request: Request, id: Str) -> Response {
+  require_head(head)
+  database.write(request, head, (_, tx) => {
+    members.remove_account(edit tx, id, members.as_staff(head), database)
+    http.empty(204)
+  })
 }

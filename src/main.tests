@@ -1,4 +1,5 @@
 // These tests run the real server on a simulated network, disk and clock.
+import json
 import server/scenarios { Reply, TestClient, anonymous, as_user, kill, start }
 
 fn with_server(scene: fn()) {
@@ -68,5 +69,43 @@ test "a clerk adds a rulebook, which anyone can read and nobody can replace" wit
     expect add_rulebook(clerk, "2020").status() == 201
     expect add_rulebook(clerk, "2020", `{"members":1}`).text_at("error") == "id_taken"
     expect anonymous().get("/rulebooks").text_at("rulebooks.0.quorum.needs.more_than") == "1/2"
+  })
+}
+
+fn add_clerk(head: TestClient, name: Str) -> Reply {
+  head.post("/clerks", json.object().put("name", name).put("password", "{name} password").finish())
+}
+
+test "only the head clerk adds and removes clerks, and a removed clerk is shut out" with scenarios {
+  with_server(() => {
+    head = log_in("head")
+    id = add_clerk(head, "deputy").text_at("id")
+    deputy = log_in("deputy")
+    expect add_member(deputy, "ann").status() == 201
+    expect add_clerk(anonymous(), "friend").status() == 401
+    expect add_clerk(deputy, "friend").status() == 403
+    expect deputy.delete("/clerks/{id}").status() == 403
+
+    accounts = deputy.get("/clerks")
+    expect accounts.int_at("clerks.size") == 2
+    for place in 0..2 {
+      is_head = accounts.json_at("clerks.{place}.is_head") == "true"
+      removal = head.delete("/clerks/{accounts.text_at("clerks.{place}.id")}")
+      expect removal.status() == if is_head { 403 } else { 204 }
+    }
+
+    expect add_member(deputy, "bo").status() == 401
+  })
+}
+
+test "a new password ends the old sessions, and so does logging out" with scenarios {
+  with_server(() => {
+    first = log_in("head")
+    change = `{"old_password":"head password","new_password":"another password"}`
+    second = as_user("head").with_login(first.post("/password", change))
+    expect first.get("/clerks").status() == 401
+    expect second.post("/logout", "").status() == 204
+    expect second.get("/clerks").status() == 401
+    expect anonymous().post("/login", "name=head&password=another+password", :form).status() == 200
   })
 }
