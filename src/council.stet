@@ -17,6 +17,22 @@ pub type Terms = List<Term> where it.size <= 50, "may have at most 50 terms"
 
 pub data Member { name: Label, terms: Terms }
 
+pub fn Member.is_in_office(self, at: Moment) -> Bool {
+  claim result == any term in @terms {
+    not (at < term.starts or (term.ends is some(end) and end <= at))
+  }
+
+  @serves_between(at, at)
+}
+
+// Whether they're in office at some time from `first` to `last`, inclusive.
+pub fn Member.serves_between(self, first: Moment, last: Moment) -> Bool {
+  @terms.any(term => term.starts <= last and (term.ends is not some(end) or first < end))
+}
+
+// Every member, past and present, in the order of their ids.
+pub type Roster = Map<Id, Member>
+
 // All of this is public.
 pub type Council {
   pub members: store.Table<Id, Member> = store.Table(),
@@ -24,3 +40,5 @@ pub type Council {
 }
 
 pub Council is store.Tables
+
+pub fn Council.roster(self) -> Roster { @members.all().to_map() }

@@ -1,0 +1,49 @@
+// What a clerk writes in a meeting's record.
+import json { Json }
+import ./council { max_members }
+import ./names { Id, Label }
+
+pub type Members = List<Id> where it.size <= max_members, "may have at most 1,000 members"
+
+pub data Movement { at: Moment, members: Members }
+
+// `majority` names one in the rulebook. `concerns` is an earlier motion that this one amends,
+// postpones or reconsiders, so that a recusal from that one covers this one too.
+pub data Motion { at: Moment, motion: Id, title: Label, majority: Id, concerns: Id? }
+
+pub data Recusal { at: Moment, motion: Id, member: Id, reason: Label? }
+
+// What the chair announced.
+pub type Declared = carried | failed
+
+pub data Ballots {
+  at: Moment,
+  motion: Id,
+  yes: Members = [],
+  no: Members = [],
+  abstaining: Members = [],
+  declared: Declared?,
+}
+
+pub fn Ballots.casters(self) -> List<Id> { [@yes, @no, @abstaining].flat_map(it => it) }
+
+pub type Entry = arrival(Movement)
+  | departure(Movement)
+  | motion(Motion)
+  | recusal(Recusal)
+  | vote(Ballots)
+
+pub Entry is Json { tag = :member("type") }
+
+pub fn Entry.at(self) -> Moment {
+  match self {
+    :arrival(movement) | :departure(movement) => movement.at
+    :motion(motion) => motion.at
+    :recusal(recusal) => recusal.at
+    :vote(ballots) => ballots.at
+  }
+}
+
+// An entry keeps its number when it's corrected, and no number is used twice in a meeting.
+pub data NumberedEntry { number: Int, entry: Entry }
+pub NumberedEntry is Json
