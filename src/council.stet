@@ -33,6 +33,10 @@ pub fn Member.serves_between(self, first: Moment, last: Moment) -> Bool {
 // Every member, past and present, in the order of their ids.
 pub type Roster = Map<Id, Member>
 
+pub fn holds_office(roster: Roster, id: Id, at: Moment) -> Bool {
+  roster.get(id) is some(member) and member.is_in_office(at)
+}
+
 // All of this is public.
 pub type Council {
   pub members: store.Table<Id, Member> = store.Table(),

@@ -27,7 +27,8 @@ pub data Ballots {
 
 pub fn Ballots.casters(self) -> List<Id> { [@yes, @no, @abstaining].flat_map(it => it) }
 
-pub type Entry = arrival(Movement)
+pub type Entry =
+  | arrival(Movement)
   | departure(Movement)
   | motion(Motion)
   | recusal(Recusal)

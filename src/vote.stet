@@ -107,7 +107,7 @@ pub type Bar = not_in_office | recused | not_present
 
 // Returns why this member can't vote, or none if they can.
 pub fn Floor.bar(self, roster: Roster, member: Id) -> Bar? {
-  if roster.get(member) is not some(found) or not found.is_in_office(@at) { return :not_in_office }
+  if not council.holds_office(roster, member, @at) { return :not_in_office }
   if @recused.has(member) { return :recused }
   if @present.has(member) { none } else { :not_present }
 }

@@ -1,16 +1,4 @@
-import ./council { Member, Term }
-
-fn minute(count: Int) -> Moment { Moment.epoch() + 1m * count }
-
-// Eve hands her seat to Fay at minute 10.
-fn roster() -> Roster {
-  always = Member { name: "A member", terms: [Term { starts: minute(0), ends: none }] }
-  var members = Roster()
-  for id in ["ann", "bo", "cy", "di"] { members[id] = always }
-  members["eve"] = Member { name: "Eve", terms: [Term { starts: minute(0), ends: minute(10) }] }
-  members["fay"] = Member { name: "Fay", terms: [Term { starts: minute(10), ends: none }] }
-  members
-}
+import ./samples { minute, roster }
 
 // Three members make a quorum, and two carry a motion.
 fn vote(present: [Id], recused: [Id], yes: [Id], declared: Declared? = none) -> Vote {

@@ -1,0 +1,52 @@
+// A small council and short ways to write its entries, for the tests of several modules.
+import ./council { Member, Roster, Term }
+import ./entries { Ballots, Entry, Motion, Movement, NumberedEntry, Recusal }
+import ./names { Id }
+import ./rulebook { Majority, Quorum, Rulebook, Share, Threshold }
+
+pub fn minute(count: Int) -> Moment { Moment.epoch() + 1m * count }
+
+// Five seats. Eve hands hers to Fay at minute 10.
+pub fn roster() -> Roster {
+  always = Member { name: "A member", terms: [Term { starts: minute(0), ends: none }] }
+  var members = Roster()
+  for id in ["ann", "bo", "cy", "di"] { members[id] = always }
+  members["eve"] = Member { name: "Eve", terms: [Term { starts: minute(0), ends: minute(10) }] }
+  members["fay"] = Member { name: "Fay", terms: [Term { starts: minute(10), ends: none }] }
+  members
+}
+
+// More than half of the seats make a quorum, and more than half of the votes cast carry a motion.
+pub fn rules() -> Rulebook {
+  over_half = Threshold.more_than(Share { numerator: 1, denominator: 2 })
+  Rulebook {
+    quorum: Quorum { needs: over_half, recused: :not_counted },
+    majorities: Map.of_pairs([("simple", Majority { needs: over_half, of: :votes_cast })]),
+  }
+}
+
+fn ids(names: Str) -> List<Id> { names.words().map(name => Id(copy name)) }
+
+pub fn arrive(at: Int, names: Str) -> Entry {
+  :arrival(Movement { at: minute(at), members: ids(names) })
+}
+
+pub fn leave(at: Int, names: Str) -> Entry {
+  :departure(Movement { at: minute(at), members: ids(names) })
+}
+
+pub fn propose(at: Int, motion: Id, concerns: Id? = none, majority: Id = "simple") -> Entry {
+  :motion(Motion { at: minute(at), motion, title: "On {motion}", majority, concerns })
+}
+
+pub fn recuse(at: Int, motion: Id, member: Id) -> Entry {
+  :recusal(Recusal { at: minute(at), motion, member, reason: none })
+}
+
+pub fn poll(at: Int, motion: Id, yes: Str, no: Str = "") -> Entry {
+  :vote(Ballots { at: minute(at), motion, yes: ids(yes), no: ids(no), declared: none })
+}
+
+pub fn numbered(entries: [Entry]) -> List<NumberedEntry> {
+  List.filled_by(entries.size, place => NumberedEntry { number: place + 1, entry: entries[place] })
+}
