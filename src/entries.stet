@@ -5,18 +5,18 @@ import ./names { Id, Label }
 
 pub type Members = List<Id> where it.size <= max_members, "may have at most 1,000 members"
 
-pub data Movement { at: Moment, members: Members }
+pub data Movement is Json { at: Moment, members: Members }
 
 // `majority` names one in the rulebook. `concerns` is an earlier motion that this one amends,
 // postpones or reconsiders, so that a recusal from that one covers this one too.
-pub data Motion { at: Moment, motion: Id, title: Label, majority: Id, concerns: Id? }
+pub data Motion is Json { at: Moment, motion: Id, title: Label, majority: Id, concerns: Id? }
 
-pub data Recusal { at: Moment, motion: Id, member: Id, reason: Label? }
+pub data Recusal is Json { at: Moment, motion: Id, member: Id, reason: Label? }
 
 // What the chair announced.
 pub type Declared = carried | failed
 
-pub data Ballots {
+pub data Ballots is Json {
   at: Moment,
   motion: Id,
   yes: Members = [],

@@ -1,6 +1,8 @@
 // These tests run the real server on a simulated network, disk and clock.
 import json
 import server/scenarios { Reply, TestClient, anonymous, as_user, kill, start }
+import ./entries { Entry }
+import ./samples { arrive, leave, poll, propose, recuse }
 
 fn with_server(scene: fn()) {
   settings = ["HEAD_CLERK_NAME=head", "HEAD_CLERK_PASSWORD=head password"]
@@ -13,7 +15,7 @@ fn log_in(name: Str) -> TestClient {
 }
 
 fn add_member(clerk: TestClient, id: Str) -> Reply {
-  terms = `[{"starts":"2020-01-01T00:00:00Z"}]`
+  terms = `[{"starts":"1970-01-01T00:00:00Z"}]`
   clerk.post("/members", "\{\"id\":\"{id}\",\"name\":\"Councillor {id}\",\"terms\":{terms}}")
 }
 
@@ -107,5 +109,67 @@ test "a new password ends the old sessions, and so does logging out" with scenar
     expect second.post("/logout", "").status() == 204
     expect second.get("/clerks").status() == 401
     expect anonymous().post("/login", "name=head&password=another+password", :form).status() == 200
+  })
+}
+
+// Adds five members and the rulebook "usual", and returns the head clerk.
+fn set_up_council() -> TestClient {
+  clerk = log_in("head")
+  for id in ["ann", "bo", "cy", "di", "eve"] { expect add_member(clerk, id).status() == 201 }
+  expect add_rulebook(clerk, "usual").status() == 201
+  clerk
+}
+
+// The samples' times are all on the default date.
+fn meeting_body(id: Str, rulebook: Str = "usual", date: Str = "1970-01-01") -> Text {
+  json.object()
+    .put("id", id)
+    .put("title", "Meeting {id}")
+    .put("date", date)
+    .put("rulebook", rulebook)
+    .finish()
+}
+
+// Adds the meeting at this path, such as /meetings/may, and then its entries.
+fn record(clerk: TestClient, path: Str, entries: [Entry]) {
+  (list, id) = path.cut_last('/')
+  expect clerk.post(list, meeting_body(id else panic("the path has an id"))).status() == 201
+  for entry in entries {
+    expect clerk.post("{path}/entries", json.encode(entry)).status() == 201
+  }
+}
+
+test "a meeting needs a free id and a rulebook" with scenarios {
+  with_server(() => {
+    clerk = set_up_council()
+    expect anonymous().post("/meetings", meeting_body("may")).status() == 401
+    expect clerk.post("/meetings", meeting_body("may", "odd")).text_at("error")
+      == "unknown_rulebook"
+    expect clerk.post("/meetings", meeting_body("may")).status() == 201
+    expect clerk.post("/meetings", meeting_body("may")).text_at("error") == "id_taken"
+  })
+}
+
+test "an entry that can't have happened is refused, and leaves nothing behind" with scenarios {
+  with_server(() => {
+    clerk = set_up_council()
+    record(clerk, "/meetings/may", [
+      arrive(0, "ann bo cy"),
+      propose(1, "a"),
+      poll(5, "a", "ann bo"),
+    ])
+    path = "/meetings/may/entries"
+
+    // This would put Bo out of the room for a vote that he took part in.
+    refused = clerk.post(path, json.encode(leave(2, "bo")))
+    expect refused.status() == 409 and refused.text_at("error") == "not_present"
+    expect refused.int_at("entry") == 3 and refused.text_at("member") == "bo"
+
+    expect clerk.post(path, json.encode(recuse(2, "a", "ann"))).text_at("error") == "recused"
+    expect clerk.post(path, json.encode(leave(3 * 1440, "bo"))).text_at("error")
+      == "far_from_meeting"
+    expect clerk.post("/meetings/june/entries", json.encode(leave(2, "cy"))).status() == 404
+    expect anonymous().post(path, json.encode(leave(2, "cy"))).status() == 401
+    expect clerk.post(path, json.encode(leave(3 * 1440 - 1, "bo"))).int_at("number") == 4
   })
 }

@@ -1,6 +1,7 @@
 // The stored data, and the rules that every change to it has to pass.
 import server/saved_state { Tx }
 import server/store
+import ./archive { Archive }
 import ./council { Council, max_members, max_rulebooks }
 
 pub const clerk_role = 1
@@ -8,7 +9,7 @@ pub const clerk_role = 1
 // A head clerk can also add and remove clerks.
 pub const head_clerk_role = 2
 
-pub type State { pub council: Council = Council {} }
+pub type State { pub council: Council = Council {}, pub open: Archive = Archive {} }
 pub State is store.Tables
 
 pub const database = saved_state.Database<State>.new()
@@ -17,13 +18,19 @@ pub State is saved_state.Stored {
   keeps_members = true  // The library's "members" are the clerks' accounts.
 
   fn rules(before: State, after: State, edit tx: Tx) {
-    State { council } = after  // A new field won't compile until it's listed here.
+    State { council, open } = after  // A new field won't compile until it's listed here.
 
-    is_unchanged = is_council_unchanged(before.council, council)
+    is_unchanged =
+      is_council_unchanged(before.council, council) and is_archive_unchanged(before.open, open)
     tx.guard_rule("only a clerk changes the record", tx.role >= clerk_role or is_unchanged)
 
     rulebooks_stay = council.rulebooks.all_old_rows(before.council.rulebooks, _ => false)
     tx.guard_rule("a rulebook is never edited or removed", rulebooks_stay)
+
+    tx.guard_rule(
+      "an entry has a meeting, and a meeting has a rulebook",
+      keeps_references(council, before.open, open),
+    )
 
     tx.guard_rule(
       "the number of rulebooks is limited",
@@ -43,4 +50,19 @@ fn is_council_unchanged(before: Council, after: Council) -> Bool {
   Council { members, rulebooks } = after
   members.all_changes(before.members, (_, _, _) => false)
     and rulebooks.all_changes(before.rulebooks, (_, _, _) => false)
+}
+
+fn is_archive_unchanged(before: Archive, after: Archive) -> Bool {
+  Archive { meetings, entries } = after
+  meetings.all_changes(before.meetings, (_, _, _) => false)
+    and entries.all_changes(before.entries, (_, _, _) => false)
+}
+
+fn keeps_references(council: Council, before: Archive, after: Archive) -> Bool {
+  Archive { meetings, entries } = after
+  entries.all_changes(before.entries, ((id, _), _, entry) => entry is none or meetings.has(id))
+    and meetings.all_changes(before.meetings, (id, _, meeting) => match meeting {
+      some(it) => council.rulebooks.has(it.rulebook)
+      none => entries.count_under(id) == 0
+    })
 }

@@ -1,12 +1,17 @@
 // These tests break each rule in `State.rules` on purpose. The routes never do, so nothing else
 // would notice if a rule were weakened or removed.
+import time
+import ./archive { Meeting }
 import ./council { Member }
+import ./samples { arrive }
 import ./rulebook { Majority, Quorum, Rulebook }
 
 fn is_allowed(role: Int, make_edit: fn(edit State)) -> Bool {
   var before = State {}
   add_member(edit before, "ann")
   put_rulebook(edit before, "first")
+  add_meeting(edit before.open, "may")
+  add_entry(edit before.open, "may", 1)
   var after = copy before, tx = saved_state.fake_tx("someone", Moment.epoch(), role: role)
   make_edit(edit after)
   saved_state.run_rules(before, after, edit tx)
@@ -24,10 +29,24 @@ fn put_rulebook(edit state: State, id: Str, quorum_size: rulebook.Headcount = 1)
   })
 }
 
+fn add_meeting(edit archive: Archive, id: Str, rulebook: Str = "first") {
+  archive.meetings.put(id, Meeting {
+    title: "A meeting",
+    date: time.date(Moment.epoch()),
+    rulebook,
+  })
+}
+
+fn add_entry(edit archive: Archive, id: Str, number: Int) {
+  archive.entries.put((id, number), arrive(0, "ann"))
+}
+
 test "only a clerk changes the record" {
   role = each(0, 1, 2)
   expect is_allowed(role, state => add_member(edit state, "bo")) == (role > 0)
   expect is_allowed(role, state => put_rulebook(edit state, "second")) == (role > 0)
+  expect is_allowed(role, state => add_meeting(edit state.open, "june")) == (role > 0)
+  expect is_allowed(role, state => add_entry(edit state.open, "may", 2)) == (role > 0)
   expect is_allowed(role, _ => {})
 }
 
@@ -44,4 +63,10 @@ test "a council has at most 1,000 rulebooks" {
 test "a rulebook is never edited or removed" {
   expect not is_allowed(2, state => put_rulebook(edit state, "first", 2))
   expect not is_allowed(2, state => state.council.rulebooks.remove("first"))
+}
+
+test "an entry has a meeting, and a meeting has a rulebook" {
+  expect not is_allowed(1, state => add_entry(edit state.open, "june", 1))
+  expect not is_allowed(1, state => add_meeting(edit state.open, "june", "second"))
+  expect not is_allowed(1, state => state.open.meetings.remove("may"))
 }

@@ -1,0 +1,89 @@
+// Stored meetings and their entries.
+import error
+import time { Date }
+import server/store
+import ./council { Council, Roster }
+import ./entries { Entry, NumberedEntry }
+import ./minutes { Minutes }
+import ./names { Id, Label }
+import ./rulebook { Rulebook }
+
+// Every write replays its meeting, and other writers wait for that.
+const max_entries = 2_000
+
+// An entry's time is in UTC and a meeting's date is local, and a meeting may run past midnight.
+const max_days_from_date = 2
+
+pub data Meeting { title: Label, date: Date, rulebook: Id, last_entry_number: Int = 0 }
+
+pub data MeetingIndexes { date: store.Index<Date> }
+
+pub MeetingIndexes is store.Indexes<Id, Meeting> {
+  fn add_keys(edit self, _id: Id, meeting: Meeting) { @date.add(meeting.date) }
+}
+
+pub type Archive {
+  pub meetings: store.Table<Id, Meeting, store.InMemory, MeetingIndexes> = store.Table(),
+  pub entries: store.Table<(Id, Int), Entry> = store.Table(),  // by meeting and number
+}
+
+pub Archive is store.Tables
+
+pub fn Archive.meeting(self, id: Id) -> Meeting { error.found(@meetings.get(id)) }
+
+pub fn Archive.entries_of(self, id: Id) -> List<NumberedEntry> {
+  @entries.all().under(id).to_list().map((((_, number), entry)) => NumberedEntry { number, entry })
+}
+
+pub fn Meeting.rules(self, council: Council) -> Rulebook {
+  council.rulebooks.get(@rulebook) else panic("a meeting's rulebook is never removed")
+}
+
+pub fn Archive.minutes(self, council: Council, roster: Roster, id: Id) -> Minutes {
+  Minutes.of(roster, @meeting(id).rules(council), @entries_of(id))
+}
+
+pub fn Archive.add_meeting(edit self, council: Council, id: Id, meeting: Meeting) {
+  if @meetings.has(id) { fail error.conflict(code: "id_taken") }
+  check_rulebook(council, meeting.rulebook)
+  @meetings.insert(id, meeting)
+}
+
+// Returns the entry's number.
+pub fn Archive.add_entry(edit self, council: Council, id: Id, entry: Entry) -> Int {
+  var meeting = @meeting(id)
+  check_time(meeting, entry)
+  if @entries.count_under(id) >= max_entries {
+    fail error.conflict("A meeting can't have more than 2,000 entries.", code: "too_many_entries")
+  }
+
+  meeting.last_entry_number += 1
+  @meetings.put(id, meeting)
+  @revise(council, id, archive => archive.entries.insert((id, meeting.last_entry_number), entry))
+  meeting.last_entry_number
+}
+
+// Fails with the first Problem that the change adds to the meeting, and then the caller has to
+// discard the change. A meeting can already have problems, if a member's term was corrected, and
+// those don't stop a clerk from going on, or from mending them one at a time.
+fn Archive.revise(edit self, council: Council, id: Id, change: fn(edit Archive)) {
+  roster = council.roster()
+  known = Set.of(@minutes(council, roster, id).problems)
+  change(edit self)
+  for problem in @minutes(council, roster, id).problems {
+    if not known.has(problem) { fail problem }
+  }
+}
+
+fn check_rulebook(council: Council, id: Id) {
+  error.check(council.rulebooks.has(id), "There's no such rulebook.", code: "unknown_rulebook")
+}
+
+// An entry with a mistyped month or year would otherwise sort to one end of the meeting, unnoticed.
+fn check_time(meeting: Meeting, entry: Entry) {
+  error.check(
+    time.days_between(meeting.date, time.date(entry.at())).abs() <= max_days_from_date,
+    "The time is more than two days from the meeting's date.",
+    code: "far_from_meeting",
+  )
+}
