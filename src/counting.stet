@@ -133,8 +133,6 @@ pub data Verdict {
   decisive: List<Id>,  // Each of these members could have changed the outcome alone.
 }
 
-pub Verdict is Json
-
 pub fn judge(roll: [Seat], quorum: Quorum, majority: Majority) -> Verdict {
   claim result.tally == Tally.of(roll)
   claim (result.outcome is :void) == not has_quorum(roll, quorum)

@@ -11,12 +11,14 @@ import server/members
 import server/saved_state
 import ./clerks
 import ./council_routes
+import ./public
 import ./recording
 import ./state { clerk_role, database, head_clerk_role }
 
 fn add_routes(edit router: http.Router<Text>) {
   clerks.add_routes(edit router)
   council_routes.add_routes(edit router)
+  public.add_routes(edit router)
   recording.add_routes(edit router)
   router.health("/healthz", () => true)
 }

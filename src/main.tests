@@ -173,3 +173,64 @@ test "an entry that can't have happened is refused, and leaves nothing behind" w
     expect clerk.post(path, json.encode(leave(3 * 1440 - 1, "bo"))).int_at("number") == 4
   })
 }
+
+test "the public reads a vote's tally, outcome, flags and roll" with scenarios {
+  with_server(() => {
+    clerk = set_up_council()
+    record(clerk, "/meetings/may", [
+      arrive(0, "ann bo cy di"),
+      propose(1, "park"),
+      recuse(2, "park", "di"),
+      poll(3, "park", "ann bo", "cy"),
+      leave(4, "cy di"),
+      propose(5, "levy", majority: "two-thirds"),
+    ])
+
+    late_vote = `{"type":"vote","at":"1970-01-01T01:06:00+01:00","motion":"levy",`
+      + `"yes":["ann"],"abstaining":["bo"],"declared":"carried"}`
+    expect clerk.post("/meetings/may/entries", late_vote).status() == 201
+
+    meeting = anonymous().get("/meetings/may")
+    expect meeting.text_at("title") == "Meeting may" and meeting.json_at("problems") == "[]"
+    expect meeting.json_at("votes.0")
+      == `{"meeting":"may","motion":"park","title":"On park","at":"1970-01-01T00:03:00.000Z",`
+        + `"outcome":"carried","flags":[],`
+        + `"tally":{"yes":2,"no":1,"abstaining":0,"recused":1,"absent":1},`
+        + `"quorum":{"needed":3,"counted":3},"majority":{"needed":2,"counted":2},`
+        + `"decisive":["ann","bo"]}`
+
+    levy = anonymous().get("/meetings/may/votes/levy")
+    expect levy.text_at("outcome") == "void" and levy.text_at("declared") == "carried"
+    expect levy.json_at("flags") == `["no_quorum","wrongly_declared"]`
+    expect levy.json_at("majority") == `{"needed":4,"counted":1}`
+    expect levy.json_at("roll.1") == `{"member":"bo","position":"abstaining","is_present":true}`
+
+    expect anonymous().get("/meetings/may/entries").text_at("entries.2.entry.type") == "recusal"
+    for path in ["may/votes/other", "june", "june/entries"] {
+      expect anonymous().get("/meetings/{path}").status() == 404
+    }
+  })
+}
+
+test "meetings are listed in pages, with the latest first" with scenarios {
+  with_server(() => {
+    clerk = set_up_council()
+    for (id, date) in [("a", "2026-05-01"), ("b", "2026-07-01"), ("c", "2026-06-01")] {
+      expect clerk.post("/meetings", meeting_body(id, date: date)).status() == 201
+    }
+
+    first = anonymous().get("/meetings?limit=2")
+    expect first.text_at("meetings.0.id") == "b" and first.text_at("meetings.1.id") == "c"
+    rest = anonymous().get("/meetings?cursor={first.text_at("next")}")
+    expect rest.int_at("meetings.size") == 1 and rest.text_at("meetings.0.id") == "a"
+  })
+}
+
+test "new rules don't change an earlier vote" with scenarios {
+  with_server(() => {
+    clerk = set_up_council()
+    record(clerk, "/meetings/may", [arrive(0, "ann bo cy"), propose(1, "a"), poll(2, "a", "ann")])
+    expect add_rulebook(clerk, "very-strict", `{"members":5}`).status() == 201
+    expect anonymous().get("/meetings/may/votes/a").text_at("outcome") == "carried"
+  })
+}

@@ -1,0 +1,103 @@
+// What can be read about the meetings in an archive.
+import error
+import format
+import json { Json }
+import time { Date }
+import server/http { Response }
+import ./archive { Archive, Meeting }
+import ./council { Council }
+import ./counting { Outcome, Requirement, Seat, Tally }
+import ./entries { Declared, NumberedEntry }
+import ./minutes { Problem, RecordedVote }
+import ./names { Id, Label }
+import ./vote { Flag }
+
+pub type PageSize = Int where 1 <= it <= 200
+pub data Paging is http.Query { cursor: Text = "", limit: PageSize = 50 }
+
+pub type MeetingQuestion = list(Paging) | summary(Id) | entries(Id) | vote(meeting: Id, motion: Id)
+
+pub fn answer(council: Council, archive: Archive, question: MeetingQuestion) -> Response {
+  match question {
+    :list(paging) => http.json_of(200, list(archive, paging))
+    :summary(id) => http.json_of(200, summary(council, archive, id))
+    :entries(id) => http.json_of(200, entry_list(archive, id))
+    :vote(id, motion) => http.json_of(200, vote_details(council, archive, id, motion))
+  }
+}
+
+data Heading is Json { id: Id, title: Label, date: Date, rulebook: Id }
+
+fn Heading.of(id: Id, meeting: Meeting) -> Heading {
+  Heading { id, title: meeting.title, date: meeting.date, rulebook: meeting.rulebook }
+}
+
+data MeetingList is Json { meetings: List<Heading>, next: Text? }
+
+// The latest come first.
+fn list(archive: Archive, paging: Paging) -> MeetingList {
+  meetings = archive.meetings.all_by(it => it.date).reversed()
+  page = meetings.page(paging.cursor, paging.limit, (id, meeting) => Heading.of(id, meeting))
+  MeetingList { meetings: page.items, next: page.next }
+}
+
+pub data VoteSummary is Json {
+  meeting: Id,
+  motion: Id,
+  title: Label,
+  at: Moment,
+  outcome: Outcome,
+  declared: Declared?,
+  flags: List<Flag>,
+  tally: Tally,
+  quorum: Requirement,
+  majority: Requirement,
+  decisive: List<Id>,
+}
+
+pub fn VoteSummary.of(meeting: Id, recorded: RecordedVote) -> VoteSummary {
+  RecordedVote { motion, at, declared, vote } = recorded
+  VoteSummary {
+    meeting,
+    motion: motion.motion,
+    title: motion.title,
+    at,
+    outcome: vote.verdict.outcome,
+    declared,
+    flags: vote.flags,
+    tally: vote.verdict.tally,
+    quorum: vote.verdict.quorum,
+    majority: vote.verdict.majority,
+    decisive: vote.verdict.decisive,
+  }
+}
+
+data Summary is Json {
+  heading: format.Flat<Heading>,
+  votes: List<VoteSummary>,
+  problems: List<Problem>,
+}
+
+fn summary(council: Council, archive: Archive, id: Id) -> Summary {
+  replayed = archive.minutes(council, council.roster(), id)
+  Summary {
+    heading: format.Flat(Heading.of(id, archive.meeting(id))),
+    votes: replayed.votes.map(it => VoteSummary.of(id, it)),
+    problems: replayed.problems,
+  }
+}
+
+data EntryList is Json { entries: List<NumberedEntry> }
+
+fn entry_list(archive: Archive, id: Id) -> EntryList {
+  if not archive.meetings.has(id) { fail error.not_found() }
+  EntryList { entries: minutes.in_order(archive.entries_of(id)) }
+}
+
+data VoteDetails is Json { summary: format.Flat<VoteSummary>, roll: List<Seat> }
+
+fn vote_details(council: Council, archive: Archive, id: Id, motion: Id) -> VoteDetails {
+  replayed = archive.minutes(council, council.roster(), id)
+  recorded = error.found(replayed.votes.first_where(it => it.motion.motion == motion))
+  VoteDetails { summary: format.Flat(VoteSummary.of(id, recorded)), roll: recorded.vote.roll }
+}

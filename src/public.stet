@@ -1,0 +1,39 @@
+// The routes by which anyone reads the record of open meetings.
+import server/http { Anyone, Request, Response }
+import server/verbs { Verbs }
+import ./meeting_views { MeetingQuestion, Paging }
+import ./names { Id }
+import ./state { database, State }
+
+pub fn add_routes(edit router: http.Router<Text>) {
+  router.read("GET /meetings", (_: Anyone, request: Request, paging: Paging) => {
+    ask(request, :meetings(:list(paging)))
+  })
+
+  router.read("GET /meetings/:id", (_: Anyone, request: Request, id: Id) => {
+    ask(request, :meetings(:summary(id)))
+  })
+
+  router.read("GET /meetings/:id/entries", (_: Anyone, request: Request, id: Id) => {
+    ask(request, :meetings(:entries(id)))
+  })
+
+  router.read(
+    "GET /meetings/:id/votes/:motion",
+    (_: Anyone, request: Request, id: Id, motion: Id) => {
+      ask(request, :meetings(:vote(id, motion)))
+    },
+  )
+}
+
+pub type Question = meetings(MeetingQuestion)
+
+fn ask(request: Request, question: Question) -> Response {
+  database.read(request, state => answer(state, question))
+}
+
+pub fn answer(state: State, question: Question) -> Response {
+  match question {
+    :meetings(about) => meeting_views.answer(state.council, state.open, about)
+  }
+}
