@@ -49,6 +49,29 @@ pub fn Archive.add_meeting(edit self, council: Council, id: Id, meeting: Meeting
   @meetings.insert(id, meeting)
 }
 
+pub fn Archive.correct_meeting(
+  edit self,
+  council: Council,
+  id: Id,
+  title: Label,
+  date: Date,
+  rulebook: Id,
+) {
+  corrected = Meeting { ..@meeting(id), title, date, rulebook }
+  check_rulebook(council, rulebook)
+  @revise(council, id, archive => archive.meetings.put(id, corrected))
+}
+
+// Its entries have to be struck first, so that one request can't wipe out a whole record.
+pub fn Archive.remove_meeting(edit self, id: Id) {
+  if not @meetings.has(id) { fail error.not_found() }
+  if @entries.count_under(id) > 0 {
+    fail error.conflict("Strike the meeting's entries first.", code: "has_entries")
+  }
+
+  @meetings.remove(id)
+}
+
 // Returns the entry's number.
 pub fn Archive.add_entry(edit self, council: Council, id: Id, entry: Entry) -> Int {
   var meeting = @meeting(id)
@@ -61,6 +84,17 @@ pub fn Archive.add_entry(edit self, council: Council, id: Id, entry: Entry) -> I
   @meetings.put(id, meeting)
   @revise(council, id, archive => archive.entries.insert((id, meeting.last_entry_number), entry))
   meeting.last_entry_number
+}
+
+pub fn Archive.correct_entry(edit self, council: Council, id: Id, number: Int, entry: Entry) {
+  if not @entries.has((id, number)) { fail error.not_found() }
+  check_time(@meeting(id), entry)
+  @revise(council, id, archive => archive.entries.put((id, number), entry))
+}
+
+pub fn Archive.strike_entry(edit self, council: Council, id: Id, number: Int) {
+  if not @entries.has((id, number)) { fail error.not_found() }
+  @revise(council, id, archive => archive.entries.remove((id, number)))
 }
 
 // Fails with the first Problem that the change adds to the meeting, and then the caller has to

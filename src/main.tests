@@ -234,3 +234,71 @@ test "new rules don't change an earlier vote" with scenarios {
     expect anonymous().get("/meetings/may/votes/a").text_at("outcome") == "carried"
   })
 }
+
+test "a clerk corrects and strikes entries, as long as the rest still make sense" with scenarios {
+  with_server(() => {
+    clerk = set_up_council()
+    record(clerk, "/meetings/may", [arrive(0, "ann bo cy"), propose(0, "a"), poll(0, "a", "ann")])
+    path = "/meetings/may/entries"
+
+    // The corrected arrival keeps its place before the vote, which has the same time.
+    expect clerk.put("{path}/1", json.encode(arrive(0, "ann bo"))).status() == 204
+    expect anonymous().get("/meetings/may/votes/a").text_at("outcome") == "void"
+
+    expect clerk.put("{path}/1", json.encode(arrive(0, "bo"))).text_at("error") == "not_present"
+    expect clerk.put("{path}/1", json.encode(arrive(9_999, "ann"))).status() == 400
+    expect clerk.put("{path}/4", json.encode(arrive(0, "bo"))).status() == 404
+    expect clerk.delete("{path}/2").text_at("error") == "unknown_motion"
+    expect clerk.delete("{path}/3").status() == 204
+    expect clerk.delete("{path}/3").status() == 404
+    expect anonymous().get("/meetings/may/votes/a").status() == 404
+    expect clerk.post(path, json.encode(poll(1, "a", "bo"))).int_at("number") == 4
+  })
+}
+
+test "a clerk corrects a meeting, and can remove it once it's empty" with scenarios {
+  with_server(() => {
+    clerk = set_up_council()
+    _ = add_rulebook(clerk, "strict", `{"members":5}`)
+    record(clerk, "/meetings/may", [arrive(0, "ann bo cy"), propose(1, "a"), poll(2, "a", "ann")])
+    details = `{"title":"Special meeting","date":"1970-01-02","rulebook":"strict"}`
+    expect clerk.put("/meetings/may", details.replace("strict", "odd")).status() == 400
+    expect clerk.put("/meetings/may", details).status() == 204
+    meeting = anonymous().get("/meetings/may")
+    expect meeting.text_at("title") == "Special meeting" and meeting.text_at("date") == "1970-01-02"
+    expect meeting.text_at("votes.0.outcome") == "void"
+
+    expect clerk.delete("/meetings/may").text_at("error") == "has_entries"
+    for number in [3, 2, 1] {
+      expect clerk.delete("/meetings/may/entries/{number}").status() == 204
+    }
+
+    expect clerk.delete("/meetings/may").status() == 204
+    expect clerk.delete("/meetings/may").status() == 404
+  })
+}
+
+test "a corrected term recounts past votes, and shows the ballots that it sets aside"
+    with scenarios {
+  with_server(() => {
+    clerk = set_up_council()
+    record(clerk, "/meetings/may", [
+      arrive(0, "ann bo cy di"),
+      propose(1, "a"),
+      poll(2, "a", "ann bo", "cy"),
+    ])
+
+    term = `{"starts":"1970-01-01T00:00:00Z","ends":"1970-01-01T00:02:00Z"}`
+    expect clerk.put("/members/bo", `{"name":"Bo","terms":[` + term + "]}").status() == 204
+    meeting = anonymous().get("/meetings/may")
+    expect meeting.json_at("problems") == `[{"entry":3,"reason":"not_in_office","member":"bo"}]`
+    expect meeting.json_at("votes.0.tally")
+      == `{"yes":1,"no":1,"abstaining":1,"recused":0,"absent":1}`
+    expect meeting.json_at("votes.0.flags") == `["ballot_not_counted"]`
+
+    // The clerk can still add to the meeting, and mend it.
+    expect clerk.post("/meetings/may/entries", json.encode(leave(3, "di"))).status() == 201
+    expect clerk.put("/meetings/may/entries/3", json.encode(poll(2, "a", "ann"))).status() == 204
+    expect anonymous().get("/meetings/may").json_at("problems") == "[]"
+  })
+}
