@@ -302,3 +302,20 @@ test "a corrected term recounts past votes, and shows the ballots that it sets a
     expect anonymous().get("/meetings/may").json_at("problems") == "[]"
   })
 }
+
+test "the public sees who could vote at any moment, and whether they made a quorum" with scenarios {
+  with_server(() => {
+    entries = [arrive(1, "ann bo cy"), propose(2, "a"), recuse(3, "a", "cy"), leave(4, "bo")]
+    record(set_up_council(), "/meetings/may", entries)
+    path = "/meetings/may/floor?at=1970-01-01T00"
+
+    expect anonymous().get("{path}:00:59Z").json_at("can_vote") == "[]"
+    expect anonymous().get("{path}:02:00Z&motion=a").json_at("has_quorum") == "true"
+    expect anonymous().get("{path}:03:00Z").json_at("can_vote") == `["ann","bo","cy"]`
+    expect anonymous().get("{path}:03:00Z&motion=a").body
+      == `{"can_vote":["ann","bo"],"recused":["cy"],"absent":["di","eve"],`
+        + `"quorum":{"needed":3,"counted":2},"has_quorum":false}`
+    expect anonymous().get("{path}:04:00Z").json_at("absent") == `["bo","di","eve"]`
+    expect anonymous().get("{path}:01:00Z&motion=a").status() == 404
+  })
+}

@@ -6,7 +6,7 @@ import time { Date }
 import server/http { Response }
 import ./archive { Archive, Meeting }
 import ./council { Council }
-import ./counting { Outcome, Requirement, Seat, Tally }
+import ./counting { Outcome, Position, Requirement, Seat, Tally }
 import ./entries { Declared, NumberedEntry }
 import ./minutes { Problem, RecordedVote }
 import ./names { Id, Label }
@@ -15,7 +15,15 @@ import ./vote { Flag }
 pub type PageSize = Int where 1 <= it <= 200
 pub data Paging is http.Query { cursor: Text = "", limit: PageSize = 50 }
 
-pub type MeetingQuestion = list(Paging) | summary(Id) | entries(Id) | vote(meeting: Id, motion: Id)
+// Without a motion, nobody is recused.
+pub data Instant is http.Query { at: Moment, motion: Id? }
+
+pub type MeetingQuestion =
+  | list(Paging)
+  | summary(Id)
+  | entries(Id)
+  | vote(meeting: Id, motion: Id)
+  | floor(Id, Instant)
 
 pub fn answer(council: Council, archive: Archive, question: MeetingQuestion) -> Response {
   match question {
@@ -23,6 +31,7 @@ pub fn answer(council: Council, archive: Archive, question: MeetingQuestion) -> 
     :summary(id) => http.json_of(200, summary(council, archive, id))
     :entries(id) => http.json_of(200, entry_list(archive, id))
     :vote(id, motion) => http.json_of(200, vote_details(council, archive, id, motion))
+    :floor(id, instant) => http.json_of(200, floor_view(council, archive, id, instant))
   }
 }
 
@@ -100,4 +109,33 @@ fn vote_details(council: Council, archive: Archive, id: Id, motion: Id) -> VoteD
   replayed = archive.minutes(council, council.roster(), id)
   recorded = error.found(replayed.votes.first_where(it => it.motion.motion == motion))
   VoteDetails { summary: format.Flat(VoteSummary.of(id, recorded)), roll: recorded.vote.roll }
+}
+
+data FloorView is Json {
+  can_vote: List<Id>,
+  recused: List<Id>,
+  absent: List<Id>,
+  quorum: Requirement,
+  has_quorum: Bool,
+}
+
+fn floor_view(council: Council, archive: Archive, id: Id, instant: Instant) -> FloorView {
+  (roster, rules) = (council.roster(), archive.meeting(id).rules(council))
+  floor =
+    error.found(minutes.floor_at(roster, rules, archive.entries_of(id), instant.at, instant.motion))
+
+  // With no ballots, everyone who can vote is abstaining.
+  roll = floor.call_roll(roster, yes: Set(), no: Set())
+  quorum = counting.check_quorum(roll, rules.quorum)
+  FloorView {
+    can_vote: members_in(roll, :abstaining),
+    recused: members_in(roll, :recused),
+    absent: members_in(roll, :absent),
+    quorum,
+    has_quorum: quorum.is_met(),
+  }
+}
+
+fn members_in(roll: [Seat], position: Position) -> List<Id> {
+  roll.filter(seat => seat.position == position).map(seat => seat.member)
 }

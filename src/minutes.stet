@@ -123,6 +123,20 @@ fn Minutes.add_vote(edit self, roster: Roster, rules: Rulebook, number: Int, bal
   @votes.push(RecordedVote { motion, at: ballots.at, declared: ballots.declared, vote: taken })
 }
 
+// How things stood once every entry up to and including `at` had taken effect. Returns none if the
+// motion hadn't been entered by then.
+pub fn floor_at(
+  roster: Roster,
+  rules: Rulebook,
+  entries: [NumberedEntry],
+  at: Moment,
+  motion: Id?,
+) -> Floor? {
+  so_far = Minutes.of(roster, rules, entries.filter(it => it.entry.at() <= at))
+  if motion is some(id) and not so_far.agenda.has(id) { return none }
+  so_far.floor(at, motion)
+}
+
 // A motion can only concern an earlier one, so the chain of them ends.
 fn Minutes.floor(self, at: Moment, motion: Id?) -> Floor {
   var recused = Set<Id>(), next = copy motion

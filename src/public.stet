@@ -1,7 +1,7 @@
 // The routes by which anyone reads the record of open meetings.
 import server/http { Anyone, Request, Response }
 import server/verbs { Verbs }
-import ./meeting_views { MeetingQuestion, Paging }
+import ./meeting_views { Instant, MeetingQuestion, Paging }
 import ./names { Id }
 import ./state { database, State }
 
@@ -12,6 +12,10 @@ pub fn add_routes(edit router: http.Router<Text>) {
 
   router.read("GET /meetings/:id", (_: Anyone, request: Request, id: Id) => {
     ask(request, :meetings(:summary(id)))
+  })
+
+  router.read("GET /meetings/:id/floor", (_: Anyone, request: Request, id: Id, when: Instant) => {
+    ask(request, :meetings(:floor(id, when)))
   })
 
   router.read("GET /meetings/:id/entries", (_: Anyone, request: Request, id: Id) => {
