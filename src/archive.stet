@@ -31,6 +31,17 @@ pub Archive is store.Tables
 
 pub fn Archive.meeting(self, id: Id) -> Meeting { error.found(@meetings.get(id)) }
 
+pub fn Archive.meetings_between(
+  self,
+  first: Date?,
+  last: Date?,
+) -> store.Iter<Id, Meeting, store.InMemory, store.ByIndex<Date>> {
+  var walk = @meetings.all_by(it => it.date)
+  if first is some(date) { walk = walk.from(date) }
+  if last is some(date) { walk = walk.through(date) }
+  walk
+}
+
 pub fn Archive.entries_of(self, id: Id) -> List<NumberedEntry> {
   @entries.all().under(id).to_list().map((((_, number), entry)) => NumberedEntry { number, entry })
 }

@@ -319,3 +319,43 @@ test "the public sees who could vote at any moment, and whether they made a quor
     expect anonymous().get("{path}:01:00Z&motion=a").status() == 404
   })
 }
+
+// Two meetings, a day apart. Eve comes to neither.
+fn record_two_meetings(clerk: TestClient) {
+  record(clerk, "/meetings/first", [
+    arrive(0, "ann bo cy di"),
+    propose(1, "park"),
+    recuse(1, "park", "di"),
+    poll(2, "park", "ann bo", "cy"),
+    propose(3, "thanks"),
+    poll(4, "thanks", "ann bo cy di"),
+  ])
+
+  record(clerk, "/meetings/second", [
+    arrive(1_440, "ann bo cy di"),
+    propose(1_441, "levy"),
+    poll(1_442, "levy", "ann", "bo cy di"),
+  ])
+
+  details = `{"title":"Second","date":"1970-01-02","rulebook":"usual"}`
+  expect clerk.put("/meetings/second", details).status() == 204
+}
+
+test "the public reads each member's participation, over any period" with scenarios {
+  with_server(() => {
+    record_two_meetings(set_up_council())
+    expect anonymous().get("/meetings/first").text_at("attendance.eve") == "missed"
+    expect anonymous().get("/participation").int_at("members.size") == 5
+    expect anonymous().get("/participation?member=di").json_at("members")
+      == `[{"member":"di","name":"Councillor di","meetings":{"attended":2,"recused":0,"missed":0},`
+        + `"votes":{"yes":1,"no":1,"abstaining":0,"recused":1,"absent":0},`
+        + `"percent_present":100.0,"decisive":0}]`
+
+    for (period, absences) in [("", 3), ("from=1970-01-02", 1), ("to=1970-01-01", 2)] {
+      expect anonymous().get("/participation?{period}").int_at("members.4.votes.absent") == absences
+    }
+
+    expect anonymous().get("/participation?member=zed").status() == 404
+    expect anonymous().get("/participation?from=1970-01-02&to=1970-01-01").status() == 400
+  })
+}

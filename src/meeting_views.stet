@@ -8,7 +8,7 @@ import ./archive { Archive, Meeting }
 import ./council { Council }
 import ./counting { Outcome, Position, Requirement, Seat, Tally }
 import ./entries { Declared, NumberedEntry }
-import ./minutes { Problem, RecordedVote }
+import ./minutes { Attendance, Problem, RecordedVote }
 import ./names { Id, Label }
 import ./vote { Flag }
 
@@ -83,14 +83,17 @@ pub fn VoteSummary.of(meeting: Id, recorded: RecordedVote) -> VoteSummary {
 
 data Summary is Json {
   heading: format.Flat<Heading>,
+  attendance: Map<Id, Attendance>,
   votes: List<VoteSummary>,
   problems: List<Problem>,
 }
 
 fn summary(council: Council, archive: Archive, id: Id) -> Summary {
-  replayed = archive.minutes(council, council.roster(), id)
+  roster = council.roster()
+  replayed = archive.minutes(council, roster, id)
   Summary {
     heading: format.Flat(Heading.of(id, archive.meeting(id))),
+    attendance: Map.of_pairs(replayed.attendance(roster)),
     votes: replayed.votes.map(it => VoteSummary.of(id, it)),
     problems: replayed.problems,
   }

@@ -34,6 +34,8 @@ type Business {
 
 // A meeting, as far as it has been replayed.
 pub type Minutes {
+  span: (Moment, Moment)? = none,  // the times of the first and last entries
+  arrived: Set<Id> = Set(),
   present: Set<Id> = Set(),
   agenda: Map<Id, Business> = Map(),
   pub readonly votes: List<RecordedVote> = [],
@@ -58,8 +60,10 @@ pub fn Minutes.of(roster: Roster, rules: Rulebook, entries: [NumberedEntry]) -> 
 
 // Fails with a Reason if the whole entry has to be left out.
 fn Minutes.apply(edit self, roster: Roster, rules: Rulebook, number: Int, entry: Entry) {
+  @span = (@span?.0 else entry.at(), entry.at())
   match entry {
     :arrival(arrival) => for member in arrival.members {
+      @arrived.add(member)
       @present.add(member)
       @check_in_office(roster, number, member, arrival.at)
     }
@@ -121,6 +125,25 @@ fn Minutes.add_vote(edit self, roster: Roster, rules: Rulebook, number: Int, bal
 
   taken = vote.take_vote(roster, floor, ballots, rules.quorum, majority)
   @votes.push(RecordedVote { motion, at: ballots.at, declared: ballots.declared, vote: taken })
+}
+
+// A member who never came is `recused` if a recusal covered every motion.
+pub type Attendance = attended | recused | missed
+
+// Lists everyone who was in office at some time during the meeting.
+pub fn Minutes.attendance(self, roster: Roster) -> List<(Id, Attendance)> {
+  (first, last) = @span else return []
+  roster.filter_map((id, member) => {
+    if member.serves_between(first, last) { some((copy id, @attendance_of(id))) } else { none }
+  })
+}
+
+fn Minutes.attendance_of(self, member: Id) -> Attendance {
+  if @arrived.has(member) { return :attended }
+
+  // A motion that concerns another is covered by a recusal from that one.
+  is_covered = @agenda.all((_, it) => it.motion.concerns is not none or it.recused.has(member))
+  if is_covered and not @agenda.is_empty() { :recused } else { :missed }
 }
 
 // How things stood once every entry up to and including `at` had taken effect. Returns none if the

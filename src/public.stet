@@ -3,6 +3,7 @@ import server/http { Anyone, Request, Response }
 import server/verbs { Verbs }
 import ./meeting_views { Instant, MeetingQuestion, Paging }
 import ./names { Id }
+import ./reports { Report, Scope }
 import ./state { database, State }
 
 pub fn add_routes(edit router: http.Router<Text>) {
@@ -28,9 +29,13 @@ pub fn add_routes(edit router: http.Router<Text>) {
       ask(request, :meetings(:vote(id, motion)))
     },
   )
+
+  router.read("GET /participation", (_: Anyone, request: Request, scope: Scope) => {
+    ask(request, :report(:participation(scope)))
+  })
 }
 
-pub type Question = meetings(MeetingQuestion)
+pub type Question = meetings(MeetingQuestion) | report(Report)
 
 fn ask(request: Request, question: Question) -> Response {
   database.read(request, state => answer(state, question))
@@ -39,5 +44,6 @@ fn ask(request: Request, question: Question) -> Response {
 pub fn answer(state: State, question: Question) -> Response {
   match question {
     :meetings(about) => meeting_views.answer(state.council, state.open, about)
+    :report(report) => reports.answer(state.council, state.open, report)
   }
 }

@@ -1,0 +1,78 @@
+// Each member's attendance and ballots, added up over meetings.
+import json { Json }
+import ./council { Roster }
+import ./counting { Seat, Tally }
+import ./minutes { Minutes }
+import ./names { Id, Label }
+import ./percent { Percent }
+
+data MeetingTally is Json { attended: Size = 0, recused: Size = 0, missed: Size = 0 }
+
+pub type Totals {
+  meetings: Map<Id, MeetingTally> = Map(),
+  votes: Map<Id, Tally> = Map(),
+  decisive: Map<Id, Int> = Map(),
+}
+
+pub fn Totals.new() -> Totals { Totals {} }
+
+pub fn Totals.add_meeting(edit self, roster: Roster, minutes: Minutes) {
+  for (member, attendance) in minutes.attendance(roster) {
+    edit tally = @meetings.get_or_insert(member, MeetingTally {})
+    match attendance {
+      :attended => tally.attended += 1
+      :recused => tally.recused += 1
+      :missed => tally.missed += 1
+    }
+  }
+
+  for recorded in minutes.votes {
+    add_roll(edit @votes, recorded.vote.roll)
+    for member in recorded.vote.verdict.decisive { @decisive.increment(member) }
+  }
+}
+
+spec fn absences(votes: Map<Id, Tally>, member: Id) -> Int { votes.get(member)?.absent else 0 }
+
+fn add_roll(edit votes: Map<Id, Tally>, roll: [Seat]) {
+  // Nothing but an absence adds to a member's absences.
+  claim every member: Id {
+    absences(votes, member)
+      == absences(old votes, member)
+        + roll.count(seat => seat.member == member and seat.position is :absent)
+  }
+
+  for seat in roll {
+    votes.get_or_insert(seat.member, Tally {}).add(seat.position)
+  }
+}
+
+// The share of votes that a member was there for, out of those that they weren't recused from.
+fn percent_present(votes: Tally) -> Percent? {
+  claim if votes.absent == 0 { result is none or result == 100.0 }
+
+  present = votes.yes + votes.no + votes.abstaining
+  percent.of(present, present + votes.absent)
+}
+
+pub data Participation is Json {
+  member: Id,
+  name: Label,
+  meetings: MeetingTally,
+  votes: Tally,
+  percent_present: Percent?,
+  decisive: Int,
+}
+
+// Someone who wasn't in office for any of the meetings has zeros.
+pub fn Totals.of_member(self, member: Id, name: Label) -> Participation {
+  votes = @votes.get(member) else Tally {}
+  Participation {
+    member,
+    name,
+    meetings: @meetings.get(member) else MeetingTally {},
+    votes,
+    percent_present: percent_present(votes),
+    decisive: @decisive.get(member) else 0,
+  }
+}

@@ -1,0 +1,46 @@
+import ./entries { Entry }
+import ./samples { arrive, leave, numbered, poll, propose, recuse, roster, rules }
+
+fn totals_for(member: Id, entries: [Entry]) -> Participation {
+  var totals = Totals {}
+  totals.add_meeting(roster(), Minutes.of(roster(), rules(), numbered(entries)))
+  totals.of_member(member, "A member")
+}
+
+test "leaving early misses votes but not the meeting, and a recusal misses neither" {
+  bo = totals_for("bo", [
+    arrive(0, "ann bo cy di"),
+    propose(1, "a"),
+    poll(1, "a", "ann bo", "cy"),
+    propose(2, "b"),
+    recuse(2, "b", "bo"),
+    leave(2, "bo"),
+    poll(3, "b", "ann"),
+    propose(4, "c"),
+    poll(4, "c", "ann"),
+  ])
+
+  expect bo.meetings == MeetingTally { attended: 1 }
+  expect bo.votes == Tally { yes: 1, recused: 1, absent: 1 }
+  expect bo.percent_present == 50.0 and bo.decisive == 1
+}
+
+test "staying away from a meeting isn't missing it, for someone recused from all of its business" {
+  entries = [
+    propose(1, "a"),
+    recuse(1, "a", "bo"),
+    propose(2, "b", concerns: "a"),
+    poll(3, "a", ""),
+  ]
+  bo = totals_for("bo", entries)
+  expect bo.meetings == MeetingTally { recused: 1 } and bo.percent_present is none
+  expect totals_for("bo", entries + [propose(4, "c")]).meetings == MeetingTally { missed: 1 }
+  expect totals_for("bo", [arrive(0, "ann")]).meetings == MeetingTally { missed: 1 }
+}
+
+test "a meeting counts only for those in office during it, and only once it has an entry" {
+  expect totals_for("fay", [arrive(9, "ann")]).meetings == MeetingTally {}
+  expect totals_for("eve", [arrive(10, "ann")]).meetings == MeetingTally {}
+  expect totals_for(each("eve", "fay"), [leave(10, "ann"), arrive(9, "ann")]).meetings.missed == 1
+  expect totals_for("ann", []).meetings == MeetingTally {}
+}
