@@ -359,3 +359,25 @@ test "the public reads each member's participation, over any period" with scenar
     expect anonymous().get("/participation?from=1970-01-02&to=1970-01-01").status() == 400
   })
 }
+
+test "the public finds the votes in which one member was decisive" with scenarios {
+  with_server(() => {
+    clerk = set_up_council()
+    record_two_meetings(clerk)
+    record(clerk, "/meetings/tied", [
+      arrive(0, "ann cy di"),
+      propose(1, "a"),
+      poll(2, "a", "ann", "cy"),
+    ])
+
+    first = anonymous().get("/decisive-votes?limit=1")
+    expect first.json_at("meetings.0.votes.0.decisive") == `["cy","di"]`
+    rest = anonymous().get("/decisive-votes?cursor={first.text_at("next")}")
+    expect rest.int_at("meetings.size") == 1 and rest.int_at("meetings.0.votes.size") == 1
+    expect rest.text_at("meetings.0.votes.0.motion") == "park"
+
+    expect anonymous().get("/decisive-votes?member=bo").text_at("meetings.0.id") == "first"
+    expect anonymous().get("/decisive-votes?member=eve").json_at("meetings") == "[]"
+    expect anonymous().get("/decisive-votes?from=1970-01-02").json_at("meetings") == "[]"
+  })
+}

@@ -3,7 +3,7 @@ import server/http { Anyone, Request, Response }
 import server/verbs { Verbs }
 import ./meeting_views { Instant, MeetingQuestion, Paging }
 import ./names { Id }
-import ./reports { Report, Scope }
+import ./reports { DecisiveQuery, Report, Scope }
 import ./state { database, State }
 
 pub fn add_routes(edit router: http.Router<Text>) {
@@ -32,6 +32,10 @@ pub fn add_routes(edit router: http.Router<Text>) {
 
   router.read("GET /participation", (_: Anyone, request: Request, scope: Scope) => {
     ask(request, :report(:participation(scope)))
+  })
+
+  router.read("GET /decisive-votes", (_: Anyone, request: Request, query: DecisiveQuery) => {
+    ask(request, :report(:decisive(query)))
   })
 }
 

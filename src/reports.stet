@@ -1,21 +1,31 @@
 // Totals over the meetings in an archive.
 import error
+import format
 import json { Json }
 import time { Date }
 import server/http { Response }
 import ./archive { Archive }
 import ./council { Council, Roster }
-import ./names { Id }
+import ./meeting_views { PageSize, VoteSummary }
+import ./names { Id, Label }
 import ./participation { Participation, Totals }
 
 // The dates are meetings' dates, and both are included.
 pub data Scope is http.Query { from: Date?, to: Date?, member: Id? }
 
-pub type Report = participation(Scope)
+// A page has up to `limit` meetings.
+pub data DecisiveQuery is http.Query {
+  scope: format.Flat<Scope>,
+  cursor: Text = "",
+  limit: PageSize = 50,
+}
+
+pub type Report = participation(Scope) | decisive(DecisiveQuery)
 
 pub fn answer(council: Council, archive: Archive, report: Report) -> Response {
   match report {
     :participation(scope) => http.json_of(200, participation_list(council, archive, scope))
+    :decisive(query) => http.json_of(200, decisive_list(council, archive, query))
   }
 }
 
@@ -44,4 +54,23 @@ fn participation_list(council: Council, archive: Archive, scope: Scope) -> Parti
       if scope.covers(id) { some(totals.of_member(id, member.name)) } else { none }
     }),
   }
+}
+
+data CloseVotes is Json { id: Id, title: Label, date: Date, votes: List<VoteSummary> }
+data DecisiveList is Json { meetings: List<CloseVotes>, next: Text? }
+
+// The votes that one member could have swung, with the latest meeting first.
+fn decisive_list(council: Council, archive: Archive, query: DecisiveQuery) -> DecisiveList {
+  (roster, scope) = (council.roster(), query.scope.value)
+  scope.check(roster)
+  meetings = archive.meetings_between(scope.from, scope.to).reversed()
+  page = meetings.page(query.cursor, query.limit, (id, meeting) => {
+    votes = archive.minutes(council, roster, id).votes
+      .map(recorded => VoteSummary.of(id, recorded))
+      .filter(vote => vote.decisive.any(member => scope.covers(member)))
+    if votes.is_empty() { return none }
+    some(CloseVotes { id, title: meeting.title, date: meeting.date, votes })
+  })
+
+  DecisiveList { meetings: page.items, next: page.next }
 }
