@@ -381,3 +381,19 @@ test "the public finds the votes in which one member was decisive" with scenario
     expect anonymous().get("/decisive-votes?from=1970-01-02").json_at("meetings") == "[]"
   })
 }
+
+test "the public sees which members tend to agree on contested questions" with scenarios {
+  with_server(() => {
+    record_two_meetings(set_up_council())
+    best = anonymous().get("/agreement?limit=1")
+    expect best.int_at("contested_votes") == 2 and best.int_at("matching_pairs") == 6
+    expect best.json_at("pairs")
+      == `[{"members":["bo","di"],"agreed":1,"disagreed":0,"percent_agreed":100.0}]`
+
+    expect anonymous().get("/agreement?member=cy&min_votes=2").json_at("pairs")
+      == `[{"members":["bo","cy"],"agreed":1,"disagreed":1,"percent_agreed":50.0},`
+        + `{"members":["ann","cy"],"agreed":0,"disagreed":2,"percent_agreed":0.0}]`
+    expect anonymous().get("/agreement?member=bo").int_at("pairs.size") == 3
+    expect anonymous().get("/agreement?to=1970-01-01").int_at("matching_pairs") == 3
+  })
+}

@@ -3,7 +3,7 @@ import server/http { Anyone, Request, Response }
 import server/verbs { Verbs }
 import ./meeting_views { Instant, MeetingQuestion, Paging }
 import ./names { Id }
-import ./reports { DecisiveQuery, Report, Scope }
+import ./reports { AgreementQuery, DecisiveQuery, Report, Scope }
 import ./state { database, State }
 
 pub fn add_routes(edit router: http.Router<Text>) {
@@ -36,6 +36,10 @@ pub fn add_routes(edit router: http.Router<Text>) {
 
   router.read("GET /decisive-votes", (_: Anyone, request: Request, query: DecisiveQuery) => {
     ask(request, :report(:decisive(query)))
+  })
+
+  router.read("GET /agreement", (_: Anyone, request: Request, query: AgreementQuery) => {
+    ask(request, :report(:agreement(query)))
   })
 }
 

@@ -4,8 +4,9 @@ import format
 import json { Json }
 import time { Date }
 import server/http { Response }
+import ./agreement { Agreement, Pair }
 import ./archive { Archive }
-import ./council { Council, Roster }
+import ./council { Council, max_members, Roster }
 import ./meeting_views { PageSize, VoteSummary }
 import ./names { Id, Label }
 import ./participation { Participation, Totals }
@@ -20,12 +21,23 @@ pub data DecisiveQuery is http.Query {
   limit: PageSize = 50,
 }
 
-pub type Report = participation(Scope) | decisive(DecisiveQuery)
+// One member's pairs always fit.
+pub type PairLimit = Int where 1 <= it <= max_members
+
+// `min_votes` leaves out the pairs who both took a side in fewer votes than that.
+pub data AgreementQuery is http.Query {
+  scope: format.Flat<Scope>,
+  min_votes: Size = 1,
+  limit: PairLimit = max_members,
+}
+
+pub type Report = participation(Scope) | decisive(DecisiveQuery) | agreement(AgreementQuery)
 
 pub fn answer(council: Council, archive: Archive, report: Report) -> Response {
   match report {
     :participation(scope) => http.json_of(200, participation_list(council, archive, scope))
     :decisive(query) => http.json_of(200, decisive_list(council, archive, query))
+    :agreement(query) => http.json_of(200, agreement_list(council, archive, query))
   }
 }
 
@@ -73,4 +85,28 @@ fn decisive_list(council: Council, archive: Archive, query: DecisiveQuery) -> De
   })
 
   DecisiveList { meetings: page.items, next: page.next }
+}
+
+// `matching_pairs` includes those that `limit` cut off.
+data AgreementList is Json { contested_votes: Size, matching_pairs: Size, pairs: List<Pair> }
+
+fn agreement_list(council: Council, archive: Archive, query: AgreementQuery) -> AgreementList {
+  (roster, scope) = (council.roster(), query.scope.value)
+  scope.check(roster)
+  var totals = Agreement(roster.keys())
+  for id in archive.meetings_between(scope.from, scope.to).keys() {
+    for recorded in archive.minutes(council, roster, id).votes { totals.add_vote(recorded.vote) }
+  }
+
+  var pairs = totals.pairs()
+  pairs.retain(pair => {
+    pair.agreed + pair.disagreed >= query.min_votes
+      and (scope.covers(pair.members.0) or scope.covers(pair.members.1))
+  })
+
+  AgreementList {
+    contested_votes: totals.contested_votes,
+    matching_pairs: pairs.size,
+    pairs: pairs.first_items(query.limit),
+  }
 }
