@@ -10,6 +10,7 @@ import server/http
 import server/members
 import server/saved_state
 import ./clerks
+import ./closed
 import ./council_routes
 import ./public
 import ./recording
@@ -17,6 +18,7 @@ import ./state { clerk_role, database, head_clerk_role }
 
 fn add_routes(edit router: http.Router<Text>) {
   clerks.add_routes(edit router)
+  closed.add_routes(edit router)
   council_routes.add_routes(edit router)
   public.add_routes(edit router)
   recording.add_routes(edit router)

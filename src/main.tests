@@ -397,3 +397,41 @@ test "the public sees which members tend to agree on contested questions" with s
     expect anonymous().get("/agreement?to=1970-01-01").int_at("matching_pairs") == 3
   })
 }
+
+const meeting_pages = ["", "/entries", "/votes/a", "/floor?at=1970-01-01T00:05:00Z"]
+
+fn public_pages() -> List<Text> {
+  lists = ["/members", "/rulebooks", "/meetings", "/participation", "/decisive-votes", "/agreement"]
+  paths = lists.map(path => copy path) + meeting_pages.map(page => "/meetings/first{page}")
+  paths.map(path => anonymous().get(path).body)
+}
+
+test "only clerks see a closed session, and nothing done to it shows in public" with scenarios {
+  with_server(() => {
+    clerk = set_up_council()
+    record_two_meetings(clerk)
+    before = public_pages()
+
+    // It has the same id as an open meeting.
+    path = "/closed-sessions/first"
+    record(clerk, path, [arrive(0, "ann bo eve"), propose(1, "a"), poll(2, "a", "ann eve", "bo")])
+    expect clerk.get("/closed-sessions").int_at("meetings.size") == 1
+    expect clerk.get("{path}/votes/a").json_at("decisive") == `["ann","eve"]`
+    expect anonymous().get("/closed-sessions").status() == 401
+    for page in meeting_pages {
+      expect clerk.get("{path}{page}").status() == 200
+      expect anonymous().get("{path}{page}").status() == 401
+    }
+
+    expect public_pages() == before
+
+    expect clerk.put("{path}/entries/3", json.encode(poll(2, "a", "ann"))).status() == 204
+    expect clerk.put(path, `{"title":"Pay","date":"1970-01-01","rulebook":"usual"}`).status() == 204
+    for number in [3, 2, 1] {
+      expect clerk.delete("{path}/entries/{number}").status() == 204
+    }
+
+    expect clerk.delete(path).status() == 204
+    expect public_pages() == before
+  })
+}

@@ -1,5 +1,5 @@
-// The routes by which clerks record meetings.
-import error
+// The routes by which clerks record open meetings and closed sessions. Both are recorded alike,
+// each in its own archive.
 import json { Json }
 import time { Date }
 import server/http { Created, Reply, Request, Response }
@@ -13,78 +13,134 @@ import ./names { Id, Label }
 import ./state { database }
 
 pub fn add_routes(edit router: http.Router<Text>) {
-  router.write("POST /meetings", add_meeting)
-  router.write("PUT /meetings/:id", correct_meeting)
-  router.write("DELETE /meetings/:id", remove_meeting)
+  add_open_routes(edit router)
+  add_closed_routes(edit router)
+}
 
-  // allow(mass-assignment): a clerk writes the whole of an entry.
-  router.write("POST /meetings/:id/entries", add_entry)
+// allow(mass-assignment): a clerk writes the whole of an entry.
+fn add_open_routes(edit router: http.Router<Text>) {
+  router.write("POST /meetings", (clerk: Clerk, request: Request, new: NewMeeting) => {
+    write(clerk, request, :open, :add_meeting(new))
+  })
 
-  // allow(mass-assignment): a clerk writes the whole of an entry.
-  router.write("PUT /meetings/:id/entries/:number", correct_entry)
-  router.write("DELETE /meetings/:id/entries/:number", strike_entry)
+  router.write(
+    "PUT /meetings/:id",
+    (clerk: Clerk, request: Request, id: Id, new: MeetingDetails) => {
+      write(clerk, request, :open, :correct_meeting(id, new))
+    },
+  )
+
+  router.write("DELETE /meetings/:id", (clerk: Clerk, request: Request, id: Id) => {
+    write(clerk, request, :open, :remove_meeting(id))
+  })
+
+  router.write(
+    "POST /meetings/:id/entries",
+    (clerk: Clerk, request: Request, id: Id, entry: Entry) => {
+      write(clerk, request, :open, :add_entry(id, entry))
+    },
+  )
+
+  router.write(
+    "PUT /meetings/:id/entries/:number",
+    (clerk: Clerk, request: Request, id: Id, number: Int, entry: Entry) => {
+      write(clerk, request, :open, :correct_entry(id, number, entry))
+    },
+  )
+
+  router.write(
+    "DELETE /meetings/:id/entries/:number",
+    (clerk: Clerk, request: Request, id: Id, number: Int) => {
+      write(clerk, request, :open, :strike_entry(id, number))
+    },
+  )
+}
+
+// allow(mass-assignment): a clerk writes the whole of an entry.
+fn add_closed_routes(edit router: http.Router<Text>) {
+  router.write("POST /closed-sessions", (clerk: Clerk, request: Request, new: NewMeeting) => {
+    write(clerk, request, :closed, :add_meeting(new))
+  })
+
+  router.write(
+    "PUT /closed-sessions/:id",
+    (clerk: Clerk, request: Request, id: Id, new: MeetingDetails) => {
+      write(clerk, request, :closed, :correct_meeting(id, new))
+    },
+  )
+
+  router.write("DELETE /closed-sessions/:id", (clerk: Clerk, request: Request, id: Id) => {
+    write(clerk, request, :closed, :remove_meeting(id))
+  })
+
+  router.write(
+    "POST /closed-sessions/:id/entries",
+    (clerk: Clerk, request: Request, id: Id, entry: Entry) => {
+      write(clerk, request, :closed, :add_entry(id, entry))
+    },
+  )
+
+  router.write(
+    "PUT /closed-sessions/:id/entries/:number",
+    (clerk: Clerk, request: Request, id: Id, number: Int, entry: Entry) => {
+      write(clerk, request, :closed, :correct_entry(id, number, entry))
+    },
+  )
+
+  router.write(
+    "DELETE /closed-sessions/:id/entries/:number",
+    (clerk: Clerk, request: Request, id: Id, number: Int) => {
+      write(clerk, request, :closed, :strike_entry(id, number))
+    },
+  )
 }
 
 data NewMeeting is Json { id: Id, title: Label, date: Date, rulebook: Id }
-
-fn add_meeting(clerk: Clerk, request: Request, new: NewMeeting) -> Response {
-  write(clerk, request, (council, archive) => {
-    meeting = Meeting { title: new.title, date: new.date, rulebook: new.rulebook }
-    archive.add_meeting(council, new.id, meeting)
-    Created(new).respond()
-  })
-}
-
 data MeetingDetails is Json { title: Label, date: Date, rulebook: Id }
-
-fn correct_meeting(clerk: Clerk, request: Request, id: Id, new: MeetingDetails) -> Response {
-  write(clerk, request, (council, archive) => {
-    archive.correct_meeting(council, id, new.title, new.date, new.rulebook)
-    http.empty(204)
-  })
-}
-
-fn remove_meeting(clerk: Clerk, request: Request, id: Id) -> Response {
-  write(clerk, request, (_, archive) => {
-    archive.remove_meeting(id)
-    http.empty(204)
-  })
-}
-
 data AddedEntry is Json { number: Int }
-
-fn add_entry(clerk: Clerk, request: Request, id: Id, entry: Entry) -> Response {
-  write(clerk, request, (council, archive) => {
-    Created(AddedEntry { number: archive.add_entry(council, id, entry) }).respond()
-  })
-}
-
-fn correct_entry(clerk: Clerk, request: Request, id: Id, number: Int, entry: Entry) -> Response {
-  write(clerk, request, (council, archive) => {
-    archive.correct_entry(council, id, number, entry)
-    http.empty(204)
-  })
-}
-
-fn strike_entry(clerk: Clerk, request: Request, id: Id, number: Int) -> Response {
-  write(clerk, request, (council, archive) => {
-    archive.strike_entry(council, id, number)
-    http.empty(204)
-  })
-}
 
 // Like the server's other errors, and it also says which entry and member are at fault.
 data Refusal is Json { error: Reason, message: Text, entry: Int, member: Id? }
 
-inline fn write(
-  clerk: Clerk,
-  request: Request,
-  change: pure fn(Council, edit Archive) -> Response fails error.Error | Problem,
-) -> Response {
+type Kind = open | closed
+
+type Revision =
+  | add_meeting(NewMeeting)
+  | correct_meeting(Id, MeetingDetails)
+  | remove_meeting(Id)
+  | add_entry(Id, Entry)
+  | correct_entry(Id, Int, Entry)
+  | strike_entry(Id, Int)
+
+fn write(clerk: Clerk, request: Request, kind: Kind, revision: Revision) -> Response {
   database.write(request, clerk, (state, _) => {
-    change(state.council, edit state.open) catch Problem(problem) {
+    match kind {
+      :open => apply(revision, state.council, edit state.open)
+      :closed => apply(revision, copy state.council, edit state.closed_sessions(clerk))
+    } catch Problem(problem) {
+      // The store discards a change that's answered with a 409.
       Problem { entry, reason, member } = problem
       http.json(409, json.encode(Refusal { error: reason, message: reason.message, entry, member }))
     }
   })
+}
+
+fn apply(revision: Revision, council: Council, edit archive: Archive) -> Response {
+  match revision {
+    :add_meeting(new) => {
+      meeting = Meeting { title: new.title, date: new.date, rulebook: new.rulebook }
+      archive.add_meeting(council, new.id, meeting)
+      return Created(new).respond()
+    }
+    :correct_meeting(id, new) =>
+      archive.correct_meeting(council, id, new.title, new.date, new.rulebook)
+    :remove_meeting(id) => archive.remove_meeting(id)
+    :add_entry(id, entry) => {
+      return Created(AddedEntry { number: archive.add_entry(council, id, entry) }).respond()
+    }
+    :correct_entry(id, number, entry) => archive.correct_entry(council, id, number, entry)
+    :strike_entry(id, number) => archive.strike_entry(council, id, number)
+  }
+
+  http.empty(204)
 }

@@ -1,4 +1,5 @@
 // The stored data, and the rules that every change to it has to pass.
+import server/http
 import server/saved_state { Tx }
 import server/store
 import ./archive { Archive }
@@ -9,8 +10,18 @@ pub const clerk_role = 1
 // A head clerk can also add and remove clerks.
 pub const head_clerk_role = 2
 
-pub type State { pub council: Council = Council {}, pub open: Archive = Archive {} }
+// Closed sessions have an archive of their own, so that no public list or total has to remember to
+// leave them out.
+pub type State {
+  pub council: Council = Council {},
+  pub open: Archive = Archive {},
+  closed: Archive = Archive {},
+}
+
 pub State is store.Tables
+
+// The only way to the closed sessions. A Staff value comes only from a clerk's request.
+pub fn State.closed_sessions(self, _clerk: http.Staff<Text>) -> edit Archive { @closed }
 
 pub const database = saved_state.Database<State>.new()
 
@@ -18,18 +29,28 @@ pub State is saved_state.Stored {
   keeps_members = true  // The library's "members" are the clerks' accounts.
 
   fn rules(before: State, after: State, edit tx: Tx) {
-    State { council, open } = after  // A new field won't compile until it's listed here.
+    State { council, open, closed } = after  // A new field won't compile until it's listed here.
 
-    is_unchanged =
+    is_public_unchanged =
       is_council_unchanged(before.council, council) and is_archive_unchanged(before.open, open)
-    tx.guard_rule("only a clerk changes the record", tx.role >= clerk_role or is_unchanged)
+    is_closed_unchanged = is_archive_unchanged(before.closed, closed)
+    tx.guard_rule(
+      "only a clerk changes the record",
+      tx.role >= clerk_role or (is_public_unchanged and is_closed_unchanged),
+    )
+
+    tx.guard_rule(
+      "a change to a closed session changes nothing public",
+      is_public_unchanged or is_closed_unchanged,
+    )
 
     rulebooks_stay = council.rulebooks.all_old_rows(before.council.rulebooks, _ => false)
     tx.guard_rule("a rulebook is never edited or removed", rulebooks_stay)
 
     tx.guard_rule(
       "an entry has a meeting, and a meeting has a rulebook",
-      keeps_references(council, before.open, open),
+      keeps_references(council, before.open, open)
+        and keeps_references(council, before.closed, closed),
     )
 
     tx.guard_rule(

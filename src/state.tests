@@ -47,6 +47,7 @@ test "only a clerk changes the record" {
   expect is_allowed(role, state => put_rulebook(edit state, "second")) == (role > 0)
   expect is_allowed(role, state => add_meeting(edit state.open, "june")) == (role > 0)
   expect is_allowed(role, state => add_entry(edit state.open, "may", 2)) == (role > 0)
+  expect is_allowed(role, state => add_meeting(edit state.closed, "june")) == (role > 0)
   expect is_allowed(role, _ => {})
 }
 
@@ -69,4 +70,16 @@ test "an entry has a meeting, and a meeting has a rulebook" {
   expect not is_allowed(1, state => add_entry(edit state.open, "june", 1))
   expect not is_allowed(1, state => add_meeting(edit state.open, "june", "second"))
   expect not is_allowed(1, state => state.open.meetings.remove("may"))
+  expect not is_allowed(1, state => add_entry(edit state.closed, "may", 1))
+}
+
+test "a change to a closed session changes nothing public" {
+  expect not is_allowed(1, state => {
+    add_meeting(edit state.closed, "may")
+    if each(true, false) {
+      add_entry(edit state.open, "may", 2)
+    } else {
+      add_member(edit state, "bo")
+    }
+  })
 }

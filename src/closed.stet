@@ -1,0 +1,41 @@
+// The routes by which clerks read the record of closed sessions.
+import server/http { Request, Response }
+import server/verbs { Verbs }
+import ./clerks { Clerk }
+import ./meeting_views { Instant, MeetingQuestion, Paging }
+import ./names { Id }
+import ./state { database }
+
+pub fn add_routes(edit router: http.Router<Text>) {
+  router.read("GET /closed-sessions", (clerk: Clerk, request: Request, paging: Paging) => {
+    ask(clerk, request, :list(paging))
+  })
+
+  router.read("GET /closed-sessions/:id", (clerk: Clerk, request: Request, id: Id) => {
+    ask(clerk, request, :summary(id))
+  })
+
+  router.read(
+    "GET /closed-sessions/:id/floor",
+    (clerk: Clerk, request: Request, id: Id, when: Instant) => ask(
+      clerk,
+      request,
+      :floor(id, when),
+    ),
+  )
+
+  router.read("GET /closed-sessions/:id/entries", (clerk: Clerk, request: Request, id: Id) => {
+    ask(clerk, request, :entries(id))
+  })
+
+  router.read(
+    "GET /closed-sessions/:id/votes/:motion",
+    (clerk: Clerk, request: Request, id: Id, motion: Id) => ask(clerk, request, :vote(id, motion)),
+  )
+}
+
+fn ask(clerk: Clerk, request: Request, question: MeetingQuestion) -> Response {
+  database.read(request, state => {
+    meeting_views.answer(state.council, state.closed_sessions(clerk), question)
+  })
+}
