@@ -12,6 +12,7 @@ import server/saved_state
 import ./clerks
 import ./closed
 import ./council_routes
+import ./privacy
 import ./public
 import ./recording
 import ./state { clerk_role, database, head_clerk_role }

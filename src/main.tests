@@ -1,6 +1,7 @@
 // These tests run the real server on a simulated network, disk and clock.
 import json
 import server/scenarios { Reply, TestClient, anonymous, as_user, kill, start }
+import server/two_worlds
 import ./entries { Entry }
 import ./samples { arrive, leave, poll, propose, recuse }
 
@@ -433,5 +434,21 @@ test "only clerks see a closed session, and nothing done to it shows in public" 
 
     expect clerk.delete(path).status() == 204
     expect public_pages() == before
+  })
+}
+
+// This runs with the session and without it, and has a guest try every route, including new ones.
+test "the public can't tell that a closed session took place" with scenarios {
+  set_time_limit(5m)
+  two_worlds.run(with_server, worlds => {
+    clerk = set_up_council()
+    record_two_meetings(clerk)
+    _ = worlds.secretly(owner: clerk, outsiders: [anonymous()], () => {
+      record(clerk, "/closed-sessions/pay", [arrive(0, "ann bo eve"), propose(1, "raise")])
+
+      clerk.post("/closed-sessions/pay/entries", json.encode(poll(2, "raise", "ann eve", "bo")))
+    })
+
+    expect clerk.post("/meetings", meeting_body("later")).status() == 201
   })
 }

@@ -43,6 +43,7 @@ pub fn add_routes(edit router: http.Router<Text>) {
   })
 }
 
+// privacy.stet proves that no answer depends on a closed session, so add a case for each new route.
 pub type Question = meetings(MeetingQuestion) | report(Report)
 
 fn ask(request: Request, question: Question) -> Response {
