@@ -1,5 +1,8 @@
 // These tests run the real server on a simulated network, disk and clock.
 import json
+import tasks
+import server/access_test { Customer }
+import server/request_search
 import server/scenarios { Reply, TestClient, anonymous, as_user, kill, start }
 import server/two_worlds
 import ./entries { Entry }
@@ -450,5 +453,109 @@ test "the public can't tell that a closed session took place" with scenarios {
     })
 
     expect clerk.post("/meetings", meeting_body("later")).status() == 201
+  })
+}
+
+// With `only: []` there are no faults, and just the order of the server's tasks changes.
+test "when clerks post a member's recusal and their ballot at once, only one is kept"
+    with scenarios {
+  with_server(() => {
+    head = set_up_council()
+    _ = add_clerk(head, "deputy")
+    posts = [(head, recuse(2, "a", "ann")), (log_in("deputy"), poll(3, "a", "ann bo"))]
+    record(head, "/meetings/may", [arrive(0, "ann bo cy"), propose(1, "a")])
+    statuses = simulate(only: [], () => tasks.map_index(2, i => {
+      posts[i].0.post("/meetings/may/entries", json.encode(posts[i].1)).status()
+    }))
+
+    expect statuses.sorted() == [201, 409]
+    expect anonymous().get("/meetings/may").json_at("problems") == "[]"
+  })
+}
+
+fn post_arrival(clerk: TestClient, member: Str) -> Reply {
+  clerk.with_header("idempotency-key", member)
+    .post("/meetings/may/entries", json.encode(arrive(0, member)))
+}
+
+// Each run has a different fault, such as a crash, a power loss, a full disk or a failed sync.
+test "whatever fails, an acknowledged entry is kept and a retry doesn't save it twice"
+    with scenarios {
+  with_server(() => {
+    clerk = set_up_council()
+    record(clerk, "/meetings/may", [])
+    names = ["ann", "bo", "cy"]
+    replies = simulate(() => tasks.map_index(3, i => post_arrival(clerk, names[i])))
+
+    saved = anonymous().get("/meetings/may/entries")
+    for i, reply in replies {
+      if reply.end is :status(201) { expect saved.contains("[\"{names[i]}\"]") }
+    }
+
+    numbers = tasks.map_index(3, i => post_arrival(clerk, names[i]).int_at("number"))
+    expect numbers.sorted() == [1, 2, 3]
+    expect anonymous().get("/meetings/may/entries").int_at("entries.size") == 3
+  })
+}
+
+// The search below learns from this how to make a working request for each route.
+fn set_up_clerk(name: Str) -> Customer {
+  head = log_in("head")
+  _ = add_clerk(head, name)
+  passwords =
+    json.object().put("old_password", "{name} password").put("new_password", "{name}'s own")
+  clerk = as_user(name).with_login(log_in(name).post("/password", passwords.finish()))
+  for list in ["/meetings", "/closed-sessions"] {
+    path = "{list}/{name}"
+    record(clerk, path, [
+      arrive(0, "ann bo cy di"),
+      propose(1, "a"),
+      recuse(2, "a", "di"),
+      poll(3, "a", "ann bo", "cy"),
+      leave(4, "di"),
+    ])
+
+    _ = clerk.put("{path}/entries/5", json.encode(leave(5, "cy")))
+    _ = clerk.put(path, `{"title":"Budget","date":"1970-01-01","rulebook":"usual"}`)
+    record(clerk, "{path}-empty", [])
+  }
+
+  Customer { people: [head, clerk] }
+}
+
+fn with_council(scene: fn()) {
+  with_server(() => {
+    _ = set_up_council()
+    scene()
+  })
+}
+
+test "no sequence of requests breaks a rule, or gets a 500" (seed: request_search.Seed)
+    with scenarios {
+  set_time_limit(5m)
+  request_search.run(with_council, seed, set_up_clerk)
+}
+
+test "only a clerk can use a route that writes" with scenarios {
+  with_server(() => {
+    record_two_meetings(set_up_council())
+    var routes: List<(Text, Text)> = [
+      ("POST", "/members"),
+      ("PUT", "/members/ann"),
+      ("POST", "/rulebooks"),
+    ]
+    for list in ["/meetings", "/closed-sessions"] {
+      routes.extend([("POST", "{list}"), ("POST", "{list}/first/entries")])
+      for method in ["PUT", "DELETE"] {
+        routes.extend([("{method}", "{list}/first"), ("{method}", "{list}/first/entries/1")])
+      }
+    }
+
+    forger = anonymous().with_header("authorization", "Bearer made-up")
+    for (method, path) in routes {
+      for client in [anonymous(), forger] {
+        expect client.call(method, path, "\{}").status() == 401
+      }
+    }
   })
 }
