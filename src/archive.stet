@@ -43,7 +43,7 @@ pub fn Archive.meetings_between(
 }
 
 pub fn Archive.entries_of(self, id: Id) -> List<NumberedEntry> {
-  @entries.all().under(id).to_list().map((((_, number), entry)) => NumberedEntry { number, entry })
+  @entries.all().under(id).map(row => NumberedEntry { number: row.key().1, entry: row.value() })
 }
 
 pub fn Meeting.rules(self, council: Council) -> Rulebook {
@@ -112,10 +112,13 @@ pub fn Archive.strike_entry(edit self, council: Council, id: Id, number: Int) {
 // discard the change. A meeting can already have problems, if a member's term was corrected, and
 // those don't stop a clerk from going on, or from mending them one at a time.
 fn Archive.revise(edit self, council: Council, id: Id, change: fn(edit Archive)) {
-  roster = council.roster()
-  known = Set.of(@minutes(council, roster, id).problems)
+  (before, roster) = (copy self, council.roster())
   change(edit self)
-  for problem in @minutes(council, roster, id).problems {
+  problems = @minutes(council, roster, id).problems
+  if problems.is_empty() { return }  // This is usual, and saves a second replay.
+
+  known = Set.of(before.minutes(council, roster, id).problems)
+  for problem in problems {
     if not known.has(problem) { fail problem }
   }
 }

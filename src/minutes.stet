@@ -43,11 +43,12 @@ pub type Minutes {
 }
 
 // Entries that have the same time take effect in the order of their numbers.
-pub fn in_order(entries: [NumberedEntry]) -> List<NumberedEntry> {
-  entries.sorted_by(it => (it.entry.at(), it.number))
+pub fn in_order(take entries: List<NumberedEntry>) -> List<NumberedEntry> {
+  entries.sort_by(it => (it.entry.at(), it.number))
+  entries
 }
 
-pub fn Minutes.of(roster: Roster, rules: Rulebook, entries: [NumberedEntry]) -> Minutes {
+pub fn Minutes.of(roster: Roster, rules: Rulebook, take entries: List<NumberedEntry>) -> Minutes {
   var minutes = Minutes {}
   for NumberedEntry { number, entry } in in_order(entries) {
     minutes.apply(roster, rules, number, entry) catch reason {
@@ -151,11 +152,12 @@ fn Minutes.attendance_of(self, member: Id) -> Attendance {
 pub fn floor_at(
   roster: Roster,
   rules: Rulebook,
-  entries: [NumberedEntry],
+  take entries: List<NumberedEntry>,
   at: Moment,
   motion: Id?,
 ) -> Floor? {
-  so_far = Minutes.of(roster, rules, entries.filter(it => it.entry.at() <= at))
+  entries.retain(it => it.entry.at() <= at)
+  so_far = Minutes.of(roster, rules, entries)
   if motion is some(id) and not so_far.agenda.has(id) { return none }
   so_far.floor(at, motion)
 }

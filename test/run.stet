@@ -1,5 +1,6 @@
-// Runs the built server, for what a simulation can't show: real sockets and files. It starts in an
-// empty folder, with the program's path in PROGRAM, a free port in PORT, and its address in URL.
+// Runs the built server, for what a simulation can't show: real sockets and files, and the
+// largest council and meeting that the limits allow. It starts in an empty folder, with the
+// program's path in PROGRAM, a free port in PORT, and its address in URL.
 import exec
 import json { Json }
 import settings
@@ -25,12 +26,108 @@ fn start() -> exec.Child {
   server
 }
 
+const council_size = 1_000
+const vote_count = 999  // With their motions and two arrivals, these fill a meeting.
+const entries = "/meetings/full/entries"
+
+fn post(api: web.Client, path: Url, body: json.Whole) { _ = api.post_json<json.Tree>(path, body) }
+
+fn member_id(number: Int) -> Text { "{number}".pad_start(40, '0') }
+
+fn entry(kind: Str) -> json.Writer {
+  json.object().put("type", kind).put("at", "2027-01-12T19:00:00Z")
+}
+
+fn add_members(api: web.Client, first: Int, end: Int) -> List<Text> {
+  term = json.decode<json.Tree>(`{"starts":"2020-01-01T00:00:00Z"}`)
+  ids = List.filled_by(end - first, place => member_id(first + place))
+  for id in ids {
+    member = json.object().put("id", id).put("name", "n".repeat(1_000)).put("terms", [term])
+    post(api, "/members", member.finish())
+  }
+
+  ids
+}
+
+fn add_vote(api: web.Client, number: Int, yes: List<Text>, no: List<Text>) {
+  motion = entry("motion").put("motion", "m{number}").put("title", "t".repeat(1_000))
+  post(api, entries, motion.put("majority", "simple").finish())
+  post(
+    api,
+    entries,
+    entry("vote").put("motion", "m{number}").put("yes", yes).put("no", no).finish(),
+  )
+}
+
+// Most members are added last, with terms that reach back, since every write replays the meeting.
+fn fill(api: web.Client) {
+  post(
+    api,
+    "/rulebooks",
+    `{"id":"usual","quorum":{"needs":{"members":2},"recused":"not_counted"},"majorities":{"simple":{"needs":{"more_than":"1/2"},"of":"votes_cast"}}}`,
+  )
+  post(api, "/meetings", `{"id":"full","title":"Full","date":"2027-01-12","rulebook":"usual"}`)
+  early = add_members(api, 0, 2)
+  post(api, entries, entry("arrival").put("members", early).finish())
+  for number in 1..vote_count { add_vote(api, number, [early[0]], [early[1]]) }
+
+  everyone = early + add_members(api, 2, council_size)
+  post(api, entries, entry("arrival").put("members", everyone).finish())
+  add_vote(api, vote_count, everyone[..501], everyone[501..])
+}
+
+fn check_count(
+  api: web.Client,
+  path: Url,
+  wanted: Int,
+  find: fn(json.Node) -> Int fails json.Error,
+) {
+  found = find(json.parse(api.get(path).body).root())
+  if found != wanted { panic("a count is {found}, and not {wanted}") }
+}
+
 fn main() {
   url = settings.url("URL") else panic("URL isn't set")
-  var api = web.Client { site: web.site(url) }, server = start()
-  token = api.post_json<Session>("/login", `{"name":"head","password":"a long password"}`).token
-  api.auth = web.bearer_from_secret(copy token, url)
-  _ = api.post_json<json.Tree>("/members", `{"id":"ann","name":"Ann","terms":[]}`)
+  public = web.Client { site: web.site(url) }
+  var clerk = copy public, server = start()
+  token = public.post_json<Session>("/login", `{"name":"head","password":"a long password"}`).token
+  clerk.auth = web.bearer_from_secret(copy token, url)
+  fill(clerk)
+
+  one_more = entry("departure").put("members", [member_id(0)]).finish()
+  refusal = clerk.send(entries, web.Request { method: "POST", body: :json(one_more) })
+  if refusal.status() != 409 { panic("a full meeting didn't refuse another entry") }
+
+  // It's all really on the disk.
+  _ = exec.stop(server, :kill, 0s)
+  server = start()
+  check_count(
+    public,
+    "/meetings/full",
+    998,
+    it => it.at("votes").item(0).at("tally").at("absent").int(),
+  )
+  check_count(public, entries, 2_000, it => it.at("entries").item(1_999).at("number").int())
+  check_count(public, "/meetings/full/votes/m999", 501, it => it.at("tally").at("yes").int())
+  check_count(
+    public,
+    "/meetings/full/floor?at=2027-01-12T20:00:00Z",
+    council_size,
+    it => it.at("quorum").at("counted").int(),
+  )
+  check_count(
+    public,
+    "/participation",
+    vote_count,
+    it => it.at("members").item(0).at("votes").at("yes").int(),
+  )
+  check_count(public, "/agreement", 499_500, it => it.at("matching_pairs").int())
+  check_count(
+    public,
+    "/decisive-votes",
+    499,
+    it => it.at("meetings").item(0).at("votes").item(998).at("tally").at("no").int(),
+  )
 
   if exec.stop(server, :term, 10s) is not :exited(0) { panic("the server didn't stop cleanly") }
 }
