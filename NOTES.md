@@ -18,3 +18,34 @@
 5. Only clerks see anything of a closed session, and it never affects a public total.
 6. Only clerks change the record, and what they've been told is saved is never lost.
 7. Adopting new rules doesn't change the outcome of an earlier vote.
+
+## Other rules that a user would notice
+- A term includes its start and not its end, and may begin or end during a meeting.
+- Entries take effect in the order of their times, and then of their numbers, so one can be posted
+  late. A corrected entry keeps its number. No earlier version of an entry is kept.
+- An entry's time, in UTC, has to be within two days of its meeting's date when it's posted.
+- A second arrival of someone who is in the room changes nothing, as at a roll call after a recess.
+- Someone who could vote, and isn't listed in the vote, is abstaining.
+- A motion is voted on once. It has to be entered before a recusal from it, so enter it early for a
+  conflict that's declared at the start. A recusal is refused if it's timed after the vote.
+- A recusal lasts for one meeting, and the member needn't have come to it. If they're out of the room
+  for a motion that it doesn't cover, they're absent from that one.
+- A correction to a member's terms is never refused for what's on record, and recounts past votes.
+  Entries that no longer fit show as the meeting's `problems`. Any other write that would add a
+  problem is refused.
+- Correcting which rulebook a meeting uses judges its votes again.
+- No threshold is met by nobody, so a motion with no yes fails.
+- A member is decisive if they could vote, and another ballot of theirs alone would have changed the
+  outcome. That can be someone who abstained.
+- A vote is contested if it has a quorum, a yes and a no. Two members agree or disagree on it only if
+  both said yes or no. Pairs who never did aren't listed.
+- A void vote counts toward participation, and not toward decisive votes or agreement.
+- `percent_present` is the share of votes that a member was there for, leaving out their recusals.
+- A meeting counts for whoever was in office between its first and last entries. They attended if
+  they ever arrived. Otherwise they missed it, unless they were recused from all of its motions.
+- The public sees each entry of an open meeting at once, including a recusal's reason. It can't see
+  that a closed session took place. Closed sessions have no totals, even for clerks.
+- A member is never deleted. One who was added by mistake can be given no terms.
+- Ids are 1 to 40 of a-z, 0-9, - and _. A name, title or reason has up to 1,000 bytes, and a request
+  64 KiB. There can be 1,000 members with 50 terms each, 1,000 rulebooks with 50 majorities each, and
+  2,000 entries in a meeting.

@@ -1,4 +1,104 @@
 # Council Voting Records
 
-An HTTP service that derives attendance, quorum and voting agreement from a clerk's running record
-of who entered, left, stepped aside and voted.
+An HTTP service for one council. Clerks post who entered, left, stepped aside and voted. The service
+works out who could vote at each moment, and checks each outcome against the council's own rules.
+Anyone can read each member's participation, the votes in which one person was decisive, and who
+tends to agree with whom. Closed sessions are for clerks alone.
+
+## Running it
+    stet build
+    HEAD_CLERK_NAME=head HEAD_CLERK_PASSWORD='a long password' tmp/main
+
+It listens on `HOST` (127.0.0.1) and `PORT` (8080), and keeps its data in the folder `DATA` (data).
+The head clerk's account is made the first time that its name is given. In another shell:
+
+```sh
+api=http://127.0.0.1:8080
+token=$(curl -s $api/login --json '{"name":"head","password":"a long password"}' |
+  sed 's/.*"token":"\([^"]*\)".*/\1/')
+post() { curl -s -H "Authorization: Bearer $token" "$api$1" --json "$2"; echo; }
+
+for id in ann bo cy di eve; do
+  post /members '{"id":"'$id'","name":"Councillor '$id'","terms":[{"starts":"2026-01-01T00:00:00Z"}]}'
+done
+post /rulebooks '{"id":"2026","quorum":{"needs":{"more_than":"1/2"},"recused":"not_counted"},
+  "majorities":{"simple":{"needs":{"more_than":"1/2"},"of":"votes_cast"}}}'
+post /meetings '{"id":"jan","title":"Regular meeting","date":"2027-01-05","rulebook":"2026"}'
+
+log=/meetings/jan/entries
+post $log '{"type":"arrival","at":"2027-01-05T19:00:00Z","members":["ann","bo","cy","di"]}'
+post $log '{"type":"motion","at":"2027-01-05T19:10:00Z","motion":"park","title":"Buy the park","majority":"simple"}'
+post $log '{"type":"recusal","at":"2027-01-05T19:11:00Z","motion":"park","member":"di","reason":"Owns the land"}'
+post $log '{"type":"departure","at":"2027-01-05T19:11:00Z","members":["di"]}'
+post $log '{"type":"vote","at":"2027-01-05T19:30:00Z","motion":"park","yes":["ann","bo"],"no":["cy"],"declared":"carried"}'
+
+curl -s $api/meetings/jan/votes/park  # carried 2 to 1, with Di recused and Eve absent
+curl -s "$api/meetings/jan/floor?at=2027-01-05T19:20:00Z&motion=park"
+curl -s "$api/participation?member=di"
+curl -s $api/decisive-votes
+curl -s $api/agreement
+```
+
+## Routes
+| Anyone may `GET` | For |
+|-|-|
+| `/members`, `/rulebooks` | The members with their terms, and the council's rules |
+| `/meetings` | Meetings, latest first |
+| `/meetings/:id` | Attendance, each vote's result, and any problems in the record |
+| `/meetings/:id/entries` | The clerk's entries, in order |
+| `/meetings/:id/votes/:motion` | One vote, with each member's position |
+| `/meetings/:id/floor?at=&motion=` | Who could vote at a moment, and whether they made a quorum. `motion` is optional |
+| `/participation` | Each member's meetings, ballots and decisive votes |
+| `/decisive-votes` | The votes that one member could have swung, by meeting |
+| `/agreement` | Pairs of members, those who agree most first. It takes `min_votes`, and a `limit` of up to 1,000 |
+
+The last three take `member`, and the dates `from` and `to`. `/meetings` and `/decisive-votes` come
+in pages of `limit` meetings (50, and up to 200): pass a reply's `next` as `cursor`.
+
+| A clerk may | To |
+|-|-|
+| `POST /members`, `PUT /members/:id` | Add a member, or replace their `name` and `terms` (`starts`, and perhaps `ends`) |
+| `POST /rulebooks` | Adopt rules. A rulebook never changes, so new rules get a new id |
+| `POST /meetings`, `PUT` or `DELETE /meetings/:id` | Add a meeting, replace its `title`, `date` and `rulebook`, or remove an empty one |
+| `POST /meetings/:id/entries`, `PUT` or `DELETE /meetings/:id/entries/:number` | Add, correct or strike an entry |
+| Use every `/meetings` route as `/closed-sessions` | Record and read a closed session |
+| `POST /login`, `/logout` or `/password` | Sign in or out, or send an `old_password` and a `new_password` |
+| `GET /clerks` | List the clerks. The head clerk may also `POST` a `name` and a `password`, or `DELETE /clerks/:id` |
+
+To retry a write safely, send an `Idempotency-Key` header. A refusal has an `error` code and a
+`message`. If an entry contradicts the record, as a ballot from someone who has left does, the 409
+also names the `entry` and any `member` at fault.
+
+**Entries** have the five shapes above. A vote may also list who is `abstaining`, and `declared` is
+the chair's `carried` or `failed`. A motion that amends, postpones or reconsiders another names it in
+`concerns`, and recusals from that one then cover it.
+
+**Rules.** `needs` is `{"more_than":"1/2"}`, `{"at_least":"2/3"}` or `{"members":5}`. A majority is
+`of` the `votes_cast`, or of those `present` and able to vote, `not_recused` or `in_office`. A quorum
+is of those in office, and its `recused` members are `counted_if_present`, `not_counted`, or
+`left_out` of both sides of the fraction.
+
+**Results.** A vote is `carried`, `failed`, or `void` for lack of a quorum. Its flags are `no_quorum`,
+`wrongly_declared` and `ballot_not_counted`. NOTES.md defines the other terms.
+
+## What's proved, and what's tested
+Given who is in the room and who is recused at a vote, these are proved:
+- Yes, no, abstaining, recused and absent add up exactly to the members in office at that time.
+- A recused member is counted as recused, and never as absent. A yes or a no counts only from a
+  member who is in office, in the room and not recused.
+- The vote is flagged exactly when it lacks the rulebook's quorum, and is carried exactly when it has
+  both the quorum and the majority. A declared result that differs is flagged.
+- Nobody is called decisive in a void vote, or in one that they couldn't take part in.
+
+These are proved too:
+- Adding a vote's roll to the totals raises a member's absences only if they were absent. Comparing
+  two members' positions counts a disagreement only for a yes against a no, so never for a recusal.
+- No reply from `/meetings` and the reads below it, `/participation`, `/decisive-votes` or
+  `/agreement` depends on what's stored about closed sessions. That says nothing of timing.
+
+Checked on every write: only a clerk changes the record, a rulebook never changes, and a change to a
+closed session changes nothing public.
+
+Only tested: finding who is in the room and who is recused from the entries, exactly who is decisive,
+and gathering votes into the reports (all against a plain model), attendance at meetings,
+percentages, the JSON, sign-in, and that acknowledged entries survive crashes and disk faults.
