@@ -42,7 +42,7 @@ fn add_members(api: web.Client, first: Int, end: Int) -> List<Text> {
   term = json.decode<json.Tree>(`{"starts":"2020-01-01T00:00:00Z"}`)
   ids = List.filled_by(end - first, place => member_id(first + place))
   for id in ids {
-    member = json.object().put("id", id).put("name", "n".repeat(1_000)).put("terms", [term])
+    member = json.object().put("id", id).put("name", "n".repeat(1_000)).put("terms", [copy term])
     post(api, "/members", member.finish())
   }
 
