@@ -324,6 +324,79 @@ test "the public sees who could vote at any moment, and whether they made a quor
   })
 }
 
+// Adds a rulebook whose one majority is more than half of `base`, and whose quorum is more than
+// half of the seats. Then it asks to move the meeting "may" to that rulebook.
+fn move_to_new_rules(
+  clerk: TestClient,
+  recused: Str,
+  base: Str,
+  majority: Str = "simple",
+) -> Reply {
+  body = `{"id":"new","quorum":{"needs":{"more_than":"1/2"},"recused":"RECUSED"},`
+    + `"majorities":{"NAME":{"needs":{"more_than":"1/2"},"of":"BASE"}}}`
+  filled_in = body.replace("RECUSED", recused).replace("NAME", majority).replace("BASE", base)
+  expect clerk.post("/rulebooks", filled_in).status() == 201
+  clerk.put("/meetings/may", `{"title":"May","date":"1970-01-01","rulebook":"new"}`)
+}
+
+test "a vote and the floor both treat a recusal as the meeting's quorum says" with scenarios {
+  (recused, quorum, outcome) = each(
+    ("counted_if_present", `{"needed":3,"counted":3}`, "carried"),
+    ("not_counted", `{"needed":3,"counted":2}`, "void"),
+    ("left_out", `{"needed":2,"counted":2}`, "carried"),
+  )
+
+  with_server(() => {
+    clerk = set_up_council()
+    record(clerk, "/meetings/may", [
+      arrive(0, "ann bo cy"),
+      propose(1, "a"),
+      recuse(1, "a", "cy"),
+      recuse(1, "a", "di"),
+      poll(2, "a", "ann bo"),
+    ])
+
+    expect move_to_new_rules(clerk, recused, "votes_cast").status() == 204
+    vote = anonymous().get("/meetings/may/votes/a")
+    expect vote.json_at("quorum") == quorum and vote.text_at("outcome") == outcome
+    floor = anonymous().get("/meetings/may/floor?at=1970-01-01T00:02:00Z&motion=a")
+    expect floor.json_at("quorum") == quorum
+    expect floor.json_at("has_quorum") == "{outcome != "void"}"
+  })
+}
+
+test "a vote's majority is a share of what the meeting's rulebook says" with scenarios {
+  (base, needed) = each(("votes_cast", 1), ("present", 2), ("not_recused", 3), ("in_office", 4))
+  with_server(() => {
+    clerk = set_up_council()
+    for id in ["fay", "gus"] { expect add_member(clerk, id).status() == 201 }
+    record(clerk, "/meetings/may", [
+      arrive(0, "ann bo cy di"),
+      propose(1, "a"),
+      recuse(1, "a", "di"),
+      recuse(1, "a", "eve"),
+      poll(2, "a", "ann"),
+    ])
+
+    expect move_to_new_rules(clerk, "left_out", base).status() == 204
+    vote = anonymous().get("/meetings/may/votes/a")
+    expect vote.int_at("majority.needed") == needed
+    expect vote.text_at("outcome") == if needed == 1 { "carried" } else { "failed" }
+  })
+}
+
+test "a meeting can't move to a rulebook that lacks one of its majorities" with scenarios {
+  with_server(() => {
+    clerk = set_up_council()
+    record(clerk, "/meetings/may", [arrive(0, "ann bo cy"), propose(1, "a"), poll(2, "a", "ann")])
+    before = anonymous().get("/meetings/may").body
+
+    refused = move_to_new_rules(clerk, "not_counted", "votes_cast", majority: "special")
+    expect refused.status() == 409 and refused.text_at("error") == "unknown_majority"
+    expect anonymous().get("/meetings/may").body == before
+  })
+}
+
 // Two meetings, a day apart. Eve comes to neither.
 fn record_two_meetings(clerk: TestClient) {
   record(clerk, "/meetings/first", [

@@ -66,6 +66,10 @@ test "what can't have happened is a problem" {
     (poll(5, "open", "", "cy"), :not_present, "cy"),
     (poll(5, "open", "bo"), :recused, "bo"),
     (poll(5, "open", "ann", "ann"), :two_ballots, "ann"),
+    (poll(10, "open", "", abstaining: "eve"), :not_in_office, "eve"),
+    (poll(5, "open", "", abstaining: "cy"), :not_present, "cy"),
+    (poll(5, "open", "", abstaining: "bo"), :recused, "bo"),
+    (poll(5, "open", "ann", abstaining: "ann"), :two_ballots, "ann"),
     (poll(0, "open", "ann"), :unknown_motion, none),
     (recuse(5, "new", "ann"), :unknown_motion, none),
     (propose(5, "new", concerns: "new"), :unknown_motion, none),

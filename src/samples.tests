@@ -43,8 +43,15 @@ pub fn recuse(at: Int, motion: Id, member: Id) -> Entry {
   :recusal(Recusal { at: minute(at), motion, member, reason: none })
 }
 
-pub fn poll(at: Int, motion: Id, yes: Str, no: Str = "") -> Entry {
-  :vote(Ballots { at: minute(at), motion, yes: ids(yes), no: ids(no), declared: none })
+pub fn poll(at: Int, motion: Id, yes: Str, no: Str = "", abstaining: Str = "") -> Entry {
+  :vote(Ballots {
+    at: minute(at),
+    motion,
+    yes: ids(yes),
+    no: ids(no),
+    abstaining: ids(abstaining),
+    declared: none,
+  })
 }
 
 pub fn numbered(entries: [Entry]) -> List<NumberedEntry> {
