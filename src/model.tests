@@ -1,0 +1,338 @@
+// A slow, plain version of the rules in NOTES.md. It keeps no running state, but looks each member
+// up in the entries afresh, and it calls none of the program's functions. Its replies have types of
+// their own, so that comparing JSON also catches a field that's renamed or filled in wrongly.
+import format
+import json { Json }
+import time { Date }
+import ./council { Term }
+import ./entries { Ballots, Declared, Entry, Motion }
+import ./names { Id }
+import ./rulebook { Majority, Quorum, Rulebook, Threshold }
+
+// Each member's terms, in the order of their ids.
+pub type Offices = Map<Id, List<Term>>
+
+pub data Cover is Json { id: Id, title: Text, date: Date, rulebook: Id }
+
+// One meeting, with all that its results depend on.
+pub data Sitting {
+  cover: Cover,
+  offices: Offices,
+  rules: Rulebook,
+  entries: Map<Int, Entry> = Map(),
+}
+
+pub fn time_of(entry: Entry) -> Moment {
+  match entry {
+    :arrival(it) => it.at
+    :departure(it) => it.at
+    :motion(it) => it.at
+    :recusal(it) => it.at
+    :vote(it) => it.at
+  }
+}
+
+fn Sitting.serves(self, who: Id, at: Moment) -> Bool {
+  (@offices.get(who) else []).any(term => {
+    term.starts <= at and not (term.ends is some(end) and end <= at)
+  })
+}
+
+fn is_in_room(past: [Entry], who: Id) -> Bool {
+  last = past.last_where(it => it is :arrival(moved) | :departure(moved) and moved.members.has(who))
+  last is some(:arrival(_))
+}
+
+fn motion_named(past: [Entry], id: Id) -> Motion? {
+  for entry in past {
+    if entry is :motion(motion) and motion.motion == id { return motion }
+  }
+
+  none
+}
+
+fn is_recused(past: [Entry], who: Id, id: Id) -> Bool {
+  past.any(entry => entry is :recusal(it) and it.motion == id and it.member == who)
+    or (motion_named(past, id)?.concerns is some(earlier) and is_recused(past, who, earlier))
+}
+
+// Why the whole of an entry is left out.
+fn Sitting.objection(self, past: [Entry], entry: Entry) -> Text? {
+  id = match entry {
+    :arrival(_) | :departure(_) => return none
+    :motion(it) => {
+      if motion_named(past, it.motion) is not none { return "repeated_motion" }
+      if it.concerns is some(other) and motion_named(past, other) is none {
+        return "unknown_motion"
+      }
+
+      return if @rules.majorities.has(it.majority) { none } else { "unknown_majority" }
+    }
+    :recusal(it) => it.motion
+    :vote(it) => it.motion
+  }
+
+  if motion_named(past, id) is none { return "unknown_motion" }
+  if past.any(other => other is :vote(it) and it.motion == id) { "already_voted" } else { none }
+}
+
+data Step { number: Int, entry: Entry, past: List<Entry>, objection: Text? }
+
+// Each entry in order, with the earlier ones that weren't left out.
+fn Sitting.steps(self) -> List<Step> {
+  var steps = List<Step>()
+  for (_, number) in @entries.map((number, entry) => (time_of(entry), number)).sorted() {
+    (entry, past) = (@entries[number], in_effect(steps))
+    steps.push(Step { number, entry, past, objection: @objection(past, entry) })
+  }
+
+  steps
+}
+
+fn in_effect(steps: [Step]) -> List<Entry> {
+  steps.filter(step => step.objection is none).map(step => step.entry)
+}
+
+fn Sitting.bar(self, past: [Entry], who: Id, at: Moment, motion: Id?) -> Text? {
+  if not @serves(who, at) { return "not_in_office" }
+  if motion is some(id) and is_recused(past, who, id) { return "recused" }
+  if is_in_room(past, who) { none } else { "not_present" }
+}
+
+pub data Fault is Json { entry: Int, reason: Text, member: Id? = none }
+
+pub fn Sitting.faults(self) -> List<Fault> { @steps().flat_map(step => @faults_of(step)) }
+
+fn Sitting.faults_of(self, step: Step) -> List<Fault> {
+  if step.objection is some(reason) { return [Fault { entry: step.number, reason }] }
+
+  named: List<Id> = match step.entry {
+    :arrival(it) | :departure(it) => it.members
+    :motion(_) => []
+    :recusal(it) => [it.member]
+    :vote(it) => it.yes + it.no + it.abstaining
+  }
+
+  var faults = List<Fault>()
+  for place, who in named {
+    is_repeat = named[..place].has(who)
+    reasons: List<Text?> = match step.entry {
+      :departure(_) => [
+        if is_repeat or not is_in_room(step.past, who) { "not_present" } else { none },
+      ]
+      :vote(it) => [
+        if is_repeat { "two_ballots" } else { none },
+        @bar(step.past, who, it.at, it.motion),
+      ]
+      else => [if @serves(who, time_of(step.entry)) { none } else { "not_in_office" }]
+    }
+
+    for reason in reasons.filter_map(it => it) {
+      faults.push(Fault { entry: step.number, reason, member: who })
+    }
+  }
+
+  faults
+}
+
+pub data Place is Json { member: Id, position: Text, is_present: Bool }
+
+fn Sitting.roll(self, past: [Entry], at: Moment, motion: Id?, yes: [Id], no: [Id]) -> List<Place> {
+  @offices.keys().filter(who => @serves(who, at)).map(who => {
+    position: Text = match @bar(past, who, at, motion) {
+      some(bar) => if bar == "recused" { "recused" } else { "absent" }
+      none => if yes.has(who) { "yes" } else if no.has(who) { "no" } else { "abstaining" }
+    }
+
+    Place { member: who, position, is_present: is_in_room(past, who) }
+  })
+}
+
+const choices: List<Text> = ["yes", "no", "abstaining"]
+
+// `positions` has spaces between them.
+pub fn count_of(roll: [Place], positions: Str) -> Int {
+  roll.count(place => positions.words().has(place.position))
+}
+
+pub data Counts is Json { yes: Int, no: Int, abstaining: Int, recused: Int, absent: Int }
+
+pub fn Counts.of(roll: [Place]) -> Counts {
+  Counts {
+    yes: count_of(roll, "yes"),
+    no: count_of(roll, "no"),
+    abstaining: count_of(roll, "abstaining"),
+    recused: count_of(roll, "recused"),
+    absent: count_of(roll, "absent"),
+  }
+}
+
+pub data Hurdle is Json { needed: Int, counted: Int }
+
+fn Hurdle.of(threshold: Threshold, counted: Int, out_of: Int) -> Hurdle {
+  var needed = 1
+  while match threshold {
+    :more_than(share) => needed * share.denominator <= out_of * share.numerator
+    :at_least(share) => needed * share.denominator < out_of * share.numerator
+    :members(members) => needed < members
+  } {
+    needed += 1
+  }
+
+  Hurdle { needed, counted }
+}
+
+fn Hurdle.is_cleared(self) -> Bool { @counted >= @needed }
+
+fn quorum_of(roll: [Place], quorum: Quorum) -> Hurdle {
+  voters = count_of(roll, "yes no abstaining")
+  match quorum.recused {
+    :counted_if_present => Hurdle.of(quorum.needs, roll.count(it => it.is_present), roll.size)
+    :not_counted => Hurdle.of(quorum.needs, voters, roll.size)
+    :left_out => Hurdle.of(quorum.needs, voters, roll.size - count_of(roll, "recused"))
+  }
+}
+
+fn support_of(roll: [Place], majority: Majority) -> Hurdle {
+  Hurdle.of(
+    majority.needs,
+    count_of(roll, "yes"),
+    count_of(roll, match majority.of {
+      :votes_cast => "yes no"
+      :present => "yes no abstaining"
+      :not_recused => "yes no abstaining absent"
+      :in_office => "yes no abstaining absent recused"
+    }),
+  )
+}
+
+fn outcome_of(roll: [Place], quorum: Quorum, majority: Majority) -> Text {
+  if not quorum_of(roll, quorum).is_cleared() { return "void" }
+  if support_of(roll, majority).is_cleared() { "carried" } else { "failed" }
+}
+
+pub data Result is Json {
+  meeting: Id,
+  motion: Id,
+  title: Text,
+  at: Moment,
+  outcome: Text,
+  declared: Declared?,
+  flags: List<Text>,
+  tally: Counts,
+  quorum: Hurdle,
+  majority: Hurdle,
+  decisive: List<Id>,
+}
+
+pub data Poll is Json { result: format.Flat<Result>, roll: List<Place> }
+
+pub fn Sitting.polls(self) -> List<Poll> {
+  @steps().filter_map(step => {
+    :vote(ballots) = step.entry else return none
+    if step.objection is none { some(@poll(step.past, ballots)) } else { none }
+  })
+}
+
+fn Sitting.poll(self, past: [Entry], ballots: Ballots) -> Poll {
+  Ballots { at, motion, yes, no, abstaining, declared } = ballots
+  moved = motion_named(past, motion) else panic("the vote wasn't left out")
+  (quorum, majority) = (@rules.quorum, @rules.majorities[moved.majority])
+  roll = @roll(past, at, motion, yes, no)
+  outcome = outcome_of(roll, quorum, majority)
+
+  var flags = List<Text>(), decisive = List<Id>()
+  if outcome == "void" { flags.push("no_quorum") }
+  if declared is some(said) and (said is :carried) != (outcome == "carried") {
+    flags.push("wrongly_declared")
+  }
+
+  if (yes + no + abstaining).any(who => @bar(past, who, at, motion) is not none) {
+    flags.push("ballot_not_counted")
+  }
+
+  for index, place in roll {
+    if choices.has(place.position) and choices.any(choice => {
+      var other = copy roll
+      other[index].position = choice
+      outcome_of(other, quorum, majority) != outcome
+    }) {
+      decisive.push(place.member)
+    }
+  }
+
+  Poll {
+    result: format.Flat(Result {
+      meeting: @cover.id,
+      motion,
+      title: moved.title,
+      at,
+      outcome,
+      declared,
+      flags,
+      tally: Counts.of(roll),
+      quorum: quorum_of(roll, quorum),
+      majority: support_of(roll, majority),
+      decisive,
+    }),
+    roll,
+  }
+}
+
+pub fn Sitting.attendance(self) -> Map<Id, Text> {
+  var attendance = Map<Id, Text>()
+  times = @entries.values().map(entry => time_of(entry))
+  (first, last) = (times.min() else return attendance, times.max() else return attendance)
+  past = in_effect(@steps())
+  motions = past.filter_map(entry => if entry is :motion(it) { some(copy it.motion) } else { none })
+  for who, terms in @offices {
+    if not @serves(who, first) and not terms.any(term => first <= term.starts <= last) { continue }
+    has_come = past.any(entry => entry is :arrival(it) and it.members.has(who))
+    is_excused = not motions.is_empty() and motions.all(id => is_recused(past, who, id))
+    attendance[who] = if has_come { "attended" } else if is_excused { "recused" } else { "missed" }
+  }
+
+  attendance
+}
+
+pub data Overview is Json {
+  cover: format.Flat<Cover>,
+  attendance: Map<Id, Text>,
+  votes: List<Result>,
+  problems: List<Fault>,
+}
+
+pub fn Sitting.overview(self) -> Overview {
+  Overview {
+    cover: format.Flat(@cover),
+    attendance: @attendance(),
+    votes: @polls().map(poll => poll.result.value),
+    problems: @faults(),
+  }
+}
+
+pub data Room is Json {
+  can_vote: List<Id>,
+  recused: List<Id>,
+  absent: List<Id>,
+  quorum: Hurdle,
+  has_quorum: Bool,
+}
+
+pub fn Sitting.room(self, at: Moment, motion: Id?) -> Room? {
+  past = in_effect(@steps()).filter(entry => time_of(entry) <= at)
+  if motion is some(id) and motion_named(past, id) is none { return none }
+  roll = @roll(past, at, motion, [], [])
+  quorum = quorum_of(roll, @rules.quorum)
+  Room {
+    can_vote: members_at(roll, "abstaining"),
+    recused: members_at(roll, "recused"),
+    absent: members_at(roll, "absent"),
+    quorum,
+    has_quorum: quorum.is_cleared(),
+  }
+}
+
+fn members_at(roll: [Place], position: Str) -> List<Id> {
+  roll.filter(place => place.position == position).map(place => place.member)
+}
