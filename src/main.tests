@@ -6,6 +6,7 @@ import server/request_search
 import server/scenarios { Reply, TestClient, anonymous, as_user, kill, start }
 import server/two_worlds
 import ./entries { Entry }
+import ./model_clerk { ModelClerk }
 import ./samples { arrive, leave, poll, propose, recuse }
 
 fn with_server(scene: fn()) {
@@ -472,6 +473,22 @@ test "the public sees which members tend to agree on contested questions" with s
         + `{"members":["ann","cy"],"agreed":0,"disagreed":2,"percent_agreed":0.0}]`
     expect anonymous().get("/agreement?member=bo").int_at("pairs.size") == 3
     expect anonymous().get("/agreement?to=1970-01-01").int_at("matching_pairs") == 3
+  })
+}
+
+test "the server matches the model as entries, terms and meetings are corrected" (seed: u64)
+    with scenarios {
+  set_time_limit(120s)
+  with_server(() => {
+    var clerk = ModelClerk(log_in("head"), seed)
+    for _ in 0..4 {
+      for _ in 0..30 { clerk.write() }
+      clerk.check_reads()
+    }
+
+    kill()
+    start([])
+    clerk.check_reads()
   })
 }
 

@@ -1,0 +1,158 @@
+// A clerk who makes random writes, to a running server and to the plain model alike, and expects
+// the same replies of both.
+import json { Json }
+import random { Rng }
+import time
+import server/scenarios { Reply, TestClient, anonymous }
+import ./council { Term }
+import ./draws
+import ./entries { NumberedEntry }
+import ./model { Cover, Fault, Offices, Sitting }
+import ./model_reports
+import ./names { Id }
+import ./rulebook { Majorities, Quorum, Rulebook }
+import ./samples { minute }
+
+data Book { path: Text, is_open: Bool, sitting: Sitting, last_number: Int = 0 }
+
+pub type ModelClerk {
+  client: TestClient,
+  rng: Rng,
+  offices: Offices,
+  rulebooks: Map<Id, Rulebook> = Map(),
+  books: List<Book> = [],
+}
+
+data MemberBody is Json { id: Id?, name: Text, terms: List<Term> }
+data RulebookBody is Json { id: Id, quorum: Quorum, majorities: Majorities }
+
+// Adds the members, two open meetings, and a closed session that has the same id as one of those.
+pub fn ModelClerk.new(client: TestClient, seed: u64) -> ModelClerk {
+  var rng = random.new(seed)
+  var clerk = ModelClerk { client, offices: draws.offices(edit rng), rng }
+  for id, terms in clerk.offices {
+    expect client.post("/members", json.encode(MemberBody { id, name: id, terms })).status() == 201
+  }
+
+  for (list, id) in [("/meetings", "may"), ("/meetings", "june"), ("/closed-sessions", "may")] {
+    cover = clerk.draw_cover(id)
+    expect client.post(list, json.encode(cover)).status() == 201
+    sitting = Sitting { cover, offices: clerk.offices, rules: clerk.rulebooks[cover.rulebook] }
+    clerk.books.push(Book { path: "{list}/{id}", is_open: list == "/meetings", sitting })
+  }
+
+  clerk
+}
+
+// This adopts a new rulebook for it, which mustn't change any other meeting.
+fn ModelClerk.draw_cover(edit self, id: Id) -> Cover {
+  rulebook: Id = "rules-{@rulebooks.size}"
+  rules = draws.rules(edit @rng)
+  body = RulebookBody { id: rulebook, quorum: rules.quorum, majorities: rules.majorities }
+  expect @client.post("/rulebooks", json.encode(body)).status() == 201
+  @rulebooks[rulebook] = rules
+  Cover { id, title: "Under {rulebook}", date: time.date(minute(1_440 * @rng.below(2))), rulebook }
+}
+
+pub fn ModelClerk.write(edit self) {
+  place = @rng.below(@books.size)
+  Book { path, last_number, .. } = copy @books[place]
+  var next = copy @books[place].sitting
+  action = if next.entries.is_empty() { 19 } else { @rng.below(20) }
+  match action {
+    0 | 1 => @correct_terms()
+    2 => {
+      next.cover = @draw_cover(next.cover.id)
+      next.rules = @rulebooks[next.cover.rulebook]
+      Cover { title, date, rulebook, .. } = next.cover
+      body = json.object().put("title", title).put("date", "{date}").put("rulebook", rulebook)
+      _ = @settle(place, next, @client.put(path, body.finish()), 204)
+    }
+    3..=6 => {
+      number = draws.one_of(edit @rng, next.entries.keys())
+      _ = next.entries.swap_remove(number)
+      if action == 3 {
+        _ = @settle(place, next, @client.delete("{path}/entries/{number}"), 204)
+      } else {
+        entry = draws.entry(edit @rng, next)
+        next.entries[number] = entry
+        _ = @settle(place, next, @client.put("{path}/entries/{number}", json.encode(entry)), 204)
+      }
+    }
+    else => {
+      entry = draws.entry(edit @rng, next)
+      next.entries[last_number + 1] = entry
+      reply = @client.post("{path}/entries", json.encode(entry))
+      if @settle(place, next, reply, 201) {
+        expect reply.int_at("number") == last_number + 1
+        @books[place].last_number += 1
+      }
+    }
+  }
+
+  expect @client.get(path).body == json.encode(@books[place].sitting.overview())
+}
+
+// This is never refused.
+fn ModelClerk.correct_terms(edit self) {
+  id = draws.one_of(edit @rng, draws.member_ids)
+  terms = draws.terms(edit @rng)
+  body = json.encode(MemberBody { id: none, name: id, terms })
+  expect @client.put("/members/{id}", body).status() == 204
+  @offices[id] = terms
+  for edit book in @books { book.sitting.offices[id] = terms }
+}
+
+// A write is refused exactly if it adds a problem. Returns whether it was kept.
+fn ModelClerk.settle(edit self, place: Int, next: Sitting, reply: Reply, success: Int) -> Bool {
+  known = @books[place].sitting.faults()
+  if next.faults().first_where(fault => not known.has(fault)) is some(fault) {
+    expect reply.status() == 409
+    expect reply.text_at("error") == fault.reason and reply.int_at("entry") == fault.entry
+    if fault.member is some(member) { expect reply.text_at("member") == member }
+    return false
+  }
+
+  expect reply.status() == success
+  @books[place].sitting = next
+  true
+}
+
+// Reads each meeting as a clerk or as the public, and the reports, which leave the closed one out.
+pub fn ModelClerk.check_reads(edit self) {
+  for Book { path, is_open, sitting, .. } in @books {
+    reader = if is_open { anonymous() } else { copy @client }
+    expect reader.get(path).body == json.encode(sitting.overview())
+
+    entries = sitting.entries.map((number, entry) => NumberedEntry { number, entry })
+    expect reader.get("{path}/entries").json_at("entries")
+      == json.encode(entries.sorted_by(it => (model.time_of(it.entry), it.number)))
+
+    for poll in sitting.polls() {
+      (motion, at) = (poll.result.value.motion, poll.result.value.at)
+      expect reader.get("{path}/votes/{motion}").body == json.encode(poll)
+      expect reader.get("{path}/floor?at={at}&motion={motion}").body
+        == json.encode(sitting.room(at, motion))
+    }
+  }
+
+  open = @books.filter(book => book.is_open).map(book => book.sitting)
+  @check_reports("", open, none)
+
+  member = draws.one_of(edit @rng, draws.member_ids)
+  date = time.date(minute(1_440 * @rng.below(2)))
+  @check_reports(
+    "?member={member}&from={date}&to={date}",
+    open.filter(it => it.cover.date == date),
+    member,
+  )
+}
+
+fn ModelClerk.check_reports(self, query: Str, sittings: [Sitting], member: Id?) {
+  expect anonymous().get("/participation{query}").json_at("members")
+    == model_reports.participation(@offices, sittings, member)
+  expect anonymous().get("/decisive-votes{query}").json_at("meetings")
+    == model_reports.decisive_votes(sittings, member)
+  expect anonymous().get("/agreement{query}").body
+    == model_reports.agreement(@offices, sittings, member)
+}
