@@ -34,24 +34,28 @@ pub State is saved_state.Stored {
     is_public_unchanged =
       is_council_unchanged(before.council, council) and is_archive_unchanged(before.open, open)
     is_closed_unchanged = is_archive_unchanged(before.closed, closed)
-    tx.guard_rule(
+    kept_clerks_only = tx.keeps_rule(
       "only a clerk changes the record",
       tx.role >= clerk_role or (is_public_unchanged and is_closed_unchanged),
     )
+    proved require kept_clerks_only
 
-    tx.guard_rule(
+    kept_closed_apart = tx.keeps_rule(
       "a change to a closed session changes nothing public",
       is_public_unchanged or is_closed_unchanged,
     )
+    proved require kept_closed_apart
 
     rulebooks_stay = council.rulebooks.all_old_rows(before.council.rulebooks, _ => false)
-    tx.guard_rule("a rulebook is never edited or removed", rulebooks_stay)
+    kept_rulebooks_stay = tx.keeps_rule("a rulebook is never edited or removed", rulebooks_stay)
+    proved require kept_rulebooks_stay
 
-    tx.guard_rule(
+    kept_references = tx.keeps_rule(
       "an entry has a meeting, and a meeting has a rulebook",
       keeps_references(council, before.open, open)
         and keeps_references(council, before.closed, closed),
     )
+    proved require kept_references
 
     tx.guard_rule(
       "the number of rulebooks is limited",
