@@ -4,8 +4,9 @@
 import json { Json }
 import ./council { Roster }
 import ./entries { Ballots, Declared, Entry, Motion, Movement, NumberedEntry, Recusal }
+import ./history
 import ./names { Id }
-import ./rulebook { Majority, Rulebook }
+import ./rulebook { Rulebook }
 import ./vote { Floor, Vote }
 
 pub table Reason   | message: Str {
@@ -25,12 +26,7 @@ pub Problem is Json
 
 pub data RecordedVote { motion: Motion, at: Moment, declared: Declared?, vote: Vote }
 
-type Business {
-  motion: Motion,
-  majority: Majority,
-  recused: Set<Id> = Set(),
-  is_voted: Bool = false,
-}
+type Business { motion: Motion, recused: Set<Id> = Set(), is_voted: Bool = false }
 
 // A meeting, as far as it has been replayed.
 pub type Minutes {
@@ -40,17 +36,40 @@ pub type Minutes {
   agenda: Map<Id, Business> = Map(),
   pub readonly votes: List<RecordedVote> = [],
   pub readonly problems: List<Problem> = [],
+  pub readonly past: ProofOnly<List<Entry>> = proof_only([]),
 }
+  claim history.is_orderly(@past)
+  claim every member: Id { @present.has(member) == history.is_in_room(@past, member) }
+  claim every member: Id { @arrived.has(member) == history.has_arrived(@past, member) }
+  claim every id: Id { @agenda.get(id)?.motion == history.motion_named(@past, id) }
+  claim every id, business in @agenda { business.is_voted == history.has_vote(@past, id) }
+  claim every id, business in @agenda {
+    every member: Id {
+      business.recused.has(member) == history.has_recusal(@past, member, id)
+    }
+  }
 
 // Entries that have the same time take effect in the order of their numbers.
 pub fn in_order(take entries: List<NumberedEntry>) -> List<NumberedEntry> {
+  claim is_permutation(result, old entries)
+  claim every i in 1..result.size {
+    (first, second) = (result[i - 1], result[i])
+    first.entry.at() < second.entry.at()
+      or (first.entry.at() == second.entry.at() and first.number <= second.number)
+  }
+
   entries.sort_by(it => (it.entry.at(), it.number))
   entries
 }
 
 pub fn Minutes.of(roster: Roster, rules: Rulebook, take entries: List<NumberedEntry>) -> Minutes {
+  claim result.past == history.in_effect(in_order(old entries), rules)
+
+  ordered = in_order(entries)
   var minutes = Minutes {}
-  for NumberedEntry { number, entry } in in_order(entries) {
+  for place, NumberedEntry { number, entry } in ordered {
+    invariant minutes.past == history.in_effect(ordered[..place], rules)
+
     minutes.apply(roster, rules, number, entry) catch reason {
       minutes.problems.push(Problem { entry: number, reason })
     }
@@ -61,25 +80,15 @@ pub fn Minutes.of(roster: Roster, rules: Rulebook, take entries: List<NumberedEn
 
 // Fails with a Reason if the whole entry has to be left out.
 fn Minutes.apply(edit self, roster: Roster, rules: Rulebook, number: Int, entry: Entry) {
+  claim succeeds == history.takes_effect(old @past, rules, entry)
+  claim @past == if succeeds { old @past + [entry] } else { old @past }
+
   @span = (@span?.0 else entry.at(), entry.at())
   match entry {
-    :arrival(arrival) => for member in arrival.members {
-      @arrived.add(member)
-      @present.add(member)
-      @check_in_office(roster, number, member, arrival.at)
-    }
-    :departure(departure) => for member in departure.members {
-      if @present.has(member) {
-        _ = @present.swap_remove(member)
-      } else {
-        @note(number, :not_present, member)
-      }
-    }
+    :arrival(arrival) => @add_arrival(roster, number, arrival)
+    :departure(departure) => @add_departure(number, departure)
     :motion(motion) => @add_motion(rules, motion)
-    :recusal(recusal) => {
-      @awaiting_vote(recusal.motion).recused.add(recusal.member)
-      @check_in_office(roster, number, recusal.member, recusal.at)
-    }
+    :recusal(recusal) => @add_recusal(roster, number, recusal)
     :vote(ballots) => @add_vote(roster, rules, number, ballots)
   }
 }
@@ -92,24 +101,52 @@ fn Minutes.check_in_office(edit self, roster: Roster, number: Int, member: Id, a
   if not council.holds_office(roster, member, at) { @note(number, :not_in_office, member) }
 }
 
+fn Minutes.add_arrival(edit self, roster: Roster, number: Int, arrival: Movement) {
+  @arrived.extend(arrival.members)
+  @present.extend(arrival.members)
+  @past = proof_only(@past + [Entry.arrival(arrival)])
+  for member in arrival.members { @check_in_office(roster, number, member, arrival.at) }
+}
+
+fn Minutes.add_departure(edit self, number: Int, departure: Movement) {
+  var not_there = List<Id>()
+  for place, member in departure.members {
+    invariant every other: Id {
+      @present.has(other)
+        == ((old @present).has(other) and not departure.members[..place].has(other))
+    }
+
+    if not @present.swap_remove(member) { not_there.push(member) }
+  }
+
+  @past = proof_only(@past + [Entry.departure(departure)])
+  for member in not_there { @note(number, :not_present, member) }
+}
+
 fn Minutes.add_motion(edit self, rules: Rulebook, motion: Motion) {
   if @agenda.has(motion.motion) { fail Reason.repeated_motion }
   if motion.concerns is some(earlier) and not @agenda.has(earlier) { fail Reason.unknown_motion }
-  majority = rules.majorities.get(motion.majority) else fail Reason.unknown_majority
-  @agenda[motion.motion] = Business { motion, majority }
+  if not rules.majorities.has(motion.majority) { fail Reason.unknown_majority }
+  proof history.lineage_has_links(@past, motion.motion)
+  @agenda[motion.motion] = Business { motion }
+  @past = proof_only(@past + [Entry.motion(motion)])
 }
 
-fn Minutes.awaiting_vote(self, motion: Id) -> edit Business fails Reason {
-  edit business = @agenda.get(motion) else fail Reason.unknown_motion
+fn awaiting_vote(agenda: Map<Id, Business>, motion: Id) -> edit Business fails Reason {
+  edit business = agenda.get(motion) else fail Reason.unknown_motion
   if business.is_voted { fail Reason.already_voted }
   business
 }
 
+fn Minutes.add_recusal(edit self, roster: Roster, number: Int, recusal: Recusal) {
+  awaiting_vote(edit @agenda, recusal.motion).recused.add(recusal.member)
+  @past = proof_only(@past + [Entry.recusal(recusal)])
+  @check_in_office(roster, number, recusal.member, recusal.at)
+}
+
 fn Minutes.add_vote(edit self, roster: Roster, rules: Rulebook, number: Int, ballots: Ballots) {
-  edit business = @awaiting_vote(ballots.motion)
-  business.is_voted = true
-  motion = copy business.motion
-  majority = business.majority
+  motion = copy awaiting_vote(@agenda, ballots.motion).motion
+  majority = rules.majorities.get(motion.majority) else panic("add_motion found the majority")
 
   floor = @floor(ballots.at, ballots.motion)
   var seen = Set<Id>()
@@ -126,6 +163,8 @@ fn Minutes.add_vote(edit self, roster: Roster, rules: Rulebook, number: Int, bal
 
   taken = vote.take_vote(roster, floor, ballots, rules.quorum, majority)
   @votes.push(RecordedVote { motion, at: ballots.at, declared: ballots.declared, vote: taken })
+  @agenda[ballots.motion].is_voted = true
+  @past = proof_only(@past + [Entry.vote(ballots)])
 }
 
 // A member who never came is `recused` if a recusal covered every motion.
@@ -164,8 +203,23 @@ pub fn floor_at(
 
 // A motion can only concern an earlier one, so the chain of them ends.
 fn Minutes.floor(self, at: Moment, motion: Id?) -> Floor {
+  claim result.at == at
+  claim every member: Id {
+    result.present.has(member) == history.is_in_room(@past, member)
+  }
+
+  claim every member: Id {
+    result.recused.has(member) == (motion is some(id) and history.is_recused(@past, member, id))
+  }
+
   var recused = Set<Id>(), next = copy motion
   while next is some(id) {
+    invariant every member: Id {
+      (motion is some(first) and history.is_recused(@past, member, first))
+        == (recused.has(member) or (next is some(rest) and history.is_recused(@past, member, rest)))
+    }
+
+    proof history.lineage_has_links(@past, id)
     business = @agenda.get(id) else panic("the motion is on the agenda")
     recused.add_all(business.recused)
     next = business.motion.concerns

@@ -1,0 +1,98 @@
+// What a meeting's entries mean, in terms that claims can use. None of this runs: minutes.stet
+// works the same things out in one pass, and is proved to agree with it.
+//
+// A `past` is the entries that have taken effect so far, in order.
+import ./entries { Entry, Motion, NumberedEntry }
+import ./names { Id }
+import ./rulebook { Rulebook }
+
+// The last arrival or departure that names them is an arrival.
+pub spec fn is_in_room(past: [Entry], member: Id) -> Bool {
+  last = past.last() else return false
+  if last is :arrival(arrival) and arrival.members.has(member) { return true }
+  if last is :departure(departure) and departure.members.has(member) { return false }
+  is_in_room(past[..past.size - 1], member)
+}
+
+pub spec fn has_arrived(past: [Entry], member: Id) -> Bool {
+  past.any(entry => entry is :arrival(arrival) and arrival.members.has(member))
+}
+
+pub spec fn motion_named(past: [Entry], id: Id) -> Motion? {
+  last = past.last() else return none
+  if last is :motion(motion) and motion.motion == id { return motion }
+  motion_named(past[..past.size - 1], id)
+}
+
+pub spec fn has_vote(past: [Entry], id: Id) -> Bool {
+  past.any(entry => entry is :vote(ballots) and ballots.motion == id)
+}
+
+pub spec fn has_recusal(past: [Entry], member: Id, id: Id) -> Bool {
+  past.any(
+    entry => entry is :recusal(recusal) and recusal.member == member and recusal.motion == id
+  )
+}
+
+// The motion, the one that it concerns, the one that that concerns, and so on.
+pub spec fn lineage(past: [Entry], id: Id) -> [Id] {
+  last = past.last() else return []
+  earlier = past[..past.size - 1]
+  if last is :motion(motion) and motion.motion == id {
+    if motion.concerns is some(other) { [id] + lineage(earlier, other) } else { [id] }
+  } else {
+    lineage(earlier, id)
+  }
+}
+
+pub spec fn is_recused(past: [Entry], member: Id, id: Id) -> Bool {
+  lineage(past, id).any(motion => has_recusal(past, member, motion))
+}
+
+// A motion is entered once, after any that it concerns. Its recusals follow, and then one vote.
+pub spec fn can_follow(past: [Entry], entry: Entry) -> Bool {
+  match entry {
+    :arrival(_) | :departure(_) => true
+    :motion(motion) => motion_named(past, motion.motion) is none
+      and (motion.concerns is not some(other) or motion_named(past, other) is not none)
+    :recusal(recusal) => awaits_vote(past, recusal.motion)
+    :vote(ballots) => awaits_vote(past, ballots.motion)
+  }
+}
+
+pub spec fn awaits_vote(past: [Entry], id: Id) -> Bool {
+  motion_named(past, id) is not none and not has_vote(past, id)
+}
+
+pub spec fn is_orderly(past: [Entry]) -> Bool {
+  last = past.last() else return true
+  earlier = past[..past.size - 1]
+  is_orderly(earlier) and can_follow(earlier, last)
+}
+
+pub spec fn takes_effect(past: [Entry], rules: Rulebook, entry: Entry) -> Bool {
+  can_follow(past, entry)
+    and (entry is not :motion(motion) or rules.majorities.has(motion.majority))
+}
+
+// The past that these entries make, when they're taken in this order.
+pub spec fn in_effect(entries: [NumberedEntry], rules: Rulebook) -> [Entry] {
+  last = entries.last() else return []
+  past = in_effect(entries[..entries.size - 1], rules)
+  if takes_effect(past, rules, last.entry) { past + [last.entry] } else { past }
+}
+
+// Later entries don't change a motion's lineage, so it can be followed one link at a time.
+pub proof fn lineage_has_links(past: [Entry], id: Id) {
+  require is_orderly(past)
+  claim match motion_named(past, id) {
+    some(motion) => match motion.concerns {
+      some(other) =>
+        motion_named(past, other) is not none and lineage(past, id) == [id] + lineage(past, other)
+      none => lineage(past, id) == [id]
+    }
+    none => not has_vote(past, id) and every member: Id { not has_recusal(past, member, id) }
+  }
+
+  if not past.is_empty() { lineage_has_links(past[..past.size - 1], id) }
+}
