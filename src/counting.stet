@@ -23,13 +23,17 @@ pub data Tally {
 
 pub Tally is Json
 
+pub spec fn Tally.counts(self, roll: [Seat]) -> Bool {
+  @yes == roll.count(seat => seat.position is :yes)
+    and @no == roll.count(seat => seat.position is :no)
+    and @abstaining == roll.count(seat => seat.position is :abstaining)
+    and @recused == roll.count(seat => seat.position is :recused)
+    and @absent == roll.count(seat => seat.position is :absent)
+}
+
 pub fn Tally.of(roll: [Seat]) -> Tally {
   claim result.yes + result.no + result.abstaining + result.recused + result.absent == roll.size
-  claim result.yes == roll.count(seat => seat.position is :yes)
-  claim result.no == roll.count(seat => seat.position is :no)
-  claim result.abstaining == roll.count(seat => seat.position is :abstaining)
-  claim result.recused == roll.count(seat => seat.position is :recused)
-  claim result.absent == roll.count(seat => seat.position is :absent)
+  claim result.counts(roll)
 
   var tally = Tally {}
   for seat in roll { tally.add(seat.position) }

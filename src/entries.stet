@@ -25,7 +25,11 @@ pub data Ballots is Json {
   declared: Declared?,
 }
 
-pub fn Ballots.casters(self) -> List<Id> { [@yes, @no, @abstaining].flat_map(it => it) }
+pub fn Ballots.casters(self) -> List<Id> {
+  claim result == @yes + @no + @abstaining
+
+  [@yes, @no, @abstaining].flat_map(it => it)
+}
 
 pub type Entry =
   | arrival(Movement)

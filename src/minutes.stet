@@ -3,10 +3,12 @@
 // it.
 import json { Json }
 import ./council { Roster }
+import ./counting { Tally }
 import ./entries { Ballots, Declared, Entry, Motion, Movement, NumberedEntry, Recusal }
 import ./history
 import ./names { Id }
 import ./rulebook { Rulebook }
+import ./true_votes { are_results_of }
 import ./vote { Floor, Vote }
 
 pub table Reason   | message: Str {
@@ -25,6 +27,11 @@ pub data Problem { entry: Int, reason: Reason, member: Id? = none }
 pub Problem is Json
 
 pub data RecordedVote { motion: Motion, at: Moment, declared: Declared?, vote: Vote }
+
+spec fn RecordedVote.adds_up(self, roster: Roster) -> Bool {
+  Tally { yes, no, abstaining, recused, absent } = @vote.verdict.tally
+  yes + no + abstaining + recused + absent == roster.count((_, member) => member.is_in_office(@at))
+}
 
 type Business { motion: Motion, recused: Set<Id> = Set(), is_voted: Bool = false }
 
@@ -64,11 +71,17 @@ pub fn in_order(take entries: List<NumberedEntry>) -> List<NumberedEntry> {
 
 pub fn Minutes.of(roster: Roster, rules: Rulebook, take entries: List<NumberedEntry>) -> Minutes {
   claim result.past == history.in_effect(in_order(old entries), rules)
+  claim are_results_of(result.votes, roster, rules, result.past)
+
+  // Whatever the entries say, every member in office is counted once.
+  claim every recorded in result.votes { recorded.adds_up(roster) }
 
   ordered = in_order(entries)
   var minutes = Minutes {}
   for place, NumberedEntry { number, entry } in ordered {
     invariant minutes.past == history.in_effect(ordered[..place], rules)
+    invariant are_results_of(minutes.votes, roster, rules, minutes.past)
+    invariant every recorded in minutes.votes { recorded.adds_up(roster) }
 
     minutes.apply(roster, rules, number, entry) catch reason {
       minutes.problems.push(Problem { entry: number, reason })
@@ -82,6 +95,13 @@ pub fn Minutes.of(roster: Roster, rules: Rulebook, take entries: List<NumberedEn
 fn Minutes.apply(edit self, roster: Roster, rules: Rulebook, number: Int, entry: Entry) {
   claim succeeds == history.takes_effect(old @past, rules, entry)
   claim @past == if succeeds { old @past + [entry] } else { old @past }
+  claim if are_results_of(old @votes, roster, rules, old @past) {
+    are_results_of(@votes, roster, rules, @past)
+  }
+
+  claim if every recorded in old @votes { recorded.adds_up(roster) } {
+    every recorded in @votes { recorded.adds_up(roster) }
+  }
 
   @span = (@span?.0 else entry.at(), entry.at())
   match entry {
@@ -145,6 +165,14 @@ fn Minutes.add_recusal(edit self, roster: Roster, number: Int, recusal: Recusal)
 }
 
 fn Minutes.add_vote(edit self, roster: Roster, rules: Rulebook, number: Int, ballots: Ballots) {
+  claim if fails { identical(@votes, old @votes) }
+  claim if succeeds {
+    @votes.last() is some(recorded)
+      and identical(@votes, old @votes + [recorded])
+      and true_votes.is_result_of(recorded, ballots, roster, rules, old @past)
+      and recorded.adds_up(roster)
+  }
+
   motion = copy awaiting_vote(@agenda, ballots.motion).motion
   majority = rules.majorities.get(motion.majority) else panic("add_motion found the majority")
 

@@ -5,6 +5,7 @@ import ./counting { has_majority, has_quorum, Position, Seat, Tally, Verdict }
 import ./entries { Ballots, Declared }
 import ./names { Id }
 import ./rulebook { Majority, Quorum }
+import ./true_votes
 
 // How things stand at one moment, for one motion.
 pub data Floor { at: Moment, present: Set<Id>, recused: Set<Id> }
@@ -13,6 +14,7 @@ pub data Floor { at: Moment, present: Set<Id>, recused: Set<Id> }
 // is abstaining.
 pub fn Floor.call_roll(self, roster: Roster, yes: Set<Id>, no: Set<Id>) -> List<Seat> {
   claim result.map(seat => seat.member) == in_office(roster, @at)
+  claim true_votes.seats_everyone(result, roster, @at)
   claim every seat in result { @is_fair(seat, yes, no) }
 
   in_office(roster, @at).map(member => {
@@ -85,6 +87,15 @@ pub fn take_vote(
     some(:failed) => result.verdict.outcome is :carried
     none => false
   }
+
+  claim result.flags.has(:ballot_not_counted)
+    == any member in ballots.yes + ballots.no + ballots.abstaining {
+      not (council.holds_office(roster, member, floor.at)
+        and floor.present.has(member)
+        and not floor.recused.has(member))
+    }
+
+  claim (result.verdict.outcome is :void) == result.flags.has(:no_quorum)
 
   roll = floor.call_roll(roster, Set.of(ballots.yes), Set.of(ballots.no))
   verdict = counting.judge(roll, quorum, majority)

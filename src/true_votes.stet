@@ -1,0 +1,81 @@
+// What a meeting's votes have to be, given its entries, the members' terms and its rulebook. Like
+// history.stet, this is only for claims.
+import ./council { holds_office, Roster }
+import ./counting { has_majority, has_quorum, Position, Seat, Tally }
+import ./entries { Ballots, Entry }
+import ./history { is_in_room, is_recused, motion_named }
+import ./minutes { RecordedVote }
+import ./names { Id }
+import ./rulebook { Rulebook }
+
+// There's one seat for each member in office, and no other.
+pub spec fn seats_everyone(roll: [Seat], roster: Roster, at: Moment) -> Bool {
+  roll.size == roster.count((_, member) => member.is_in_office(at))
+    and (every seat in roll { holds_office(roster, seat.member, at) })
+    and every id, member in roster {
+      if member.is_in_office(at) { roll.any(seat => seat.member == id) }
+    }
+}
+
+spec fn position_in(ballots: Ballots, past: [Entry], member: Id) -> Position {
+  if is_recused(past, member, ballots.motion) { return :recused }
+  if not is_in_room(past, member) { return :absent }
+  if ballots.yes.has(member) { :yes } else if ballots.no.has(member) { :no } else { :abstaining }
+}
+
+pub spec fn can_vote(ballots: Ballots, roster: Roster, past: [Entry], member: Id) -> Bool {
+  holds_office(roster, member, ballots.at)
+    and is_in_room(past, member)
+    and not is_recused(past, member, ballots.motion)
+}
+
+// Everyone who is listed as yes, no or abstaining could vote.
+pub spec fn lists_only_voters(ballots: Ballots, roster: Roster, past: [Entry]) -> Bool {
+  every member in ballots.yes + ballots.no + ballots.abstaining {
+    can_vote(ballots, roster, past, member)
+  }
+}
+
+pub spec fn is_result_of(
+  recorded: RecordedVote,
+  ballots: Ballots,
+  roster: Roster,
+  rules: Rulebook,
+  past: [Entry],
+) -> Bool {
+  (roll, verdict, flags) = (recorded.vote.roll, recorded.vote.verdict, recorded.vote.flags)
+  majority = rules.majorities.get(recorded.motion.majority) else return false
+  is_quorate = has_quorum(roll, rules.quorum)
+  is_carried = is_quorate and has_majority(verdict.tally, majority)
+
+  motion_named(past, ballots.motion) == recorded.motion
+    and recorded.at == ballots.at
+    and recorded.declared == ballots.declared
+    and seats_everyone(roll, roster, ballots.at)
+    and (every seat in roll {
+      seat.position == position_in(ballots, past, seat.member)
+        and seat.is_present == is_in_room(past, seat.member)
+    })
+    and verdict.tally.counts(roll)
+    and (verdict.outcome is :void) == not is_quorate
+    and (verdict.outcome is :carried) == is_carried
+    and flags.has(:no_quorum) == not is_quorate
+    and flags.has(:wrongly_declared)
+      == (ballots.declared is some(declared) and (declared is :carried) != is_carried)
+    and flags.has(:ballot_not_counted) == not lists_only_voters(ballots, roster, past)
+}
+
+// Each vote entry has one result, in order, which follows from the entries before it.
+pub spec fn are_results_of(
+  votes: [RecordedVote],
+  roster: Roster,
+  rules: Rulebook,
+  past: [Entry],
+) -> Bool {
+  entry = past.last() else return votes.is_empty()
+  earlier = past[..past.size - 1]
+  :vote(ballots) = entry else return are_results_of(votes, roster, rules, earlier)
+  recorded = votes.last() else return false
+  is_result_of(recorded, ballots, roster, rules, earlier)
+    and are_results_of(votes[..votes.size - 1], roster, rules, earlier)
+}
