@@ -43,7 +43,17 @@ pub fn Archive.meetings_between(
 }
 
 pub fn Archive.entries_of(self, id: Id) -> List<NumberedEntry> {
-  @entries.all().under(id).map(row => NumberedEntry { number: row.key().1, entry: row.value() })
+  claim every it in result { @entries.row((id, it.number)) == it.entry }
+  claim every number: Int {
+    if @entries.row((id, number)) is not none { result.any(it => it.number == number) }
+  }
+
+  var entries = List<NumberedEntry>()
+  for ((_, number), entry) in take @entries.all().under(id).to_list() {
+    entries.push(NumberedEntry { number, entry })
+  }
+
+  entries
 }
 
 pub fn Meeting.rules(self, council: Council) -> Rulebook {
@@ -51,6 +61,14 @@ pub fn Meeting.rules(self, council: Council) -> Rulebook {
 }
 
 pub fn Archive.minutes(self, council: Council, roster: Roster, id: Id) -> Minutes {
+  // A meeting is judged by its own rulebook, and by no other.
+  claim match @meetings.row(id) {
+    some(meeting) => succeeds
+      and council.rulebooks.row(meeting.rulebook) is some(rules)
+      and identical(result, Minutes.of(roster, rules, @entries_of(id)))
+    none => fails
+  }
+
   Minutes.of(roster, @meeting(id).rules(council), @entries_of(id))
 }
 

@@ -45,4 +45,8 @@ pub type Council {
 
 pub Council is store.Tables
 
-pub fn Council.roster(self) -> Roster { @members.all().to_map() }
+pub fn Council.roster(self) -> Roster {
+  claim every id: Id { result.get(id) == @members.row(id) }
+
+  @members.all().to_map()
+}

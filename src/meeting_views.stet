@@ -5,12 +5,12 @@ import json { Json }
 import time { Date }
 import server/http { Response }
 import ./archive { Archive, Meeting }
-import ./council { Council }
+import ./council { Council, holds_office, Roster }
 import ./counting { Outcome, Position, Requirement, Seat, Tally }
 import ./entries { Declared, NumberedEntry }
 import ./minutes { Attendance, Problem, RecordedVote }
 import ./names { Id, Label }
-import ./vote { Flag }
+import ./vote { Flag, Floor }
 
 pub type PageSize = Int where 1 <= it <= 200
 pub data Paging is http.Query { cursor: Text = "", limit: PageSize = 50 }
@@ -122,13 +122,36 @@ data FloorView is Json {
   has_quorum: Bool,
 }
 
+spec fn FloorView.shows(self, floor: Floor, roster: Roster) -> Bool {
+  every member: Id {
+    is_in_office = holds_office(roster, member, floor.at)
+    (is_present, is_recused) = (floor.present.has(member), floor.recused.has(member))
+    @can_vote.has(member) == (is_in_office and is_present and not is_recused)
+      and @recused.has(member) == (is_in_office and is_recused)
+      and @absent.has(member) == (is_in_office and not is_present and not is_recused)
+  }
+}
+
 fn floor_view(council: Council, archive: Archive, id: Id, instant: Instant) -> FloorView {
+  claim if succeeds {
+    (roster, rules) = (council.roster(), archive.meeting(id).rules(council))
+    minutes.floor_at(roster, rules, archive.entries_of(id), instant.at, instant.motion)
+        is some(floor)
+      and result.shows(floor, roster)
+      and result.has_quorum
+        == counting.has_quorum(floor.call_roll(roster, Set(), Set()), rules.quorum)
+  }
+
   (roster, rules) = (council.roster(), archive.meeting(id).rules(council))
   floor =
     error.found(minutes.floor_at(roster, rules, archive.entries_of(id), instant.at, instant.motion))
 
   // With no ballots, everyone who can vote is abstaining.
   roll = floor.call_roll(roster, yes: Set(), no: Set())
+  prove every member: Id {
+    holds_office(roster, member, floor.at) == roll.any(seat => seat.member == member)
+  }
+
   quorum = counting.check_quorum(roll, rules.quorum)
   FloorView {
     can_vote: members_in(roll, :abstaining),
@@ -140,5 +163,9 @@ fn floor_view(council: Council, archive: Archive, id: Id, instant: Instant) -> F
 }
 
 fn members_in(roll: [Seat], position: Position) -> List<Id> {
+  claim every member: Id {
+    result.has(member) == roll.any(seat => seat.member == member and seat.position == position)
+  }
+
   roll.filter(seat => seat.position == position).map(seat => seat.member)
 }

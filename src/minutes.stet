@@ -214,6 +214,13 @@ fn Minutes.attendance_of(self, member: Id) -> Attendance {
   if is_covered and not @agenda.is_empty() { :recused } else { :missed }
 }
 
+spec fn is_floor_of(floor: Floor, past: [Entry], motion: Id?) -> Bool {
+  every member: Id {
+    floor.present.has(member) == history.is_in_room(past, member)
+      and floor.recused.has(member) == (motion is some(id) and history.is_recused(past, member, id))
+  }
+}
+
 // How things stood once every entry up to and including `at` had taken effect. Returns none if the
 // motion hadn't been entered by then.
 pub fn floor_at(
@@ -223,6 +230,10 @@ pub fn floor_at(
   at: Moment,
   motion: Id?,
 ) -> Floor? {
+  spec past = history.in_effect(in_order((old entries).filter(it => it.entry.at() <= at)), rules)
+  claim (result is none) == (motion is some(id) and history.motion_named(past, id) is none)
+  claim if result is some(floor) { floor.at == at and is_floor_of(floor, past, motion) }
+
   entries.retain(it => it.entry.at() <= at)
   so_far = Minutes.of(roster, rules, entries)
   if motion is some(id) and not so_far.agenda.has(id) { return none }
@@ -231,14 +242,7 @@ pub fn floor_at(
 
 // A motion can only concern an earlier one, so the chain of them ends.
 fn Minutes.floor(self, at: Moment, motion: Id?) -> Floor {
-  claim result.at == at
-  claim every member: Id {
-    result.present.has(member) == history.is_in_room(@past, member)
-  }
-
-  claim every member: Id {
-    result.recused.has(member) == (motion is some(id) and history.is_recused(@past, member, id))
-  }
+  claim result.at == at and is_floor_of(result, @past, motion)
 
   var recused = Set<Id>(), next = copy motion
   while next is some(id) {

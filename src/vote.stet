@@ -24,6 +24,18 @@ pub fn Floor.call_roll(self, roster: Roster, yes: Set<Id>, no: Set<Id>) -> List<
   })
 }
 
+// How members vote has no bearing on the quorum, so a floor and a vote on it agree about that.
+pub proof fn quorum_ignores_ballots(
+  floor: Floor,
+  roster: Roster,
+  yes: Set<Id>,
+  no: Set<Id>,
+  quorum: Quorum,
+) {
+  claim has_quorum(floor.call_roll(roster, yes, no), quorum)
+    == has_quorum(floor.call_roll(roster, Set(), Set()), quorum)
+}
+
 table position_of(is_recused: Bool, is_present: Bool, said_yes: Bool, said_no: Bool) -> Position {
   true  | _     | _     | _     => :recused
   false | false | _     | _     => :absent
