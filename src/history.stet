@@ -49,6 +49,13 @@ pub spec fn is_recused(past: [Entry], member: Id, id: Id) -> Bool {
   lineage(past, id).any(motion => has_recusal(past, member, motion))
 }
 
+// The meeting has a motion, and they're recused from every one.
+pub spec fn is_excused(past: [Entry], member: Id) -> Bool {
+  (any id: Id { motion_named(past, id) is not none }) and every id: Id {
+    motion_named(past, id) is none or is_recused(past, member, id)
+  }
+}
+
 // A motion is entered once, after any that it concerns. Its recusals follow, and then one vote.
 pub spec fn can_follow(past: [Entry], entry: Entry) -> Bool {
   match entry {
@@ -95,4 +102,19 @@ pub proof fn lineage_has_links(past: [Entry], id: Id) {
   }
 
   if not past.is_empty() { lineage_has_links(past[..past.size - 1], id) }
+}
+
+// Every lineage ends at a motion that concerns no other.
+pub proof fn lineage_has_root(past: [Entry], id: Id) {
+  require is_orderly(past), motion_named(past, id) is not none
+  claim any root in lineage(past, id) {
+    motion_named(past, root) is some(motion) and motion.concerns is none
+  }
+
+  earlier = past[..past.size - 1]
+  if past[past.size - 1] is :motion(motion) and motion.motion == id {
+    if motion.concerns is some(other) { lineage_has_root(earlier, other) }
+  } else {
+    lineage_has_root(earlier, id)
+  }
 }

@@ -198,8 +198,15 @@ fn Minutes.add_vote(edit self, roster: Roster, rules: Rulebook, number: Int, bal
 // A member who never came is `recused` if a recusal covered every motion.
 pub type Attendance = attended | recused | missed
 
+spec fn attendance_in(past: [Entry], member: Id) -> Attendance {
+  if history.has_arrived(past, member) { return :attended }
+  if history.is_excused(past, member) { :recused } else { :missed }
+}
+
 // Lists everyone who was in office at some time during the meeting.
 pub fn Minutes.attendance(self, roster: Roster) -> List<(Id, Attendance)> {
+  claim every (member, attendance) in result { attendance == attendance_in(@past, member) }
+
   (first, last) = @span else return []
   roster.filter_map((id, member) => {
     if member.serves_between(first, last) { some((copy id, @attendance_of(id))) } else { none }
@@ -207,6 +214,24 @@ pub fn Minutes.attendance(self, roster: Roster) -> List<(Id, Attendance)> {
 }
 
 fn Minutes.attendance_of(self, member: Id) -> Attendance {
+  claim result == attendance_in(@past, member)
+
+  prove every id, _ in @agenda {
+    any root in history.lineage(@past, id) {
+      @agenda.get(root) is some(it) and it.motion.concerns is none
+    }
+  } by {
+    history.lineage_has_root(@past, id)
+  }
+
+  prove every id, it in @agenda {
+    if it.motion.concerns is none {
+      history.is_recused(@past, member, id) == it.recused.has(member)
+    }
+  } by {
+    history.lineage_has_links(@past, id)
+  }
+
   if @arrived.has(member) { return :attended }
 
   // A motion that concerns another is covered by a recusal from that one.

@@ -2,6 +2,7 @@
 import json { Json }
 import ./council { Roster }
 import ./counting { Seat, Tally }
+import ./history
 import ./minutes { Minutes }
 import ./names { Id, Label }
 import ./percent { Percent }
@@ -17,6 +18,18 @@ pub type Totals {
 pub fn Totals.new() -> Totals { Totals {} }
 
 pub fn Totals.add_meeting(edit self, roster: Roster, minutes: Minutes) {
+  // Nobody misses a meeting that they came to, or from all of whose motions they were recused.
+  claim every member: Id {
+    if history.has_arrived(minutes.past, member) or history.is_excused(minutes.past, member) {
+      missed(@meetings, member) == missed(old @meetings, member)
+    }
+  }
+
+  claim every member: Id {
+    absences(@votes, member)
+      == absences(old @votes, member) + minutes.votes.sum(it => absences_in(it.vote.roll, member))
+  }
+
   for (member, attendance) in minutes.attendance(roster) {
     edit tally = @meetings.get_or_insert(member, MeetingTally {})
     match attendance {
@@ -32,14 +45,20 @@ pub fn Totals.add_meeting(edit self, roster: Roster, minutes: Minutes) {
   }
 }
 
+spec fn missed(meetings: Map<Id, MeetingTally>, member: Id) -> Int {
+  meetings.get(member)?.missed else 0
+}
+
+spec fn absences_in(roll: [Seat], member: Id) -> Int {
+  roll.count(seat => seat.member == member and seat.position is :absent)
+}
+
 spec fn absences(votes: Map<Id, Tally>, member: Id) -> Int { votes.get(member)?.absent else 0 }
 
 fn add_roll(edit votes: Map<Id, Tally>, roll: [Seat]) {
   // Nothing but an absence adds to a member's absences.
   claim every member: Id {
-    absences(votes, member)
-      == absences(old votes, member)
-        + roll.count(seat => seat.member == member and seat.position is :absent)
+    absences(votes, member) == absences(old votes, member) + absences_in(roll, member)
   }
 
   for seat in roll {
