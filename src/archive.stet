@@ -86,6 +86,8 @@ pub fn Archive.correct_meeting(
   date: Date,
   rulebook: Id,
 ) {
+  claim if succeeds { @has_no_new_problem(old self, council, id) }
+
   corrected = Meeting { ..@meeting(id), title, date, rulebook }
   check_rulebook(council, rulebook)
   @revise(council, id, archive => archive.meetings.put(id, corrected))
@@ -103,6 +105,8 @@ pub fn Archive.remove_meeting(edit self, id: Id) {
 
 // Returns the entry's number.
 pub fn Archive.add_entry(edit self, council: Council, id: Id, entry: Entry) -> Int {
+  claim if succeeds { @has_no_new_problem(old self, council, id) }
+
   var meeting = @meeting(id)
   check_time(meeting, entry)
   if @entries.count_under(id) >= max_entries {
@@ -110,26 +114,42 @@ pub fn Archive.add_entry(edit self, council: Council, id: Id, entry: Entry) -> I
   }
 
   meeting.last_entry_number += 1
-  @meetings.put(id, meeting)
-  @revise(council, id, archive => archive.entries.insert((id, meeting.last_entry_number), entry))
+  @revise(council, id, archive => {
+    archive.meetings.put(id, meeting)
+    archive.entries.insert((id, meeting.last_entry_number), entry)
+  })
+
   meeting.last_entry_number
 }
 
 pub fn Archive.correct_entry(edit self, council: Council, id: Id, number: Int, entry: Entry) {
+  claim if succeeds { @has_no_new_problem(old self, council, id) }
+
   if not @entries.has((id, number)) { fail error.not_found() }
   check_time(@meeting(id), entry)
   @revise(council, id, archive => archive.entries.put((id, number), entry))
 }
 
 pub fn Archive.strike_entry(edit self, council: Council, id: Id, number: Int) {
+  claim if succeeds { @has_no_new_problem(old self, council, id) }
+
   if not @entries.has((id, number)) { fail error.not_found() }
   @revise(council, id, archive => archive.entries.remove((id, number)))
+}
+
+spec fn Archive.has_no_new_problem(self, before: Archive, council: Council, id: Id) -> Bool {
+  roster = council.roster()
+  @minutes(council, roster, id) returns now and every problem in now.problems {
+    before.minutes(council, roster, id) returns was and was.problems.has(problem)
+  }
 }
 
 // Fails with the first Problem that the change adds to the meeting, and then the caller has to
 // discard the change. A meeting can already have problems, if a member's term was corrected, and
 // those don't stop a clerk from going on, or from mending them one at a time.
 fn Archive.revise(edit self, council: Council, id: Id, change: fn(edit Archive)) {
+  claim if succeeds { @has_no_new_problem(old self, council, id) }
+
   (before, roster) = (copy self, council.roster())
   change(edit self)
   problems = @minutes(council, roster, id).problems

@@ -8,7 +8,7 @@ import ./entries { Ballots, Declared, Entry, Motion, Movement, NumberedEntry, Re
 import ./history
 import ./names { Id }
 import ./rulebook { Rulebook }
-import ./true_votes { are_results_of }
+import ./true_votes { are_results_of, has_sound_ballots }
 import ./vote { Floor, Vote }
 
 pub table Reason   | message: Str {
@@ -76,12 +76,22 @@ pub fn Minutes.of(roster: Roster, rules: Rulebook, take entries: List<NumberedEn
   // Whatever the entries say, every member in office is counted once.
   claim every recorded in result.votes { recorded.adds_up(roster) }
 
+  // A record with no problems has had nothing left out: no entry, and no ballot.
+  claim if result.problems.is_empty() {
+    result.past == in_order(old entries).map(it => it.entry)
+      and has_sound_ballots(result.past, roster)
+  }
+
   ordered = in_order(entries)
   var minutes = Minutes {}
   for place, NumberedEntry { number, entry } in ordered {
     invariant minutes.past == history.in_effect(ordered[..place], rules)
     invariant are_results_of(minutes.votes, roster, rules, minutes.past)
     invariant every recorded in minutes.votes { recorded.adds_up(roster) }
+    invariant if minutes.problems.is_empty() {
+      minutes.past == ordered[..place].map(it => it.entry)
+        and has_sound_ballots(minutes.past, roster)
+    }
 
     minutes.apply(roster, rules, number, entry) catch reason {
       minutes.problems.push(Problem { entry: number, reason })
@@ -101,6 +111,11 @@ fn Minutes.apply(edit self, roster: Roster, rules: Rulebook, number: Int, entry:
 
   claim if every recorded in old @votes { recorded.adds_up(roster) } {
     every recorded in @votes { recorded.adds_up(roster) }
+  }
+
+  claim if succeeds and @problems.is_empty() {
+    (old @problems).is_empty()
+      and (entry is not :vote(ballots) or true_votes.are_sound(ballots, roster, old @past))
   }
 
   @span = (@span?.0 else entry.at(), entry.at())
@@ -165,6 +180,8 @@ fn Minutes.add_recusal(edit self, roster: Roster, number: Int, recusal: Recusal)
 }
 
 fn Minutes.add_vote(edit self, roster: Roster, rules: Rulebook, number: Int, ballots: Ballots) {
+  claim succeeds == history.awaits_vote(old @past, ballots.motion)
+  claim @past == if succeeds { old @past + [Entry.vote(ballots)] } else { old @past }
   claim if fails { identical(@votes, old @votes) }
   claim if succeeds {
     @votes.last() is some(recorded)
@@ -173,12 +190,24 @@ fn Minutes.add_vote(edit self, roster: Roster, rules: Rulebook, number: Int, bal
       and recorded.adds_up(roster)
   }
 
+  claim if succeeds and @problems.is_empty() {
+    (old @problems).is_empty() and true_votes.are_sound(ballots, roster, old @past)
+  }
+
   motion = copy awaiting_vote(@agenda, ballots.motion).motion
   majority = rules.majorities.get(motion.majority) else panic("add_motion found the majority")
 
   floor = @floor(ballots.at, ballots.motion)
   var seen = Set<Id>()
-  for member in ballots.casters() {
+  casters = ballots.casters()
+  for place, member in casters {
+    invariant every other: Id { seen.has(other) == casters[..place].has(other) }
+    invariant if @problems.is_empty() {
+      (old @problems).is_empty() and every other in casters[..place] {
+        floor.bar(roster, other) is none and casters[..place].count_of(other) == 1
+      }
+    }
+
     if seen.has(member) { @note(number, :two_ballots, member) }
     seen.add(member)
     match floor.bar(roster, member) {

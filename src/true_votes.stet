@@ -79,3 +79,17 @@ pub spec fn are_results_of(
   is_result_of(recorded, ballots, roster, rules, earlier)
     and are_results_of(votes[..votes.size - 1], roster, rules, earlier)
 }
+
+// Everyone who is listed could vote, and nobody is listed twice.
+pub spec fn are_sound(ballots: Ballots, roster: Roster, past: [Entry]) -> Bool {
+  listed = ballots.yes + ballots.no + ballots.abstaining
+  lists_only_voters(ballots, roster, past)
+    and every member in listed { listed.count_of(member) == 1 }
+}
+
+pub spec fn has_sound_ballots(past: [Entry], roster: Roster) -> Bool {
+  entry = past.last() else return true
+  earlier = past[..past.size - 1]
+  has_sound_ballots(earlier, roster)
+    and (entry is not :vote(ballots) or are_sound(ballots, roster, earlier))
+}
