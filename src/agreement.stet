@@ -1,6 +1,6 @@
 // How often each two members take the same side of a contested question.
 import json { Json }
-import ./counting { Position, Verdict }
+import ./counting { Position, Seat, Verdict }
 import ./names { Id }
 import ./percent { Percent }
 import ./vote { Vote }
@@ -17,13 +17,30 @@ pub type Agreement {
   concords: List<List<Concord>>,
   pub readonly contested_votes: Size = 0,
 }
+  claim @concords.size == @members.size
+  claim every place, row in @concords { row.size == place }
 
 pub fn Agreement.new(members: [Id]) -> Agreement {
   concords = List.filled_by(members.size, place => List.filled(place, Concord {}))
   Agreement { members: copy members, concords }
 }
 
+// This is also true of someone who has no seat.
+spec fn is_recused(roll: [Seat], member: Id) -> Bool {
+  every seat in roll { seat.member != member or seat.position is :recused }
+}
+
 pub fn Agreement.add_vote(edit self, vote: Vote) {
+  // A vote changes nothing between two members if either of them is recused from it.
+  claim @members == old @members
+  claim every place in 0..@members.size {
+    every other in 0..place {
+      if is_recused(vote.roll, @members[place]) or is_recused(vote.roll, @members[other]) {
+        @concords[place][other] == (old @concords)[place][other]
+      }
+    }
+  }
+
   if not is_contested(vote.verdict) { return }
 
   @contested_votes += 1
