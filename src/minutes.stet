@@ -35,7 +35,8 @@ spec fn RecordedVote.adds_up(self, roster: Roster) -> Bool {
 
 type Business { motion: Motion, recused: Set<Id> = Set(), is_voted: Bool = false }
 
-// A meeting, as far as it has been replayed.
+// A meeting, as far as it has been replayed. `past` is the entries that have taken effect, which
+// only proofs read. A method has to add its entry there before it calls another, such as `note`.
 pub type Minutes {
   span: (Moment, Moment)? = none,  // the times of the first and last entries
   arrived: Set<Id> = Set(),
@@ -82,17 +83,8 @@ pub fn Minutes.of(roster: Roster, rules: Rulebook, take entries: List<NumberedEn
       and has_sound_ballots(result.past, roster)
   }
 
-  ordered = in_order(entries)
   var minutes = Minutes {}
-  for place, NumberedEntry { number, entry } in ordered {
-    invariant minutes.past == history.in_effect(ordered[..place], rules)
-    invariant are_results_of(minutes.votes, roster, rules, minutes.past)
-    invariant every recorded in minutes.votes { recorded.adds_up(roster) }
-    invariant if minutes.problems.is_empty() {
-      minutes.past == ordered[..place].map(it => it.entry)
-        and has_sound_ballots(minutes.past, roster)
-    }
-
+  for NumberedEntry { number, entry } in in_order(entries) {
     minutes.apply(roster, rules, number, entry) catch reason {
       minutes.problems.push(Problem { entry: number, reason })
     }
@@ -245,6 +237,7 @@ pub fn Minutes.attendance(self, roster: Roster) -> List<(Id, Attendance)> {
 fn Minutes.attendance_of(self, member: Id) -> Attendance {
   claim result == attendance_in(@past, member)
 
+  // Every motion leads back to one that concerns no other, so it's enough to look at those.
   prove every id, _ in @agenda {
     any root in history.lineage(@past, id) {
       @agenda.get(root) is some(it) and it.motion.concerns is none
