@@ -34,6 +34,8 @@ pub fn Member.serves_between(self, first: Moment, last: Moment) -> Bool {
 pub type Roster = Map<Id, Member>
 
 pub fn holds_office(roster: Roster, id: Id, at: Moment) -> Bool {
+  claim result == any other, member in roster { other == id and member.is_in_office(at) }
+
   roster.get(id) is some(member) and member.is_in_office(at)
 }
 
