@@ -9,6 +9,9 @@
   in the public meeting too, or the member counts as abstaining there.
 - **Does the chair have a casting vote?** Not here, since a second ballot wouldn't add up to those
   in office. A tie that the chair declares carried is flagged.
+- **What if a term begins or ends during a meeting that the member stays away from?** They're
+  excused only if they're recused from all of its motions, even those outside their term. So someone
+  who is recused from every vote of their own can still be shown as having missed the meeting.
 
 ## Rules that must always hold
 1. For every vote, yes, no, abstaining, recused and absent add up exactly to those in office.

@@ -44,3 +44,16 @@ test "a meeting counts only for those in office during it, and only once it has 
   expect totals_for(each("eve", "fay"), [leave(10, "ann"), arrive(9, "ann")]).meetings.missed == 1
   expect totals_for("ann", []).meetings == MeetingTally {}
 }
+
+// NOTES.md asks the owner whether this is right.
+test "a motion from before a member's term still keeps their recusal from covering the meeting" {
+  entries = [
+    propose(9, "a"),
+    poll(9, "a", ""),
+    propose(11, "b"),
+    recuse(11, "b", "fay"),
+    poll(12, "b", ""),
+  ]
+  fay = totals_for("fay", entries)
+  expect fay.meetings == MeetingTally { missed: 1 } and fay.votes == Tally { recused: 1 }
+}
