@@ -82,23 +82,50 @@ is of those in office, and its `recused` members are `counted_if_present`, `not_
 `wrongly_declared` and `ballot_not_counted`. NOTES.md defines the other terms.
 
 ## What's proved, and what's tested
-Given who is in the room and who is recused at a vote, these are proved:
-- Yes, no, abstaining, recused and absent add up exactly to the members in office at that time.
+These are proved for any entries, terms and rulebook. src/history.stet and src/true_votes.stet give
+the exact meaning of each.
+- Entries take effect in the order of their times and numbers. A member is in the room if their last
+  movement was an arrival, and is recused if they stepped aside from the motion or from one that it
+  concerns, however indirectly.
+- Each vote that takes effect has one result, in which yes, no, abstaining, recused and absent add
+  up exactly to the members in office at that time.
 - A recused member is counted as recused, and never as absent. A yes or a no counts only from a
-  member who is in office, in the room and not recused.
-- The vote is flagged exactly when it lacks the rulebook's quorum, and is carried exactly when it has
-  both the quorum and the majority. A declared result that differs is flagged.
+  member who is in office, in the room and not recused. A vote that lists anyone else is flagged.
+- A vote is flagged and void exactly when it lacks the quorum of its meeting's own rulebook. It's
+  carried exactly when it has both that quorum and the majority that its motion names. A declared
+  result that differs is flagged.
+- If a meeting has no problems, every entry took effect, and everyone listed in a vote could vote and
+  is listed once.
+- The floor lists exactly who could vote, who was recused and who was absent, and applies the same
+  quorum rule as a vote.
+- A member who is listed in a meeting's attendance is marked attended, recused or missed just as
+  NOTES.md says. Who is listed is only tested.
+- Adding a meeting to the totals raises a member's absences by just the votes that they were absent
+  from, and adds no missed meeting if they came or were recused from all of its motions. Adding a
+  vote changes no agreement of a member who was recused from it.
 - Nobody is called decisive in a void vote, or in one that they couldn't take part in.
 
-These are proved too:
-- Adding a vote's roll to the totals raises a member's absences only if they were absent. Comparing
-  two members' positions counts a disagreement only for a yes against a no, so never for a recusal.
+These are proved of the server:
 - No reply from `/meetings` and the reads below it, `/participation`, `/decisive-votes` or
   `/agreement` depends on what's stored about closed sessions. That says nothing of timing.
+- No route lets anyone but a clerk change the record, edits or removes a rulebook, changes anything
+  public along with a closed session, or leaves an entry without its meeting or a meeting without
+  its rulebook. Every write is also checked for these as it runs.
 
-Checked on every write: only a clerk changes the record, a rulebook never changes, and a change to a
-closed session changes nothing public.
+The proofs are about calls that return, and take the store's library at its word. Apart from the one
+about closed sessions, those about results stop before the reply is put together and written as JSON.
 
-Only tested: finding who is in the room and who is recused from the entries, exactly who is decisive,
-and gathering votes into the reports (all against a plain model), attendance at meetings,
-percentages, the JSON, sign-in, and that acknowledged entries survive crashes and disk faults.
+Checked on every write: the limits on members and rulebooks, and that adding, correcting or striking
+an entry, or correcting a meeting, adds no problem to it. It's proved that those four can't succeed
+if they do add one.
+
+Only tested, against a plain model (src/model.tests) with random terms, rulebooks, agendas and
+corrections:
+- That a valid write is accepted, a refused one leaves nothing behind, and each route reaches the
+  right meeting and archive.
+- Reading an entry's time, exactly which problems a meeting has, exactly who is decisive, and the
+  `needed` and `counted` numbers.
+- Which meetings a report covers, its other totals, its percentages and its order, and the JSON.
+
+Only tested, by examples and simulations: sign-in and who may read a closed session, paging, clerks
+who write at the same time, and that acknowledged entries survive crashes and disk faults.
