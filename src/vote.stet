@@ -34,6 +34,15 @@ pub proof fn quorum_ignores_ballots(
 ) {
   claim has_quorum(floor.call_roll(roster, yes, no), quorum)
     == has_quorum(floor.call_roll(roster, Set(), Set()), quorum)
+
+  // The two rolls differ only in how those who take part have voted.
+  (voted, silent) = (floor.call_roll(roster, yes, no), floor.call_roll(roster, Set(), Set()))
+  prove voted.size == silent.size
+  prove every i in 0..voted.size {
+    voted[i].is_present == silent[i].is_present
+      and (voted[i].position is :recused) == (silent[i].position is :recused)
+      and (voted[i].position is :absent) == (silent[i].position is :absent)
+  }
 }
 
 table position_of(is_recused: Bool, is_present: Bool, said_yes: Bool, said_no: Bool) -> Position {
