@@ -45,15 +45,18 @@ test "a meeting counts only for those in office during it, and only once it has 
   expect totals_for("ann", []).meetings == MeetingTally {}
 }
 
-// NOTES.md asks the owner whether this is right.
-test "a motion from before a member's term still keeps their recusal from covering the meeting" {
-  entries = [
-    propose(9, "a"),
+// Eve hands her seat to Fay at minute 10, so neither can be recused from the other's vote.
+test "a recusal needn't cover the votes from outside a member's term" {
+  member: Id = each("eve", "fay")
+  totals = totals_for(member, [
+    propose(8, "a"),
+    propose(8, "b"),
+    recuse(9, "a", "eve"),
     poll(9, "a", ""),
-    propose(11, "b"),
     recuse(11, "b", "fay"),
     poll(12, "b", ""),
-  ]
-  fay = totals_for("fay", entries)
-  expect fay.meetings == MeetingTally { missed: 1 } and fay.votes == Tally { recused: 1 }
+  ])
+
+  expect totals.votes == Tally { recused: 1 }
+  expect totals.meetings == MeetingTally { recused: 1 }
 }
