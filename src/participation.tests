@@ -1,5 +1,6 @@
+import ./council { Member, Term }
 import ./entries { Entry }
-import ./samples { arrive, leave, numbered, poll, propose, recuse, roster, rules }
+import ./samples { arrive, leave, minute, numbered, poll, propose, recuse, roster, rules }
 
 fn totals_for(member: Id, entries: [Entry]) -> Participation {
   var totals = Totals {}
@@ -59,4 +60,47 @@ test "a recusal needn't cover the votes from outside a member's term" {
 
   expect totals.votes == Tally { recused: 1 }
   expect totals.meetings == MeetingTally { recused: 1 }
+}
+
+type Minute = Int where 0 <= it <= 9
+data Period { start: Minute, length: Minute }
+data Item { debate: Period, is_conflict: Bool, concerns_last: Bool }
+type Items = List<Item> where it.size <= 5
+
+// Gus stays away, and steps aside just before each vote of his in which he has a conflict. This
+// judges his attendance by the rolls alone, so it shares nothing with the rule for excusing him.
+test "a member whose every vote is a recusal hasn't missed the meeting" (
+  first_term: Period,
+  second_term: Period?,
+  items: Items,
+) {
+  terms = [some(first_term), second_term].filter_map(it => it).map(it => {
+    Term { starts: minute(it.start), ends: minute(it.start + it.length + 1) }
+  })
+
+  var members = roster(), entries = List<Entry>()
+  members["gus"] = Member { name: "Gus", terms }
+  for place, item in items.sorted_by(it => it.debate.start) {
+    (id, end) = (Id("m{place}"), item.debate.start + item.debate.length)
+    concerns: Id? = if item.concerns_last and place > 0 { Id("m{place - 1}") } else { none }
+    entries.push(propose(item.debate.start, id, concerns))
+    if item.is_conflict and members["gus"].is_in_office(minute(end)) {
+      entries.push(recuse(end, id, "gus"))
+    }
+
+    entries.push(poll(end, id, ""))
+  }
+
+  minutes = Minutes.of(members, rules(), numbered(entries))
+  expect minutes.problems.is_empty()
+  var totals = Totals {}
+  totals.add_meeting(members, minutes)
+  Participation { meetings, votes, .. } = totals.of_member("gus", "Gus")
+  if votes.recused > 0 and votes.absent == 0 { expect meetings == MeetingTally { recused: 1 } }
+  if votes.recused == 0 { expect meetings.recused == 0 }
+
+  // A recusal from a motion can come after the vote on its amendment, so this leaves those out.
+  if votes.absent > 0 and not items.any(it => it.concerns_last) {
+    expect meetings == MeetingTally { missed: 1 }
+  }
 }
