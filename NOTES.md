@@ -9,9 +9,6 @@
   in the public meeting too, or the member counts as abstaining there.
 - **Does the chair have a casting vote?** Not here, since a second ballot wouldn't add up to those
   in office. A tie that the chair declares carried is flagged.
-- **What if a term begins or ends during a meeting that the member stays away from?** They're
-  excused only if they're recused from all of its motions, even those outside their term. So someone
-  who is recused from every vote of their own can still be shown as having missed the meeting.
 
 ## Rules that must always hold
 1. For every vote, yes, no, abstaining, recused and absent add up exactly to those in office.
@@ -45,7 +42,9 @@
 - A void vote counts toward participation, and not toward decisive votes or agreement.
 - `percent_present` is the share of votes that a member was there for, leaving out their recusals.
 - A meeting counts for whoever was in office between its first and last entries. They attended if
-  they ever arrived. Otherwise they missed it, unless they were recused from all of its motions.
+  they ever arrived. Otherwise they missed it, unless they have a recusal, and are recused from every
+  motion of their own term. A motion is of their term if they were in office at its vote, or, if it
+  had none, while it waited for one.
 - The public sees each entry of an open meeting at once, including a recusal's reason. It can't see
   that a closed session took place. Closed sessions have no totals, even for clerks.
 - A member is never deleted. One who was added by mistake can be given no terms.

@@ -101,8 +101,8 @@ the exact meaning of each.
 - A member who is listed in a meeting's attendance is marked attended, recused or missed just as
   NOTES.md says. Who is listed is only tested.
 - Adding a meeting to the totals raises a member's absences by just the votes that they were absent
-  from, and adds no missed meeting if they came or were recused from all of its motions. Adding a
-  vote changes no agreement of a member who was recused from it.
+  from, and adds no missed meeting if they came, or stepped aside from all the motions of their own
+  term. Adding a vote changes no agreement of a member who was recused from it.
 - Nobody is called decisive in a void vote, or in one that they couldn't take part in.
 
 These are proved of the server:

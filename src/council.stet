@@ -27,6 +27,13 @@ pub fn Member.is_in_office(self, at: Moment) -> Bool {
 
 // Whether they're in office at some time from `first` to `last`, inclusive.
 pub fn Member.serves_between(self, first: Moment, last: Moment) -> Bool {
+  claim if first <= last {
+    result == any term in @terms {
+      at = max(first, term.starts)
+      at <= last and not (term.ends is some(end) and end <= at)
+    }
+  }
+
   @terms.any(term => term.starts <= last and (term.ends is not some(end) or first < end))
 }
 

@@ -2,6 +2,7 @@
 // works the same things out in one pass, and is proved to agree with it.
 //
 // A `past` is the entries that have taken effect so far, in order.
+import ./council { Member, Roster }
 import ./entries { Entry, Motion, NumberedEntry }
 import ./names { Id }
 import ./rulebook { Rulebook }
@@ -28,6 +29,12 @@ pub spec fn has_vote(past: [Entry], id: Id) -> Bool {
   past.any(entry => entry is :vote(ballots) and ballots.motion == id)
 }
 
+pub spec fn time_of_vote(past: [Entry], id: Id) -> Moment? {
+  last = past.last() else return none
+  if last is :vote(ballots) and ballots.motion == id { return ballots.at }
+  time_of_vote(past[..past.size - 1], id)
+}
+
 pub spec fn has_recusal(past: [Entry], member: Id, id: Id) -> Bool {
   past.any(
     entry => entry is :recusal(recusal) and recusal.member == member and recusal.motion == id
@@ -49,11 +56,35 @@ pub spec fn is_recused(past: [Entry], member: Id, id: Id) -> Bool {
   lineage(past, id).any(motion => has_recusal(past, member, motion))
 }
 
-// The meeting has a motion, and they're recused from every one.
-pub spec fn is_excused(past: [Entry], member: Id) -> Bool {
-  (any id: Id { motion_named(past, id) is not none }) and every id: Id {
-    motion_named(past, id) is none or is_recused(past, member, id)
+// They're in office at its vote. If it has none, they're in office at some time between its entry
+// and the meeting's `end`.
+pub spec fn falls_to(past: [Entry], member: Member, id: Id, end: Moment) -> Bool {
+  motion = motion_named(past, id) else return false
+  if time_of_vote(past, id) is some(at) { return member.is_in_office(at) }
+  member.serves_between(motion.at, end)
+}
+
+pub spec fn has_stepped_aside(past: [Entry], member: Id) -> Bool {
+  any id: Id {
+    motion_named(past, id) is not none and has_recusal(past, member, id)
   }
+}
+
+pub spec fn is_excused_from(
+  past: [Entry],
+  roster: Roster,
+  member: Id,
+  id: Id,
+  end: Moment,
+) -> Bool {
+  is_recused(past, member, id)
+    or not (roster.get(member) is some(it) and falls_to(past, it, id, end))
+}
+
+// They stepped aside from a motion, and are recused from every one that falls to them.
+pub spec fn is_excused(past: [Entry], roster: Roster, member: Id, end: Moment) -> Bool {
+  has_stepped_aside(past, member)
+    and every id: Id { is_excused_from(past, roster, member, id, end) }
 }
 
 // A motion is entered once, after any that it concerns. Its recusals follow, and then one vote.
@@ -102,19 +133,4 @@ pub proof fn lineage_has_links(past: [Entry], id: Id) {
   }
 
   if not past.is_empty() { lineage_has_links(past[..past.size - 1], id) }
-}
-
-// Every lineage ends at a motion that concerns no other.
-pub proof fn lineage_has_root(past: [Entry], id: Id) {
-  require is_orderly(past), motion_named(past, id) is not none
-  claim any root in lineage(past, id) {
-    motion_named(past, root) is some(motion) and motion.concerns is none
-  }
-
-  earlier = past[..past.size - 1]
-  if past[past.size - 1] is :motion(motion) and motion.motion == id {
-    if motion.concerns is some(other) { lineage_has_root(earlier, other) }
-  } else {
-    lineage_has_root(earlier, id)
-  }
 }

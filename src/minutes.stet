@@ -2,7 +2,7 @@
 // Nothing that's worked out here is stored, so a correction reaches everything that follows from
 // it.
 import json { Json }
-import ./council { Roster }
+import ./council { Member, Roster }
 import ./counting { Tally }
 import ./entries { Ballots, Declared, Entry, Motion, Movement, NumberedEntry, Recusal }
 import ./history
@@ -33,12 +33,21 @@ spec fn RecordedVote.adds_up(self, roster: Roster) -> Bool {
   yes + no + abstaining + recused + absent == roster.count((_, member) => member.is_in_office(@at))
 }
 
-type Business { motion: Motion, recused: Set<Id> = Set(), is_voted: Bool = false }
+type Business { motion: Motion, recused: Set<Id> = Set(), voted_at: Moment? = none }
+
+// Whether they're in office at its vote, or if it has none, while it's waiting for one.
+fn Business.falls_to(self, member: Member, end: Moment) -> Bool {
+  if @voted_at is some(at) {
+    member.is_in_office(at)
+  } else {
+    member.serves_between(@motion.at, end)
+  }
+}
 
 // A meeting, as far as it has been replayed. `past` is the entries that have taken effect, which
 // only proofs read. A method has to add its entry there before it calls another, such as `note`.
 pub type Minutes {
-  span: (Moment, Moment)? = none,  // the times of the first and last entries
+  pub readonly span: (Moment, Moment)? = none,  // the times of the first and last entries
   arrived: Set<Id> = Set(),
   present: Set<Id> = Set(),
   agenda: Map<Id, Business> = Map(),
@@ -50,7 +59,10 @@ pub type Minutes {
   claim every member: Id { @present.has(member) == history.is_in_room(@past, member) }
   claim every member: Id { @arrived.has(member) == history.has_arrived(@past, member) }
   claim every id: Id { @agenda.get(id)?.motion == history.motion_named(@past, id) }
-  claim every id, business in @agenda { business.is_voted == history.has_vote(@past, id) }
+  claim every id, business in @agenda {
+    business.voted_at == history.time_of_vote(@past, id)
+      and (business.voted_at is not none) == history.has_vote(@past, id)
+  }
   claim every id, business in @agenda {
     every member: Id {
       business.recused.has(member) == history.has_recusal(@past, member, id)
@@ -161,7 +173,7 @@ fn Minutes.add_motion(edit self, rules: Rulebook, motion: Motion) {
 
 fn awaiting_vote(agenda: Map<Id, Business>, motion: Id) -> edit Business fails Reason {
   edit business = agenda.get(motion) else fail Reason.unknown_motion
-  if business.is_voted { fail Reason.already_voted }
+  if business.voted_at is not none { fail Reason.already_voted }
   business
 }
 
@@ -212,53 +224,68 @@ fn Minutes.add_vote(edit self, roster: Roster, rules: Rulebook, number: Int, bal
 
   taken = vote.take_vote(roster, floor, ballots, rules.quorum, majority)
   @votes.push(RecordedVote { motion, at: ballots.at, declared: ballots.declared, vote: taken })
-  @agenda[ballots.motion].is_voted = true
+  @agenda[ballots.motion].voted_at = ballots.at
   @past = proof_only(@past + [Entry.vote(ballots)])
 }
 
-// A member who never came is `recused` if a recusal covered every motion.
+// A member who never came is `recused` if their recusals covered every motion of their own term.
 pub type Attendance = attended | recused | missed
 
-spec fn attendance_in(past: [Entry], member: Id) -> Attendance {
-  if history.has_arrived(past, member) { return :attended }
-  if history.is_excused(past, member) { :recused } else { :missed }
+pub spec fn Minutes.attendance_of(self, roster: Roster, member: Id) -> Attendance {
+  if history.has_arrived(@past, member) { return :attended }
+  is_excused = @span is some((_, end)) and history.is_excused(@past, roster, member, end)
+  if is_excused { :recused } else { :missed }
 }
 
 // Lists everyone who was in office at some time during the meeting.
 pub fn Minutes.attendance(self, roster: Roster) -> List<(Id, Attendance)> {
-  claim every (member, attendance) in result { attendance == attendance_in(@past, member) }
+  claim every (member, attendance) in result { attendance == @attendance_of(roster, member) }
 
   (first, last) = @span else return []
+  excused = @excused(roster, last)
   roster.filter_map((id, member) => {
-    if member.serves_between(first, last) { some((copy id, @attendance_of(id))) } else { none }
+    if not member.serves_between(first, last) { return none }
+    attendance: Attendance = if @arrived.has(id) {
+      :attended
+    } else if excused.has(id) {
+      :recused
+    } else {
+      :missed
+    }
+
+    some((copy id, attendance))
   })
 }
 
-fn Minutes.attendance_of(self, member: Id) -> Attendance {
-  claim result == attendance_in(@past, member)
-
-  // Every motion leads back to one that concerns no other, so it's enough to look at those.
-  prove every id, _ in @agenda {
-    any root in history.lineage(@past, id) {
-      @agenda.get(root) is some(it) and it.motion.concerns is none
-    }
-  } by {
-    history.lineage_has_root(@past, id)
+fn Minutes.excused(self, roster: Roster, end: Moment) -> Set<Id> {
+  claim every member: Id {
+    result.has(member) == history.is_excused(@past, roster, member, end)
   }
 
-  prove every id, it in @agenda {
-    if it.motion.concerns is none {
-      history.is_recused(@past, member, id) == it.recused.has(member)
+  var excused = Set<Id>()
+  for _, business in @agenda {
+    invariant every member: Id {
+      excused.has(member) == any id, it in @agenda { not _rest.has(id) and it.recused.has(member) }
     }
-  } by {
-    history.lineage_has_links(@past, id)
+
+    excused.add_all(business.recused)
   }
 
-  if @arrived.has(member) { return :attended }
+  for id, business in @agenda {
+    invariant every member: Id {
+      excused.has(member)
+        == (history.has_stepped_aside(@past, member) and every done, _ in @agenda {
+          _rest.has(done) or history.is_excused_from(@past, roster, member, done, end)
+        })
+    }
 
-  // A motion that concerns another is covered by a recusal from that one.
-  is_covered = @agenda.all((_, it) => it.motion.concerns is not none or it.recused.has(member))
-  if is_covered and not @agenda.is_empty() { :recused } else { :missed }
+    recused = @recused_from(id)
+    excused.retain(member => {
+      recused.has(member) or not (roster.get(member) is some(it) and business.falls_to(it, end))
+    })
+  }
+
+  excused
 }
 
 spec fn is_floor_of(floor: Floor, past: [Entry], motion: Id?) -> Bool {
@@ -287,14 +314,23 @@ pub fn floor_at(
   so_far.floor(at, motion)
 }
 
-// A motion can only concern an earlier one, so the chain of them ends.
 fn Minutes.floor(self, at: Moment, motion: Id?) -> Floor {
   claim result.at == at and is_floor_of(result, @past, motion)
 
-  var recused = Set<Id>(), next = copy motion
+  recused = if motion is some(id) { @recused_from(id) } else { Set<Id>() }
+  Floor { at, present: @present, recused }
+}
+
+// A motion can only concern an earlier one, so the chain of them ends.
+fn Minutes.recused_from(self, motion: Id) -> Set<Id> {
+  claim every member: Id {
+    result.has(member) == history.is_recused(@past, member, motion)
+  }
+
+  var recused = Set<Id>(), next = some(copy motion)
   while next is some(id) {
     invariant every member: Id {
-      (motion is some(first) and history.is_recused(@past, member, first))
+      history.is_recused(@past, member, motion)
         == (recused.has(member) or (next is some(rest) and history.is_recused(@past, member, rest)))
     }
 
@@ -304,5 +340,5 @@ fn Minutes.floor(self, at: Moment, motion: Id?) -> Floor {
     next = business.motion.concerns
   }
 
-  Floor { at, present: @present, recused }
+  recused
 }

@@ -38,6 +38,10 @@ fn Sitting.serves(self, who: Id, at: Moment) -> Bool {
   })
 }
 
+fn Sitting.serves_during(self, who: Id, first: Moment, last: Moment) -> Bool {
+  @serves(who, first) or @offices[who].any(term => first <= term.starts <= last)
+}
+
 fn is_in_room(past: [Entry], who: Id) -> Bool {
   last = past.last_where(it => it is :arrival(moved) | :departure(moved) and moved.members.has(who))
   last is some(:arrival(_))
@@ -49,6 +53,10 @@ fn motion_named(past: [Entry], id: Id) -> Motion? {
   }
 
   none
+}
+
+fn has_vote(past: [Entry], id: Id) -> Bool {
+  past.any(entry => entry is :vote(it) and it.motion == id)
 }
 
 fn is_recused(past: [Entry], who: Id, id: Id) -> Bool {
@@ -73,7 +81,7 @@ fn Sitting.objection(self, past: [Entry], entry: Entry) -> Text? {
   }
 
   if motion_named(past, id) is none { return "unknown_motion" }
-  if past.any(other => other is :vote(it) and it.motion == id) { "already_voted" } else { none }
+  if has_vote(past, id) { "already_voted" } else { none }
 }
 
 data Step { number: Int, entry: Entry, past: List<Entry>, objection: Text? }
@@ -279,16 +287,26 @@ fn Sitting.poll(self, past: [Entry], ballots: Ballots) -> Poll {
   }
 }
 
+// The motions that were voted on while they served, or that waited then for a vote that never came.
+fn Sitting.duties(self, past: [Entry], who: Id, last: Moment) -> List<Id> {
+  past.filter_map(entry => match entry {
+    :vote(it) if @serves(who, it.at) => some(copy it.motion)
+    :motion(it) if @serves_during(who, it.at, last) and not has_vote(past, it.motion) =>
+      some(copy it.motion)
+    else => none
+  })
+}
+
 pub fn Sitting.attendance(self) -> Map<Id, Text> {
   var attendance = Map<Id, Text>()
   times = @entries.values().map(entry => time_of(entry))
   (first, last) = (times.min() else return attendance, times.max() else return attendance)
   past = in_effect(@steps())
-  motions = past.filter_map(entry => if entry is :motion(it) { some(copy it.motion) } else { none })
-  for who, terms in @offices {
-    if not @serves(who, first) and not terms.any(term => first <= term.starts <= last) { continue }
+  for who, _ in @offices {
+    if not @serves_during(who, first, last) { continue }
     has_come = past.any(entry => entry is :arrival(it) and it.members.has(who))
-    is_excused = not motions.is_empty() and motions.all(id => is_recused(past, who, id))
+    is_excused = past.any(entry => entry is :recusal(it) and it.member == who)
+      and @duties(past, who, last).all(id => is_recused(past, who, id))
     attendance[who] = if has_come { "attended" } else if is_excused { "recused" } else { "missed" }
   }
 

@@ -2,7 +2,6 @@
 import json { Json }
 import ./council { Roster }
 import ./counting { Seat, Tally }
-import ./history
 import ./minutes { Minutes }
 import ./names { Id, Label }
 import ./percent { Percent }
@@ -18,9 +17,9 @@ pub type Totals {
 pub fn Totals.new() -> Totals { Totals {} }
 
 pub fn Totals.add_meeting(edit self, roster: Roster, minutes: Minutes) {
-  // Nobody misses a meeting that they came to, or from all of whose motions they were recused.
+  // Nobody misses a meeting that they came to, or that their recusals excuse them from.
   claim every member: Id {
-    if history.has_arrived(minutes.past, member) or history.is_excused(minutes.past, member) {
+    if minutes.attendance_of(roster, member) is not :missed {
       missed(@meetings, member) == missed(old @meetings, member)
     }
   }

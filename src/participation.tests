@@ -62,6 +62,12 @@ test "a recusal needn't cover the votes from outside a member's term" {
   expect totals.meetings == MeetingTally { recused: 1 }
 }
 
+test "a motion with no vote falls to those in office while it waits for one" {
+  entries = [propose(8, "a"), recuse(8, "a", "eve"), poll(8, "a", "")]
+  expect totals_for("eve", entries + [propose(9, "b")]).meetings == MeetingTally { missed: 1 }
+  expect totals_for("eve", entries + [propose(10, "b")]).meetings == MeetingTally { recused: 1 }
+}
+
 type Minute = Int where 0 <= it <= 9
 data Period { start: Minute, length: Minute }
 data Item { debate: Period, is_conflict: Bool, concerns_last: Bool }
