@@ -46,6 +46,17 @@ test "a meeting counts only for those in office during it, and only once it has 
   expect totals_for("ann", []).meetings == MeetingTally {}
 }
 
+test "an agenda that's entered ahead of a meeting makes nobody miss it" {
+  agenda = [propose(1, "a"), recuse(1, "a", "bo")]
+  expect totals_for("ann", agenda).meetings == MeetingTally {}
+
+  // Eve's term is over by the time that the meeting begins.
+  held = agenda[..] + [arrive(11, "ann")]
+  expect totals_for("eve", held).meetings == MeetingTally {}
+  expect totals_for("cy", held).meetings == MeetingTally { missed: 1 }
+  expect totals_for("bo", held).meetings == MeetingTally { recused: 1 }
+}
+
 // Eve hands her seat to Fay at minute 10, so neither can be recused from the other's vote.
 test "a recusal needn't cover the votes from outside a member's term" {
   member: Id = each("eve", "fay")
