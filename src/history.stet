@@ -19,6 +19,18 @@ pub spec fn has_arrived(past: [Entry], member: Id) -> Bool {
   past.any(entry => entry is :arrival(arrival) and arrival.members.has(member))
 }
 
+// It takes a meeting to come, go or vote. A motion or a recusal can be entered beforehand.
+spec fn shows_sitting(entry: Entry) -> Bool { entry is :arrival(_) | :departure(_) | :vote(_) }
+
+// A meeting runs from the first entry that shows it sitting to its last entry of any kind.
+pub spec fn is_span_of(span: (Moment, Moment)?, entries: [NumberedEntry]) -> Bool {
+  (first, last) = span else return not entries.any(it => shows_sitting(it.entry))
+  entries.any(it => shows_sitting(it.entry) and it.entry.at() == first)
+    and entries.all(it => not shows_sitting(it.entry) or first <= it.entry.at())
+    and entries.any(it => it.entry.at() == last)
+    and entries.all(it => it.entry.at() <= last)
+}
+
 pub spec fn motion_named(past: [Entry], id: Id) -> Motion? {
   last = past.last() else return none
   if last is :motion(motion) and motion.motion == id { return motion }

@@ -85,6 +85,7 @@ pub fn in_order(take entries: List<NumberedEntry>) -> List<NumberedEntry> {
 pub fn Minutes.of(roster: Roster, rules: Rulebook, take entries: List<NumberedEntry>) -> Minutes {
   claim result.past == history.in_effect(in_order(old entries), rules)
   claim are_results_of(result.votes, roster, rules, result.past)
+  claim history.is_span_of(result.span, old entries)
 
   // Whatever the entries say, every member in office is counted once.
   claim every recorded in result.votes { recorded.adds_up(roster) }
@@ -240,6 +241,10 @@ pub spec fn Minutes.attendance_of(self, roster: Roster, member: Id) -> Attendanc
 // Lists everyone who was in office at some time during the meeting.
 pub fn Minutes.attendance(self, roster: Roster) -> List<(Id, Attendance)> {
   claim every (member, attendance) in result { attendance == @attendance_of(roster, member) }
+  claim every id: Id {
+    result.any(it => it.0 == id)
+      == (@span is some((first, last)) and roster.get(id) is some(member) and member.serves_between(first, last))
+  }
 
   (first, last) = @span else return []
   excused = @excused(roster, last)
