@@ -41,10 +41,12 @@
   both said yes or no. Pairs who never did aren't listed.
 - A void vote counts toward participation, and not toward decisive votes or agreement.
 - `percent_present` is the share of votes that a member was there for, leaving out their recusals.
-- A meeting counts for whoever was in office between its first and last entries. They attended if
-  they ever arrived. Otherwise they missed it, unless they have a recusal, and are recused from every
-  motion of their own term. A motion is of their term if they were in office at its vote, or, if it
-  had none, while it waited for one.
+- A meeting begins with its first arrival, departure or vote, and ends with its last entry. To record
+  one that nobody came to, post an arrival with no members.
+- A meeting counts for whoever was in office at some time during it. They attended if they ever
+  arrived. Otherwise they missed it, unless they have a recusal, and are recused from every motion of
+  their own term. A motion is of their term if they were in office at its vote, or, if it had none,
+  while it waited for one.
 - The public sees each entry of an open meeting at once, including a recusal's reason. It can't see
   that a closed session took place. Closed sessions have no totals, even for clerks.
 - A member is never deleted. One who was added by mistake can be given no terms.

@@ -98,8 +98,8 @@ the exact meaning of each.
   is listed once.
 - The floor lists exactly who could vote, who was recused and who was absent, and applies the same
   quorum rule as a vote.
-- A member who is listed in a meeting's attendance is marked attended, recused or missed just as
-  NOTES.md says. Who is listed is only tested.
+- A meeting's attendance lists the members who were in office while it ran, and nobody before it has
+  begun. Each is marked attended, recused or missed just as NOTES.md says.
 - Adding a meeting to the totals raises a member's absences by just the votes that they were absent
   from, and adds no missed meeting if they came, or stepped aside from all the motions of their own
   term. Adding a vote changes no agreement of a member who was recused from it.

@@ -47,7 +47,7 @@ fn Business.falls_to(self, member: Member, end: Moment) -> Bool {
 // A meeting, as far as it has been replayed. `past` is the entries that have taken effect, which
 // only proofs read. A method has to add its entry there before it calls another, such as `note`.
 pub type Minutes {
-  pub readonly span: (Moment, Moment)? = none,  // the times of the first and last entries
+  pub readonly span: (Moment, Moment)? = none,  // when the whole meeting begins and ends
   arrived: Set<Id> = Set(),
   present: Set<Id> = Set(),
   agenda: Map<Id, Business> = Map(),
@@ -96,7 +96,7 @@ pub fn Minutes.of(roster: Roster, rules: Rulebook, take entries: List<NumberedEn
       and has_sound_ballots(result.past, roster)
   }
 
-  var minutes = Minutes {}
+  var minutes = Minutes { span: span_of(entries) }
   for NumberedEntry { number, entry } in in_order(entries) {
     minutes.apply(roster, rules, number, entry) catch reason {
       minutes.problems.push(Problem { entry: number, reason })
@@ -104,6 +104,17 @@ pub fn Minutes.of(roster: Roster, rules: Rulebook, take entries: List<NumberedEn
   }
 
   minutes
+}
+
+// A motion or a recusal can be entered days ahead, so neither of them begins a meeting.
+fn span_of(entries: [NumberedEntry]) -> (Moment, Moment)? {
+  claim history.is_span_of(result, entries)
+
+  live = entries.filter_map(it => {
+    if it.entry is :motion(_) | :recusal(_) { none } else { some(it.entry.at()) }
+  })
+
+  (try live.min(), try entries.map(it => it.entry.at()).max())
 }
 
 // Fails with a Reason if the whole entry has to be left out.
@@ -123,7 +134,6 @@ fn Minutes.apply(edit self, roster: Roster, rules: Rulebook, number: Int, entry:
       and (entry is not :vote(ballots) or true_votes.are_sound(ballots, roster, old @past))
   }
 
-  @span = (@span?.0 else entry.at(), entry.at())
   match entry {
     :arrival(arrival) => @add_arrival(roster, number, arrival)
     :departure(departure) => @add_departure(number, departure)
@@ -243,7 +253,9 @@ pub fn Minutes.attendance(self, roster: Roster) -> List<(Id, Attendance)> {
   claim every (member, attendance) in result { attendance == @attendance_of(roster, member) }
   claim every id: Id {
     result.any(it => it.0 == id)
-      == (@span is some((first, last)) and roster.get(id) is some(member) and member.serves_between(first, last))
+      == (@span is some((first, last))
+        and roster.get(id) is some(member)
+        and member.serves_between(first, last))
   }
 
   (first, last) = @span else return []

@@ -299,9 +299,11 @@ fn Sitting.duties(self, past: [Entry], who: Id, last: Moment) -> List<Id> {
 
 pub fn Sitting.attendance(self) -> Map<Id, Text> {
   var attendance = Map<Id, Text>()
-  times = @entries.values().map(entry => time_of(entry))
-  (first, last) = (times.min() else return attendance, times.max() else return attendance)
-  past = in_effect(@steps())
+  steps = @steps()
+  opening = steps.first_where(step => step.entry is :arrival(_) | :departure(_) | :vote(_))
+    else return attendance
+  (first, last) = (time_of(opening.entry), time_of(steps[steps.size - 1].entry))
+  past = in_effect(steps)
   for who, _ in @offices {
     if not @serves_during(who, first, last) { continue }
     has_come = past.any(entry => entry is :arrival(it) and it.members.has(who))

@@ -39,7 +39,7 @@ test "staying away from a meeting isn't missing it, for someone recused from all
   expect totals_for("bo", [arrive(0, "ann")]).meetings == MeetingTally { missed: 1 }
 }
 
-test "a meeting counts only for those in office during it, and only once it has an entry" {
+test "a meeting counts only for those in office during it, and only once it has begun" {
   expect totals_for("fay", [arrive(9, "ann")]).meetings == MeetingTally {}
   expect totals_for("eve", [arrive(10, "ann")]).meetings == MeetingTally {}
   expect totals_for(each("eve", "fay"), [leave(10, "ann"), arrive(9, "ann")]).meetings.missed == 1
