@@ -105,6 +105,32 @@ test "only the head clerk adds and removes clerks, and a removed clerk is shut o
   })
 }
 
+// Restarts the server with a new name for the head clerk, and signs them in.
+fn appoint_head(name: Str) -> TestClient {
+  start(["HEAD_CLERK_NAME={name}", "HEAD_CLERK_PASSWORD={name} password"])
+  log_in(name)
+}
+
+fn account_path(clerk: TestClient, name: Str) -> Text {
+  accounts = clerk.get("/clerks")
+  for place in 0..accounts.int_at("clerks.size") {
+    if accounts.text_at("clerks.{place}.name") == name {
+      return "/clerks/{accounts.text_at("clerks.{place}.id")}"
+    }
+  }
+
+  panic("the clerk has an account")
+}
+
+test "a head clerk who has left can be shut out of closed sessions" with scenarios {
+  with_server(() => {
+    former = log_in("head")
+    successor = appoint_head("successor")
+    expect successor.delete(account_path(successor, "head")).status() == 204
+    expect former.get("/closed-sessions").status() == 401
+  })
+}
+
 test "a new password ends the old sessions, and so does logging out" with scenarios {
   with_server(() => {
     first = log_in("head")
