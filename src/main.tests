@@ -131,6 +131,44 @@ test "a head clerk who has left can be shut out of closed sessions" with scenari
   })
 }
 
+type Staffing = new_head | new_deputy | restart | restart_with_first_name
+type Staffings = List<Staffing> where it.size <= 5
+
+test "the latest head clerk can shut out everyone else, and nobody can remove them" (
+  steps: Staffings,
+) with scenarios {
+  with_server(() => {
+    var head: Text = "head", others = List<Text>()
+    for place, step in steps {
+      name = "clerk{place}"
+      match step {
+        :new_head => {
+          _ = appoint_head(name)
+          others.push(replace(edit head, name))
+        }
+        :new_deputy => {
+          expect add_clerk(log_in(head), name).status() == 201
+          others.push(name)
+        }
+        :restart => start([])
+        :restart_with_first_name => _ = appoint_head("head")
+      }
+    }
+
+    latest = log_in(head)
+    for name in others {
+      other = log_in(name)
+      expect other.delete(account_path(other, head)).status() == 403
+      expect latest.delete(account_path(latest, name)).status() == 204
+      expect other.get("/closed-sessions").status() == 401
+    }
+
+    // The settings don't bring back a head clerk who was removed.
+    start(["HEAD_CLERK_NAME=head", "HEAD_CLERK_PASSWORD=head password"])
+    expect latest.get("/clerks").int_at("clerks.size") == 1
+  })
+}
+
 test "a new password ends the old sessions, and so does logging out" with scenarios {
   with_server(() => {
     first = log_in("head")
