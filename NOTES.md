@@ -49,6 +49,7 @@
   while it waited for one.
 - The public sees each entry of an open meeting at once, including a recusal's reason. It can't see
   that a closed session took place. Closed sessions have no totals, even for clerks.
+- A head clerk can remove ordinary clerks and earlier head clerks, who keep their rights until then.
 - A member is never deleted. One who was added by mistake can be given no terms.
 - Ids are 1 to 40 of a-z, 0-9, - and _. A name, title or reason has up to 1,000 bytes, and a request
   64 KiB. There can be 1,000 members with 50 terms each, 1,000 rulebooks with 50 majorities each, and

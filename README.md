@@ -10,7 +10,8 @@ tends to agree with whom. Closed sessions are for clerks alone.
     HEAD_CLERK_NAME=head HEAD_CLERK_PASSWORD='a long password' tmp/main
 
 It listens on `HOST` (127.0.0.1) and `PORT` (8080), and keeps its data in the folder `DATA` (data).
-The head clerk's account is made the first time that its name is given. In another shell:
+The head clerk's account is made the first time that its name is given. To replace them, restart
+with a new name and password, and have the new head clerk remove the old one. In another shell:
 
 ```sh
 api=http://127.0.0.1:8080

@@ -22,6 +22,13 @@ pub fn add_routes(edit router: http.Router<Text>) {
   })
 }
 
+// Adds the head clerk whom the settings name, if that name is new. They outrank every earlier one,
+// so that they can remove a predecessor who has left or can't be trusted.
+pub fn appoint_head() {
+  role = database.members().list().items.map(it => it.role + 1).max() else head_clerk_role
+  members.add_admin_from_env("HEAD_CLERK_NAME", "HEAD_CLERK_PASSWORD", database, role)
+}
+
 // server/members limits how often this is tried.
 fn log_in(_: Anyone<NoLimit>, request: Request) -> Response {
   members.log_in_by_name(request, database)
@@ -66,7 +73,7 @@ fn add(head: Clerk, request: Request, new: NewClerk) -> Response {
   })
 }
 
-// This ends their sessions too. The library refuses to remove a head clerk.
+// This ends their sessions too. The library refuses unless the caller outranks them.
 fn remove(head: Clerk, request: Request, id: Str) -> Response {
   require_head(head)
   database.write(request, head, (_, tx) => {

@@ -15,7 +15,7 @@ import ./council_routes
 import ./privacy
 import ./public
 import ./recording
-import ./state { clerk_role, database, head_clerk_role }
+import ./state { clerk_role, database }
 
 fn add_routes(edit router: http.Router<Text>) {
   clerks.add_routes(edit router)
@@ -39,7 +39,7 @@ fn main() {
   // Check the settings first, since opening the data may upgrade it, and that can't be undone.
   http_config.validate(host)
   with saved_state.Store = database.open() {
-    members.add_admin_from_env("HEAD_CLERK_NAME", "HEAD_CLERK_PASSWORD", database, head_clerk_role)
+    clerks.appoint_head()
     cores.each(config.core_count(port), _ => {
       http.serve(
         host,

@@ -7,7 +7,8 @@ import ./council { Council, max_members, max_rulebooks }
 
 pub const clerk_role = 1
 
-// A head clerk can also add and remove clerks.
+// A head clerk can also add and remove clerks. This is the first one's role, and later ones' are
+// higher.
 pub const head_clerk_role = 2
 
 // Closed sessions have an archive of their own, so that no public list or total has to remember to
