@@ -102,8 +102,9 @@ the exact meaning of each.
 - A meeting's attendance lists the members who were in office while it ran, and nobody before it has
   begun. Each is marked attended, recused or missed just as NOTES.md says.
 - Adding a meeting to the totals raises a member's absences by just the votes that they were absent
-  from, and adds no missed meeting if they came, or stepped aside from all the motions of their own
-  term. Adding a vote changes no agreement of a member who was recused from it.
+  from. It adds no missed meeting if they came, stepped aside from all the motions of their own term,
+  or weren't in office while it ran. Adding a vote changes no agreement of a member who was recused
+  from it.
 - Nobody is called decisive in a void vote, or in one that they couldn't take part in.
 
 These are proved of the server:

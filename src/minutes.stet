@@ -248,15 +248,15 @@ pub spec fn Minutes.attendance_of(self, roster: Roster, member: Id) -> Attendanc
   if is_excused { :recused } else { :missed }
 }
 
-// Lists everyone who was in office at some time during the meeting.
+// They were in office at some time during the meeting.
+pub spec fn Minutes.counts_for(self, roster: Roster, id: Id) -> Bool {
+  (first, last) = @span else return false
+  roster.get(id) is some(member) and member.serves_between(first, last)
+}
+
 pub fn Minutes.attendance(self, roster: Roster) -> List<(Id, Attendance)> {
   claim every (member, attendance) in result { attendance == @attendance_of(roster, member) }
-  claim every id: Id {
-    result.any(it => it.0 == id)
-      == (@span is some((first, last))
-        and roster.get(id) is some(member)
-        and member.serves_between(first, last))
-  }
+  claim every id: Id { result.any(it => it.0 == id) == @counts_for(roster, id) }
 
   (first, last) = @span else return []
   excused = @excused(roster, last)

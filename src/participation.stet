@@ -17,9 +17,11 @@ pub type Totals {
 pub fn Totals.new() -> Totals { Totals {} }
 
 pub fn Totals.add_meeting(edit self, roster: Roster, minutes: Minutes) {
-  // Nobody misses a meeting that they came to, or that their recusals excuse them from.
+  // Nobody misses a meeting that they came to, that their recusals excuse them from, or that wasn't
+  // held while they were in office.
   claim every member: Id {
-    if minutes.attendance_of(roster, member) is not :missed {
+    if minutes.attendance_of(roster, member) is not :missed
+        or not minutes.counts_for(roster, member) {
       missed(@meetings, member) == missed(old @meetings, member)
     }
   }
