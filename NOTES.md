@@ -6,9 +6,18 @@
   as an absence.
 - **What if someone leaves during a closed session and doesn't come back?** A closed session has a
   record of its own, and nothing carries over in either direction. The clerk posts that departure
-  in the public meeting too, or the member counts as abstaining there.
+  in the public meeting too. Otherwise the member counts as abstaining there, and toward the quorum,
+  so a vote that lacked one may not be flagged.
 - **Does the chair have a casting vote?** Not here, since a second ballot wouldn't add up to those
   in office. A tie that the chair declares carried is flagged.
+- **Should a recusal carry over to a later meeting?** It doesn't, and a motion can't concern one from
+  another meeting. If a postponed motion comes back and the clerk doesn't enter the recusal again, a
+  member who leaves the room for it is shown as absent.
+- **Should a meeting's date be allowed to move away from its entries?** It is, since otherwise a
+  meeting that was recorded under the wrong year couldn't be mended entry by entry. But a mistyped
+  correction then moves its votes to another period of the reports, with no warning.
+- **Should earlier versions of an entry be kept?** They aren't, so a clerk can change a published
+  vote, and the public can't tell that it was changed.
 
 ## Rules that must always hold
 1. For every vote, yes, no, abstaining, recused and absent add up exactly to those in office.
@@ -22,12 +31,15 @@
 ## Other rules that a user would notice
 - A term includes its start and not its end, and may begin or end during a meeting.
 - Entries take effect in the order of their times, and then of their numbers, so one can be posted
-  late. A corrected entry keeps its number. No earlier version of an entry is kept.
+  late. A corrected entry keeps its number.
+- The floor at a time includes every entry that has that time. So it can differ from the roll of a
+  vote at that time, if someone came or went just after the vote.
 - An entry's time, in UTC, has to be within two days of its meeting's date when it's posted.
 - A second arrival of someone who is in the room changes nothing, as at a roll call after a recess.
 - Someone who could vote, and isn't listed in the vote, is abstaining.
 - A motion is voted on once. It has to be entered before a recusal from it, so enter it early for a
-  conflict that's declared at the start. A recusal is refused if it's timed after the vote.
+  conflict that's declared at the start. A recusal is refused if it would take effect after the
+  vote, so one that's posted late needs an earlier time than the vote's.
 - A recusal lasts for one meeting, and the member needn't have come to it. If they're out of the room
   for a motion that it doesn't cover, they're absent from that one.
 - A correction to a member's terms is never refused for what's on record, and recounts past votes.
@@ -53,4 +65,5 @@
 - A member is never deleted. One who was added by mistake can be given no terms.
 - Ids are 1 to 40 of a-z, 0-9, - and _. A name, title or reason has up to 1,000 bytes, and a request
   64 KiB. There can be 1,000 members with 50 terms each, 1,000 rulebooks with 50 majorities each, and
-  2,000 entries in a meeting.
+  2,000 entries in a meeting. A write gets about a second of CPU time, so one to a meeting that's at
+  all of those limits at once can be refused with `over_cpu`.
