@@ -1,37 +1,25 @@
 # Notes
 
 ## Open questions about the spec
-- **Does a recused member count toward the quorum?** Councils differ, so each rulebook has to say.
-  Under two of its three choices a recusal can cost a vote its quorum, though it's never reported
-  as an absence.
-- **What if someone leaves during a closed session and doesn't come back?** A closed session has a
-  record of its own, and nothing carries over in either direction. The clerk posts that departure
-  in the public meeting too. Otherwise the member counts as abstaining there, and toward the quorum,
-  so a vote that lacked one may not be flagged.
-- **Does the chair have a casting vote?** Not here, since a second ballot wouldn't add up to those
-  in office. A tie that the chair declares carried is flagged.
-- **Should a recusal carry over to a later meeting?** It doesn't, and a motion can't concern one from
-  another meeting. If a postponed motion comes back and the clerk doesn't enter the recusal again, a
-  member who leaves the room for it is shown as absent.
 - **Should a meeting's date be allowed to move away from its entries?** It is, since otherwise a
   meeting that was recorded under the wrong year couldn't be mended entry by entry. But a mistyped
   correction then moves its votes to another period of the reports, with no warning.
-- **Should earlier versions of an entry be kept?** They aren't, so a clerk can change a published
-  vote, and the public can't tell that it was changed.
 
 ## Rules that must always hold
 1. For every vote, yes, no, abstaining, recused and absent add up exactly to those in office.
 2. My recusal never counts as an absence, or as a disagreement with anyone.
 3. My ballot counts only if I was in office, in the room and not recused.
 4. A vote taken without the required attendance is flagged, and never shown as carried.
-5. Only clerks see anything of a closed session, and it never affects a public total.
+5. Only clerks see anything of a closed session, its warnings included, and no public answer depends
+   on one.
 6. Only clerks change the record, and what they've been told is saved is never lost.
 7. Adopting new rules doesn't change the outcome of an earlier vote.
 
 ## Other rules that a user would notice
 - A term includes its start and not its end, and may begin or end during a meeting.
 - Entries take effect in the order of their times, and then of their numbers, so one can be posted
-  late. A corrected entry keeps its number.
+  late. A corrected entry keeps its number. Its earlier versions aren't kept, for now, so the public
+  can't tell that it was changed.
 - The floor at a time includes every entry that has that time. So it can differ from the roll of a
   vote at that time, if someone came or went just after the vote.
 - An entry's time, in UTC, has to be within two days of its meeting's date when it's posted.
@@ -40,8 +28,12 @@
 - A motion is voted on once. It has to be entered before a recusal from it, so enter it early for a
   conflict that's declared at the start. A recusal is refused if it would take effect after the
   vote, so one that's posted late needs an earlier time than the vote's.
-- A recusal lasts for one meeting, and the member needn't have come to it. If they're out of the room
-  for a motion that it doesn't cover, they're absent from that one.
+- A recusal lasts for one meeting, since a member declares a conflict at each, and a motion can't
+  concern one from another meeting. The member needn't have come. If they're out of the room for a
+  motion that it doesn't cover, they're absent from that one.
+- Each rulebook chooses how recused members count toward a quorum. Under two of the three choices a
+  recusal can cost a vote its quorum, though it's never reported as an absence.
+- The chair has no casting vote. A tie that the chair declares carried is flagged.
 - A correction to a member's terms is never refused for what's on record, and recounts past votes.
   Entries that no longer fit show as the meeting's `problems`. Any other write that would add a
   problem is refused.
@@ -61,6 +53,17 @@
   while it waited for one.
 - The public sees each entry of an open meeting at once, including a recusal's reason. It can't see
   that a closed session took place. Closed sessions have no totals, even for clerks.
+- Nothing carries over between a closed session and an open meeting, so someone who leaves during a
+  session is present in the meeting until a clerk posts their departure there too. The session has a
+  warning for each member and open vote where all of these hold:
+  - The member's last arrival or departure in the session is a departure.
+  - The vote is later than that, in a meeting that's dated within two days of the session's date.
+  - The vote's roll has them as present, even if they're recused.
+  - No arrival or ballot in that meeting names them, from the time of the departure up to and
+    including the vote. Being listed as abstaining is a ballot. An entry that has the vote's time and
+    a higher number comes after it.
+- Warnings are in the order of the votes' times, and then of meeting, motion and member ids. They
+  follow the record as it now stands, and never refuse a write.
 - A head clerk can remove ordinary clerks and earlier head clerks, who keep their rights until then.
 - A member is never deleted. One who was added by mistake can be given no terms.
 - Ids are 1 to 40 of a-z, 0-9, - and _. A name, title or reason has up to 1,000 bytes, and a request
