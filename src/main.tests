@@ -19,8 +19,8 @@ fn log_in(name: Str) -> TestClient {
     .with_login(anonymous().post("/login", "name={name}&password={name}+password", :form))
 }
 
-fn add_member(clerk: TestClient, id: Str) -> Reply {
-  terms = `[{"starts":"1970-01-01T00:00:00Z"}]`
+fn add_member(clerk: TestClient, id: Str, since: Str = "1970-01-01") -> Reply {
+  terms = `[{"starts":"SINCET00:00:00Z"}]`.replace("SINCE", since)
   clerk.post("/members", "\{\"id\":\"{id}\",\"name\":\"Councillor {id}\",\"terms\":{terms}}")
 }
 
@@ -182,9 +182,9 @@ test "a new password ends the old sessions, and so does logging out" with scenar
 }
 
 // Adds five members and the rulebook "usual", and returns the head clerk.
-fn set_up_council() -> TestClient {
+fn set_up_council(since: Str = "1970-01-01") -> TestClient {
   clerk = log_in("head")
-  for id in ["ann", "bo", "cy", "di", "eve"] { expect add_member(clerk, id).status() == 201 }
+  for id in ["ann", "bo", "cy", "di", "eve"] { expect add_member(clerk, id, since).status() == 201 }
   expect add_rulebook(clerk, "usual").status() == 201
   clerk
 }
@@ -200,9 +200,14 @@ fn meeting_body(id: Str, rulebook: Str = "usual", date: Str = "1970-01-01") -> T
 }
 
 // Adds the meeting at this path, such as /meetings/may, and then its entries.
-fn record(clerk: TestClient, path: Str, entries: [Entry]) {
+fn record(clerk: TestClient, path: Str, entries: [Entry], date: Str = "1970-01-01") {
   (list, id) = path.cut_last('/')
-  expect clerk.post(list, meeting_body(id else panic("the path has an id"))).status() == 201
+  body = meeting_body(id else panic("the path has an id"), date: date)
+  expect clerk.post(list, body).status() == 201
+  add_entries(clerk, path, entries)
+}
+
+fn add_entries(clerk: TestClient, path: Str, entries: [Entry]) {
   for entry in entries {
     expect clerk.post("{path}/entries", json.encode(entry)).status() == 201
   }
@@ -537,6 +542,51 @@ test "the public sees which members tend to agree on contested questions" with s
         + `{"members":["ann","cy"],"agreed":0,"disagreed":2,"percent_agreed":0.0}]`
     expect anonymous().get("/agreement?member=bo").int_at("pairs.size") == 3
     expect anonymous().get("/agreement?to=1970-01-01").int_at("matching_pairs") == 3
+  })
+}
+
+// A time of day on 2027-01-05, in the samples' minutes.
+fn jan_5(hour: Int, minute: Int) -> Int { (20_823 * 24 + hour) * 60 + minute }
+
+// An open meeting with one vote, and before that vote a closed session, which Cy leaves.
+fn record_january() -> TestClient {
+  clerk = set_up_council(since: "2025-01-01")
+  opening = [arrive(jan_5(19, 0), "ann bo cy"), propose(jan_5(20, 10), "park")]
+  record(clerk, "/meetings/jan", opening, "2027-01-05")
+  vote = `{"type":"vote","at":"2027-01-05T20:15:00Z","motion":"park","yes":["ann","bo"],`
+    + `"declared":"carried"}`
+  expect clerk.post("/meetings/jan/entries", vote).status() == 201
+
+  session = [arrive(jan_5(19, 30), "ann bo cy"), leave(jan_5(19, 45), "cy")]
+  record(clerk, "/closed-sessions/c", session, "2027-01-05")
+  clerk
+}
+
+test "the floor at a vote still has someone who voted and left in the same minute" with scenarios {
+  path = each("/meetings/jan", "/closed-sessions/alike")
+  with_server(() => {
+    clerk = record_january()
+    record(
+      clerk,
+      "/closed-sessions/alike",
+      entries: [
+        arrive(jan_5(19, 0), "ann bo cy"),
+        propose(jan_5(20, 10), "park"),
+        poll(jan_5(20, 15), "park", "ann bo"),
+      ],
+      date: "2027-01-05",
+    )
+
+    add_entries(clerk, path, [leave(jan_5(20, 15), "bo")])
+    expect clerk.get("{path}/floor?at=2027-01-05T20:15:00Z&motion=park").body
+      == `{"can_vote":["ann","bo","cy"],"recused":[],"absent":["di","eve"],`
+        + `"quorum":{"needed":3,"counted":3},"has_quorum":true}`
+
+    for query in ["at=2027-01-05T20:15:00Z", "at=2027-01-05T20:15:01Z&motion=park"] {
+      expect clerk.get("{path}/floor?{query}").body
+        == `{"can_vote":["ann","cy"],"recused":[],"absent":["bo","di","eve"],`
+          + `"quorum":{"needed":3,"counted":2},"has_quorum":false}`
+    }
   })
 }
 
