@@ -59,7 +59,7 @@ pub Requirement is Json
 pub fn Requirement.is_met(self) -> Bool { @counted >= @needed }
 
 // A seat that could vote.
-spec fn Seat.takes_part(self) -> Bool { @position is :yes | :no | :abstaining }
+pub spec fn Seat.takes_part(self) -> Bool { @position is :yes | :no | :abstaining }
 
 pub spec fn has_quorum(roll: [Seat], quorum: Quorum) -> Bool {
   voters = roll.count(seat => seat.takes_part())

@@ -132,7 +132,25 @@ spec fn FloorView.shows(self, floor: Floor, roster: Roster) -> Bool {
   }
 }
 
+spec fn FloorView.agrees_with(self, vote: VoteDetails) -> Bool {
+  summary = vote.summary.value
+  @quorum == summary.quorum and @has_quorum == (summary.outcome is not :void) and every member: Id {
+    @can_vote.has(member) == vote.roll.any(seat => seat.member == member and seat.takes_part())
+      and @recused.has(member)
+        == vote.roll.any(seat => seat.member == member and seat.position is :recused)
+      and @absent.has(member)
+        == vote.roll.any(seat => seat.member == member and seat.position is :absent)
+  }
+}
+
 fn floor_view(council: Council, archive: Archive, id: Id, instant: Instant) -> FloorView {
+  // A reader never sees a vote contradicted by the floor for its motion and its time.
+  claim if instant.motion is some(motion)
+      and vote_details(council, archive, id, motion) returns vote
+      and vote.summary.value.at == instant.at {
+    succeeds and result.agrees_with(vote)
+  }
+
   claim if succeeds {
     (roster, rules) = (council.roster(), archive.meeting(id).rules(council))
     minutes.floor_at(roster, rules, archive.entries_of(id), instant.at, instant.motion)
