@@ -14,14 +14,15 @@
    on one.
 6. Only clerks change the record, and what they've been told is saved is never lost.
 7. Adopting new rules doesn't change the outcome of an earlier vote.
+8. The floor for a motion, at the time of its vote, agrees with that vote's roll and quorum.
 
 ## Other rules that a user would notice
 - A term includes its start and not its end, and may begin or end during a meeting.
 - Entries take effect in the order of their times, and then of their numbers, so one can be posted
   late. A corrected entry keeps its number. Its earlier versions aren't kept, for now, so the public
   can't tell that it was changed.
-- The floor at a time includes every entry that has that time. So it can differ from the roll of a
-  vote at that time, if someone came or went just after the vote.
+- The floor for a motion, at exactly the time of its vote, is as it stood when that vote was taken.
+  Any other floor includes every entry that has its time.
 - An entry's time, in UTC, has to be within two days of its meeting's date when it's posted.
 - A second arrival of someone who is in the room changes nothing, as at a roll call after a recess.
 - Someone who could vote, and isn't listed in the vote, is abstaining.

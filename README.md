@@ -99,8 +99,9 @@ the exact meaning of each.
   result that differs is flagged.
 - If a meeting has no problems, every entry took effect, and everyone listed in a vote could vote and
   is listed once.
-- The floor lists exactly who could vote, who was recused and who was absent, and applies the same
-  quorum rule as a vote.
+- The floor for a motion, at the time of its vote, has just the roll and the quorum of that vote. Any
+  other floor lists exactly who could vote, who was recused and who was absent after all the entries
+  up to its time, and applies the same quorum rule as a vote.
 - A meeting's attendance lists the members who were in office while it ran, and nobody before it has
   begun. Each is marked attended, recused or missed just as NOTES.md says.
 - Adding a meeting to the totals raises a member's absences by just the votes that they were absent

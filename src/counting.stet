@@ -140,6 +140,7 @@ pub data Verdict {
 pub fn judge(roll: [Seat], quorum: Quorum, majority: Majority) -> Verdict {
   claim result.tally == Tally.of(roll)
   claim (result.outcome is :void) == not has_quorum(roll, quorum)
+  claim result.quorum.is_met() == has_quorum(roll, quorum)
   claim (result.outcome is :carried)
     == (has_quorum(roll, quorum) and has_majority(result.tally, majority))
 

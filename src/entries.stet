@@ -49,6 +49,10 @@ pub fn Entry.at(self) -> Moment {
   }
 }
 
+pub fn Entry.is_vote(self, motion: Id, at: Moment) -> Bool {
+  self is :vote(ballots) and ballots.motion == motion and ballots.at == at
+}
+
 // An entry keeps its number when it's corrected, and no number is used twice in a meeting.
 pub data NumberedEntry { number: Int, entry: Entry }
 pub NumberedEntry is Json

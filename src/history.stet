@@ -32,6 +32,8 @@ pub spec fn is_span_of(span: (Moment, Moment)?, entries: [NumberedEntry]) -> Boo
 }
 
 pub spec fn motion_named(past: [Entry], id: Id) -> Motion? {
+  claim if result is some(motion) { motion.motion == id }
+
   last = past.last() else return none
   if last is :motion(motion) and motion.motion == id { return motion }
   motion_named(past[..past.size - 1], id)
@@ -127,6 +129,8 @@ pub spec fn takes_effect(past: [Entry], rules: Rulebook, entry: Entry) -> Bool {
 
 // The past that these entries make, when they're taken in this order.
 pub spec fn in_effect(entries: [NumberedEntry], rules: Rulebook) -> [Entry] {
+  claim every entry in result { entries.any(it => it.entry == entry) }
+
   last = entries.last() else return []
   past = in_effect(entries[..entries.size - 1], rules)
   if takes_effect(past, rules, last.entry) { past + [last.entry] } else { past }

@@ -110,7 +110,7 @@ data VoteDetails is Json { summary: format.Flat<VoteSummary>, roll: List<Seat> }
 
 fn vote_details(council: Council, archive: Archive, id: Id, motion: Id) -> VoteDetails {
   replayed = archive.minutes(council, council.roster(), id)
-  recorded = error.found(replayed.votes.first_where(it => it.motion.motion == motion))
+  recorded = error.found(replayed.vote_on(motion))
   VoteDetails { summary: format.Flat(VoteSummary.of(id, recorded)), roll: recorded.vote.roll }
 }
 
@@ -120,6 +120,16 @@ data FloorView is Json {
   absent: List<Id>,
   quorum: Requirement,
   has_quorum: Bool,
+}
+
+fn FloorView.of(roll: [Seat], quorum: Requirement) -> FloorView {
+  FloorView {
+    can_vote: members_in(roll, [:yes, :no, :abstaining]),
+    recused: members_in(roll, [:recused]),
+    absent: members_in(roll, [:absent]),
+    quorum,
+    has_quorum: quorum.is_met(),
+  }
 }
 
 spec fn FloorView.shows(self, floor: Floor, roster: Roster) -> Bool {
@@ -143,6 +153,12 @@ spec fn FloorView.agrees_with(self, vote: VoteDetails) -> Bool {
   }
 }
 
+spec fn is_at_vote(council: Council, archive: Archive, id: Id, instant: Instant) -> Bool {
+  instant.motion is some(motion)
+    and vote_details(council, archive, id, motion) returns vote
+    and vote.summary.value.at == instant.at
+}
+
 fn floor_view(council: Council, archive: Archive, id: Id, instant: Instant) -> FloorView {
   // A reader never sees a vote contradicted by the floor for its motion and its time.
   claim if instant.motion is some(motion)
@@ -151,7 +167,7 @@ fn floor_view(council: Council, archive: Archive, id: Id, instant: Instant) -> F
     succeeds and result.agrees_with(vote)
   }
 
-  claim if succeeds {
+  claim if succeeds and not is_at_vote(council, archive, id, instant) {
     (roster, rules) = (council.roster(), archive.meeting(id).rules(council))
     minutes.floor_at(roster, rules, archive.entries_of(id), instant.at, instant.motion)
         is some(floor)
@@ -161,29 +177,28 @@ fn floor_view(council: Council, archive: Archive, id: Id, instant: Instant) -> F
   }
 
   (roster, rules) = (council.roster(), archive.meeting(id).rules(council))
-  floor =
-    error.found(minutes.floor_at(roster, rules, archive.entries_of(id), instant.at, instant.motion))
+  entries = archive.entries_of(id)
 
-  // With no ballots, everyone who can vote is abstaining.
+  // An entry can have a vote's time and still come after it, so that floor is the vote's own.
+  if instant.motion is some(motion)
+      and minutes.vote_at(roster, rules, entries, instant.at, motion) is some(vote) {
+    return FloorView.of(vote.roll, vote.verdict.quorum)
+  }
+
+  floor = error.found(minutes.floor_at(roster, rules, entries, instant.at, instant.motion))
+
   roll = floor.call_roll(roster, yes: Set(), no: Set())
   prove every member: Id {
     holds_office(roster, member, floor.at) == roll.any(seat => seat.member == member)
   }
 
-  quorum = counting.check_quorum(roll, rules.quorum)
-  FloorView {
-    can_vote: members_in(roll, :abstaining),
-    recused: members_in(roll, :recused),
-    absent: members_in(roll, :absent),
-    quorum,
-    has_quorum: quorum.is_met(),
-  }
+  FloorView.of(roll, counting.check_quorum(roll, rules.quorum))
 }
 
-fn members_in(roll: [Seat], position: Position) -> List<Id> {
+fn members_in(roll: [Seat], positions: [Position]) -> List<Id> {
   claim every member: Id {
-    result.has(member) == roll.any(seat => seat.member == member and seat.position == position)
+    result.has(member) == roll.any(seat => seat.member == member and positions.has(seat.position))
   }
 
-  roll.filter(seat => seat.position == position).map(seat => seat.member)
+  roll.filter(seat => positions.has(seat.position)).map(seat => seat.member)
 }

@@ -27,8 +27,10 @@ test "a meeting matches the model, whatever its terms, rules and entries" (seed:
 
   expect json.encode(summary(council, archive, "may")) == json.encode(sitting.overview())
   for poll in sitting.polls() {
-    expect json.encode(vote_details(council, archive, "may", poll.result.value.motion))
-      == json.encode(poll)
+    (motion, at) = (poll.result.value.motion, poll.result.value.at)
+    expect json.encode(vote_details(council, archive, "may", motion)) == json.encode(poll)
+    expect json.encode(floor_view(council, archive, "may", Instant { at, motion }))
+      == json.encode(sitting.room(at, motion))
   }
 
   for motion in draws.motion_ids.map(id => some(copy id)) + [none] {

@@ -86,6 +86,9 @@ pub fn Minutes.of(roster: Roster, rules: Rulebook, take entries: List<NumberedEn
   claim result.past == history.in_effect(in_order(old entries), rules)
   claim are_results_of(result.votes, roster, rules, result.past)
   claim history.is_span_of(result.span, old entries)
+  claim every recorded in result.votes {
+    (old entries).any(it => it.entry.is_vote(recorded.motion.motion, recorded.at))
+  }
 
   // Whatever the entries say, every member in office is counted once.
   claim every recorded in result.votes { recorded.adds_up(roster) }
@@ -237,6 +240,33 @@ fn Minutes.add_vote(edit self, roster: Roster, rules: Rulebook, number: Int, bal
   @votes.push(RecordedVote { motion, at: ballots.at, declared: ballots.declared, vote: taken })
   @agenda[ballots.motion].voted_at = ballots.at
   @past = proof_only(@past + [Entry.vote(ballots)])
+}
+
+pub fn Minutes.vote_on(self, motion: Id) -> read RecordedVote? {
+  @votes.first_where(it => it.motion.motion == motion)
+}
+
+// Returns the motion's vote, if it was taken at exactly that time.
+pub fn vote_at(
+  roster: Roster,
+  rules: Rulebook,
+  entries: List<NumberedEntry>,
+  at: Moment,
+  motion: Id,
+) -> Vote? {
+  claim if Minutes.of(roster, rules, entries) returns whole {
+    match whole.vote_on(motion) {
+      some(recorded) if recorded.at == at => result is some(vote) and identical(vote, recorded.vote)
+      else => result is none
+    }
+  }
+
+  // This saves a replay at any other time.
+  if not entries.any(it => it.entry.is_vote(motion, at)) { return none }
+
+  replayed = Minutes.of(roster, rules, entries)
+  recorded = try replayed.vote_on(motion)
+  if recorded.at == at { recorded.vote } else { none }
 }
 
 // A member who never came is `recused` if their recusals covered every motion of their own term.

@@ -340,7 +340,12 @@ pub data Room is Json {
 }
 
 pub fn Sitting.room(self, at: Moment, motion: Id?) -> Room? {
-  past = in_effect(@steps()).filter(entry => time_of(entry) <= at)
+  var past = in_effect(@steps()).filter(entry => time_of(entry) <= at)
+  if past.find_where(entry => entry is :vote(it) and motion == it.motion and it.at == at)
+      is some(place) {
+    past.truncate(place)
+  }
+
   if motion is some(id) and motion_named(past, id) is none { return none }
   roll = @roll(past, at, motion, [], [])
   quorum = quorum_of(roll, @rules.quorum)

@@ -72,6 +72,12 @@ pub spec fn are_results_of(
   rules: Rulebook,
   past: [Entry],
 ) -> Bool {
+  claim if result {
+    every recorded in votes {
+      past.any(entry => entry.is_vote(recorded.motion.motion, recorded.at))
+    }
+  }
+
   entry = past.last() else return votes.is_empty()
   earlier = past[..past.size - 1]
   :vote(ballots) = entry else return are_results_of(votes, roster, rules, earlier)

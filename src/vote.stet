@@ -87,6 +87,7 @@ pub type Vote {
   pub readonly verdict: Verdict,
   pub readonly flags: List<Flag>,
 }
+  claim @verdict.quorum.is_met() == (@verdict.outcome is not :void)
 
 pub fn take_vote(
   roster: Roster,
