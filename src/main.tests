@@ -590,6 +590,27 @@ test "the floor at a vote still has someone who voted and left in the same minut
   })
 }
 
+fn correction(date: Str) -> json.Writer {
+  json.object().put("title", "January").put("date", date).put("rulebook", "usual")
+}
+
+test "a mistyped date can't take a meeting away from its entries" with scenarios {
+  path = each("/meetings/jan", "/closed-sessions/c")
+  with_server(() => {
+    clerk = record_january()
+    (meeting, entries) = (clerk.get(path).body, clerk.get("{path}/entries").body)
+    for date in ["2026-01-05", "2027-01-08", "2027-01-02"] {
+      refused = clerk.put(path, correction(date).finish())
+      expect refused.status() == 400 and refused.text_at("error") == "far_from_meeting"
+      expect clerk.get(path).body == meeting
+    }
+
+    expect clerk.put(path, correction("2027-01-07").finish()).status() == 204
+    expect clerk.get(path).text_at("date") == "2027-01-07"
+    expect clerk.get("{path}/entries").body == entries
+  })
+}
+
 test "the server matches the model as entries, terms and meetings are corrected" (seed: u64)
     with scenarios {
   set_time_limit(120s)
