@@ -165,10 +165,14 @@ fn check_rulebook(council: Council, id: Id) {
   error.check(council.rulebooks.has(id), "There's no such rulebook.", code: "unknown_rulebook")
 }
 
+pub fn Meeting.is_near(self, entry: Entry) -> Bool {
+  time.days_between(@date, time.date(entry.at())).abs() <= max_days_from_date
+}
+
 // An entry with a mistyped month or year would otherwise sort to one end of the meeting, unnoticed.
 fn check_time(meeting: Meeting, entry: Entry) {
   error.check(
-    time.days_between(meeting.date, time.date(entry.at())).abs() <= max_days_from_date,
+    meeting.is_near(entry),
     "The time is more than two days from the meeting's date.",
     code: "far_from_meeting",
   )

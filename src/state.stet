@@ -58,6 +58,12 @@ pub State is saved_state.Stored {
     )
     proved require kept_references
 
+    kept_entries_near = tx.keeps_rule(
+      "no write puts an entry more than two days from its meeting's date",
+      keeps_entries_near(before.open, open) and keeps_entries_near(before.closed, closed),
+    )
+    proved require kept_entries_near
+
     tx.guard_rule(
       "the number of rulebooks is limited",
       council.rulebooks.size() <= max_rulebooks,
@@ -90,5 +96,19 @@ fn keeps_references(council: Council, before: Archive, after: Archive) -> Bool {
     and meetings.all_changes(before.meetings, (id, _, meeting) => match meeting {
       some(it) => council.rulebooks.has(it.rulebook)
       none => entries.count_under(id) == 0
+    })
+}
+
+// Older data can have entries that are far from their meeting's date. Those may stay as they are,
+// for as long as the date does.
+fn keeps_entries_near(before: Archive, after: Archive) -> Bool {
+  Archive { meetings, entries } = after
+  entries.all_changes(before.entries, ((id, _), _, entry) => {
+    entry is not some(it) or (meetings.get(id) is some(meeting) and meeting.is_near(it))
+  })
+    and meetings.all_changes(before.meetings, (id, was, now) => match (was, now) {
+      (some(earlier), some(meeting)) if earlier.date != meeting.date =>
+        after.entries_of(id).all(it => meeting.is_near(it.entry))
+      else => true
     })
 }

@@ -3,7 +3,7 @@
 import time
 import ./archive { Meeting }
 import ./council { Member }
-import ./samples { arrive }
+import ./samples { arrive, minute }
 import ./rulebook { Majority, Quorum, Rulebook }
 
 fn is_allowed(role: Int, make_edit: fn(edit State)) -> Bool {
@@ -29,16 +29,16 @@ fn put_rulebook(edit state: State, id: Str, quorum_size: rulebook.Headcount = 1)
   })
 }
 
-fn add_meeting(edit archive: Archive, id: Str, rulebook: Str = "first") {
+fn add_meeting(edit archive: Archive, id: Str, rulebook: Str = "first", day: Int = 0) {
   archive.meetings.put(id, Meeting {
     title: "A meeting",
-    date: time.date(Moment.epoch()),
+    date: time.date(minute(day * 1_440)),
     rulebook,
   })
 }
 
-fn add_entry(edit archive: Archive, id: Str, number: Int) {
-  archive.entries.put((id, number), arrive(0, "ann"))
+fn add_entry(edit archive: Archive, id: Str, number: Int, day: Int = 0) {
+  archive.entries.put((id, number), arrive(day * 1_440, "ann"))
 }
 
 test "only a clerk changes the record" {
@@ -71,6 +71,23 @@ test "an entry has a meeting, and a meeting has a rulebook" {
   expect not is_allowed(1, state => add_meeting(edit state.open, "june", "second"))
   expect not is_allowed(1, state => state.open.meetings.remove("may"))
   expect not is_allowed(1, state => add_entry(edit state.closed, "may", 1))
+}
+
+test "no write puts an entry more than two days from its meeting's date" {
+  day = each(-365, -3, -2, 2, 3)
+  is_near = day.abs() <= 2
+  expect is_allowed(1, state => add_entry(edit state.open, "may", 1, day)) == is_near
+  expect is_allowed(1, state => add_entry(edit state.open, "may", 2, day)) == is_near
+  expect is_allowed(1, state => add_meeting(edit state.open, "may", day: day)) == is_near
+  expect is_near == is_allowed(1, state => {
+    add_meeting(edit state.closed, "may")
+    add_entry(edit state.closed, "may", 1, day)
+  })
+
+  expect is_allowed(1, state => {
+    add_meeting(edit state.open, "may", day: day)
+    add_entry(edit state.open, "may", 1, day)
+  })
 }
 
 test "a change to a closed session changes nothing public" {
