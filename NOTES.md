@@ -1,9 +1,7 @@
 # Notes
 
 ## Open questions about the spec
-- **Should a meeting's date be allowed to move away from its entries?** It is, since otherwise a
-  meeting that was recorded under the wrong year couldn't be mended entry by entry. But a mistyped
-  correction then moves its votes to another period of the reports, with no warning.
+There are none.
 
 ## Rules that must always hold
 1. For every vote, yes, no, abstaining, recused and absent add up exactly to those in office.
@@ -15,6 +13,8 @@
 6. Only clerks change the record, and what they've been told is saved is never lost.
 7. Adopting new rules doesn't change the outcome of an earlier vote.
 8. The floor for a motion, at the time of its vote, agrees with that vote's roll and quorum.
+9. No write puts an entry more than two days from its meeting's date, and a refused one changes
+   nothing.
 
 ## Other rules that a user would notice
 - A term includes its start and not its end, and may begin or end during a meeting.
@@ -23,7 +23,9 @@
   can't tell that it was changed.
 - The floor for a motion, at exactly the time of its vote, is as it stood when that vote was taken.
   Any other floor includes every entry that has its time.
-- An entry's time, in UTC, has to be within two days of its meeting's date when it's posted.
+- An entry's time, in UTC, has to be within two days of its meeting's date. A correction that changes
+  the date is refused if it would leave any entry further away. One that keeps the date isn't, even
+  if older data has entries that are far from it.
 - A second arrival of someone who is in the room changes nothing, as at a roll call after a recess.
 - Someone who could vote, and isn't listed in the vote, is abstaining.
 - A motion is voted on once. It has to be entered before a recusal from it, so enter it early for a

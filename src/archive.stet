@@ -88,8 +88,17 @@ pub fn Archive.correct_meeting(
 ) {
   claim if succeeds { @has_no_new_problem(old self, council, id) }
 
-  corrected = Meeting { ..@meeting(id), title, date, rulebook }
+  meeting = @meeting(id)
+  corrected = Meeting { ..meeting, title, date, rulebook }
   check_rulebook(council, rulebook)
+  if date != meeting.date {
+    error.check(
+      @entries_of(id).all(it => corrected.is_near(it.entry)),
+      "That date would leave an entry more than two days from it.",
+      code: "far_from_meeting",
+    )
+  }
+
   @revise(council, id, archive => archive.meetings.put(id, corrected))
 }
 
@@ -166,6 +175,10 @@ fn check_rulebook(council: Council, id: Id) {
 }
 
 pub fn Meeting.is_near(self, entry: Entry) -> Bool {
+  claim if time.min_millis <= entry.at().ms() <= time.max_millis {
+    result == (-48h <= entry.at() - @date.start_of_day() < 72h)
+  }
+
   time.days_between(@date, time.date(entry.at())).abs() <= max_days_from_date
 }
 

@@ -32,6 +32,12 @@ pub fn time_of(entry: Entry) -> Moment {
   }
 }
 
+// Whether the entry is on the meeting's date, or on one of the two days on either side of it.
+pub fn Sitting.is_near(self, entry: Entry) -> Bool {
+  midnight = @cover.date.start_of_day()
+  midnight - 48h <= time_of(entry) < midnight + 72h
+}
+
 fn Sitting.serves(self, who: Id, at: Moment) -> Bool {
   (@offices.get(who) else []).any(term => {
     term.starts <= at and not (term.ends is some(end) and end <= at)

@@ -63,6 +63,10 @@ pub fn ModelClerk.write(edit self) {
     0 | 1 => @correct_terms()
     2 => {
       next.cover = @draw_cover(next.cover.id)
+      if @rng.chance(0.5) {
+        next.cover.date = time.date(minute(1_440 * @rng.between(-3, 3)))
+      }
+
       next.rules = @rulebooks[next.cover.rulebook]
       Cover { title, date, rulebook, .. } = next.cover
       body = json.object().put("title", title).put("date", "{date}").put("rulebook", rulebook)
@@ -103,8 +107,14 @@ fn ModelClerk.correct_terms(edit self) {
   for edit book in @books { book.sitting.offices[id] = terms }
 }
 
-// A write is refused exactly if it adds a problem. Returns whether it was kept.
+// A write is refused exactly if it leaves an entry far from the date, or adds a problem. Returns
+// whether it was kept.
 fn ModelClerk.settle(edit self, place: Int, next: Sitting, reply: Reply, success: Int) -> Bool {
+  if next.entries.any((_, entry) => not next.is_near(entry)) {
+    expect reply.status() == 400 and reply.text_at("error") == "far_from_meeting"
+    return false
+  }
+
   known = @books[place].sitting.faults()
   if next.faults().first_where(fault => not known.has(fault)) is some(fault) {
     expect reply.status() == 409
@@ -140,7 +150,7 @@ pub fn ModelClerk.check_reads(edit self) {
   @check_reports("", open, none)
 
   member = draws.one_of(edit @rng, draws.member_ids)
-  date = time.date(minute(1_440 * @rng.below(2)))
+  date = draws.one_of(edit @rng, @books).sitting.cover.date
   @check_reports(
     "?member={member}&from={date}&to={date}",
     open.filter(it => it.cover.date == date),

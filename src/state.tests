@@ -12,6 +12,8 @@ fn is_allowed(role: Int, make_edit: fn(edit State)) -> Bool {
   put_rulebook(edit before, "first")
   add_meeting(edit before.open, "may")
   add_entry(edit before.open, "may", 1)
+  add_meeting(edit before.open, "misdated", day: 365)
+  add_entry(edit before.open, "misdated", 1)
   var after = copy before, tx = saved_state.fake_tx("someone", Moment.epoch(), role: role)
   make_edit(edit after)
   saved_state.run_rules(before, after, edit tx)
@@ -88,6 +90,11 @@ test "no write puts an entry more than two days from its meeting's date" {
     add_meeting(edit state.open, "may", day: day)
     add_entry(edit state.open, "may", 1, day)
   })
+}
+
+test "a meeting that's already far from its entries can be corrected, if it keeps its date" {
+  expect is_allowed(1, state => _ = state.open.meetings.update("misdated", it => it.title = "New"))
+  expect not is_allowed(1, state => add_meeting(edit state.open, "misdated", day: 364))
 }
 
 test "a change to a closed session changes nothing public" {
