@@ -26,6 +26,8 @@ There are none.
 - An entry's time, in UTC, has to be within two days of its meeting's date. A correction that changes
   the date is refused if it would leave any entry further away. One that keeps the date isn't, even
   if older data has entries that are far from it.
+- With `move_entries`, every entry moves by as many whole days as the date does, in UTC, and that
+  check applies to the moved times. A move past the years 0 to 9999 gets `far_from_meeting` too.
 - A second arrival of someone who is in the room changes nothing, as at a roll call after a recess.
 - Someone who could vote, and isn't listed in the vote, is abstaining.
 - A motion is voted on once. It has to be entered before a recusal from it, so enter it early for a

@@ -76,6 +76,10 @@ also names the `entry` and any `member` at fault.
 the chair's `carried` or `failed`. A motion that amends, postpones or reconsiders another names it in
 `concerns`, and recusals from that one then cover it.
 
+**Dates.** An entry has to be within two days of its meeting's date, so a correction that would take
+the date further from one gets 400 `far_from_meeting`. If a meeting was recorded on the wrong day,
+add `"move_entries":true` to the correction, and every entry moves by as many days as the date does.
+
 **Rules.** `needs` is `{"more_than":"1/2"}`, `{"at_least":"2/3"}` or `{"members":5}`. A majority is
 `of` the `votes_cast`, or of those `present` and able to vote, `not_recused` or `in_office`. A quorum
 is of those in office, and its `recused` members are `counted_if_present`, `not_counted`, or
@@ -115,7 +119,11 @@ These are proved of the server:
   `/agreement` depends on what's stored about closed sessions. That says nothing of timing.
 - No route lets anyone but a clerk change the record, edits or removes a rulebook, changes anything
   public along with a closed session, or leaves an entry without its meeting or a meeting without
-  its rulebook. Every write is also checked for these as it runs.
+  its rulebook. None puts an entry more than two days from its meeting's date, whether it saves the
+  entry or changes the date. Every write is also checked for these as it runs.
+- Correcting a meeting with `move_entries` moves the time of each of its entries as far as the date,
+  and leaves other meetings' entries alone. Without it, no entry moves. That the rest of a moved
+  entry stays the same is only tested.
 
 The proofs are about calls that return, and take the store's library at its word. Apart from the one
 about closed sessions, those about results stop before the reply is put together and written as JSON.

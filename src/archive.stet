@@ -78,6 +78,7 @@ pub fn Archive.add_meeting(edit self, council: Council, id: Id, meeting: Meeting
   @meetings.insert(id, meeting)
 }
 
+// With `move_entries`, every entry moves by as many days as the date does.
 pub fn Archive.correct_meeting(
   edit self,
   council: Council,
@@ -85,21 +86,65 @@ pub fn Archive.correct_meeting(
   title: Label,
   date: Date,
   rulebook: Id,
+  move_entries: Bool = false,
 ) {
   claim if succeeds { @has_no_new_problem(old self, council, id) }
+  claim if succeeds { @meetings.row(id)?.date == date }
+  claim if succeeds and (old @meetings).row(id) is some(was) {
+    distance = date.start_of_day() - was.date.start_of_day()
+    @has_moved(old self, id, if move_entries { distance } else { 0s })
+  }
 
   meeting = @meeting(id)
   corrected = Meeting { ..meeting, title, date, rulebook }
   check_rulebook(council, rulebook)
+  shift = if move_entries { date.start_of_day() - meeting.date.start_of_day() } else { 0s }
   if date != meeting.date {
-    error.check(
-      @entries_of(id).all(it => corrected.is_near(it.entry)),
-      "That date would leave an entry more than two days from it.",
-      code: "far_from_meeting",
-    )
+    for it in @entries_of(id) { check_new_date(corrected, it.entry.moved_by(shift)) }
   }
 
-  @revise(council, id, archive => archive.meetings.put(id, corrected))
+  prove if date != meeting.date {
+    every number: Int {
+      @entries.row((id, number)) is not some(entry) or corrected.is_near(entry.moved_by(shift))
+    }
+  }
+
+  spec before = self
+  @revise(council, id, archive => {
+    archive.meetings.put(id, corrected)
+    if shift != 0s { archive.move_entries(id, shift) }
+    prove archive.has_moved(before, id, shift)
+  })
+}
+
+// Each of the meeting's entries has moved and kept its number, and no other entry has changed.
+spec fn Archive.has_moved(self, before: Archive, id: Id, shift: Duration) -> Bool {
+  every key: (Id, Int) {
+    @entries.row(key)
+      == if key.0 == id {
+        before.entries.row(key).map(it => it.moved_by(shift))
+      } else {
+        before.entries.row(key)
+      }
+  }
+}
+
+fn Archive.move_entries(edit self, id: Id, shift: Duration) {
+  claim @has_moved(old self, id, shift) and identical(@meetings, old @meetings)
+
+  entries = @entries_of(id)
+  for place, it in entries {
+    invariant every key: (Id, Int) {
+      @entries.row(key)
+        == if key.0 == id and entries[..place].any(done => done.number == key.1) {
+          (old @entries).row(key).map(entry => entry.moved_by(shift))
+        } else {
+          (old @entries).row(key)
+        }
+    }
+
+    @entries.put((id, it.number), it.entry.moved_by(shift))
+  }
 }
 
 // Its entries have to be struck first, so that one request can't wipe out a whole record.
@@ -187,6 +232,21 @@ fn check_time(meeting: Meeting, entry: Entry) {
   error.check(
     meeting.is_near(entry),
     "The time is more than two days from the meeting's date.",
+    code: "far_from_meeting",
+  )
+}
+
+fn check_new_date(meeting: Meeting, entry: Entry) {
+  error.check(
+    meeting.is_near(entry),
+    "That date would leave an entry more than two days from it.",
+    code: "far_from_meeting",
+  )
+
+  // Such a time would be shown as another, and couldn't be sent in a correction.
+  error.check(
+    time.min_millis <= entry.at().ms() <= time.max_millis,
+    "That date would move an entry outside the years 0 to 9999.",
     code: "far_from_meeting",
   )
 }

@@ -29,3 +29,18 @@ test "a meeting that's already far from its entries can keep its date, or go bac
   expect archive.meeting("may").date == day(0)
   expect archive.entries_of("may") == stored.entries_of("may")
 }
+
+test "entries that are far from the date would be just as far after a move" {
+  (council, stored) = store(day(365), [arrive(0, "ann bo cy")])
+  var archive = copy stored
+  archive.correct_meeting(council, "may", "May", day(365), "usual", move_entries: true)
+  expect archive.entries_of("may") == stored.entries_of("may")
+  expect archive.correct_meeting(
+    council,
+    "may",
+    "May",
+    day(0),
+    "usual",
+    move_entries: true,
+  ) fails error.Error { status: 400, .. }
+}

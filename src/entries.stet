@@ -49,6 +49,19 @@ pub fn Entry.at(self) -> Moment {
   }
 }
 
+pub fn Entry.moved_by(self, shift: Duration) -> Entry {
+  claim result.at() == @at() + shift
+
+  at = @at() + shift
+  match self {
+    :arrival(movement) => :arrival(Movement { ..movement, at })
+    :departure(movement) => :departure(Movement { ..movement, at })
+    :motion(motion) => :motion(Motion { ..motion, at })
+    :recusal(recusal) => :recusal(Recusal { ..recusal, at })
+    :vote(ballots) => :vote(Ballots { ..ballots, at })
+  }
+}
+
 pub fn Entry.is_vote(self, motion: Id, at: Moment) -> Bool {
   self is :vote(ballots) and ballots.motion == motion and ballots.at == at
 }

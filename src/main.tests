@@ -611,6 +611,80 @@ test "a mistyped date can't take a meeting away from its entries" with scenarios
   })
 }
 
+fn move_to(clerk: TestClient, path: Str, date: Str) -> Reply {
+  clerk.put(path, correction(date).put("move_entries", true).finish())
+}
+
+test "a meeting that was recorded on the wrong day moves with its entries" with scenarios {
+  with_server(() => {
+    clerk = record_january()
+    (open, closed) = ("/meetings/jan/entries", "/closed-sessions/c/entries")
+    (open_before, closed_before) = (clerk.get(open).body, clerk.get(closed).body)
+    expect move_to(clerk, "/meetings/jan", "2026-01-05").status() == 204
+
+    kill()
+    start([])
+    expect clerk.get(open).body == open_before.replace("2027-01-05", "2026-01-05")
+    expect clerk.get(open).text_at("entries.2.entry.at") == "2026-01-05T20:15:00.000Z"
+    expect anonymous().get("/meetings/jan/votes/park").text_at("outcome") == "carried"
+    for (year, yeses) in [(2026, 1), (2027, 0)] {
+      report = anonymous().get("/participation?member=ann&from={year}-01-01&to={year}-12-31")
+      expect report.int_at("members.0.votes.yes") == yeses
+    }
+
+    expect clerk.get(closed).body == closed_before
+    expect move_to(clerk, "/closed-sessions/c", "2028-02-29").status() == 204
+    expect clerk.get(closed).body == closed_before.replace("2027-01-05", "2028-02-29")
+  })
+}
+
+test "a meeting can't move to a day when its members weren't in office" with scenarios {
+  path = each("/meetings/jan", "/closed-sessions/c")
+  with_server(() => {
+    clerk = record_january()
+    (meeting, entries) = (clerk.get(path).body, clerk.get("{path}/entries").body)
+    refused = move_to(clerk, path, "2024-01-05")
+    expect refused.status() == 409 and refused.text_at("error") == "not_in_office"
+    expect refused.int_at("entry") == 1 and refused.text_at("member") == "ann"
+    expect clerk.get(path).body == meeting and clerk.get("{path}/entries").body == entries
+  })
+}
+
+test "a meeting can't move its entries off either end of the calendar" with scenarios {
+  (too_far, furthest, time) = each(
+    ("0000-01-01", "0000-01-02", "0000-01-01T23:59:00.000Z"),
+    ("9999-12-31", "9999-12-30", "9999-12-31T00:00:00.000Z"),
+  )
+
+  with_server(() => {
+    clerk = set_up_council()
+    record(clerk, "/meetings/may", [propose(-1, "a"), propose(1_440, "b")])
+    entries = clerk.get("/meetings/may/entries").body
+    expect move_to(clerk, "/meetings/may", too_far).text_at("error") == "far_from_meeting"
+    expect clerk.get("/meetings/may/entries").body == entries
+    expect move_to(clerk, "/meetings/may", furthest).status() == 204
+    expect clerk.get("/meetings/may/entries").contains(time)
+  })
+}
+
+test "when one clerk moves a meeting as another posts to it, no entry is left behind"
+    with scenarios {
+  with_server(() => {
+    head = record_january()
+    _ = add_clerk(head, "deputy")
+    deputy = log_in("deputy")
+    departure = json.encode(leave(jan_5(21, 0), "ann"))
+    statuses = simulate(only: [], () => tasks.map_index(2, i => {
+      if i == 0 { return move_to(head, "/meetings/jan", "2026-01-05").status() }
+      deputy.post("/meetings/jan/entries", departure).status()
+    }))
+
+    entries = anonymous().get("/meetings/jan/entries")
+    expect not entries.body.contains("2027-01-05")
+    expect statuses == [204, if entries.int_at("entries.size") == 4 { 201 } else { 400 }]
+  })
+}
+
 test "the server matches the model as entries, terms and meetings are corrected" (seed: u64)
     with scenarios {
   set_time_limit(120s)

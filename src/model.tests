@@ -32,6 +32,18 @@ pub fn time_of(entry: Entry) -> Moment {
   }
 }
 
+pub fn days_later(take entry: Entry, days: Int) -> Entry {
+  match edit entry {
+    :arrival(it) => it.at += 24h * days
+    :departure(it) => it.at += 24h * days
+    :motion(it) => it.at += 24h * days
+    :recusal(it) => it.at += 24h * days
+    :vote(it) => it.at += 24h * days
+  }
+
+  entry
+}
+
 // Whether the entry is on the meeting's date, or on one of the two days on either side of it.
 pub fn Sitting.is_near(self, entry: Entry) -> Bool {
   midnight = @cover.date.start_of_day()

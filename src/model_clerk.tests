@@ -2,7 +2,7 @@
 // the same replies of both.
 import json { Json }
 import random { Rng }
-import time
+import time { Date }
 import server/scenarios { Reply, TestClient, anonymous }
 import ./council { Term }
 import ./draws
@@ -24,6 +24,7 @@ pub type ModelClerk {
 }
 
 data MemberBody is Json { id: Id?, name: Text, terms: List<Term> }
+data CorrectionBody is Json { title: Text, date: Date, rulebook: Id, move_entries: Bool }
 data RulebookBody is Json { id: Id, quorum: Quorum, majorities: Majorities }
 
 // Adds the members, two open meetings, and a closed session that has the same id as one of those.
@@ -61,17 +62,7 @@ pub fn ModelClerk.write(edit self) {
   action = if next.entries.is_empty() { 19 } else { @rng.below(20) }
   match action {
     0 | 1 => @correct_terms()
-    2 => {
-      next.cover = @draw_cover(next.cover.id)
-      if @rng.chance(0.5) {
-        next.cover.date = time.date(minute(1_440 * @rng.between(-3, 3)))
-      }
-
-      next.rules = @rulebooks[next.cover.rulebook]
-      Cover { title, date, rulebook, .. } = next.cover
-      body = json.object().put("title", title).put("date", "{date}").put("rulebook", rulebook)
-      _ = @settle(place, next, @client.put(path, body.finish()), 204)
-    }
+    2 => @correct_meeting(place)
     3..=6 => {
       number = draws.one_of(edit @rng, next.entries.keys())
       _ = next.entries.swap_remove(number)
@@ -95,6 +86,25 @@ pub fn ModelClerk.write(edit self) {
   }
 
   expect @client.get(path).body == json.encode(@books[place].sitting.overview())
+}
+
+fn ModelClerk.correct_meeting(edit self, place: Int) {
+  Book { path, sitting, .. } = copy @books[place]
+  var next = copy sitting
+  next.cover = @draw_cover(sitting.cover.id)
+  if @rng.chance(0.5) {
+    next.cover.date = time.date(minute(1_440 * @rng.between(-3, 3)))
+  }
+
+  next.rules = @rulebooks[next.cover.rulebook]
+  Cover { title, date, rulebook, .. } = next.cover
+
+  move_entries = @rng.chance(0.3)
+  days = if move_entries { time.days_between(sitting.cover.date, date) } else { 0 }
+  for number, entry in sitting.entries { next.entries[number] = model.days_later(entry, days) }
+
+  body = json.encode(CorrectionBody { title, date, rulebook, move_entries })
+  _ = @settle(place, next, @client.put(path, body), 204)
 }
 
 // This is never refused.

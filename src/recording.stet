@@ -96,7 +96,7 @@ fn add_closed_routes(edit router: http.Router<Text>) {
 }
 
 data NewMeeting is Json { id: Id, title: Label, date: Date, rulebook: Id }
-data MeetingDetails is Json { title: Label, date: Date, rulebook: Id }
+data MeetingDetails is Json { title: Label, date: Date, rulebook: Id, move_entries: Bool = false }
 data AddedEntry is Json { number: Int }
 
 // Like the server's other errors, and it also says which entry and member are at fault.
@@ -133,7 +133,7 @@ fn apply(revision: Revision, council: Council, edit archive: Archive) -> Respons
       return Created(new).respond()
     }
     :correct_meeting(id, new) =>
-      archive.correct_meeting(council, id, new.title, new.date, new.rulebook)
+      archive.correct_meeting(council, id, new.title, new.date, new.rulebook, new.move_entries)
     :remove_meeting(id) => archive.remove_meeting(id)
     :add_entry(id, entry) => {
       return Created(AddedEntry { number: archive.add_entry(council, id, entry) }).respond()
