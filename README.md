@@ -80,6 +80,14 @@ the chair's `carried` or `failed`. A motion that amends, postpones or reconsider
 the date further from one gets 400 `far_from_meeting`. If a meeting was recorded on the wrong day,
 add `"move_entries":true` to the correction, and every entry moves by as many days as the date does.
 
+**Warnings.** Nothing carries over from a closed session, so a member who goes home during one still
+counts toward the open meeting's quorum. `GET /closed-sessions/:id` has `warnings`, with a `member`,
+`meeting` and `motion` for each later open vote that counts someone who left the session, and whom no
+arrival or ballot has named since. Clerks should look at them after each open vote that follows a
+closed session, and again once both records are complete or either is corrected, since no write
+mentions them. If the member had gone, post their departure in the open meeting, which recounts its
+votes. If they came back, post an arrival there, timed between their leaving and the vote.
+
 **Rules.** `needs` is `{"more_than":"1/2"}`, `{"at_least":"2/3"}` or `{"members":5}`. A majority is
 `of` the `votes_cast`, or of those `present` and able to vote, `not_recused` or `in_office`. A quorum
 is of those in office, and its `recused` members are `counted_if_present`, `not_counted`, or

@@ -1,19 +1,20 @@
 // The routes by which clerks read the record of closed sessions.
+import format
+import json { Json }
 import server/http { Request, Response }
 import server/verbs { Verbs }
 import ./clerks { Clerk }
-import ./meeting_views { Instant, MeetingQuestion, Paging }
+import ./meeting_views { Instant, MeetingQuestion, Paging, Summary }
 import ./names { Id }
 import ./state { database }
+import ./warnings { Warning }
 
 pub fn add_routes(edit router: http.Router<Text>) {
   router.read("GET /closed-sessions", (clerk: Clerk, request: Request, paging: Paging) => {
     ask(clerk, request, :list(paging))
   })
 
-  router.read("GET /closed-sessions/:id", (clerk: Clerk, request: Request, id: Id) => {
-    ask(clerk, request, :summary(id))
-  })
+  router.read("GET /closed-sessions/:id", show_session)
 
   router.read(
     "GET /closed-sessions/:id/floor",
@@ -32,6 +33,18 @@ pub fn add_routes(edit router: http.Router<Text>) {
     "GET /closed-sessions/:id/votes/:motion",
     (clerk: Clerk, request: Request, id: Id, motion: Id) => ask(clerk, request, :vote(id, motion)),
   )
+}
+
+data SessionSummary is Json { summary: format.Flat<Summary>, warnings: List<Warning> }
+
+fn show_session(clerk: Clerk, request: Request, id: Id) -> Response {
+  database.read(request, state => {
+    sessions = state.closed_sessions(clerk)
+    http.json_of(200, SessionSummary {
+      summary: format.Flat(meeting_views.summary(state.council, sessions, id)),
+      warnings: warnings.of_session(state.council, state.open, sessions, id),
+    })
+  })
 }
 
 fn ask(clerk: Clerk, request: Request, question: MeetingQuestion) -> Response {

@@ -562,6 +562,57 @@ fn record_january() -> TestClient {
   clerk
 }
 
+fn warnings_of_c(clerk: TestClient) -> Text { clerk.get("/closed-sessions/c").json_at("warnings") }
+
+const cy_at_park = `{"member":"cy","meeting":"jan","motion":"park"}`
+
+test "a clerk is warned of a vote that counts someone who left a closed session" with scenarios {
+  with_server(() => {
+    clerk = record_january()
+    expect warnings_of_c(clerk) == "[{cy_at_park}]"
+    stranger = anonymous().get("/closed-sessions/c")
+    expect stranger.status() == 401 and not stranger.contains("park")
+    meeting = anonymous().get("/meetings/jan")
+    expect meeting.text_at("votes.0.outcome") == "carried"
+      and meeting.json_at("votes.0.flags") == "[]"
+    expect not meeting.contains("warnings")
+
+    add_entries(clerk, "/meetings/jan", [leave(jan_5(19, 45), "cy")])
+    expect warnings_of_c(clerk) == "[]"
+    vote = anonymous().get("/meetings/jan/votes/park")
+    expect vote.text_at("outcome") == "void"
+    expect vote.json_at("flags") == `["no_quorum","wrongly_declared"]`
+  })
+}
+
+test "a ballot or a roll call shows that a member came back from a closed session" with scenarios {
+  with_server(() => {
+    clerk = record_january()
+    add_entries(clerk, "/closed-sessions/c", [leave(jan_5(20, 0), "ann bo")])
+    expect warnings_of_c(clerk) == "[{cy_at_park}]"
+
+    add_entries(clerk, "/meetings/jan", [arrive(jan_5(20, 0), "cy")])
+    expect warnings_of_c(clerk) == "[]"
+    expect anonymous().get("/meetings/jan/votes/park").text_at("outcome") == "carried"
+  })
+}
+
+test "a member's warnings end with the first vote that names them" with scenarios {
+  with_server(() => {
+    clerk = record_january()
+    add_entries(clerk, "/meetings/jan", [
+      propose(jan_5(20, 16), "road"),
+      propose(jan_5(20, 16), "pool"),
+      propose(jan_5(20, 16), "zoo"),
+      poll(jan_5(20, 20), "road", "ann"),
+      poll(jan_5(20, 25), "pool", "ann", "cy"),
+      poll(jan_5(20, 30), "zoo", "ann"),
+    ])
+
+    expect warnings_of_c(clerk) == "[{cy_at_park},{cy_at_park.replace("park", "road")}]"
+  })
+}
+
 test "the floor at a vote still has someone who voted and left in the same minute" with scenarios {
   path = each("/meetings/jan", "/closed-sessions/alike")
   with_server(() => {
@@ -632,7 +683,7 @@ test "a meeting that was recorded on the wrong day moves with its entries" with 
       expect report.int_at("members.0.votes.yes") == yeses
     }
 
-    expect clerk.get(closed).body == closed_before
+    expect clerk.get(closed).body == closed_before and warnings_of_c(clerk) == "[]"
     expect move_to(clerk, "/closed-sessions/c", "2028-02-29").status() == 204
     expect clerk.get(closed).body == closed_before.replace("2027-01-05", "2028-02-29")
   })
@@ -746,7 +797,10 @@ test "the public can't tell that a closed session took place" with scenarios {
     clerk = set_up_council()
     record_two_meetings(clerk)
     _ = worlds.secretly(owner: clerk, outsiders: [anonymous()], () => {
-      record(clerk, "/closed-sessions/pay", [arrive(0, "ann bo eve"), propose(1, "raise")])
+      // Di's departure gives the session a warning.
+      opening = [arrive(0, "ann bo di eve"), leave(1, "di"), propose(1, "raise")]
+      record(clerk, "/closed-sessions/pay", opening)
+      expect clerk.get("/closed-sessions/pay").int_at("warnings.size") == 1
 
       clerk.post("/closed-sessions/pay/entries", json.encode(poll(2, "raise", "ann eve", "bo")))
     })

@@ -65,7 +65,7 @@ pub data VoteSummary is Json {
 }
 
 pub fn VoteSummary.of(meeting: Id, recorded: RecordedVote) -> VoteSummary {
-  RecordedVote { motion, at, declared, vote } = recorded
+  RecordedVote { motion, at, declared, vote, .. } = recorded
   VoteSummary {
     meeting,
     motion: motion.motion,
@@ -81,14 +81,14 @@ pub fn VoteSummary.of(meeting: Id, recorded: RecordedVote) -> VoteSummary {
   }
 }
 
-data Summary is Json {
+pub data Summary is Json {
   heading: format.Flat<Heading>,
   attendance: Map<Id, Attendance>,
   votes: List<VoteSummary>,
   problems: List<Problem>,
 }
 
-fn summary(council: Council, archive: Archive, id: Id) -> Summary {
+pub fn summary(council: Council, archive: Archive, id: Id) -> Summary {
   roster = council.roster()
   replayed = archive.minutes(council, roster, id)
   Summary {

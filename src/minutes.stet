@@ -26,7 +26,8 @@ pub table Reason   | message: Str {
 pub data Problem { entry: Int, reason: Reason, member: Id? = none }
 pub Problem is Json
 
-pub data RecordedVote { motion: Motion, at: Moment, declared: Declared?, vote: Vote }
+// `number` is that of the vote's entry.
+pub data RecordedVote { number: Int, motion: Motion, at: Moment, declared: Declared?, vote: Vote }
 
 spec fn RecordedVote.adds_up(self, roster: Roster) -> Bool {
   Tally { yes, no, abstaining, recused, absent } = @vote.verdict.tally
@@ -237,7 +238,14 @@ fn Minutes.add_vote(edit self, roster: Roster, rules: Rulebook, number: Int, bal
   }
 
   taken = vote.take_vote(roster, floor, ballots, rules.quorum, majority)
-  @votes.push(RecordedVote { motion, at: ballots.at, declared: ballots.declared, vote: taken })
+  @votes.push(RecordedVote {
+    number,
+    motion,
+    at: ballots.at,
+    declared: ballots.declared,
+    vote: taken,
+  })
+
   @agenda[ballots.motion].voted_at = ballots.at
   @past = proof_only(@past + [Entry.vote(ballots)])
 }

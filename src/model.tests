@@ -60,10 +60,11 @@ fn Sitting.serves_during(self, who: Id, first: Moment, last: Moment) -> Bool {
   @serves(who, first) or @offices[who].any(term => first <= term.starts <= last)
 }
 
-fn is_in_room(past: [Entry], who: Id) -> Bool {
-  last = past.last_where(it => it is :arrival(moved) | :departure(moved) and moved.members.has(who))
-  last is some(:arrival(_))
+fn last_movement(past: [Entry], who: Id) -> Entry? {
+  past.last_where(it => it is :arrival(moved) | :departure(moved) and moved.members.has(who))
 }
+
+fn is_in_room(past: [Entry], who: Id) -> Bool { last_movement(past, who) is some(:arrival(_)) }
 
 fn motion_named(past: [Entry], id: Id) -> Motion? {
   for entry in past {
@@ -378,4 +379,36 @@ pub fn Sitting.room(self, at: Moment, motion: Id?) -> Room? {
 
 fn members_at(roll: [Place], position: Str) -> List<Id> {
   roll.filter(place => place.position == position).map(place => place.member)
+}
+
+pub data Caution is Json { member: Id, meeting: Id, motion: Id }
+
+// The warnings of this closed session, given all of the open meetings.
+pub fn Sitting.cautions(self, meetings: [Sitting]) -> List<Caution> {
+  session = @steps().map(step => step.entry)
+  var found = List<(Moment, Id, Id, Id)>()
+  for meeting in meetings.filter(it => time.days_between(@cover.date, it.cover.date).abs() <= 2) {
+    steps = meeting.steps()
+    for index, step in steps {
+      :vote(ballots) = step.entry else continue
+      if step.objection is not none { continue }
+
+      for place in meeting.poll(step.past, ballots).roll {
+        some(:departure(left)) = last_movement(session, place.member) else continue
+        is_named = steps[..index + 1].any(
+          it => left.at <= time_of(it.entry) and shows_there(it.entry, place.member)
+        )
+        if left.at < ballots.at and place.is_present and not is_named {
+          found.push((ballots.at, meeting.cover.id, ballots.motion, place.member))
+        }
+      }
+    }
+  }
+
+  found.sorted().map(((_, meeting, motion, member)) => Caution { member, meeting, motion })
+}
+
+fn shows_there(entry: Entry, who: Id) -> Bool {
+  (entry is :arrival(moved) and moved.members.has(who))
+    or (entry is :vote(it) and (it.yes + it.no + it.abstaining).has(who))
 }

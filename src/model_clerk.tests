@@ -1,5 +1,6 @@
 // A clerk who makes random writes, to a running server and to the plain model alike, and expects
 // the same replies of both.
+import format
 import json { Json }
 import random { Rng }
 import time { Date }
@@ -7,7 +8,7 @@ import server/scenarios { Reply, TestClient, anonymous }
 import ./council { Term }
 import ./draws
 import ./entries { NumberedEntry }
-import ./model { Cover, Fault, Offices, Sitting }
+import ./model { Caution, Cover, Fault, Offices, Overview, Sitting }
 import ./model_reports
 import ./names { Id }
 import ./rulebook { Majorities, Quorum, Rulebook }
@@ -23,6 +24,7 @@ pub type ModelClerk {
   books: List<Book> = [],
 }
 
+data SessionOverview is Json { overview: format.Flat<Overview>, warnings: List<Caution> }
 data MemberBody is Json { id: Id?, name: Text, terms: List<Term> }
 data CorrectionBody is Json { title: Text, date: Date, rulebook: Id, move_entries: Bool }
 data RulebookBody is Json { id: Id, quorum: Quorum, majorities: Majorities }
@@ -85,7 +87,19 @@ pub fn ModelClerk.write(edit self) {
     }
   }
 
-  expect @client.get(path).body == json.encode(@books[place].sitting.overview())
+  expect @client.get(path).body == @overview(@books[place])
+}
+
+fn ModelClerk.open_meetings(self) -> List<Sitting> {
+  @books.filter(book => book.is_open).map(book => book.sitting)
+}
+
+fn ModelClerk.overview(self, book: Book) -> Text {
+  overview = book.sitting.overview()
+  if book.is_open { return json.encode(overview) }
+
+  warnings = book.sitting.cautions(@open_meetings())
+  json.encode(SessionOverview { overview: format.Flat(overview), warnings })
 }
 
 fn ModelClerk.correct_meeting(edit self, place: Int) {
@@ -140,9 +154,10 @@ fn ModelClerk.settle(edit self, place: Int, next: Sitting, reply: Reply, success
 
 // Reads each meeting as a clerk or as the public, and the reports, which leave the closed one out.
 pub fn ModelClerk.check_reads(edit self) {
-  for Book { path, is_open, sitting, .. } in @books {
+  for book in @books {
+    Book { path, is_open, sitting, .. } = book
     reader = if is_open { anonymous() } else { copy @client }
-    expect reader.get(path).body == json.encode(sitting.overview())
+    expect reader.get(path).body == @overview(book)
 
     entries = sitting.entries.map((number, entry) => NumberedEntry { number, entry })
     expect reader.get("{path}/entries").json_at("entries")
@@ -156,7 +171,7 @@ pub fn ModelClerk.check_reads(edit self) {
     }
   }
 
-  open = @books.filter(book => book.is_open).map(book => book.sitting)
+  open = @open_meetings()
   @check_reports("", open, none)
 
   member = draws.one_of(edit @rng, draws.member_ids)
