@@ -74,4 +74,7 @@ There are none.
 - Ids are 1 to 40 of a-z, 0-9, - and _. A name, title or reason has up to 1,000 bytes, and a request
   64 KiB. There can be 1,000 members with 50 terms each, 1,000 rulebooks with 50 majorities each, and
   2,000 entries in a meeting. A write gets about a second of CPU time, so one to a meeting that's at
-  all of those limits at once can be refused with `over_cpu`.
+  all of those limits at once can be refused with `over_cpu`. A move saves all of a meeting's entries
+  together, so it can be refused with 413 if they take much more than 40 MB. A closed session is read
+  in 1 GiB of memory, which holds the million warnings that one full meeting can give it. With several
+  such meetings, it can get 507.

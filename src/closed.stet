@@ -14,7 +14,10 @@ pub fn add_routes(edit router: http.Router<Text>) {
     ask(clerk, request, :list(paging))
   })
 
-  router.read("GET /closed-sessions/:id", show_session)
+  // One full meeting of the largest council can give a session a million warnings.
+  router.with(http.Options { memory: 1 << 30 }, group => {
+    group.read("GET /closed-sessions/:id", show_session)
+  })
 
   router.read(
     "GET /closed-sessions/:id/floor",

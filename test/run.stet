@@ -32,10 +32,14 @@ const entries = "/meetings/full/entries"
 
 fn post(api: web.Client, path: Url, body: json.Whole) { _ = api.post_json<json.Tree>(path, body) }
 
+fn put(api: web.Client, path: Url, body: json.Whole) {
+  _ = api.request(path, web.Request { method: "PUT", body: :json(body) })
+}
+
 fn member_id(number: Int) -> Text { "{number}".pad_start(40, '0') }
 
-fn entry(kind: Str) -> json.Writer {
-  json.object().put("type", kind).put("at", "2027-01-12T19:00:00Z")
+fn entry(kind: Str, hour: Int = 19) -> json.Writer {
+  json.object().put("type", kind).put("at", "2027-01-12T{hour}:00:00Z")
 }
 
 fn add_members(api: web.Client, first: Int, end: Int) -> List<Text> {
@@ -86,6 +90,28 @@ fn check_count(
   if found != wanted { panic("a count is {found}, and not {wanted}") }
 }
 
+// Everyone comes early, and leaves a closed session before the votes, most of which name only two.
+fn check_warnings(clerk: web.Client) {
+  everyone = List.filled_by(council_size, member_id)
+  post(
+    clerk,
+    "/closed-sessions",
+    `{"id":"pay","title":"Pay","date":"2027-01-12","rulebook":"usual"}`,
+  )
+  arrival = entry("arrival", hour: 17).put("members", everyone).finish()
+  put(clerk, "/meetings/full/entries/1", arrival)
+  post(clerk, "/closed-sessions/pay/entries", arrival)
+  post(
+    clerk,
+    "/closed-sessions/pay/entries",
+    entry("departure", hour: 18).put("members", everyone).finish(),
+  )
+
+  session = clerk.request("/closed-sessions/pay", web.Request { max_body: 200_000_000 })
+  found = json.parse(session.body).root().at("warnings").items().count()
+  if found != (vote_count - 1) * (council_size - 2) { panic("there are {found} warnings") }
+}
+
 fn main() {
   url = settings.url("URL") else panic("URL isn't set")
   public = web.Client { site: web.site(url) }
@@ -127,6 +153,21 @@ fn main() {
     "/decisive-votes",
     499,
     it => it.at("meetings").item(0).at("votes").item(998).at("tally").at("no").int(),
+  )
+
+  check_warnings(clerk)
+
+  // The floor at the last vote is only there if the entries have moved.
+  put(
+    clerk,
+    "/meetings/full",
+    `{"title":"Full","date":"2026-01-12","rulebook":"usual","move_entries":true}`,
+  )
+  check_count(
+    public,
+    "/meetings/full/floor?at=2026-01-12T19:00:00Z&motion=m999",
+    council_size,
+    it => it.at("quorum").at("counted").int(),
   )
 
   if exec.stop(server, :term, 10s) is not :exited(0) { panic("the server didn't stop cleanly") }
