@@ -64,7 +64,7 @@ in pages of `limit` meetings (50, and up to 200): pass a reply's `next` as `curs
 | `POST /rulebooks` | Adopt rules. A rulebook never changes, so new rules get a new id |
 | `POST /meetings`, `PUT` or `DELETE /meetings/:id` | Add a meeting, replace its `title`, `date` and `rulebook`, or remove an empty one |
 | `POST /meetings/:id/entries`, `PUT` or `DELETE /meetings/:id/entries/:number` | Add, correct or strike an entry |
-| Use every `/meetings` route as `/closed-sessions` | Record and read a closed session |
+| Use every `/meetings` route as `/closed-sessions` | Record and read a closed session, and see its `warnings` |
 | `POST /login`, `/logout` or `/password` | Sign in or out, or send an `old_password` and a `new_password` |
 | `GET /clerks` | List the clerks. The head clerk may also `POST` a `name` and a `password`, or `DELETE /clerks/:id` |
 
@@ -146,6 +146,7 @@ corrections:
   right meeting and archive.
 - Reading an entry's time, exactly which problems a meeting has, exactly who is decisive, and the
   `needed` and `counted` numbers.
+- A closed session's warnings, and their order.
 - Which meetings a report covers, its other totals, its percentages and its order, and the JSON.
 
 Only tested, by examples and simulations: sign-in and who may read a closed session, paging, clerks

@@ -103,6 +103,7 @@ pub fn Archive.correct_meeting(
     for it in @entries_of(id) { check_new_date(corrected, it.entry.moved_by(shift)) }
   }
 
+  // The store's rule about entries' times needs this, and the step after the move.
   prove if date != meeting.date {
     every number: Int {
       @entries.row((id, number)) is not some(entry) or corrected.is_near(entry.moved_by(shift))

@@ -350,8 +350,8 @@ spec fn is_floor_of(floor: Floor, past: [Entry], motion: Id?) -> Bool {
   }
 }
 
-// How things stood once every entry up to and including `at` had taken effect. Returns none if the
-// motion hadn't been entered by then.
+// How things stood once every entry up to and including `at` had taken effect, even one that came
+// after the motion's vote. Returns none if the motion hadn't been entered by then.
 pub fn floor_at(
   roster: Roster,
   rules: Rulebook,
