@@ -39,7 +39,7 @@ fn listed(warnings: [Warning]) -> Text {
   warnings.map(it => "{it.meeting}/{it.motion}/{it.member}").join(" ")
 }
 
-test "entries in the same minute go by their numbers, and a vote has to be later than the departure" {
+test "a warning needs a later vote, and nothing that names the member up to that vote" {
   (later_entries, expected): (List<Entry>, Text) = each(
     ([poll(5, "a", "ann")], ""),
     ([poll(6, "a", "ann")], "may/a/cy"),
@@ -50,6 +50,7 @@ test "entries in the same minute go by their numbers, and a vote has to be later
     ([poll(6, "a", "ann"), arrive(6, "cy")], "may/a/cy"),
     ([poll(6, "b", "ann"), poll(6, "a", "cy")], "may/b/cy"),
     ([poll(6, "a", "ann", abstaining: "cy")], ""),
+    ([poll(6, "unknown", "cy"), poll(7, "a", "ann")], ""),
     ([recuse(6, "a", "cy"), poll(7, "a", "ann")], "may/a/cy"),
   )
 
@@ -125,7 +126,16 @@ test "a later vote that miscounts someone who left has a warning, until that's p
 
     (warnings, recounted) = (warnings_of(session, [meeting]), mended.overview().votes)
     for place, vote in meeting.overview().votes {
-      if vote.at > minute(at) and vote != recounted[place] {
+      // A ballot that's already a problem can't become a new one, and it too shows the member
+      // there.
+      is_named = meeting.faults().any(fault => {
+        meeting.entries[fault.entry] is :vote(ballots)
+          and (fault.member is none or fault.member == member)
+          and ballots.casters().has(member)
+          and minute(at) <= ballots.at <= vote.at
+      })
+
+      if vote.at > minute(at) and vote != recounted[place] and not is_named {
         expect warnings.has(Warning { member, meeting: "may", motion: vote.motion })
       }
     }
