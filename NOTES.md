@@ -15,6 +15,10 @@ There are none.
 8. The floor for a motion, at the time of its vote, agrees with that vote's roll and quorum.
 9. No write puts an entry more than two days from its meeting's date, and a refused one changes
    nothing.
+10. I'm never presumed to have voted unless I was in office, in the room and not recused.
+11. A presumed ballot is always shown as presumed, and never makes anyone decisive or counts toward
+    agreement.
+12. One vote on several motions gives just the results that separate votes would.
 
 ## Other rules that a user would notice
 - A term includes its start and not its end, and may begin or end during a meeting.
@@ -29,7 +33,17 @@ There are none.
 - With `move_entries`, every entry moves by as many whole days as the date does, in UTC, and that
   check applies to the moved times. A move past the years 0 to 9999 gets `far_from_meeting` too.
 - A second arrival of someone who is in the room changes nothing, as at a roll call after a recess.
-- Someone who could vote, and isn't listed in the vote, is abstaining.
+- Someone who could vote, and isn't listed in a roll call, is abstaining. In a voice or consent vote
+  they're presumed to have taken the declared side, as the record now stands. A presumed ballot never
+  causes a refusal or a problem, and the entry never lists it.
+- A voice or consent vote needs `declared`. A consent vote has to be declared carried, and list no `no`.
+- A voice or consent vote under a majority that's `roll_call_only` is accepted, and keeps its outcome.
+  Its last flag is `needs_roll_call`, even if nobody is presumed.
+- A vote on several `motions` has a result for each, in the list's order. It's one entry, and counts
+  once for each motion toward a meeting's limit. That limit is checked first. Then it's refused as the
+  first motion in its list would be, if that were voted on alone.
+- A problem that several of an entry's motions share is listed once. So a write that only spreads one
+  to another of that entry's motions adds no problem, and isn't refused.
 - A motion is voted on once. It has to be entered before a recusal from it, so enter it early for a
   conflict that's declared at the start. A recusal is refused if it would take effect after the
   vote, so one that's posted late needs an earlier time than the vote's.
@@ -45,9 +59,9 @@ There are none.
 - Correcting which rulebook a meeting uses judges its votes again.
 - No threshold is met by nobody, so a motion with no yes fails.
 - A member is decisive if they could vote, and another ballot of theirs alone would have changed the
-  outcome. That can be someone who abstained.
-- A vote is contested if it has a quorum, a yes and a no. Two members agree or disagree on it only if
-  both said yes or no. Pairs who never did aren't listed.
+  outcome. That can be someone who abstained. Nobody is decisive in a vote with a presumed ballot.
+- A vote is contested if it has a quorum, a yes, a no and no presumed ballot. Two members agree or
+  disagree on it only if both said yes or no. Pairs who never did aren't listed.
 - A void vote counts toward participation, and not toward decisive votes or agreement.
 - `percent_present` is the share of votes that a member was there for, leaving out their recusals.
 - A meeting begins with its first arrival, departure or vote, and ends with its last entry. To record
@@ -65,8 +79,8 @@ There are none.
   - The vote is later than that, in a meeting that's dated within two days of the session's date.
   - The vote's roll has them as present, even if they're recused.
   - No arrival or ballot in that meeting names them, from the time of the departure up to and
-    including the vote. Being listed as abstaining is a ballot. An entry that has the vote's time and
-    a higher number comes after it.
+    including the vote. Being listed as abstaining is a ballot, and a presumed ballot names nobody.
+    An entry that has the vote's time and a higher number comes after it.
 - Warnings are in the order of the votes' times, and then of meeting, motion and member ids. They
   follow the record as it now stands, and never refuse a write.
 - A head clerk can remove ordinary clerks and earlier head clerks, who keep their rights until then.
