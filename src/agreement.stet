@@ -6,7 +6,10 @@ import ./percent { Percent }
 import ./vote { Vote }
 
 fn is_contested(verdict: Verdict) -> Bool {
-  verdict.outcome is not :void and verdict.tally.yes > 0 and verdict.tally.no > 0
+  verdict.outcome is not :void
+    and verdict.presumed == 0
+    and verdict.tally.yes > 0
+    and verdict.tally.no > 0
 }
 
 data Concord { agreed: Size = 0, disagreed: Size = 0 }
@@ -40,6 +43,9 @@ pub fn Agreement.add_vote(edit self, vote: Vote) {
       }
     }
   }
+
+  // Nor does a vote with a presumed ballot change anything, even between those who were listed.
+  claim if vote.roll.any(seat => seat.is_presumed) { identical(self, old self) }
 
   if not is_contested(vote.verdict) { return }
 

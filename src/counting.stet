@@ -9,8 +9,8 @@ pub type Position = yes | no | abstaining | recused | absent
 const ballots: [Position; 3] = [:yes, :no, :abstaining]
 
 // One member in office, at one vote. `is_present` tells whether a recused member stayed in the
-// room.
-pub data Seat { member: Id, position: Position, is_present: Bool }
+// room, and `is_presumed` that a yes or a no was taken from the chair's declaration.
+pub data Seat { member: Id, position: Position, is_present: Bool, is_presumed: Bool }
 pub Seat is Json
 
 pub data Tally {
@@ -132,6 +132,7 @@ pub type Outcome = carried | failed | void
 pub data Verdict {
   outcome: Outcome,
   tally: Tally,
+  presumed: Size,  // how many of the ballots
   quorum: Requirement,
   majority: Requirement,
   decisive: List<Id>,  // Each of these members could have changed the outcome alone.
@@ -139,6 +140,7 @@ pub data Verdict {
 
 pub fn judge(roll: [Seat], quorum: Quorum, majority: Majority) -> Verdict {
   claim result.tally == Tally.of(roll)
+  claim result.presumed == roll.count(seat => seat.is_presumed)
   claim (result.outcome is :void) == not has_quorum(roll, quorum)
   claim result.quorum.is_met() == has_quorum(roll, quorum)
   claim (result.outcome is :carried)
@@ -151,16 +153,22 @@ pub fn judge(roll: [Seat], quorum: Quorum, majority: Majority) -> Verdict {
     result.outcome is not :void and roll.any(seat => seat.member == member and seat.takes_part())
   }
 
-  tally = Tally.of(roll)
-  (attendance, support) = (check_quorum(roll, quorum), check_majority(tally, majority))
-  if not attendance.is_met() {
-    return Verdict { outcome: :void, tally, quorum: attendance, majority: support, decisive: [] }
-  }
+  claim if roll.any(seat => seat.is_presumed) { result.decisive.is_empty() }
 
-  swinging = ballots.filter(position => could_swing(tally, majority, position))
+  (tally, presumed) = (Tally.of(roll), roll.count(seat => seat.is_presumed))
+  (attendance, support) = (check_quorum(roll, quorum), check_majority(tally, majority))
+  has_margin = attendance.is_met() and presumed == 0
+  swinging = ballots.filter(position => has_margin and could_swing(tally, majority, position))
   Verdict {
-    outcome: if support.is_met() { :carried } else { :failed },
+    outcome: if not attendance.is_met() {
+      :void
+    } else if support.is_met() {
+      :carried
+    } else {
+      :failed
+    },
     tally,
+    presumed,
     quorum: attendance,
     majority: support,
     decisive: roll.filter(seat => swinging.has(seat.position)).map(seat => seat.member),

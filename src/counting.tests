@@ -16,7 +16,12 @@ fn roll_of(letters: Str) -> List<Seat> {
       else => :absent
     }
 
-    Seat { member: "{place}", position, is_present: letters[place] is not 'R' | '-' }
+    Seat {
+      member: "{place}",
+      position,
+      is_present: letters[place] is not 'R' | '-',
+      is_presumed: false,
+    }
   })
 }
 
@@ -63,7 +68,7 @@ test "the decisive members are those whose other ballot gives another outcome" (
 ) {
   quorum = Quorum { needs: :members(quorum_size), recused: :not_counted }
   roll = List.filled_by(positions.size, place => {
-    Seat { member: "{place}", position: positions[place], is_present: true }
+    Seat { member: "{place}", position: positions[place], is_present: true, is_presumed: false }
   })
 
   verdict = judge(roll, quorum, majority)

@@ -1,7 +1,7 @@
 // Random terms, rulebooks and entries. There are few names and times, so that they often coincide.
 import random { Rng }
 import ./council { Term }
-import ./entries { Ballots, Declared, Entry, Motion, Movement, Recusal }
+import ./entries { Ballots, Declared, Entry, Method, Motion, Movement, Recusal }
 import ./model { Offices, Sitting }
 import ./names { Id }
 import ./rulebook { Base, Majority, Quorum, RecusedRule, Rulebook, Share, Threshold }
@@ -91,12 +91,22 @@ pub fn entry(edit rng: Rng, sitting: Sitting) -> Entry {
       member = if rng.chance(0.4) { "fay" } else { one_of(edit rng, member_ids) }
       :recusal(Recusal { at, motion, member, reason: none })
     }
-    else => {
-      yes = some_of(edit rng, room.can_vote, 0.5)
-      no = some_of(edit rng, room.can_vote.filter(id => not yes.has(id)), 0.6)
-      abstaining = some_of(edit rng, room.can_vote.filter(id => not (yes + no).has(id)), 0.5)
-      declared: Declared? = if rng.chance(0.5) { one_of(edit rng, Declared.all) } else { none }
-      :vote(Ballots { at, motion, yes, no, abstaining, declared })
-    }
+    else => :vote(ballots(edit rng, at, motion, room.can_vote))
   }
+}
+
+// Half of these are roll calls.
+fn ballots(edit rng: Rng, at: Moment, motion: Id, voters: [Id]) -> Ballots {
+  method = one_of(edit rng, [Method.roll_call, :roll_call, :voice, :consent])
+  yes = some_of(edit rng, voters, 0.5)
+  others = voters.filter(id => not yes.has(id))
+  no: List<Id> = if method is :consent { [] } else { some_of(edit rng, others, 0.6) }
+  abstaining = some_of(edit rng, others.filter(id => not no.has(id)), 0.5)
+  declared: Declared? = match method {
+    :consent => :carried
+    :roll_call if rng.chance(0.5) => none
+    else => one_of(edit rng, Declared.all)
+  }
+
+  Ballots { at, motion, method, yes, no, abstaining, declared }
 }

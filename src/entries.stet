@@ -16,14 +16,21 @@ pub data Recusal is Json { at: Moment, motion: Id, member: Id, reason: Label? }
 // What the chair announced.
 pub type Declared = carried | failed
 
+pub type Method = roll_call | voice | consent
+
 pub data Ballots is Json {
   at: Moment,
   motion: Id,
+  method: Method = :roll_call,
   yes: Members = [],
   no: Members = [],
   abstaining: Members = [],
   declared: Declared?,
 }
+  where method is :roll_call or declared is not none, "a voice or consent vote needs `declared`",
+    method is not :consent or declared is not some(:failed),
+    "a consent vote must be declared carried",
+    method is not :consent or no.is_empty(), "a consent vote can't list anyone as `no`"
 
 pub fn Ballots.casters(self) -> List<Id> {
   claim result == @yes + @no + @abstaining

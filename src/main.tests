@@ -268,8 +268,8 @@ test "the public reads a vote's tally, outcome, flags and roll" with scenarios {
     expect meeting.text_at("title") == "Meeting may" and meeting.json_at("problems") == "[]"
     expect meeting.json_at("votes.0")
       == `{"meeting":"may","motion":"park","title":"On park","at":"1970-01-01T00:03:00.000Z",`
-        + `"outcome":"carried","flags":[],`
-        + `"tally":{"yes":2,"no":1,"abstaining":0,"recused":1,"absent":1},`
+        + `"method":"roll_call","outcome":"carried","flags":[],`
+        + `"tally":{"yes":2,"no":1,"abstaining":0,"recused":1,"absent":1},"presumed":0,`
         + `"quorum":{"needed":3,"counted":3},"majority":{"needed":2,"counted":2},`
         + `"decisive":["ann","bo"]}`
 
@@ -277,7 +277,8 @@ test "the public reads a vote's tally, outcome, flags and roll" with scenarios {
     expect levy.text_at("outcome") == "void" and levy.text_at("declared") == "carried"
     expect levy.json_at("flags") == `["no_quorum","wrongly_declared"]`
     expect levy.json_at("majority") == `{"needed":4,"counted":1}`
-    expect levy.json_at("roll.1") == `{"member":"bo","position":"abstaining","is_present":true}`
+    expect levy.json_at("roll.1")
+      == `{"member":"bo","position":"abstaining","is_present":true,"is_presumed":false}`
 
     expect anonymous().get("/meetings/may/entries").text_at("entries.2.entry.type") == "recusal"
     for path in ["may/votes/other", "june", "june/entries"] {
@@ -733,6 +734,140 @@ test "when one clerk moves a meeting as another posts to it, no entry is left be
     entries = anonymous().get("/meetings/jan/entries")
     expect not entries.body.contains("2027-01-05")
     expect statuses == [204, if entries.int_at("entries.size") == 4 { 201 } else { 400 }]
+  })
+}
+
+// Five of seven members have come to the meeting "jan". It has six entries, and four motions that
+// await a vote. Di is recused from "pool".
+fn record_agenda(path: Str = "/meetings/jan") -> TestClient {
+  clerk = log_in("head")
+  for id in ["ann", "bo", "cy", "di", "eve", "fay", "gus"] {
+    expect add_member(clerk, id, "2025-01-01").status() == 201
+  }
+
+  rules = `{"id":"usual","quorum":{"needs":{"more_than":"1/2"},"recused":"not_counted"},`
+    + `"majorities":{"simple":{"needs":{"more_than":"1/2"},"of":"votes_cast"},`
+    + `"budget":{"needs":{"at_least":"2/3"},"of":"in_office"}}}`
+  expect clerk.post("/rulebooks", rules).status() == 201
+  entries = [
+    arrive(jan_5(19, 0), "ann bo cy di eve"),
+    propose(jan_5(19, 5), "park"),
+    propose(jan_5(19, 5), "road"),
+    propose(jan_5(19, 5), "pool"),
+    propose(jan_5(19, 5), "levy", majority: "budget"),
+    recuse(jan_5(19, 6), "pool", "di"),
+  ]
+
+  record(clerk, path, entries, "2027-01-05")
+  clerk
+}
+
+const jan_entries = "/meetings/jan/entries"
+const by_voice = `"method":"voice","declared":"carried"`
+const by_consent = `"method":"consent","declared":"carried"`
+
+// A vote at 19:30, with these fields of JSON.
+fn vote_with(fields: [Str]) -> Text {
+  `{"type":"vote","at":"2027-01-05T19:30:00Z",` + fields.join(",") + "}"
+}
+
+// A line for each result. Its tally is yes, no, abstaining, recused and absent.
+fn results(reader: TestClient, path: Str = "/meetings/jan") -> List<Text> {
+  meeting = reader.get(path)
+  List.filled_by(meeting.int_at("votes.size"), place => {
+    vote = "votes.{place}"
+    columns = ["yes", "no", "abstaining", "recused", "absent"]
+    tally = columns.map(column => "{meeting.int_at("{vote}.tally.{column}")}").join(",")
+    (motion, outcome) = (meeting.text_at("{vote}.motion"), meeting.text_at("{vote}.outcome"))
+    (flags, decisive) = (meeting.json_at("{vote}.flags"), meeting.json_at("{vote}.decisive"))
+    presumed = meeting.int_at("{vote}.presumed")
+    "{motion} {outcome} {tally} presumed:{presumed} flags:{flags} decisive:{decisive}".replace(
+      "\"",
+      "",
+    )
+  })
+}
+
+const no_agreement = `{"contested_votes":0,"matching_pairs":0,"pairs":[]}`
+
+test "a voice vote presumes that those who aren't listed took the declared side" with scenarios {
+  with_server(() => {
+    clerk = record_agenda()
+    vote = vote_with([by_voice, `"motion":"park","no":["cy"]`])
+    expect clerk.post(jan_entries, vote).status() == 201
+    expect results(anonymous()) == ["park carried 4,1,0,0,2 presumed:4 flags:[] decisive:[]"]
+
+    park = anonymous().get("/meetings/jan/votes/park")
+    expect park.text_at("method") == "voice" and park.int_at("presumed") == 4
+    expect List.filled_by(7, place => park.json_at("roll.{place}.is_presumed")).join(" ")
+      == "true true false true true false false"
+    expect anonymous().get("/agreement").body == no_agreement
+
+    entries = anonymous().get(jan_entries)
+    expect entries.text_at("entries.6.entry.method") == "voice"
+    expect entries.json_at("entries.6.entry.yes") == "[]"
+  })
+}
+
+test "a voice vote has a margin only if nobody is presumed, and the chair can be wrong"
+    with scenarios {
+  with_server(() => {
+    clerk = record_agenda()
+    failed = `"motion":"park","method":"voice","declared":"failed"`
+    expect clerk.post(jan_entries, vote_with([failed, `"yes":["ann","bo"]`])).status() == 201
+    expect results(anonymous()) == ["park failed 2,3,0,0,2 presumed:3 flags:[] decisive:[]"]
+
+    in_full = vote_with([failed, `"yes":["ann","bo"],"no":["cy","di","eve"]`])
+    expect clerk.put("{jan_entries}/7", in_full).status() == 204
+    expect results(anonymous())
+      == ["park failed 2,3,0,0,2 presumed:0 flags:[] decisive:[cy,di,eve]"]
+    agreement = anonymous().get("/agreement")
+    expect agreement.int_at("contested_votes") == 1 and agreement.int_at("pairs.size") == 10
+
+    expect clerk.put("{jan_entries}/7", vote_with([failed, `"yes":["ann","bo","cy"]`])).status()
+      == 204
+    expect results(anonymous())
+      == ["park carried 3,2,0,0,2 presumed:2 flags:[wrongly_declared] decisive:[]"]
+  })
+}
+
+test "a late arrival, departure, recusal or term recounts presumptions, and adds no problem"
+    with scenarios {
+  with_server(() => {
+    clerk = record_agenda()
+    expect clerk.post(jan_entries, vote_with([by_consent, `"motion":"park"`])).status() == 201
+    add_entries(clerk, "/meetings/jan", [arrive(jan_5(19, 10), "fay gus")])
+    expect results(anonymous()) == ["park carried 7,0,0,0,0 presumed:7 flags:[] decisive:[]"]
+
+    add_entries(clerk, "/meetings/jan", [
+      leave(jan_5(19, 20), "eve"),
+      recuse(jan_5(19, 20), "park", "bo"),
+    ])
+    term = `{"starts":"2025-01-01T00:00:00Z","ends":"2027-01-05T19:30:00Z"}`
+    expect clerk.put("/members/cy", `{"name":"Cy","terms":[` + term + "]}").status() == 204
+    expect results(anonymous()) == ["park carried 4,0,0,1,1 presumed:4 flags:[] decisive:[]"]
+    expect anonymous().get("/meetings/jan").json_at("problems") == "[]"
+  })
+}
+
+test "a vote that doesn't fit its method is refused, and the message says why" with scenarios {
+  with_server(() => {
+    clerk = record_agenda()
+    for (fields, complaint) in [
+      (`"method":"ballot"`, "roll_call"),
+      (`"method":"voice"`, "needs `declared`"),
+      (`"method":"consent"`, "needs `declared`"),
+      (`"method":"consent","declared":"failed"`, "must be declared carried"),
+      (`"method":"consent","declared":"carried","no":["cy"]`, "can't list anyone as `no`"),
+    ] {
+      vote = vote_with([`"motion":"park"`, fields])
+      for refused in [clerk.post(jan_entries, vote), clerk.put("{jan_entries}/6", vote)] {
+        expect refused.status() == 400 and refused.text_at("message").contains(complaint)
+      }
+    }
+
+    expect anonymous().get(jan_entries).int_at("entries.size") == 6
+    expect results(anonymous()).is_empty()
   })
 }
 

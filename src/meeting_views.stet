@@ -7,10 +7,10 @@ import server/http { Response }
 import ./archive { Archive, Meeting }
 import ./council { Council, holds_office, Roster }
 import ./counting { Outcome, Position, Requirement, Seat, Tally }
-import ./entries { Declared, NumberedEntry }
+import ./entries { Declared, Method, NumberedEntry }
 import ./minutes { Attendance, Problem, RecordedVote }
 import ./names { Id, Label }
-import ./vote { Flag, Floor }
+import ./vote { Answers, Flag, Floor }
 
 pub type PageSize = Int where 1 <= it <= 200
 pub data Paging is http.Query { cursor: Text = "", limit: PageSize = 50 }
@@ -55,26 +55,30 @@ pub data VoteSummary is Json {
   motion: Id,
   title: Label,
   at: Moment,
+  method: Method,
   outcome: Outcome,
   declared: Declared?,
   flags: List<Flag>,
   tally: Tally,
+  presumed: Size,
   quorum: Requirement,
   majority: Requirement,
   decisive: List<Id>,
 }
 
 pub fn VoteSummary.of(meeting: Id, recorded: RecordedVote) -> VoteSummary {
-  RecordedVote { motion, at, declared, vote, .. } = recorded
+  RecordedVote { motion, at, method, declared, vote, .. } = recorded
   VoteSummary {
     meeting,
     motion: motion.motion,
     title: motion.title,
     at,
+    method,
     outcome: vote.verdict.outcome,
     declared,
     flags: vote.flags,
     tally: vote.verdict.tally,
+    presumed: vote.verdict.presumed,
     quorum: vote.verdict.quorum,
     majority: vote.verdict.majority,
     decisive: vote.verdict.decisive,
@@ -173,7 +177,7 @@ fn floor_view(council: Council, archive: Archive, id: Id, instant: Instant) -> F
         is some(floor)
       and result.shows(floor, roster)
       and result.has_quorum
-        == counting.has_quorum(floor.call_roll(roster, Set(), Set()), rules.quorum)
+        == counting.has_quorum(floor.call_roll(roster, Answers {}), rules.quorum)
   }
 
   (roster, rules) = (council.roster(), archive.meeting(id).rules(council))
@@ -187,7 +191,7 @@ fn floor_view(council: Council, archive: Archive, id: Id, instant: Instant) -> F
 
   floor = error.found(minutes.floor_at(roster, rules, entries, instant.at, instant.motion))
 
-  roll = floor.call_roll(roster, yes: Set(), no: Set())
+  roll = floor.call_roll(roster, Answers {})
   prove every member: Id {
     holds_office(roster, member, floor.at) == roll.any(seat => seat.member == member)
   }

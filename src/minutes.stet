@@ -4,7 +4,7 @@
 import json { Json }
 import ./council { Member, Roster }
 import ./counting { Tally }
-import ./entries { Ballots, Declared, Entry, Motion, Movement, NumberedEntry, Recusal }
+import ./entries { Ballots, Declared, Entry, Method, Motion, Movement, NumberedEntry, Recusal }
 import ./history
 import ./names { Id }
 import ./rulebook { Rulebook }
@@ -27,7 +27,14 @@ pub data Problem { entry: Int, reason: Reason, member: Id? = none }
 pub Problem is Json
 
 // `number` is that of the vote's entry.
-pub data RecordedVote { number: Int, motion: Motion, at: Moment, declared: Declared?, vote: Vote }
+pub data RecordedVote {
+  number: Int,
+  motion: Motion,
+  at: Moment,
+  method: Method,
+  declared: Declared?,
+  vote: Vote,
+}
 
 spec fn RecordedVote.adds_up(self, roster: Roster) -> Bool {
   Tally { yes, no, abstaining, recused, absent } = @vote.verdict.tally
@@ -242,6 +249,7 @@ fn Minutes.add_vote(edit self, roster: Roster, rules: Rulebook, number: Int, bal
     number,
     motion,
     at: ballots.at,
+    method: ballots.method,
     declared: ballots.declared,
     vote: taken,
   })

@@ -162,7 +162,7 @@ fn Sitting.faults_of(self, step: Step) -> List<Fault> {
   faults
 }
 
-pub data Place is Json { member: Id, position: Text, is_present: Bool }
+pub data Place is Json { member: Id, position: Text, is_present: Bool, is_presumed: Bool = false }
 
 fn Sitting.roll(self, past: [Entry], at: Moment, motion: Id?, yes: [Id], no: [Id]) -> List<Place> {
   @offices.keys().filter(who => @serves(who, at)).map(who => {
@@ -243,10 +243,12 @@ pub data Result is Json {
   motion: Id,
   title: Text,
   at: Moment,
+  method: Text,
   outcome: Text,
   declared: Declared?,
   flags: List<Text>,
   tally: Counts,
+  presumed: Int,
   quorum: Hurdle,
   majority: Hurdle,
   decisive: List<Id>,
@@ -262,10 +264,19 @@ pub fn Sitting.polls(self) -> List<Poll> {
 }
 
 fn Sitting.poll(self, past: [Entry], ballots: Ballots) -> Poll {
-  Ballots { at, motion, yes, no, abstaining, declared } = ballots
+  Ballots { at, motion, method, yes, no, abstaining, declared } = ballots
   moved = motion_named(past, motion) else panic("the vote wasn't left out")
   (quorum, majority) = (@rules.quorum, @rules.majorities[moved.majority])
-  roll = @roll(past, at, motion, yes, no)
+  var roll = @roll(past, at, motion, yes, no)
+  for edit place in roll {
+    is_listed = (yes + no + abstaining).has(place.member)
+    if method != :roll_call and not is_listed and @bar(past, place.member, at, motion) is none {
+      place.position = if declared == :failed { "no" } else { "yes" }
+      place.is_presumed = true
+    }
+  }
+
+  presumed = roll.count(place => place.is_presumed)
   outcome = outcome_of(roll, quorum, majority)
 
   var flags = List<Text>(), decisive = List<Id>()
@@ -279,7 +290,7 @@ fn Sitting.poll(self, past: [Entry], ballots: Ballots) -> Poll {
   }
 
   for index, place in roll {
-    if choices.has(place.position) and choices.any(choice => {
+    if presumed == 0 and choices.has(place.position) and choices.any(choice => {
       var other = copy roll
       other[index].position = choice
       outcome_of(other, quorum, majority) != outcome
@@ -294,10 +305,12 @@ fn Sitting.poll(self, past: [Entry], ballots: Ballots) -> Poll {
       motion,
       title: moved.title,
       at,
+      method: method.name,
       outcome,
       declared,
       flags,
       tally: Counts.of(roll),
+      presumed,
       quorum: quorum_of(roll, quorum),
       majority: support_of(roll, majority),
       decisive,

@@ -72,6 +72,7 @@ pub fn agreement(offices: Offices, sittings: [Sitting], member: Id?) -> Text {
     .flat_map(it => it.polls())
     .filter(poll => poll.result.value.outcome != "void")
     .map(poll => poll.roll)
+    .filter(roll => not roll.any(place => place.is_presumed))
     .filter(roll => count_of(roll, "yes") > 0 and count_of(roll, "no") > 0)
 
   var pairs = List<Couple>()

@@ -17,9 +17,21 @@ pub spec fn seats_everyone(roll: [Seat], roster: Roster, at: Moment) -> Bool {
     }
 }
 
+// It's a voice or consent vote, and they're in the room, not recused and not listed.
+spec fn is_presumed(ballots: Ballots, past: [Entry], member: Id) -> Bool {
+  ballots.method is :voice | :consent
+    and is_in_room(past, member)
+    and not is_recused(past, member, ballots.motion)
+    and not (ballots.yes + ballots.no + ballots.abstaining).has(member)
+}
+
 spec fn position_in(ballots: Ballots, past: [Entry], member: Id) -> Position {
   if is_recused(past, member, ballots.motion) { return :recused }
   if not is_in_room(past, member) { return :absent }
+  if is_presumed(ballots, past, member) {
+    return if ballots.declared == :carried { :yes } else { :no }
+  }
+
   if ballots.yes.has(member) { :yes } else if ballots.no.has(member) { :no } else { :abstaining }
 }
 
@@ -50,11 +62,13 @@ pub spec fn is_result_of(
 
   motion_named(past, ballots.motion) == recorded.motion
     and recorded.at == ballots.at
+    and recorded.method == ballots.method
     and recorded.declared == ballots.declared
     and seats_everyone(roll, roster, ballots.at)
     and (every seat in roll {
       seat.position == position_in(ballots, past, seat.member)
         and seat.is_present == is_in_room(past, seat.member)
+        and seat.is_presumed == is_presumed(ballots, past, seat.member)
     })
     and verdict.tally.counts(roll)
     and (verdict.outcome is :void) == not is_quorate

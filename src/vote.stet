@@ -10,33 +10,57 @@ import ./true_votes
 // How things stand at one moment, for one motion.
 pub data Floor { at: Moment, present: Set<Id>, recused: Set<Id> }
 
-// Returns a seat for each member in office. Someone who could vote, and said neither yes nor no,
-// is abstaining.
-pub fn Floor.call_roll(self, roster: Roster, yes: Set<Id>, no: Set<Id>) -> List<Seat> {
+// Who is listed in a vote, and the side that everyone else is presumed to have taken, if any.
+pub data Answers {
+  yes: Set<Id> = Set(),
+  no: Set<Id> = Set(),
+  abstaining: Set<Id> = Set(),
+  presumption: Declared? = none,
+}
+
+fn Answers.of(ballots: Ballots) -> Answers {
+  Answers {
+    yes: Set.of(ballots.yes),
+    no: Set.of(ballots.no),
+    abstaining: Set.of(ballots.abstaining),
+    presumption: if ballots.method is :roll_call { none } else { ballots.declared },
+  }
+}
+
+// Returns a seat for each member in office. Someone who could vote, and isn't listed, is abstaining
+// unless there's a presumption.
+pub fn Floor.call_roll(self, roster: Roster, answers: Answers) -> List<Seat> {
   claim result.map(seat => seat.member) == in_office(roster, @at)
   claim true_votes.seats_everyone(result, roster, @at)
-  claim every seat in result { @is_fair(seat, yes, no) }
+  claim every seat in result { @is_fair(seat, answers) }
 
-  in_office(roster, @at).map(member => {
-    is_present = @present.has(member)
-    position = position_of(@recused.has(member), is_present, yes.has(member), no.has(member))
-    Seat { member, position, is_present }
-  })
+  in_office(roster, @at).map(member => @seat_of(member, answers))
+}
+
+fn Floor.seat_of(self, take member: Id, answers: Answers) -> Seat {
+  Answers { yes, no, abstaining, presumption } = answers
+  is_present = @present.has(member)
+  position = position_of(@recused.has(member), is_present, yes.has(member), no.has(member))
+  if presumption is some(side) and position is :abstaining and not abstaining.has(member) {
+    presumed: Position = if side is :carried { :yes } else { :no }
+    return Seat { member, position: presumed, is_present, is_presumed: true }
+  }
+
+  Seat { member, position, is_present, is_presumed: false }
 }
 
 // How members vote has no bearing on the quorum, so a floor and a vote on it agree about that.
 pub proof fn quorum_ignores_ballots(
   floor: Floor,
   roster: Roster,
-  yes: Set<Id>,
-  no: Set<Id>,
+  answers: Answers,
   quorum: Quorum,
 ) {
-  claim has_quorum(floor.call_roll(roster, yes, no), quorum)
-    == has_quorum(floor.call_roll(roster, Set(), Set()), quorum)
+  claim has_quorum(floor.call_roll(roster, answers), quorum)
+    == has_quorum(floor.call_roll(roster, Answers {}), quorum)
 
   // The two rolls differ only in how those who take part have voted.
-  (voted, silent) = (floor.call_roll(roster, yes, no), floor.call_roll(roster, Set(), Set()))
+  (voted, silent) = (floor.call_roll(roster, answers), floor.call_roll(roster, Answers {}))
   prove voted.size == silent.size
   prove every i in 0..voted.size {
     voted[i].is_present == silent[i].is_present
@@ -54,15 +78,26 @@ table position_of(is_recused: Bool, is_present: Bool, said_yes: Bool, said_no: B
 }
 
 // What a member can expect of their seat. A recusal is never shown as anything else, nobody in the
-// room is absent, and a ballot counts exactly if they could cast it.
-spec fn Floor.is_fair(self, seat: Seat, yes: Set<Id>, no: Set<Id>) -> Bool {
+// room is absent, and a ballot counts exactly if they could cast it. One that they didn't cast
+// themselves is marked as presumed.
+spec fn Floor.is_fair(self, seat: Seat, answers: Answers) -> Bool {
+  Answers { yes, no, abstaining, presumption } = answers
+  is_listed = yes.has(seat.member) or no.has(seat.member) or abstaining.has(seat.member)
   (is_recused, is_present) = (@recused.has(seat.member), @present.has(seat.member))
   can_vote = is_present and not is_recused
   seat.is_present == is_present
     and (seat.position is :recused) == is_recused
     and (seat.position is :absent) == (not is_present and not is_recused)
-    and (seat.position is :yes) == (can_vote and yes.has(seat.member))
-    and (seat.position is :no) == (can_vote and no.has(seat.member) and not yes.has(seat.member))
+    and seat.is_presumed == (can_vote and not is_listed and presumption is not none)
+    and (seat.position is :yes)
+      == (can_vote and if is_listed { yes.has(seat.member) } else { presumption == :carried })
+    and (seat.position is :no)
+      == (can_vote
+        and if is_listed {
+          no.has(seat.member) and not yes.has(seat.member)
+        } else {
+          presumption == :failed
+        })
 }
 
 fn in_office(roster: Roster, at: Moment) -> List<Id> {
@@ -88,6 +123,8 @@ pub type Vote {
   pub readonly flags: List<Flag>,
 }
   claim @verdict.quorum.is_met() == (@verdict.outcome is not :void)
+  claim @verdict.presumed == @roll.count(seat => seat.is_presumed)
+  claim if @verdict.presumed > 0 { @verdict.decisive.is_empty() }
 
 pub fn take_vote(
   roster: Roster,
@@ -100,7 +137,7 @@ pub fn take_vote(
   claim tally.yes + tally.no + tally.abstaining + tally.recused + tally.absent
     == roster.count((_, member) => member.is_in_office(floor.at))
   claim tally == Tally.of(result.roll)
-  claim result.roll == floor.call_roll(roster, Set.of(ballots.yes), Set.of(ballots.no))
+  claim result.roll == floor.call_roll(roster, Answers.of(ballots))
   claim result.flags.has(:no_quorum) == not has_quorum(result.roll, quorum)
   claim (result.verdict.outcome is :carried)
     == (not result.flags.has(:no_quorum) and has_majority(tally, majority))
@@ -119,7 +156,15 @@ pub fn take_vote(
 
   claim (result.verdict.outcome is :void) == result.flags.has(:no_quorum)
 
-  roll = floor.call_roll(roster, Set.of(ballots.yes), Set.of(ballots.no))
+  // Nobody is shown as taking a side that the clerk didn't write down, unless it's marked.
+  claim every seat in result.roll {
+    if not seat.is_presumed {
+      (seat.position is not :yes or ballots.yes.has(seat.member))
+        and (seat.position is not :no or ballots.no.has(seat.member))
+    }
+  }
+
+  roll = floor.call_roll(roster, Answers.of(ballots))
   verdict = counting.judge(roll, quorum, majority)
 
   var flags = List<Flag>()
