@@ -497,7 +497,7 @@ test "the public reads each member's participation, over any period" with scenar
     expect anonymous().get("/participation?member=di").json_at("members")
       == `[{"member":"di","name":"Councillor di","meetings":{"attended":2,"recused":0,"missed":0},`
         + `"votes":{"yes":1,"no":1,"abstaining":0,"recused":1,"absent":0},`
-        + `"percent_present":100.0,"decisive":0}]`
+        + `"presumed":{"yes":0,"no":0},"percent_present":100.0,"decisive":0}]`
 
     for (period, absences) in [("", 3), ("from=1970-01-02", 1), ("to=1970-01-01", 2)] {
       expect anonymous().get("/participation?{period}").int_at("members.4.votes.absent") == absences
@@ -847,6 +847,25 @@ test "a late arrival, departure, recusal or term recounts presumptions, and adds
     expect clerk.put("/members/cy", `{"name":"Cy","terms":[` + term + "]}").status() == 204
     expect results(anonymous()) == ["park carried 4,0,0,1,1 presumed:4 flags:[] decisive:[]"]
     expect anonymous().get("/meetings/jan").json_at("problems") == "[]"
+  })
+}
+
+test "participation includes presumed ballots, and says how many they are" with scenarios {
+  with_server(() => {
+    clerk = record_agenda()
+    expect clerk.post(jan_entries, vote_with([by_voice, `"motion":"park","no":["cy"]`])).status()
+      == 201
+    report = anonymous().get("/participation")
+    expect report.int_at("members.0.votes.yes") == 1
+    expect report.json_at("members.0.presumed") == `{"yes":1,"no":0}`
+    expect report.int_at("members.2.votes.no") == 1
+    expect report.json_at("members.2.presumed") == `{"yes":0,"no":0}`
+
+    lost = vote_with([`"motion":"road","method":"voice","declared":"failed"`])
+    expect clerk.post(jan_entries, lost).status() == 201
+    cy = anonymous().get("/participation?member=cy")
+    expect cy.int_at("members.0.votes.no") == 2
+    expect cy.json_at("members.0.presumed") == `{"yes":0,"no":1}`
   })
 }
 

@@ -15,12 +15,14 @@ fn share(part: Int, whole: Int) -> Tenths? {
 fn has_member(ids: [Id], member: Id?) -> Bool { ids.any(id => member is none or member == id) }
 
 data Turnout is Json { attended: Int, recused: Int, missed: Int }
+data Guesses is Json { yes: Int, no: Int }
 
 data Record is Json {
   member: Id,
   name: Text,
   meetings: Turnout,
   votes: Counts,
+  presumed: Guesses,
   percent_present: Tenths?,
   decisive: Int,
 }
@@ -30,6 +32,7 @@ pub fn participation(offices: Offices, sittings: [Sitting], member: Id?) -> Text
   (polls, sheets) = (sittings.flat_map(it => it.polls()), sittings.map(it => it.attendance()))
   records = offices.keys().filter(who => has_member([who], member)).map(who => {
     places = polls.flat_map(poll => poll.roll).filter(place => place.member == who)
+    guessed = places.filter(place => place.is_presumed)
     marks = sheets.filter_map(sheet => copy sheet.get(who))
     Record {
       member: who,
@@ -40,6 +43,7 @@ pub fn participation(offices: Offices, sittings: [Sitting], member: Id?) -> Text
         missed: marks.count(mark => mark == "missed"),
       },
       votes: Counts.of(places),
+      presumed: Guesses { yes: count_of(guessed, "yes"), no: count_of(guessed, "no") },
       percent_present: share(
         count_of(places, "yes no abstaining"),
         places.size - count_of(places, "recused"),

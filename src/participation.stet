@@ -8,9 +8,13 @@ import ./percent { Percent }
 
 data MeetingTally is Json { attended: Size = 0, recused: Size = 0, missed: Size = 0 }
 
+// How many of a member's yes and no ballots were presumed.
+data PresumedTally is Json { yes: Size = 0, no: Size = 0 }
+
 pub type Totals {
   meetings: Map<Id, MeetingTally> = Map(),
   votes: Map<Id, Tally> = Map(),
+  presumed: Map<Id, PresumedTally> = Map(),
   decisive: Map<Id, Int> = Map(),
 }
 
@@ -42,6 +46,7 @@ pub fn Totals.add_meeting(edit self, roster: Roster, minutes: Minutes) {
 
   for recorded in minutes.votes {
     add_roll(edit @votes, recorded.vote.roll)
+    add_presumed(edit @presumed, recorded.vote.roll)
     for member in recorded.vote.verdict.decisive { @decisive.increment(member) }
   }
 }
@@ -67,6 +72,14 @@ fn add_roll(edit votes: Map<Id, Tally>, roll: [Seat]) {
   }
 }
 
+fn add_presumed(edit presumed: Map<Id, PresumedTally>, roll: [Seat]) {
+  for seat in roll {
+    if not seat.is_presumed { continue }
+    edit tally = presumed.get_or_insert(seat.member, PresumedTally {})
+    if seat.position is :yes { tally.yes += 1 } else { tally.no += 1 }
+  }
+}
+
 // The share of votes that a member was there for, out of those that they weren't recused from.
 fn percent_present(votes: Tally) -> Percent? {
   claim if votes.absent == 0 { result is none or result == 100.0 }
@@ -80,6 +93,7 @@ pub data Participation is Json {
   name: Label,
   meetings: MeetingTally,
   votes: Tally,
+  presumed: PresumedTally,
   percent_present: Percent?,
   decisive: Int,
 }
@@ -92,6 +106,7 @@ pub fn Totals.of_member(self, member: Id, name: Label) -> Participation {
     name,
     meetings: @meetings.get(member) else MeetingTally {},
     votes,
+    presumed: @presumed.get(member) else PresumedTally {},
     percent_present: percent_present(votes),
     decisive: @decisive.get(member) else 0,
   }
