@@ -38,7 +38,8 @@ pub fn rules(edit rng: Rng) -> Rulebook {
   Rulebook {
     quorum: Quorum { needs: threshold(edit rng), recused: one_of(edit rng, RecusedRule.all) },
     majorities: Map.of(names, name => {
-      (name, Majority { needs: threshold(edit rng), of: one_of(edit rng, Base.all) })
+      (needs, of) = (threshold(edit rng), one_of(edit rng, Base.all))
+      (name, Majority { needs, of, roll_call_only: rng.chance(0.3) })
     }),
   }
 }

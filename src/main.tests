@@ -747,7 +747,7 @@ fn record_agenda(path: Str = "/meetings/jan") -> TestClient {
 
   rules = `{"id":"usual","quorum":{"needs":{"more_than":"1/2"},"recused":"not_counted"},`
     + `"majorities":{"simple":{"needs":{"more_than":"1/2"},"of":"votes_cast"},`
-    + `"budget":{"needs":{"at_least":"2/3"},"of":"in_office"}}}`
+    + `"budget":{"needs":{"at_least":"2/3"},"of":"in_office","roll_call_only":true}}}`
   expect clerk.post("/rulebooks", rules).status() == 201
   entries = [
     arrive(jan_5(19, 0), "ann bo cy di eve"),
@@ -866,6 +866,40 @@ test "participation includes presumed ballots, and says how many they are" with 
     cy = anonymous().get("/participation?member=cy")
     expect cy.int_at("members.0.votes.no") == 2
     expect cy.json_at("members.0.presumed") == `{"yes":0,"no":1}`
+  })
+}
+
+test "a voice vote is flagged where the rules demand a roll call, and keeps its outcome"
+    with scenarios {
+  with_server(() => {
+    clerk = record_agenda()
+    rules = anonymous().get("/rulebooks")
+    expect rules.json_at("rulebooks.0.majorities.budget.roll_call_only") == "true"
+    expect rules.json_at("rulebooks.0.majorities.simple.roll_call_only") == "false"
+
+    levy = `"motion":"levy"`
+    expect clerk.post(jan_entries, vote_with([levy, by_voice])).status() == 201
+    expect results(anonymous())
+      == ["levy carried 5,0,0,0,2 presumed:5 flags:[needs_roll_call] decisive:[]"]
+
+    everyone = `"yes":["ann","bo","cy","di","eve"]`
+    for (vote, expected) in [
+      (
+        vote_with([levy, by_voice, `"abstaining":["eve"]`]),
+        "failed 4,0,1,0,2 presumed:4 flags:[wrongly_declared,needs_roll_call] decisive:[]",
+      ),
+      (
+        vote_with([levy, by_consent, everyone]),
+        "carried 5,0,0,0,2 presumed:0 flags:[needs_roll_call] decisive:[ann,bo,cy,di,eve]",
+      ),
+      (
+        vote_with([levy, `"method":"roll_call","declared":"carried"`, everyone]),
+        "carried 5,0,0,0,2 presumed:0 flags:[] decisive:[ann,bo,cy,di,eve]",
+      ),
+    ] {
+      expect clerk.put("{jan_entries}/7", vote).status() == 204
+      expect results(anonymous()) == ["levy {expected}"]
+    }
   })
 }
 

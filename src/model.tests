@@ -289,6 +289,8 @@ fn Sitting.poll(self, past: [Entry], ballots: Ballots) -> Poll {
     flags.push("ballot_not_counted")
   }
 
+  if method != :roll_call and majority.roll_call_only { flags.push("needs_roll_call") }
+
   for index, place in roll {
     if presumed == 0 and choices.has(place.position) and choices.any(choice => {
       var other = copy roll

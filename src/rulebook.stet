@@ -62,7 +62,8 @@ pub data Quorum { needs: Threshold, recused: RecusedRule }
 // - `in_office`: everyone.
 pub type Base = votes_cast | present | not_recused | in_office
 
-pub data Majority { needs: Threshold, of: Base }
+// With `roll_call_only`, a vote that's taken any other way is flagged.
+pub data Majority { needs: Threshold, of: Base, roll_call_only: Bool = false }
 
 // Each motion names one of these, such as "simple" or "two-thirds".
 pub type Majorities = Map<Id, Majority> where 1 <= it.size <= 50, "must have 1 to 50 majorities"

@@ -20,6 +20,7 @@ test "only a fraction above 0 and up to 1 is a share" {
 test "a rulebook can't ask for more than all" {
   rules = `{"quorum":{"needs":{"members":3},"recused":"left_out"},`
     + `"majorities":{"unanimous":{"needs":{"at_least":"1/1"},"of":"present"}}}`
-  expect json.encode(json.decode<Rulebook>(rules)) == rules
+  expect json.encode(json.decode<Rulebook>(rules))
+    == rules.replace(`"of":"present"`, `"of":"present","roll_call_only":false`)
   expect json.try_decode<Rulebook>(rules.replace("at_least", "more_than")) is none
 }

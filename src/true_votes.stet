@@ -77,6 +77,8 @@ pub spec fn is_result_of(
     and flags.has(:wrongly_declared)
       == (ballots.declared is some(declared) and (declared is :carried) != is_carried)
     and flags.has(:ballot_not_counted) == not lists_only_voters(ballots, roster, past)
+    and flags.has(:needs_roll_call)
+      == (majority.roll_call_only and ballots.method is :voice | :consent)
 }
 
 // Each vote entry has one result, in order, which follows from the entries before it.

@@ -113,7 +113,8 @@ fn in_office(roster: Roster, at: Moment) -> List<Id> {
 // - `no_quorum`: too few members attended.
 // - `wrongly_declared`: the chair declared it carried and it wasn't, or the other way round.
 // - `ballot_not_counted`: the record has a ballot from someone who couldn't vote.
-pub type Flag = no_quorum | wrongly_declared | ballot_not_counted
+// - `needs_roll_call`: the rules demand a roll call, and it was taken another way.
+pub type Flag = no_quorum | wrongly_declared | ballot_not_counted | needs_roll_call
 pub Flag is Json
 
 // Only `take_vote` makes one.
@@ -154,6 +155,8 @@ pub fn take_vote(
         and not floor.recused.has(member))
     }
 
+  claim result.flags.has(:needs_roll_call)
+    == (majority.roll_call_only and ballots.method is :voice | :consent)
   claim (result.verdict.outcome is :void) == result.flags.has(:no_quorum)
 
   // Nobody is shown as taking a side that the clerk didn't write down, unless it's marked.
@@ -177,6 +180,8 @@ pub fn take_vote(
   if ballots.casters().any(member => floor.bar(roster, member) is not none) {
     flags.push(:ballot_not_counted)
   }
+
+  if majority.roll_call_only and ballots.method is not :roll_call { flags.push(:needs_roll_call) }
 
   Vote { roll, verdict, flags }
 }
