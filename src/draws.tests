@@ -62,7 +62,8 @@ pub fn entry(edit rng: Rng, sitting: Sitting) -> Entry {
   latest = written.map(it => model.time_of(it)).max() else minute(1)
   at = if rng.chance(0.15) { moment(edit rng) } else { latest + 1m * (rng.below(3) / 2) }
   entered = motion_ids.filter(id => sitting.room(at, id) is not none)
-  open = entered.filter(id => not written.any(it => it is :vote(vote) and vote.motion == id))
+  separate = written.flat_map(it => model.separate(it))
+  open = entered.filter(id => not separate.any(it => it is :vote(vote) and vote.motion == id))
   motion = usually_one_of(edit rng, open, motion_ids)
   room = sitting.room(at, motion) else sitting.room(at, none) else panic("there's always a room")
 
@@ -92,7 +93,17 @@ pub fn entry(edit rng: Rng, sitting: Sitting) -> Entry {
       member = if rng.chance(0.4) { "fay" } else { one_of(edit rng, member_ids) }
       :recusal(Recusal { at, motion, member, reason: none })
     }
-    else => :vote(ballots(edit rng, at, motion, room.can_vote))
+    else => {
+      single = ballots(edit rng, at, motion, room.can_vote)
+      if rng.chance(0.6) { return :vote(single) }
+
+      var motions = motion_ids.filter(id => {
+        id == motion or rng.chance(if open.has(id) { 0.7 } else { 0.1 })
+      })
+
+      rng.shuffle(edit motions)
+      :vote(Ballots { ..single, motion: none, motions })
+    }
   }
 }
 

@@ -18,19 +18,28 @@ pub type Declared = carried | failed
 
 pub type Method = roll_call | voice | consent
 
+pub type Motions = List<Id>
+  where not it.is_empty(), "can't be empty", Set.of(it).size == it.size, "can't repeat a motion"
+
 pub data Ballots is Json {
   at: Moment,
-  motion: Id,
+  motion: Id?,
+  motions: Motions? = none,
   method: Method = :roll_call,
   yes: Members = [],
   no: Members = [],
   abstaining: Members = [],
   declared: Declared?,
 }
-  where method is :roll_call or declared is not none, "a voice or consent vote needs `declared`",
+  where (motion is none) != (motions is none), "a vote needs `motion` or `motions`, and not both",
+    method is :roll_call or declared is not none, "a voice or consent vote needs `declared`",
     method is not :consent or declared is not some(:failed),
     "a consent vote must be declared carried",
     method is not :consent or no.is_empty(), "a consent vote can't list anyone as `no`"
+
+pub fn Ballots.motion_ids(self) -> List<Id> {
+  if @motion is some(id) { [id] } else { @motions else panic("a vote has one or the other") }
+}
 
 pub fn Ballots.casters(self) -> List<Id> {
   claim result == @yes + @no + @abstaining
@@ -70,7 +79,7 @@ pub fn Entry.moved_by(self, shift: Duration) -> Entry {
 }
 
 pub fn Entry.is_vote(self, motion: Id, at: Moment) -> Bool {
-  self is :vote(ballots) and ballots.motion == motion and ballots.at == at
+  self is :vote(ballots) and ballots.at == at and ballots.motion_ids().has(motion)
 }
 
 // An entry keeps its number when it's corrected, and no number is used twice in a meeting.

@@ -1,9 +1,10 @@
 // What a meeting's entries mean, in terms that claims can use. None of this runs: minutes.stet
 // works the same things out in one pass, and is proved to agree with it.
 //
-// A `past` is the entries that have taken effect so far, in order.
+// A `past` is the entries that have taken effect so far, in order. A vote on several motions is
+// there as a separate vote on each.
 import ./council { Member, Roster }
-import ./entries { Entry, Motion, NumberedEntry }
+import ./entries { Ballots, Entry, Motion, NumberedEntry }
 import ./names { Id }
 import ./rulebook { Rulebook }
 
@@ -108,7 +109,7 @@ pub spec fn can_follow(past: [Entry], entry: Entry) -> Bool {
     :motion(motion) => motion_named(past, motion.motion) is none
       and (motion.concerns is not some(other) or motion_named(past, other) is not none)
     :recusal(recusal) => awaits_vote(past, recusal.motion)
-    :vote(ballots) => awaits_vote(past, ballots.motion)
+    :vote(ballots) => ballots.motion is some(id) and awaits_vote(past, id)
   }
 }
 
@@ -127,13 +128,29 @@ pub spec fn takes_effect(past: [Entry], rules: Rulebook, entry: Entry) -> Bool {
     and (entry is not :motion(motion) or rules.majorities.has(motion.majority))
 }
 
+// The same vote, as it would be posted for one motion alone.
+pub spec fn alone(ballots: Ballots, motion: Id) -> Ballots {
+  Ballots { ..ballots, motion, motions: none }
+}
+
+pub spec fn separately(entry: Entry) -> [Entry] {
+  :vote(ballots) = entry else return [entry]
+  ballots.motion_ids().map(motion => Entry.vote(alone(ballots, motion)))
+}
+
+// The past once each of these has had its turn to take effect.
+pub spec fn followed_by(past: [Entry], entries: [Entry], rules: Rulebook) -> [Entry] {
+  last = entries.last() else return past
+  earlier = followed_by(past, entries[..entries.size - 1], rules)
+  if takes_effect(earlier, rules, last) { earlier + [last] } else { earlier }
+}
+
 // The past that these entries make, when they're taken in this order.
 pub spec fn in_effect(entries: [NumberedEntry], rules: Rulebook) -> [Entry] {
-  claim every entry in result { entries.any(it => it.entry == entry) }
+  claim every entry in result { entries.any(it => separately(it.entry).has(entry)) }
 
   last = entries.last() else return []
-  past = in_effect(entries[..entries.size - 1], rules)
-  if takes_effect(past, rules, last.entry) { past + [last.entry] } else { past }
+  followed_by(in_effect(entries[..entries.size - 1], rules), separately(last.entry), rules)
 }
 
 // Later entries don't change a motion's lineage, so it can be followed one link at a time.

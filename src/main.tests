@@ -924,6 +924,123 @@ test "a vote that doesn't fit its method is refused, and the message says why" w
   })
 }
 
+fn on_motions(names: Str) -> Text { `"motions":` + json.encode(names.words().map(it => copy it)) }
+
+test "a consent calendar is one entry, and each of its motions has its own result" with scenarios {
+  path = each("/meetings/jan", "/closed-sessions/alike")
+  with_server(() => {
+    clerk = record_agenda(path)
+    calendar = vote_with([by_consent, on_motions("road pool park")])
+    expect clerk.post("{path}/entries", calendar).int_at("number") == 7
+    expect results(clerk, path) == [
+      "road carried 5,0,0,0,2 presumed:5 flags:[] decisive:[]",
+      "pool carried 4,0,0,1,2 presumed:4 flags:[] decisive:[]",
+      "park carried 5,0,0,0,2 presumed:5 flags:[] decisive:[]",
+    ]
+
+    add_entries(clerk, path, [leave(jan_5(19, 20), "eve")])
+    expect results(clerk, path) == [
+      "road carried 4,0,0,0,3 presumed:4 flags:[] decisive:[]",
+      "pool void 3,0,0,1,3 presumed:3 flags:[no_quorum,wrongly_declared] decisive:[]",
+      "park carried 4,0,0,0,3 presumed:4 flags:[] decisive:[]",
+    ]
+
+    floor = clerk.get("{path}/floor?at=2027-01-05T19:30:00Z&motion=pool")
+    expect floor.json_at("can_vote") == `["ann","bo","cy"]`
+      and floor.json_at("has_quorum") == "false"
+
+    expect clerk.delete("{path}/entries/7").status() == 204
+    expect results(clerk, path).is_empty()
+  })
+}
+
+test "a vote on several motions is refused whole" with scenarios {
+  with_server(() => {
+    clerk = record_agenda()
+    for (fields, complaint) in [
+      (`"motions":[]`, "can't be empty"),
+      (`"motions":["park","road","park"]`, "can't repeat a motion"),
+      (`"motions":["park"],"motion":"road"`, "and not both"),
+      (`"yes":[]`, "needs `motion` or `motions`"),
+    ] {
+      refused = clerk.post(jan_entries, vote_with([by_consent, fields]))
+      expect refused.status() == 400 and refused.text_at("message").contains(complaint)
+    }
+
+    di = `"abstaining":["di"]`
+    recused = clerk.post(jan_entries, vote_with([by_consent, on_motions("park pool"), di]))
+    expect recused.status() == 409 and recused.text_at("error") == "recused"
+    expect recused.text_at("member") == "di"
+    unknown = clerk.post(jan_entries, vote_with([by_consent, on_motions("park zoo")]))
+    expect unknown.status() == 409 and unknown.text_at("error") == "unknown_motion"
+
+    expect anonymous().get(jan_entries).int_at("entries.size") == 6
+    expect results(anonymous()).is_empty()
+  })
+}
+
+test "a problem that several motions share is listed once" with scenarios {
+  with_server(() => {
+    clerk = record_agenda()
+    expect clerk.post(jan_entries, vote_with([on_motions("park road"), `"yes":["ann","bo"]`]))
+        .status()
+      == 201
+    term = `{"starts":"2025-01-01T00:00:00Z","ends":"2027-01-05T19:30:00Z"}`
+    expect clerk.put("/members/bo", `{"name":"Bo","terms":[` + term + "]}").status() == 204
+
+    meeting = anonymous().get("/meetings/jan")
+    expect meeting.json_at("problems") == `[{"entry":7,"reason":"not_in_office","member":"bo"}]`
+    for place in 0..2 {
+      expect meeting.json_at("votes.{place}.flags") == `["ballot_not_counted"]`
+    }
+  })
+}
+
+test "a presumed ballot doesn't clear a closed session's warnings" with scenarios {
+  with_server(() => {
+    clerk = record_agenda()
+    session = [arrive(jan_5(19, 10), "ann eve"), leave(jan_5(19, 20), "eve")]
+    record(clerk, "/closed-sessions/c", session, "2027-01-05")
+    motions = on_motions("road park")
+    expect clerk.post(jan_entries, vote_with([by_consent, motions])).status() == 201
+    expect results(anonymous())
+      == ["road", "park"].map(id => "{id} carried 5,0,0,0,2 presumed:5 flags:[] decisive:[]")
+    expect warnings_of_c(clerk)
+      == `[{"member":"eve","meeting":"jan","motion":"park"},`
+        + `{"member":"eve","meeting":"jan","motion":"road"}]`
+
+    named = vote_with([by_consent, motions, `"abstaining":["eve"]`])
+    expect clerk.put("{jan_entries}/7", named).status() == 204
+    expect warnings_of_c(clerk) == "[]"
+  })
+}
+
+test "a vote is a roll call unless it says otherwise, and a calendar moves whole" with scenarios {
+  with_server(() => {
+    clerk = record_agenda()
+    expect clerk.post(jan_entries, vote_with([`"motion":"park","declared":"carried"`])).status()
+      == 201
+    expect results(anonymous())
+      == ["park failed 0,0,5,0,2 presumed:0 flags:[wrongly_declared] decisive:[ann,bo,cy,di,eve]"]
+    expect anonymous().get("/meetings/jan").text_at("votes.0.method") == "roll_call"
+    expect anonymous().get(jan_entries).text_at("entries.6.entry.method") == "roll_call"
+
+    expect clerk.post(jan_entries, vote_with([by_consent, on_motions("road pool")])).status() == 201
+    before = anonymous().get("/meetings/jan").json_at("votes")
+    expect move_to(clerk, "/meetings/jan", "2027-01-12").status() == 204
+
+    kill()
+    start([])
+    expect anonymous().get(jan_entries).json_at("entries.7")
+      == `{"number":8,"entry":{"type":"vote","at":"2027-01-12T19:30:00.000Z",`
+        + `"motions":["road","pool"],"method":"consent","yes":[],"no":[],"abstaining":[],`
+        + `"declared":"carried"}}`
+    after = anonymous().get("/meetings/jan")
+    expect after.int_at("votes.size") == 3
+    expect after.json_at("votes") == before.replace("2027-01-05", "2027-01-12")
+  })
+}
+
 test "the server matches the model as entries, terms and meetings are corrected" (seed: u64)
     with scenarios {
   set_time_limit(120s)

@@ -103,7 +103,7 @@ pub fn Minutes.of(roster: Roster, rules: Rulebook, take entries: List<NumberedEn
 
   // A record with no problems has had nothing left out: no entry, and no ballot.
   claim if result.problems.is_empty() {
-    result.past == in_order(old entries).map(it => it.entry)
+    result.past == in_order(old entries).flat_map(it => history.separately(it.entry))
       and has_sound_ballots(result.past, roster)
   }
 
@@ -128,10 +128,10 @@ fn span_of(entries: [NumberedEntry]) -> (Moment, Moment)? {
   (try live.min(), try entries.map(it => it.entry.at()).max())
 }
 
-// Fails with a Reason if the whole entry has to be left out.
+// Fails with a Reason if the whole entry has to be left out. A vote never does, since each of its
+// motions stands or falls alone.
 fn Minutes.apply(edit self, roster: Roster, rules: Rulebook, number: Int, entry: Entry) {
-  claim succeeds == history.takes_effect(old @past, rules, entry)
-  claim @past == if succeeds { old @past + [entry] } else { old @past }
+  claim @past == history.followed_by(old @past, history.separately(entry), rules)
   claim if are_results_of(old @votes, roster, rules, old @past) {
     are_results_of(@votes, roster, rules, @past)
   }
@@ -142,7 +142,8 @@ fn Minutes.apply(edit self, roster: Roster, rules: Rulebook, number: Int, entry:
 
   claim if succeeds and @problems.is_empty() {
     (old @problems).is_empty()
-      and (entry is not :vote(ballots) or true_votes.are_sound(ballots, roster, old @past))
+      and @past == old @past + history.separately(entry)
+      and has_sound_ballots(@past, roster) == has_sound_ballots(old @past, roster)
   }
 
   match entry {
@@ -150,7 +151,7 @@ fn Minutes.apply(edit self, roster: Roster, rules: Rulebook, number: Int, entry:
     :departure(departure) => @add_departure(number, departure)
     :motion(motion) => @add_motion(rules, motion)
     :recusal(recusal) => @add_recusal(roster, number, recusal)
-    :vote(ballots) => @add_vote(roster, rules, number, ballots)
+    :vote(ballots) => @add_votes(roster, rules, number, ballots)
   }
 }
 
@@ -205,43 +206,69 @@ fn Minutes.add_recusal(edit self, roster: Roster, number: Int, recusal: Recusal)
   @check_in_office(roster, number, recusal.member, recusal.at)
 }
 
-fn Minutes.add_vote(edit self, roster: Roster, rules: Rulebook, number: Int, ballots: Ballots) {
-  claim succeeds == history.awaits_vote(old @past, ballots.motion)
-  claim @past == if succeeds { old @past + [Entry.vote(ballots)] } else { old @past }
+// Takes the vote on each of its motions in turn. A problem that they share is listed once.
+fn Minutes.add_votes(edit self, roster: Roster, rules: Rulebook, number: Int, ballots: Ballots) {
+  var found = Set<Problem>()
+  for motion in ballots.motion_ids() {
+    @add_vote(roster, rules, number, ballots, motion, edit found) catch reason {
+      found.add(Problem { entry: number, reason })
+    }
+  }
+
+  @problems.append(found.into_list())
+}
+
+fn Minutes.add_vote(
+  edit self,
+  roster: Roster,
+  rules: Rulebook,
+  number: Int,
+  ballots: Ballots,
+  id: Id,
+  edit found: Set<Problem>,
+) {
+  spec alone = history.alone(ballots, id)
+  claim succeeds == history.awaits_vote(old @past, id)
+  claim @past == if succeeds { old @past + [Entry.vote(alone)] } else { old @past }
   claim if fails { identical(@votes, old @votes) }
   claim if succeeds {
     @votes.last() is some(recorded)
       and identical(@votes, old @votes + [recorded])
-      and true_votes.is_result_of(recorded, ballots, roster, rules, old @past)
+      and true_votes.is_result_of(recorded, alone, roster, rules, old @past)
       and recorded.adds_up(roster)
   }
 
-  claim if succeeds and @problems.is_empty() {
-    (old @problems).is_empty() and true_votes.are_sound(ballots, roster, old @past)
+  claim if succeeds and found.is_empty() {
+    (old found).is_empty() and true_votes.are_sound(alone, roster, old @past)
   }
 
-  motion = copy awaiting_vote(@agenda, ballots.motion).motion
+  motion = copy awaiting_vote(@agenda, id).motion
   majority = rules.majorities.get(motion.majority) else panic("add_motion found the majority")
 
-  floor = @floor(ballots.at, ballots.motion)
+  floor = @floor(ballots.at, id)
   var seen = Set<Id>()
   casters = ballots.casters()
   for place, member in casters {
     invariant every other: Id { seen.has(other) == casters[..place].has(other) }
-    invariant if @problems.is_empty() {
-      (old @problems).is_empty() and every other in casters[..place] {
+    invariant if found.is_empty() {
+      (old found).is_empty() and every other in casters[..place] {
         floor.bar(roster, other) is none and casters[..place].count_of(other) == 1
       }
     }
 
-    if seen.has(member) { @note(number, :two_ballots, member) }
-    seen.add(member)
-    match floor.bar(roster, member) {
-      some(:not_in_office) => @note(number, :not_in_office, member)
-      some(:recused) => @note(number, :recused, member)
-      some(:not_present) => @note(number, :not_present, member)
-      none => {}
+    if seen.has(member) {
+      found.add(Problem { entry: number, reason: :two_ballots, member })
     }
+
+    seen.add(member)
+    reason: Reason = match floor.bar(roster, member) {
+      some(:not_in_office) => :not_in_office
+      some(:recused) => :recused
+      some(:not_present) => :not_present
+      none => continue
+    }
+
+    found.add(Problem { entry: number, reason, member })
   }
 
   taken = vote.take_vote(roster, floor, ballots, rules.quorum, majority)
@@ -254,8 +281,8 @@ fn Minutes.add_vote(edit self, roster: Roster, rules: Rulebook, number: Int, bal
     vote: taken,
   })
 
-  @agenda[ballots.motion].voted_at = ballots.at
-  @past = proof_only(@past + [Entry.vote(ballots)])
+  @agenda[id].voted_at = ballots.at
+  @past = proof_only(@past + [Entry.vote(alone)])
 }
 
 pub fn Minutes.vote_on(self, motion: Id) -> read RecordedVote? {

@@ -96,7 +96,7 @@ fn Sitting.objection(self, past: [Entry], entry: Entry) -> Text? {
       return if @rules.majorities.has(it.majority) { none } else { "unknown_majority" }
     }
     :recusal(it) => it.motion
-    :vote(it) => it.motion
+    :vote(it) => motion_of(it)
   }
 
   if motion_named(past, id) is none { return "unknown_motion" }
@@ -105,12 +105,23 @@ fn Sitting.objection(self, past: [Entry], entry: Entry) -> Text? {
 
 data Step { number: Int, entry: Entry, past: List<Entry>, objection: Text? }
 
-// Each entry in order, with the earlier ones that weren't left out.
+// A vote on several motions is the same vote, posted for each of them alone.
+pub fn separate(entry: Entry) -> List<Entry> {
+  :vote(ballots) = entry else return [entry]
+  motions = ballots.motions else return [entry]
+  motions.map(motion => Entry.vote(Ballots { ..ballots, motion, motions: none }))
+}
+
+fn motion_of(ballots: Ballots) -> Id { ballots.motion else panic("the vote was separated") }
+
+// Each separate entry in order, with the earlier ones that weren't left out.
 fn Sitting.steps(self) -> List<Step> {
   var steps = List<Step>()
   for (_, number) in @entries.map((number, entry) => (time_of(entry), number)).sorted() {
-    (entry, past) = (@entries[number], in_effect(steps))
-    steps.push(Step { number, entry, past, objection: @objection(past, entry) })
+    for entry in separate(@entries[number]) {
+      past = in_effect(steps)
+      steps.push(Step { number, entry, past, objection: @objection(past, entry) })
+    }
   }
 
   steps
@@ -128,7 +139,16 @@ fn Sitting.bar(self, past: [Entry], who: Id, at: Moment, motion: Id?) -> Text? {
 
 pub data Fault is Json { entry: Int, reason: Text, member: Id? = none }
 
-pub fn Sitting.faults(self) -> List<Fault> { @steps().flat_map(step => @faults_of(step)) }
+pub fn Sitting.faults(self) -> List<Fault> {
+  var faults = List<Fault>()
+  for step in @steps() {
+    for fault in @faults_of(step) {
+      if step.entry is not :vote(_) or not faults.has(fault) { faults.push(fault) }
+    }
+  }
+
+  faults
+}
 
 fn Sitting.faults_of(self, step: Step) -> List<Fault> {
   if step.objection is some(reason) { return [Fault { entry: step.number, reason }] }
@@ -264,7 +284,8 @@ pub fn Sitting.polls(self) -> List<Poll> {
 }
 
 fn Sitting.poll(self, past: [Entry], ballots: Ballots) -> Poll {
-  Ballots { at, motion, method, yes, no, abstaining, declared } = ballots
+  Ballots { at, method, yes, no, abstaining, declared, .. } = ballots
+  motion = motion_of(ballots)
   moved = motion_named(past, motion) else panic("the vote wasn't left out")
   (quorum, majority) = (@rules.quorum, @rules.majorities[moved.majority])
   var roll = @roll(past, at, motion, yes, no)
@@ -324,7 +345,7 @@ fn Sitting.poll(self, past: [Entry], ballots: Ballots) -> Poll {
 // The motions that were voted on while they served, or that waited then for a vote that never came.
 fn Sitting.duties(self, past: [Entry], who: Id, last: Moment) -> List<Id> {
   past.filter_map(entry => match entry {
-    :vote(it) if @serves(who, it.at) => some(copy it.motion)
+    :vote(it) if @serves(who, it.at) => some(motion_of(it))
     :motion(it) if @serves_during(who, it.at, last) and not has_vote(past, it.motion) =>
       some(copy it.motion)
     else => none
@@ -414,7 +435,7 @@ pub fn Sitting.cautions(self, meetings: [Sitting]) -> List<Caution> {
           it => left.at <= time_of(it.entry) and shows_there(it.entry, place.member)
         )
         if left.at < ballots.at and place.is_present and not is_named {
-          found.push((ballots.at, meeting.cover.id, ballots.motion, place.member))
+          found.push((ballots.at, meeting.cover.id, motion_of(ballots), place.member))
         }
       }
     }

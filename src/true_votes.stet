@@ -17,16 +17,21 @@ pub spec fn seats_everyone(roll: [Seat], roster: Roster, at: Moment) -> Bool {
     }
 }
 
+// Each vote in a past has just one motion.
+spec fn is_recused_in(ballots: Ballots, past: [Entry], member: Id) -> Bool {
+  ballots.motion is some(id) and is_recused(past, member, id)
+}
+
 // It's a voice or consent vote, and they're in the room, not recused and not listed.
 spec fn is_presumed(ballots: Ballots, past: [Entry], member: Id) -> Bool {
   ballots.method is :voice | :consent
     and is_in_room(past, member)
-    and not is_recused(past, member, ballots.motion)
+    and not is_recused_in(ballots, past, member)
     and not (ballots.yes + ballots.no + ballots.abstaining).has(member)
 }
 
 spec fn position_in(ballots: Ballots, past: [Entry], member: Id) -> Position {
-  if is_recused(past, member, ballots.motion) { return :recused }
+  if is_recused_in(ballots, past, member) { return :recused }
   if not is_in_room(past, member) { return :absent }
   if is_presumed(ballots, past, member) {
     return if ballots.declared == :carried { :yes } else { :no }
@@ -38,7 +43,7 @@ spec fn position_in(ballots: Ballots, past: [Entry], member: Id) -> Position {
 pub spec fn can_vote(ballots: Ballots, roster: Roster, past: [Entry], member: Id) -> Bool {
   holds_office(roster, member, ballots.at)
     and is_in_room(past, member)
-    and not is_recused(past, member, ballots.motion)
+    and not is_recused_in(ballots, past, member)
 }
 
 // Everyone who is listed as yes, no or abstaining could vote.
@@ -60,7 +65,8 @@ pub spec fn is_result_of(
   is_quorate = has_quorum(roll, rules.quorum)
   is_carried = is_quorate and has_majority(verdict.tally, majority)
 
-  motion_named(past, ballots.motion) == recorded.motion
+  ballots.motion is some(id)
+    and motion_named(past, id) == recorded.motion
     and recorded.at == ballots.at
     and recorded.method == ballots.method
     and recorded.declared == ballots.declared
