@@ -164,9 +164,7 @@ pub fn Archive.add_entry(edit self, council: Council, id: Id, entry: Entry) -> I
 
   var meeting = @meeting(id)
   check_time(meeting, entry)
-  if @entries.count_under(id) >= max_entries {
-    fail error.conflict("A meeting can't have more than 2,000 entries.", code: "too_many_entries")
-  }
+  @check_room(id, entry.weight())
 
   meeting.last_entry_number += 1
   @revise(council, id, archive => {
@@ -180,8 +178,9 @@ pub fn Archive.add_entry(edit self, council: Council, id: Id, entry: Entry) -> I
 pub fn Archive.correct_entry(edit self, council: Council, id: Id, number: Int, entry: Entry) {
   claim if succeeds { @has_no_new_problem(old self, council, id) }
 
-  if not @entries.has((id, number)) { fail error.not_found() }
+  replaced = error.found(@entries.get((id, number)))
   check_time(@meeting(id), entry)
+  @check_room(id, entry.weight() - replaced.weight())
   @revise(council, id, archive => archive.entries.put((id, number), entry))
 }
 
@@ -213,6 +212,16 @@ fn Archive.revise(edit self, council: Council, id: Id, change: fn(edit Archive))
   known = Set.of(before.minutes(council, roster, id).problems)
   for problem in problems {
     if not known.has(problem) { fail problem }
+  }
+}
+
+fn Archive.check_room(self, id: Id, added: Int) {
+  used = @entries.all().under(id).map(row => row.read(entry => entry.weight())).sum()
+  if used + added > max_entries {
+    fail error.conflict(
+      "A meeting can't have more than 2,000 entries, and a vote counts once for each motion.",
+      code: "too_many_entries",
+    )
   }
 }
 

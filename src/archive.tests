@@ -1,4 +1,4 @@
-import ./samples { arrive, minute, poll, propose }
+import ./samples { arrive, calendar, minute, poll, propose }
 
 fn day(count: Int) -> Date { time.date(minute(count * 1_440)) }
 
@@ -8,7 +8,8 @@ fn store(date: Date, entries: [Entry]) -> (Council, Archive) {
   var council = Council {}, archive = Archive {}
   for id, member in samples.roster() { council.members.insert(id, member) }
   council.rulebooks.insert("usual", samples.rules())
-  archive.meetings.insert("may", Meeting { title: "May", date, rulebook: "usual" })
+  meeting = Meeting { title: "May", date, rulebook: "usual", last_entry_number: entries.size }
+  archive.meetings.insert("may", meeting)
   for it in samples.numbered(entries) { archive.entries.insert(("may", it.number), it.entry) }
   (council, archive)
 }
@@ -43,4 +44,29 @@ test "entries that are far from the date would be just as far after a move" {
     "usual",
     move_entries: true,
   ) fails error.Error { status: 400, .. }
+}
+
+fn is_too_many(write: fn() fails error.Error | minutes.Problem) -> Bool {
+  write() catch error.Error(refusal) {
+    return refusal.status == 409 and refusal.code == "too_many_entries"
+  }
+
+  false
+}
+
+test "a vote counts toward the limit on entries once for each motion" {
+  opening = [arrive(0, "ann bo cy"), propose(1, "park"), propose(1, "road"), propose(1, "pool")]
+  (council, stored) = store(day(0), opening + List.filled(1_994, arrive(2, "ann")))
+  var archive = copy stored
+  (two, three) = (calendar(3, "park road"), calendar(3, "park road pool"))
+  expect is_too_many(() => _ = archive.add_entry(council, "may", three))
+  expect archive.add_entry(council, "may", two) == 1_999
+  expect is_too_many(() => archive.correct_entry(council, "may", 1_999, three))
+  expect is_too_many(() => _ = archive.add_entry(council, "may", arrive(2, "ann")))
+
+  // A full meeting can still be corrected, and a shorter list makes room.
+  archive.correct_entry(council, "may", 1_999, calendar(3, "pool park"))
+  archive.correct_entry(council, "may", 1_999, calendar(3, "pool"))
+  archive.correct_entry(council, "may", 1_998, two)
+  expect is_too_many(() => _ = archive.add_entry(council, "may", arrive(2, "ann")))
 }

@@ -78,6 +78,11 @@ pub fn Entry.moved_by(self, shift: Duration) -> Entry {
   }
 }
 
+// How many entries it counts as, toward a meeting's limit.
+pub fn Entry.weight(self) -> Size {
+  if self is :vote(ballots) { ballots.motion_ids().size } else { 1 }
+}
+
 pub fn Entry.is_vote(self, motion: Id, at: Moment) -> Bool {
   self is :vote(ballots) and ballots.at == at and ballots.motion_ids().has(motion)
 }

@@ -54,6 +54,18 @@ pub fn poll(at: Int, motion: Id, yes: Str, no: Str = "", abstaining: Str = "") -
   })
 }
 
+// A consent vote on these motions.
+pub fn calendar(at: Int, motions: Str, abstaining: Str = "") -> Entry {
+  :vote(Ballots {
+    at: minute(at),
+    motion: none,
+    motions: ids(motions),
+    method: :consent,
+    abstaining: ids(abstaining),
+    declared: :carried,
+  })
+}
+
 pub fn numbered(entries: [Entry]) -> List<NumberedEntry> {
   List.filled_by(entries.size, place => NumberedEntry { number: place + 1, entry: entries[place] })
 }
