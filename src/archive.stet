@@ -3,7 +3,7 @@ import error
 import time { Date }
 import server/store
 import ./council { Council, Roster }
-import ./entries { Entry, NumberedEntry }
+import ./entries { Ballots, Entry, NumberedEntry }
 import ./minutes { Minutes }
 import ./names { Id, Label }
 import ./rulebook { Rulebook }
@@ -167,6 +167,7 @@ pub fn Archive.add_entry(edit self, council: Council, id: Id, entry: Entry) -> I
   @check_room(id, entry.weight())
 
   meeting.last_entry_number += 1
+  @check_leading_motions(council, id, meeting.last_entry_number, entry)
   @revise(council, id, archive => {
     archive.meetings.put(id, meeting)
     archive.entries.insert((id, meeting.last_entry_number), entry)
@@ -181,6 +182,7 @@ pub fn Archive.correct_entry(edit self, council: Council, id: Id, number: Int, e
   replaced = error.found(@entries.get((id, number)))
   check_time(@meeting(id), entry)
   @check_room(id, entry.weight() - replaced.weight())
+  @check_leading_motions(council, id, number, entry)
   @revise(council, id, archive => archive.entries.put((id, number), entry))
 }
 
@@ -213,6 +215,44 @@ fn Archive.revise(edit self, council: Council, id: Id, change: fn(edit Archive))
   for problem in problems {
     if not known.has(problem) { fail problem }
   }
+}
+
+// A vote on several motions is refused as the first of its separate votes would be. A replay finds
+// the vote's own problems before any that it causes in later entries, so this tries the list as far
+// as each motion that could be the first to cause one. Trying every motion would take too long.
+fn Archive.check_leading_motions(self, council: Council, id: Id, number: Int, entry: Entry) {
+  :vote(ballots) = entry else return
+  motions = ballots.motions else return
+
+  // If it replaces an entry that later ones depend on, even its first motion is refused.
+  var suspects = List<Int>()
+  if @entries.get((id, number)) is some(replaced) and replaced is not :vote(_) { suspects.push(0) }
+
+  pending = @motions_pending_after(id, number, ballots.at)
+  if motions.find_where(motion => pending.has(motion)) is some(place) { suspects.push(place) }
+
+  for place in suspects {
+    shorter = Entry.vote(Ballots { ..ballots, motions: copy motions[..place + 1] })
+    var trial = copy self
+
+    // allow(lost-edit): this is a dry run.
+    trial.revise(council, id, archive => archive.entries.put((id, number), shorter))
+  }
+}
+
+// The motions that have a recusal or a vote after the entry with this number and time.
+fn Archive.motions_pending_after(self, id: Id, number: Int, at: Moment) -> Set<Id> {
+  var pending = Set<Id>()
+  for it in @entries_of(id) {
+    if it.number == number or (it.entry.at(), it.number) < (at, number) { continue }
+    match it.entry {
+      :recusal(recusal) => pending.add(recusal.motion)
+      :vote(ballots) => pending.extend(ballots.motion_ids())
+      :arrival(_) | :departure(_) | :motion(_) => {}
+    }
+  }
+
+  pending
 }
 
 fn Archive.check_room(self, id: Id, added: Int) {

@@ -1,4 +1,4 @@
-import ./samples { arrive, calendar, minute, poll, propose }
+import ./samples { arrive, calendar, minute, poll, propose, recuse }
 
 fn day(count: Int) -> Date { time.date(minute(count * 1_440)) }
 
@@ -69,4 +69,53 @@ test "a vote counts toward the limit on entries once for each motion" {
   archive.correct_entry(council, "may", 1_999, calendar(3, "pool"))
   archive.correct_entry(council, "may", 1_998, two)
   expect is_too_many(() => _ = archive.add_entry(council, "may", arrive(2, "ann")))
+}
+
+// Di is recused from "pool". A later entry votes on "park", and an even later one recuses from
+// "road".
+test "a vote on several motions is refused as the first of its separate votes would be" {
+  (motions, expected): (Text, minutes.Problem) = each(
+    ("levy pool zoo", minutes.Problem { entry: 9, reason: :recused, member: "di" }),
+    ("levy zoo pool", minutes.Problem { entry: 9, reason: :unknown_motion }),
+    ("pool park", minutes.Problem { entry: 9, reason: :recused, member: "di" }),
+    ("park pool", minutes.Problem { entry: 7, reason: :already_voted }),
+    ("levy road park zoo", minutes.Problem { entry: 8, reason: :already_voted }),
+  )
+
+  (council, stored) = store(day(0), [
+    arrive(0, "ann bo cy di"),
+    propose(1, "park"),
+    propose(1, "road"),
+    propose(1, "pool"),
+    propose(1, "levy"),
+    recuse(2, "pool", "di"),
+    poll(5, "park", "ann"),
+    recuse(6, "road", "bo"),
+  ])
+
+  vote = calendar(3, motions, abstaining: "di")
+  var archive = copy stored
+  if each(true, false) {
+    expect archive.add_entry(council, "may", vote) fails minutes.Problem(problem)
+      and problem == expected
+  } else {
+    _ = archive.add_entry(council, "may", calendar(3, "levy"))
+    expect archive.correct_entry(council, "may", 9, vote) fails minutes.Problem(problem)
+      and problem == expected
+  }
+}
+
+test "a vote that replaces a needed arrival is refused as its first motion would be" {
+  (council, stored) = store(day(0), [
+    arrive(0, "ann"),
+    propose(1, "park"),
+    propose(1, "road"),
+    poll(5, "road", "ann"),
+  ])
+  var archive = copy stored
+  expect archive.correct_entry(council, "may", 1, calendar(3, "park zoo")) fails minutes.Problem {
+    entry: 4,
+    reason: :not_present,
+    ..,
+  }
 }

@@ -150,6 +150,20 @@ pub fn Sitting.faults(self) -> List<Fault> {
   faults
 }
 
+// The first fault that this has and `before` didn't. If a vote on several motions was written, it's
+// that of the first one that would be refused alone.
+pub fn Sitting.refusal(self, before: Sitting, written: Int?) -> Fault? {
+  known = before.faults()
+  number = written else return @faults().first_where(fault => not known.has(fault))
+  for entry in separate(@entries[number]) {
+    var alone = copy self
+    alone.entries[number] = entry
+    if alone.refusal(before, none) is some(fault) { return fault }
+  }
+
+  none
+}
+
 fn Sitting.faults_of(self, step: Step) -> List<Fault> {
   if step.objection is some(reason) { return [Fault { entry: step.number, reason }] }
 

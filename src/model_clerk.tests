@@ -73,14 +73,20 @@ pub fn ModelClerk.write(edit self) {
       } else {
         entry = draws.entry(edit @rng, next)
         next.entries[number] = entry
-        _ = @settle(place, next, @client.put("{path}/entries/{number}", json.encode(entry)), 204)
+        _ = @settle(
+          place,
+          next,
+          @client.put("{path}/entries/{number}", json.encode(entry)),
+          204,
+          written: number,
+        )
       }
     }
     else => {
       entry = draws.entry(edit @rng, next)
       next.entries[last_number + 1] = entry
       reply = @client.post("{path}/entries", json.encode(entry))
-      if @settle(place, next, reply, 201) {
+      if @settle(place, next, reply, 201, written: last_number + 1) {
         expect reply.int_at("number") == last_number + 1
         @books[place].last_number += 1
       }
@@ -133,14 +139,20 @@ fn ModelClerk.correct_terms(edit self) {
 
 // A write is refused exactly if it leaves an entry far from the date, or adds a problem. Returns
 // whether it was kept.
-fn ModelClerk.settle(edit self, place: Int, next: Sitting, reply: Reply, success: Int) -> Bool {
+fn ModelClerk.settle(
+  edit self,
+  place: Int,
+  next: Sitting,
+  reply: Reply,
+  success: Int,
+  written: Int? = none,
+) -> Bool {
   if next.entries.any((_, entry) => not next.is_near(entry)) {
     expect reply.status() == 400 and reply.text_at("error") == "far_from_meeting"
     return false
   }
 
-  known = @books[place].sitting.faults()
-  if next.faults().first_where(fault => not known.has(fault)) is some(fault) {
+  if next.refusal(@books[place].sitting, written) is some(fault) {
     expect reply.status() == 409
     expect reply.text_at("error") == fault.reason and reply.int_at("entry") == fault.entry
     if fault.member is some(member) { expect reply.text_at("member") == member }
