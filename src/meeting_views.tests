@@ -18,11 +18,16 @@ fn store(sitting: Sitting) -> (Council, Archive) {
 }
 
 // The entries are stored unchecked, so they have every kind of problem.
-test "a meeting matches the model, whatever its terms, rules and entries" (seed: u64) {
-  var rng = random.new(seed)
+fn draw_sitting(edit rng: random.Rng) -> Sitting {
   cover = Cover { id: "may", title: "May", date: time.date(minute(0)), rulebook: "drawn" }
   var sitting = Sitting { cover, offices: draws.offices(edit rng), rules: draws.rules(edit rng) }
   for number in 0..rng.below(30) { sitting.entries[number] = draws.entry(edit rng, sitting) }
+  sitting
+}
+
+test "a meeting matches the model, whatever its terms, rules and entries" (seed: u64) {
+  var rng = random.new(seed)
+  sitting = draw_sitting(edit rng)
   (council, archive) = store(sitting)
 
   expect json.encode(summary(council, archive, "may")) == json.encode(sitting.overview())
@@ -41,4 +46,30 @@ test "a meeting matches the model, whatever its terms, rules and entries" (seed:
       expect floor_view(council, archive, "may", instant) fails error.Error { status: 404, .. }
     }
   }
+}
+
+// All that's read about the meeting's votes. Its problems are left out, since they name entries.
+fn readings(sitting: Sitting) -> List<Text> {
+  (council, archive) = store(sitting)
+  meeting = Summary { ..summary(council, archive, "may"), problems: [] }
+  var pages: List<Text> = [json.encode(meeting)]
+  for VoteSummary { motion, at, .. } in meeting.votes {
+    pages.push(json.encode(vote_details(council, archive, "may", motion)))
+    pages.push(json.encode(floor_view(council, archive, "may", Instant { at, motion })))
+  }
+
+  pages
+}
+
+// This compares the program with itself, so it shares nothing with the model's rules.
+test "one vote on several motions reads just as separate votes do" (seed: u64) {
+  var rng = random.new(seed)
+  together = draw_sitting(edit rng)
+  var apart = Sitting { ..together, entries: Map() }
+  for entry in together.entries.values().flat_map(it => model.separate(it)) {
+    number = apart.entries.size
+    apart.entries[number] = entry
+  }
+
+  expect readings(together) == readings(apart)
 }

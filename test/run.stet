@@ -112,6 +112,34 @@ fn check_warnings(clerk: web.Client) {
   if found != (vote_count - 1) * (council_size - 2) { panic("there are {found} warnings") }
 }
 
+// One consent vote of the whole council, on as many motions as a meeting has room for.
+fn check_calendar(clerk: web.Client) {
+  post(clerk, "/meetings", `{"id":"long","title":"Long","date":"2027-01-12","rulebook":"usual"}`)
+  everyone = List.filled_by(council_size, member_id)
+  motions = List.filled_by(vote_count, number => "m{number}")
+  for motion in motions {
+    moved = entry("motion").put("motion", motion).put("title", "t").put("majority", "simple")
+    post(clerk, "/meetings/long/entries", moved.finish())
+  }
+
+  arrival = entry("arrival").put("members", everyone).finish()
+  post(clerk, "/meetings/long/entries", arrival)
+  vote = entry("vote").put("motions", motions).put("method", "consent").put("declared", "carried")
+  post(clerk, "/meetings/long/entries", vote.put("yes", everyone[1..]).finish())
+  post(clerk, "/meetings/long/entries", arrival)
+  refusal =
+    clerk.send("/meetings/long/entries", web.Request { method: "POST", body: :json(arrival) })
+  if refusal.status() != 409 { panic("a vote didn't count once for each of its motions") }
+
+  check_count(clerk, "/meetings/long", vote_count, it => it.at("votes").items().count())
+  check_count(
+    clerk,
+    "/participation",
+    vote_count,
+    it => it.at("members").item(0).at("presumed").at("yes").int(),
+  )
+}
+
 fn main() {
   url = settings.url("URL") else panic("URL isn't set")
   public = web.Client { site: web.site(url) }
@@ -169,6 +197,8 @@ fn main() {
     council_size,
     it => it.at("quorum").at("counted").int(),
   )
+
+  check_calendar(clerk)
 
   if exec.stop(server, :term, 10s) is not :exited(0) { panic("the server didn't stop cleanly") }
 }
