@@ -38,6 +38,12 @@ pub data Ballots is Json {
     method is not :consent or no.is_empty(), "a consent vote can't list anyone as `no`"
 
 pub fn Ballots.motion_ids(self) -> List<Id> {
+  claim if @motions is some(ids) {
+    result == ids
+  } else {
+    result.size == 1 and @motion == result[0]
+  }
+
   if @motion is some(id) { [id] } else { @motions else panic("a vote has one or the other") }
 }
 

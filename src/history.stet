@@ -134,6 +134,11 @@ pub spec fn alone(ballots: Ballots, motion: Id) -> Ballots {
 }
 
 pub spec fn separately(entry: Entry) -> [Entry] {
+  claim every part in result {
+    part is not :vote(ballots)
+      or (ballots.motion is some(id) and ballots.motions is none and entry.is_vote(id, ballots.at))
+  }
+
   :vote(ballots) = entry else return [entry]
   ballots.motion_ids().map(motion => Entry.vote(alone(ballots, motion)))
 }

@@ -1,7 +1,7 @@
 // Each member's attendance and ballots, added up over meetings.
 import json { Json }
 import ./council { Roster }
-import ./counting { Seat, Tally }
+import ./counting { Position, Seat, Tally }
 import ./minutes { Minutes }
 import ./names { Id, Label }
 import ./percent { Percent }
@@ -33,6 +33,19 @@ pub fn Totals.add_meeting(edit self, roster: Roster, minutes: Minutes) {
   claim every member: Id {
     absences(@votes, member)
       == absences(old @votes, member) + minutes.votes.sum(it => absences_in(it.vote.roll, member))
+  }
+
+  // Each presumed ballot is reported as presumed, on its own side, and no other ballot is.
+  claim every member: Id {
+    presumed_yes(@presumed, member)
+      == presumed_yes(old @presumed, member)
+        + minutes.votes.sum(it => presumed_in(it.vote.roll, member, :yes))
+  }
+
+  claim every member: Id {
+    presumed_no(@presumed, member)
+      == presumed_no(old @presumed, member)
+        + minutes.votes.sum(it => presumed_in(it.vote.roll, member, :no))
   }
 
   for (member, attendance) in minutes.attendance(roster) {
@@ -72,11 +85,31 @@ fn add_roll(edit votes: Map<Id, Tally>, roll: [Seat]) {
   }
 }
 
+spec fn presumed_in(roll: [Seat], member: Id, side: Position) -> Int {
+  roll.count(seat => seat.member == member and seat.is_presumed and seat.position == side)
+}
+
+spec fn presumed_yes(presumed: Map<Id, PresumedTally>, member: Id) -> Int {
+  presumed.get(member)?.yes else 0
+}
+
+spec fn presumed_no(presumed: Map<Id, PresumedTally>, member: Id) -> Int {
+  presumed.get(member)?.no else 0
+}
+
 fn add_presumed(edit presumed: Map<Id, PresumedTally>, roll: [Seat]) {
+  claim every member: Id {
+    presumed_yes(presumed, member)
+        == presumed_yes(old presumed, member) + presumed_in(roll, member, :yes)
+      and presumed_no(presumed, member)
+        == presumed_no(old presumed, member) + presumed_in(roll, member, :no)
+  }
+
   for seat in roll {
     if not seat.is_presumed { continue }
     edit tally = presumed.get_or_insert(seat.member, PresumedTally {})
-    if seat.position is :yes { tally.yes += 1 } else { tally.no += 1 }
+    if seat.position is :yes { tally.yes += 1 }
+    if seat.position is :no { tally.no += 1 }
   }
 }
 

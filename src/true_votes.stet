@@ -77,6 +77,7 @@ pub spec fn is_result_of(
         and seat.is_presumed == is_presumed(ballots, past, seat.member)
     })
     and verdict.tally.counts(roll)
+    and verdict.presumed == roll.count(seat => seat.is_presumed)
     and (verdict.outcome is :void) == not is_quorate
     and (verdict.outcome is :carried) == is_carried
     and flags.has(:no_quorum) == not is_quorate

@@ -159,6 +159,11 @@ pub fn take_vote(
     == (majority.roll_call_only and ballots.method is :voice | :consent)
   claim (result.verdict.outcome is :void) == result.flags.has(:no_quorum)
 
+  // Nobody is presumed to have cast a ballot that they couldn't have.
+  claim every seat in result.roll {
+    if seat.is_presumed { floor.bar(roster, seat.member) is none }
+  }
+
   // Nobody is shown as taking a side that the clerk didn't write down, unless it's marked.
   claim every seat in result.roll {
     if not seat.is_presumed {
