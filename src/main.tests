@@ -7,7 +7,7 @@ import server/scenarios { Reply, TestClient, anonymous, as_user, kill, start }
 import server/two_worlds
 import ./entries { Entry }
 import ./model_clerk { ModelClerk }
-import ./samples { arrive, leave, poll, propose, recuse }
+import ./samples { arrive, calendar, leave, poll, propose, recuse }
 
 fn with_server(scene: fn()) {
   settings = ["HEAD_CLERK_NAME=head", "HEAD_CLERK_PASSWORD=head password"]
@@ -1169,6 +1169,9 @@ fn set_up_clerk(name: Str) -> Customer {
       recuse(2, "a", "di"),
       poll(3, "a", "ann bo", "cy"),
       leave(4, "di"),
+      propose(6, "b"),
+      propose(6, "c"),
+      calendar(7, "b c"),
     ])
 
     _ = clerk.put("{path}/entries/5", json.encode(leave(5, "cy")))
