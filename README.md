@@ -76,6 +76,19 @@ also names the `entry` and any `member` at fault.
 the chair's `carried` or `failed`. A motion that amends, postpones or reconsiders another names it in
 `concerns`, and recusals from that one then cover it.
 
+**Voice votes and consent.** A vote's `method` is `roll_call`, unless it says `voice` or `consent`. In
+those two, list only the members whose ballots you know. Everyone else who could vote is presumed to
+have taken the `declared` side, which has to be given. A consent vote must be declared carried, and
+list no `no`. Each seat in a roll says whether it `is_presumed`, and each result and each member's
+participation say how many ballots are `presumed`. A vote with any has no known margin, so it has
+nobody decisive and is left out of agreement.
+
+**Several motions at once.** A vote of any method may give `motions` in place of `motion`. It stays one
+entry, and each motion gets the result that a vote on it alone would. If any of those votes would be
+refused, the whole entry is.
+
+    {"type":"vote","at":"2027-01-05T19:40:00Z","motions":["road","pool"],"method":"consent","declared":"carried"}
+
 **Dates.** An entry has to be within two days of its meeting's date, so a correction that would take
 the date further from one gets 400 `far_from_meeting`. If a meeting was recorded on the wrong day,
 add `"move_entries":true` to the correction, and every entry moves by as many days as the date does.
@@ -91,10 +104,10 @@ votes. If they came back, post an arrival there, timed between their leaving and
 **Rules.** `needs` is `{"more_than":"1/2"}`, `{"at_least":"2/3"}` or `{"members":5}`. A majority is
 `of` the `votes_cast`, or of those `present` and able to vote, `not_recused` or `in_office`. A quorum
 is of those in office, and its `recused` members are `counted_if_present`, `not_counted`, or
-`left_out` of both sides of the fraction.
+`left_out` of both sides of the fraction. A majority with `"roll_call_only":true` demands a roll call.
 
 **Results.** A vote is `carried`, `failed`, or `void` for lack of a quorum. Its flags are `no_quorum`,
-`wrongly_declared` and `ballot_not_counted`. NOTES.md defines the other terms.
+`wrongly_declared`, `ballot_not_counted` and `needs_roll_call`. NOTES.md defines the other terms.
 
 ## What's proved, and what's tested
 These are proved for any entries, terms and rulebook. src/history.stet and src/true_votes.stet give
@@ -102,8 +115,17 @@ the exact meaning of each.
 - Entries take effect in the order of their times and numbers. A member is in the room if their last
   movement was an arrival, and is recused if they stepped aside from the motion or from one that it
   concerns, however indirectly.
+- A vote on several motions takes effect as a separate vote on each, in the list's order, so all that
+  follows holds of each of those.
 - Each vote that takes effect has one result, in which yes, no, abstaining, recused and absent add
   up exactly to the members in office at that time.
+- A seat is presumed exactly when the vote is by voice or consent, and its member is in office, in the
+  room, not recused and not listed. It's then on the declared side, and every other yes or no was
+  listed. A result's `presumed` is the number of those seats.
+- A vote with a presumed ballot has nobody decisive, and adding it changes nothing in agreement.
+  Adding a meeting to the totals raises each member's `presumed` by just their presumed ballots.
+- A vote has `needs_roll_call` exactly when it's by voice or consent, and its majority is
+  `roll_call_only`.
 - A recused member is counted as recused, and never as absent. A yes or a no counts only from a
   member who is in office, in the room and not recused. A vote that lists anyone else is flagged.
 - A vote is flagged and void exactly when it lacks the quorum of its meeting's own rulebook. It's
@@ -146,8 +168,11 @@ corrections:
   right meeting and archive.
 - Reading an entry's time, exactly which problems a meeting has, exactly who is decisive, and the
   `needed` and `counted` numbers.
+- That a presumed ballot causes no problem, the order of flags, and which refusal a vote on several
+  motions gets. That such a vote matches separate ones in every detail is also tested directly.
 - A closed session's warnings, and their order.
 - Which meetings a report covers, its other totals, its percentages and its order, and the JSON.
 
-Only tested, by examples and simulations: sign-in and who may read a closed session, paging, clerks
-who write at the same time, and that acknowledged entries survive crashes and disk faults.
+Only tested, by examples and simulations: sign-in and who may read a closed session, paging, which
+votes get 400, the limit on entries, clerks who write at the same time, and that acknowledged entries
+survive crashes and disk faults.
