@@ -131,6 +131,7 @@ fn span_of(entries: [NumberedEntry]) -> (Moment, Moment)? {
 // Fails with a Reason if the whole entry has to be left out. A vote never does, since each of its
 // motions stands or falls alone.
 fn Minutes.apply(edit self, roster: Roster, rules: Rulebook, number: Int, entry: Entry) {
+  claim succeeds == (entry is :vote(_) or history.takes_effect(old @past, rules, entry))
   claim @past == history.followed_by(old @past, history.separately(entry), rules)
   claim if are_results_of(old @votes, roster, rules, old @past) {
     are_results_of(@votes, roster, rules, @past)
@@ -208,8 +209,11 @@ fn Minutes.add_recusal(edit self, roster: Roster, number: Int, recusal: Recusal)
 
 // Takes the vote on each of its motions in turn. A problem that they share is listed once.
 fn Minutes.add_votes(edit self, roster: Roster, rules: Rulebook, number: Int, ballots: Ballots) {
+  spec votes = history.separately(:vote(ballots))
   var found = Set<Problem>()
-  for motion in ballots.motion_ids() {
+  for place, motion in ballots.motion_ids() {
+    invariant @past == history.followed_by(old @past, votes[..place], rules)
+
     @add_vote(roster, rules, number, ballots, motion, edit found) catch reason {
       found.add(Problem { entry: number, reason })
     }
