@@ -1,7 +1,8 @@
 # Notes
 
 ## Open questions about the spec
-There are none.
+- Should every vote in a voting record say whether it `is_presumed`? Its ticket lists a vote's fields
+  without that, but rule 11 needs it. For now, only a vote whose ballot was presumed has the field.
 
 ## Rules that must always hold
 1. For every vote, yes, no, abstaining, recused and absent add up exactly to those in office.
@@ -19,6 +20,9 @@ There are none.
 11. A presumed ballot is always shown as presumed, and never makes anyone decisive or counts toward
     agreement.
 12. One vote on several motions gives just the results that separate votes would.
+13. My position in my voting record is the one that I have in that vote's roll.
+14. Over the same dates, my whole voting record adds up to the five counts of `votes` in my
+    participation.
 
 ## Other rules that a user would notice
 - A term includes its start and not its end, and may begin or end during a meeting.
@@ -43,7 +47,8 @@ There are none.
   once for each motion toward a meeting's limit. That limit is checked first. Then it's refused as the
   first motion in its list would be, if that were voted on alone.
 - A problem that several of an entry's motions share is listed once. So a write that only spreads one
-  to another of that entry's motions adds no problem, and isn't refused.
+  to another of that entry's motions adds no problem, and isn't refused. That ballot isn't counted,
+  and the vote is flagged.
 - A motion is voted on once. It has to be entered before a recusal from it, so enter it early for a
   conflict that's declared at the start. A recusal is refused if it would take effect after the
   vote, so one that's posted late needs an earlier time than the vote's.
@@ -63,6 +68,10 @@ There are none.
 - A vote is contested if it has a quorum, a yes, a no and no presumed ballot. Two members agree or
   disagree on it only if both said yes or no. Pairs who never did aren't listed.
 - A void vote counts toward participation, and not toward decisive votes or agreement.
+- A member's voting record has every vote of an open meeting that was taken while they were in
+  office, void ones too. A meeting with no vote to list is left out, and doesn't count toward `limit`.
+- A presumed ballot is in that record under its side, so `position=yes` keeps a presumed yes. A blank
+  `position` isn't one of the five, and gets 400. So does a `member` that couldn't be an id.
 - `percent_present` is the share of votes that a member was there for, leaving out their recusals.
 - A meeting begins with its first arrival, departure or vote, and ends with its last entry. To record
   one that nobody came to, post an arrival with no members.
