@@ -1041,6 +1041,173 @@ test "a vote is a roll call unless it says otherwise, and a calendar moves whole
   })
 }
 
+// The same, on 2027-02-02 and 2027-03-02.
+fn feb_2(hour: Int, minute: Int) -> Int { jan_5(hour, minute) + 28 * 1_440 }
+fn mar_2(hour: Int, minute: Int) -> Int { feb_2(hour, minute) + 28 * 1_440 }
+
+const all_six = "ann bo cy di eve fay"
+
+// Three monthly meetings. Fay takes office before the second, which lacks a quorum.
+fn record_quarter() -> TestClient {
+  clerk = set_up_council(since: "2025-01-01")
+  expect add_member(clerk, "fay", "2027-02-01").status() == 201
+
+  january = [
+    arrive(jan_5(19, 0), "ann bo cy di"),
+    propose(jan_5(19, 5), "park"),
+    propose(jan_5(19, 5), "pool"),
+    propose(jan_5(19, 5), "road"),
+    recuse(jan_5(19, 6), "park", "di"),
+    poll(jan_5(19, 30), "park", "ann bo", "cy"),
+  ]
+
+  record(clerk, "/meetings/jan", january, "2027-01-05")
+  both = `{"type":"vote","at":"2027-01-05T19:40:00Z","motions":["road","pool"],`
+    + `"yes":["ann"],"no":["bo","cy"]}`
+  expect clerk.post(jan_entries, both).status() == 201
+
+  february = [
+    arrive(feb_2(19, 0), "ann bo fay"),
+    propose(feb_2(19, 5), "levy"),
+    poll(feb_2(19, 30), "levy", "ann fay", "bo"),
+  ]
+
+  record(clerk, "/meetings/feb", february, "2027-02-02")
+  march = [
+    arrive(mar_2(19, 0), all_six),
+    propose(mar_2(19, 5), "bus"),
+    poll(mar_2(19, 30), "bus", "bo cy di eve fay", "ann"),
+  ]
+
+  record(clerk, "/meetings/mar", march, "2027-03-02")
+  clerk
+}
+
+fn voting_record(query: Str) -> Reply { anonymous().get("/voting-record?{query}") }
+
+// A line for each meeting, with the member's position in each of its votes.
+fn positions(page: Reply) -> List<Text> {
+  List.filled_by(page.int_at("meetings.size"), place => {
+    votes = List.filled_by(page.int_at("meetings.{place}.votes.size"), index => {
+      vote = "meetings.{place}.votes.{index}"
+      "{page.text_at("{vote}.motion")} {page.text_at("{vote}.position")}"
+    })
+
+    "{page.text_at("meetings.{place}.id")}: {votes.join(", ")}"
+  })
+}
+
+const empty_record = `{"meetings":[]}`
+
+test "anyone reads how one member voted, with the latest meeting first" with scenarios {
+  with_server(() => {
+    _ = record_quarter()
+    expect voting_record("member=ann").body
+      == `{"meetings":[{"id":"mar","title":"Meeting mar","date":"2027-03-02","votes":[`
+        + `{"motion":"bus","title":"On bus","at":"2027-03-02T19:30:00.000Z",`
+        + `"outcome":"carried","flags":[],"position":"no"}]},`
+        + `{"id":"feb","title":"Meeting feb","date":"2027-02-02","votes":[`
+        + `{"motion":"levy","title":"On levy","at":"2027-02-02T19:30:00.000Z",`
+        + `"outcome":"void","flags":["no_quorum"],"position":"yes"}]},`
+        + `{"id":"jan","title":"Meeting jan","date":"2027-01-05","votes":[`
+        + `{"motion":"park","title":"On park","at":"2027-01-05T19:30:00.000Z",`
+        + `"outcome":"carried","flags":[],"position":"yes"},`
+        + `{"motion":"road","title":"On road","at":"2027-01-05T19:40:00.000Z",`
+        + `"outcome":"failed","flags":[],"position":"yes"},`
+        + `{"motion":"pool","title":"On pool","at":"2027-01-05T19:40:00.000Z",`
+        + `"outcome":"failed","flags":[],"position":"yes"}]}]}`
+
+    expect positions(voting_record("member=di"))
+      == ["mar: bus yes", "feb: levy absent", "jan: park recused, road abstaining, pool abstaining"]
+    expect anonymous().get("/participation?member=di").json_at("members.0.votes")
+      == `{"yes":1,"no":0,"abstaining":2,"recused":1,"absent":1}`
+  })
+}
+
+test "a voting record covers the member's time in office, within the dates asked for"
+    with scenarios {
+  with_server(() => {
+    _ = record_quarter()
+    expect positions(voting_record("member=fay")) == ["mar: bus yes", "feb: levy yes"]
+    expect voting_record("member=fay&to=2027-01-31").body == empty_record
+    expect positions(voting_record("member=fay&from=2027-02-02&to=2027-02-02")) == ["feb: levy yes"]
+    expect voting_record("member=fay&from=&to=&cursor=&limit=2").body
+      == voting_record("member=fay").body
+  })
+}
+
+test "a voting record follows a corrected term, and is the same after a restart" with scenarios {
+  with_server(() => {
+    clerk = record_quarter()
+    term = `{"starts":"2025-01-01T00:00:00Z","ends":"2027-01-05T19:35:00Z"}`
+    expect clerk.put("/members/ann", `{"name":"Ann","terms":[` + term + "]}").status() == 204
+
+    (ann, bo) = (voting_record("member=ann"), voting_record("member=bo"))
+    expect positions(ann) == ["jan: park yes"]
+    expect ann.text_at("meetings.0.votes.0.outcome") == "carried"
+    expect positions(bo) == ["mar: bus yes", "feb: levy no", "jan: park yes, road no, pool no"]
+    for vote in ["meetings.2.votes.1", "meetings.2.votes.2"] {
+      expect bo.text_at("{vote}.outcome") == "failed"
+      expect bo.json_at("{vote}.flags") == `["ballot_not_counted"]`
+    }
+
+    kill()
+    start([])
+    expect voting_record("member=ann").body == ann.body
+    expect voting_record("member=bo").body == bo.body
+  })
+}
+
+test "a closed session is in nobody's voting record, even when a clerk reads it" with scenarios {
+  with_server(() => {
+    clerk = record_quarter()
+    paths = all_six.words().map(member => "/voting-record?member={member}")
+    before = paths.map(path => anonymous().get(path).body)
+    session = [
+      arrive(feb_2(20, 0), all_six),
+      propose(feb_2(20, 5), "pay"),
+      poll(feb_2(20, 30), "pay", all_six),
+    ]
+
+    record(clerk, "/closed-sessions/c", session, "2027-02-02")
+    for reader in [anonymous(), clerk] { expect paths.map(path => reader.get(path).body) == before }
+  })
+}
+
+test "a voting record needs a known member, who needn't have served" with scenarios {
+  with_server(() => {
+    clerk = record_quarter()
+    for query in ["", "member=", "member=Ann", "member=ann&limit=201", "member=ann&limit=0"] {
+      expect voting_record(query).status() == 400
+    }
+
+    backward = voting_record("member=ann&from=2027-03-01&to=2027-02-01")
+    expect backward.status() == 400 and backward.text_at("error") == "bad_period"
+    expect voting_record("member=zed").status() == 404
+
+    expect clerk.post("/members", `{"id":"gus","name":"Gus","terms":[]}`).status() == 201
+    gus = voting_record("member=gus")
+    expect gus.status() == 200 and gus.body == empty_record
+  })
+}
+
+test "a voting record marks a presumed ballot, and no other" with scenarios {
+  with_server(() => {
+    clerk = record_agenda()
+    vote = vote_with([by_voice, `"motion":"pool","yes":["bo"],"no":["cy"]`])
+    expect clerk.post(jan_entries, vote).status() == 201
+    for (member, ending) in [
+      ("ann", `"position":"yes","is_presumed":true}`),
+      ("bo", `"position":"yes"}`),
+      ("cy", `"position":"no"}`),
+      ("di", `"position":"recused"}`),
+      ("fay", `"position":"absent"}`),
+    ] {
+      expect voting_record("member={member}").json_at("meetings.0.votes.0").ends_with(ending)
+    }
+  })
+}
+
 test "the server matches the model as entries, terms and meetings are corrected" (seed: u64)
     with scenarios {
   set_time_limit(120s)
@@ -1061,7 +1228,9 @@ const meeting_pages = ["", "/entries", "/votes/a", "/floor?at=1970-01-01T00:05:0
 
 fn public_pages() -> List<Text> {
   lists = ["/members", "/rulebooks", "/meetings", "/participation", "/decisive-votes", "/agreement"]
-  paths = lists.map(path => copy path) + meeting_pages.map(page => "/meetings/first{page}")
+  paths = lists.map(path => copy path)
+    + meeting_pages.map(page => "/meetings/first{page}")
+    + ["ann", "eve"].map(member => "/voting-record?member={member}")
   paths.map(path => anonymous().get(path).body)
 }
 

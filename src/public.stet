@@ -3,7 +3,7 @@ import server/http { Anyone, Request, Response }
 import server/verbs { Verbs }
 import ./meeting_views { Instant, MeetingQuestion, Paging }
 import ./names { Id }
-import ./reports { AgreementQuery, DecisiveQuery, Report, Scope }
+import ./reports { AgreementQuery, DecisiveQuery, RecordQuery, Report, Scope }
 import ./state { database, State }
 
 pub fn add_routes(edit router: http.Router<Text>) {
@@ -40,6 +40,10 @@ pub fn add_routes(edit router: http.Router<Text>) {
 
   router.read("GET /agreement", (_: Anyone, request: Request, query: AgreementQuery) => {
     ask(request, :report(:agreement(query)))
+  })
+
+  router.read("GET /voting-record", (_: Anyone, request: Request, query: RecordQuery) => {
+    ask(request, :report(:record(query)))
   })
 }
 

@@ -10,6 +10,7 @@ import ./council { Council, max_members, Roster }
 import ./meeting_views { PageSize, VoteSummary }
 import ./names { Id, Label }
 import ./participation { Participation, Totals }
+import ./voting_record { MemberVote }
 
 // The dates are meetings' dates, and both are included.
 pub data Scope is http.Query { from: Date?, to: Date?, member: Id? }
@@ -31,13 +32,27 @@ pub data AgreementQuery is http.Query {
   limit: PairLimit = max_members,
 }
 
-pub type Report = participation(Scope) | decisive(DecisiveQuery) | agreement(AgreementQuery)
+// A page has up to `limit` meetings.
+pub data RecordQuery is http.Query {
+  member: Id,
+  from: Date?,
+  to: Date?,
+  cursor: Text = "",
+  limit: PageSize = 50,
+}
+
+pub type Report =
+  | participation(Scope)
+  | decisive(DecisiveQuery)
+  | agreement(AgreementQuery)
+  | record(RecordQuery)
 
 pub fn answer(council: Council, archive: Archive, report: Report) -> Response {
   match report {
     :participation(scope) => http.json_of(200, participation_list(council, archive, scope))
     :decisive(query) => http.json_of(200, decisive_list(council, archive, query))
     :agreement(query) => http.json_of(200, agreement_list(council, archive, query))
+    :record(query) => http.json_of(200, record_list(council, archive, query))
   }
 }
 
@@ -109,4 +124,21 @@ fn agreement_list(council: Council, archive: Archive, query: AgreementQuery) -> 
     matching_pairs: pairs.size,
     pairs: pairs.first_items(query.limit),
   }
+}
+
+data MemberVotes is Json { id: Id, title: Label, date: Date, votes: List<MemberVote> }
+data RecordList is Json { meetings: List<MemberVotes>, next: Text? }
+
+// How one member voted, with the latest meeting first.
+fn record_list(council: Council, archive: Archive, query: RecordQuery) -> RecordList {
+  RecordQuery { member, from, to, cursor, limit } = query
+  roster = council.roster()
+  Scope { from, to, member }.check(roster)
+  page = archive.meetings_between(from, to).reversed().page(cursor, limit, (id, meeting) => {
+    votes = voting_record.votes_of(archive.minutes(council, roster, id), member)
+    if votes.is_empty() { return none }
+    some(MemberVotes { id, title: meeting.title, date: meeting.date, votes })
+  })
+
+  RecordList { meetings: page.items, next: page.next }
 }
