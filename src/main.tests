@@ -1136,6 +1136,52 @@ test "a voting record covers the member's time in office, within the dates asked
   })
 }
 
+test "a voting record can keep just the votes in which the member had one position" with scenarios {
+  with_server(() => {
+    _ = record_quarter()
+    expect positions(voting_record("member=di&position=yes")) == ["mar: bus yes"]
+    expect voting_record("member=di&position=no").body == empty_record
+    expect positions(voting_record("member=di&position=abstaining"))
+      == ["jan: road abstaining, pool abstaining"]
+    expect positions(voting_record("member=di&position=recused")) == ["jan: park recused"]
+    expect positions(voting_record("member=di&position=absent")) == ["feb: levy absent"]
+
+    for position in ["maybe", "Yes", ""] {
+      refused = voting_record("member=ann&position={position}")
+      expect refused.status() == 400 and refused.text_at("field") == "position"
+    }
+  })
+}
+
+test "a meeting with no vote to list takes no room on a page of a voting record" with scenarios {
+  with_server(() => {
+    _ = record_quarter()
+    query = "member=bo&position=no&limit=1"
+    first = voting_record(query)
+    expect positions(first) == ["feb: levy no"]
+    rest = voting_record("{query}&cursor={first.text_at("next")}")
+    expect positions(rest) == ["jan: road no, pool no"] and not rest.contains(`"next"`)
+
+    // There are earlier meetings, but they'd make an empty page.
+    only = voting_record("member=ann&position=no&limit=1")
+    expect positions(only) == ["mar: bus no"] and not only.contains(`"next"`)
+  })
+}
+
+test "meetings that share a date are paged in a voting record as in decisive votes" with scenarios {
+  path = each("/voting-record", "/decisive-votes")
+  with_server(() => {
+    clerk = set_up_council()
+    entries = [arrive(0, "ann bo cy"), propose(1, "a"), poll(2, "a", "ann")]
+    for id in ["b", "c", "a"] { record(clerk, "/meetings/{id}", entries) }
+
+    first = anonymous().get("{path}?member=ann&limit=2")
+    expect first.text_at("meetings.0.id") == "c" and first.text_at("meetings.1.id") == "b"
+    rest = anonymous().get("{path}?member=ann&cursor={first.text_at("next")}")
+    expect rest.int_at("meetings.size") == 1 and rest.text_at("meetings.0.id") == "a"
+  })
+}
+
 test "a voting record follows a corrected term, and is the same after a restart" with scenarios {
   with_server(() => {
     clerk = record_quarter()
@@ -1205,6 +1251,8 @@ test "a voting record marks a presumed ballot, and no other" with scenarios {
     ] {
       expect voting_record("member={member}").json_at("meetings.0.votes.0").ends_with(ending)
     }
+
+    expect voting_record("member=ann&position=yes").body == voting_record("member=ann").body
   })
 }
 

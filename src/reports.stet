@@ -7,6 +7,7 @@ import server/http { Response }
 import ./agreement { Agreement, Pair }
 import ./archive { Archive }
 import ./council { Council, max_members, Roster }
+import ./counting { Position }
 import ./meeting_views { PageSize, VoteSummary }
 import ./names { Id, Label }
 import ./participation { Participation, Totals }
@@ -32,9 +33,10 @@ pub data AgreementQuery is http.Query {
   limit: PairLimit = max_members,
 }
 
-// A page has up to `limit` meetings.
+// A page has up to `limit` meetings. A `position` that's sent blank is `some(none)`.
 pub data RecordQuery is http.Query {
   member: Id,
+  position: Position??,
   from: Date?,
   to: Date?,
   cursor: Text = "",
@@ -131,11 +133,12 @@ data RecordList is Json { meetings: List<MemberVotes>, next: Text? }
 
 // How one member voted, with the latest meeting first.
 fn record_list(council: Council, archive: Archive, query: RecordQuery) -> RecordList {
-  RecordQuery { member, from, to, cursor, limit } = query
+  RecordQuery { member, from, to, cursor, limit, .. } = query
+  wanted = query.position.map(given => error.check_field("position", given, "can't be blank"))
   roster = council.roster()
   Scope { from, to, member }.check(roster)
   page = archive.meetings_between(from, to).reversed().page(cursor, limit, (id, meeting) => {
-    votes = voting_record.votes_of(archive.minutes(council, roster, id), member)
+    votes = voting_record.votes_of(archive.minutes(council, roster, id), member, wanted)
     if votes.is_empty() { return none }
     some(MemberVotes { id, title: meeting.title, date: meeting.date, votes })
   })

@@ -30,9 +30,11 @@ fn MemberVote.of(recorded: RecordedVote, seat: Seat) -> MemberVote {
 }
 
 // A meeting's votes, in order, without those that were taken while the member wasn't in office.
-pub fn votes_of(minutes: Minutes, member: Id) -> List<MemberVote> {
+// With `wanted`, it keeps only those in which they had that position.
+pub fn votes_of(minutes: Minutes, member: Id, wanted: Position?) -> List<MemberVote> {
   minutes.votes.filter_map(recorded => {
     seat = try recorded.vote.roll.first_where(seat => seat.member == member)
+    if wanted is some(position) and seat.position != position { return none }
     some(MemberVote.of(recorded, seat))
   })
 }
