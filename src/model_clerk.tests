@@ -188,11 +188,27 @@ pub fn ModelClerk.check_reads(edit self) {
 
   member = draws.one_of(edit @rng, draws.member_ids)
   date = draws.one_of(edit @rng, @books).sitting.cover.date
-  @check_reports(
-    "?member={member}&from={date}&to={date}",
-    open.filter(it => it.cover.date == date),
-    member,
-  )
+  (query, that_day) =
+    ("?member={member}&from={date}&to={date}", open.filter(it => it.cover.date == date))
+  @check_reports(query, that_day, member)
+
+  check_record(query, that_day, member)
+  for id in draws.member_ids { check_record("?member={id}", open, id) }
+}
+
+// Reads the whole of a member's record, and then the part for each position, which has to have as
+// many votes as their participation counts.
+fn check_record(query: Str, sittings: [Sitting], member: Id) {
+  positions = "yes no abstaining recused absent"
+  expect anonymous().get("/voting-record{query}").json_at("meetings")
+    == model_reports.voting_record(sittings, member, positions)
+
+  totals = anonymous().get("/participation{query}")
+  for position in positions.words() {
+    part = anonymous().get("/voting-record{query}&position={position}")
+    expect part.json_at("meetings") == model_reports.voting_record(sittings, member, position)
+    expect part.body.count(`"motion":`) == totals.int_at("members.0.votes.{position}")
+  }
 }
 
 fn ModelClerk.check_reports(self, query: Str, sittings: [Sitting], member: Id?) {

@@ -2,7 +2,7 @@
 // only that one.
 import json { Json }
 import time { Date }
-import ./model { count_of, Counts, Offices, Place, Result, Sitting }
+import ./model { count_of, Counts, Cover, Offices, Place, Result, Sitting }
 import ./names { Id }
 
 type Tenths = Decimal(1)
@@ -92,4 +92,38 @@ pub fn agreement(offices: Offices, sittings: [Sitting], member: Id?) -> Text {
 
   pairs.sort_by(it => (-it.percent_agreed.units, -it.agreed - it.disagreed))
   json.encode(Couples { contested_votes: rolls.size, matching_pairs: pairs.size, pairs })
+}
+
+data Stance is Json {
+  motion: Id,
+  title: Text,
+  at: Moment,
+  outcome: Text,
+  flags: List<Text>,
+  position: Text,
+  is_presumed: Bool? = none,
+}
+
+data Stances is Json { id: Id, title: Text, date: Date, votes: List<Stance> }
+
+// `positions` has spaces between them.
+pub fn voting_record(sittings: [Sitting], member: Id, positions: Str) -> Text {
+  var meetings = List<Stances>()
+  for sitting in sittings {
+    var votes = List<Stance>()
+    for poll in sitting.polls() {
+      Result { motion, title, at, outcome, flags, .. } = poll.result.value
+      for place in poll.roll {
+        if place.member != member or not positions.words().has(place.position) { continue }
+        var stance = Stance { motion, title, at, outcome, flags, position: place.position }
+        if place.is_presumed { stance.is_presumed = true }
+        votes.push(stance)
+      }
+    }
+
+    Cover { id, title, date, .. } = sitting.cover
+    if not votes.is_empty() { meetings.push(Stances { id, title, date, votes }) }
+  }
+
+  json.encode(meetings.sorted_by(it => (it.date, it.id)).reversed())
 }

@@ -183,6 +183,21 @@ fn main() {
     it => it.at("meetings").item(0).at("votes").item(998).at("tally").at("no").int(),
   )
 
+  // The last member is the slowest to find in each roll, and only came for the last vote.
+  last = member_id(council_size - 1)
+  check_count(
+    public,
+    "/voting-record?member={last}",
+    vote_count,
+    it => it.at("meetings").item(0).at("votes").items().count(),
+  )
+  check_count(
+    public,
+    "/voting-record?member={last}&position=no",
+    1,
+    it => it.at("meetings").item(0).at("votes").items().count(),
+  )
+
   check_warnings(clerk)
 
   // The floor at the last vote is only there if the entries have moved.
