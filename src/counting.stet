@@ -40,6 +40,20 @@ pub fn Tally.of(roll: [Seat]) -> Tally {
   tally
 }
 
+pub spec fn Tally.count_of(self, position: Position) -> Int {
+  match position {
+    :yes => @yes
+    :no => @no
+    :abstaining => @abstaining
+    :recused => @recused
+    :absent => @absent
+  }
+}
+
+pub spec fn seats_in(roll: [Seat], member: Id, position: Position) -> Int {
+  roll.count(seat => seat.member == member and seat.position == position)
+}
+
 pub fn Tally.add(edit self, position: Position) { @column(position) += 1 }
 
 fn Tally.column(self, position: Position) -> edit Size {

@@ -1,7 +1,7 @@
 // Each member's attendance and ballots, added up over meetings.
 import json { Json }
 import ./council { Roster }
-import ./counting { Position, Seat, Tally }
+import ./counting { Position, Seat, seats_in, Tally }
 import ./minutes { Minutes }
 import ./names { Id, Label }
 import ./percent { Percent }
@@ -31,8 +31,11 @@ pub fn Totals.add_meeting(edit self, roster: Roster, minutes: Minutes) {
   }
 
   claim every member: Id {
-    absences(@votes, member)
-      == absences(old @votes, member) + minutes.votes.sum(it => absences_in(it.vote.roll, member))
+    every position: Position {
+      counted(@votes, member, position)
+        == counted(old @votes, member, position)
+          + minutes.votes.sum(it => seats_in(it.vote.roll, member, position))
+    }
   }
 
   // Each presumed ballot is reported as presumed, on its own side, and no other ballot is.
@@ -68,16 +71,17 @@ spec fn missed(meetings: Map<Id, MeetingTally>, member: Id) -> Int {
   meetings.get(member)?.missed else 0
 }
 
-spec fn absences_in(roll: [Seat], member: Id) -> Int {
-  roll.count(seat => seat.member == member and seat.position is :absent)
+spec fn counted(votes: Map<Id, Tally>, member: Id, position: Position) -> Int {
+  if votes.get(member) is some(tally) { tally.count_of(position) } else { 0 }
 }
 
-spec fn absences(votes: Map<Id, Tally>, member: Id) -> Int { votes.get(member)?.absent else 0 }
-
 fn add_roll(edit votes: Map<Id, Tally>, roll: [Seat]) {
-  // Nothing but an absence adds to a member's absences.
+  // Nothing but an absence adds to a member's absences, and so for each other position.
   claim every member: Id {
-    absences(votes, member) == absences(old votes, member) + absences_in(roll, member)
+    every position: Position {
+      counted(votes, member, position)
+        == counted(old votes, member, position) + seats_in(roll, member, position)
+    }
   }
 
   for seat in roll {

@@ -133,6 +133,13 @@ data RecordList is Json { meetings: List<MemberVotes>, next: Text? }
 
 // How one member voted, with the latest meeting first.
 fn record_list(council: Council, archive: Archive, query: RecordQuery) -> RecordList {
+  claim if succeeds {
+    every meeting in result.meetings {
+      archive.minutes(council, council.roster(), meeting.id) returns minutes
+        and meeting.votes == voting_record.votes_of(minutes, query.member, query.position else none)
+    }
+  }
+
   RecordQuery { member, from, to, cursor, limit, .. } = query
   wanted = query.position.map(given => error.check_field("position", given, "can't be blank"))
   roster = council.roster()

@@ -33,8 +33,13 @@ pub fn Floor.call_roll(self, roster: Roster, answers: Answers) -> List<Seat> {
   claim result.map(seat => seat.member) == in_office(roster, @at)
   claim true_votes.seats_everyone(result, roster, @at)
   claim every seat in result { @is_fair(seat, answers) }
+  claim seats_nobody_twice(result)
 
   in_office(roster, @at).map(member => @seat_of(member, answers))
+}
+
+spec fn seats_nobody_twice(roll: [Seat]) -> Bool {
+  every member: Id { roll.count(seat => seat.member == member) <= 1 }
 }
 
 fn Floor.seat_of(self, take member: Id, answers: Answers) -> Seat {
@@ -107,6 +112,8 @@ fn in_office(roster: Roster, at: Moment) -> List<Id> {
     if member.is_in_office(at) { result.has(id) }
   }
 
+  claim every id: Id { result.count_of(id) <= 1 }
+
   roster.filter_map((id, member) => if member.is_in_office(at) { some(copy id) } else { none })
 }
 
@@ -123,6 +130,7 @@ pub type Vote {
   pub readonly verdict: Verdict,
   pub readonly flags: List<Flag>,
 }
+  claim seats_nobody_twice(@roll)
   claim @verdict.quorum.is_met() == (@verdict.outcome is not :void)
   claim @verdict.presumed == @roll.count(seat => seat.is_presumed)
   claim if @verdict.presumed > 0 { @verdict.decisive.is_empty() }
