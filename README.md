@@ -2,8 +2,8 @@
 
 An HTTP service for one council. Clerks post who entered, left, stepped aside and voted. The service
 works out who could vote at each moment, and checks each outcome against the council's own rules.
-Anyone can read each member's participation, the votes in which one person was decisive, and who
-tends to agree with whom. Closed sessions are for clerks alone.
+Anyone can read each member's participation and voting record, the votes in which one person was
+decisive, and who tends to agree with whom. Closed sessions are for clerks alone.
 
 ## Running it
     stet build
@@ -38,6 +38,7 @@ post $log '{"type":"vote","at":"2027-01-05T19:30:00Z","motion":"park","yes":["an
 curl -s $api/meetings/jan/votes/park  # carried 2 to 1, with Di recused and Eve absent
 curl -s "$api/meetings/jan/floor?at=2027-01-05T19:20:00Z&motion=park"
 curl -s "$api/participation?member=di"
+curl -s "$api/voting-record?member=cy&position=no"
 curl -s $api/decisive-votes
 curl -s $api/agreement
 ```
@@ -52,11 +53,13 @@ curl -s $api/agreement
 | `/meetings/:id/votes/:motion` | One vote, with each member's position |
 | `/meetings/:id/floor?at=&motion=` | Who could vote at a moment, and whether they made a quorum. `motion` is optional |
 | `/participation` | Each member's meetings, ballots and decisive votes |
+| `/voting-record?member=` | How one member voted, by meeting. It takes a `position` |
 | `/decisive-votes` | The votes that one member could have swung, by meeting |
 | `/agreement` | Pairs of members, those who agree most first. It takes `min_votes`, and a `limit` of up to 1,000 |
 
-The last three take `member`, and the dates `from` and `to`. `/meetings` and `/decisive-votes` come
-in pages of `limit` meetings (50, and up to 200): pass a reply's `next` as `cursor`.
+The last four take `member`, and the dates `from` and `to`. `/meetings`, `/voting-record` and
+`/decisive-votes` come in pages of `limit` meetings (50, and up to 200): pass a reply's `next` as
+`cursor`. A page of very large meetings can end early, so go on until there's no `next`.
 
 | A clerk may | To |
 |-|-|
@@ -88,6 +91,12 @@ entry, and each motion gets the result that a vote on it alone would. If any of 
 refused, the whole entry is.
 
     {"type":"vote","at":"2027-01-05T19:40:00Z","motions":["road","pool"],"method":"consent","declared":"carried"}
+
+**Voting records.** `/voting-record` needs a `member`. It lists `meetings`, latest first, with the
+`votes` that were taken while that member was in office. Each has its `motion`, `title`, `at`,
+`outcome` and `flags`, and the member's `position`: `yes`, `no`, `abstaining`, `recused` or `absent`.
+Give one of those as `position` to keep only such votes. If the member's ballot was presumed, and only
+then, the vote also has `"is_presumed":true`.
 
 **Dates.** An entry has to be within two days of its meeting's date, so a correction that would take
 the date further from one gets 400 `far_from_meeting`. If a meeting was recorded on the wrong day,
@@ -139,14 +148,20 @@ the exact meaning of each.
 - A meeting's attendance lists the members who were in office while it ran, and nobody before it has
   begun. Each is marked attended, recused or missed just as NOTES.md says.
 - Adding a meeting to the totals raises a member's absences by just the votes that they were absent
-  from. It adds no missed meeting if they came, stepped aside from all the motions of their own term,
-  or weren't in office while it ran. Adding a vote changes no agreement of a member who was recused
-  from it.
+  from, and so for the other four positions. It adds no missed meeting if they came, stepped aside
+  from all the motions of their own term, or weren't in office while it ran. Adding a vote changes no
+  agreement of a member who was recused from it.
+- Each meeting in a member's voting record lists, in order, just the votes whose roll has that
+  member, in the position asked for if there is one. Each has the vote's own outcome and flags, and
+  the member's position in that roll, marked as presumed exactly if it was.
+- A meeting raises the five counts in a member's participation by just the votes that it gives their
+  whole record. That the two reports cover the same meetings is only tested.
 - Nobody is called decisive in a void vote, or in one that they couldn't take part in.
 
 These are proved of the server:
-- No reply from `/meetings` and the reads below it, `/participation`, `/decisive-votes` or
-  `/agreement` depends on what's stored about closed sessions. That says nothing of timing.
+- No reply from `/meetings` and the reads below it, `/participation`, `/voting-record`,
+  `/decisive-votes` or `/agreement` depends on what's stored about closed sessions. That says nothing
+  of timing.
 - No route lets anyone but a clerk change the record, edits or removes a rulebook, changes anything
   public along with a closed session, or leaves an entry without its meeting or a meeting without
   its rulebook. None puts an entry more than two days from its meeting's date, whether it saves the
@@ -174,5 +189,5 @@ corrections:
 - Which meetings a report covers, its other totals, its percentages and its order, and the JSON.
 
 Only tested, by examples and simulations: sign-in and who may read a closed session, paging, which
-votes get 400, the limit on entries, clerks who write at the same time, and that acknowledged entries
-survive crashes and disk faults.
+votes and queries get 400, the limit on entries, clerks who write at the same time, and that
+acknowledged entries survive crashes and disk faults.
