@@ -119,75 +119,84 @@ is of those in office, and its `recused` members are `counted_if_present`, `not_
 `wrongly_declared`, `ballot_not_counted` and `needs_roll_call`. NOTES.md defines the other terms.
 
 ## What's proved, and what's tested
-These are proved for any entries, terms and rulebook. src/history.stet and src/true_votes.stet give
-the exact meaning of each.
-- Entries take effect in the order of their times and numbers. A member is in the room if their last
-  movement was an arrival, and is recused if they stepped aside from the motion or from one that it
-  concerns, however indirectly.
-- A vote on several motions takes effect as a separate vote on each, in the list's order, so all that
-  follows holds of each of those.
-- Each vote that takes effect has one result, in which yes, no, abstaining, recused and absent add
-  up exactly to the members in office at that time.
-- A seat is presumed exactly when the vote is by voice or consent, and its member is in office, in the
-  room, not recused and not listed. It's then on the declared side, and every other yes or no was
-  listed. A result's `presumed` is the number of those seats.
-- A vote with a presumed ballot has nobody decisive, and adding it changes nothing in agreement.
-  Adding a meeting to the totals raises each member's `presumed` by just their presumed ballots.
+The proofs cover the code that works out an answer, whenever it gives one. That each route hands this
+code the right meeting, motion and options, and puts its answer into the reply, is only tested. The
+proofs also trust the store's library. src/history.stet and src/true_votes.stet have the exact
+meaning of the rules about entries and votes.
+
+**Proved of a meeting,** for any entries, terms and rulebook:
+- Entries take effect in the order of their times, and then of their numbers. If a meeting has no
+  `problems`, no entry was left out, and everyone listed in a vote could vote and is listed once.
+- A member is in the room from an arrival until their next departure. They're recused if they stepped
+  aside from the motion, or from one that it concerns, however indirectly.
+- A member can vote only if they're in office, in the room and not recused. Nobody else's ballot
+  counts, and a vote that lists anyone else has `ballot_not_counted`.
+- Each vote that takes effect has one result. Its yes, no, abstaining, recused and absent add up
+  exactly to those in office at that time. A recused member is never counted as absent.
+- A vote is void, and has `no_quorum`, exactly when it lacks the quorum in its meeting's rulebook. It's
+  carried exactly when it has both that quorum and the majority that its motion names.
+- A vote has `wrongly_declared` exactly when it was declared carried and wasn't, or was declared failed
+  and carried. So a void vote that was declared failed doesn't have it.
+- In a voice or consent vote, everyone who could vote and isn't listed is presumed to have taken the
+  declared side. Every other yes or no was listed. The roll marks just the presumed ballots, and
+  `presumed` counts them.
 - A vote has `needs_roll_call` exactly when it's by voice or consent, and its majority is
   `roll_call_only`.
-- A recused member is counted as recused, and never as absent. A yes or a no counts only from a
-  member who is in office, in the room and not recused. A vote that lists anyone else is flagged.
-- A vote is flagged and void exactly when it lacks the quorum of its meeting's own rulebook. It's
-  carried exactly when it has both that quorum and the majority that its motion names. A declared
-  result that differs is flagged.
-- If a meeting has no problems, every entry took effect, and everyone listed in a vote could vote and
-  is listed once.
-- The floor for a motion, at the time of its vote, has just the roll and the quorum of that vote. Any
-  other floor lists exactly who could vote, who was recused and who was absent after all the entries
-  up to its time, and applies the same quorum rule as a vote.
-- A meeting's attendance lists the members who were in office while it ran, and nobody before it has
-  begun. Each is marked attended, recused or missed just as NOTES.md says.
-- Adding a meeting to the totals raises a member's absences by just the votes that they were absent
-  from, and so for the other four positions. It adds no missed meeting if they came, stepped aside
-  from all the motions of their own term, or weren't in office while it ran. Adding a vote changes no
-  agreement of a member who was recused from it.
-- Each meeting in a member's voting record lists, in order, just the votes whose roll has that
-  member, in the position asked for if there is one. Each has the vote's own outcome and flags, and
-  the member's position in that roll, marked as presumed exactly if it was.
-- A meeting raises the five counts in a member's participation by just the votes that it gives their
-  whole record. That the two reports cover the same meetings is only tested.
-- Nobody is called decisive in a void vote, or in one that they couldn't take part in.
+- Nobody is decisive in a void vote, in one with a presumed ballot, or in one that they couldn't vote
+  in. Who is decisive otherwise is only tested.
+- A vote on several motions counts as a separate vote on each, in the list's order, and all of these
+  rules hold for each.
+- The floor for a motion, at the time of its vote, matches that vote's roll and quorum. Any other floor
+  shows exactly who could vote, was recused or was absent after all the entries up to its time, and
+  has a quorum just when a vote would.
+- Attendance lists those who were in office while the meeting ran, and nobody before it has begun. Each
+  is marked attended, recused or missed as NOTES.md says.
 
-These are proved of the server:
-- No reply from `/meetings` and the reads below it, `/participation`, `/voting-record`,
-  `/decisive-votes` or `/agreement` depends on what's stored about closed sessions. That says nothing
-  of timing.
-- No route lets anyone but a clerk change the record, edits or removes a rulebook, changes anything
-  public along with a closed session, or leaves an entry without its meeting or a meeting without
-  its rulebook. None puts an entry more than two days from its meeting's date, whether it saves the
-  entry or changes the date. Every write is also checked for these as it runs.
-- Correcting a meeting with `move_entries` moves the time of each of its entries as far as the date,
-  and leaves other meetings' entries alone. Without it, no entry moves. That the rest of a moved
-  entry stays the same is only tested.
+**Proved of the reports,** for each meeting that they include. Which meetings they include is only
+tested, and so is that participation and a voting record include the same ones.
+- A member's participation counts each of their votes once, under their position in its roll. Its
+  `presumed` counts just their presumed ballots.
+- A meeting isn't counted as missed by a member who came, whose recusals covered every motion of their
+  own term, or who wasn't in office while it ran.
+- A vote never changes the agreement of a member who was recused from it. One with a presumed ballot
+  changes nobody's.
+- A member's voting record lists, in order, just the votes whose roll has them, in the `position` asked
+  for if there is one. Each has the vote's own outcome and flags, the member's position in its roll,
+  and whether that was presumed.
+- A member's whole record of a meeting adds up to the five counts that it gives their participation.
 
-The proofs are about calls that return, and take the store's library at its word. Apart from the one
-about closed sessions, those about results stop before the reply is put together and written as JSON.
+**Proved of the server:**
+- Nothing that's stored about closed sessions changes a reply from `/meetings` and the reads below it,
+  `/participation`, `/voting-record`, `/decisive-votes` or `/agreement`. This proof covers the whole
+  reply, but not how long it takes.
+- No route does any of these, and every write is also checked for them as it runs:
+  - Lets anyone but a clerk change the record.
+  - Edits or removes a rulebook. A clerk can still give a meeting another one, which judges its votes
+    again.
+  - Changes anything public along with a closed session.
+  - Leaves an entry without its meeting, or a meeting without its rulebook.
+  - Puts an entry more than two calendar days from its meeting's date, by saving the entry or by
+    changing the date.
+- Correcting a meeting with `move_entries` moves each of its entries' times as far as the date, and no
+  other meeting's. Without it, no entry moves. That the rest of a moved entry stays the same is only
+  tested.
 
-Checked on every write: the limits on members and rulebooks, and that adding, correcting or striking
-an entry, or correcting a meeting, adds no problem to it. It's proved that those four can't succeed
-if they do add one.
+**Checked on every write:** the limits on members and rulebooks, and that adding, correcting or
+striking an entry, or correcting a meeting, adds no new problem. It's proved that those four are
+refused if they do. Adding a member or correcting their terms has no such check, and can change a past
+vote's outcome. A correction to terms can also leave a meeting with problems.
 
-Only tested, against a plain model (src/model.tests) with random terms, rulebooks, agendas and
+**Only tested, against a plain model** (src/model.tests), with random terms, rulebooks, agendas and
 corrections:
-- That a valid write is accepted, a refused one leaves nothing behind, and each route reaches the
-  right meeting and archive.
-- Reading an entry's time, exactly which problems a meeting has, exactly who is decisive, and the
-  `needed` and `counted` numbers.
+- That a valid request is accepted, and a refused write leaves nothing behind.
+- Reading an entry's time, exactly which problems a meeting has, and the `needed` and `counted`
+  numbers.
 - That a presumed ballot causes no problem, the order of flags, and which refusal a vote on several
   motions gets. That such a vote matches separate ones in every detail is also tested directly.
 - A closed session's warnings, and their order.
-- Which meetings a report covers, its other totals, its percentages and its order, and the JSON.
+- The reports' other totals, including how often two members agree, their percentages and order, and
+  the JSON.
 
-Only tested, by examples and simulations: sign-in and who may read a closed session, paging, which
-votes and queries get 400, the limit on entries, clerks who write at the same time, and that
-acknowledged entries survive crashes and disk faults.
+**Only tested, by examples and simulations:** sign-in and who may read a closed session, paging,
+reading a rulebook's fractions, which votes and queries get 400, the limit on entries, clerks who write
+at the same time, and that acknowledged entries survive crashes and disk faults.
