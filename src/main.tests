@@ -1256,6 +1256,98 @@ test "a voting record marks a presumed ballot, and no other" with scenarios {
   })
 }
 
+// Di is recused from the last of three motions, and leaves the room for their one vote, which is
+// entry 7. Eve never comes.
+fn record_calendar(path: Str = "/meetings/jan") -> TestClient {
+  clerk = set_up_council(since: "2026-01-01")
+  entries = [
+    arrive(jan_5(19, 0), "ann bo cy di"),
+    propose(jan_5(19, 5), "park"),
+    propose(jan_5(19, 5), "road"),
+    propose(jan_5(19, 5), "pool"),
+    recuse(jan_5(19, 6), "pool", "di"),
+    leave(jan_5(19, 10), "di"),
+    calendar(jan_5(19, 30), "park road pool"),
+  ]
+
+  record(clerk, path, entries, "2027-01-05")
+  clerk
+}
+
+// Each result's motion, outcome and tally.
+fn outcomes(reader: TestClient, path: Str = "/meetings/jan") -> List<Text> {
+  results(reader, path).map(line => copy line.cut_text(" presumed:").0)
+}
+
+fn all_three(outcome: Str) -> List<Text> { ["park", "road", "pool"].map(id => "{id} {outcome}") }
+
+test "a member who steps out over one motion of a calendar is recused from them all"
+    with scenarios {
+  path = each("/meetings/jan", "/closed-sessions/jan")
+  with_server(() => {
+    clerk = record_calendar(path)
+    expect outcomes(clerk, path) == all_three("carried 3,0,0,1,1")
+    for (time, recused, absent) in [
+      ("19:29", "[]", `["di","eve"]`),
+      ("19:30", `["di"]`, `["eve"]`),
+      ("19:31", "[]", `["di","eve"]`),
+    ] {
+      floor = clerk.get("{path}/floor?at=2027-01-05T{time}:00Z&motion=park")
+      expect floor.json_at("recused") == recused and floor.json_at("absent") == absent
+    }
+
+    // Eve never came, so she didn't step out.
+    add_entries(clerk, path, [recuse(jan_5(19, 6), "pool", "eve")])
+    expect outcomes(clerk, path)
+      == ["park carried 3,0,0,1,1", "road carried 3,0,0,1,1", "pool carried 3,0,0,2,0"]
+  })
+}
+
+test "stepping out of a calendar gives a member no absence in the reports" with scenarios {
+  with_server(() => {
+    _ = record_calendar()
+    di = anonymous().get("/participation?member=di")
+    expect di.json_at("members.0.votes") == `{"yes":0,"no":0,"abstaining":0,"recused":3,"absent":0}`
+    expect not di.contains("percent_present")
+    expect positions(voting_record("member=di"))
+      == ["jan: park recused, road recused, pool recused"]
+  })
+}
+
+test "a recusal spreads only while the member is out, and only for that vote" with scenarios {
+  with_server(() => {
+    clerk = record_calendar()
+    add_entries(clerk, "/meetings/jan", [arrive(jan_5(19, 20), "di")])
+    expect outcomes(clerk)
+      == ["park carried 4,0,0,0,1", "road carried 4,0,0,0,1", "pool carried 3,0,0,1,1"]
+
+    expect clerk.delete("{jan_entries}/8").status() == 204
+    add_entries(clerk, "/meetings/jan", [propose(jan_5(19, 40), "again", concerns: "park")])
+    again = vote_with([by_voice, `"motion":"again"`]).replace("19:30", "19:45")
+    expect clerk.post(jan_entries, again).status() == 201
+    expect outcomes(clerk) == all_three("carried 3,0,0,1,1") + ["again carried 3,0,0,0,2"]
+  })
+}
+
+test "a member who steps out of a calendar counts toward each quorum as recused" with scenarios {
+  with_server(() => {
+    clerk = record_calendar()
+    add_entries(clerk, "/meetings/jan", [leave(jan_5(19, 10), "cy")])
+    expect outcomes(clerk) == all_three("void 2,0,0,1,2")
+
+    rules = `{"id":"lenient","quorum":{"needs":{"at_least":"1/2"},"recused":"left_out"},`
+      + `"majorities":{"simple":{"needs":{"more_than":"1/2"},"of":"votes_cast"}}}`
+    expect clerk.post("/rulebooks", rules).status() == 201
+    details = `{"title":"January","date":"2027-01-05","rulebook":"lenient"}`
+    expect clerk.put("/meetings/jan", details).status() == 204
+    expect outcomes(clerk) == all_three("carried 2,0,0,1,2")
+    for place in 0..3 {
+      expect clerk.get("/meetings/jan").json_at("votes.{place}.quorum")
+        == `{"needed":2,"counted":2}`
+    }
+  })
+}
+
 test "the server matches the model as entries, terms and meetings are corrected" (seed: u64)
     with scenarios {
   set_time_limit(120s)
