@@ -5,7 +5,7 @@ import ./entries { Ballots, Declared, Entry, Method, Motion, Movement, Recusal }
 import ./model { Offices, Sitting }
 import ./names { Id }
 import ./rulebook { Base, Majority, Quorum, RecusedRule, Rulebook, Share, Threshold }
-import ./samples { minute }
+import ./samples { arrive, calendar, leave, minute, propose, recuse }
 
 pub const member_ids: List<Id> = ["ann", "bo", "cy", "di", "eve", "fay"]
 pub const motion_ids: List<Id> = ["a", "b", "c", "d"]
@@ -105,6 +105,25 @@ pub fn entry(edit rng: Rng, sitting: Sitting) -> Entry {
       :vote(Ballots { ..single, motion: none, motions })
     }
   }
+}
+
+// A late ending for a meeting, in which a member steps out of a vote on several motions, or does
+// only some of what that takes. `entry` seldom draws all of it.
+pub fn stepping_out(edit rng: Rng) -> List<Entry> {
+  who = one_of(edit rng, member_ids)
+  var motions = motion_ids.filter(_ => rng.chance(0.3)) + ["y", "z"]
+  rng.shuffle(edit motions)
+  [
+    arrive(50, who),
+    propose(50, "x"),
+    propose(50, "y", concerns: "x"),
+    propose(50, "z"),
+    recuse(50, one_of(edit rng, motions + ["x"]), who),
+    leave(50, who),
+    calendar(51, motions.join(" "), abstaining: if rng.chance(0.2) { who } else { "" }),
+    propose(51, "again", concerns: "z"),
+    calendar(51, "again x"),
+  ].filter(_ => rng.chance(0.9))
 }
 
 // Half of these are roll calls.

@@ -22,6 +22,13 @@ fn draw_sitting(edit rng: random.Rng) -> Sitting {
   cover = Cover { id: "may", title: "May", date: time.date(minute(0)), rulebook: "drawn" }
   var sitting = Sitting { cover, offices: draws.offices(edit rng), rules: draws.rules(edit rng) }
   for number in 0..rng.below(30) { sitting.entries[number] = draws.entry(edit rng, sitting) }
+  if rng.chance(0.5) {
+    for entry in draws.stepping_out(edit rng) {
+      number = sitting.entries.size
+      sitting.entries[number] = entry
+    }
+  }
+
   sitting
 }
 
@@ -48,10 +55,12 @@ test "a meeting matches the model, whatever its terms, rules and entries" (seed:
   }
 }
 
-// All that's read about the meeting's votes. Its problems are left out, since they name entries.
-fn readings(sitting: Sitting) -> List<Text> {
+// All that's read about the meeting's other votes. Its problems are left out, since they name
+// entries.
+fn readings(sitting: Sitting, except: [Id]) -> List<Text> {
   (council, archive) = store(sitting)
-  meeting = Summary { ..summary(council, archive, "may"), problems: [] }
+  var meeting = Summary { ..summary(council, archive, "may"), problems: [] }
+  meeting.votes.retain(vote => not except.has(vote.motion))
   var pages: List<Text> = [json.encode(meeting)]
   for VoteSummary { motion, at, .. } in meeting.votes {
     pages.push(json.encode(vote_details(council, archive, "may", motion)))
@@ -61,8 +70,10 @@ fn readings(sitting: Sitting) -> List<Text> {
   pages
 }
 
-// This compares the program with itself, so it shares nothing with the model's rules.
-test "one vote on several motions reads just as separate votes do" (seed: u64) {
+// This compares the program with itself, and the model only says which votes are the exception.
+test "one vote on several motions reads as separate votes do, unless someone stepped out" (
+  seed: u64,
+) {
   var rng = random.new(seed)
   together = draw_sitting(edit rng)
   var apart = Sitting { ..together, entries: Map() }
@@ -71,5 +82,25 @@ test "one vote on several motions reads just as separate votes do" (seed: u64) {
     apart.entries[number] = entry
   }
 
-  expect readings(together) == readings(apart)
+  except = together.stepped_out_of()
+  expect readings(together, except) == readings(apart, except)
+}
+
+// This judges by the rolls alone, so it shares nothing with the rule for stepping out.
+test "leaving over one motion never makes a member absent from others in that vote" (seed: u64) {
+  var rng = random.new(seed)
+  sitting = draw_sitting(edit rng)
+  (council, archive) = store(sitting)
+  votes = archive.minutes(council, council.roster(), "may").votes
+  for number, entry in sitting.entries {
+    seats = votes.filter(it => it.number == number).flat_map(it => it.vote.roll)
+    for earlier, other in sitting.entries {
+      :arrival(arrival) = other else continue
+      if (arrival.at, earlier) > (entry.at(), number) { continue }
+      for member in arrival.members {
+        positions = seats.filter(seat => seat.member == member).map(seat => seat.position)
+        expect not (positions.has(:recused) and positions.has(:absent))
+      }
+    }
+  }
 }

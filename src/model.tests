@@ -83,6 +83,13 @@ fn is_recused(past: [Entry], who: Id, id: Id) -> Bool {
     or (motion_named(past, id)?.concerns is some(earlier) and is_recused(past, who, earlier))
 }
 
+// They came, are out of the room, and are recused from one of the motions that share a vote.
+fn has_stepped_out(past: [Entry], who: Id, together: [Id]) -> Bool {
+  past.any(entry => entry is :arrival(it) and it.members.has(who))
+    and not is_in_room(past, who)
+    and together.any(id => is_recused(past, who, id))
+}
+
 // Why the whole of an entry is left out.
 fn Sitting.objection(self, past: [Entry], entry: Entry) -> Text? {
   id = match entry {
@@ -103,7 +110,8 @@ fn Sitting.objection(self, past: [Entry], entry: Entry) -> Text? {
   if has_vote(past, id) { "already_voted" } else { none }
 }
 
-data Step { number: Int, entry: Entry, past: List<Entry>, objection: Text? }
+// `together` is the `motions` of the vote that it's a part of.
+data Step { number: Int, entry: Entry, together: List<Id>, past: List<Entry>, objection: Text? }
 
 // A vote on several motions is the same vote, posted for each of them alone.
 pub fn separate(entry: Entry) -> List<Entry> {
@@ -114,13 +122,16 @@ pub fn separate(entry: Entry) -> List<Entry> {
 
 fn motion_of(ballots: Ballots) -> Id { ballots.motion else panic("the vote was separated") }
 
-// Each separate entry in order, with the earlier ones that weren't left out.
-fn Sitting.steps(self) -> List<Step> {
+// Each separate entry in order, with the earlier ones that weren't left out. With `only`, the entry
+// with that number keeps just its part in that place.
+fn Sitting.steps(self, only: (Int, Int)? = none) -> List<Step> {
   var steps = List<Step>()
   for (_, number) in @entries.map((number, entry) => (time_of(entry), number)).sorted() {
-    for entry in separate(@entries[number]) {
+    together: List<Id> = if @entries[number] is :vote(it) { it.motions else [] } else { [] }
+    for place, entry in separate(@entries[number]) {
+      if only is some((cut, kept)) and cut == number and kept != place { continue }
       past = in_effect(steps)
-      steps.push(Step { number, entry, past, objection: @objection(past, entry) })
+      steps.push(Step { number, entry, together, past, objection: @objection(past, entry) })
     }
   }
 
@@ -131,17 +142,18 @@ fn in_effect(steps: [Step]) -> List<Entry> {
   steps.filter(step => step.objection is none).map(step => step.entry)
 }
 
-fn Sitting.bar(self, past: [Entry], who: Id, at: Moment, motion: Id?) -> Text? {
+fn Sitting.bar(self, past: [Entry], who: Id, at: Moment, motion: Id?, together: [Id]) -> Text? {
   if not @serves(who, at) { return "not_in_office" }
   if motion is some(id) and is_recused(past, who, id) { return "recused" }
+  if has_stepped_out(past, who, together) { return "recused" }
   if is_in_room(past, who) { none } else { "not_present" }
 }
 
 pub data Fault is Json { entry: Int, reason: Text, member: Id? = none }
 
-pub fn Sitting.faults(self) -> List<Fault> {
+pub fn Sitting.faults(self, only: (Int, Int)? = none) -> List<Fault> {
   var faults = List<Fault>()
-  for step in @steps() {
+  for step in @steps(only) {
     for fault in @faults_of(step) {
       if step.entry is not :vote(_) or not faults.has(fault) { faults.push(fault) }
     }
@@ -155,10 +167,8 @@ pub fn Sitting.faults(self) -> List<Fault> {
 pub fn Sitting.refusal(self, before: Sitting, written: Int?) -> Fault? {
   known = before.faults()
   number = written else return @faults().first_where(fault => not known.has(fault))
-  for entry in separate(@entries[number]) {
-    var alone = copy self
-    alone.entries[number] = entry
-    if alone.refusal(before, none) is some(fault) { return fault }
+  for place in 0..separate(@entries[number]).size {
+    if @faults((number, place)).first_where(it => not known.has(it)) is some(fault) { return fault }
   }
 
   none
@@ -183,7 +193,7 @@ fn Sitting.faults_of(self, step: Step) -> List<Fault> {
       ]
       :vote(it) => [
         if is_repeat { "two_ballots" } else { none },
-        @bar(step.past, who, it.at, it.motion),
+        @bar(step.past, who, it.at, it.motion, step.together),
       ]
       else => [if @serves(who, time_of(step.entry)) { none } else { "not_in_office" }]
     }
@@ -198,9 +208,17 @@ fn Sitting.faults_of(self, step: Step) -> List<Fault> {
 
 pub data Place is Json { member: Id, position: Text, is_present: Bool, is_presumed: Bool = false }
 
-fn Sitting.roll(self, past: [Entry], at: Moment, motion: Id?, yes: [Id], no: [Id]) -> List<Place> {
+fn Sitting.roll(
+  self,
+  past: [Entry],
+  at: Moment,
+  motion: Id?,
+  together: [Id],
+  yes: [Id],
+  no: [Id],
+) -> List<Place> {
   @offices.keys().filter(who => @serves(who, at)).map(who => {
-    position: Text = match @bar(past, who, at, motion) {
+    position: Text = match @bar(past, who, at, motion, together) {
       some(bar) => if bar == "recused" { "recused" } else { "absent" }
       none => if yes.has(who) { "yes" } else if no.has(who) { "no" } else { "abstaining" }
     }
@@ -293,19 +311,35 @@ pub data Poll is Json { result: format.Flat<Result>, roll: List<Place> }
 pub fn Sitting.polls(self) -> List<Poll> {
   @steps().filter_map(step => {
     :vote(ballots) = step.entry else return none
-    if step.objection is none { some(@poll(step.past, ballots)) } else { none }
+    if step.objection is none { some(@poll(step, ballots)) } else { none }
   })
 }
 
-fn Sitting.poll(self, past: [Entry], ballots: Ballots) -> Poll {
+// The motions from which someone is recused only because they stepped out over another.
+pub fn Sitting.stepped_out_of(self) -> List<Id> {
+  @steps().filter_map(step => {
+    :vote(ballots) = step.entry else return none
+    (past, motion) = (step.past, motion_of(ballots))
+    is_spread = @offices.keys().any(who => {
+      @bar(past, who, ballots.at, motion, step.together) != @bar(past, who, ballots.at, motion, [])
+    })
+
+    if step.objection is none and is_spread { some(motion) } else { none }
+  })
+}
+
+fn Sitting.poll(self, step: Step, ballots: Ballots) -> Poll {
+  Step { past, together, .. } = step
   Ballots { at, method, yes, no, abstaining, declared, .. } = ballots
   motion = motion_of(ballots)
   moved = motion_named(past, motion) else panic("the vote wasn't left out")
   (quorum, majority) = (@rules.quorum, @rules.majorities[moved.majority])
-  var roll = @roll(past, at, motion, yes, no)
+  var roll = @roll(past, at, motion, together, yes, no)
   for edit place in roll {
     is_listed = (yes + no + abstaining).has(place.member)
-    if method != :roll_call and not is_listed and @bar(past, place.member, at, motion) is none {
+    if method != :roll_call
+        and not is_listed
+        and @bar(past, place.member, at, motion, together) is none {
       place.position = if declared == :failed { "no" } else { "yes" }
       place.is_presumed = true
     }
@@ -320,7 +354,7 @@ fn Sitting.poll(self, past: [Entry], ballots: Ballots) -> Poll {
     flags.push("wrongly_declared")
   }
 
-  if (yes + no + abstaining).any(who => @bar(past, who, at, motion) is not none) {
+  if (yes + no + abstaining).any(who => @bar(past, who, at, motion, together) is not none) {
     flags.push("ballot_not_counted")
   }
 
@@ -409,14 +443,17 @@ pub data Room is Json {
 }
 
 pub fn Sitting.room(self, at: Moment, motion: Id?) -> Room? {
-  var past = in_effect(@steps()).filter(entry => time_of(entry) <= at)
-  if past.find_where(entry => entry is :vote(it) and motion == it.motion and it.at == at)
-      is some(place) {
-    past.truncate(place)
+  steps = @steps()
+  var past = in_effect(steps).filter(entry => time_of(entry) <= at), together = List<Id>()
+  for step in steps {
+    if step.objection is none and step.entry is :vote(it) and motion == it.motion and it.at == at {
+      past = step.past
+      together = step.together
+    }
   }
 
   if motion is some(id) and motion_named(past, id) is none { return none }
-  roll = @roll(past, at, motion, [], [])
+  roll = @roll(past, at, motion, together, [], [])
   quorum = quorum_of(roll, @rules.quorum)
   Room {
     can_vote: members_at(roll, "abstaining"),
@@ -443,7 +480,7 @@ pub fn Sitting.cautions(self, meetings: [Sitting]) -> List<Caution> {
       :vote(ballots) = step.entry else continue
       if step.objection is not none { continue }
 
-      for place in meeting.poll(step.past, ballots).roll {
+      for place in meeting.poll(step, ballots).roll {
         some(:departure(left)) = last_movement(session, place.member) else continue
         is_named = steps[..index + 1].any(
           it => left.at <= time_of(it.entry) and shows_there(it.entry, place.member)
