@@ -19,10 +19,11 @@
 10. I'm never presumed to have voted unless I was in office, in the room and not recused.
 11. A presumed ballot is always shown as presumed, and never makes anyone decisive or counts toward
     agreement.
-12. One vote on several motions gives just the results that separate votes would.
+12. One vote on several motions gives just the results that separate votes would, apart from rule 15.
 13. My position in my voting record is the one that I have in that vote's roll.
 14. Over the same dates, my whole voting record adds up to the five counts of `votes` in my
     participation.
+15. Leaving the room over one motion never makes me absent from the others in the same vote.
 
 ## Other rules that a user would notice
 - A term includes its start and not its end, and may begin or end during a meeting.
@@ -45,7 +46,8 @@
   Its last flag is `needs_roll_call`, even if nobody is presumed.
 - A vote on several `motions` has a result for each, in the list's order. It's one entry, and counts
   once for each motion toward a meeting's limit. That limit is checked first. Then it's refused as the
-  first motion in its list would be, if that were voted on alone.
+  first motion in its list would be, if that were voted on alone. But a ballot from someone who has
+  stepped out is refused as `recused`, whichever motion is first.
 - A problem that several of an entry's motions share is listed once. So a write that only spreads one
   to another of that entry's motions adds no problem, and isn't refused. That ballot isn't counted,
   and the vote is flagged.
@@ -54,7 +56,8 @@
   vote, so one that's posted late needs an earlier time than the vote's.
 - A recusal lasts for one meeting, since a member declares a conflict at each, and a motion can't
   concern one from another meeting. The member needn't have come. If they're out of the room for a
-  motion that it doesn't cover, they're absent from that one.
+  motion that it doesn't cover, they're absent from that one, unless they've stepped out of a vote on
+  both, as README.md describes.
 - Each rulebook chooses how recused members count toward a quorum. Under two of the three choices a
   recusal can cost a vote its quorum, though it's never reported as an absence.
 - The chair has no casting vote. A tie that the chair declares carried is flagged.

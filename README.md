@@ -87,10 +87,16 @@ participation say how many ballots are `presumed`. A vote with any has no known 
 nobody decisive and is left out of agreement.
 
 **Several motions at once.** A vote of any method may give `motions` in place of `motion`. It stays one
-entry, and each motion gets the result that a vote on it alone would. If any of those votes would be
-refused, the whole entry is.
+entry, and each motion gets the result that a vote on it alone would, unless someone has stepped out.
+If any of those votes would be refused, the whole entry is.
 
     {"type":"vote","at":"2027-01-05T19:40:00Z","motions":["road","pool"],"method":"consent","declared":"carried"}
+
+**Stepping out.** The record can't say why someone left, so one rule decides. A member who has arrived
+earlier in the meeting, is out of the room for a vote on several motions, and is recused from any of
+them, is recused from them all. That counts as any recusal does, toward quorums and majorities too. It
+holds for that vote alone, and not for other votes that concern its motions, or for floors at other
+times.
 
 **Voting records.** `/voting-record` needs a `member`. It lists `meetings`, latest first, with the
 `votes` that were taken while that member was in office. Each has its `motion`, `title`, `at`,

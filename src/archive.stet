@@ -4,7 +4,7 @@ import time { Date }
 import server/store
 import ./council { Council, Roster }
 import ./entries { Ballots, Entry, NumberedEntry }
-import ./minutes { Minutes }
+import ./minutes { Minutes, Problem }
 import ./names { Id, Label }
 import ./rulebook { Rulebook }
 
@@ -236,7 +236,15 @@ fn Archive.check_leading_motions(self, council: Council, id: Id, number: Int, en
     var trial = copy self
 
     // allow(lost-edit): this is a dry run.
-    trial.revise(council, id, archive => archive.entries.put((id, number), shorter))
+    trial.revise(
+      council,
+      id,
+      archive => archive.entries.put((id, number), shorter),
+    ) catch Problem(problem) {
+      // The vote's own problems are left to the whole list, which says who has stepped out.
+      if problem.entry != number { fail problem }
+      return
+    }
   }
 }
 

@@ -1,4 +1,4 @@
-import ./samples { arrive, calendar, minute, poll, propose, recuse }
+import ./samples { arrive, calendar, leave, minute, poll, propose, recuse }
 
 fn day(count: Int) -> Date { time.date(minute(count * 1_440)) }
 
@@ -118,4 +118,24 @@ test "a vote that replaces a needed arrival is refused as its first motion would
     reason: :not_present,
     ..,
   }
+}
+
+// With the later vote on "park", the list is also tried as far as that motion.
+test "a ballot from a member who has stepped out is refused as recused, on any of the motions" {
+  later: List<Entry> = each([], [poll(5, "park", "ann")])
+  opening = [
+    arrive(0, "ann bo cy di"),
+    propose(1, "park"),
+    propose(1, "pool"),
+    recuse(2, "pool", "di"),
+    leave(2, "di"),
+  ]
+
+  (council, stored) = store(day(0), opening + later)
+  var archive = copy stored
+  expect archive.add_entry(
+    council,
+    "may",
+    calendar(3, "park pool", abstaining: "di"),
+  ) fails minutes.Problem { reason: :recused, member: some("di"), .. }
 }

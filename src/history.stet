@@ -71,6 +71,13 @@ pub spec fn is_recused(past: [Entry], member: Id, id: Id) -> Bool {
   lineage(past, id).any(motion => has_recusal(past, member, motion))
 }
 
+// They came, are out of the room, and are recused from one of the motions that share a vote.
+pub spec fn has_stepped_out(past: [Entry], member: Id, together: [Id]) -> Bool {
+  has_arrived(past, member)
+    and not is_in_room(past, member)
+    and together.any(id => is_recused(past, member, id))
+}
+
 // They're in office at its vote. If it has none, they're in office at some time between its entry
 // and the meeting's `end`.
 pub spec fn falls_to(past: [Entry], member: Member, id: Id, end: Moment) -> Bool {

@@ -26,9 +26,10 @@ pub table Reason   | message: Str {
 pub data Problem { entry: Int, reason: Reason, member: Id? = none }
 pub Problem is Json
 
-// `number` is that of the vote's entry.
+// `number` is that of the vote's entry, and `together` is the entry's `motions`.
 pub data RecordedVote {
   number: Int,
+  together: ProofOnly<List<Id>>,
   motion: Motion,
   at: Moment,
   method: Method,
@@ -210,16 +211,29 @@ fn Minutes.add_recusal(edit self, roster: Roster, number: Int, recusal: Recusal)
 // Takes the vote on each of its motions in turn. A problem that they share is listed once.
 fn Minutes.add_votes(edit self, roster: Roster, rules: Rulebook, number: Int, ballots: Ballots) {
   spec votes = history.separately(:vote(ballots))
+  stepped_out = @stepped_out(ballots.motions else [])
   var found = Set<Problem>()
   for place, motion in ballots.motion_ids() {
     invariant @past == history.followed_by(old @past, votes[..place], rules)
 
-    @add_vote(roster, rules, number, ballots, motion, edit found) catch reason {
+    @add_vote(roster, rules, number, ballots, motion, stepped_out, edit found) catch reason {
       found.add(Problem { entry: number, reason })
     }
   }
 
   @problems.append(found.into_list())
+}
+
+// Nobody can leave the room for just one of a vote's motions, so these members are recused from
+// them all.
+fn Minutes.stepped_out(self, motions: [Id]) -> Set<Id> {
+  var members = Set<Id>()
+  for id in motions {
+    if @agenda.has(id) { members.add_all(@recused_from(id)) }
+  }
+
+  members.retain(member => @arrived.has(member) and not @present.has(member))
+  members
 }
 
 fn Minutes.add_vote(
@@ -229,6 +243,7 @@ fn Minutes.add_vote(
   number: Int,
   ballots: Ballots,
   id: Id,
+  stepped_out: Set<Id>,
   edit found: Set<Problem>,
 ) {
   spec alone = history.alone(ballots, id)
@@ -249,7 +264,8 @@ fn Minutes.add_vote(
   motion = copy awaiting_vote(@agenda, id).motion
   majority = rules.majorities.get(motion.majority) else panic("add_motion found the majority")
 
-  floor = @floor(ballots.at, id)
+  var floor = @floor(ballots.at, id)
+  floor.recused.add_all(stepped_out)
   var seen = Set<Id>()
   casters = ballots.casters()
   for place, member in casters {
@@ -278,6 +294,7 @@ fn Minutes.add_vote(
   taken = vote.take_vote(roster, floor, ballots, rules.quorum, majority)
   @votes.push(RecordedVote {
     number,
+    together: proof_only(ballots.motions else []),
     motion,
     at: ballots.at,
     method: ballots.method,

@@ -3,7 +3,7 @@
 import ./council { holds_office, Roster }
 import ./counting { has_majority, has_quorum, Position, Seat, Tally }
 import ./entries { Ballots, Entry }
-import ./history { is_in_room, is_recused, motion_named }
+import ./history { has_stepped_out, is_in_room, is_recused, motion_named }
 import ./minutes { RecordedVote }
 import ./names { Id }
 import ./rulebook { Rulebook }
@@ -30,8 +30,9 @@ spec fn is_presumed(ballots: Ballots, past: [Entry], member: Id) -> Bool {
     and not (ballots.yes + ballots.no + ballots.abstaining).has(member)
 }
 
-spec fn position_in(ballots: Ballots, past: [Entry], member: Id) -> Position {
+spec fn position_in(ballots: Ballots, together: [Id], past: [Entry], member: Id) -> Position {
   if is_recused_in(ballots, past, member) { return :recused }
+  if has_stepped_out(past, member, together) { return :recused }
   if not is_in_room(past, member) { return :absent }
   if is_presumed(ballots, past, member) {
     return if ballots.declared == :carried { :yes } else { :no }
@@ -72,7 +73,7 @@ pub spec fn is_result_of(
     and recorded.declared == ballots.declared
     and seats_everyone(roll, roster, ballots.at)
     and (every seat in roll {
-      seat.position == position_in(ballots, past, seat.member)
+      seat.position == position_in(ballots, recorded.together, past, seat.member)
         and seat.is_present == is_in_room(past, seat.member)
         and seat.is_presumed == is_presumed(ballots, past, seat.member)
     })
