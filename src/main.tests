@@ -1348,6 +1348,93 @@ test "a member who steps out of a calendar counts toward each quorum as recused"
   })
 }
 
+fn from_version(clerk: TestClient, version: Str) -> TestClient {
+  clerk.with_header("if-match", "\"{version}\"")
+}
+
+fn calendar_with(abstaining: Str) -> Text {
+  json.encode(calendar(jan_5(19, 30), "park road pool", abstaining))
+}
+
+test "a correction or a strike from an older copy of an entry changes nothing" with scenarios {
+  path = each("/meetings/jan", "/closed-sessions/jan")
+  with_server(() => {
+    clerk = record_calendar(path)
+    (list, vote) = ("{path}/entries", "{path}/entries/7")
+    stale = from_version(clerk, clerk.get(list).text_at("entries.6.version"))
+    for _ in 0..2 {
+      expect stale.with_header("idempotency-key", "once").put(vote, calendar_with("cy")).status()
+        == 204
+    }
+
+    expect stale.put(vote, calendar_with("")).status() == 412
+    expect stale.delete(vote).status() == 412
+    expect clerk.get(list).json_at("entries.6.entry.abstaining") == `["cy"]`
+
+    current = from_version(clerk, clerk.get(list).text_at("entries.6.version"))
+    add_entries(clerk, path, [arrive(jan_5(19, 50), "ann")])
+    kill()
+    start([])
+    expect current.put(vote, calendar_with("bo")).status() == 204
+    expect clerk.put(vote, calendar_with("")).status() == 204
+  })
+}
+
+test "a correction from an older copy of a member changes nothing" with scenarios {
+  with_server(() => {
+    clerk = record_calendar()
+    writer = from_version(clerk, anonymous().get("/members").text_at("members.0.version"))
+    for (name, status) in [("Ann", 204), ("Anne", 412)] {
+      body = `{"name":"NAME","terms":[{"starts":"2026-01-01T00:00:00Z"}]}`.replace("NAME", name)
+      expect writer.put("/members/ann", body).status() == status
+    }
+
+    expect anonymous().get("/members").text_at("members.0.name") == "Ann"
+  })
+}
+
+test "a meeting's version covers its own details, and not its entries" with scenarios {
+  path = each("/meetings/jan", "/closed-sessions/jan")
+  with_server(() => {
+    clerk = record_calendar(path)
+    writer = from_version(clerk, clerk.get(path).text_at("version"))
+    add_entries(clerk, path, [arrive(jan_5(19, 50), "ann")])
+    details = `{"title":"First","date":"2027-01-05","rulebook":"usual"}`
+    expect writer.put(path, details).status() == 204
+    expect writer.put(path, details.replace("First", "Second")).status() == 412
+    expect clerk.get(path).text_at("title") == "First"
+  })
+}
+
+test "an old version doesn't remove a meeting, or reach one that has taken its id" with scenarios {
+  list = each("/meetings", "/closed-sessions")
+  with_server(() => {
+    clerk = set_up_council()
+    path = "{list}/may"
+    record(clerk, path, [])
+    writer = from_version(clerk, clerk.get(path).text_at("version"))
+    expect writer.delete(path).status() == 204
+    expect writer.delete(path).status() == 412
+
+    record(clerk, path, [], "1970-01-02")
+    expect writer.delete(path).status() == 412
+    expect clerk.get(path).status() == 200
+  })
+}
+
+test "an If-Match that can't be read isn't ignored, and no other condition is read" with scenarios {
+  with_server(() => {
+    clerk = record_calendar()
+    (vote, version) = ("{jan_entries}/7", clerk.get(jan_entries).text_at("entries.6.version"))
+    for value in ["", "{version}", "\"\"", "W/\"{version}\""] {
+      expect clerk.with_header("if-match", value).delete(vote).status() == 412
+    }
+
+    expect clerk.with_header("if-none-match", "*").put(vote, calendar_with("")).status() == 204
+    expect clerk.with_header("if-match", "*").delete(vote).status() == 204
+  })
+}
+
 test "the server matches the model as entries, terms and meetings are corrected" (seed: u64)
     with scenarios {
   set_time_limit(120s)
