@@ -1,10 +1,12 @@
 // These tests run the real server on a simulated network, disk and clock.
 import json
+import random
 import tasks
 import server/access_test { Customer }
 import server/request_search
 import server/scenarios { Reply, TestClient, anonymous, as_user, kill, start }
 import server/two_worlds
+import ./draws
 import ./entries { Entry }
 import ./model_clerk { ModelClerk }
 import ./samples { arrive, calendar, leave, poll, propose, recuse }
@@ -1432,6 +1434,103 @@ test "an If-Match that can't be read isn't ignored, and no other condition is re
 
     expect clerk.with_header("if-none-match", "*").put(vote, calendar_with("")).status() == 204
     expect clerk.with_header("if-match", "*").delete(vote).status() == 204
+  })
+}
+
+// Something that a clerk can correct. It's shown at `page`, in those `fields`, and `bodies` are
+// corrections of it.
+data Subject { path: Text, page: Text, version: Text, fields: List<Text>, bodies: List<Text> }
+
+fn subjects() -> List<Subject> {
+  member = `{"name":"Ann","terms":[{"starts":"1960-01-01T00:00:00Z"}]}`
+  meeting = `{"title":"May","date":"1970-01-01","rulebook":"usual","move_entries":true}`
+  var all: List<Subject> = [
+    Subject {
+      path: "/members/ann",
+      page: "/members",
+      version: "members.0.version",
+      fields: ["members.0.name", "members.0.terms"],
+      bodies: [member, member.replace("Ann", "Anne"), member.replace("00Z", "00.000001Z")],
+    },
+  ]
+
+  for path in ["/meetings/may", "/closed-sessions/may"] {
+    changes = [("May", "June"), ("01-01", "01-02"), ("usual", "other")]
+    all.push(Subject {
+      path,
+      page: path,
+      version: "version",
+      fields: ["title", "date", "rulebook"],
+      bodies: [copy meeting] + changes.map(((was, now)) => meeting.replace(was, now)),
+    })
+
+    all.push(Subject {
+      path: "{path}/entries/1",
+      page: "{path}/entries",
+      version: "entries.0.version",
+      fields: ["entries.0.entry"],
+      bodies: [arrive(0, "ann"), arrive(0, "bo"), arrive(1, "ann")].map(it => json.encode(it)),
+    })
+  }
+
+  all
+}
+
+// A subject's version, and what it said then.
+fn Subject.read(self, clerk: TestClient) -> (Text, List<Text>) {
+  page = clerk.get(@page)
+  (page.text_at(@version), @fields.map(field => page.json_at(field)))
+}
+
+fn record_subjects() -> TestClient {
+  clerk = set_up_council()
+  expect add_rulebook(clerk, "other").status() == 201
+  for path in ["/meetings/may", "/closed-sessions/may"] { record(clerk, path, [arrive(0, "ann")]) }
+  clerk
+}
+
+// Whether a copy is stale is judged by what it said, and not by its version.
+test "no write from a stale copy changes anything, and none from a fresh one is held back" (
+  seed: u64,
+) with scenarios {
+  set_time_limit(120s)
+  with_server(() => {
+    (clerk, all) = (record_subjects(), subjects())
+    var rng = random.new(seed), copies = all.map(_ => List<(Text, List<Text>)>())
+    for _ in 0..30 {
+      place = rng.below(all.size)
+      subject = all[place]
+      (version, contents) = subject.read(clerk)
+      copies[place].push((version, contents))
+      (held_version, held) = draws.one_of(edit rng, copies[place])
+      expect (held_version == version) == (held == contents)
+
+      writer = from_version(clerk, held_version)
+      body = draws.one_of(edit rng, subject.bodies)
+      if held == contents {
+        expect writer.put(subject.path, body).status() == 204
+        continue
+      }
+
+      before = all.map(it => it.read(clerk))
+      expect writer.put(subject.path, body).status() == 412
+      if subject.page != "/members" { expect writer.delete(subject.path).status() == 412 }
+      expect all.map(it => it.read(clerk)) == before
+    }
+  })
+}
+
+test "when two clerks correct one version at once, just one of them is kept" with scenarios {
+  subject = subjects()[each(0..5)]
+  with_server(() => {
+    head = record_subjects()
+    _ = add_clerk(head, "deputy")
+    writers = [head, log_in("deputy")].map(it => from_version(it, subject.read(it).0))
+    statuses = simulate(only: [], () => tasks.map_index(2, i => {
+      writers[i].put(subject.path, subject.bodies[i + 1]).status()
+    }))
+
+    expect statuses.sorted() == [204, 412]
   })
 }
 
