@@ -24,12 +24,17 @@
 14. Over the same dates, my whole voting record adds up to the five counts of `votes` in my
     participation.
 15. Leaving the room over one motion never makes me absent from the others in the same vote.
+16. A write that gives a stale version changes nothing.
 
 ## Other rules that a user would notice
 - A term includes its start and not its end, and may begin or end during a meeting.
 - Entries take effect in the order of their times, and then of their numbers, so one can be posted
   late. A corrected entry keeps its number. Its earlier versions aren't kept, for now, so the public
   can't tell that it was changed.
+- A version depends only on what it covers. So a correction that changes nothing keeps it, one that
+  puts things back restores it, and `move_entries` changes those of the entries that move.
+- `If-Match` is checked before the write's other rules. So something that has been removed gets 412 with
+  it, and 404 without. A version that isn't in quotes gets 412, and `*` matches any version.
 - The floor for a motion, at exactly the time of its vote, is as it stood when that vote was taken.
   Any other floor includes every entry that has its time.
 - An entry's time, in UTC, has to be within two days of its meeting's date. A correction that changes

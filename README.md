@@ -75,6 +75,12 @@ To retry a write safely, send an `Idempotency-Key` header. A refusal has an `err
 `message`. If an entry contradicts the record, as a ballot from someone who has left does, the 409
 also names the `entry` and any `member` at fault.
 
+**Versions.** Each member in `/members`, each listed entry and `/meetings/:id` have a `version`, which
+changes just when they do. A meeting's covers only its title, date and rulebook. Send it with a
+correction or a removal, as `If-Match: "<version>"`, so that you can't undo another clerk's work. If
+it's no longer current, the write gets 412 `stale_version` and changes nothing, so read it again.
+Without the header, the write replaces whatever is there.
+
 **Entries** have the five shapes above. A vote may also list who is `abstaining`, and `declared` is
 the chair's `carried` or `failed`. A motion that amends, postpones or reconsiders another names it in
 `concerns`, and recusals from that one then cover it.

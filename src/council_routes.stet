@@ -8,6 +8,7 @@ import ./council { Member, Terms }
 import ./names { Id, Label }
 import ./rulebook { Majorities, Quorum, Rulebook }
 import ./state { database }
+import ./versions
 
 pub fn add_routes(edit router: http.Router<Text>) {
   router.read("GET /members", list_members)
@@ -18,13 +19,19 @@ pub fn add_routes(edit router: http.Router<Text>) {
 }
 
 data NamedMember is Json { id: Id, name: Label, terms: Terms }
-data MemberList is Json { members: List<NamedMember> }
+data ListedMember is Json { id: Id, version: Text, name: Label, terms: Terms }
+data MemberList is Json { members: List<ListedMember> }
 
 fn list_members(_: Anyone, request: Request) -> MemberList {
   database.read(request, state => MemberList {
-    members: state.council.members.all()
-      .to_list()
-      .map(((id, member)) => { NamedMember { id, name: member.name, terms: member.terms } }),
+    members: state.council.members.all().to_list().map(((id, member)) => {
+      ListedMember {
+        id,
+        version: versions.of_member(member),
+        name: member.name,
+        terms: member.terms,
+      }
+    }),
   })
 }
 
@@ -40,6 +47,7 @@ data MemberDetails is Json { name: Label, terms: Terms }
 
 fn correct_member(clerk: Clerk, request: Request, id: Id, new: MemberDetails) -> Response {
   database.write(request, clerk, (state, _) => {
+    versions.check(request, state.council.members.get(id).map(it => versions.of_member(it)))
     if not state.council.members.has(id) { fail error.not_found() }
     state.council.members.put(id, Member { name: new.name, terms: new.terms })
     http.empty(204)

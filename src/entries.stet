@@ -95,4 +95,3 @@ pub fn Entry.is_vote(self, motion: Id, at: Moment) -> Bool {
 
 // An entry keeps its number when it's corrected, and no number is used twice in a meeting.
 pub data NumberedEntry { number: Int, entry: Entry }
-pub NumberedEntry is Json

@@ -9,7 +9,7 @@ import server/two_worlds
 import ./draws
 import ./entries { Entry }
 import ./model_clerk { ModelClerk }
-import ./samples { arrive, calendar, leave, poll, propose, recuse }
+import ./samples { arrive, calendar, leave, poll, propose, recuse, unversioned }
 
 fn with_server(scene: fn()) {
   settings = ["HEAD_CLERK_NAME=head", "HEAD_CLERK_PASSWORD=head password"]
@@ -678,7 +678,8 @@ test "a meeting that was recorded on the wrong day moves with its entries" with 
 
     kill()
     start([])
-    expect clerk.get(open).body == open_before.replace("2027-01-05", "2026-01-05")
+    expect unversioned(clerk.get(open).body)
+      == unversioned(open_before).replace("2027-01-05", "2026-01-05")
     expect clerk.get(open).text_at("entries.2.entry.at") == "2026-01-05T20:15:00.000Z"
     expect anonymous().get("/meetings/jan/votes/park").text_at("outcome") == "carried"
     for (year, yeses) in [(2026, 1), (2027, 0)] {
@@ -688,7 +689,8 @@ test "a meeting that was recorded on the wrong day moves with its entries" with 
 
     expect clerk.get(closed).body == closed_before and warnings_of_c(clerk) == "[]"
     expect move_to(clerk, "/closed-sessions/c", "2028-02-29").status() == 204
-    expect clerk.get(closed).body == closed_before.replace("2027-01-05", "2028-02-29")
+    expect unversioned(clerk.get(closed).body)
+      == unversioned(closed_before).replace("2027-01-05", "2028-02-29")
   })
 }
 
@@ -1033,7 +1035,7 @@ test "a vote is a roll call unless it says otherwise, and a calendar moves whole
 
     kill()
     start([])
-    expect anonymous().get(jan_entries).json_at("entries.7")
+    expect unversioned(anonymous().get(jan_entries).json_at("entries.7"))
       == `{"number":8,"entry":{"type":"vote","at":"2027-01-12T19:30:00.000Z",`
         + `"motions":["road","pool"],"method":"consent","yes":[],"no":[],"abstaining":[],`
         + `"declared":"carried"}}`
@@ -1428,7 +1430,7 @@ test "an If-Match that can't be read isn't ignored, and no other condition is re
   with_server(() => {
     clerk = record_calendar()
     (vote, version) = ("{jan_entries}/7", clerk.get(jan_entries).text_at("entries.6.version"))
-    for value in ["", "{version}", "\"\"", "W/\"{version}\""] {
+    for value in [" ", "{version}", "\"\"", "W/\"{version}\""] {
       expect clerk.with_header("if-match", value).delete(vote).status() == 412
     }
 
@@ -1482,8 +1484,9 @@ fn Subject.read(self, clerk: TestClient) -> (Text, List<Text>) {
   (page.text_at(@version), @fields.map(field => page.json_at(field)))
 }
 
+// The terms start early, since corrections can move an entry back by a day at a time.
 fn record_subjects() -> TestClient {
-  clerk = set_up_council()
+  clerk = set_up_council(since: "1960-01-01")
   expect add_rulebook(clerk, "other").status() == 201
   for path in ["/meetings/may", "/closed-sessions/may"] { record(clerk, path, [arrive(0, "ann")]) }
   clerk

@@ -7,9 +7,10 @@ import server/http { Response }
 import ./archive { Archive, Meeting }
 import ./council { Council, holds_office, Roster }
 import ./counting { Outcome, Position, Requirement, Seat, Tally }
-import ./entries { Declared, Method, NumberedEntry }
+import ./entries { Declared, Entry, Method, NumberedEntry }
 import ./minutes { Attendance, Problem, RecordedVote }
 import ./names { Id, Label }
+import ./versions
 import ./vote { Answers, Flag, Floor }
 
 pub type PageSize = Int where 1 <= it <= 200
@@ -87,6 +88,7 @@ pub fn VoteSummary.of(meeting: Id, recorded: RecordedVote) -> VoteSummary {
 
 pub data Summary is Json {
   heading: format.Flat<Heading>,
+  version: Text,
   attendance: Map<Id, Attendance>,
   votes: List<VoteSummary>,
   problems: List<Problem>,
@@ -94,20 +96,27 @@ pub data Summary is Json {
 
 pub fn summary(council: Council, archive: Archive, id: Id) -> Summary {
   roster = council.roster()
-  replayed = archive.minutes(council, roster, id)
+  (meeting, replayed) = (archive.meeting(id), archive.minutes(council, roster, id))
   Summary {
-    heading: format.Flat(Heading.of(id, archive.meeting(id))),
+    heading: format.Flat(Heading.of(id, meeting)),
+    version: versions.of_meeting(meeting),
     attendance: Map.of_pairs(replayed.attendance(roster)),
     votes: replayed.votes.map(it => VoteSummary.of(id, it)),
     problems: replayed.problems,
   }
 }
 
-data EntryList is Json { entries: List<NumberedEntry> }
+data ListedEntry is Json { number: Int, version: Text, entry: Entry }
+data EntryList is Json { entries: List<ListedEntry> }
 
 fn entry_list(archive: Archive, id: Id) -> EntryList {
   if not archive.meetings.has(id) { fail error.not_found() }
-  EntryList { entries: minutes.in_order(archive.entries_of(id)) }
+  var listed = List<ListedEntry>()
+  for NumberedEntry { number, entry } in take minutes.in_order(archive.entries_of(id)) {
+    listed.push(ListedEntry { number, version: versions.of_entry(entry), entry })
+  }
+
+  EntryList { entries: listed }
 }
 
 data VoteDetails is Json { summary: format.Flat<VoteSummary>, roll: List<Seat> }

@@ -2,7 +2,7 @@ import random
 import ./council { Member }
 import ./draws
 import ./model { Cover, Sitting }
-import ./samples { minute }
+import ./samples { minute, unversioned }
 
 fn store(sitting: Sitting) -> (Council, Archive) {
   var council = Council {}, archive = Archive {}
@@ -37,7 +37,8 @@ test "a meeting matches the model, whatever its terms, rules and entries" (seed:
   sitting = draw_sitting(edit rng)
   (council, archive) = store(sitting)
 
-  expect json.encode(summary(council, archive, "may")) == json.encode(sitting.overview())
+  expect unversioned(json.encode(summary(council, archive, "may")))
+    == json.encode(sitting.overview())
   for poll in sitting.polls() {
     (motion, at) = (poll.result.value.motion, poll.result.value.at)
     expect json.encode(vote_details(council, archive, "may", motion)) == json.encode(poll)

@@ -7,12 +7,12 @@ import time { Date }
 import server/scenarios { Reply, TestClient, anonymous }
 import ./council { Term }
 import ./draws
-import ./entries { NumberedEntry }
+import ./entries { Entry }
 import ./model { Caution, Cover, Fault, Offices, Overview, Sitting }
 import ./model_reports
 import ./names { Id }
 import ./rulebook { Majorities, Quorum, Rulebook }
-import ./samples { minute }
+import ./samples { minute, unversioned }
 
 data Book { path: Text, is_open: Bool, sitting: Sitting, last_number: Int = 0 }
 
@@ -25,6 +25,7 @@ pub type ModelClerk {
 }
 
 data SessionOverview is Json { overview: format.Flat<Overview>, warnings: List<Caution> }
+data ListedEntry is Json { number: Int, entry: Entry }
 data MemberBody is Json { id: Id?, name: Text, terms: List<Term> }
 data CorrectionBody is Json { title: Text, date: Date, rulebook: Id, move_entries: Bool }
 data RulebookBody is Json { id: Id, quorum: Quorum, majorities: Majorities }
@@ -93,7 +94,7 @@ pub fn ModelClerk.write(edit self) {
     }
   }
 
-  expect @client.get(path).body == @overview(@books[place])
+  expect unversioned(@client.get(path).body) == @overview(@books[place])
 }
 
 fn ModelClerk.open_meetings(self) -> List<Sitting> {
@@ -169,10 +170,10 @@ pub fn ModelClerk.check_reads(edit self) {
   for book in @books {
     Book { path, is_open, sitting, .. } = book
     reader = if is_open { anonymous() } else { copy @client }
-    expect reader.get(path).body == @overview(book)
+    expect unversioned(reader.get(path).body) == @overview(book)
 
-    entries = sitting.entries.map((number, entry) => NumberedEntry { number, entry })
-    expect reader.get("{path}/entries").json_at("entries")
+    entries = sitting.entries.map((number, entry) => ListedEntry { number, entry })
+    expect unversioned(reader.get("{path}/entries").json_at("entries"))
       == json.encode(entries.sorted_by(it => (model.time_of(it.entry), it.number)))
 
     for poll in sitting.polls() {

@@ -11,6 +11,7 @@ import ./entries { Entry }
 import ./minutes { Problem, Reason }
 import ./names { Id, Label }
 import ./state { database }
+import ./versions
 
 pub fn add_routes(edit router: http.Router<Text>) {
   add_open_routes(edit router)
@@ -115,8 +116,8 @@ type Revision =
 fn write(clerk: Clerk, request: Request, kind: Kind, revision: Revision) -> Response {
   database.write(request, clerk, (state, _) => {
     match kind {
-      :open => apply(revision, state.council, edit state.open)
-      :closed => apply(revision, copy state.council, edit state.closed_sessions(clerk))
+      :open => apply(request, revision, state.council, edit state.open)
+      :closed => apply(request, revision, copy state.council, edit state.closed_sessions(clerk))
     } catch Problem(problem) {
       // The store discards a change that's answered with a 409.
       Problem { entry, reason, member } = problem
@@ -125,7 +126,25 @@ fn write(clerk: Clerk, request: Request, kind: Kind, revision: Revision) -> Resp
   })
 }
 
-fn apply(revision: Revision, council: Council, edit archive: Archive) -> Response {
+fn check_version(request: Request, revision: Revision, archive: Archive) {
+  current = match revision {
+    :add_meeting(_) | :add_entry(_, _) => return
+    :correct_meeting(id, _) | :remove_meeting(id) =>
+      archive.meetings.get(id).map(it => versions.of_meeting(it))
+    :correct_entry(id, number, _) | :strike_entry(id, number) =>
+      archive.entries.get((id, number)).map(it => versions.of_entry(it))
+  }
+
+  versions.check(request, current)
+}
+
+fn apply(
+  request: Request,
+  revision: Revision,
+  council: Council,
+  edit archive: Archive,
+) -> Response {
+  check_version(request, revision, archive)
   match revision {
     :add_meeting(new) => {
       meeting = Meeting { title: new.title, date: new.date, rulebook: new.rulebook }

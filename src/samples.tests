@@ -69,3 +69,10 @@ pub fn calendar(at: Int, motions: Str, abstaining: Str = "") -> Entry {
 pub fn numbered(entries: [Entry]) -> List<NumberedEntry> {
   List.filled_by(entries.size, place => NumberedEntry { number: place + 1, entry: entries[place] })
 }
+
+// A reply without its versions, which only mean something beside each other.
+pub fn unversioned(reply: Str) -> Text {
+  (head, rest) = reply.cut_text(`"version":"`)
+  tail = rest?.cut_text(`",`).1 else return copy reply
+  head + unversioned(tail)
+}
