@@ -1537,6 +1537,92 @@ test "when two clerks correct one version at once, just one of them is kept" wit
   })
 }
 
+// A member's details, with one term, and any other fields.
+fn with_term(starts: Str, ends: Str? = none, more: Str = "") -> Text {
+  end = if ends is some(date) { ",\"ends\":\"{date}T00:00:00Z\"" } else { "" }
+  "\{{more}\"name\":\"A member\",\"terms\":[\{\"starts\":\"{starts}T00:00:00Z\"{end}}]}"
+}
+
+const recount = `"recount":true,`
+
+fn expect_changes_outcome(reply: Reply, meeting: Str, motion: Str) {
+  expect reply.status() == 409 and reply.text_at("error") == "changes_outcome"
+  expect reply.text_at("meeting") == meeting and reply.text_at("motion") == motion
+}
+
+test "a mistyped term can't void a past vote, unless the clerk asks for a recount" with scenarios {
+  with_server(() => {
+    clerk = record_calendar()
+    expect_changes_outcome(add_member(clerk, "fay", "2026-02-01"), "jan", "park")
+    expect not anonymous().get("/members").contains("fay")
+    expect add_member(clerk, "fay", "2027-02-01").status() == 201
+
+    before = anonymous().get("/members").body
+    for more in ["", `"recount":false,`] {
+      refused = clerk.put("/members/fay", with_term("2026-02-01", more: more))
+      expect_changes_outcome(refused, "jan", "park")
+    }
+
+    expect anonymous().get("/members").body == before
+    expect clerk.put("/members/fay", with_term("2026-02-01", more: recount)).status() == 204
+    expect outcomes(anonymous()) == all_three("void 3,0,0,1,2")
+  })
+}
+
+test "a member can be added with a recount, which isn't part of the member" with scenarios {
+  with_server(() => {
+    added =
+      record_calendar().post("/members", with_term("2026-02-01", more: `"id":"fay",` + recount))
+    expect added.status() == 201
+      and added.body
+        == `{"id":"fay","name":"A member","terms":[{"starts":"2026-02-01T00:00:00.000Z"}]}`
+    expect outcomes(anonymous()) == all_three("void 3,0,0,1,2")
+  })
+}
+
+test "a term needs no recount to change a tally, or a closed session's outcome" with scenarios {
+  with_server(() => {
+    clerk = record_calendar()
+    expect clerk.put("/members/eve", with_term("2026-01-01", "2027-01-01")).status() == 204
+    expect outcomes(anonymous()) == all_three("carried 3,0,0,1,0")
+    expect clerk.put("/members/eve", with_term("2026-01-01")).status() == 204
+    expect clerk.delete("{jan_entries}/7").status() == 204
+
+    session = [
+      arrive(jan_5(20, 0), "ann bo cy"),
+      propose(jan_5(20, 5), "pay"),
+      poll(jan_5(20, 10), "pay", "ann bo cy"),
+    ]
+
+    record(clerk, "/closed-sessions/c", session, "2027-01-05")
+    expect add_member(clerk, "fay", "2026-02-01").status() == 201
+    expect outcomes(clerk, "/closed-sessions/c") == ["pay void 3,0,0,0,3"]
+  })
+}
+
+test "a term's refusal names the first vote by date, then id, then the order of votes"
+    with scenarios {
+  with_server(() => {
+    clerk = set_up_council()
+    entries = [
+      arrive(0, "ann bo cy di"),
+      propose(1, "safe"),
+      propose(1, "late"),
+      propose(1, "soon"),
+      poll(2, "safe", "ann"),
+      leave(3, "di"),
+      poll(5, "late", "ann"),
+      poll(4, "soon", "ann"),
+    ]
+
+    for (id, date) in [("a", "1970-01-02"), ("c", "1970-01-01"), ("b", "1970-01-01")] {
+      record(clerk, "/meetings/{id}", entries, date)
+    }
+
+    expect_changes_outcome(add_member(clerk, "fay"), "b", "soon")
+  })
+}
+
 test "the server matches the model as entries, terms and meetings are corrected" (seed: u64)
     with scenarios {
   set_time_limit(120s)
