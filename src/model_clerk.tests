@@ -26,7 +26,7 @@ pub type ModelClerk {
 
 data SessionOverview is Json { overview: format.Flat<Overview>, warnings: List<Caution> }
 data ListedEntry is Json { number: Int, entry: Entry }
-data MemberBody is Json { id: Id?, name: Text, terms: List<Term> }
+data MemberBody is Json { id: Id?, name: Text, terms: List<Term>, recount: Bool? = none }
 data CorrectionBody is Json { title: Text, date: Date, rulebook: Id, move_entries: Bool }
 data RulebookBody is Json { id: Id, quorum: Quorum, majorities: Majorities }
 
@@ -64,7 +64,7 @@ pub fn ModelClerk.write(edit self) {
   var next = copy @books[place].sitting
   action = if next.entries.is_empty() { 19 } else { @rng.below(20) }
   match action {
-    0 | 1 => @correct_terms()
+    0 | 1 => @write_member()
     2 => @correct_meeting(place)
     3..=6 => {
       number = draws.one_of(edit @rng, next.entries.keys())
@@ -128,14 +128,45 @@ fn ModelClerk.correct_meeting(edit self, place: Int) {
   _ = @settle(place, next, @client.put(path, body), 204)
 }
 
-// This is never refused.
-fn ModelClerk.correct_terms(edit self) {
-  id = draws.one_of(edit @rng, draws.member_ids)
+// Adds or corrects a member. If that would change a public outcome, it's refused, and is then sent
+// again with a recount.
+fn ModelClerk.write_member(edit self) {
+  is_new = @offices.size < 8 and @rng.chance(0.2)
+  id: Id = if is_new { "new-{@offices.size}" } else { draws.one_of(edit @rng, @offices.keys()) }
   terms = draws.terms(edit @rng)
-  body = json.encode(MemberBody { id: none, name: id, terms })
-  expect @client.put("/members/{id}", body).status() == 204
+  member = MemberBody { id: if is_new { id } else { none }, name: id, terms }
+
+  before = @public_outcomes()
   @offices[id] = terms
   for edit book in @books { book.sitting.offices[id] = terms }
+  changed = @public_outcomes().first_where(it => not before.has(it))
+
+  if changed is some((meeting, motion, _)) {
+    members = anonymous().get("/members").body
+    refused = @send_member(id, member)
+    expect refused.status() == 409 and refused.text_at("error") == "changes_outcome"
+    expect refused.text_at("meeting") == meeting and refused.text_at("motion") == motion
+    expect anonymous().get("/members").body == members
+  }
+
+  saved = @send_member(id, MemberBody { ..member, recount: changed.map(_ => true) })
+  expect saved.status() == if is_new { 201 } else { 204 }
+}
+
+fn ModelClerk.send_member(self, id: Id, member: MemberBody) -> Reply {
+  body = json.encode(member)
+  if member.id is none {
+    @client.put("/members/{id}", body)
+  } else {
+    @client.post("/members", body)
+  }
+}
+
+// Each open vote's meeting, motion and outcome.
+fn ModelClerk.public_outcomes(self) -> List<(Id, Id, Text)> {
+  @open_meetings().sorted_by(it => (it.cover.date, it.cover.id[..])).flat_map(sitting => {
+    sitting.overview().votes.map(vote => (copy vote.meeting, copy vote.motion, copy vote.outcome))
+  })
 }
 
 // A write is refused exactly if it leaves an entry far from the date, or adds a problem. Returns
