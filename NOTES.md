@@ -25,6 +25,7 @@
     participation.
 15. Leaving the room over one motion never makes me absent from the others in the same vote.
 16. A write that gives a stale version changes nothing.
+17. No write to a member changes a public outcome, unless the clerk asks for a recount.
 
 ## Other rules that a user would notice
 - A term includes its start and not its end, and may begin or end during a meeting.
@@ -66,9 +67,9 @@
 - Each rulebook chooses how recused members count toward a quorum. Under two of the three choices a
   recusal can cost a vote its quorum, though it's never reported as an absence.
 - The chair has no casting vote. A tie that the chair declares carried is flagged.
-- A correction to a member's terms is never refused for what's on record, and recounts past votes.
-  Entries that no longer fit show as the meeting's `problems`. Any other write that would add a
-  problem is refused.
+- A write to a member is refused for what's on record only if it would change an open vote's outcome,
+  with no `recount`. One that's saved can still change tallies and flags, and entries that no longer
+  fit show as the meeting's `problems`. Any other write that would add a problem is refused.
 - Correcting which rulebook a meeting uses judges its votes again.
 - No threshold is met by nobody, so a motion with no yes fails.
 - A member is decisive if they could vote, and another ballot of theirs alone would have changed the
@@ -105,7 +106,8 @@
 - Ids are 1 to 40 of a-z, 0-9, - and _. A name, title or reason has up to 1,000 bytes, and a request
   64 KiB. There can be 1,000 members with 50 terms each, 1,000 rulebooks with 50 majorities each, and
   2,000 entries in a meeting. A write gets about a second of CPU time, so one to a meeting that's at
-  all of those limits at once can be refused with `over_cpu`. A move saves all of a meeting's entries
+  all of those limits at once can be refused with `over_cpu`. One to a member gets about five seconds,
+  while other writes wait. A move saves all of a meeting's entries
   together, so it can be refused with 413 if they take much more than 40 MB. A closed session is read
   in 1 GiB of memory, which holds the million warnings that one full meeting can give it. With several
   such meetings, it can get 507.

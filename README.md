@@ -114,6 +114,17 @@ then, the vote also has `"is_presumed":true`.
 the date further from one gets 400 `far_from_meeting`. If a meeting was recorded on the wrong day,
 add `"move_entries":true` to the correction, and every entry moves by as many days as the date does.
 
+**Recounts.** Votes are counted from the members' terms as they now stand. So adding or correcting a
+member gets 409 `changes_outcome` if it would change the outcome of a vote in an open meeting. The
+refusal names the `meeting` and `motion` of the first, by meeting date, meeting id and then the order
+of votes. If the terms are right, send them again with `"recount":true`. Closed sessions aren't
+checked.
+
+Ten years of a 15-member council, with 100 votes a week, take about a second to check. If a record is
+too large to check in five, the write gets 422 `over_cpu` and changes nothing. Then check the terms'
+dates yourself, and send it with `"recount":true`, which skips the check. To see what that changed,
+compare the outcomes in a long-serving member's `/voting-record` before and after.
+
 **Warnings.** Nothing carries over from a closed session, so a member who goes home during one still
 counts toward the open meeting's quorum. `GET /closed-sessions/:id` has `warnings`, with a `member`,
 `meeting` and `motion` for each later open vote that counts someone who left the session, and whom no

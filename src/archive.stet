@@ -56,6 +56,14 @@ pub fn Archive.entries_of(self, id: Id) -> List<NumberedEntry> {
   entries
 }
 
+pub fn Archive.has_vote_when(self, id: Id, test: fn(Moment) -> Bool) -> Bool {
+  for row in @entries.all().under(id) {
+    if row.read(entry => entry is :vote(ballots) and test(ballots.at)) { return true }
+  }
+
+  false
+}
+
 pub fn Meeting.rules(self, council: Council) -> Rulebook {
   council.rulebooks.get(@rulebook) else panic("a meeting's rulebook is never removed")
 }

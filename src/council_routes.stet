@@ -6,19 +6,23 @@ import server/verbs { Verbs }
 import ./clerks { Clerk }
 import ./council { Member, Terms }
 import ./names { Id, Label }
+import ./recounts { ChangedVote }
 import ./rulebook { Majorities, Quorum, Rulebook }
-import ./state { database }
+import ./state { database, State }
 import ./versions
 
 pub fn add_routes(edit router: http.Router<Text>) {
   router.read("GET /members", list_members)
-  router.write("POST /members", add_member)
-  router.write("PUT /members/:id", correct_member)
   router.read("GET /rulebooks", list_rulebooks)
   router.write("POST /rulebooks", add_rulebook)
+
+  // A change of terms may have to replay every open meeting twice.
+  router.with(http.Options { cpu: 5s }, group => {
+    group.write("POST /members", add_member)
+    group.write("PUT /members/:id", correct_member)
+  })
 }
 
-data NamedMember is Json { id: Id, name: Label, terms: Terms }
 data ListedMember is Json { id: Id, version: Text, name: Label, terms: Terms }
 data MemberList is Json { members: List<ListedMember> }
 
@@ -35,23 +39,51 @@ fn list_members(_: Anyone, request: Request) -> MemberList {
   })
 }
 
-fn add_member(clerk: Clerk, request: Request, new: NamedMember) -> Response {
+data NewMember is Json { id: Id, name: Label, terms: Terms, recount: Bool = false }
+data NamedMember is Json { id: Id, name: Label, terms: Terms }
+
+fn add_member(clerk: Clerk, request: Request, new: NewMember) -> Response {
+  NewMember { id, name, terms, recount } = new
   database.write(request, clerk, (state, _) => {
-    if state.council.members.has(new.id) { fail error.conflict(code: "id_taken") }
-    state.council.members.insert(new.id, Member { name: new.name, terms: new.terms })
-    Created(new).respond()
+    if state.council.members.has(id) { fail error.conflict(code: "id_taken") }
+    reply = Created(NamedMember { id, name, terms }).respond()
+    save(edit state, id, Member { name, terms }, recount, reply)
   })
 }
 
-data MemberDetails is Json { name: Label, terms: Terms }
+data MemberDetails is Json { name: Label, terms: Terms, recount: Bool = false }
 
 fn correct_member(clerk: Clerk, request: Request, id: Id, new: MemberDetails) -> Response {
   database.write(request, clerk, (state, _) => {
     versions.check(request, state.council.members.get(id).map(it => versions.of_member(it)))
     if not state.council.members.has(id) { fail error.not_found() }
-    state.council.members.put(id, Member { name: new.name, terms: new.terms })
-    http.empty(204)
+    save(edit state, id, Member { name: new.name, terms: new.terms }, new.recount, http.empty(204))
   })
+}
+
+// Like the server's other errors, and it also says which vote would change.
+data Refusal is Json { error: Text, message: Text, meeting: Id, motion: Id }
+
+fn save(
+  edit state: State,
+  id: Id,
+  member: Member,
+  recount: Bool,
+  take reply: Response,
+) -> Response {
+  recounts.save_member(edit state.council, state.open, id, member, recount) catch ChangedVote(it) {
+    // The store discards a change that's answered with a 409.
+    refusal = Refusal {
+      error: "changes_outcome",
+      message: "That would change a vote's outcome. If the terms are right, ask for a `recount`.",
+      meeting: it.meeting,
+      motion: it.motion,
+    }
+
+    return http.json(409, json.encode(refusal))
+  }
+
+  reply
 }
 
 data NamedRulebook is Json { id: Id, quorum: Quorum, majorities: Majorities }

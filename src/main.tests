@@ -366,7 +366,8 @@ test "a corrected term recounts past votes, and shows the ballots that it sets a
     ])
 
     term = `{"starts":"1970-01-01T00:00:00Z","ends":"1970-01-01T00:02:00Z"}`
-    expect clerk.put("/members/bo", `{"name":"Bo","terms":[` + term + "]}").status() == 204
+    details = `{"name":"Bo","recount":true,"terms":[` + term + "]}"
+    expect clerk.put("/members/bo", details).status() == 204
     meeting = anonymous().get("/meetings/may")
     expect meeting.json_at("problems") == `[{"entry":3,"reason":"not_in_office","member":"bo"}]`
     expect meeting.json_at("votes.0.tally")

@@ -1,40 +1,13 @@
 // Runs the built server, for what a simulation can't show: real sockets and files, and the
-// largest council and meeting that the limits allow. It starts in an empty folder, with the
-// program's path in PROGRAM, a free port in PORT, and its address in URL.
+// largest council and meeting that the limits allow.
 import exec
-import json { Json }
-import settings
+import json
 import web
-
-data Session is Json { token: Text }
-
-// Starts the server, and waits until it says that it's ready.
-fn start() -> exec.Child {
-  program = settings.program("PROGRAM") else panic("PROGRAM isn't set")
-  options = exec.Start {
-    output: :pipe,
-    error: :inherit,
-    overrides: exec.any_environment(),
-    settings: [
-      exec.EnvVar { name: "HEAD_CLERK_NAME", value: "head" },
-      exec.EnvVar { name: "HEAD_CLERK_PASSWORD", value: "a long password" },
-    ],
-  }
-
-  :started(server) = exec.start(program, options) else panic("the server didn't start")
-  if Exec.stream(server, :output)?.next() is none { panic("the server didn't start") }
-  server
-}
+import ./built { post, put, start }
 
 const council_size = 1_000
 const vote_count = 999  // With their motions and two arrivals, these fill a meeting.
 const entries = "/meetings/full/entries"
-
-fn post(api: web.Client, path: Url, body: json.Whole) { _ = api.post_json<json.Tree>(path, body) }
-
-fn put(api: web.Client, path: Url, body: json.Whole) {
-  _ = api.request(path, web.Request { method: "PUT", body: :json(body) })
-}
 
 fn member_id(number: Int) -> Text { "{number}".pad_start(40, '0') }
 
@@ -47,7 +20,7 @@ fn add_members(api: web.Client, first: Int, end: Int) -> List<Text> {
   ids = List.filled_by(end - first, place => member_id(first + place))
   for id in ids {
     member = json.object().put("id", id).put("name", "n".repeat(1_000)).put("terms", [copy term])
-    post(api, "/members", member.finish())
+    post(api, "/members", member.put("recount", true).finish())
   }
 
   ids
@@ -64,6 +37,7 @@ fn add_vote(api: web.Client, number: Int, yes: List<Text>, no: List<Text>) {
 }
 
 // Most members are added last, with terms that reach back, since every write replays the meeting.
+// For the same reason, they skip the check of its outcomes.
 fn fill(api: web.Client) {
   post(
     api,
@@ -140,12 +114,16 @@ fn check_calendar(clerk: web.Client) {
   )
 }
 
+// The early votes need this member for their quorum. Finding that replays the full meeting twice.
+fn check_recount(clerk: web.Client) {
+  no_terms = web.Request { method: "PUT", body: :json(`{"name":"Gone","terms":[]}`) }
+  refusal = clerk.send("/members/{member_id(0)}", no_terms)
+  if refusal.status() != 409 { panic("a full meeting's outcomes weren't checked") }
+}
+
 fn main() {
-  url = settings.url("URL") else panic("URL isn't set")
-  public = web.Client { site: web.site(url) }
-  var clerk = copy public, server = start()
-  token = public.post_json<Session>("/login", `{"name":"head","password":"a long password"}`).token
-  clerk.auth = web.bearer_from_secret(copy token, url)
+  var server = start()
+  (public, clerk) = built.clients()
   fill(clerk)
 
   one_more = entry("departure").put("members", [member_id(0)]).finish()
@@ -198,6 +176,7 @@ fn main() {
     it => it.at("meetings").item(0).at("votes").items().count(),
   )
 
+  check_recount(clerk)
   check_warnings(clerk)
 
   // The floor at the last vote is only there if the entries have moved.
