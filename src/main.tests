@@ -1624,6 +1624,57 @@ test "a term's refusal names the first vote by date, then id, then the order of 
   })
 }
 
+fn is_bad_field(reply: Reply, field: Str) -> Bool {
+  reply.status() == 400 and reply.text_at("field") == field
+}
+
+test "a mistyped query name is refused, and isn't taken for another question" with scenarios {
+  with_server(() => {
+    clerk = record_calendar()
+    for (target, field) in [
+      ("/voting-record?member=ann&positon=no", "positon"),
+      ("/voting-record?membr=ann", "membr"),
+      ("/participation?form=2030-01-01", "form"),
+      ("/meetings?from=2027-01-01", "from"),
+      ("/meetings/jan/floor?at=2027-01-05T19:20:00Z&motoin=pool", "motoin"),
+    ] {
+      expect is_bad_field(anonymous().get(target), field)
+    }
+
+    moved = clerk.put("/meetings/jan?move_entries=true", correction("2027-01-06").finish())
+    expect is_bad_field(moved, "move_entries")
+    expect anonymous().get("/meetings/jan").text_at("date") == "2027-01-05"
+
+    expect anonymous().get("/meetings?%6Cimit=1&").status() == 200
+    expect anonymous().get("/healthz?probe=1").status() == 200
+    expect anonymous().get("/closed-sessions?form=1").status() == 401
+    expect anonymous().get("/nowhere?form=1").status() == 404
+  })
+}
+
+const paged_lists = [
+  "/meetings?", "/closed-sessions?", "/decisive-votes?", "/voting-record?member=ann&",
+]
+
+test "a cursor that's made up or cut short is refused, and a real one lasts" with scenarios {
+  with_server(() => {
+    clerk = record_calendar()
+    for list in paged_lists { expect is_bad_field(clerk.get("{list}cursor=zzz"), "cursor") }
+
+    record(clerk, "/meetings/feb", [], "2027-02-02")
+    first = anonymous().get("/meetings?limit=1&cursor=")
+    expect first.text_at("meetings.0.id") == "feb"
+    rest = "/meetings?limit=1&cursor={first.text_at("next")}"
+    expect is_bad_field(anonymous().get(rest[..rest.size - 1]), "cursor")
+    expect anonymous().get(rest).text_at("meetings.0.id") == "jan"
+
+    expect clerk.delete("/meetings/feb").status() == 204
+    kill()
+    start([])
+    expect anonymous().get(rest).text_at("meetings.0.id") == "jan"
+  })
+}
+
 test "the server matches the model as entries, terms and meetings are corrected" (seed: u64)
     with scenarios {
   set_time_limit(120s)
