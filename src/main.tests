@@ -1625,7 +1625,7 @@ test "a term's refusal names the first vote by date, then id, then the order of 
 }
 
 fn is_bad_field(reply: Reply, field: Str) -> Bool {
-  reply.status() == 400 and reply.text_at("field") == field
+  reply.status() == 400 and reply.contains("\"field\":\"{field}\"")
 }
 
 test "a mistyped query name is refused, and isn't taken for another question" with scenarios {
@@ -1652,6 +1652,38 @@ test "a mistyped query name is refused, and isn't taken for another question" wi
   })
 }
 
+// As README.md lists them. Every other route takes none.
+table names_taken_by(route: Str) -> Str {
+  "GET /meetings" or "GET /closed-sessions" => "cursor limit"
+  "GET /meetings/:id/floor" or "GET /closed-sessions/:id/floor" => "at motion"
+  "GET /participation"                      => "member from to"
+  "GET /voting-record"                      => "member position from to cursor limit"
+  "GET /decisive-votes"                     => "member from to cursor limit"
+  "GET /agreement"                          => "member from to min_votes limit"
+  else                                      => ""
+}
+
+// This asks the server for its routes, so it covers new ones too.
+test "every route refuses each query name but its own, and then changes nothing" with scenarios {
+  set_time_limit(120s)
+  with_server(() => {
+    clerk = set_up_council()
+    record_two_meetings(clerk)
+    (before, routes) = (public_pages(), scenarios.served_routes())
+    expect routes.size > 30
+    for (method, pattern) in routes.filter(it => it.1 != "/healthz") {
+      path = pattern.replace(":id", "first").replace(":motion", "park").replace(":number", "6")
+      for name in "at motion member position from to cursor limit min_votes id scope Limit".words() {
+        reply = clerk.call(method, "{path}?{name}=", "")
+        is_refused = is_bad_field(reply, name) and reply.text_at("error") == "unknown_name"
+        expect is_refused != names_taken_by("{method} {pattern}").words().has(name)
+      }
+    }
+
+    expect public_pages() == before
+  })
+}
+
 const paged_lists = [
   "/meetings?", "/closed-sessions?", "/decisive-votes?", "/voting-record?member=ann&",
 ]
@@ -1672,6 +1704,40 @@ test "a cursor that's made up or cut short is refused, and a real one lasts" wit
     kill()
     start([])
     expect anonymous().get(rest).text_at("meetings.0.id") == "jan"
+  })
+}
+
+// The first meeting has the last date and id that there can be.
+test "every list takes its own cursors, and none that's damaged or from the other archive"
+    with scenarios {
+  list = each(paged_lists)
+  with_server(() => {
+    clerk = set_up_council()
+    entries = [arrive(0, "ann bo cy"), propose(1, "a"), poll(2, "a", "ann")]
+    ids: List<Text> = ["z".repeat(40), "b", "a"]
+    for kind in ["/meetings", "/closed-sessions"] {
+      for id in ids { record(clerk, "{kind}/{id}", entries) }
+      expect move_to(clerk, "{kind}/{ids[0]}", "9999-12-31").status() == 204
+    }
+
+    other = if list == "/closed-sessions?" { "/meetings" } else { "/closed-sessions" }
+    var wrong: List<Text> = [clerk.get("{other}?limit=1").text_at("next"), "%20"], cursor: Text = ""
+    for id in ids {
+      page = clerk.get("{list}limit=1&cursor={cursor}")
+      expect page.text_at("meetings.0.id") == id
+      if id == "a" { break }
+
+      cursor = page.text_at("next")
+      wrong.push("{cursor}A")
+      for at in 1..cursor.size {
+        wrong.extend([copy cursor[..at], "{cursor[..at - 1]}{cursor[at..]}"])
+        if cursor[at - 1] != 'A' { wrong.push("{cursor[..at - 1]}A{cursor[at..]}") }
+      }
+    }
+
+    for bad in wrong {
+      expect is_bad_field(clerk.get("{list}cursor={bad}"), "cursor")
+    }
   })
 }
 
