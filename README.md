@@ -61,6 +61,9 @@ The last four take `member`, and the dates `from` and `to`. `/meetings`, `/votin
 `/decisive-votes` come in pages of `limit` meetings (50, and up to 200): pass a reply's `next` as
 `cursor`. A page of very large meetings can end early, so go on until there's no `next`.
 
+A query name that a route doesn't take gets 400, with that name as `field`. Only `/healthz` ignores
+its query.
+
 | A clerk may | To |
 |-|-|
 | `POST /members`, `PUT /members/:id` | Add a member, or replace their `name` and `terms` (`starts`, and perhaps `ends`) |

@@ -14,6 +14,7 @@ import ./closed
 import ./council_routes
 import ./privacy
 import ./public
+import ./queries
 import ./recording
 import ./state { clerk_role, database }
 
@@ -49,6 +50,7 @@ fn main() {
         http.coded_errors,
         add_routes,
         store: database.upkeep(),
+        order: queries.KnownNamesOnly {},
       )
     })
   }
