@@ -103,6 +103,8 @@
   follow the record as it now stands, and never refuse a write.
 - A stray query name gets `unknown_name`, even if its value is blank, and only the first is named. A
   stranger still gets 401 first, on a route that's for clerks.
+- A cursor is a place among the open meetings, so it works in any of their lists, with any dates. It gets
+  400 at `/closed-sessions`, and so does one of theirs anywhere else.
 - A head clerk can remove ordinary clerks and earlier head clerks, who keep their rights until then.
 - A member is never deleted. One who was added by mistake can be given no terms.
 - Ids are 1 to 40 of a-z, 0-9, - and _. A name, title or reason has up to 1,000 bytes, and a request

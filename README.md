@@ -62,7 +62,8 @@ The last four take `member`, and the dates `from` and `to`. `/meetings`, `/votin
 `cursor`. A page of very large meetings can end early, so go on until there's no `next`.
 
 A query name that a route doesn't take gets 400, with that name as `field`. Only `/healthz` ignores
-its query.
+its query. A `cursor` that's cut short or made up gets 400 too, and a blank one gives the first page. A
+real one still works after a restart, or once its meeting has been removed.
 
 | A clerk may | To |
 |-|-|

@@ -1728,10 +1728,11 @@ test "every list takes its own cursors, and none that's damaged or from the othe
       if id == "a" { break }
 
       cursor = page.text_at("next")
-      wrong.push("{cursor}A")
-      for at in 1..cursor.size {
-        wrong.extend([copy cursor[..at], "{cursor[..at - 1]}{cursor[at..]}"])
-        if cursor[at - 1] != 'A' { wrong.push("{cursor[..at - 1]}A{cursor[at..]}") }
+      wrong.extend(["{cursor}A", "{cursor}="])
+      for at in 0..cursor.size {
+        (head, tail) = (cursor[..at], cursor[at + 1..])
+        wrong.extend(["{head}{tail}", "{head}{Char(cursor[at] + 1)}{tail}"])
+        if at > 0 { wrong.push(head) }
       }
     }
 

@@ -44,10 +44,9 @@ fn Heading.of(id: Id, meeting: Meeting) -> Heading {
 
 data MeetingList is Json { meetings: List<Heading>, next: Text? }
 
-// The latest come first.
 fn list(archive: Archive, paging: Paging) -> MeetingList {
-  meetings = archive.meetings.all_by(it => it.date).reversed()
-  page = meetings.page(paging.cursor, paging.limit, (id, meeting) => Heading.of(id, meeting))
+  page =
+    archive.page(none, none, paging.cursor, paging.limit, (id, meeting) => Heading.of(id, meeting))
   MeetingList { meetings: page.items, next: page.next }
 }
 

@@ -92,8 +92,7 @@ data DecisiveList is Json { meetings: List<CloseVotes>, next: Text? }
 fn decisive_list(council: Council, archive: Archive, query: DecisiveQuery) -> DecisiveList {
   (roster, scope) = (council.roster(), query.scope.value)
   scope.check(roster)
-  meetings = archive.meetings_between(scope.from, scope.to).reversed()
-  page = meetings.page(query.cursor, query.limit, (id, meeting) => {
+  page = archive.page(scope.from, scope.to, query.cursor, query.limit, (id, meeting) => {
     votes = archive.minutes(council, roster, id).votes
       .map(recorded => VoteSummary.of(id, recorded))
       .filter(vote => vote.decisive.any(member => scope.covers(member)))
@@ -144,7 +143,7 @@ fn record_list(council: Council, archive: Archive, query: RecordQuery) -> Record
   wanted = query.position.map(given => error.check_field("position", given, "can't be blank"))
   roster = council.roster()
   Scope { from, to, member }.check(roster)
-  page = archive.meetings_between(from, to).reversed().page(cursor, limit, (id, meeting) => {
+  page = archive.page(from, to, cursor, limit, (id, meeting) => {
     votes = voting_record.votes_of(archive.minutes(council, roster, id), member, wanted)
     if votes.is_empty() { return none }
     some(MemberVotes { id, title: meeting.title, date: meeting.date, votes })
