@@ -133,6 +133,27 @@ test "a head clerk who has left can be shut out of closed sessions" with scenari
   })
 }
 
+// Restarts the server with that name for the head clerk.
+fn is_warned_of(name: Str) -> Bool {
+  since = scenarios.checkpoint()
+  start(["HEAD_CLERK_NAME={name}", "HEAD_CLERK_PASSWORD={name} password"])
+  since.was_logged("no working admin has the admin's name")
+}
+
+test "a restart warns of a used name, unless it's the current head clerk's" with scenarios {
+  with_server(() => {
+    expect add_clerk(log_in("head"), "pat").status() == 201
+    expect not is_warned_of("head") and not is_warned_of("HEAD")
+    expect is_warned_of("pat")
+    expect add_clerk(log_in("pat"), "friend").status() == 403
+
+    expect not is_warned_of("chief")
+    expect add_clerk(log_in("chief"), "friend").status() == 201
+    expect not is_warned_of("chief")
+    expect is_warned_of("head")
+  })
+}
+
 type Staffing = new_head | new_deputy | restart | restart_with_first_name
 type Staffings = List<Staffing> where it.size <= 5
 
