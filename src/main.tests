@@ -192,6 +192,41 @@ test "the latest head clerk can shut out everyone else, and nobody can remove th
   })
 }
 
+test "whoever has come and gone, just the current head's name and new ones start with no warning" (
+  seed: u64,
+) with scenarios {
+  set_time_limit(120s)
+  with_server(() => {
+    var rng = random.new(seed), head: Text = "head", used: List<Text> = ["head"]
+    for place in 0..6 {
+      name = "clerk{place}{draws.one_of(edit rng, ["", "@example.com"])}"
+      match rng.below(3) {
+        0 => {
+          expect not is_warned_of(name)
+          head = name
+          used.push(name)
+        }
+        1 => {
+          expect add_clerk(log_in(head), name).status() == 201
+          used.push(name)
+        }
+        else => {
+          (client, other) = (log_in(head), draws.one_of(edit rng, used))
+          if other != head and client.get("/clerks").contains("\"{other}\"") {
+            expect client.delete(account_path(client, other)).status() == 204
+          }
+        }
+      }
+
+      reader = log_in(head)
+      before = reader.get("/clerks").body
+      again = draws.one_of(edit rng, used)
+      expect is_warned_of(again) == (again != head)
+      expect reader.get("/clerks").body == before
+    }
+  })
+}
+
 test "a new password ends the old sessions, and so does logging out" with scenarios {
   with_server(() => {
     first = log_in("head")
