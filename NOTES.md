@@ -106,6 +106,8 @@
 - A cursor is a place among the open meetings, so it works in any of their lists, with any dates. It gets
   400 at `/closed-sessions`, and so does one of theirs anywhere else.
 - A head clerk can remove ordinary clerks and earlier head clerks, who keep their rights until then.
+- For `HEAD_CLERK_NAME`, a name is used if a clerk has it, or a head clerk ever had it. A removed ordinary
+  clerk's name counts as new, and gets a new account with the password in the settings.
 - A member is never deleted. One who was added by mistake can be given no terms.
 - Ids are 1 to 40 of a-z, 0-9, - and _. A name, title or reason has up to 1,000 bytes, and a request
   64 KiB. There can be 1,000 members with 50 terms each, 1,000 rulebooks with 50 majorities each, and

@@ -11,7 +11,8 @@ decisive, and who tends to agree with whom. Closed sessions are for clerks alone
 
 It listens on `HOST` (127.0.0.1) and `PORT` (8080), and keeps its data in the folder `DATA` (data).
 The head clerk's account is made the first time that its name is given. To replace them, restart
-with a new name and password, and have the new head clerk remove the old one.
+with a new name and password, and have the new head clerk remove the old one. Any used name but the
+current head clerk's logs a warning, and changes nobody's rights.
 
 To try it, in another shell:
 

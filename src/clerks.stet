@@ -1,6 +1,7 @@
 // The clerks' accounts. Nobody else signs in, and nobody signs up by themselves.
 import error
 import json { Json }
+import settings
 import server/account { Password }
 import server/http { Created, Reply, Anyone, NoLimit, Request, Response, SignedIn }
 import server/members
@@ -25,7 +26,18 @@ pub fn add_routes(edit router: http.Router<Text>) {
 // Adds the head clerk whom the settings name, if that name is new. They outrank every earlier one,
 // so that they can remove a predecessor who has left or can't be trusted.
 pub fn appoint_head() {
-  role = database.members().list().items.map(it => it.role + 1).max() else head_clerk_role
+  accounts = database.members()
+  named = accounts.by_name(settings.text("HEAD_CLERK_NAME") else "")
+
+  // Older data can have several with the highest role, and then the latest is the current one.
+  current = accounts.list().items.sorted_by(it => it.role).last()
+
+  // The library warns of a used name unless its account already has the role that's asked for.
+  role = match current {
+    some(head) => if named?.id == head.id { head.role } else { head.role + 1 }
+    none => head_clerk_role
+  }
+
   members.add_admin_from_env("HEAD_CLERK_NAME", "HEAD_CLERK_PASSWORD", database, role)
 }
 

@@ -154,6 +154,20 @@ test "a restart warns of a used name, unless it's the current head clerk's" with
   })
 }
 
+test "a removed ordinary clerk's name counts as new, and gives them nothing back" with scenarios {
+  with_server(() => {
+    head = log_in("head")
+    _ = add_clerk(head, "pat")
+    former = log_in("pat")
+    expect head.delete(account_path(head, "pat")).status() == 204
+
+    start(["HEAD_CLERK_NAME=pat", "HEAD_CLERK_PASSWORD=another password"])
+    expect former.get("/clerks").status() == 401
+    expect anonymous().post("/login", "name=pat&password=pat+password", :form).status() == 401
+    expect head.get("/clerks").json_at("clerks.1.is_head") == "true"
+  })
+}
+
 type Staffing = new_head | new_deputy | restart | restart_with_first_name
 type Staffings = List<Staffing> where it.size <= 5
 
@@ -198,6 +212,7 @@ test "whoever has come and gone, just the current head's name and new ones start
   set_time_limit(120s)
   with_server(() => {
     var rng = random.new(seed), head: Text = "head", used: List<Text> = ["head"]
+    var deputies = List<Text>()
     for place in 0..6 {
       name = "clerk{place}{draws.one_of(edit rng, ["", "@example.com"])}"
       match rng.below(3) {
@@ -209,11 +224,13 @@ test "whoever has come and gone, just the current head's name and new ones start
         1 => {
           expect add_clerk(log_in(head), name).status() == 201
           used.push(name)
+          deputies.push(name)
         }
         else => {
           (client, other) = (log_in(head), draws.one_of(edit rng, used))
           if other != head and client.get("/clerks").contains("\"{other}\"") {
             expect client.delete(account_path(client, other)).status() == 204
+            if deputies.has(other) { used.retain(it => it != other) }
           }
         }
       }
