@@ -1,8 +1,7 @@
 # Notes
 
 ## Open questions about the spec
-- Should every vote in a voting record say whether it `is_presumed`? Its ticket lists a vote's fields
-  without that, but rule 11 needs it. For now, only a vote whose ballot was presumed has the field.
+None.
 
 ## Rules that must always hold
 1. For every vote, yes, no, abstaining, recused and absent add up exactly to those in office.
@@ -116,4 +115,5 @@
   while other writes wait. A move saves all of a meeting's entries
   together, so it can be refused with 413 if they take much more than 40 MB. A closed session is read
   in 1 GiB of memory, which holds the million warnings that one full meeting can give it. With several
-  such meetings, it can get 507.
+  such meetings, it can get 507. So can `/decisive-votes` on very large meetings, even with `limit=1`,
+  as with two of 900 votes that each have 999 decisive members. Ask for dates that hold fewer of them.

@@ -142,6 +142,7 @@ votes. If they came back, post an arrival there, timed between their leaving and
 `of` the `votes_cast`, or of those `present` and able to vote, `not_recused` or `in_office`. A quorum
 is of those in office, and its `recused` members are `counted_if_present`, `not_counted`, or
 `left_out` of both sides of the fraction. A majority with `"roll_call_only":true` demands a roll call.
+A majority of `{"members":2}` needs two yeses, however many say no.
 
 **Results.** A vote is `carried`, `failed`, or `void` for lack of a quorum. Its flags are `no_quorum`,
 `wrongly_declared`, `ballot_not_counted` and `needs_roll_call`. NOTES.md defines the other terms.
