@@ -174,7 +174,8 @@ meaning of the rules about entries and votes.
 - Nobody is decisive in a void vote, in one with a presumed ballot, or in one that they couldn't vote
   in. Who is decisive otherwise is only tested.
 - A vote on several motions counts as a separate vote on each, in the list's order, and all of these
-  rules hold for each.
+  rules hold for each. The one exception is that a member who has stepped out, as above, is recused from
+  each of them, and so absent from none.
 - The floor for a motion, at the time of its vote, matches that vote's roll and quorum. Any other floor
   shows exactly who could vote, was recused or was absent after all the entries up to its time, and
   has a quorum just when a vote would.
@@ -209,11 +210,14 @@ tested, and so is that participation and a voting record include the same ones.
 - Correcting a meeting with `move_entries` moves each of its entries' times as far as the date, and no
   other meeting's. Without it, no entry moves. That the rest of a moved entry stays the same is only
   tested.
+- A write to a member that's saved with no `recount` keeps every outcome of each open meeting that has a
+  vote for which it puts that member in or out of office. That it can't change another meeting's, which
+  vote a refusal names, and that a harmless write is accepted, are only tested.
 
 **Checked on every write:** the limits on members and rulebooks, and that adding, correcting or
 striking an entry, or correcting a meeting, adds no new problem. It's proved that those four are
-refused if they do. Adding a member or correcting their terms has no such check, and can change a past
-vote's outcome. A correction to terms can also leave a meeting with problems.
+refused if they do. A correction to a member's terms has no such check, and can leave a meeting with
+problems.
 
 **Only tested, against a plain model** (src/model.tests), with random terms, rulebooks, agendas and
 corrections:
@@ -221,11 +225,13 @@ corrections:
 - Reading an entry's time, exactly which problems a meeting has, and the `needed` and `counted`
   numbers.
 - That a presumed ballot causes no problem, the order of flags, and which refusal a vote on several
-  motions gets. That such a vote matches separate ones in every detail is also tested directly.
+  motions gets. That such a vote matches separate ones in every detail, unless someone has stepped out,
+  is also tested directly.
 - A closed session's warnings, and their order.
 - The reports' other totals, including how often two members agree, their percentages and order, and
   the JSON.
 
 **Only tested, by examples and simulations:** sign-in and who may read a closed session, paging,
-reading a rulebook's fractions, which votes and queries get 400, the limit on entries, clerks who write
-at the same time, and that acknowledged entries survive crashes and disk faults.
+reading a rulebook's fractions, which votes, query names and cursors get 400, versions and that a stale
+one changes nothing, the warning about the head clerk's name, the limit on entries, clerks who write at
+the same time, and that acknowledged entries survive crashes and disk faults.

@@ -88,6 +88,10 @@ pub fn Archive.entries_of(self, id: Id) -> List<NumberedEntry> {
 }
 
 pub fn Archive.has_vote_when(self, id: Id, test: fn(Moment) -> Bool) -> Bool {
+  claim every number: Int {
+    if @entries.row((id, number)) is some(:vote(ballots)) and test(ballots.at) { result }
+  }
+
   for row in @entries.all().under(id) {
     if row.read(entry => entry is :vote(ballots) and test(ballots.at)) { return true }
   }

@@ -2,7 +2,7 @@
 // works the same things out in one pass, and is proved to agree with it.
 //
 // A `past` is the entries that have taken effect so far, in order. A vote on several motions is
-// there as a separate vote on each.
+// there as a separate vote on each, and each of its results keeps the whole list.
 import ./council { Member, Roster }
 import ./entries { Ballots, Entry, Motion, NumberedEntry }
 import ./names { Id }
@@ -58,6 +58,8 @@ pub spec fn has_recusal(past: [Entry], member: Id, id: Id) -> Bool {
 
 // The motion, the one that it concerns, the one that that concerns, and so on.
 pub spec fn lineage(past: [Entry], id: Id) -> [Id] {
+  claim if motion_named(past, id) is none { result.is_empty() }
+
   last = past.last() else return []
   earlier = past[..past.size - 1]
   if last is :motion(motion) and motion.motion == id {

@@ -42,6 +42,10 @@ spec fn RecordedVote.adds_up(self, roster: Roster) -> Bool {
   yes + no + abstaining + recused + absent == roster.count((_, member) => member.is_in_office(@at))
 }
 
+spec fn RecordedVote.comes_from(self, number: Int, entry: Entry) -> Bool {
+  @number == number and entry is :vote(ballots) and @together == (ballots.motions else [])
+}
+
 type Business { motion: Motion, recused: Set<Id> = Set(), voted_at: Moment? = none }
 
 // Whether they're in office at its vote, or if it has none, while it's waiting for one.
@@ -99,6 +103,10 @@ pub fn Minutes.of(roster: Roster, rules: Rulebook, take entries: List<NumberedEn
     (old entries).any(it => it.entry.is_vote(recorded.motion.motion, recorded.at))
   }
 
+  claim every recorded in result.votes {
+    (old entries).any(it => recorded.comes_from(it.number, it.entry))
+  }
+
   // Whatever the entries say, every member in office is counted once.
   claim every recorded in result.votes { recorded.adds_up(roster) }
 
@@ -136,6 +144,10 @@ fn Minutes.apply(edit self, roster: Roster, rules: Rulebook, number: Int, entry:
   claim @past == history.followed_by(old @past, history.separately(entry), rules)
   claim if are_results_of(old @votes, roster, rules, old @past) {
     are_results_of(@votes, roster, rules, @past)
+  }
+
+  claim every recorded in @votes {
+    (old @votes).any(it => identical(it, recorded)) or recorded.comes_from(number, entry)
   }
 
   claim if every recorded in old @votes { recorded.adds_up(roster) } {
@@ -215,6 +227,9 @@ fn Minutes.add_votes(edit self, roster: Roster, rules: Rulebook, number: Int, ba
   var found = Set<Problem>()
   for place, motion in ballots.motion_ids() {
     invariant @past == history.followed_by(old @past, votes[..place], rules)
+    invariant every member: Id {
+      stepped_out.has(member) == history.has_stepped_out(@past, member, ballots.motions else [])
+    }
 
     @add_vote(roster, rules, number, ballots, motion, stepped_out, edit found) catch reason {
       found.add(Problem { entry: number, reason })
@@ -227,8 +242,16 @@ fn Minutes.add_votes(edit self, roster: Roster, rules: Rulebook, number: Int, ba
 // Nobody can leave the room for just one of a vote's motions, so these members are recused from
 // them all.
 fn Minutes.stepped_out(self, motions: [Id]) -> Set<Id> {
+  claim every member: Id {
+    result.has(member) == history.has_stepped_out(@past, member, motions)
+  }
+
   var members = Set<Id>()
-  for id in motions {
+  for place, id in motions {
+    invariant every member: Id {
+      members.has(member) == motions[..place].any(done => history.is_recused(@past, member, done))
+    }
+
     if @agenda.has(id) { members.add_all(@recused_from(id)) }
   }
 
@@ -246,6 +269,10 @@ fn Minutes.add_vote(
   stepped_out: Set<Id>,
   edit found: Set<Problem>,
 ) {
+  proved require every member: Id {
+    stepped_out.has(member) == history.has_stepped_out(@past, member, ballots.motions else [])
+  }
+
   spec alone = history.alone(ballots, id)
   claim succeeds == history.awaits_vote(old @past, id)
   claim @past == if succeeds { old @past + [Entry.vote(alone)] } else { old @past }
@@ -253,6 +280,7 @@ fn Minutes.add_vote(
   claim if succeeds {
     @votes.last() is some(recorded)
       and identical(@votes, old @votes + [recorded])
+      and recorded.comes_from(number, :vote(ballots))
       and true_votes.is_result_of(recorded, alone, roster, rules, old @past)
       and recorded.adds_up(roster)
   }
