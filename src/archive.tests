@@ -1,6 +1,4 @@
-import ./samples { arrive, calendar, leave, minute, poll, propose, recuse }
-
-fn day(count: Int) -> Date { time.date(minute(count * 1_440)) }
+import ./samples { arrive, calendar, day, leave, poll, propose, recuse }
 
 // Holds the meeting "may". The entries are stored unchecked, as an earlier version may have left
 // them.

@@ -9,7 +9,7 @@ import server/two_worlds
 import ./draws
 import ./entries { Entry }
 import ./model_clerk { ModelClerk }
-import ./samples { arrive, calendar, leave, poll, propose, recuse, unversioned }
+import ./samples { arrive, at, calendar, jan_5, leave, poll, propose, recuse, unversioned }
 
 fn with_server(scene: fn()) {
   settings = ["HEAD_CLERK_NAME=head", "HEAD_CLERK_PASSWORD=head password"]
@@ -21,7 +21,7 @@ fn log_in(name: Str) -> TestClient {
     .with_login(anonymous().post("/login", "name={name}&password={name}+password", :form))
 }
 
-fn add_member(clerk: TestClient, id: Str, since: Str = "1970-01-01") -> Reply {
+fn add_member(clerk: TestClient, id: Str, since: Str = "2026-01-01") -> Reply {
   terms = `[{"starts":"SINCET00:00:00Z"}]`.replace("SINCE", since)
   clerk.post("/members", "\{\"id\":\"{id}\",\"name\":\"Councillor {id}\",\"terms\":{terms}}")
 }
@@ -256,16 +256,15 @@ test "a new password ends the old sessions, and so does logging out" with scenar
   })
 }
 
-// Adds five members and the rulebook "usual", and returns the head clerk.
-fn set_up_council(since: Str = "1970-01-01") -> TestClient {
+// Adds five members, in office from 2026, and the rulebook "usual", and returns the head clerk.
+fn set_up_council() -> TestClient {
   clerk = log_in("head")
-  for id in ["ann", "bo", "cy", "di", "eve"] { expect add_member(clerk, id, since).status() == 201 }
+  for id in ["ann", "bo", "cy", "di", "eve"] { expect add_member(clerk, id).status() == 201 }
   expect add_rulebook(clerk, "usual").status() == 201
   clerk
 }
 
-// The samples' times are all on the default date.
-fn meeting_body(id: Str, rulebook: Str = "usual", date: Str = "1970-01-01") -> Text {
+fn meeting_body(id: Str, rulebook: Str = "usual", date: Str = jan_5) -> Text {
   json.object()
     .put("id", id)
     .put("title", "Meeting {id}")
@@ -274,8 +273,8 @@ fn meeting_body(id: Str, rulebook: Str = "usual", date: Str = "1970-01-01") -> T
     .finish()
 }
 
-// Adds the meeting at this path, such as /meetings/may, and then its entries.
-fn record(clerk: TestClient, path: Str, entries: [Entry], date: Str = "1970-01-01") {
+// Adds the meeting at this path, such as /meetings/jan, and then its entries.
+fn record(clerk: TestClient, path: Str, entries: [Entry], date: Str = jan_5) {
   (list, id) = path.cut_last('/')
   body = meeting_body(id else panic("the path has an id"), date: date)
   expect clerk.post(list, body).status() == 201
@@ -291,72 +290,74 @@ fn add_entries(clerk: TestClient, path: Str, entries: [Entry]) {
 test "a meeting needs a free id and a rulebook" with scenarios {
   with_server(() => {
     clerk = set_up_council()
-    expect anonymous().post("/meetings", meeting_body("may")).status() == 401
-    expect clerk.post("/meetings", meeting_body("may", "odd")).text_at("error")
+    expect anonymous().post("/meetings", meeting_body("jan")).status() == 401
+    expect clerk.post("/meetings", meeting_body("jan", "odd")).text_at("error")
       == "unknown_rulebook"
-    expect clerk.post("/meetings", meeting_body("may")).status() == 201
-    expect clerk.post("/meetings", meeting_body("may")).text_at("error") == "id_taken"
+    expect clerk.post("/meetings", meeting_body("jan")).status() == 201
+    expect clerk.post("/meetings", meeting_body("jan")).text_at("error") == "id_taken"
   })
 }
 
 test "an entry that can't have happened is refused, and leaves nothing behind" with scenarios {
   with_server(() => {
     clerk = set_up_council()
-    record(clerk, "/meetings/may", [
-      arrive(0, "ann bo cy"),
-      propose(1, "a"),
-      poll(5, "a", "ann bo"),
+    record(clerk, "/meetings/jan", [
+      arrive(at(19, 0), "ann bo cy"),
+      propose(at(19, 1), "a"),
+      poll(at(19, 5), "a", "ann bo"),
     ])
-    path = "/meetings/may/entries"
+    path = "/meetings/jan/entries"
 
     // This would put Bo out of the room for a vote that he took part in.
-    refused = clerk.post(path, json.encode(leave(2, "bo")))
+    refused = clerk.post(path, json.encode(leave(at(19, 2), "bo")))
     expect refused.status() == 409 and refused.text_at("error") == "not_present"
     expect refused.int_at("entry") == 3 and refused.text_at("member") == "bo"
 
-    expect clerk.post(path, json.encode(recuse(2, "a", "ann"))).text_at("error") == "recused"
-    expect clerk.post(path, json.encode(leave(3 * 1440, "bo"))).text_at("error")
+    expect clerk.post(path, json.encode(recuse(at(19, 2), "a", "ann"))).text_at("error")
+      == "recused"
+    expect clerk.post(path, json.encode(leave(at(0, 0, on: "2027-01-08"), "bo"))).text_at("error")
       == "far_from_meeting"
-    expect clerk.post("/meetings/june/entries", json.encode(leave(2, "cy"))).status() == 404
-    expect anonymous().post(path, json.encode(leave(2, "cy"))).status() == 401
-    expect clerk.post(path, json.encode(leave(3 * 1440 - 1, "bo"))).int_at("number") == 4
+    expect clerk.post("/meetings/feb/entries", json.encode(leave(at(19, 2), "cy"))).status() == 404
+    expect anonymous().post(path, json.encode(leave(at(19, 2), "cy"))).status() == 401
+    expect clerk.post(path, json.encode(leave(at(23, 59, on: "2027-01-07"), "bo"))).int_at("number")
+      == 4
   })
 }
 
 test "the public reads a vote's tally, outcome, flags and roll" with scenarios {
   with_server(() => {
     clerk = set_up_council()
-    record(clerk, "/meetings/may", [
-      arrive(0, "ann bo cy di"),
-      propose(1, "park"),
-      recuse(2, "park", "di"),
-      poll(3, "park", "ann bo", "cy"),
-      leave(4, "cy di"),
-      propose(5, "levy", majority: "two-thirds"),
+    record(clerk, "/meetings/jan", [
+      arrive(at(19, 0), "ann bo cy di"),
+      propose(at(19, 1), "park"),
+      recuse(at(19, 2), "park", "di"),
+      poll(at(19, 3), "park", "ann bo", "cy"),
+      leave(at(19, 4), "cy di"),
+      propose(at(19, 5), "levy", majority: "two-thirds"),
     ])
 
-    late_vote = `{"type":"vote","at":"1970-01-01T01:06:00+01:00","motion":"levy",`
+    late_vote = `{"type":"vote","at":"2027-01-05T20:06:00+01:00","motion":"levy",`
       + `"yes":["ann"],"abstaining":["bo"],"declared":"carried"}`
-    expect clerk.post("/meetings/may/entries", late_vote).status() == 201
+    expect clerk.post("/meetings/jan/entries", late_vote).status() == 201
 
-    meeting = anonymous().get("/meetings/may")
-    expect meeting.text_at("title") == "Meeting may" and meeting.json_at("problems") == "[]"
+    meeting = anonymous().get("/meetings/jan")
+    expect meeting.text_at("title") == "Meeting jan" and meeting.json_at("problems") == "[]"
     expect meeting.json_at("votes.0")
-      == `{"meeting":"may","motion":"park","title":"On park","at":"1970-01-01T00:03:00.000Z",`
+      == `{"meeting":"jan","motion":"park","title":"On park","at":"2027-01-05T19:03:00.000Z",`
         + `"method":"roll_call","outcome":"carried","flags":[],`
         + `"tally":{"yes":2,"no":1,"abstaining":0,"recused":1,"absent":1},"presumed":0,`
         + `"quorum":{"needed":3,"counted":3},"majority":{"needed":2,"counted":2},`
         + `"decisive":["ann","bo"]}`
 
-    levy = anonymous().get("/meetings/may/votes/levy")
+    levy = anonymous().get("/meetings/jan/votes/levy")
     expect levy.text_at("outcome") == "void" and levy.text_at("declared") == "carried"
     expect levy.json_at("flags") == `["no_quorum","wrongly_declared"]`
     expect levy.json_at("majority") == `{"needed":4,"counted":1}`
     expect levy.json_at("roll.1")
       == `{"member":"bo","position":"abstaining","is_present":true,"is_presumed":false}`
 
-    expect anonymous().get("/meetings/may/entries").text_at("entries.2.entry.type") == "recusal"
-    for path in ["may/votes/other", "june", "june/entries"] {
+    expect anonymous().get("/meetings/jan/entries").text_at("entries.2.entry.type") == "recusal"
+    for path in ["jan/votes/other", "feb", "feb/entries"] {
       expect anonymous().get("/meetings/{path}").status() == 404
     }
   })
@@ -379,30 +380,40 @@ test "meetings are listed in pages, with the latest first" with scenarios {
 test "new rules don't change an earlier vote" with scenarios {
   with_server(() => {
     clerk = set_up_council()
-    record(clerk, "/meetings/may", [arrive(0, "ann bo cy"), propose(1, "a"), poll(2, "a", "ann")])
+    record(clerk, "/meetings/jan", [
+      arrive(at(19, 0), "ann bo cy"),
+      propose(at(19, 1), "a"),
+      poll(at(19, 2), "a", "ann"),
+    ])
     expect add_rulebook(clerk, "very-strict", `{"members":5}`).status() == 201
-    expect anonymous().get("/meetings/may/votes/a").text_at("outcome") == "carried"
+    expect anonymous().get("/meetings/jan/votes/a").text_at("outcome") == "carried"
   })
 }
 
 test "a clerk corrects and strikes entries, as long as the rest still make sense" with scenarios {
   with_server(() => {
     clerk = set_up_council()
-    record(clerk, "/meetings/may", [arrive(0, "ann bo cy"), propose(0, "a"), poll(0, "a", "ann")])
-    path = "/meetings/may/entries"
+    record(clerk, "/meetings/jan", [
+      arrive(at(19, 0), "ann bo cy"),
+      propose(at(19, 0), "a"),
+      poll(at(19, 0), "a", "ann"),
+    ])
+    path = "/meetings/jan/entries"
 
     // The corrected arrival keeps its place before the vote, which has the same time.
-    expect clerk.put("{path}/1", json.encode(arrive(0, "ann bo"))).status() == 204
-    expect anonymous().get("/meetings/may/votes/a").text_at("outcome") == "void"
+    expect clerk.put("{path}/1", json.encode(arrive(at(19, 0), "ann bo"))).status() == 204
+    expect anonymous().get("/meetings/jan/votes/a").text_at("outcome") == "void"
 
-    expect clerk.put("{path}/1", json.encode(arrive(0, "bo"))).text_at("error") == "not_present"
-    expect clerk.put("{path}/1", json.encode(arrive(9_999, "ann"))).status() == 400
-    expect clerk.put("{path}/4", json.encode(arrive(0, "bo"))).status() == 404
+    expect clerk.put("{path}/1", json.encode(arrive(at(19, 0), "bo"))).text_at("error")
+      == "not_present"
+    expect clerk.put("{path}/1", json.encode(arrive(at(19, 0, on: "2027-01-12"), "ann"))).status()
+      == 400
+    expect clerk.put("{path}/4", json.encode(arrive(at(19, 0), "bo"))).status() == 404
     expect clerk.delete("{path}/2").text_at("error") == "unknown_motion"
     expect clerk.delete("{path}/3").status() == 204
     expect clerk.delete("{path}/3").status() == 404
-    expect anonymous().get("/meetings/may/votes/a").status() == 404
-    expect clerk.post(path, json.encode(poll(1, "a", "bo"))).int_at("number") == 4
+    expect anonymous().get("/meetings/jan/votes/a").status() == 404
+    expect clerk.post(path, json.encode(poll(at(19, 1), "a", "bo"))).int_at("number") == 4
   })
 }
 
@@ -410,21 +421,25 @@ test "a clerk corrects a meeting, and can remove it once it's empty" with scenar
   with_server(() => {
     clerk = set_up_council()
     _ = add_rulebook(clerk, "strict", `{"members":5}`)
-    record(clerk, "/meetings/may", [arrive(0, "ann bo cy"), propose(1, "a"), poll(2, "a", "ann")])
-    details = `{"title":"Special meeting","date":"1970-01-02","rulebook":"strict"}`
-    expect clerk.put("/meetings/may", details.replace("strict", "odd")).status() == 400
-    expect clerk.put("/meetings/may", details).status() == 204
-    meeting = anonymous().get("/meetings/may")
-    expect meeting.text_at("title") == "Special meeting" and meeting.text_at("date") == "1970-01-02"
+    record(clerk, "/meetings/jan", [
+      arrive(at(19, 0), "ann bo cy"),
+      propose(at(19, 1), "a"),
+      poll(at(19, 2), "a", "ann"),
+    ])
+    details = `{"title":"Special meeting","date":"2027-01-06","rulebook":"strict"}`
+    expect clerk.put("/meetings/jan", details.replace("strict", "odd")).status() == 400
+    expect clerk.put("/meetings/jan", details).status() == 204
+    meeting = anonymous().get("/meetings/jan")
+    expect meeting.text_at("title") == "Special meeting" and meeting.text_at("date") == "2027-01-06"
     expect meeting.text_at("votes.0.outcome") == "void"
 
-    expect clerk.delete("/meetings/may").text_at("error") == "has_entries"
+    expect clerk.delete("/meetings/jan").text_at("error") == "has_entries"
     for number in [3, 2, 1] {
-      expect clerk.delete("/meetings/may/entries/{number}").status() == 204
+      expect clerk.delete("/meetings/jan/entries/{number}").status() == 204
     }
 
-    expect clerk.delete("/meetings/may").status() == 204
-    expect clerk.delete("/meetings/may").status() == 404
+    expect clerk.delete("/meetings/jan").status() == 204
+    expect clerk.delete("/meetings/jan").status() == 404
   })
 }
 
@@ -432,33 +447,39 @@ test "a corrected term recounts past votes, and shows the ballots that it sets a
     with scenarios {
   with_server(() => {
     clerk = set_up_council()
-    record(clerk, "/meetings/may", [
-      arrive(0, "ann bo cy di"),
-      propose(1, "a"),
-      poll(2, "a", "ann bo", "cy"),
+    record(clerk, "/meetings/jan", [
+      arrive(at(19, 0), "ann bo cy di"),
+      propose(at(19, 1), "a"),
+      poll(at(19, 2), "a", "ann bo", "cy"),
     ])
 
-    term = `{"starts":"1970-01-01T00:00:00Z","ends":"1970-01-01T00:02:00Z"}`
+    term = `{"starts":"2027-01-05T19:00:00Z","ends":"2027-01-05T19:02:00Z"}`
     details = `{"name":"Bo","recount":true,"terms":[` + term + "]}"
     expect clerk.put("/members/bo", details).status() == 204
-    meeting = anonymous().get("/meetings/may")
+    meeting = anonymous().get("/meetings/jan")
     expect meeting.json_at("problems") == `[{"entry":3,"reason":"not_in_office","member":"bo"}]`
     expect meeting.json_at("votes.0.tally")
       == `{"yes":1,"no":1,"abstaining":1,"recused":0,"absent":1}`
     expect meeting.json_at("votes.0.flags") == `["ballot_not_counted"]`
 
     // The clerk can still add to the meeting, and mend it.
-    expect clerk.post("/meetings/may/entries", json.encode(leave(3, "di"))).status() == 201
-    expect clerk.put("/meetings/may/entries/3", json.encode(poll(2, "a", "ann"))).status() == 204
-    expect anonymous().get("/meetings/may").json_at("problems") == "[]"
+    expect clerk.post("/meetings/jan/entries", json.encode(leave(at(19, 3), "di"))).status() == 201
+    expect clerk.put("/meetings/jan/entries/3", json.encode(poll(at(19, 2), "a", "ann"))).status()
+      == 204
+    expect anonymous().get("/meetings/jan").json_at("problems") == "[]"
   })
 }
 
 test "the public sees who could vote at any moment, and whether they made a quorum" with scenarios {
   with_server(() => {
-    entries = [arrive(1, "ann bo cy"), propose(2, "a"), recuse(3, "a", "cy"), leave(4, "bo")]
-    record(set_up_council(), "/meetings/may", entries)
-    path = "/meetings/may/floor?at=1970-01-01T00"
+    entries = [
+      arrive(at(19, 1), "ann bo cy"),
+      propose(at(19, 2), "a"),
+      recuse(at(19, 3), "a", "cy"),
+      leave(at(19, 4), "bo"),
+    ]
+    record(set_up_council(), "/meetings/jan", entries)
+    path = "/meetings/jan/floor?at=2027-01-05T19"
 
     expect anonymous().get("{path}:00:59Z").json_at("can_vote") == "[]"
     expect anonymous().get("{path}:02:00Z&motion=a").json_at("has_quorum") == "true"
@@ -472,7 +493,7 @@ test "the public sees who could vote at any moment, and whether they made a quor
 }
 
 // Adds a rulebook whose one majority is more than half of `base`, and whose quorum is more than
-// half of the seats. Then it asks to move the meeting "may" to that rulebook.
+// half of the seats. Then it asks to move the meeting "jan" to that rulebook.
 fn move_to_new_rules(
   clerk: TestClient,
   recused: Str,
@@ -483,7 +504,7 @@ fn move_to_new_rules(
     + `"majorities":{"NAME":{"needs":{"more_than":"1/2"},"of":"BASE"}}}`
   filled_in = body.replace("RECUSED", recused).replace("NAME", majority).replace("BASE", base)
   expect clerk.post("/rulebooks", filled_in).status() == 201
-  clerk.put("/meetings/may", `{"title":"May","date":"1970-01-01","rulebook":"new"}`)
+  clerk.put("/meetings/jan", `{"title":"January","date":"2027-01-05","rulebook":"new"}`)
 }
 
 test "a vote and the floor both treat a recusal as the meeting's quorum says" with scenarios {
@@ -495,18 +516,18 @@ test "a vote and the floor both treat a recusal as the meeting's quorum says" wi
 
   with_server(() => {
     clerk = set_up_council()
-    record(clerk, "/meetings/may", [
-      arrive(0, "ann bo cy"),
-      propose(1, "a"),
-      recuse(1, "a", "cy"),
-      recuse(1, "a", "di"),
-      poll(2, "a", "ann bo"),
+    record(clerk, "/meetings/jan", [
+      arrive(at(19, 0), "ann bo cy"),
+      propose(at(19, 1), "a"),
+      recuse(at(19, 1), "a", "cy"),
+      recuse(at(19, 1), "a", "di"),
+      poll(at(19, 2), "a", "ann bo"),
     ])
 
     expect move_to_new_rules(clerk, recused, "votes_cast").status() == 204
-    vote = anonymous().get("/meetings/may/votes/a")
+    vote = anonymous().get("/meetings/jan/votes/a")
     expect vote.json_at("quorum") == quorum and vote.text_at("outcome") == outcome
-    floor = anonymous().get("/meetings/may/floor?at=1970-01-01T00:02:00Z&motion=a")
+    floor = anonymous().get("/meetings/jan/floor?at=2027-01-05T19:02:00Z&motion=a")
     expect floor.json_at("quorum") == quorum
     expect floor.json_at("has_quorum") == "{outcome != "void"}"
   })
@@ -517,16 +538,16 @@ test "a vote's majority is a share of what the meeting's rulebook says" with sce
   with_server(() => {
     clerk = set_up_council()
     for id in ["fay", "gus"] { expect add_member(clerk, id).status() == 201 }
-    record(clerk, "/meetings/may", [
-      arrive(0, "ann bo cy di"),
-      propose(1, "a"),
-      recuse(1, "a", "di"),
-      recuse(1, "a", "eve"),
-      poll(2, "a", "ann"),
+    record(clerk, "/meetings/jan", [
+      arrive(at(19, 0), "ann bo cy di"),
+      propose(at(19, 1), "a"),
+      recuse(at(19, 1), "a", "di"),
+      recuse(at(19, 1), "a", "eve"),
+      poll(at(19, 2), "a", "ann"),
     ])
 
     expect move_to_new_rules(clerk, "left_out", base).status() == 204
-    vote = anonymous().get("/meetings/may/votes/a")
+    vote = anonymous().get("/meetings/jan/votes/a")
     expect vote.int_at("majority.needed") == needed
     expect vote.text_at("outcome") == if needed == 1 { "carried" } else { "failed" }
   })
@@ -535,33 +556,37 @@ test "a vote's majority is a share of what the meeting's rulebook says" with sce
 test "a meeting can't move to a rulebook that lacks one of its majorities" with scenarios {
   with_server(() => {
     clerk = set_up_council()
-    record(clerk, "/meetings/may", [arrive(0, "ann bo cy"), propose(1, "a"), poll(2, "a", "ann")])
-    before = anonymous().get("/meetings/may").body
+    record(clerk, "/meetings/jan", [
+      arrive(at(19, 0), "ann bo cy"),
+      propose(at(19, 1), "a"),
+      poll(at(19, 2), "a", "ann"),
+    ])
+    before = anonymous().get("/meetings/jan").body
 
     refused = move_to_new_rules(clerk, "not_counted", "votes_cast", majority: "special")
     expect refused.status() == 409 and refused.text_at("error") == "unknown_majority"
-    expect anonymous().get("/meetings/may").body == before
+    expect anonymous().get("/meetings/jan").body == before
   })
 }
 
 // Two meetings, a day apart. Eve comes to neither.
 fn record_two_meetings(clerk: TestClient) {
   record(clerk, "/meetings/first", [
-    arrive(0, "ann bo cy di"),
-    propose(1, "park"),
-    recuse(1, "park", "di"),
-    poll(2, "park", "ann bo", "cy"),
-    propose(3, "thanks"),
-    poll(4, "thanks", "ann bo cy di"),
+    arrive(at(19, 0), "ann bo cy di"),
+    propose(at(19, 1), "park"),
+    recuse(at(19, 1), "park", "di"),
+    poll(at(19, 2), "park", "ann bo", "cy"),
+    propose(at(19, 3), "thanks"),
+    poll(at(19, 4), "thanks", "ann bo cy di"),
   ])
 
   record(clerk, "/meetings/second", [
-    arrive(1_440, "ann bo cy di"),
-    propose(1_441, "levy"),
-    poll(1_442, "levy", "ann", "bo cy di"),
+    arrive(at(19, 0, on: "2027-01-06"), "ann bo cy di"),
+    propose(at(19, 1, on: "2027-01-06"), "levy"),
+    poll(at(19, 2, on: "2027-01-06"), "levy", "ann", "bo cy di"),
   ])
 
-  details = `{"title":"Second","date":"1970-01-02","rulebook":"usual"}`
+  details = `{"title":"Second","date":"2027-01-06","rulebook":"usual"}`
   expect clerk.put("/meetings/second", details).status() == 204
 }
 
@@ -575,12 +600,12 @@ test "the public reads each member's participation, over any period" with scenar
         + `"votes":{"yes":1,"no":1,"abstaining":0,"recused":1,"absent":0},`
         + `"presumed":{"yes":0,"no":0},"percent_present":100.0,"decisive":0}]`
 
-    for (period, absences) in [("", 3), ("from=1970-01-02", 1), ("to=1970-01-01", 2)] {
+    for (period, absences) in [("", 3), ("from=2027-01-06", 1), ("to=2027-01-05", 2)] {
       expect anonymous().get("/participation?{period}").int_at("members.4.votes.absent") == absences
     }
 
     expect anonymous().get("/participation?member=zed").status() == 404
-    expect anonymous().get("/participation?from=1970-01-02&to=1970-01-01").status() == 400
+    expect anonymous().get("/participation?from=2027-01-06&to=2027-01-05").status() == 400
   })
 }
 
@@ -589,9 +614,9 @@ test "the public finds the votes in which one member was decisive" with scenario
     clerk = set_up_council()
     record_two_meetings(clerk)
     record(clerk, "/meetings/tied", [
-      arrive(0, "ann cy di"),
-      propose(1, "a"),
-      poll(2, "a", "ann", "cy"),
+      arrive(at(19, 0), "ann cy di"),
+      propose(at(19, 1), "a"),
+      poll(at(19, 2), "a", "ann", "cy"),
     ])
 
     first = anonymous().get("/decisive-votes?limit=1")
@@ -602,7 +627,7 @@ test "the public finds the votes in which one member was decisive" with scenario
 
     expect anonymous().get("/decisive-votes?member=bo").text_at("meetings.0.id") == "first"
     expect anonymous().get("/decisive-votes?member=eve").json_at("meetings") == "[]"
-    expect anonymous().get("/decisive-votes?from=1970-01-02").json_at("meetings") == "[]"
+    expect anonymous().get("/decisive-votes?from=2027-01-06").json_at("meetings") == "[]"
   })
 }
 
@@ -618,24 +643,21 @@ test "the public sees which members tend to agree on contested questions" with s
       == `[{"members":["bo","cy"],"agreed":1,"disagreed":1,"percent_agreed":50.0},`
         + `{"members":["ann","cy"],"agreed":0,"disagreed":2,"percent_agreed":0.0}]`
     expect anonymous().get("/agreement?member=bo").int_at("pairs.size") == 3
-    expect anonymous().get("/agreement?to=1970-01-01").int_at("matching_pairs") == 3
+    expect anonymous().get("/agreement?to=2027-01-05").int_at("matching_pairs") == 3
   })
 }
 
-// A time of day on 2027-01-05, in the samples' minutes.
-fn jan_5(hour: Int, minute: Int) -> Int { (20_823 * 24 + hour) * 60 + minute }
-
 // An open meeting with one vote, and before that vote a closed session, which Cy leaves.
 fn record_january() -> TestClient {
-  clerk = set_up_council(since: "2025-01-01")
-  opening = [arrive(jan_5(19, 0), "ann bo cy"), propose(jan_5(20, 10), "park")]
-  record(clerk, "/meetings/jan", opening, "2027-01-05")
+  clerk = set_up_council()
+  opening = [arrive(at(19, 0), "ann bo cy"), propose(at(20, 10), "park")]
+  record(clerk, "/meetings/jan", opening)
   vote = `{"type":"vote","at":"2027-01-05T20:15:00Z","motion":"park","yes":["ann","bo"],`
     + `"declared":"carried"}`
   expect clerk.post("/meetings/jan/entries", vote).status() == 201
 
-  session = [arrive(jan_5(19, 30), "ann bo cy"), leave(jan_5(19, 45), "cy")]
-  record(clerk, "/closed-sessions/c", session, "2027-01-05")
+  session = [arrive(at(19, 30), "ann bo cy"), leave(at(19, 45), "cy")]
+  record(clerk, "/closed-sessions/c", session)
   clerk
 }
 
@@ -654,7 +676,7 @@ test "a clerk is warned of a vote that counts someone who left a closed session"
       and meeting.json_at("votes.0.flags") == "[]"
     expect not meeting.contains("warnings")
 
-    add_entries(clerk, "/meetings/jan", [leave(jan_5(19, 45), "cy")])
+    add_entries(clerk, "/meetings/jan", [leave(at(19, 45), "cy")])
     expect warnings_of_c(clerk) == "[]"
     vote = anonymous().get("/meetings/jan/votes/park")
     expect vote.text_at("outcome") == "void"
@@ -665,10 +687,10 @@ test "a clerk is warned of a vote that counts someone who left a closed session"
 test "a ballot or a roll call shows that a member came back from a closed session" with scenarios {
   with_server(() => {
     clerk = record_january()
-    add_entries(clerk, "/closed-sessions/c", [leave(jan_5(20, 0), "ann bo")])
+    add_entries(clerk, "/closed-sessions/c", [leave(at(20, 0), "ann bo")])
     expect warnings_of_c(clerk) == "[{cy_at_park}]"
 
-    add_entries(clerk, "/meetings/jan", [arrive(jan_5(20, 0), "cy")])
+    add_entries(clerk, "/meetings/jan", [arrive(at(20, 0), "cy")])
     expect warnings_of_c(clerk) == "[]"
     expect anonymous().get("/meetings/jan/votes/park").text_at("outcome") == "carried"
   })
@@ -678,12 +700,12 @@ test "a member's warnings end with the first vote that names them" with scenario
   with_server(() => {
     clerk = record_january()
     add_entries(clerk, "/meetings/jan", [
-      propose(jan_5(20, 16), "road"),
-      propose(jan_5(20, 16), "pool"),
-      propose(jan_5(20, 16), "zoo"),
-      poll(jan_5(20, 20), "road", "ann"),
-      poll(jan_5(20, 25), "pool", "ann", "cy"),
-      poll(jan_5(20, 30), "zoo", "ann"),
+      propose(at(20, 16), "road"),
+      propose(at(20, 16), "pool"),
+      propose(at(20, 16), "zoo"),
+      poll(at(20, 20), "road", "ann"),
+      poll(at(20, 25), "pool", "ann", "cy"),
+      poll(at(20, 30), "zoo", "ann"),
     ])
 
     expect warnings_of_c(clerk) == "[{cy_at_park},{cy_at_park.replace("park", "road")}]"
@@ -694,18 +716,13 @@ test "the floor at a vote still has someone who voted and left in the same minut
   path = each("/meetings/jan", "/closed-sessions/alike")
   with_server(() => {
     clerk = record_january()
-    record(
-      clerk,
-      "/closed-sessions/alike",
-      entries: [
-        arrive(jan_5(19, 0), "ann bo cy"),
-        propose(jan_5(20, 10), "park"),
-        poll(jan_5(20, 15), "park", "ann bo"),
-      ],
-      date: "2027-01-05",
-    )
+    record(clerk, "/closed-sessions/alike", [
+      arrive(at(19, 0), "ann bo cy"),
+      propose(at(20, 10), "park"),
+      poll(at(20, 15), "park", "ann bo"),
+    ])
 
-    add_entries(clerk, path, [leave(jan_5(20, 15), "bo")])
+    add_entries(clerk, path, [leave(at(20, 15), "bo")])
     expect clerk.get("{path}/floor?at=2027-01-05T20:15:00Z&motion=park").body
       == `{"can_vote":["ann","bo","cy"],"recused":[],"absent":["di","eve"],`
         + `"quorum":{"needed":3,"counted":3},"has_quorum":true}`
@@ -788,12 +805,15 @@ test "a meeting can't move its entries off either end of the calendar" with scen
 
   with_server(() => {
     clerk = set_up_council()
-    record(clerk, "/meetings/may", [propose(-1, "a"), propose(1_440, "b")])
-    entries = clerk.get("/meetings/may/entries").body
-    expect move_to(clerk, "/meetings/may", too_far).text_at("error") == "far_from_meeting"
-    expect clerk.get("/meetings/may/entries").body == entries
-    expect move_to(clerk, "/meetings/may", furthest).status() == 204
-    expect clerk.get("/meetings/may/entries").contains(time)
+    record(clerk, "/meetings/jan", [
+      propose(at(23, 59, on: "2027-01-04"), "a"),
+      propose(at(0, 0, on: "2027-01-06"), "b"),
+    ])
+    entries = clerk.get("/meetings/jan/entries").body
+    expect move_to(clerk, "/meetings/jan", too_far).text_at("error") == "far_from_meeting"
+    expect clerk.get("/meetings/jan/entries").body == entries
+    expect move_to(clerk, "/meetings/jan", furthest).status() == 204
+    expect clerk.get("/meetings/jan/entries").contains(time)
   })
 }
 
@@ -803,7 +823,7 @@ test "when one clerk moves a meeting as another posts to it, no entry is left be
     head = record_january()
     _ = add_clerk(head, "deputy")
     deputy = log_in("deputy")
-    departure = json.encode(leave(jan_5(21, 0), "ann"))
+    departure = json.encode(leave(at(21, 0), "ann"))
     statuses = simulate(only: [], () => tasks.map_index(2, i => {
       if i == 0 { return move_to(head, "/meetings/jan", "2026-01-05").status() }
       deputy.post("/meetings/jan/entries", departure).status()
@@ -820,7 +840,7 @@ test "when one clerk moves a meeting as another posts to it, no entry is left be
 fn record_agenda(path: Str = "/meetings/jan") -> TestClient {
   clerk = log_in("head")
   for id in ["ann", "bo", "cy", "di", "eve", "fay", "gus"] {
-    expect add_member(clerk, id, "2025-01-01").status() == 201
+    expect add_member(clerk, id).status() == 201
   }
 
   rules = `{"id":"usual","quorum":{"needs":{"more_than":"1/2"},"recused":"not_counted"},`
@@ -828,15 +848,15 @@ fn record_agenda(path: Str = "/meetings/jan") -> TestClient {
     + `"budget":{"needs":{"at_least":"2/3"},"of":"in_office","roll_call_only":true}}}`
   expect clerk.post("/rulebooks", rules).status() == 201
   entries = [
-    arrive(jan_5(19, 0), "ann bo cy di eve"),
-    propose(jan_5(19, 5), "park"),
-    propose(jan_5(19, 5), "road"),
-    propose(jan_5(19, 5), "pool"),
-    propose(jan_5(19, 5), "levy", majority: "budget"),
-    recuse(jan_5(19, 6), "pool", "di"),
+    arrive(at(19, 0), "ann bo cy di eve"),
+    propose(at(19, 5), "park"),
+    propose(at(19, 5), "road"),
+    propose(at(19, 5), "pool"),
+    propose(at(19, 5), "levy", majority: "budget"),
+    recuse(at(19, 6), "pool", "di"),
   ]
 
-  record(clerk, path, entries, "2027-01-05")
+  record(clerk, path, entries)
   clerk
 }
 
@@ -914,14 +934,14 @@ test "a late arrival, departure, recusal or term recounts presumptions, and adds
   with_server(() => {
     clerk = record_agenda()
     expect clerk.post(jan_entries, vote_with([by_consent, `"motion":"park"`])).status() == 201
-    add_entries(clerk, "/meetings/jan", [arrive(jan_5(19, 10), "fay gus")])
+    add_entries(clerk, "/meetings/jan", [arrive(at(19, 10), "fay gus")])
     expect results(anonymous()) == ["park carried 7,0,0,0,0 presumed:7 flags:[] decisive:[]"]
 
     add_entries(clerk, "/meetings/jan", [
-      leave(jan_5(19, 20), "eve"),
-      recuse(jan_5(19, 20), "park", "bo"),
+      leave(at(19, 20), "eve"),
+      recuse(at(19, 20), "park", "bo"),
     ])
-    term = `{"starts":"2025-01-01T00:00:00Z","ends":"2027-01-05T19:30:00Z"}`
+    term = `{"starts":"2026-01-01T00:00:00Z","ends":"2027-01-05T19:30:00Z"}`
     expect clerk.put("/members/cy", `{"name":"Cy","terms":[` + term + "]}").status() == 204
     expect results(anonymous()) == ["park carried 4,0,0,1,1 presumed:4 flags:[] decisive:[]"]
     expect anonymous().get("/meetings/jan").json_at("problems") == "[]"
@@ -1016,7 +1036,7 @@ test "a consent calendar is one entry, and each of its motions has its own resul
       "park carried 5,0,0,0,2 presumed:5 flags:[] decisive:[]",
     ]
 
-    add_entries(clerk, path, [leave(jan_5(19, 20), "eve")])
+    add_entries(clerk, path, [leave(at(19, 20), "eve")])
     expect results(clerk, path) == [
       "road carried 4,0,0,0,3 presumed:4 flags:[] decisive:[]",
       "pool void 3,0,0,1,3 presumed:3 flags:[no_quorum,wrongly_declared] decisive:[]",
@@ -1063,7 +1083,7 @@ test "a problem that several motions share is listed once" with scenarios {
     expect clerk.post(jan_entries, vote_with([on_motions("park road"), `"yes":["ann","bo"]`]))
         .status()
       == 201
-    term = `{"starts":"2025-01-01T00:00:00Z","ends":"2027-01-05T19:30:00Z"}`
+    term = `{"starts":"2026-01-01T00:00:00Z","ends":"2027-01-05T19:30:00Z"}`
     expect clerk.put("/members/bo", `{"name":"Bo","terms":[` + term + "]}").status() == 204
 
     meeting = anonymous().get("/meetings/jan")
@@ -1077,8 +1097,8 @@ test "a problem that several motions share is listed once" with scenarios {
 test "a presumed ballot doesn't clear a closed session's warnings" with scenarios {
   with_server(() => {
     clerk = record_agenda()
-    session = [arrive(jan_5(19, 10), "ann eve"), leave(jan_5(19, 20), "eve")]
-    record(clerk, "/closed-sessions/c", session, "2027-01-05")
+    session = [arrive(at(19, 10), "ann eve"), leave(at(19, 20), "eve")]
+    record(clerk, "/closed-sessions/c", session)
     motions = on_motions("road park")
     expect clerk.post(jan_entries, vote_with([by_consent, motions])).status() == 201
     expect results(anonymous())
@@ -1119,45 +1139,43 @@ test "a vote is a roll call unless it says otherwise, and a calendar moves whole
   })
 }
 
-// The same, on 2027-02-02 and 2027-03-02.
-fn feb_2(hour: Int, minute: Int) -> Int { jan_5(hour, minute) + 28 * 1_440 }
-fn mar_2(hour: Int, minute: Int) -> Int { feb_2(hour, minute) + 28 * 1_440 }
-
+const feb_2 = "2027-02-02"
+const mar_2 = "2027-03-02"
 const all_six = "ann bo cy di eve fay"
 
 // Three monthly meetings. Fay takes office before the second, which lacks a quorum.
 fn record_quarter() -> TestClient {
-  clerk = set_up_council(since: "2025-01-01")
+  clerk = set_up_council()
   expect add_member(clerk, "fay", "2027-02-01").status() == 201
 
   january = [
-    arrive(jan_5(19, 0), "ann bo cy di"),
-    propose(jan_5(19, 5), "park"),
-    propose(jan_5(19, 5), "pool"),
-    propose(jan_5(19, 5), "road"),
-    recuse(jan_5(19, 6), "park", "di"),
-    poll(jan_5(19, 30), "park", "ann bo", "cy"),
+    arrive(at(19, 0), "ann bo cy di"),
+    propose(at(19, 5), "park"),
+    propose(at(19, 5), "pool"),
+    propose(at(19, 5), "road"),
+    recuse(at(19, 6), "park", "di"),
+    poll(at(19, 30), "park", "ann bo", "cy"),
   ]
 
-  record(clerk, "/meetings/jan", january, "2027-01-05")
+  record(clerk, "/meetings/jan", january)
   both = `{"type":"vote","at":"2027-01-05T19:40:00Z","motions":["road","pool"],`
     + `"yes":["ann"],"no":["bo","cy"]}`
   expect clerk.post(jan_entries, both).status() == 201
 
   february = [
-    arrive(feb_2(19, 0), "ann bo fay"),
-    propose(feb_2(19, 5), "levy"),
-    poll(feb_2(19, 30), "levy", "ann fay", "bo"),
+    arrive(at(19, 0, on: feb_2), "ann bo fay"),
+    propose(at(19, 5, on: feb_2), "levy"),
+    poll(at(19, 30, on: feb_2), "levy", "ann fay", "bo"),
   ]
 
-  record(clerk, "/meetings/feb", february, "2027-02-02")
+  record(clerk, "/meetings/feb", february, feb_2)
   march = [
-    arrive(mar_2(19, 0), all_six),
-    propose(mar_2(19, 5), "bus"),
-    poll(mar_2(19, 30), "bus", "bo cy di eve fay", "ann"),
+    arrive(at(19, 0, on: mar_2), all_six),
+    propose(at(19, 5, on: mar_2), "bus"),
+    poll(at(19, 30, on: mar_2), "bus", "bo cy di eve fay", "ann"),
   ]
 
-  record(clerk, "/meetings/mar", march, "2027-03-02")
+  record(clerk, "/meetings/mar", march, mar_2)
   clerk
 }
 
@@ -1250,7 +1268,7 @@ test "meetings that share a date are paged in a voting record as in decisive vot
   path = each("/voting-record", "/decisive-votes")
   with_server(() => {
     clerk = set_up_council()
-    entries = [arrive(0, "ann bo cy"), propose(1, "a"), poll(2, "a", "ann")]
+    entries = [arrive(at(19, 0), "ann bo cy"), propose(at(19, 1), "a"), poll(at(19, 2), "a", "ann")]
     for id in ["b", "c", "a"] { record(clerk, "/meetings/{id}", entries) }
 
     first = anonymous().get("{path}?member=ann&limit=2")
@@ -1263,7 +1281,7 @@ test "meetings that share a date are paged in a voting record as in decisive vot
 test "a voting record follows a corrected term, and is the same after a restart" with scenarios {
   with_server(() => {
     clerk = record_quarter()
-    term = `{"starts":"2025-01-01T00:00:00Z","ends":"2027-01-05T19:35:00Z"}`
+    term = `{"starts":"2026-01-01T00:00:00Z","ends":"2027-01-05T19:35:00Z"}`
     expect clerk.put("/members/ann", `{"name":"Ann","terms":[` + term + "]}").status() == 204
 
     (ann, bo) = (voting_record("member=ann"), voting_record("member=bo"))
@@ -1288,12 +1306,12 @@ test "a closed session is in nobody's voting record, even when a clerk reads it"
     paths = all_six.words().map(member => "/voting-record?member={member}")
     before = paths.map(path => anonymous().get(path).body)
     session = [
-      arrive(feb_2(20, 0), all_six),
-      propose(feb_2(20, 5), "pay"),
-      poll(feb_2(20, 30), "pay", all_six),
+      arrive(at(20, 0, on: feb_2), all_six),
+      propose(at(20, 5, on: feb_2), "pay"),
+      poll(at(20, 30, on: feb_2), "pay", all_six),
     ]
 
-    record(clerk, "/closed-sessions/c", session, "2027-02-02")
+    record(clerk, "/closed-sessions/c", session, feb_2)
     for reader in [anonymous(), clerk] { expect paths.map(path => reader.get(path).body) == before }
   })
 }
@@ -1337,18 +1355,18 @@ test "a voting record marks a presumed ballot, and no other" with scenarios {
 // Di is recused from the last of three motions, and leaves the room for their one vote, which is
 // entry 7. Eve never comes.
 fn record_calendar(path: Str = "/meetings/jan") -> TestClient {
-  clerk = set_up_council(since: "2026-01-01")
+  clerk = set_up_council()
   entries = [
-    arrive(jan_5(19, 0), "ann bo cy di"),
-    propose(jan_5(19, 5), "park"),
-    propose(jan_5(19, 5), "road"),
-    propose(jan_5(19, 5), "pool"),
-    recuse(jan_5(19, 6), "pool", "di"),
-    leave(jan_5(19, 10), "di"),
-    calendar(jan_5(19, 30), "park road pool"),
+    arrive(at(19, 0), "ann bo cy di"),
+    propose(at(19, 5), "park"),
+    propose(at(19, 5), "road"),
+    propose(at(19, 5), "pool"),
+    recuse(at(19, 6), "pool", "di"),
+    leave(at(19, 10), "di"),
+    calendar(at(19, 30), "park road pool"),
   ]
 
-  record(clerk, path, entries, "2027-01-05")
+  record(clerk, path, entries)
   clerk
 }
 
@@ -1375,7 +1393,7 @@ test "a member who steps out over one motion of a calendar is recused from them 
     }
 
     // Eve never came, so she didn't step out.
-    add_entries(clerk, path, [recuse(jan_5(19, 6), "pool", "eve")])
+    add_entries(clerk, path, [recuse(at(19, 6), "pool", "eve")])
     expect outcomes(clerk, path)
       == ["park carried 3,0,0,1,1", "road carried 3,0,0,1,1", "pool carried 3,0,0,2,0"]
   })
@@ -1395,12 +1413,12 @@ test "stepping out of a calendar gives a member no absence in the reports" with 
 test "a recusal spreads only while the member is out, and only for that vote" with scenarios {
   with_server(() => {
     clerk = record_calendar()
-    add_entries(clerk, "/meetings/jan", [arrive(jan_5(19, 20), "di")])
+    add_entries(clerk, "/meetings/jan", [arrive(at(19, 20), "di")])
     expect outcomes(clerk)
       == ["park carried 4,0,0,0,1", "road carried 4,0,0,0,1", "pool carried 3,0,0,1,1"]
 
     expect clerk.delete("{jan_entries}/8").status() == 204
-    add_entries(clerk, "/meetings/jan", [propose(jan_5(19, 40), "again", concerns: "park")])
+    add_entries(clerk, "/meetings/jan", [propose(at(19, 40), "again", concerns: "park")])
     again = vote_with([by_voice, `"motion":"again"`]).replace("19:30", "19:45")
     expect clerk.post(jan_entries, again).status() == 201
     expect outcomes(clerk) == all_three("carried 3,0,0,1,1") + ["again carried 3,0,0,0,2"]
@@ -1410,7 +1428,7 @@ test "a recusal spreads only while the member is out, and only for that vote" wi
 test "a member who steps out of a calendar counts toward each quorum as recused" with scenarios {
   with_server(() => {
     clerk = record_calendar()
-    add_entries(clerk, "/meetings/jan", [leave(jan_5(19, 10), "cy")])
+    add_entries(clerk, "/meetings/jan", [leave(at(19, 10), "cy")])
     expect outcomes(clerk) == all_three("void 2,0,0,1,2")
 
     rules = `{"id":"lenient","quorum":{"needs":{"at_least":"1/2"},"recused":"left_out"},`
@@ -1431,7 +1449,7 @@ fn from_version(clerk: TestClient, version: Str) -> TestClient {
 }
 
 fn calendar_with(abstaining: Str) -> Text {
-  json.encode(calendar(jan_5(19, 30), "park road pool", abstaining))
+  json.encode(calendar(at(19, 30), "park road pool", abstaining))
 }
 
 test "a correction or a strike from an older copy of an entry changes nothing" with scenarios {
@@ -1450,7 +1468,7 @@ test "a correction or a strike from an older copy of an entry changes nothing" w
     expect clerk.get(list).json_at("entries.6.entry.abstaining") == `["cy"]`
 
     current = from_version(clerk, clerk.get(list).text_at("entries.6.version"))
-    add_entries(clerk, path, [arrive(jan_5(19, 50), "ann")])
+    add_entries(clerk, path, [arrive(at(19, 50), "ann")])
     kill()
     start([])
     expect current.put(vote, calendar_with("bo")).status() == 204
@@ -1476,7 +1494,7 @@ test "a meeting's version covers its own details, and not its entries" with scen
   with_server(() => {
     clerk = record_calendar(path)
     writer = from_version(clerk, clerk.get(path).text_at("version"))
-    add_entries(clerk, path, [arrive(jan_5(19, 50), "ann")])
+    add_entries(clerk, path, [arrive(at(19, 50), "ann")])
     details = `{"title":"First","date":"2027-01-05","rulebook":"usual"}`
     expect writer.put(path, details).status() == 204
     expect writer.put(path, details.replace("First", "Second")).status() == 412
@@ -1488,13 +1506,13 @@ test "an old version doesn't remove a meeting, or reach one that has taken its i
   list = each("/meetings", "/closed-sessions")
   with_server(() => {
     clerk = set_up_council()
-    path = "{list}/may"
+    path = "{list}/jan"
     record(clerk, path, [])
     writer = from_version(clerk, clerk.get(path).text_at("version"))
     expect writer.delete(path).status() == 204
     expect writer.delete(path).status() == 412
 
-    record(clerk, path, [], "1970-01-02")
+    record(clerk, path, [], "2027-01-06")
     expect writer.delete(path).status() == 412
     expect clerk.get(path).status() == 200
   })
@@ -1518,8 +1536,8 @@ test "an If-Match that can't be read isn't ignored, and no other condition is re
 data Subject { path: Text, page: Text, version: Text, fields: List<Text>, bodies: List<Text> }
 
 fn subjects() -> List<Subject> {
-  member = `{"name":"Ann","terms":[{"starts":"1960-01-01T00:00:00Z"}]}`
-  meeting = `{"title":"May","date":"1970-01-01","rulebook":"usual","move_entries":true}`
+  member = `{"name":"Ann","terms":[{"starts":"2025-01-01T00:00:00Z"}]}`
+  meeting = `{"title":"January","date":"2027-01-05","rulebook":"usual","move_entries":true}`
   var all: List<Subject> = [
     Subject {
       path: "/members/ann",
@@ -1530,8 +1548,8 @@ fn subjects() -> List<Subject> {
     },
   ]
 
-  for path in ["/meetings/may", "/closed-sessions/may"] {
-    changes = [("May", "June"), ("01-01", "01-02"), ("usual", "other")]
+  for path in ["/meetings/jan", "/closed-sessions/jan"] {
+    changes = [("January", "Renamed"), ("01-05", "01-06"), ("usual", "other")]
     all.push(Subject {
       path,
       page: path,
@@ -1545,7 +1563,9 @@ fn subjects() -> List<Subject> {
       page: "{path}/entries",
       version: "entries.0.version",
       fields: ["entries.0.entry"],
-      bodies: [arrive(0, "ann"), arrive(0, "bo"), arrive(1, "ann")].map(it => json.encode(it)),
+      bodies: [arrive(at(19, 0), "ann"), arrive(at(19, 0), "bo"), arrive(at(19, 1), "ann")].map(
+        it => json.encode(it)
+      ),
     })
   }
 
@@ -1558,11 +1578,13 @@ fn Subject.read(self, clerk: TestClient) -> (Text, List<Text>) {
   (page.text_at(@version), @fields.map(field => page.json_at(field)))
 }
 
-// The terms start early, since corrections can move an entry back by a day at a time.
 fn record_subjects() -> TestClient {
-  clerk = set_up_council(since: "1960-01-01")
+  clerk = set_up_council()
   expect add_rulebook(clerk, "other").status() == 201
-  for path in ["/meetings/may", "/closed-sessions/may"] { record(clerk, path, [arrive(0, "ann")]) }
+  for path in ["/meetings/jan", "/closed-sessions/jan"] {
+    record(clerk, path, [arrive(at(19, 0), "ann")])
+  }
+
   clerk
 }
 
@@ -1663,12 +1685,12 @@ test "a term needs no recount to change a tally, or a closed session's outcome" 
     expect clerk.delete("{jan_entries}/7").status() == 204
 
     session = [
-      arrive(jan_5(20, 0), "ann bo cy"),
-      propose(jan_5(20, 5), "pay"),
-      poll(jan_5(20, 10), "pay", "ann bo cy"),
+      arrive(at(20, 0), "ann bo cy"),
+      propose(at(20, 5), "pay"),
+      poll(at(20, 10), "pay", "ann bo cy"),
     ]
 
-    record(clerk, "/closed-sessions/c", session, "2027-01-05")
+    record(clerk, "/closed-sessions/c", session)
     expect add_member(clerk, "fay", "2026-02-01").status() == 201
     expect outcomes(clerk, "/closed-sessions/c") == ["pay void 3,0,0,0,3"]
   })
@@ -1679,17 +1701,17 @@ test "a term's refusal names the first vote by date, then id, then the order of 
   with_server(() => {
     clerk = set_up_council()
     entries = [
-      arrive(0, "ann bo cy di"),
-      propose(1, "safe"),
-      propose(1, "late"),
-      propose(1, "soon"),
-      poll(2, "safe", "ann"),
-      leave(3, "di"),
-      poll(5, "late", "ann"),
-      poll(4, "soon", "ann"),
+      arrive(at(19, 0), "ann bo cy di"),
+      propose(at(19, 1), "safe"),
+      propose(at(19, 1), "late"),
+      propose(at(19, 1), "soon"),
+      poll(at(19, 2), "safe", "ann"),
+      leave(at(19, 3), "di"),
+      poll(at(19, 5), "late", "ann"),
+      poll(at(19, 4), "soon", "ann"),
     ]
 
-    for (id, date) in [("a", "1970-01-02"), ("c", "1970-01-01"), ("b", "1970-01-01")] {
+    for (id, date) in [("a", "2027-01-06"), ("c", "2027-01-05"), ("b", "2027-01-05")] {
       record(clerk, "/meetings/{id}", entries, date)
     }
 
@@ -1766,7 +1788,7 @@ test "a cursor that's made up or cut short is refused, and a real one lasts" wit
     clerk = record_calendar()
     for list in paged_lists { expect is_bad_field(clerk.get("{list}cursor=zzz"), "cursor") }
 
-    record(clerk, "/meetings/feb", [], "2027-02-02")
+    record(clerk, "/meetings/feb", [], feb_2)
     first = anonymous().get("/meetings?limit=1&cursor=")
     expect first.text_at("meetings.0.id") == "feb"
     rest = "/meetings?limit=1&cursor={first.text_at("next")}"
@@ -1786,7 +1808,7 @@ test "every list takes its own cursors, and none that's damaged or from the othe
   list = each(paged_lists)
   with_server(() => {
     clerk = set_up_council()
-    entries = [arrive(0, "ann bo cy"), propose(1, "a"), poll(2, "a", "ann")]
+    entries = [arrive(at(19, 0), "ann bo cy"), propose(at(19, 1), "a"), poll(at(19, 2), "a", "ann")]
     ids: List<Text> = ["z".repeat(40), "b", "a"]
     for kind in ["/meetings", "/closed-sessions"] {
       for id in ids { record(clerk, "{kind}/{id}", entries) }
@@ -1831,7 +1853,7 @@ test "the server matches the model as entries, terms and meetings are corrected"
   })
 }
 
-const meeting_pages = ["", "/entries", "/votes/a", "/floor?at=1970-01-01T00:05:00Z"]
+const meeting_pages = ["", "/entries", "/votes/a", "/floor?at=2027-01-05T19:05:00Z"]
 
 fn public_pages() -> List<Text> {
   lists = ["/members", "/rulebooks", "/meetings", "/participation", "/decisive-votes", "/agreement"]
@@ -1849,7 +1871,11 @@ test "only clerks see a closed session, and nothing done to it shows in public" 
 
     // It has the same id as an open meeting.
     path = "/closed-sessions/first"
-    record(clerk, path, [arrive(0, "ann bo eve"), propose(1, "a"), poll(2, "a", "ann eve", "bo")])
+    record(clerk, path, [
+      arrive(at(19, 0), "ann bo eve"),
+      propose(at(19, 1), "a"),
+      poll(at(19, 2), "a", "ann eve", "bo"),
+    ])
     expect clerk.get("/closed-sessions").int_at("meetings.size") == 1
     expect clerk.get("{path}/votes/a").json_at("decisive") == `["ann","eve"]`
     expect anonymous().get("/closed-sessions").status() == 401
@@ -1860,8 +1886,8 @@ test "only clerks see a closed session, and nothing done to it shows in public" 
 
     expect public_pages() == before
 
-    expect clerk.put("{path}/entries/3", json.encode(poll(2, "a", "ann"))).status() == 204
-    expect clerk.put(path, `{"title":"Pay","date":"1970-01-01","rulebook":"usual"}`).status() == 204
+    expect clerk.put("{path}/entries/3", json.encode(poll(at(19, 2), "a", "ann"))).status() == 204
+    expect clerk.put(path, `{"title":"Pay","date":"2027-01-05","rulebook":"usual"}`).status() == 204
     for number in [3, 2, 1] {
       expect clerk.delete("{path}/entries/{number}").status() == 204
     }
@@ -1879,11 +1905,18 @@ test "the public can't tell that a closed session took place" with scenarios {
     record_two_meetings(clerk)
     _ = worlds.secretly(owner: clerk, outsiders: [anonymous()], () => {
       // Di's departure gives the session a warning.
-      opening = [arrive(0, "ann bo di eve"), leave(1, "di"), propose(1, "raise")]
+      opening = [
+        arrive(at(19, 0), "ann bo di eve"),
+        leave(at(19, 1), "di"),
+        propose(at(19, 1), "raise"),
+      ]
       record(clerk, "/closed-sessions/pay", opening)
       expect clerk.get("/closed-sessions/pay").int_at("warnings.size") == 1
 
-      clerk.post("/closed-sessions/pay/entries", json.encode(poll(2, "raise", "ann eve", "bo")))
+      clerk.post(
+        "/closed-sessions/pay/entries",
+        json.encode(poll(at(19, 2), "raise", "ann eve", "bo")),
+      )
     })
 
     expect clerk.post("/meetings", meeting_body("later")).status() == 201
@@ -1896,20 +1929,23 @@ test "when clerks post a member's recusal and their ballot at once, only one is 
   with_server(() => {
     head = set_up_council()
     _ = add_clerk(head, "deputy")
-    posts = [(head, recuse(2, "a", "ann")), (log_in("deputy"), poll(3, "a", "ann bo"))]
-    record(head, "/meetings/may", [arrive(0, "ann bo cy"), propose(1, "a")])
+    posts = [
+      (head, recuse(at(19, 2), "a", "ann")),
+      (log_in("deputy"), poll(at(19, 3), "a", "ann bo")),
+    ]
+    record(head, "/meetings/jan", [arrive(at(19, 0), "ann bo cy"), propose(at(19, 1), "a")])
     statuses = simulate(only: [], () => tasks.map_index(2, i => {
-      posts[i].0.post("/meetings/may/entries", json.encode(posts[i].1)).status()
+      posts[i].0.post("/meetings/jan/entries", json.encode(posts[i].1)).status()
     }))
 
     expect statuses.sorted() == [201, 409]
-    expect anonymous().get("/meetings/may").json_at("problems") == "[]"
+    expect anonymous().get("/meetings/jan").json_at("problems") == "[]"
   })
 }
 
 fn post_arrival(clerk: TestClient, member: Str) -> Reply {
   clerk.with_header("idempotency-key", member)
-    .post("/meetings/may/entries", json.encode(arrive(0, member)))
+    .post("/meetings/jan/entries", json.encode(arrive(at(19, 0), member)))
 }
 
 // Each run has a different fault, such as a crash, a power loss, a full disk or a failed sync.
@@ -1917,18 +1953,18 @@ test "whatever fails, an acknowledged entry is kept and a retry doesn't save it 
     with scenarios {
   with_server(() => {
     clerk = set_up_council()
-    record(clerk, "/meetings/may", [])
+    record(clerk, "/meetings/jan", [])
     names = ["ann", "bo", "cy"]
     replies = simulate(() => tasks.map_index(3, i => post_arrival(clerk, names[i])))
 
-    saved = anonymous().get("/meetings/may/entries")
+    saved = anonymous().get("/meetings/jan/entries")
     for i, reply in replies {
       if reply.end is :status(201) { expect saved.contains("[\"{names[i]}\"]") }
     }
 
     numbers = tasks.map_index(3, i => post_arrival(clerk, names[i]).int_at("number"))
     expect numbers.sorted() == [1, 2, 3]
-    expect anonymous().get("/meetings/may/entries").int_at("entries.size") == 3
+    expect anonymous().get("/meetings/jan/entries").int_at("entries.size") == 3
   })
 }
 
@@ -1940,18 +1976,18 @@ fn set_up_clerk(name: Str) -> Customer {
   for list in ["/meetings", "/closed-sessions"] {
     path = "{list}/{name}"
     record(clerk, path, [
-      arrive(0, "ann bo cy di"),
-      propose(1, "a"),
-      recuse(2, "a", "di"),
-      poll(3, "a", "ann bo", "cy"),
-      leave(4, "di"),
-      propose(6, "b"),
-      propose(6, "c"),
-      calendar(7, "b c"),
+      arrive(at(19, 0), "ann bo cy di"),
+      propose(at(19, 1), "a"),
+      recuse(at(19, 2), "a", "di"),
+      poll(at(19, 3), "a", "ann bo", "cy"),
+      leave(at(19, 4), "di"),
+      propose(at(19, 6), "b"),
+      propose(at(19, 6), "c"),
+      calendar(at(19, 7), "b c"),
     ])
 
-    _ = clerk.put("{path}/entries/5", json.encode(leave(5, "cy")))
-    _ = clerk.put(path, `{"title":"Budget","date":"1970-01-01","rulebook":"usual"}`)
+    _ = clerk.put("{path}/entries/5", json.encode(leave(at(19, 5), "cy")))
+    _ = clerk.put(path, `{"title":"Budget","date":"2027-01-05","rulebook":"usual"}`)
     record(clerk, "{path}-empty", [])
   }
 

@@ -2,7 +2,7 @@ import random
 import ./council { Member }
 import ./draws
 import ./model { Cover, Sitting }
-import ./samples { minute, unversioned }
+import ./samples { day, unversioned }
 
 fn store(sitting: Sitting) -> (Council, Archive) {
   var council = Council {}, archive = Archive {}
@@ -19,7 +19,7 @@ fn store(sitting: Sitting) -> (Council, Archive) {
 
 // The entries are stored unchecked, so they have every kind of problem.
 fn draw_sitting(edit rng: random.Rng) -> Sitting {
-  cover = Cover { id: "may", title: "May", date: time.date(minute(0)), rulebook: "drawn" }
+  cover = Cover { id: "may", title: "May", date: day(0), rulebook: "drawn" }
   var sitting = Sitting { cover, offices: draws.offices(edit rng), rules: draws.rules(edit rng) }
   for number in 0..rng.below(30) { sitting.entries[number] = draws.entry(edit rng, sitting) }
   if rng.chance(0.5) {

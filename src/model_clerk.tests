@@ -12,7 +12,7 @@ import ./model { Caution, Cover, Fault, Offices, Overview, Sitting }
 import ./model_reports
 import ./names { Id }
 import ./rulebook { Majorities, Quorum, Rulebook }
-import ./samples { minute, unversioned }
+import ./samples { day, unversioned }
 
 data Book { path: Text, is_open: Bool, sitting: Sitting, last_number: Int = 0 }
 
@@ -55,7 +55,7 @@ fn ModelClerk.draw_cover(edit self, id: Id) -> Cover {
   body = RulebookBody { id: rulebook, quorum: rules.quorum, majorities: rules.majorities }
   expect @client.post("/rulebooks", json.encode(body)).status() == 201
   @rulebooks[rulebook] = rules
-  Cover { id, title: "Under {rulebook}", date: time.date(minute(1_440 * @rng.below(2))), rulebook }
+  Cover { id, title: "Under {rulebook}", date: day(@rng.below(2)), rulebook }
 }
 
 pub fn ModelClerk.write(edit self) {
@@ -113,9 +113,7 @@ fn ModelClerk.correct_meeting(edit self, place: Int) {
   Book { path, sitting, .. } = copy @books[place]
   var next = copy sitting
   next.cover = @draw_cover(sitting.cover.id)
-  if @rng.chance(0.5) {
-    next.cover.date = time.date(minute(1_440 * @rng.between(-3, 3)))
-  }
+  if @rng.chance(0.5) { next.cover.date = day(@rng.between(-3, 3)) }
 
   next.rules = @rulebooks[next.cover.rulebook]
   Cover { title, date, rulebook, .. } = next.cover

@@ -34,7 +34,7 @@ fn store(meetings: [Steps]) -> (Council, Archive) {
   council.rulebooks.insert("usual", samples.rules())
   for place, steps in meetings {
     id = "meeting-{place}"
-    date = time.date(Moment.epoch())
+    date = samples.day(0)
     archive.meetings.insert(id, Meeting { title: "A meeting", date, rulebook: "usual" })
     opening = [
       arrive(0, "ann bo cy eve"),

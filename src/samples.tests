@@ -1,10 +1,24 @@
 // A small council and short ways to write its entries, for the tests of several modules.
+import time { Date }
 import ./council { Member, Roster, Term }
 import ./entries { Ballots, Entry, Motion, Movement, NumberedEntry, Recusal }
 import ./names { Id }
 import ./rulebook { Majority, Quorum, Rulebook, Share, Threshold }
 
-pub fn minute(count: Int) -> Moment { Moment.epoch() + 1m * count }
+// Every test gives a time as a count of minutes, from midnight UTC at the start of this day.
+pub const jan_5 = "2027-01-05"
+
+fn midnight(date: Str) -> Moment { time.parse("{date}T00:00:00Z") else panic("it's a date") }
+
+pub fn minute(count: Int) -> Moment { midnight(jan_5) + 1m * count }
+
+// The count of minutes for a time of day, so `at(19, 30)` is half past seven on January 5.
+pub fn at(hour: Int, minutes: Int, on: Str = jan_5) -> Int {
+  (midnight(on) - minute(0)).seconds() / 60 + hour * 60 + minutes
+}
+
+// The date that many days after January 5.
+pub fn day(count: Int) -> Date { time.date(minute(count * 1_440)) }
 
 // Five seats. Eve hands hers to Fay at minute 10.
 pub fn roster() -> Roster {

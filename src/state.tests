@@ -1,9 +1,8 @@
 // These tests break each rule in `State.rules` on purpose. The routes never do, so nothing else
 // would notice if a rule were weakened or removed.
-import time
 import ./archive { Meeting }
 import ./council { Member }
-import ./samples { arrive, minute }
+import ./samples { arrive }
 import ./rulebook { Majority, Quorum, Rulebook }
 
 fn is_allowed(role: Int, make_edit: fn(edit State)) -> Bool {
@@ -32,11 +31,7 @@ fn put_rulebook(edit state: State, id: Str, quorum_size: rulebook.Headcount = 1)
 }
 
 fn add_meeting(edit archive: Archive, id: Str, rulebook: Str = "first", day: Int = 0) {
-  archive.meetings.put(id, Meeting {
-    title: "A meeting",
-    date: time.date(minute(day * 1_440)),
-    rulebook,
-  })
+  archive.meetings.put(id, Meeting { title: "A meeting", date: samples.day(day), rulebook })
 }
 
 fn add_entry(edit archive: Archive, id: Str, number: Int, day: Int = 0) {

@@ -1,5 +1,4 @@
 import random { Rng }
-import time
 import ./archive { Meeting }
 import ./council { Member }
 import ./draws
@@ -28,7 +27,7 @@ fn store(edit archive: Archive, sitting: Sitting) {
 
 fn sitting(id: Id, entries: [Entry], day: Int = 0) -> Sitting {
   Sitting {
-    cover: Cover { id, title: id, date: time.date(minute(day * 1_440)), rulebook: "usual" },
+    cover: Cover { id, title: id, date: samples.day(day), rulebook: "usual" },
     offices: Map.of_pairs(samples.roster().map((who, member) => (copy who, copy member.terms))),
     rules: samples.rules(),
     entries: Map.of(samples.numbered(entries), it => (it.number, it.entry)),
