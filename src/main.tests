@@ -264,6 +264,9 @@ fn set_up_council() -> TestClient {
   clerk
 }
 
+const jan = "/meetings/jan"
+const jan_entries = "/meetings/jan/entries"
+
 fn meeting_body(id: Str, rulebook: Str = "usual", date: Str = jan_5) -> Text {
   json.object()
     .put("id", id)
@@ -281,10 +284,16 @@ fn record(clerk: TestClient, path: Str, entries: [Entry], date: Str = jan_5) {
   add_entries(clerk, path, entries)
 }
 
+fn post_entry(clerk: TestClient, path: Str, entry: Entry) -> Reply {
+  clerk.post("{path}/entries", json.encode(entry))
+}
+
+fn put_entry(clerk: TestClient, path: Str, number: Int, entry: Entry) -> Reply {
+  clerk.put("{path}/entries/{number}", json.encode(entry))
+}
+
 fn add_entries(clerk: TestClient, path: Str, entries: [Entry]) {
-  for entry in entries {
-    expect clerk.post("{path}/entries", json.encode(entry)).status() == 201
-  }
+  for entry in entries { expect post_entry(clerk, path, entry).status() == 201 }
 }
 
 test "a meeting needs a free id and a rulebook" with scenarios {
@@ -301,46 +310,40 @@ test "a meeting needs a free id and a rulebook" with scenarios {
 test "an entry that can't have happened is refused, and leaves nothing behind" with scenarios {
   with_server(() => {
     clerk = set_up_council()
-    record(clerk, "/meetings/jan", [
+    record(clerk, jan, [
       arrive(at(19, 0), "ann bo cy"),
       propose(at(19, 1), "a"),
       poll(at(19, 5), "a", "ann bo"),
     ])
-    path = "/meetings/jan/entries"
 
     // This would put Bo out of the room for a vote that he took part in.
-    refused = clerk.post(path, json.encode(leave(at(19, 2), "bo")))
+    refused = post_entry(clerk, jan, leave(at(19, 2), "bo"))
     expect refused.status() == 409 and refused.text_at("error") == "not_present"
     expect refused.int_at("entry") == 3 and refused.text_at("member") == "bo"
 
-    expect clerk.post(path, json.encode(recuse(at(19, 2), "a", "ann"))).text_at("error")
-      == "recused"
-    expect clerk.post(path, json.encode(leave(at(0, 0, on: "2027-01-08"), "bo"))).text_at("error")
+    expect post_entry(clerk, jan, recuse(at(19, 2), "a", "ann")).text_at("error") == "recused"
+    expect post_entry(clerk, jan, leave(at(0, 0, on: "2027-01-08"), "bo")).text_at("error")
       == "far_from_meeting"
-    expect clerk.post("/meetings/feb/entries", json.encode(leave(at(19, 2), "cy"))).status() == 404
-    expect anonymous().post(path, json.encode(leave(at(19, 2), "cy"))).status() == 401
-    expect clerk.post(path, json.encode(leave(at(23, 59, on: "2027-01-07"), "bo"))).int_at("number")
-      == 4
+    expect post_entry(clerk, "/meetings/feb", leave(at(19, 2), "cy")).status() == 404
+    expect post_entry(anonymous(), jan, leave(at(19, 2), "cy")).status() == 401
+    expect post_entry(clerk, jan, leave(at(23, 59, on: "2027-01-07"), "bo")).int_at("number") == 4
   })
 }
 
 test "the public reads a vote's tally, outcome, flags and roll" with scenarios {
   with_server(() => {
     clerk = set_up_council()
-    record(clerk, "/meetings/jan", [
+    record(clerk, jan, [
       arrive(at(19, 0), "ann bo cy di"),
       propose(at(19, 1), "park"),
       recuse(at(19, 2), "park", "di"),
       poll(at(19, 3), "park", "ann bo", "cy"),
       leave(at(19, 4), "cy di"),
       propose(at(19, 5), "levy", majority: "two-thirds"),
+      poll(at(19, 6), "levy", "ann", abstaining: "bo", declared: :carried),
     ])
 
-    late_vote = `{"type":"vote","at":"2027-01-05T20:06:00+01:00","motion":"levy",`
-      + `"yes":["ann"],"abstaining":["bo"],"declared":"carried"}`
-    expect clerk.post("/meetings/jan/entries", late_vote).status() == 201
-
-    meeting = anonymous().get("/meetings/jan")
+    meeting = anonymous().get(jan)
     expect meeting.text_at("title") == "Meeting jan" and meeting.json_at("problems") == "[]"
     expect meeting.json_at("votes.0")
       == `{"meeting":"jan","motion":"park","title":"On park","at":"2027-01-05T19:03:00.000Z",`
@@ -356,7 +359,7 @@ test "the public reads a vote's tally, outcome, flags and roll" with scenarios {
     expect levy.json_at("roll.1")
       == `{"member":"bo","position":"abstaining","is_present":true,"is_presumed":false}`
 
-    expect anonymous().get("/meetings/jan/entries").text_at("entries.2.entry.type") == "recusal"
+    expect anonymous().get(jan_entries).text_at("entries.2.entry.type") == "recusal"
     for path in ["jan/votes/other", "feb", "feb/entries"] {
       expect anonymous().get("/meetings/{path}").status() == 404
     }
@@ -380,7 +383,7 @@ test "meetings are listed in pages, with the latest first" with scenarios {
 test "new rules don't change an earlier vote" with scenarios {
   with_server(() => {
     clerk = set_up_council()
-    record(clerk, "/meetings/jan", [
+    record(clerk, jan, [
       arrive(at(19, 0), "ann bo cy"),
       propose(at(19, 1), "a"),
       poll(at(19, 2), "a", "ann"),
@@ -393,27 +396,24 @@ test "new rules don't change an earlier vote" with scenarios {
 test "a clerk corrects and strikes entries, as long as the rest still make sense" with scenarios {
   with_server(() => {
     clerk = set_up_council()
-    record(clerk, "/meetings/jan", [
+    record(clerk, jan, [
       arrive(at(19, 0), "ann bo cy"),
       propose(at(19, 0), "a"),
       poll(at(19, 0), "a", "ann"),
     ])
-    path = "/meetings/jan/entries"
 
     // The corrected arrival keeps its place before the vote, which has the same time.
-    expect clerk.put("{path}/1", json.encode(arrive(at(19, 0), "ann bo"))).status() == 204
+    expect put_entry(clerk, jan, 1, arrive(at(19, 0), "ann bo")).status() == 204
     expect anonymous().get("/meetings/jan/votes/a").text_at("outcome") == "void"
 
-    expect clerk.put("{path}/1", json.encode(arrive(at(19, 0), "bo"))).text_at("error")
-      == "not_present"
-    expect clerk.put("{path}/1", json.encode(arrive(at(19, 0, on: "2027-01-12"), "ann"))).status()
-      == 400
-    expect clerk.put("{path}/4", json.encode(arrive(at(19, 0), "bo"))).status() == 404
-    expect clerk.delete("{path}/2").text_at("error") == "unknown_motion"
-    expect clerk.delete("{path}/3").status() == 204
-    expect clerk.delete("{path}/3").status() == 404
+    expect put_entry(clerk, jan, 1, arrive(at(19, 0), "bo")).text_at("error") == "not_present"
+    expect put_entry(clerk, jan, 1, arrive(at(19, 0, on: "2027-01-12"), "ann")).status() == 400
+    expect put_entry(clerk, jan, 4, arrive(at(19, 0), "bo")).status() == 404
+    expect clerk.delete("{jan_entries}/2").text_at("error") == "unknown_motion"
+    expect clerk.delete("{jan_entries}/3").status() == 204
+    expect clerk.delete("{jan_entries}/3").status() == 404
     expect anonymous().get("/meetings/jan/votes/a").status() == 404
-    expect clerk.post(path, json.encode(poll(at(19, 1), "a", "bo"))).int_at("number") == 4
+    expect post_entry(clerk, jan, poll(at(19, 1), "a", "bo")).int_at("number") == 4
   })
 }
 
@@ -421,25 +421,25 @@ test "a clerk corrects a meeting, and can remove it once it's empty" with scenar
   with_server(() => {
     clerk = set_up_council()
     _ = add_rulebook(clerk, "strict", `{"members":5}`)
-    record(clerk, "/meetings/jan", [
+    record(clerk, jan, [
       arrive(at(19, 0), "ann bo cy"),
       propose(at(19, 1), "a"),
       poll(at(19, 2), "a", "ann"),
     ])
     details = `{"title":"Special meeting","date":"2027-01-06","rulebook":"strict"}`
-    expect clerk.put("/meetings/jan", details.replace("strict", "odd")).status() == 400
-    expect clerk.put("/meetings/jan", details).status() == 204
-    meeting = anonymous().get("/meetings/jan")
+    expect clerk.put(jan, details.replace("strict", "odd")).status() == 400
+    expect clerk.put(jan, details).status() == 204
+    meeting = anonymous().get(jan)
     expect meeting.text_at("title") == "Special meeting" and meeting.text_at("date") == "2027-01-06"
     expect meeting.text_at("votes.0.outcome") == "void"
 
-    expect clerk.delete("/meetings/jan").text_at("error") == "has_entries"
+    expect clerk.delete(jan).text_at("error") == "has_entries"
     for number in [3, 2, 1] {
       expect clerk.delete("/meetings/jan/entries/{number}").status() == 204
     }
 
-    expect clerk.delete("/meetings/jan").status() == 204
-    expect clerk.delete("/meetings/jan").status() == 404
+    expect clerk.delete(jan).status() == 204
+    expect clerk.delete(jan).status() == 404
   })
 }
 
@@ -447,7 +447,7 @@ test "a corrected term recounts past votes, and shows the ballots that it sets a
     with scenarios {
   with_server(() => {
     clerk = set_up_council()
-    record(clerk, "/meetings/jan", [
+    record(clerk, jan, [
       arrive(at(19, 0), "ann bo cy di"),
       propose(at(19, 1), "a"),
       poll(at(19, 2), "a", "ann bo", "cy"),
@@ -456,17 +456,16 @@ test "a corrected term recounts past votes, and shows the ballots that it sets a
     term = `{"starts":"2027-01-05T19:00:00Z","ends":"2027-01-05T19:02:00Z"}`
     details = `{"name":"Bo","recount":true,"terms":[` + term + "]}"
     expect clerk.put("/members/bo", details).status() == 204
-    meeting = anonymous().get("/meetings/jan")
+    meeting = anonymous().get(jan)
     expect meeting.json_at("problems") == `[{"entry":3,"reason":"not_in_office","member":"bo"}]`
     expect meeting.json_at("votes.0.tally")
       == `{"yes":1,"no":1,"abstaining":1,"recused":0,"absent":1}`
     expect meeting.json_at("votes.0.flags") == `["ballot_not_counted"]`
 
     // The clerk can still add to the meeting, and mend it.
-    expect clerk.post("/meetings/jan/entries", json.encode(leave(at(19, 3), "di"))).status() == 201
-    expect clerk.put("/meetings/jan/entries/3", json.encode(poll(at(19, 2), "a", "ann"))).status()
-      == 204
-    expect anonymous().get("/meetings/jan").json_at("problems") == "[]"
+    expect post_entry(clerk, jan, leave(at(19, 3), "di")).status() == 201
+    expect put_entry(clerk, jan, 3, poll(at(19, 2), "a", "ann")).status() == 204
+    expect anonymous().get(jan).json_at("problems") == "[]"
   })
 }
 
@@ -478,7 +477,7 @@ test "the public sees who could vote at any moment, and whether they made a quor
       recuse(at(19, 3), "a", "cy"),
       leave(at(19, 4), "bo"),
     ]
-    record(set_up_council(), "/meetings/jan", entries)
+    record(set_up_council(), jan, entries)
     path = "/meetings/jan/floor?at=2027-01-05T19"
 
     expect anonymous().get("{path}:00:59Z").json_at("can_vote") == "[]"
@@ -504,7 +503,7 @@ fn move_to_new_rules(
     + `"majorities":{"NAME":{"needs":{"more_than":"1/2"},"of":"BASE"}}}`
   filled_in = body.replace("RECUSED", recused).replace("NAME", majority).replace("BASE", base)
   expect clerk.post("/rulebooks", filled_in).status() == 201
-  clerk.put("/meetings/jan", `{"title":"January","date":"2027-01-05","rulebook":"new"}`)
+  clerk.put(jan, `{"title":"January","date":"2027-01-05","rulebook":"new"}`)
 }
 
 test "a vote and the floor both treat a recusal as the meeting's quorum says" with scenarios {
@@ -516,7 +515,7 @@ test "a vote and the floor both treat a recusal as the meeting's quorum says" wi
 
   with_server(() => {
     clerk = set_up_council()
-    record(clerk, "/meetings/jan", [
+    record(clerk, jan, [
       arrive(at(19, 0), "ann bo cy"),
       propose(at(19, 1), "a"),
       recuse(at(19, 1), "a", "cy"),
@@ -538,7 +537,7 @@ test "a vote's majority is a share of what the meeting's rulebook says" with sce
   with_server(() => {
     clerk = set_up_council()
     for id in ["fay", "gus"] { expect add_member(clerk, id).status() == 201 }
-    record(clerk, "/meetings/jan", [
+    record(clerk, jan, [
       arrive(at(19, 0), "ann bo cy di"),
       propose(at(19, 1), "a"),
       recuse(at(19, 1), "a", "di"),
@@ -556,16 +555,16 @@ test "a vote's majority is a share of what the meeting's rulebook says" with sce
 test "a meeting can't move to a rulebook that lacks one of its majorities" with scenarios {
   with_server(() => {
     clerk = set_up_council()
-    record(clerk, "/meetings/jan", [
+    record(clerk, jan, [
       arrive(at(19, 0), "ann bo cy"),
       propose(at(19, 1), "a"),
       poll(at(19, 2), "a", "ann"),
     ])
-    before = anonymous().get("/meetings/jan").body
+    before = anonymous().get(jan).body
 
     refused = move_to_new_rules(clerk, "not_counted", "votes_cast", majority: "special")
     expect refused.status() == 409 and refused.text_at("error") == "unknown_majority"
-    expect anonymous().get("/meetings/jan").body == before
+    expect anonymous().get(jan).body == before
   })
 }
 
@@ -650,11 +649,11 @@ test "the public sees which members tend to agree on contested questions" with s
 // An open meeting with one vote, and before that vote a closed session, which Cy leaves.
 fn record_january() -> TestClient {
   clerk = set_up_council()
-  opening = [arrive(at(19, 0), "ann bo cy"), propose(at(20, 10), "park")]
-  record(clerk, "/meetings/jan", opening)
-  vote = `{"type":"vote","at":"2027-01-05T20:15:00Z","motion":"park","yes":["ann","bo"],`
-    + `"declared":"carried"}`
-  expect clerk.post("/meetings/jan/entries", vote).status() == 201
+  record(clerk, jan, [
+    arrive(at(19, 0), "ann bo cy"),
+    propose(at(20, 10), "park"),
+    poll(at(20, 15), "park", "ann bo", declared: :carried),
+  ])
 
   session = [arrive(at(19, 30), "ann bo cy"), leave(at(19, 45), "cy")]
   record(clerk, "/closed-sessions/c", session)
@@ -671,12 +670,12 @@ test "a clerk is warned of a vote that counts someone who left a closed session"
     expect warnings_of_c(clerk) == "[{cy_at_park}]"
     stranger = anonymous().get("/closed-sessions/c")
     expect stranger.status() == 401 and not stranger.contains("park")
-    meeting = anonymous().get("/meetings/jan")
+    meeting = anonymous().get(jan)
     expect meeting.text_at("votes.0.outcome") == "carried"
       and meeting.json_at("votes.0.flags") == "[]"
     expect not meeting.contains("warnings")
 
-    add_entries(clerk, "/meetings/jan", [leave(at(19, 45), "cy")])
+    add_entries(clerk, jan, [leave(at(19, 45), "cy")])
     expect warnings_of_c(clerk) == "[]"
     vote = anonymous().get("/meetings/jan/votes/park")
     expect vote.text_at("outcome") == "void"
@@ -690,7 +689,7 @@ test "a ballot or a roll call shows that a member came back from a closed sessio
     add_entries(clerk, "/closed-sessions/c", [leave(at(20, 0), "ann bo")])
     expect warnings_of_c(clerk) == "[{cy_at_park}]"
 
-    add_entries(clerk, "/meetings/jan", [arrive(at(20, 0), "cy")])
+    add_entries(clerk, jan, [arrive(at(20, 0), "cy")])
     expect warnings_of_c(clerk) == "[]"
     expect anonymous().get("/meetings/jan/votes/park").text_at("outcome") == "carried"
   })
@@ -699,7 +698,7 @@ test "a ballot or a roll call shows that a member came back from a closed sessio
 test "a member's warnings end with the first vote that names them" with scenarios {
   with_server(() => {
     clerk = record_january()
-    add_entries(clerk, "/meetings/jan", [
+    add_entries(clerk, jan, [
       propose(at(20, 16), "road"),
       propose(at(20, 16), "pool"),
       propose(at(20, 16), "zoo"),
@@ -713,7 +712,7 @@ test "a member's warnings end with the first vote that names them" with scenario
 }
 
 test "the floor at a vote still has someone who voted and left in the same minute" with scenarios {
-  path = each("/meetings/jan", "/closed-sessions/alike")
+  path = each(jan, "/closed-sessions/alike")
   with_server(() => {
     clerk = record_january()
     record(clerk, "/closed-sessions/alike", [
@@ -740,7 +739,7 @@ fn correction(date: Str) -> json.Writer {
 }
 
 test "a mistyped date can't take a meeting away from its entries" with scenarios {
-  path = each("/meetings/jan", "/closed-sessions/c")
+  path = each(jan, "/closed-sessions/c")
   with_server(() => {
     clerk = record_january()
     (meeting, entries) = (clerk.get(path).body, clerk.get("{path}/entries").body)
@@ -763,9 +762,9 @@ fn move_to(clerk: TestClient, path: Str, date: Str) -> Reply {
 test "a meeting that was recorded on the wrong day moves with its entries" with scenarios {
   with_server(() => {
     clerk = record_january()
-    (open, closed) = ("/meetings/jan/entries", "/closed-sessions/c/entries")
+    (open, closed) = (jan_entries, "/closed-sessions/c/entries")
     (open_before, closed_before) = (clerk.get(open).body, clerk.get(closed).body)
-    expect move_to(clerk, "/meetings/jan", "2026-01-05").status() == 204
+    expect move_to(clerk, jan, "2026-01-05").status() == 204
 
     kill()
     start([])
@@ -786,7 +785,7 @@ test "a meeting that was recorded on the wrong day moves with its entries" with 
 }
 
 test "a meeting can't move to a day when its members weren't in office" with scenarios {
-  path = each("/meetings/jan", "/closed-sessions/c")
+  path = each(jan, "/closed-sessions/c")
   with_server(() => {
     clerk = record_january()
     (meeting, entries) = (clerk.get(path).body, clerk.get("{path}/entries").body)
@@ -805,15 +804,15 @@ test "a meeting can't move its entries off either end of the calendar" with scen
 
   with_server(() => {
     clerk = set_up_council()
-    record(clerk, "/meetings/jan", [
+    record(clerk, jan, [
       propose(at(23, 59, on: "2027-01-04"), "a"),
       propose(at(0, 0, on: "2027-01-06"), "b"),
     ])
-    entries = clerk.get("/meetings/jan/entries").body
-    expect move_to(clerk, "/meetings/jan", too_far).text_at("error") == "far_from_meeting"
-    expect clerk.get("/meetings/jan/entries").body == entries
-    expect move_to(clerk, "/meetings/jan", furthest).status() == 204
-    expect clerk.get("/meetings/jan/entries").contains(time)
+    entries = clerk.get(jan_entries).body
+    expect move_to(clerk, jan, too_far).text_at("error") == "far_from_meeting"
+    expect clerk.get(jan_entries).body == entries
+    expect move_to(clerk, jan, furthest).status() == 204
+    expect clerk.get(jan_entries).contains(time)
   })
 }
 
@@ -823,13 +822,13 @@ test "when one clerk moves a meeting as another posts to it, no entry is left be
     head = record_january()
     _ = add_clerk(head, "deputy")
     deputy = log_in("deputy")
-    departure = json.encode(leave(at(21, 0), "ann"))
+    departure = leave(at(21, 0), "ann")
     statuses = simulate(only: [], () => tasks.map_index(2, i => {
-      if i == 0 { return move_to(head, "/meetings/jan", "2026-01-05").status() }
-      deputy.post("/meetings/jan/entries", departure).status()
+      if i == 0 { return move_to(head, jan, "2026-01-05").status() }
+      post_entry(deputy, jan, departure).status()
     }))
 
-    entries = anonymous().get("/meetings/jan/entries")
+    entries = anonymous().get(jan_entries)
     expect not entries.body.contains("2027-01-05")
     expect statuses == [204, if entries.int_at("entries.size") == 4 { 201 } else { 400 }]
   })
@@ -837,7 +836,7 @@ test "when one clerk moves a meeting as another posts to it, no entry is left be
 
 // Five of seven members have come to the meeting "jan". It has six entries, and four motions that
 // await a vote. Di is recused from "pool".
-fn record_agenda(path: Str = "/meetings/jan") -> TestClient {
+fn record_agenda(path: Str = jan) -> TestClient {
   clerk = log_in("head")
   for id in ["ann", "bo", "cy", "di", "eve", "fay", "gus"] {
     expect add_member(clerk, id).status() == 201
@@ -860,17 +859,8 @@ fn record_agenda(path: Str = "/meetings/jan") -> TestClient {
   clerk
 }
 
-const jan_entries = "/meetings/jan/entries"
-const by_voice = `"method":"voice","declared":"carried"`
-const by_consent = `"method":"consent","declared":"carried"`
-
-// A vote at 19:30, with these fields of JSON.
-fn vote_with(fields: [Str]) -> Text {
-  `{"type":"vote","at":"2027-01-05T19:30:00Z",` + fields.join(",") + "}"
-}
-
 // A line for each result. Its tally is yes, no, abstaining, recused and absent.
-fn results(reader: TestClient, path: Str = "/meetings/jan") -> List<Text> {
+fn results(reader: TestClient, path: Str = jan) -> List<Text> {
   meeting = reader.get(path)
   List.filled_by(meeting.int_at("votes.size"), place => {
     vote = "votes.{place}"
@@ -891,8 +881,9 @@ const no_agreement = `{"contested_votes":0,"matching_pairs":0,"pairs":[]}`
 test "a voice vote presumes that those who aren't listed took the declared side" with scenarios {
   with_server(() => {
     clerk = record_agenda()
-    vote = vote_with([by_voice, `"motion":"park","no":["cy"]`])
-    expect clerk.post(jan_entries, vote).status() == 201
+    add_entries(clerk, jan, [
+      poll(at(19, 30), "park", no: "cy", method: :voice, declared: :carried),
+    ])
     expect results(anonymous()) == ["park carried 4,1,0,0,2 presumed:4 flags:[] decisive:[]"]
 
     park = anonymous().get("/meetings/jan/votes/park")
@@ -907,23 +898,24 @@ test "a voice vote presumes that those who aren't listed took the declared side"
   })
 }
 
+fn lost_by_voice(yes: Str, no: Str = "") -> Entry {
+  poll(at(19, 30), "park", yes, no, method: :voice, declared: :failed)
+}
+
 test "a voice vote has a margin only if nobody is presumed, and the chair can be wrong"
     with scenarios {
   with_server(() => {
     clerk = record_agenda()
-    failed = `"motion":"park","method":"voice","declared":"failed"`
-    expect clerk.post(jan_entries, vote_with([failed, `"yes":["ann","bo"]`])).status() == 201
+    add_entries(clerk, jan, [lost_by_voice(yes: "ann bo")])
     expect results(anonymous()) == ["park failed 2,3,0,0,2 presumed:3 flags:[] decisive:[]"]
 
-    in_full = vote_with([failed, `"yes":["ann","bo"],"no":["cy","di","eve"]`])
-    expect clerk.put("{jan_entries}/7", in_full).status() == 204
+    expect put_entry(clerk, jan, 7, lost_by_voice("ann bo", no: "cy di eve")).status() == 204
     expect results(anonymous())
       == ["park failed 2,3,0,0,2 presumed:0 flags:[] decisive:[cy,di,eve]"]
     agreement = anonymous().get("/agreement")
     expect agreement.int_at("contested_votes") == 1 and agreement.int_at("pairs.size") == 10
 
-    expect clerk.put("{jan_entries}/7", vote_with([failed, `"yes":["ann","bo","cy"]`])).status()
-      == 204
+    expect put_entry(clerk, jan, 7, lost_by_voice(yes: "ann bo cy")).status() == 204
     expect results(anonymous())
       == ["park carried 3,2,0,0,2 presumed:2 flags:[wrongly_declared] decisive:[]"]
   })
@@ -933,34 +925,31 @@ test "a late arrival, departure, recusal or term recounts presumptions, and adds
     with scenarios {
   with_server(() => {
     clerk = record_agenda()
-    expect clerk.post(jan_entries, vote_with([by_consent, `"motion":"park"`])).status() == 201
-    add_entries(clerk, "/meetings/jan", [arrive(at(19, 10), "fay gus")])
+    add_entries(clerk, jan, [poll(at(19, 30), "park", method: :consent, declared: :carried)])
+    add_entries(clerk, jan, [arrive(at(19, 10), "fay gus")])
     expect results(anonymous()) == ["park carried 7,0,0,0,0 presumed:7 flags:[] decisive:[]"]
 
-    add_entries(clerk, "/meetings/jan", [
-      leave(at(19, 20), "eve"),
-      recuse(at(19, 20), "park", "bo"),
-    ])
+    add_entries(clerk, jan, [leave(at(19, 20), "eve"), recuse(at(19, 20), "park", "bo")])
     term = `{"starts":"2026-01-01T00:00:00Z","ends":"2027-01-05T19:30:00Z"}`
     expect clerk.put("/members/cy", `{"name":"Cy","terms":[` + term + "]}").status() == 204
     expect results(anonymous()) == ["park carried 4,0,0,1,1 presumed:4 flags:[] decisive:[]"]
-    expect anonymous().get("/meetings/jan").json_at("problems") == "[]"
+    expect anonymous().get(jan).json_at("problems") == "[]"
   })
 }
 
 test "participation includes presumed ballots, and says how many they are" with scenarios {
   with_server(() => {
     clerk = record_agenda()
-    expect clerk.post(jan_entries, vote_with([by_voice, `"motion":"park","no":["cy"]`])).status()
-      == 201
+    add_entries(clerk, jan, [
+      poll(at(19, 30), "park", no: "cy", method: :voice, declared: :carried),
+    ])
     report = anonymous().get("/participation")
     expect report.int_at("members.0.votes.yes") == 1
     expect report.json_at("members.0.presumed") == `{"yes":1,"no":0}`
     expect report.int_at("members.2.votes.no") == 1
     expect report.json_at("members.2.presumed") == `{"yes":0,"no":0}`
 
-    lost = vote_with([`"motion":"road","method":"voice","declared":"failed"`])
-    expect clerk.post(jan_entries, lost).status() == 201
+    add_entries(clerk, jan, [poll(at(19, 30), "road", method: :voice, declared: :failed)])
     cy = anonymous().get("/participation?member=cy")
     expect cy.int_at("members.0.votes.no") == 2
     expect cy.json_at("members.0.presumed") == `{"yes":0,"no":1}`
@@ -975,43 +964,76 @@ test "a voice vote is flagged where the rules demand a roll call, and keeps its 
     expect rules.json_at("rulebooks.0.majorities.budget.roll_call_only") == "true"
     expect rules.json_at("rulebooks.0.majorities.simple.roll_call_only") == "false"
 
-    levy = `"motion":"levy"`
-    expect clerk.post(jan_entries, vote_with([levy, by_voice])).status() == 201
+    add_entries(clerk, jan, [poll(at(19, 30), "levy", method: :voice, declared: :carried)])
     expect results(anonymous())
       == ["levy carried 5,0,0,0,2 presumed:5 flags:[needs_roll_call] decisive:[]"]
 
-    everyone = `"yes":["ann","bo","cy","di","eve"]`
+    everyone = "ann bo cy di eve"
     for (vote, expected) in [
       (
-        vote_with([levy, by_voice, `"abstaining":["eve"]`]),
+        poll(at(19, 30), "levy", abstaining: "eve", method: :voice, declared: :carried),
         "failed 4,0,1,0,2 presumed:4 flags:[wrongly_declared,needs_roll_call] decisive:[]",
       ),
       (
-        vote_with([levy, by_consent, everyone]),
+        poll(at(19, 30), "levy", everyone, method: :consent, declared: :carried),
         "carried 5,0,0,0,2 presumed:0 flags:[needs_roll_call] decisive:[ann,bo,cy,di,eve]",
       ),
       (
-        vote_with([levy, `"method":"roll_call","declared":"carried"`, everyone]),
+        poll(at(19, 30), "levy", everyone, declared: :carried),
         "carried 5,0,0,0,2 presumed:0 flags:[] decisive:[ann,bo,cy,di,eve]",
       ),
     ] {
-      expect clerk.put("{jan_entries}/7", vote).status() == 204
+      expect put_entry(clerk, jan, 7, vote).status() == 204
       expect results(anonymous()) == ["levy {expected}"]
     }
   })
 }
 
-test "a vote that doesn't fit its method is refused, and the message says why" with scenarios {
+// A vote at 19:30, as a clerk would type it. This is only for testing how that JSON is read.
+fn typed_vote(fields: Str) -> Text {
+  `{"type":"vote","at":"2027-01-05T20:30:00+01:00",` + fields + "}"
+}
+
+test "a vote needs only the fields that differ from a roll call that lists nobody" with scenarios {
+  when = at(19, 30)
+  with_server(() => {
+    clerk = record_agenda()
+    for (fields, meant) in [
+      (`"motion":"park"`, poll(when, "park")),
+      (`"motion":"park","declared":"carried"`, poll(when, "park", declared: :carried)),
+      (`"motion":"park","method":"roll_call","yes":["ann"]`, poll(when, "park", yes: "ann")),
+      (`"motion":"park","abstaining":["bo"]`, poll(when, "park", abstaining: "bo")),
+      (`"motions":["road","pool"],"no":["cy"]`, poll(when, "road pool", no: "cy")),
+      (`"motions":["road"],"method":"consent","declared":"carried"`, calendar(when, "road")),
+      (
+        `"motion":"park","method":"voice","declared":"failed"`,
+        poll(when, "park", method: :voice, declared: :failed),
+      ),
+    ] {
+      number = clerk.post(jan_entries, typed_vote(fields)).int_at("number")
+      expect anonymous().get(jan_entries).json_at("entries.6.entry") == json.encode(meant)
+      expect clerk.delete("{jan_entries}/{number}").status() == 204
+    }
+  })
+}
+
+test "a vote that doesn't fit its method or its motions is refused, and the message says why"
+    with scenarios {
+  (park, by_consent) = (`"motion":"park",`, `"method":"consent","declared":"carried",`)
   with_server(() => {
     clerk = record_agenda()
     for (fields, complaint) in [
-      (`"method":"ballot"`, "roll_call"),
-      (`"method":"voice"`, "needs `declared`"),
-      (`"method":"consent"`, "needs `declared`"),
-      (`"method":"consent","declared":"failed"`, "must be declared carried"),
-      (`"method":"consent","declared":"carried","no":["cy"]`, "can't list anyone as `no`"),
+      (park + `"method":"ballot"`, "roll_call"),
+      (park + `"method":"voice"`, "needs `declared`"),
+      (park + `"method":"consent"`, "needs `declared`"),
+      (park + `"method":"consent","declared":"failed"`, "must be declared carried"),
+      (park + by_consent + `"no":["cy"]`, "can't list anyone as `no`"),
+      (by_consent + `"motions":[]`, "can't be empty"),
+      (by_consent + `"motions":["park","road","park"]`, "can't repeat a motion"),
+      (by_consent + `"motions":["park"],"motion":"road"`, "and not both"),
+      (by_consent + `"yes":[]`, "needs `motion` or `motions`"),
     ] {
-      vote = vote_with([`"motion":"park"`, fields])
+      vote = typed_vote(fields)
       for refused in [clerk.post(jan_entries, vote), clerk.put("{jan_entries}/6", vote)] {
         expect refused.status() == 400 and refused.text_at("message").contains(complaint)
       }
@@ -1022,14 +1044,11 @@ test "a vote that doesn't fit its method is refused, and the message says why" w
   })
 }
 
-fn on_motions(names: Str) -> Text { `"motions":` + json.encode(names.words().map(it => copy it)) }
-
 test "a consent calendar is one entry, and each of its motions has its own result" with scenarios {
-  path = each("/meetings/jan", "/closed-sessions/alike")
+  path = each(jan, "/closed-sessions/alike")
   with_server(() => {
     clerk = record_agenda(path)
-    calendar = vote_with([by_consent, on_motions("road pool park")])
-    expect clerk.post("{path}/entries", calendar).int_at("number") == 7
+    expect post_entry(clerk, path, calendar(at(19, 30), "road pool park")).int_at("number") == 7
     expect results(clerk, path) == [
       "road carried 5,0,0,0,2 presumed:5 flags:[] decisive:[]",
       "pool carried 4,0,0,1,2 presumed:4 flags:[] decisive:[]",
@@ -1055,21 +1074,10 @@ test "a consent calendar is one entry, and each of its motions has its own resul
 test "a vote on several motions is refused whole" with scenarios {
   with_server(() => {
     clerk = record_agenda()
-    for (fields, complaint) in [
-      (`"motions":[]`, "can't be empty"),
-      (`"motions":["park","road","park"]`, "can't repeat a motion"),
-      (`"motions":["park"],"motion":"road"`, "and not both"),
-      (`"yes":[]`, "needs `motion` or `motions`"),
-    ] {
-      refused = clerk.post(jan_entries, vote_with([by_consent, fields]))
-      expect refused.status() == 400 and refused.text_at("message").contains(complaint)
-    }
-
-    di = `"abstaining":["di"]`
-    recused = clerk.post(jan_entries, vote_with([by_consent, on_motions("park pool"), di]))
+    recused = post_entry(clerk, jan, calendar(at(19, 30), "park pool", abstaining: "di"))
     expect recused.status() == 409 and recused.text_at("error") == "recused"
     expect recused.text_at("member") == "di"
-    unknown = clerk.post(jan_entries, vote_with([by_consent, on_motions("park zoo")]))
+    unknown = post_entry(clerk, jan, calendar(at(19, 30), "park zoo"))
     expect unknown.status() == 409 and unknown.text_at("error") == "unknown_motion"
 
     expect anonymous().get(jan_entries).int_at("entries.size") == 6
@@ -1080,13 +1088,11 @@ test "a vote on several motions is refused whole" with scenarios {
 test "a problem that several motions share is listed once" with scenarios {
   with_server(() => {
     clerk = record_agenda()
-    expect clerk.post(jan_entries, vote_with([on_motions("park road"), `"yes":["ann","bo"]`]))
-        .status()
-      == 201
+    add_entries(clerk, jan, [poll(at(19, 30), "park road", "ann bo")])
     term = `{"starts":"2026-01-01T00:00:00Z","ends":"2027-01-05T19:30:00Z"}`
     expect clerk.put("/members/bo", `{"name":"Bo","terms":[` + term + "]}").status() == 204
 
-    meeting = anonymous().get("/meetings/jan")
+    meeting = anonymous().get(jan)
     expect meeting.json_at("problems") == `[{"entry":7,"reason":"not_in_office","member":"bo"}]`
     for place in 0..2 {
       expect meeting.json_at("votes.{place}.flags") == `["ballot_not_counted"]`
@@ -1099,16 +1105,15 @@ test "a presumed ballot doesn't clear a closed session's warnings" with scenario
     clerk = record_agenda()
     session = [arrive(at(19, 10), "ann eve"), leave(at(19, 20), "eve")]
     record(clerk, "/closed-sessions/c", session)
-    motions = on_motions("road park")
-    expect clerk.post(jan_entries, vote_with([by_consent, motions])).status() == 201
+    add_entries(clerk, jan, [calendar(at(19, 30), "road park")])
     expect results(anonymous())
       == ["road", "park"].map(id => "{id} carried 5,0,0,0,2 presumed:5 flags:[] decisive:[]")
     expect warnings_of_c(clerk)
       == `[{"member":"eve","meeting":"jan","motion":"park"},`
         + `{"member":"eve","meeting":"jan","motion":"road"}]`
 
-    named = vote_with([by_consent, motions, `"abstaining":["eve"]`])
-    expect clerk.put("{jan_entries}/7", named).status() == 204
+    named = calendar(at(19, 30), "road park", abstaining: "eve")
+    expect put_entry(clerk, jan, 7, named).status() == 204
     expect warnings_of_c(clerk) == "[]"
   })
 }
@@ -1116,16 +1121,15 @@ test "a presumed ballot doesn't clear a closed session's warnings" with scenario
 test "a vote is a roll call unless it says otherwise, and a calendar moves whole" with scenarios {
   with_server(() => {
     clerk = record_agenda()
-    expect clerk.post(jan_entries, vote_with([`"motion":"park","declared":"carried"`])).status()
-      == 201
+    add_entries(clerk, jan, [poll(at(19, 30), "park", declared: :carried)])
     expect results(anonymous())
       == ["park failed 0,0,5,0,2 presumed:0 flags:[wrongly_declared] decisive:[ann,bo,cy,di,eve]"]
-    expect anonymous().get("/meetings/jan").text_at("votes.0.method") == "roll_call"
+    expect anonymous().get(jan).text_at("votes.0.method") == "roll_call"
     expect anonymous().get(jan_entries).text_at("entries.6.entry.method") == "roll_call"
 
-    expect clerk.post(jan_entries, vote_with([by_consent, on_motions("road pool")])).status() == 201
-    before = anonymous().get("/meetings/jan").json_at("votes")
-    expect move_to(clerk, "/meetings/jan", "2027-01-12").status() == 204
+    add_entries(clerk, jan, [calendar(at(19, 30), "road pool")])
+    before = anonymous().get(jan).json_at("votes")
+    expect move_to(clerk, jan, "2027-01-12").status() == 204
 
     kill()
     start([])
@@ -1133,7 +1137,7 @@ test "a vote is a roll call unless it says otherwise, and a calendar moves whole
       == `{"number":8,"entry":{"type":"vote","at":"2027-01-12T19:30:00.000Z",`
         + `"motions":["road","pool"],"method":"consent","yes":[],"no":[],"abstaining":[],`
         + `"declared":"carried"}}`
-    after = anonymous().get("/meetings/jan")
+    after = anonymous().get(jan)
     expect after.int_at("votes.size") == 3
     expect after.json_at("votes") == before.replace("2027-01-05", "2027-01-12")
   })
@@ -1155,13 +1159,10 @@ fn record_quarter() -> TestClient {
     propose(at(19, 5), "road"),
     recuse(at(19, 6), "park", "di"),
     poll(at(19, 30), "park", "ann bo", "cy"),
+    poll(at(19, 40), "road pool", "ann", "bo cy"),
   ]
 
-  record(clerk, "/meetings/jan", january)
-  both = `{"type":"vote","at":"2027-01-05T19:40:00Z","motions":["road","pool"],`
-    + `"yes":["ann"],"no":["bo","cy"]}`
-  expect clerk.post(jan_entries, both).status() == 201
-
+  record(clerk, jan, january)
   february = [
     arrive(at(19, 0, on: feb_2), "ann bo fay"),
     propose(at(19, 5, on: feb_2), "levy"),
@@ -1336,8 +1337,9 @@ test "a voting record needs a known member, who needn't have served" with scenar
 test "a voting record marks a presumed ballot, and no other" with scenarios {
   with_server(() => {
     clerk = record_agenda()
-    vote = vote_with([by_voice, `"motion":"pool","yes":["bo"],"no":["cy"]`])
-    expect clerk.post(jan_entries, vote).status() == 201
+    add_entries(clerk, jan, [
+      poll(at(19, 30), "pool", "bo", "cy", method: :voice, declared: :carried),
+    ])
     for (member, ending) in [
       ("ann", `"position":"yes","is_presumed":true}`),
       ("bo", `"position":"yes"}`),
@@ -1354,7 +1356,7 @@ test "a voting record marks a presumed ballot, and no other" with scenarios {
 
 // Di is recused from the last of three motions, and leaves the room for their one vote, which is
 // entry 7. Eve never comes.
-fn record_calendar(path: Str = "/meetings/jan") -> TestClient {
+fn record_calendar(path: Str = jan) -> TestClient {
   clerk = set_up_council()
   entries = [
     arrive(at(19, 0), "ann bo cy di"),
@@ -1371,7 +1373,7 @@ fn record_calendar(path: Str = "/meetings/jan") -> TestClient {
 }
 
 // Each result's motion, outcome and tally.
-fn outcomes(reader: TestClient, path: Str = "/meetings/jan") -> List<Text> {
+fn outcomes(reader: TestClient, path: Str = jan) -> List<Text> {
   results(reader, path).map(line => copy line.cut_text(" presumed:").0)
 }
 
@@ -1379,7 +1381,7 @@ fn all_three(outcome: Str) -> List<Text> { ["park", "road", "pool"].map(id => "{
 
 test "a member who steps out over one motion of a calendar is recused from them all"
     with scenarios {
-  path = each("/meetings/jan", "/closed-sessions/jan")
+  path = each(jan, "/closed-sessions/jan")
   with_server(() => {
     clerk = record_calendar(path)
     expect outcomes(clerk, path) == all_three("carried 3,0,0,1,1")
@@ -1413,14 +1415,16 @@ test "stepping out of a calendar gives a member no absence in the reports" with 
 test "a recusal spreads only while the member is out, and only for that vote" with scenarios {
   with_server(() => {
     clerk = record_calendar()
-    add_entries(clerk, "/meetings/jan", [arrive(at(19, 20), "di")])
+    add_entries(clerk, jan, [arrive(at(19, 20), "di")])
     expect outcomes(clerk)
       == ["park carried 4,0,0,0,1", "road carried 4,0,0,0,1", "pool carried 3,0,0,1,1"]
 
     expect clerk.delete("{jan_entries}/8").status() == 204
-    add_entries(clerk, "/meetings/jan", [propose(at(19, 40), "again", concerns: "park")])
-    again = vote_with([by_voice, `"motion":"again"`]).replace("19:30", "19:45")
-    expect clerk.post(jan_entries, again).status() == 201
+    add_entries(clerk, jan, [
+      propose(at(19, 40), "again", concerns: "park"),
+      poll(at(19, 45), "again", method: :voice, declared: :carried),
+    ])
+
     expect outcomes(clerk) == all_three("carried 3,0,0,1,1") + ["again carried 3,0,0,0,2"]
   })
 }
@@ -1428,18 +1432,17 @@ test "a recusal spreads only while the member is out, and only for that vote" wi
 test "a member who steps out of a calendar counts toward each quorum as recused" with scenarios {
   with_server(() => {
     clerk = record_calendar()
-    add_entries(clerk, "/meetings/jan", [leave(at(19, 10), "cy")])
+    add_entries(clerk, jan, [leave(at(19, 10), "cy")])
     expect outcomes(clerk) == all_three("void 2,0,0,1,2")
 
     rules = `{"id":"lenient","quorum":{"needs":{"at_least":"1/2"},"recused":"left_out"},`
       + `"majorities":{"simple":{"needs":{"more_than":"1/2"},"of":"votes_cast"}}}`
     expect clerk.post("/rulebooks", rules).status() == 201
     details = `{"title":"January","date":"2027-01-05","rulebook":"lenient"}`
-    expect clerk.put("/meetings/jan", details).status() == 204
+    expect clerk.put(jan, details).status() == 204
     expect outcomes(clerk) == all_three("carried 2,0,0,1,2")
     for place in 0..3 {
-      expect clerk.get("/meetings/jan").json_at("votes.{place}.quorum")
-        == `{"needed":2,"counted":2}`
+      expect clerk.get(jan).json_at("votes.{place}.quorum") == `{"needed":2,"counted":2}`
     }
   })
 }
@@ -1448,22 +1451,23 @@ fn from_version(clerk: TestClient, version: Str) -> TestClient {
   clerk.with_header("if-match", "\"{version}\"")
 }
 
-fn calendar_with(abstaining: Str) -> Text {
-  json.encode(calendar(at(19, 30), "park road pool", abstaining))
+fn correct_calendar(clerk: TestClient, path: Str, abstaining: Str = "") -> Reply {
+  put_entry(clerk, path, 7, calendar(at(19, 30), "park road pool", abstaining))
 }
 
 test "a correction or a strike from an older copy of an entry changes nothing" with scenarios {
-  path = each("/meetings/jan", "/closed-sessions/jan")
+  path = each(jan, "/closed-sessions/jan")
   with_server(() => {
     clerk = record_calendar(path)
     (list, vote) = ("{path}/entries", "{path}/entries/7")
     stale = from_version(clerk, clerk.get(list).text_at("entries.6.version"))
     for _ in 0..2 {
-      expect stale.with_header("idempotency-key", "once").put(vote, calendar_with("cy")).status()
+      expect correct_calendar(stale.with_header("idempotency-key", "once"), path, abstaining: "cy")
+          .status()
         == 204
     }
 
-    expect stale.put(vote, calendar_with("")).status() == 412
+    expect correct_calendar(stale, path).status() == 412
     expect stale.delete(vote).status() == 412
     expect clerk.get(list).json_at("entries.6.entry.abstaining") == `["cy"]`
 
@@ -1471,8 +1475,8 @@ test "a correction or a strike from an older copy of an entry changes nothing" w
     add_entries(clerk, path, [arrive(at(19, 50), "ann")])
     kill()
     start([])
-    expect current.put(vote, calendar_with("bo")).status() == 204
-    expect clerk.put(vote, calendar_with("")).status() == 204
+    expect correct_calendar(current, path, abstaining: "bo").status() == 204
+    expect correct_calendar(clerk, path).status() == 204
   })
 }
 
@@ -1490,7 +1494,7 @@ test "a correction from an older copy of a member changes nothing" with scenario
 }
 
 test "a meeting's version covers its own details, and not its entries" with scenarios {
-  path = each("/meetings/jan", "/closed-sessions/jan")
+  path = each(jan, "/closed-sessions/jan")
   with_server(() => {
     clerk = record_calendar(path)
     writer = from_version(clerk, clerk.get(path).text_at("version"))
@@ -1526,7 +1530,7 @@ test "an If-Match that can't be read isn't ignored, and no other condition is re
       expect clerk.with_header("if-match", value).delete(vote).status() == 412
     }
 
-    expect clerk.with_header("if-none-match", "*").put(vote, calendar_with("")).status() == 204
+    expect correct_calendar(clerk.with_header("if-none-match", "*"), jan).status() == 204
     expect clerk.with_header("if-match", "*").delete(vote).status() == 204
   })
 }
@@ -1548,7 +1552,7 @@ fn subjects() -> List<Subject> {
     },
   ]
 
-  for path in ["/meetings/jan", "/closed-sessions/jan"] {
+  for path in [jan, "/closed-sessions/jan"] {
     changes = [("January", "Renamed"), ("01-05", "01-06"), ("usual", "other")]
     all.push(Subject {
       path,
@@ -1581,9 +1585,7 @@ fn Subject.read(self, clerk: TestClient) -> (Text, List<Text>) {
 fn record_subjects() -> TestClient {
   clerk = set_up_council()
   expect add_rulebook(clerk, "other").status() == 201
-  for path in ["/meetings/jan", "/closed-sessions/jan"] {
-    record(clerk, path, [arrive(at(19, 0), "ann")])
-  }
+  for path in [jan, "/closed-sessions/jan"] { record(clerk, path, [arrive(at(19, 0), "ann")]) }
 
   clerk
 }
@@ -1738,7 +1740,7 @@ test "a mistyped query name is refused, and isn't taken for another question" wi
 
     moved = clerk.put("/meetings/jan?move_entries=true", correction("2027-01-06").finish())
     expect is_bad_field(moved, "move_entries")
-    expect anonymous().get("/meetings/jan").text_at("date") == "2027-01-05"
+    expect anonymous().get(jan).text_at("date") == "2027-01-05"
 
     expect anonymous().get("/meetings?%6Cimit=1&").status() == 200
     expect anonymous().get("/healthz?probe=1").status() == 200
@@ -1886,7 +1888,7 @@ test "only clerks see a closed session, and nothing done to it shows in public" 
 
     expect public_pages() == before
 
-    expect clerk.put("{path}/entries/3", json.encode(poll(at(19, 2), "a", "ann"))).status() == 204
+    expect put_entry(clerk, path, 3, poll(at(19, 2), "a", "ann")).status() == 204
     expect clerk.put(path, `{"title":"Pay","date":"2027-01-05","rulebook":"usual"}`).status() == 204
     for number in [3, 2, 1] {
       expect clerk.delete("{path}/entries/{number}").status() == 204
@@ -1913,10 +1915,7 @@ test "the public can't tell that a closed session took place" with scenarios {
       record(clerk, "/closed-sessions/pay", opening)
       expect clerk.get("/closed-sessions/pay").int_at("warnings.size") == 1
 
-      clerk.post(
-        "/closed-sessions/pay/entries",
-        json.encode(poll(at(19, 2), "raise", "ann eve", "bo")),
-      )
+      post_entry(clerk, "/closed-sessions/pay", poll(at(19, 2), "raise", "ann eve", "bo"))
     })
 
     expect clerk.post("/meetings", meeting_body("later")).status() == 201
@@ -1933,19 +1932,18 @@ test "when clerks post a member's recusal and their ballot at once, only one is 
       (head, recuse(at(19, 2), "a", "ann")),
       (log_in("deputy"), poll(at(19, 3), "a", "ann bo")),
     ]
-    record(head, "/meetings/jan", [arrive(at(19, 0), "ann bo cy"), propose(at(19, 1), "a")])
+    record(head, jan, [arrive(at(19, 0), "ann bo cy"), propose(at(19, 1), "a")])
     statuses = simulate(only: [], () => tasks.map_index(2, i => {
-      posts[i].0.post("/meetings/jan/entries", json.encode(posts[i].1)).status()
+      post_entry(posts[i].0, jan, posts[i].1).status()
     }))
 
     expect statuses.sorted() == [201, 409]
-    expect anonymous().get("/meetings/jan").json_at("problems") == "[]"
+    expect anonymous().get(jan).json_at("problems") == "[]"
   })
 }
 
 fn post_arrival(clerk: TestClient, member: Str) -> Reply {
-  clerk.with_header("idempotency-key", member)
-    .post("/meetings/jan/entries", json.encode(arrive(at(19, 0), member)))
+  post_entry(clerk.with_header("idempotency-key", member), jan, arrive(at(19, 0), member))
 }
 
 // Each run has a different fault, such as a crash, a power loss, a full disk or a failed sync.
@@ -1953,18 +1951,18 @@ test "whatever fails, an acknowledged entry is kept and a retry doesn't save it 
     with scenarios {
   with_server(() => {
     clerk = set_up_council()
-    record(clerk, "/meetings/jan", [])
+    record(clerk, jan, [])
     names = ["ann", "bo", "cy"]
     replies = simulate(() => tasks.map_index(3, i => post_arrival(clerk, names[i])))
 
-    saved = anonymous().get("/meetings/jan/entries")
+    saved = anonymous().get(jan_entries)
     for i, reply in replies {
       if reply.end is :status(201) { expect saved.contains("[\"{names[i]}\"]") }
     }
 
     numbers = tasks.map_index(3, i => post_arrival(clerk, names[i]).int_at("number"))
     expect numbers.sorted() == [1, 2, 3]
-    expect anonymous().get("/meetings/jan/entries").int_at("entries.size") == 3
+    expect anonymous().get(jan_entries).int_at("entries.size") == 3
   })
 }
 
@@ -1986,7 +1984,7 @@ fn set_up_clerk(name: Str) -> Customer {
       calendar(at(19, 7), "b c"),
     ])
 
-    _ = clerk.put("{path}/entries/5", json.encode(leave(at(19, 5), "cy")))
+    _ = put_entry(clerk, path, 5, leave(at(19, 5), "cy"))
     _ = clerk.put(path, `{"title":"Budget","date":"2027-01-05","rulebook":"usual"}`)
     record(clerk, "{path}-empty", [])
   }

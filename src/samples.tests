@@ -1,7 +1,7 @@
 // A small council and short ways to write its entries, for the tests of several modules.
 import time { Date }
 import ./council { Member, Roster, Term }
-import ./entries { Ballots, Entry, Motion, Movement, NumberedEntry, Recusal }
+import ./entries { Ballots, Declared, Entry, Method, Motion, Movement, NumberedEntry, Recusal }
 import ./names { Id }
 import ./rulebook { Majority, Quorum, Rulebook, Share, Threshold }
 
@@ -57,18 +57,30 @@ pub fn recuse(at: Int, motion: Id, member: Id) -> Entry {
   :recusal(Recusal { at: minute(at), motion, member, reason: none })
 }
 
-pub fn poll(at: Int, motion: Id, yes: Str, no: Str = "", abstaining: Str = "") -> Entry {
+// Any vote. It's on several `motions` at once if they have spaces between them.
+pub fn poll(
+  at: Int,
+  motions: Str,
+  yes: Str = "",
+  no: Str = "",
+  abstaining: Str = "",
+  method: Method = :roll_call,
+  declared: Declared? = none,
+) -> Entry {
+  is_several = motions.has(' ')
   :vote(Ballots {
     at: minute(at),
-    motion,
+    motion: if is_several { none } else { Id(copy motions) },
+    motions: if is_several { ids(motions) } else { none },
+    method,
     yes: ids(yes),
     no: ids(no),
     abstaining: ids(abstaining),
-    declared: none,
+    declared,
   })
 }
 
-// A consent vote on these motions.
+// Short for a consent vote on a list of motions, even a list of one.
 pub fn calendar(at: Int, motions: Str, abstaining: Str = "") -> Entry {
   :vote(Ballots {
     at: minute(at),
