@@ -21,9 +21,25 @@ fn log_in(name: Str) -> TestClient {
     .with_login(anonymous().post("/login", "name={name}&password={name}+password", :form))
 }
 
+// A member's name and their one term.
+fn member_details(
+  name: Str,
+  starts: Str = "2026-01-01T00:00:00Z",
+  ends: Str? = none,
+) -> json.Writer {
+  var term = json.object().put("starts", starts)
+  if ends is some(end) { term = term.put("ends", end) }
+  json.object().put("name", name).put("terms", [term.finish_raw()])
+}
+
 fn add_member(clerk: TestClient, id: Str, since: Str = "2026-01-01") -> Reply {
-  terms = `[{"starts":"SINCET00:00:00Z"}]`.replace("SINCE", since)
-  clerk.post("/members", "\{\"id\":\"{id}\",\"name\":\"Councillor {id}\",\"terms\":{terms}}")
+  details = member_details("Councillor {id}", "{since}T00:00:00Z")
+  clerk.post("/members", details.put("id", id).finish())
+}
+
+// Ends the term of a member who has served since 2026.
+fn end_term(clerk: TestClient, id: Str, ends: Str) -> Reply {
+  clerk.put("/members/{id}", member_details("Councillor {id}", ends: ends).finish())
 }
 
 test "a clerk adds a member, who is still there after a crash" with scenarios {
@@ -43,9 +59,8 @@ test "a member needs a usable id, and terms that run forward" with scenarios {
     clerk = log_in("head")
     expect add_member(clerk, each("", "Ann", "a/b")).text_at("field") == "id"
 
-    empty_term = `{"starts":"2020-01-01T00:00:00Z","ends":"2020-01-01T00:00:00Z"}`
-    body = `{"id":"ann","name":"Ann","terms":[` + empty_term + "]}"
-    expect clerk.post("/members", body).status() == 400
+    empty_term = member_details("Ann", "2020-01-01T00:00:00Z", "2020-01-01T00:00:00Z")
+    expect clerk.post("/members", empty_term.put("id", "ann").finish()).status() == 400
   })
 }
 
@@ -53,8 +68,7 @@ test "a clerk ends a member's term, and anyone can see that" with scenarios {
   with_server(() => {
     clerk = log_in("head")
     _ = add_member(clerk, "ann")
-    resigned =
-      `{"name":"Ann","terms":[{"starts":"2020-01-01T00:00:00Z","ends":"2024-06-01T00:00:00Z"}]}`
+    resigned = member_details("Ann", "2020-01-01T00:00:00Z", "2024-06-01T00:00:00Z").finish()
     expect anonymous().put("/members/ann", resigned).status() == 401
     expect clerk.put("/members/bo", resigned).status() == 404
     expect clerk.put("/members/ann", resigned).status() == 204
@@ -63,11 +77,31 @@ test "a clerk ends a member's term, and anyone can see that" with scenarios {
   })
 }
 
-fn add_rulebook(clerk: TestClient, id: Str, quorum: Str = `{"more_than":"1/2"}`) -> Reply {
-  body = `{"id":"ID","quorum":{"needs":QUORUM,"recused":"not_counted"},"majorities":{`
-    + `"simple":{"needs":{"more_than":"1/2"},"of":"votes_cast"},`
-    + `"two-thirds":{"needs":{"at_least":"2/3"},"of":"in_office"}}}`
-  clerk.post("/rulebooks", body.replace("ID", id).replace("QUORUM", quorum))
+const over_half = `{"more_than":"1/2"}`
+
+fn majority(needs: Str = over_half, of: Str = "votes_cast") -> json.Writer {
+  json.object().raw("needs", needs).put("of", of)
+}
+
+fn usual_majorities() -> json.Writer {
+  two_thirds = majority(`{"at_least":"2/3"}`, of: "in_office")
+  json
+    .object()
+    .object("simple", majority())
+    .object("two-thirds", two_thirds)
+    .object("budget", two_thirds.put("roll_call_only", true))
+}
+
+fn add_rulebook(
+  clerk: TestClient,
+  id: Str,
+  quorum: Str = over_half,
+  recused: Str = "not_counted",
+  take majorities: json.Writer = usual_majorities(),
+) -> Reply {
+  attendance = json.object().raw("needs", quorum).put("recused", recused)
+  rules = json.object().put("id", id).object("quorum", attendance).object("majorities", majorities)
+  clerk.post("/rulebooks", rules.finish())
 }
 
 test "a clerk adds a rulebook, which anyone can read and nobody can replace" with scenarios {
@@ -267,19 +301,32 @@ fn set_up_council() -> TestClient {
 const jan = "/meetings/jan"
 const jan_entries = "/meetings/jan/entries"
 
-fn meeting_body(id: Str, rulebook: Str = "usual", date: Str = jan_5) -> Text {
-  json.object()
-    .put("id", id)
-    .put("title", "Meeting {id}")
-    .put("date", date)
-    .put("rulebook", rulebook)
-    .finish()
+fn meeting_details(
+  title: Str = "January",
+  date: Str = jan_5,
+  rulebook: Str = "usual",
+) -> json.Writer {
+  json.object().put("title", title).put("date", date).put("rulebook", rulebook)
+}
+
+fn meeting_body(id: Str, date: Str = jan_5, rulebook: Str = "usual") -> Text {
+  meeting_details("Meeting {id}", date, rulebook).put("id", id).finish()
+}
+
+fn correct_meeting(
+  clerk: TestClient,
+  path: Str,
+  title: Str = "January",
+  date: Str = jan_5,
+  rulebook: Str = "usual",
+) -> Reply {
+  clerk.put(path, meeting_details(title, date, rulebook).finish())
 }
 
 // Adds the meeting at this path, such as /meetings/jan, and then its entries.
 fn record(clerk: TestClient, path: Str, entries: [Entry], date: Str = jan_5) {
   (list, id) = path.cut_last('/')
-  body = meeting_body(id else panic("the path has an id"), date: date)
+  body = meeting_body(id else panic("the path has an id"), date)
   expect clerk.post(list, body).status() == 201
   add_entries(clerk, path, entries)
 }
@@ -300,7 +347,7 @@ test "a meeting needs a free id and a rulebook" with scenarios {
   with_server(() => {
     clerk = set_up_council()
     expect anonymous().post("/meetings", meeting_body("jan")).status() == 401
-    expect clerk.post("/meetings", meeting_body("jan", "odd")).text_at("error")
+    expect clerk.post("/meetings", meeting_body("jan", rulebook: "odd")).text_at("error")
       == "unknown_rulebook"
     expect clerk.post("/meetings", meeting_body("jan")).status() == 201
     expect clerk.post("/meetings", meeting_body("jan")).text_at("error") == "id_taken"
@@ -370,7 +417,7 @@ test "meetings are listed in pages, with the latest first" with scenarios {
   with_server(() => {
     clerk = set_up_council()
     for (id, date) in [("a", "2026-05-01"), ("b", "2026-07-01"), ("c", "2026-06-01")] {
-      expect clerk.post("/meetings", meeting_body(id, date: date)).status() == 201
+      expect clerk.post("/meetings", meeting_body(id, date)).status() == 201
     }
 
     first = anonymous().get("/meetings?limit=2")
@@ -426,9 +473,8 @@ test "a clerk corrects a meeting, and can remove it once it's empty" with scenar
       propose(at(19, 1), "a"),
       poll(at(19, 2), "a", "ann"),
     ])
-    details = `{"title":"Special meeting","date":"2027-01-06","rulebook":"strict"}`
-    expect clerk.put(jan, details.replace("strict", "odd")).status() == 400
-    expect clerk.put(jan, details).status() == 204
+    expect correct_meeting(clerk, jan, "Special meeting", "2027-01-06", "odd").status() == 400
+    expect correct_meeting(clerk, jan, "Special meeting", "2027-01-06", "strict").status() == 204
     meeting = anonymous().get(jan)
     expect meeting.text_at("title") == "Special meeting" and meeting.text_at("date") == "2027-01-06"
     expect meeting.text_at("votes.0.outcome") == "void"
@@ -453,9 +499,8 @@ test "a corrected term recounts past votes, and shows the ballots that it sets a
       poll(at(19, 2), "a", "ann bo", "cy"),
     ])
 
-    term = `{"starts":"2027-01-05T19:00:00Z","ends":"2027-01-05T19:02:00Z"}`
-    details = `{"name":"Bo","recount":true,"terms":[` + term + "]}"
-    expect clerk.put("/members/bo", details).status() == 204
+    brief = member_details("Bo", "2027-01-05T19:00:00Z", "2027-01-05T19:02:00Z")
+    expect clerk.put("/members/bo", brief.put("recount", true).finish()).status() == 204
     meeting = anonymous().get(jan)
     expect meeting.json_at("problems") == `[{"entry":3,"reason":"not_in_office","member":"bo"}]`
     expect meeting.json_at("votes.0.tally")
@@ -491,21 +536,6 @@ test "the public sees who could vote at any moment, and whether they made a quor
   })
 }
 
-// Adds a rulebook whose one majority is more than half of `base`, and whose quorum is more than
-// half of the seats. Then it asks to move the meeting "jan" to that rulebook.
-fn move_to_new_rules(
-  clerk: TestClient,
-  recused: Str,
-  base: Str,
-  majority: Str = "simple",
-) -> Reply {
-  body = `{"id":"new","quorum":{"needs":{"more_than":"1/2"},"recused":"RECUSED"},`
-    + `"majorities":{"NAME":{"needs":{"more_than":"1/2"},"of":"BASE"}}}`
-  filled_in = body.replace("RECUSED", recused).replace("NAME", majority).replace("BASE", base)
-  expect clerk.post("/rulebooks", filled_in).status() == 201
-  clerk.put(jan, `{"title":"January","date":"2027-01-05","rulebook":"new"}`)
-}
-
 test "a vote and the floor both treat a recusal as the meeting's quorum says" with scenarios {
   (recused, quorum, outcome) = each(
     ("counted_if_present", `{"needed":3,"counted":3}`, "carried"),
@@ -523,7 +553,8 @@ test "a vote and the floor both treat a recusal as the meeting's quorum says" wi
       poll(at(19, 2), "a", "ann bo"),
     ])
 
-    expect move_to_new_rules(clerk, recused, "votes_cast").status() == 204
+    expect add_rulebook(clerk, "new", recused: recused).status() == 201
+    expect correct_meeting(clerk, jan, rulebook: "new").status() == 204
     vote = anonymous().get("/meetings/jan/votes/a")
     expect vote.json_at("quorum") == quorum and vote.text_at("outcome") == outcome
     floor = anonymous().get("/meetings/jan/floor?at=2027-01-05T19:02:00Z&motion=a")
@@ -545,7 +576,9 @@ test "a vote's majority is a share of what the meeting's rulebook says" with sce
       poll(at(19, 2), "a", "ann"),
     ])
 
-    expect move_to_new_rules(clerk, "left_out", base).status() == 204
+    majorities = json.object().object("simple", majority(of: base))
+    expect add_rulebook(clerk, "new", recused: "left_out", majorities: majorities).status() == 201
+    expect correct_meeting(clerk, jan, rulebook: "new").status() == 204
     vote = anonymous().get("/meetings/jan/votes/a")
     expect vote.int_at("majority.needed") == needed
     expect vote.text_at("outcome") == if needed == 1 { "carried" } else { "failed" }
@@ -562,14 +595,16 @@ test "a meeting can't move to a rulebook that lacks one of its majorities" with 
     ])
     before = anonymous().get(jan).body
 
-    refused = move_to_new_rules(clerk, "not_counted", "votes_cast", majority: "special")
+    majorities = json.object().object("special", majority())
+    expect add_rulebook(clerk, "new", majorities: majorities).status() == 201
+    refused = correct_meeting(clerk, jan, rulebook: "new")
     expect refused.status() == 409 and refused.text_at("error") == "unknown_majority"
     expect anonymous().get(jan).body == before
   })
 }
 
 // Two meetings, a day apart. Eve comes to neither.
-fn record_two_meetings(clerk: TestClient) {
+fn record_two_days(clerk: TestClient) {
   record(clerk, "/meetings/first", [
     arrive(at(19, 0), "ann bo cy di"),
     propose(at(19, 1), "park"),
@@ -585,13 +620,12 @@ fn record_two_meetings(clerk: TestClient) {
     poll(at(19, 2, on: "2027-01-06"), "levy", "ann", "bo cy di"),
   ])
 
-  details = `{"title":"Second","date":"2027-01-06","rulebook":"usual"}`
-  expect clerk.put("/meetings/second", details).status() == 204
+  expect correct_meeting(clerk, "/meetings/second", "Second", "2027-01-06").status() == 204
 }
 
 test "the public reads each member's participation, over any period" with scenarios {
   with_server(() => {
-    record_two_meetings(set_up_council())
+    record_two_days(set_up_council())
     expect anonymous().get("/meetings/first").text_at("attendance.eve") == "missed"
     expect anonymous().get("/participation").int_at("members.size") == 5
     expect anonymous().get("/participation?member=di").json_at("members")
@@ -611,7 +645,7 @@ test "the public reads each member's participation, over any period" with scenar
 test "the public finds the votes in which one member was decisive" with scenarios {
   with_server(() => {
     clerk = set_up_council()
-    record_two_meetings(clerk)
+    record_two_days(clerk)
     record(clerk, "/meetings/tied", [
       arrive(at(19, 0), "ann cy di"),
       propose(at(19, 1), "a"),
@@ -632,7 +666,7 @@ test "the public finds the votes in which one member was decisive" with scenario
 
 test "the public sees which members tend to agree on contested questions" with scenarios {
   with_server(() => {
-    record_two_meetings(set_up_council())
+    record_two_days(set_up_council())
     best = anonymous().get("/agreement?limit=1")
     expect best.int_at("contested_votes") == 2 and best.int_at("matching_pairs") == 6
     expect best.json_at("pairs")
@@ -647,7 +681,7 @@ test "the public sees which members tend to agree on contested questions" with s
 }
 
 // An open meeting with one vote, and before that vote a closed session, which Cy leaves.
-fn record_january() -> TestClient {
+fn record_leaving_a_closed_session() -> TestClient {
   clerk = set_up_council()
   record(clerk, jan, [
     arrive(at(19, 0), "ann bo cy"),
@@ -666,7 +700,7 @@ const cy_at_park = `{"member":"cy","meeting":"jan","motion":"park"}`
 
 test "a clerk is warned of a vote that counts someone who left a closed session" with scenarios {
   with_server(() => {
-    clerk = record_january()
+    clerk = record_leaving_a_closed_session()
     expect warnings_of_c(clerk) == "[{cy_at_park}]"
     stranger = anonymous().get("/closed-sessions/c")
     expect stranger.status() == 401 and not stranger.contains("park")
@@ -685,7 +719,7 @@ test "a clerk is warned of a vote that counts someone who left a closed session"
 
 test "a ballot or a roll call shows that a member came back from a closed session" with scenarios {
   with_server(() => {
-    clerk = record_january()
+    clerk = record_leaving_a_closed_session()
     add_entries(clerk, "/closed-sessions/c", [leave(at(20, 0), "ann bo")])
     expect warnings_of_c(clerk) == "[{cy_at_park}]"
 
@@ -697,7 +731,7 @@ test "a ballot or a roll call shows that a member came back from a closed sessio
 
 test "a member's warnings end with the first vote that names them" with scenarios {
   with_server(() => {
-    clerk = record_january()
+    clerk = record_leaving_a_closed_session()
     add_entries(clerk, jan, [
       propose(at(20, 16), "road"),
       propose(at(20, 16), "pool"),
@@ -714,7 +748,7 @@ test "a member's warnings end with the first vote that names them" with scenario
 test "the floor at a vote still has someone who voted and left in the same minute" with scenarios {
   path = each(jan, "/closed-sessions/alike")
   with_server(() => {
-    clerk = record_january()
+    clerk = record_leaving_a_closed_session()
     record(clerk, "/closed-sessions/alike", [
       arrive(at(19, 0), "ann bo cy"),
       propose(at(20, 10), "park"),
@@ -734,34 +768,30 @@ test "the floor at a vote still has someone who voted and left in the same minut
   })
 }
 
-fn correction(date: Str) -> json.Writer {
-  json.object().put("title", "January").put("date", date).put("rulebook", "usual")
-}
-
 test "a mistyped date can't take a meeting away from its entries" with scenarios {
   path = each(jan, "/closed-sessions/c")
   with_server(() => {
-    clerk = record_january()
+    clerk = record_leaving_a_closed_session()
     (meeting, entries) = (clerk.get(path).body, clerk.get("{path}/entries").body)
     for date in ["2026-01-05", "2027-01-08", "2027-01-02"] {
-      refused = clerk.put(path, correction(date).finish())
+      refused = correct_meeting(clerk, path, date: date)
       expect refused.status() == 400 and refused.text_at("error") == "far_from_meeting"
       expect clerk.get(path).body == meeting
     }
 
-    expect clerk.put(path, correction("2027-01-07").finish()).status() == 204
+    expect correct_meeting(clerk, path, date: "2027-01-07").status() == 204
     expect clerk.get(path).text_at("date") == "2027-01-07"
     expect clerk.get("{path}/entries").body == entries
   })
 }
 
 fn move_to(clerk: TestClient, path: Str, date: Str) -> Reply {
-  clerk.put(path, correction(date).put("move_entries", true).finish())
+  clerk.put(path, meeting_details(date: date).put("move_entries", true).finish())
 }
 
 test "a meeting that was recorded on the wrong day moves with its entries" with scenarios {
   with_server(() => {
-    clerk = record_january()
+    clerk = record_leaving_a_closed_session()
     (open, closed) = (jan_entries, "/closed-sessions/c/entries")
     (open_before, closed_before) = (clerk.get(open).body, clerk.get(closed).body)
     expect move_to(clerk, jan, "2026-01-05").status() == 204
@@ -787,7 +817,7 @@ test "a meeting that was recorded on the wrong day moves with its entries" with 
 test "a meeting can't move to a day when its members weren't in office" with scenarios {
   path = each(jan, "/closed-sessions/c")
   with_server(() => {
-    clerk = record_january()
+    clerk = record_leaving_a_closed_session()
     (meeting, entries) = (clerk.get(path).body, clerk.get("{path}/entries").body)
     refused = move_to(clerk, path, "2024-01-05")
     expect refused.status() == 409 and refused.text_at("error") == "not_in_office"
@@ -819,7 +849,7 @@ test "a meeting can't move its entries off either end of the calendar" with scen
 test "when one clerk moves a meeting as another posts to it, no entry is left behind"
     with scenarios {
   with_server(() => {
-    head = record_january()
+    head = record_leaving_a_closed_session()
     _ = add_clerk(head, "deputy")
     deputy = log_in("deputy")
     departure = leave(at(21, 0), "ann")
@@ -836,16 +866,9 @@ test "when one clerk moves a meeting as another posts to it, no entry is left be
 
 // Five of seven members have come to the meeting "jan". It has six entries, and four motions that
 // await a vote. Di is recused from "pool".
-fn record_agenda(path: Str = jan) -> TestClient {
-  clerk = log_in("head")
-  for id in ["ann", "bo", "cy", "di", "eve", "fay", "gus"] {
-    expect add_member(clerk, id).status() == 201
-  }
-
-  rules = `{"id":"usual","quorum":{"needs":{"more_than":"1/2"},"recused":"not_counted"},`
-    + `"majorities":{"simple":{"needs":{"more_than":"1/2"},"of":"votes_cast"},`
-    + `"budget":{"needs":{"at_least":"2/3"},"of":"in_office","roll_call_only":true}}}`
-  expect clerk.post("/rulebooks", rules).status() == 201
+fn record_motions_awaiting_votes(path: Str = jan) -> TestClient {
+  clerk = set_up_council()
+  for id in ["fay", "gus"] { expect add_member(clerk, id).status() == 201 }
   entries = [
     arrive(at(19, 0), "ann bo cy di eve"),
     propose(at(19, 5), "park"),
@@ -880,7 +903,7 @@ const no_agreement = `{"contested_votes":0,"matching_pairs":0,"pairs":[]}`
 
 test "a voice vote presumes that those who aren't listed took the declared side" with scenarios {
   with_server(() => {
-    clerk = record_agenda()
+    clerk = record_motions_awaiting_votes()
     add_entries(clerk, jan, [
       poll(at(19, 30), "park", no: "cy", method: :voice, declared: :carried),
     ])
@@ -905,7 +928,7 @@ fn lost_by_voice(yes: Str, no: Str = "") -> Entry {
 test "a voice vote has a margin only if nobody is presumed, and the chair can be wrong"
     with scenarios {
   with_server(() => {
-    clerk = record_agenda()
+    clerk = record_motions_awaiting_votes()
     add_entries(clerk, jan, [lost_by_voice(yes: "ann bo")])
     expect results(anonymous()) == ["park failed 2,3,0,0,2 presumed:3 flags:[] decisive:[]"]
 
@@ -924,14 +947,13 @@ test "a voice vote has a margin only if nobody is presumed, and the chair can be
 test "a late arrival, departure, recusal or term recounts presumptions, and adds no problem"
     with scenarios {
   with_server(() => {
-    clerk = record_agenda()
+    clerk = record_motions_awaiting_votes()
     add_entries(clerk, jan, [poll(at(19, 30), "park", method: :consent, declared: :carried)])
     add_entries(clerk, jan, [arrive(at(19, 10), "fay gus")])
     expect results(anonymous()) == ["park carried 7,0,0,0,0 presumed:7 flags:[] decisive:[]"]
 
     add_entries(clerk, jan, [leave(at(19, 20), "eve"), recuse(at(19, 20), "park", "bo")])
-    term = `{"starts":"2026-01-01T00:00:00Z","ends":"2027-01-05T19:30:00Z"}`
-    expect clerk.put("/members/cy", `{"name":"Cy","terms":[` + term + "]}").status() == 204
+    expect end_term(clerk, "cy", "2027-01-05T19:30:00Z").status() == 204
     expect results(anonymous()) == ["park carried 4,0,0,1,1 presumed:4 flags:[] decisive:[]"]
     expect anonymous().get(jan).json_at("problems") == "[]"
   })
@@ -939,7 +961,7 @@ test "a late arrival, departure, recusal or term recounts presumptions, and adds
 
 test "participation includes presumed ballots, and says how many they are" with scenarios {
   with_server(() => {
-    clerk = record_agenda()
+    clerk = record_motions_awaiting_votes()
     add_entries(clerk, jan, [
       poll(at(19, 30), "park", no: "cy", method: :voice, declared: :carried),
     ])
@@ -959,7 +981,7 @@ test "participation includes presumed ballots, and says how many they are" with 
 test "a voice vote is flagged where the rules demand a roll call, and keeps its outcome"
     with scenarios {
   with_server(() => {
-    clerk = record_agenda()
+    clerk = record_motions_awaiting_votes()
     rules = anonymous().get("/rulebooks")
     expect rules.json_at("rulebooks.0.majorities.budget.roll_call_only") == "true"
     expect rules.json_at("rulebooks.0.majorities.simple.roll_call_only") == "false"
@@ -997,7 +1019,7 @@ fn typed_vote(fields: Str) -> Text {
 test "a vote needs only the fields that differ from a roll call that lists nobody" with scenarios {
   when = at(19, 30)
   with_server(() => {
-    clerk = record_agenda()
+    clerk = record_motions_awaiting_votes()
     for (fields, meant) in [
       (`"motion":"park"`, poll(when, "park")),
       (`"motion":"park","declared":"carried"`, poll(when, "park", declared: :carried)),
@@ -1021,7 +1043,7 @@ test "a vote that doesn't fit its method or its motions is refused, and the mess
     with scenarios {
   (park, by_consent) = (`"motion":"park",`, `"method":"consent","declared":"carried",`)
   with_server(() => {
-    clerk = record_agenda()
+    clerk = record_motions_awaiting_votes()
     for (fields, complaint) in [
       (park + `"method":"ballot"`, "roll_call"),
       (park + `"method":"voice"`, "needs `declared`"),
@@ -1047,7 +1069,7 @@ test "a vote that doesn't fit its method or its motions is refused, and the mess
 test "a consent calendar is one entry, and each of its motions has its own result" with scenarios {
   path = each(jan, "/closed-sessions/alike")
   with_server(() => {
-    clerk = record_agenda(path)
+    clerk = record_motions_awaiting_votes(path)
     expect post_entry(clerk, path, calendar(at(19, 30), "road pool park")).int_at("number") == 7
     expect results(clerk, path) == [
       "road carried 5,0,0,0,2 presumed:5 flags:[] decisive:[]",
@@ -1073,7 +1095,7 @@ test "a consent calendar is one entry, and each of its motions has its own resul
 
 test "a vote on several motions is refused whole" with scenarios {
   with_server(() => {
-    clerk = record_agenda()
+    clerk = record_motions_awaiting_votes()
     recused = post_entry(clerk, jan, calendar(at(19, 30), "park pool", abstaining: "di"))
     expect recused.status() == 409 and recused.text_at("error") == "recused"
     expect recused.text_at("member") == "di"
@@ -1087,10 +1109,9 @@ test "a vote on several motions is refused whole" with scenarios {
 
 test "a problem that several motions share is listed once" with scenarios {
   with_server(() => {
-    clerk = record_agenda()
+    clerk = record_motions_awaiting_votes()
     add_entries(clerk, jan, [poll(at(19, 30), "park road", "ann bo")])
-    term = `{"starts":"2026-01-01T00:00:00Z","ends":"2027-01-05T19:30:00Z"}`
-    expect clerk.put("/members/bo", `{"name":"Bo","terms":[` + term + "]}").status() == 204
+    expect end_term(clerk, "bo", "2027-01-05T19:30:00Z").status() == 204
 
     meeting = anonymous().get(jan)
     expect meeting.json_at("problems") == `[{"entry":7,"reason":"not_in_office","member":"bo"}]`
@@ -1102,7 +1123,7 @@ test "a problem that several motions share is listed once" with scenarios {
 
 test "a presumed ballot doesn't clear a closed session's warnings" with scenarios {
   with_server(() => {
-    clerk = record_agenda()
+    clerk = record_motions_awaiting_votes()
     session = [arrive(at(19, 10), "ann eve"), leave(at(19, 20), "eve")]
     record(clerk, "/closed-sessions/c", session)
     add_entries(clerk, jan, [calendar(at(19, 30), "road park")])
@@ -1120,7 +1141,7 @@ test "a presumed ballot doesn't clear a closed session's warnings" with scenario
 
 test "a vote is a roll call unless it says otherwise, and a calendar moves whole" with scenarios {
   with_server(() => {
-    clerk = record_agenda()
+    clerk = record_motions_awaiting_votes()
     add_entries(clerk, jan, [poll(at(19, 30), "park", declared: :carried)])
     expect results(anonymous())
       == ["park failed 0,0,5,0,2 presumed:0 flags:[wrongly_declared] decisive:[ann,bo,cy,di,eve]"]
@@ -1148,7 +1169,7 @@ const mar_2 = "2027-03-02"
 const all_six = "ann bo cy di eve fay"
 
 // Three monthly meetings. Fay takes office before the second, which lacks a quorum.
-fn record_quarter() -> TestClient {
+fn record_three_monthly_meetings() -> TestClient {
   clerk = set_up_council()
   expect add_member(clerk, "fay", "2027-02-01").status() == 201
 
@@ -1198,7 +1219,7 @@ const empty_record = `{"meetings":[]}`
 
 test "anyone reads how one member voted, with the latest meeting first" with scenarios {
   with_server(() => {
-    _ = record_quarter()
+    _ = record_three_monthly_meetings()
     expect voting_record("member=ann").body
       == `{"meetings":[{"id":"mar","title":"Meeting mar","date":"2027-03-02","votes":[`
         + `{"motion":"bus","title":"On bus","at":"2027-03-02T19:30:00.000Z",`
@@ -1224,7 +1245,7 @@ test "anyone reads how one member voted, with the latest meeting first" with sce
 test "a voting record covers the member's time in office, within the dates asked for"
     with scenarios {
   with_server(() => {
-    _ = record_quarter()
+    _ = record_three_monthly_meetings()
     expect positions(voting_record("member=fay")) == ["mar: bus yes", "feb: levy yes"]
     expect voting_record("member=fay&to=2027-01-31").body == empty_record
     expect positions(voting_record("member=fay&from=2027-02-02&to=2027-02-02")) == ["feb: levy yes"]
@@ -1235,7 +1256,7 @@ test "a voting record covers the member's time in office, within the dates asked
 
 test "a voting record can keep just the votes in which the member had one position" with scenarios {
   with_server(() => {
-    _ = record_quarter()
+    _ = record_three_monthly_meetings()
     expect positions(voting_record("member=di&position=yes")) == ["mar: bus yes"]
     expect voting_record("member=di&position=no").body == empty_record
     expect positions(voting_record("member=di&position=abstaining"))
@@ -1252,7 +1273,7 @@ test "a voting record can keep just the votes in which the member had one positi
 
 test "a meeting with no vote to list takes no room on a page of a voting record" with scenarios {
   with_server(() => {
-    _ = record_quarter()
+    _ = record_three_monthly_meetings()
     query = "member=bo&position=no&limit=1"
     first = voting_record(query)
     expect positions(first) == ["feb: levy no"]
@@ -1281,9 +1302,8 @@ test "meetings that share a date are paged in a voting record as in decisive vot
 
 test "a voting record follows a corrected term, and is the same after a restart" with scenarios {
   with_server(() => {
-    clerk = record_quarter()
-    term = `{"starts":"2026-01-01T00:00:00Z","ends":"2027-01-05T19:35:00Z"}`
-    expect clerk.put("/members/ann", `{"name":"Ann","terms":[` + term + "]}").status() == 204
+    clerk = record_three_monthly_meetings()
+    expect end_term(clerk, "ann", "2027-01-05T19:35:00Z").status() == 204
 
     (ann, bo) = (voting_record("member=ann"), voting_record("member=bo"))
     expect positions(ann) == ["jan: park yes"]
@@ -1303,7 +1323,7 @@ test "a voting record follows a corrected term, and is the same after a restart"
 
 test "a closed session is in nobody's voting record, even when a clerk reads it" with scenarios {
   with_server(() => {
-    clerk = record_quarter()
+    clerk = record_three_monthly_meetings()
     paths = all_six.words().map(member => "/voting-record?member={member}")
     before = paths.map(path => anonymous().get(path).body)
     session = [
@@ -1319,7 +1339,7 @@ test "a closed session is in nobody's voting record, even when a clerk reads it"
 
 test "a voting record needs a known member, who needn't have served" with scenarios {
   with_server(() => {
-    clerk = record_quarter()
+    clerk = record_three_monthly_meetings()
     for query in ["", "member=", "member=Ann", "member=ann&limit=201", "member=ann&limit=0"] {
       expect voting_record(query).status() == 400
     }
@@ -1336,7 +1356,7 @@ test "a voting record needs a known member, who needn't have served" with scenar
 
 test "a voting record marks a presumed ballot, and no other" with scenarios {
   with_server(() => {
-    clerk = record_agenda()
+    clerk = record_motions_awaiting_votes()
     add_entries(clerk, jan, [
       poll(at(19, 30), "pool", "bo", "cy", method: :voice, declared: :carried),
     ])
@@ -1356,7 +1376,7 @@ test "a voting record marks a presumed ballot, and no other" with scenarios {
 
 // Di is recused from the last of three motions, and leaves the room for their one vote, which is
 // entry 7. Eve never comes.
-fn record_calendar(path: Str = jan) -> TestClient {
+fn record_stepping_out(path: Str = jan) -> TestClient {
   clerk = set_up_council()
   entries = [
     arrive(at(19, 0), "ann bo cy di"),
@@ -1383,7 +1403,7 @@ test "a member who steps out over one motion of a calendar is recused from them 
     with scenarios {
   path = each(jan, "/closed-sessions/jan")
   with_server(() => {
-    clerk = record_calendar(path)
+    clerk = record_stepping_out(path)
     expect outcomes(clerk, path) == all_three("carried 3,0,0,1,1")
     for (time, recused, absent) in [
       ("19:29", "[]", `["di","eve"]`),
@@ -1403,7 +1423,7 @@ test "a member who steps out over one motion of a calendar is recused from them 
 
 test "stepping out of a calendar gives a member no absence in the reports" with scenarios {
   with_server(() => {
-    _ = record_calendar()
+    _ = record_stepping_out()
     di = anonymous().get("/participation?member=di")
     expect di.json_at("members.0.votes") == `{"yes":0,"no":0,"abstaining":0,"recused":3,"absent":0}`
     expect not di.contains("percent_present")
@@ -1414,7 +1434,7 @@ test "stepping out of a calendar gives a member no absence in the reports" with 
 
 test "a recusal spreads only while the member is out, and only for that vote" with scenarios {
   with_server(() => {
-    clerk = record_calendar()
+    clerk = record_stepping_out()
     add_entries(clerk, jan, [arrive(at(19, 20), "di")])
     expect outcomes(clerk)
       == ["park carried 4,0,0,0,1", "road carried 4,0,0,0,1", "pool carried 3,0,0,1,1"]
@@ -1431,15 +1451,12 @@ test "a recusal spreads only while the member is out, and only for that vote" wi
 
 test "a member who steps out of a calendar counts toward each quorum as recused" with scenarios {
   with_server(() => {
-    clerk = record_calendar()
+    clerk = record_stepping_out()
     add_entries(clerk, jan, [leave(at(19, 10), "cy")])
     expect outcomes(clerk) == all_three("void 2,0,0,1,2")
 
-    rules = `{"id":"lenient","quorum":{"needs":{"at_least":"1/2"},"recused":"left_out"},`
-      + `"majorities":{"simple":{"needs":{"more_than":"1/2"},"of":"votes_cast"}}}`
-    expect clerk.post("/rulebooks", rules).status() == 201
-    details = `{"title":"January","date":"2027-01-05","rulebook":"lenient"}`
-    expect clerk.put(jan, details).status() == 204
+    expect add_rulebook(clerk, "lenient", `{"at_least":"1/2"}`, "left_out").status() == 201
+    expect correct_meeting(clerk, jan, rulebook: "lenient").status() == 204
     expect outcomes(clerk) == all_three("carried 2,0,0,1,2")
     for place in 0..3 {
       expect clerk.get(jan).json_at("votes.{place}.quorum") == `{"needed":2,"counted":2}`
@@ -1458,7 +1475,7 @@ fn correct_calendar(clerk: TestClient, path: Str, abstaining: Str = "") -> Reply
 test "a correction or a strike from an older copy of an entry changes nothing" with scenarios {
   path = each(jan, "/closed-sessions/jan")
   with_server(() => {
-    clerk = record_calendar(path)
+    clerk = record_stepping_out(path)
     (list, vote) = ("{path}/entries", "{path}/entries/7")
     stale = from_version(clerk, clerk.get(list).text_at("entries.6.version"))
     for _ in 0..2 {
@@ -1482,11 +1499,10 @@ test "a correction or a strike from an older copy of an entry changes nothing" w
 
 test "a correction from an older copy of a member changes nothing" with scenarios {
   with_server(() => {
-    clerk = record_calendar()
+    clerk = record_stepping_out()
     writer = from_version(clerk, anonymous().get("/members").text_at("members.0.version"))
     for (name, status) in [("Ann", 204), ("Anne", 412)] {
-      body = `{"name":"NAME","terms":[{"starts":"2026-01-01T00:00:00Z"}]}`.replace("NAME", name)
-      expect writer.put("/members/ann", body).status() == status
+      expect writer.put("/members/ann", member_details(name).finish()).status() == status
     }
 
     expect anonymous().get("/members").text_at("members.0.name") == "Ann"
@@ -1496,12 +1512,11 @@ test "a correction from an older copy of a member changes nothing" with scenario
 test "a meeting's version covers its own details, and not its entries" with scenarios {
   path = each(jan, "/closed-sessions/jan")
   with_server(() => {
-    clerk = record_calendar(path)
+    clerk = record_stepping_out(path)
     writer = from_version(clerk, clerk.get(path).text_at("version"))
     add_entries(clerk, path, [arrive(at(19, 50), "ann")])
-    details = `{"title":"First","date":"2027-01-05","rulebook":"usual"}`
-    expect writer.put(path, details).status() == 204
-    expect writer.put(path, details.replace("First", "Second")).status() == 412
+    expect correct_meeting(writer, path, "First").status() == 204
+    expect correct_meeting(writer, path, "Second").status() == 412
     expect clerk.get(path).text_at("title") == "First"
   })
 }
@@ -1524,7 +1539,7 @@ test "an old version doesn't remove a meeting, or reach one that has taken its i
 
 test "an If-Match that can't be read isn't ignored, and no other condition is read" with scenarios {
   with_server(() => {
-    clerk = record_calendar()
+    clerk = record_stepping_out()
     (vote, version) = ("{jan_entries}/7", clerk.get(jan_entries).text_at("entries.6.version"))
     for value in [" ", "{version}", "\"\"", "W/\"{version}\""] {
       expect clerk.with_header("if-match", value).delete(vote).status() == 412
@@ -1540,8 +1555,8 @@ test "an If-Match that can't be read isn't ignored, and no other condition is re
 data Subject { path: Text, page: Text, version: Text, fields: List<Text>, bodies: List<Text> }
 
 fn subjects() -> List<Subject> {
-  member = `{"name":"Ann","terms":[{"starts":"2025-01-01T00:00:00Z"}]}`
-  meeting = `{"title":"January","date":"2027-01-05","rulebook":"usual","move_entries":true}`
+  member = member_details("Ann").finish()
+  meeting = meeting_details().put("move_entries", true).finish()
   var all: List<Subject> = [
     Subject {
       path: "/members/ann",
@@ -1635,13 +1650,7 @@ test "when two clerks correct one version at once, just one of them is kept" wit
   })
 }
 
-// A member's details, with one term, and any other fields.
-fn with_term(starts: Str, ends: Str? = none, more: Str = "") -> Text {
-  end = if ends is some(date) { ",\"ends\":\"{date}T00:00:00Z\"" } else { "" }
-  "\{{more}\"name\":\"A member\",\"terms\":[\{\"starts\":\"{starts}T00:00:00Z\"{end}}]}"
-}
-
-const recount = `"recount":true,`
+fn mistyped_fay() -> json.Writer { member_details("Fay", "2026-02-01T00:00:00Z") }
 
 fn expect_changes_outcome(reply: Reply, meeting: Str, motion: Str) {
   expect reply.status() == 409 and reply.text_at("error") == "changes_outcome"
@@ -1650,40 +1659,38 @@ fn expect_changes_outcome(reply: Reply, meeting: Str, motion: Str) {
 
 test "a mistyped term can't void a past vote, unless the clerk asks for a recount" with scenarios {
   with_server(() => {
-    clerk = record_calendar()
+    clerk = record_stepping_out()
     expect_changes_outcome(add_member(clerk, "fay", "2026-02-01"), "jan", "park")
     expect not anonymous().get("/members").contains("fay")
     expect add_member(clerk, "fay", "2027-02-01").status() == 201
 
     before = anonymous().get("/members").body
-    for more in ["", `"recount":false,`] {
-      refused = clerk.put("/members/fay", with_term("2026-02-01", more: more))
-      expect_changes_outcome(refused, "jan", "park")
+    for details in [mistyped_fay(), mistyped_fay().put("recount", false)] {
+      expect_changes_outcome(clerk.put("/members/fay", (copy details).finish()), "jan", "park")
     }
 
     expect anonymous().get("/members").body == before
-    expect clerk.put("/members/fay", with_term("2026-02-01", more: recount)).status() == 204
+    expect clerk.put("/members/fay", mistyped_fay().put("recount", true).finish()).status() == 204
     expect outcomes(anonymous()) == all_three("void 3,0,0,1,2")
   })
 }
 
 test "a member can be added with a recount, which isn't part of the member" with scenarios {
   with_server(() => {
-    added =
-      record_calendar().post("/members", with_term("2026-02-01", more: `"id":"fay",` + recount))
+    fay = mistyped_fay().put("id", "fay").put("recount", true)
+    added = record_stepping_out().post("/members", fay.finish())
     expect added.status() == 201
-      and added.body
-        == `{"id":"fay","name":"A member","terms":[{"starts":"2026-02-01T00:00:00.000Z"}]}`
+    expect added.body == `{"id":"fay","name":"Fay","terms":[{"starts":"2026-02-01T00:00:00.000Z"}]}`
     expect outcomes(anonymous()) == all_three("void 3,0,0,1,2")
   })
 }
 
 test "a term needs no recount to change a tally, or a closed session's outcome" with scenarios {
   with_server(() => {
-    clerk = record_calendar()
-    expect clerk.put("/members/eve", with_term("2026-01-01", "2027-01-01")).status() == 204
+    clerk = record_stepping_out()
+    expect end_term(clerk, "eve", "2027-01-01T00:00:00Z").status() == 204
     expect outcomes(anonymous()) == all_three("carried 3,0,0,1,0")
-    expect clerk.put("/members/eve", with_term("2026-01-01")).status() == 204
+    expect clerk.put("/members/eve", member_details("Eve").finish()).status() == 204
     expect clerk.delete("{jan_entries}/7").status() == 204
 
     session = [
@@ -1727,7 +1734,7 @@ fn is_bad_field(reply: Reply, field: Str) -> Bool {
 
 test "a mistyped query name is refused, and isn't taken for another question" with scenarios {
   with_server(() => {
-    clerk = record_calendar()
+    clerk = record_stepping_out()
     for (target, field) in [
       ("/voting-record?member=ann&positon=no", "positon"),
       ("/voting-record?membr=ann", "membr"),
@@ -1738,7 +1745,7 @@ test "a mistyped query name is refused, and isn't taken for another question" wi
       expect is_bad_field(anonymous().get(target), field)
     }
 
-    moved = clerk.put("/meetings/jan?move_entries=true", correction("2027-01-06").finish())
+    moved = correct_meeting(clerk, "{jan}?move_entries=true", date: "2027-01-06")
     expect is_bad_field(moved, "move_entries")
     expect anonymous().get(jan).text_at("date") == "2027-01-05"
 
@@ -1765,7 +1772,7 @@ test "every route refuses each query name but its own, and then changes nothing"
   set_time_limit(120s)
   with_server(() => {
     clerk = set_up_council()
-    record_two_meetings(clerk)
+    record_two_days(clerk)
     (before, routes) = (public_pages(), scenarios.served_routes())
     expect routes.size > 30
     for (method, pattern) in routes.filter(it => it.1 != "/healthz") {
@@ -1787,7 +1794,7 @@ const paged_lists = [
 
 test "a cursor that's made up or cut short is refused, and a real one lasts" with scenarios {
   with_server(() => {
-    clerk = record_calendar()
+    clerk = record_stepping_out()
     for list in paged_lists { expect is_bad_field(clerk.get("{list}cursor=zzz"), "cursor") }
 
     record(clerk, "/meetings/feb", [], feb_2)
@@ -1868,7 +1875,7 @@ fn public_pages() -> List<Text> {
 test "only clerks see a closed session, and nothing done to it shows in public" with scenarios {
   with_server(() => {
     clerk = set_up_council()
-    record_two_meetings(clerk)
+    record_two_days(clerk)
     before = public_pages()
 
     // It has the same id as an open meeting.
@@ -1889,7 +1896,7 @@ test "only clerks see a closed session, and nothing done to it shows in public" 
     expect public_pages() == before
 
     expect put_entry(clerk, path, 3, poll(at(19, 2), "a", "ann")).status() == 204
-    expect clerk.put(path, `{"title":"Pay","date":"2027-01-05","rulebook":"usual"}`).status() == 204
+    expect correct_meeting(clerk, path, "Pay").status() == 204
     for number in [3, 2, 1] {
       expect clerk.delete("{path}/entries/{number}").status() == 204
     }
@@ -1904,7 +1911,7 @@ test "the public can't tell that a closed session took place" with scenarios {
   set_time_limit(5m)
   two_worlds.run(with_server, worlds => {
     clerk = set_up_council()
-    record_two_meetings(clerk)
+    record_two_days(clerk)
     _ = worlds.secretly(owner: clerk, outsiders: [anonymous()], () => {
       // Di's departure gives the session a warning.
       opening = [
@@ -1985,7 +1992,7 @@ fn set_up_clerk(name: Str) -> Customer {
     ])
 
     _ = put_entry(clerk, path, 5, leave(at(19, 5), "cy"))
-    _ = clerk.put(path, `{"title":"Budget","date":"2027-01-05","rulebook":"usual"}`)
+    _ = correct_meeting(clerk, path, "Budget")
     record(clerk, "{path}-empty", [])
   }
 
@@ -2009,7 +2016,7 @@ test "no sequence of requests breaks a rule, or gets a 500" (seed: request_searc
 
 test "only a clerk can use a route that writes" with scenarios {
   with_server(() => {
-    record_two_meetings(set_up_council())
+    record_two_days(set_up_council())
     var routes: List<(Text, Text)> = [
       ("POST", "/members"),
       ("PUT", "/members/ann"),
