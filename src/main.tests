@@ -9,37 +9,19 @@ import server/two_worlds
 import ./draws
 import ./entries { Entry }
 import ./model_clerk { ModelClerk }
-import ./samples { arrive, at, calendar, jan_5, leave, poll, propose, recuse, unversioned }
-
-fn with_server(scene: fn()) {
-  settings = ["HEAD_CLERK_NAME=head", "HEAD_CLERK_PASSWORD=head password"]
-  scenarios.run(main, settings: settings, scene)
+import ./samples { arrive, at, calendar, leave, poll, propose, recuse, unversioned }
+import ./scenes/readings {
+  all_three, is_bad_field, meeting_pages, outcomes, positions, public_pages, results, voting_record,
+  warnings_of_c,
 }
-
-fn log_in(name: Str) -> TestClient {
-  as_user(name)
-    .with_login(anonymous().post("/login", "name={name}&password={name}+password", :form))
+import ./scenes/records {
+  all_six, feb_2, record_leaving_a_closed_session, record_motions_awaiting_votes,
+  record_stepping_out, record_three_monthly_meetings, record_two_days, set_up_council,
 }
-
-// A member's name and their one term.
-fn member_details(
-  name: Str,
-  starts: Str = "2026-01-01T00:00:00Z",
-  ends: Str? = none,
-) -> json.Writer {
-  var term = json.object().put("starts", starts)
-  if ends is some(end) { term = term.put("ends", end) }
-  json.object().put("name", name).put("terms", [term.finish_raw()])
-}
-
-fn add_member(clerk: TestClient, id: Str, since: Str = "2026-01-01") -> Reply {
-  details = member_details("Councillor {id}", "{since}T00:00:00Z")
-  clerk.post("/members", details.put("id", id).finish())
-}
-
-// Ends the term of a member who has served since 2026.
-fn end_term(clerk: TestClient, id: Str, ends: Str) -> Reply {
-  clerk.put("/members/{id}", member_details("Councillor {id}", ends: ends).finish())
+import ./scenes/requests {
+  add_clerk, add_entries, add_member, add_rulebook, correct_meeting, end_term, jan, jan_entries,
+  log_in, majority, meeting_body, meeting_details, member_details, move_to, post_entry, put_entry,
+  record, with_server,
 }
 
 test "a clerk adds a member, who is still there after a crash" with scenarios {
@@ -77,33 +59,6 @@ test "a clerk ends a member's term, and anyone can see that" with scenarios {
   })
 }
 
-const over_half = `{"more_than":"1/2"}`
-
-fn majority(needs: Str = over_half, of: Str = "votes_cast") -> json.Writer {
-  json.object().raw("needs", needs).put("of", of)
-}
-
-fn usual_majorities() -> json.Writer {
-  two_thirds = majority(`{"at_least":"2/3"}`, of: "in_office")
-  json
-    .object()
-    .object("simple", majority())
-    .object("two-thirds", two_thirds)
-    .object("budget", two_thirds.put("roll_call_only", true))
-}
-
-fn add_rulebook(
-  clerk: TestClient,
-  id: Str,
-  quorum: Str = over_half,
-  recused: Str = "not_counted",
-  take majorities: json.Writer = usual_majorities(),
-) -> Reply {
-  attendance = json.object().raw("needs", quorum).put("recused", recused)
-  rules = json.object().put("id", id).object("quorum", attendance).object("majorities", majorities)
-  clerk.post("/rulebooks", rules.finish())
-}
-
 test "a clerk adds a rulebook, which anyone can read and nobody can replace" with scenarios {
   with_server(() => {
     clerk = log_in("head")
@@ -113,10 +68,6 @@ test "a clerk adds a rulebook, which anyone can read and nobody can replace" wit
     expect add_rulebook(clerk, "2020", `{"members":1}`).text_at("error") == "id_taken"
     expect anonymous().get("/rulebooks").text_at("rulebooks.0.quorum.needs.more_than") == "1/2"
   })
-}
-
-fn add_clerk(head: TestClient, name: Str) -> Reply {
-  head.post("/clerks", json.object().put("name", name).put("password", "{name} password").finish())
 }
 
 test "only the head clerk adds and removes clerks, and a removed clerk is shut out" with scenarios {
@@ -288,59 +239,6 @@ test "a new password ends the old sessions, and so does logging out" with scenar
     expect second.get("/clerks").status() == 401
     expect anonymous().post("/login", "name=head&password=another+password", :form).status() == 200
   })
-}
-
-// Adds five members, in office from 2026, and the rulebook "usual", and returns the head clerk.
-fn set_up_council() -> TestClient {
-  clerk = log_in("head")
-  for id in ["ann", "bo", "cy", "di", "eve"] { expect add_member(clerk, id).status() == 201 }
-  expect add_rulebook(clerk, "usual").status() == 201
-  clerk
-}
-
-const jan = "/meetings/jan"
-const jan_entries = "/meetings/jan/entries"
-
-fn meeting_details(
-  title: Str = "January",
-  date: Str = jan_5,
-  rulebook: Str = "usual",
-) -> json.Writer {
-  json.object().put("title", title).put("date", date).put("rulebook", rulebook)
-}
-
-fn meeting_body(id: Str, date: Str = jan_5, rulebook: Str = "usual") -> Text {
-  meeting_details("Meeting {id}", date, rulebook).put("id", id).finish()
-}
-
-fn correct_meeting(
-  clerk: TestClient,
-  path: Str,
-  title: Str = "January",
-  date: Str = jan_5,
-  rulebook: Str = "usual",
-) -> Reply {
-  clerk.put(path, meeting_details(title, date, rulebook).finish())
-}
-
-// Adds the meeting at this path, such as /meetings/jan, and then its entries.
-fn record(clerk: TestClient, path: Str, entries: [Entry], date: Str = jan_5) {
-  (list, id) = path.cut_last('/')
-  body = meeting_body(id else panic("the path has an id"), date)
-  expect clerk.post(list, body).status() == 201
-  add_entries(clerk, path, entries)
-}
-
-fn post_entry(clerk: TestClient, path: Str, entry: Entry) -> Reply {
-  clerk.post("{path}/entries", json.encode(entry))
-}
-
-fn put_entry(clerk: TestClient, path: Str, number: Int, entry: Entry) -> Reply {
-  clerk.put("{path}/entries/{number}", json.encode(entry))
-}
-
-fn add_entries(clerk: TestClient, path: Str, entries: [Entry]) {
-  for entry in entries { expect post_entry(clerk, path, entry).status() == 201 }
 }
 
 test "a meeting needs a free id and a rulebook" with scenarios {
@@ -603,26 +501,6 @@ test "a meeting can't move to a rulebook that lacks one of its majorities" with 
   })
 }
 
-// Two meetings, a day apart. Eve comes to neither.
-fn record_two_days(clerk: TestClient) {
-  record(clerk, "/meetings/first", [
-    arrive(at(19, 0), "ann bo cy di"),
-    propose(at(19, 1), "park"),
-    recuse(at(19, 1), "park", "di"),
-    poll(at(19, 2), "park", "ann bo", "cy"),
-    propose(at(19, 3), "thanks"),
-    poll(at(19, 4), "thanks", "ann bo cy di"),
-  ])
-
-  record(clerk, "/meetings/second", [
-    arrive(at(19, 0, on: "2027-01-06"), "ann bo cy di"),
-    propose(at(19, 1, on: "2027-01-06"), "levy"),
-    poll(at(19, 2, on: "2027-01-06"), "levy", "ann", "bo cy di"),
-  ])
-
-  expect correct_meeting(clerk, "/meetings/second", "Second", "2027-01-06").status() == 204
-}
-
 test "the public reads each member's participation, over any period" with scenarios {
   with_server(() => {
     record_two_days(set_up_council())
@@ -679,22 +557,6 @@ test "the public sees which members tend to agree on contested questions" with s
     expect anonymous().get("/agreement?to=2027-01-05").int_at("matching_pairs") == 3
   })
 }
-
-// An open meeting with one vote, and before that vote a closed session, which Cy leaves.
-fn record_leaving_a_closed_session() -> TestClient {
-  clerk = set_up_council()
-  record(clerk, jan, [
-    arrive(at(19, 0), "ann bo cy"),
-    propose(at(20, 10), "park"),
-    poll(at(20, 15), "park", "ann bo", declared: :carried),
-  ])
-
-  session = [arrive(at(19, 30), "ann bo cy"), leave(at(19, 45), "cy")]
-  record(clerk, "/closed-sessions/c", session)
-  clerk
-}
-
-fn warnings_of_c(clerk: TestClient) -> Text { clerk.get("/closed-sessions/c").json_at("warnings") }
 
 const cy_at_park = `{"member":"cy","meeting":"jan","motion":"park"}`
 
@@ -785,10 +647,6 @@ test "a mistyped date can't take a meeting away from its entries" with scenarios
   })
 }
 
-fn move_to(clerk: TestClient, path: Str, date: Str) -> Reply {
-  clerk.put(path, meeting_details(date: date).put("move_entries", true).finish())
-}
-
 test "a meeting that was recorded on the wrong day moves with its entries" with scenarios {
   with_server(() => {
     clerk = record_leaving_a_closed_session()
@@ -861,41 +719,6 @@ test "when one clerk moves a meeting as another posts to it, no entry is left be
     entries = anonymous().get(jan_entries)
     expect not entries.body.contains("2027-01-05")
     expect statuses == [204, if entries.int_at("entries.size") == 4 { 201 } else { 400 }]
-  })
-}
-
-// Five of seven members have come to the meeting "jan". It has six entries, and four motions that
-// await a vote. Di is recused from "pool".
-fn record_motions_awaiting_votes(path: Str = jan) -> TestClient {
-  clerk = set_up_council()
-  for id in ["fay", "gus"] { expect add_member(clerk, id).status() == 201 }
-  entries = [
-    arrive(at(19, 0), "ann bo cy di eve"),
-    propose(at(19, 5), "park"),
-    propose(at(19, 5), "road"),
-    propose(at(19, 5), "pool"),
-    propose(at(19, 5), "levy", majority: "budget"),
-    recuse(at(19, 6), "pool", "di"),
-  ]
-
-  record(clerk, path, entries)
-  clerk
-}
-
-// A line for each result. Its tally is yes, no, abstaining, recused and absent.
-fn results(reader: TestClient, path: Str = jan) -> List<Text> {
-  meeting = reader.get(path)
-  List.filled_by(meeting.int_at("votes.size"), place => {
-    vote = "votes.{place}"
-    columns = ["yes", "no", "abstaining", "recused", "absent"]
-    tally = columns.map(column => "{meeting.int_at("{vote}.tally.{column}")}").join(",")
-    (motion, outcome) = (meeting.text_at("{vote}.motion"), meeting.text_at("{vote}.outcome"))
-    (flags, decisive) = (meeting.json_at("{vote}.flags"), meeting.json_at("{vote}.decisive"))
-    presumed = meeting.int_at("{vote}.presumed")
-    "{motion} {outcome} {tally} presumed:{presumed} flags:{flags} decisive:{decisive}".replace(
-      "\"",
-      "",
-    )
   })
 }
 
@@ -1164,57 +987,6 @@ test "a vote is a roll call unless it says otherwise, and a calendar moves whole
   })
 }
 
-const feb_2 = "2027-02-02"
-const mar_2 = "2027-03-02"
-const all_six = "ann bo cy di eve fay"
-
-// Three monthly meetings. Fay takes office before the second, which lacks a quorum.
-fn record_three_monthly_meetings() -> TestClient {
-  clerk = set_up_council()
-  expect add_member(clerk, "fay", "2027-02-01").status() == 201
-
-  january = [
-    arrive(at(19, 0), "ann bo cy di"),
-    propose(at(19, 5), "park"),
-    propose(at(19, 5), "pool"),
-    propose(at(19, 5), "road"),
-    recuse(at(19, 6), "park", "di"),
-    poll(at(19, 30), "park", "ann bo", "cy"),
-    poll(at(19, 40), "road pool", "ann", "bo cy"),
-  ]
-
-  record(clerk, jan, january)
-  february = [
-    arrive(at(19, 0, on: feb_2), "ann bo fay"),
-    propose(at(19, 5, on: feb_2), "levy"),
-    poll(at(19, 30, on: feb_2), "levy", "ann fay", "bo"),
-  ]
-
-  record(clerk, "/meetings/feb", february, feb_2)
-  march = [
-    arrive(at(19, 0, on: mar_2), all_six),
-    propose(at(19, 5, on: mar_2), "bus"),
-    poll(at(19, 30, on: mar_2), "bus", "bo cy di eve fay", "ann"),
-  ]
-
-  record(clerk, "/meetings/mar", march, mar_2)
-  clerk
-}
-
-fn voting_record(query: Str) -> Reply { anonymous().get("/voting-record?{query}") }
-
-// A line for each meeting, with the member's position in each of its votes.
-fn positions(page: Reply) -> List<Text> {
-  List.filled_by(page.int_at("meetings.size"), place => {
-    votes = List.filled_by(page.int_at("meetings.{place}.votes.size"), index => {
-      vote = "meetings.{place}.votes.{index}"
-      "{page.text_at("{vote}.motion")} {page.text_at("{vote}.position")}"
-    })
-
-    "{page.text_at("meetings.{place}.id")}: {votes.join(", ")}"
-  })
-}
-
 const empty_record = `{"meetings":[]}`
 
 test "anyone reads how one member voted, with the latest meeting first" with scenarios {
@@ -1373,31 +1145,6 @@ test "a voting record marks a presumed ballot, and no other" with scenarios {
     expect voting_record("member=ann&position=yes").body == voting_record("member=ann").body
   })
 }
-
-// Di is recused from the last of three motions, and leaves the room for their one vote, which is
-// entry 7. Eve never comes.
-fn record_stepping_out(path: Str = jan) -> TestClient {
-  clerk = set_up_council()
-  entries = [
-    arrive(at(19, 0), "ann bo cy di"),
-    propose(at(19, 5), "park"),
-    propose(at(19, 5), "road"),
-    propose(at(19, 5), "pool"),
-    recuse(at(19, 6), "pool", "di"),
-    leave(at(19, 10), "di"),
-    calendar(at(19, 30), "park road pool"),
-  ]
-
-  record(clerk, path, entries)
-  clerk
-}
-
-// Each result's motion, outcome and tally.
-fn outcomes(reader: TestClient, path: Str = jan) -> List<Text> {
-  results(reader, path).map(line => copy line.cut_text(" presumed:").0)
-}
-
-fn all_three(outcome: Str) -> List<Text> { ["park", "road", "pool"].map(id => "{id} {outcome}") }
 
 test "a member who steps out over one motion of a calendar is recused from them all"
     with scenarios {
@@ -1728,10 +1475,6 @@ test "a term's refusal names the first vote by date, then id, then the order of 
   })
 }
 
-fn is_bad_field(reply: Reply, field: Str) -> Bool {
-  reply.status() == 400 and reply.contains("\"field\":\"{field}\"")
-}
-
 test "a mistyped query name is refused, and isn't taken for another question" with scenarios {
   with_server(() => {
     clerk = record_stepping_out()
@@ -1860,16 +1603,6 @@ test "the server matches the model as entries, terms and meetings are corrected"
     start([])
     clerk.check_reads()
   })
-}
-
-const meeting_pages = ["", "/entries", "/votes/a", "/floor?at=2027-01-05T19:05:00Z"]
-
-fn public_pages() -> List<Text> {
-  lists = ["/members", "/rulebooks", "/meetings", "/participation", "/decisive-votes", "/agreement"]
-  paths = lists.map(path => copy path)
-    + meeting_pages.map(page => "/meetings/first{page}")
-    + ["ann", "eve"].map(member => "/voting-record?member={member}")
-  paths.map(path => anonymous().get(path).body)
 }
 
 test "only clerks see a closed session, and nothing done to it shows in public" with scenarios {
