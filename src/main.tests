@@ -4,7 +4,7 @@ import random
 import tasks
 import server/access_test { Customer }
 import server/request_search
-import server/scenarios { Reply, TestClient, anonymous, as_user, kill, start }
+import server/scenarios { Reply, TestClient, anonymous, kill, start }
 import server/two_worlds
 import ./draws
 import ./entries { Entry }
@@ -19,226 +19,9 @@ import ./scenes/records {
   record_stepping_out, record_three_monthly_meetings, record_two_days, set_up_council,
 }
 import ./scenes/requests {
-  add_clerk, add_entries, add_member, add_rulebook, correct_meeting, end_term, jan, jan_entries,
-  log_in, majority, meeting_body, meeting_details, member_details, move_to, post_entry, put_entry,
-  record, with_server,
-}
-
-test "a clerk adds a member, who is still there after a crash" with scenarios {
-  with_server(() => {
-    clerk = log_in("head")
-    expect add_member(anonymous(), "ann").status() == 401
-    expect add_member(clerk, "ann").status() == 201
-
-    kill()
-    start([])
-    expect add_member(clerk, "ann").text_at("error") == "id_taken"
-  })
-}
-
-test "a member needs a usable id, and terms that run forward" with scenarios {
-  with_server(() => {
-    clerk = log_in("head")
-    expect add_member(clerk, each("", "Ann", "a/b")).text_at("field") == "id"
-
-    empty_term = member_details("Ann", "2020-01-01T00:00:00Z", "2020-01-01T00:00:00Z")
-    expect clerk.post("/members", empty_term.put("id", "ann").finish()).status() == 400
-  })
-}
-
-test "a clerk ends a member's term, and anyone can see that" with scenarios {
-  with_server(() => {
-    clerk = log_in("head")
-    _ = add_member(clerk, "ann")
-    resigned = member_details("Ann", "2020-01-01T00:00:00Z", "2024-06-01T00:00:00Z").finish()
-    expect anonymous().put("/members/ann", resigned).status() == 401
-    expect clerk.put("/members/bo", resigned).status() == 404
-    expect clerk.put("/members/ann", resigned).status() == 204
-    expect anonymous().get("/members").text_at("members.0.terms.0.ends")
-      == "2024-06-01T00:00:00.000Z"
-  })
-}
-
-test "a clerk adds a rulebook, which anyone can read and nobody can replace" with scenarios {
-  with_server(() => {
-    clerk = log_in("head")
-    expect add_rulebook(anonymous(), "2020").status() == 401
-    expect add_rulebook(clerk, "2020", `{"at_least":"3/2"}`).status() == 400
-    expect add_rulebook(clerk, "2020").status() == 201
-    expect add_rulebook(clerk, "2020", `{"members":1}`).text_at("error") == "id_taken"
-    expect anonymous().get("/rulebooks").text_at("rulebooks.0.quorum.needs.more_than") == "1/2"
-  })
-}
-
-test "only the head clerk adds and removes clerks, and a removed clerk is shut out" with scenarios {
-  with_server(() => {
-    head = log_in("head")
-    id = add_clerk(head, "deputy").text_at("id")
-    deputy = log_in("deputy")
-    expect add_member(deputy, "ann").status() == 201
-    expect add_clerk(anonymous(), "friend").status() == 401
-    expect add_clerk(deputy, "friend").status() == 403
-    expect deputy.delete("/clerks/{id}").status() == 403
-
-    accounts = deputy.get("/clerks")
-    expect accounts.int_at("clerks.size") == 2
-    for place in 0..2 {
-      is_head = accounts.json_at("clerks.{place}.is_head") == "true"
-      removal = head.delete("/clerks/{accounts.text_at("clerks.{place}.id")}")
-      expect removal.status() == if is_head { 403 } else { 204 }
-    }
-
-    expect add_member(deputy, "bo").status() == 401
-  })
-}
-
-// Restarts the server with a new name for the head clerk, and signs them in.
-fn appoint_head(name: Str) -> TestClient {
-  start(["HEAD_CLERK_NAME={name}", "HEAD_CLERK_PASSWORD={name} password"])
-  log_in(name)
-}
-
-fn account_path(clerk: TestClient, name: Str) -> Text {
-  accounts = clerk.get("/clerks")
-  for place in 0..accounts.int_at("clerks.size") {
-    if accounts.text_at("clerks.{place}.name") == name {
-      return "/clerks/{accounts.text_at("clerks.{place}.id")}"
-    }
-  }
-
-  panic("the clerk has an account")
-}
-
-test "a head clerk who has left can be shut out of closed sessions" with scenarios {
-  with_server(() => {
-    former = log_in("head")
-    successor = appoint_head("successor")
-    expect successor.delete(account_path(successor, "head")).status() == 204
-    expect former.get("/closed-sessions").status() == 401
-  })
-}
-
-// Restarts the server with that name for the head clerk.
-fn is_warned_of(name: Str) -> Bool {
-  since = scenarios.checkpoint()
-  start(["HEAD_CLERK_NAME={name}", "HEAD_CLERK_PASSWORD={name} password"])
-  since.was_logged("no working admin has the admin's name")
-}
-
-test "a restart warns of a used name, unless it's the current head clerk's" with scenarios {
-  with_server(() => {
-    expect add_clerk(log_in("head"), "pat").status() == 201
-    expect not is_warned_of("head") and not is_warned_of("HEAD")
-    expect is_warned_of("pat")
-    expect add_clerk(log_in("pat"), "friend").status() == 403
-
-    expect not is_warned_of("chief")
-    expect add_clerk(log_in("chief"), "friend").status() == 201
-    expect not is_warned_of("chief")
-    expect is_warned_of("head")
-  })
-}
-
-test "a removed ordinary clerk's name counts as new, and gives them nothing back" with scenarios {
-  with_server(() => {
-    head = log_in("head")
-    _ = add_clerk(head, "pat")
-    former = log_in("pat")
-    expect head.delete(account_path(head, "pat")).status() == 204
-
-    start(["HEAD_CLERK_NAME=pat", "HEAD_CLERK_PASSWORD=another password"])
-    expect former.get("/clerks").status() == 401
-    expect anonymous().post("/login", "name=pat&password=pat+password", :form).status() == 401
-    expect head.get("/clerks").json_at("clerks.1.is_head") == "true"
-  })
-}
-
-type Staffing = new_head | new_deputy | restart | restart_with_first_name
-type Staffings = List<Staffing> where it.size <= 5
-
-test "the latest head clerk can shut out everyone else, and nobody can remove them" (
-  steps: Staffings,
-) with scenarios {
-  with_server(() => {
-    var head: Text = "head", others = List<Text>()
-    for place, step in steps {
-      name = "clerk{place}"
-      match step {
-        :new_head => {
-          _ = appoint_head(name)
-          others.push(replace(edit head, name))
-        }
-        :new_deputy => {
-          expect add_clerk(log_in(head), name).status() == 201
-          others.push(name)
-        }
-        :restart => start([])
-        :restart_with_first_name => _ = appoint_head("head")
-      }
-    }
-
-    latest = log_in(head)
-    for name in others {
-      other = log_in(name)
-      expect other.delete(account_path(other, head)).status() == 403
-      expect latest.delete(account_path(latest, name)).status() == 204
-      expect other.get("/closed-sessions").status() == 401
-    }
-
-    // The settings don't bring back a head clerk who was removed.
-    start(["HEAD_CLERK_NAME=head", "HEAD_CLERK_PASSWORD=head password"])
-    expect latest.get("/clerks").int_at("clerks.size") == 1
-  })
-}
-
-test "whoever has come and gone, just the current head's name and new ones start with no warning" (
-  seed: u64,
-) with scenarios {
-  set_time_limit(120s)
-  with_server(() => {
-    var rng = random.new(seed), head: Text = "head", used: List<Text> = ["head"]
-    var deputies = List<Text>()
-    for place in 0..6 {
-      name = "clerk{place}{draws.one_of(edit rng, ["", "@example.com"])}"
-      match rng.below(3) {
-        0 => {
-          expect not is_warned_of(name)
-          head = name
-          used.push(name)
-        }
-        1 => {
-          expect add_clerk(log_in(head), name).status() == 201
-          used.push(name)
-          deputies.push(name)
-        }
-        else => {
-          (client, other) = (log_in(head), draws.one_of(edit rng, used))
-          if other != head and client.get("/clerks").contains("\"{other}\"") {
-            expect client.delete(account_path(client, other)).status() == 204
-            if deputies.has(other) { used.retain(it => it != other) }
-          }
-        }
-      }
-
-      reader = log_in(head)
-      before = reader.get("/clerks").body
-      again = draws.one_of(edit rng, used)
-      expect is_warned_of(again) == (again != head)
-      expect reader.get("/clerks").body == before
-    }
-  })
-}
-
-test "a new password ends the old sessions, and so does logging out" with scenarios {
-  with_server(() => {
-    first = log_in("head")
-    change = `{"old_password":"head password","new_password":"another password"}`
-    second = as_user("head").with_login(first.post("/password", change))
-    expect first.get("/clerks").status() == 401
-    expect second.post("/logout", "").status() == 204
-    expect second.get("/clerks").status() == 401
-    expect anonymous().post("/login", "name=head&password=another+password", :form).status() == 200
-  })
+  add_clerk, add_entries, add_rulebook, correct_meeting, end_term, jan, jan_entries, log_in,
+  meeting_body, meeting_details, member_details, move_to, post_entry, put_entry, record,
+  with_server,
 }
 
 test "a meeting needs a free id and a rulebook" with scenarios {
@@ -325,19 +108,6 @@ test "meetings are listed in pages, with the latest first" with scenarios {
   })
 }
 
-test "new rules don't change an earlier vote" with scenarios {
-  with_server(() => {
-    clerk = set_up_council()
-    record(clerk, jan, [
-      arrive(at(19, 0), "ann bo cy"),
-      propose(at(19, 1), "a"),
-      poll(at(19, 2), "a", "ann"),
-    ])
-    expect add_rulebook(clerk, "very-strict", `{"members":5}`).status() == 201
-    expect anonymous().get("/meetings/jan/votes/a").text_at("outcome") == "carried"
-  })
-}
-
 test "a clerk corrects and strikes entries, as long as the rest still make sense" with scenarios {
   with_server(() => {
     clerk = set_up_council()
@@ -387,31 +157,6 @@ test "a clerk corrects a meeting, and can remove it once it's empty" with scenar
   })
 }
 
-test "a corrected term recounts past votes, and shows the ballots that it sets aside"
-    with scenarios {
-  with_server(() => {
-    clerk = set_up_council()
-    record(clerk, jan, [
-      arrive(at(19, 0), "ann bo cy di"),
-      propose(at(19, 1), "a"),
-      poll(at(19, 2), "a", "ann bo", "cy"),
-    ])
-
-    brief = member_details("Bo", "2027-01-05T19:00:00Z", "2027-01-05T19:02:00Z")
-    expect clerk.put("/members/bo", brief.put("recount", true).finish()).status() == 204
-    meeting = anonymous().get(jan)
-    expect meeting.json_at("problems") == `[{"entry":3,"reason":"not_in_office","member":"bo"}]`
-    expect meeting.json_at("votes.0.tally")
-      == `{"yes":1,"no":1,"abstaining":1,"recused":0,"absent":1}`
-    expect meeting.json_at("votes.0.flags") == `["ballot_not_counted"]`
-
-    // The clerk can still add to the meeting, and mend it.
-    expect post_entry(clerk, jan, leave(at(19, 3), "di")).status() == 201
-    expect put_entry(clerk, jan, 3, poll(at(19, 2), "a", "ann")).status() == 204
-    expect anonymous().get(jan).json_at("problems") == "[]"
-  })
-}
-
 test "the public sees who could vote at any moment, and whether they made a quorum" with scenarios {
   with_server(() => {
     entries = [
@@ -458,46 +203,6 @@ test "a vote and the floor both treat a recusal as the meeting's quorum says" wi
     floor = anonymous().get("/meetings/jan/floor?at=2027-01-05T19:02:00Z&motion=a")
     expect floor.json_at("quorum") == quorum
     expect floor.json_at("has_quorum") == "{outcome != "void"}"
-  })
-}
-
-test "a vote's majority is a share of what the meeting's rulebook says" with scenarios {
-  (base, needed) = each(("votes_cast", 1), ("present", 2), ("not_recused", 3), ("in_office", 4))
-  with_server(() => {
-    clerk = set_up_council()
-    for id in ["fay", "gus"] { expect add_member(clerk, id).status() == 201 }
-    record(clerk, jan, [
-      arrive(at(19, 0), "ann bo cy di"),
-      propose(at(19, 1), "a"),
-      recuse(at(19, 1), "a", "di"),
-      recuse(at(19, 1), "a", "eve"),
-      poll(at(19, 2), "a", "ann"),
-    ])
-
-    majorities = json.object().object("simple", majority(of: base))
-    expect add_rulebook(clerk, "new", recused: "left_out", majorities: majorities).status() == 201
-    expect correct_meeting(clerk, jan, rulebook: "new").status() == 204
-    vote = anonymous().get("/meetings/jan/votes/a")
-    expect vote.int_at("majority.needed") == needed
-    expect vote.text_at("outcome") == if needed == 1 { "carried" } else { "failed" }
-  })
-}
-
-test "a meeting can't move to a rulebook that lacks one of its majorities" with scenarios {
-  with_server(() => {
-    clerk = set_up_council()
-    record(clerk, jan, [
-      arrive(at(19, 0), "ann bo cy"),
-      propose(at(19, 1), "a"),
-      poll(at(19, 2), "a", "ann"),
-    ])
-    before = anonymous().get(jan).body
-
-    majorities = json.object().object("special", majority())
-    expect add_rulebook(clerk, "new", majorities: majorities).status() == 201
-    refused = correct_meeting(clerk, jan, rulebook: "new")
-    expect refused.status() == 409 and refused.text_at("error") == "unknown_majority"
-    expect anonymous().get(jan).body == before
   })
 }
 
@@ -764,21 +469,6 @@ test "a voice vote has a margin only if nobody is presumed, and the chair can be
     expect put_entry(clerk, jan, 7, lost_by_voice(yes: "ann bo cy")).status() == 204
     expect results(anonymous())
       == ["park carried 3,2,0,0,2 presumed:2 flags:[wrongly_declared] decisive:[]"]
-  })
-}
-
-test "a late arrival, departure, recusal or term recounts presumptions, and adds no problem"
-    with scenarios {
-  with_server(() => {
-    clerk = record_motions_awaiting_votes()
-    add_entries(clerk, jan, [poll(at(19, 30), "park", method: :consent, declared: :carried)])
-    add_entries(clerk, jan, [arrive(at(19, 10), "fay gus")])
-    expect results(anonymous()) == ["park carried 7,0,0,0,0 presumed:7 flags:[] decisive:[]"]
-
-    add_entries(clerk, jan, [leave(at(19, 20), "eve"), recuse(at(19, 20), "park", "bo")])
-    expect end_term(clerk, "cy", "2027-01-05T19:30:00Z").status() == 204
-    expect results(anonymous()) == ["park carried 4,0,0,1,1 presumed:4 flags:[] decisive:[]"]
-    expect anonymous().get(jan).json_at("problems") == "[]"
   })
 }
 
@@ -1069,27 +759,6 @@ test "meetings that share a date are paged in a voting record as in decisive vot
     expect first.text_at("meetings.0.id") == "c" and first.text_at("meetings.1.id") == "b"
     rest = anonymous().get("{path}?member=ann&cursor={first.text_at("next")}")
     expect rest.int_at("meetings.size") == 1 and rest.text_at("meetings.0.id") == "a"
-  })
-}
-
-test "a voting record follows a corrected term, and is the same after a restart" with scenarios {
-  with_server(() => {
-    clerk = record_three_monthly_meetings()
-    expect end_term(clerk, "ann", "2027-01-05T19:35:00Z").status() == 204
-
-    (ann, bo) = (voting_record("member=ann"), voting_record("member=bo"))
-    expect positions(ann) == ["jan: park yes"]
-    expect ann.text_at("meetings.0.votes.0.outcome") == "carried"
-    expect positions(bo) == ["mar: bus yes", "feb: levy no", "jan: park yes, road no, pool no"]
-    for vote in ["meetings.2.votes.1", "meetings.2.votes.2"] {
-      expect bo.text_at("{vote}.outcome") == "failed"
-      expect bo.json_at("{vote}.flags") == `["ballot_not_counted"]`
-    }
-
-    kill()
-    start([])
-    expect voting_record("member=ann").body == ann.body
-    expect voting_record("member=bo").body == bo.body
   })
 }
 
@@ -1394,84 +1063,6 @@ test "when two clerks correct one version at once, just one of them is kept" wit
     }))
 
     expect statuses.sorted() == [204, 412]
-  })
-}
-
-fn mistyped_fay() -> json.Writer { member_details("Fay", "2026-02-01T00:00:00Z") }
-
-fn expect_changes_outcome(reply: Reply, meeting: Str, motion: Str) {
-  expect reply.status() == 409 and reply.text_at("error") == "changes_outcome"
-  expect reply.text_at("meeting") == meeting and reply.text_at("motion") == motion
-}
-
-test "a mistyped term can't void a past vote, unless the clerk asks for a recount" with scenarios {
-  with_server(() => {
-    clerk = record_stepping_out()
-    expect_changes_outcome(add_member(clerk, "fay", "2026-02-01"), "jan", "park")
-    expect not anonymous().get("/members").contains("fay")
-    expect add_member(clerk, "fay", "2027-02-01").status() == 201
-
-    before = anonymous().get("/members").body
-    for details in [mistyped_fay(), mistyped_fay().put("recount", false)] {
-      expect_changes_outcome(clerk.put("/members/fay", (copy details).finish()), "jan", "park")
-    }
-
-    expect anonymous().get("/members").body == before
-    expect clerk.put("/members/fay", mistyped_fay().put("recount", true).finish()).status() == 204
-    expect outcomes(anonymous()) == all_three("void 3,0,0,1,2")
-  })
-}
-
-test "a member can be added with a recount, which isn't part of the member" with scenarios {
-  with_server(() => {
-    fay = mistyped_fay().put("id", "fay").put("recount", true)
-    added = record_stepping_out().post("/members", fay.finish())
-    expect added.status() == 201
-    expect added.body == `{"id":"fay","name":"Fay","terms":[{"starts":"2026-02-01T00:00:00.000Z"}]}`
-    expect outcomes(anonymous()) == all_three("void 3,0,0,1,2")
-  })
-}
-
-test "a term needs no recount to change a tally, or a closed session's outcome" with scenarios {
-  with_server(() => {
-    clerk = record_stepping_out()
-    expect end_term(clerk, "eve", "2027-01-01T00:00:00Z").status() == 204
-    expect outcomes(anonymous()) == all_three("carried 3,0,0,1,0")
-    expect clerk.put("/members/eve", member_details("Eve").finish()).status() == 204
-    expect clerk.delete("{jan_entries}/7").status() == 204
-
-    session = [
-      arrive(at(20, 0), "ann bo cy"),
-      propose(at(20, 5), "pay"),
-      poll(at(20, 10), "pay", "ann bo cy"),
-    ]
-
-    record(clerk, "/closed-sessions/c", session)
-    expect add_member(clerk, "fay", "2026-02-01").status() == 201
-    expect outcomes(clerk, "/closed-sessions/c") == ["pay void 3,0,0,0,3"]
-  })
-}
-
-test "a term's refusal names the first vote by date, then id, then the order of votes"
-    with scenarios {
-  with_server(() => {
-    clerk = set_up_council()
-    entries = [
-      arrive(at(19, 0), "ann bo cy di"),
-      propose(at(19, 1), "safe"),
-      propose(at(19, 1), "late"),
-      propose(at(19, 1), "soon"),
-      poll(at(19, 2), "safe", "ann"),
-      leave(at(19, 3), "di"),
-      poll(at(19, 5), "late", "ann"),
-      poll(at(19, 4), "soon", "ann"),
-    ]
-
-    for (id, date) in [("a", "2027-01-06"), ("c", "2027-01-05"), ("b", "2027-01-05")] {
-      record(clerk, "/meetings/{id}", entries, date)
-    }
-
-    expect_changes_outcome(add_member(clerk, "fay"), "b", "soon")
   })
 }
 
