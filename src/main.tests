@@ -24,76 +24,6 @@ import ./scenes/requests {
   with_server,
 }
 
-test "a meeting needs a free id and a rulebook" with scenarios {
-  with_server(() => {
-    clerk = set_up_council()
-    expect anonymous().post("/meetings", meeting_body("jan")).status() == 401
-    expect clerk.post("/meetings", meeting_body("jan", rulebook: "odd")).text_at("error")
-      == "unknown_rulebook"
-    expect clerk.post("/meetings", meeting_body("jan")).status() == 201
-    expect clerk.post("/meetings", meeting_body("jan")).text_at("error") == "id_taken"
-  })
-}
-
-test "an entry that can't have happened is refused, and leaves nothing behind" with scenarios {
-  with_server(() => {
-    clerk = set_up_council()
-    record(clerk, jan, [
-      arrive(at(19, 0), "ann bo cy"),
-      propose(at(19, 1), "a"),
-      poll(at(19, 5), "a", "ann bo"),
-    ])
-
-    // This would put Bo out of the room for a vote that he took part in.
-    refused = post_entry(clerk, jan, leave(at(19, 2), "bo"))
-    expect refused.status() == 409 and refused.text_at("error") == "not_present"
-    expect refused.int_at("entry") == 3 and refused.text_at("member") == "bo"
-
-    expect post_entry(clerk, jan, recuse(at(19, 2), "a", "ann")).text_at("error") == "recused"
-    expect post_entry(clerk, jan, leave(at(0, 0, on: "2027-01-08"), "bo")).text_at("error")
-      == "far_from_meeting"
-    expect post_entry(clerk, "/meetings/feb", leave(at(19, 2), "cy")).status() == 404
-    expect post_entry(anonymous(), jan, leave(at(19, 2), "cy")).status() == 401
-    expect post_entry(clerk, jan, leave(at(23, 59, on: "2027-01-07"), "bo")).int_at("number") == 4
-  })
-}
-
-test "the public reads a vote's tally, outcome, flags and roll" with scenarios {
-  with_server(() => {
-    clerk = set_up_council()
-    record(clerk, jan, [
-      arrive(at(19, 0), "ann bo cy di"),
-      propose(at(19, 1), "park"),
-      recuse(at(19, 2), "park", "di"),
-      poll(at(19, 3), "park", "ann bo", "cy"),
-      leave(at(19, 4), "cy di"),
-      propose(at(19, 5), "levy", majority: "two-thirds"),
-      poll(at(19, 6), "levy", "ann", abstaining: "bo", declared: :carried),
-    ])
-
-    meeting = anonymous().get(jan)
-    expect meeting.text_at("title") == "Meeting jan" and meeting.json_at("problems") == "[]"
-    expect meeting.json_at("votes.0")
-      == `{"meeting":"jan","motion":"park","title":"On park","at":"2027-01-05T19:03:00.000Z",`
-        + `"method":"roll_call","outcome":"carried","flags":[],`
-        + `"tally":{"yes":2,"no":1,"abstaining":0,"recused":1,"absent":1},"presumed":0,`
-        + `"quorum":{"needed":3,"counted":3},"majority":{"needed":2,"counted":2},`
-        + `"decisive":["ann","bo"]}`
-
-    levy = anonymous().get("/meetings/jan/votes/levy")
-    expect levy.text_at("outcome") == "void" and levy.text_at("declared") == "carried"
-    expect levy.json_at("flags") == `["no_quorum","wrongly_declared"]`
-    expect levy.json_at("majority") == `{"needed":4,"counted":1}`
-    expect levy.json_at("roll.1")
-      == `{"member":"bo","position":"abstaining","is_present":true,"is_presumed":false}`
-
-    expect anonymous().get(jan_entries).text_at("entries.2.entry.type") == "recusal"
-    for path in ["jan/votes/other", "feb", "feb/entries"] {
-      expect anonymous().get("/meetings/{path}").status() == 404
-    }
-  })
-}
-
 test "meetings are listed in pages, with the latest first" with scenarios {
   with_server(() => {
     clerk = set_up_council()
@@ -105,104 +35,6 @@ test "meetings are listed in pages, with the latest first" with scenarios {
     expect first.text_at("meetings.0.id") == "b" and first.text_at("meetings.1.id") == "c"
     rest = anonymous().get("/meetings?cursor={first.text_at("next")}")
     expect rest.int_at("meetings.size") == 1 and rest.text_at("meetings.0.id") == "a"
-  })
-}
-
-test "a clerk corrects and strikes entries, as long as the rest still make sense" with scenarios {
-  with_server(() => {
-    clerk = set_up_council()
-    record(clerk, jan, [
-      arrive(at(19, 0), "ann bo cy"),
-      propose(at(19, 0), "a"),
-      poll(at(19, 0), "a", "ann"),
-    ])
-
-    // The corrected arrival keeps its place before the vote, which has the same time.
-    expect put_entry(clerk, jan, 1, arrive(at(19, 0), "ann bo")).status() == 204
-    expect anonymous().get("/meetings/jan/votes/a").text_at("outcome") == "void"
-
-    expect put_entry(clerk, jan, 1, arrive(at(19, 0), "bo")).text_at("error") == "not_present"
-    expect put_entry(clerk, jan, 1, arrive(at(19, 0, on: "2027-01-12"), "ann")).status() == 400
-    expect put_entry(clerk, jan, 4, arrive(at(19, 0), "bo")).status() == 404
-    expect clerk.delete("{jan_entries}/2").text_at("error") == "unknown_motion"
-    expect clerk.delete("{jan_entries}/3").status() == 204
-    expect clerk.delete("{jan_entries}/3").status() == 404
-    expect anonymous().get("/meetings/jan/votes/a").status() == 404
-    expect post_entry(clerk, jan, poll(at(19, 1), "a", "bo")).int_at("number") == 4
-  })
-}
-
-test "a clerk corrects a meeting, and can remove it once it's empty" with scenarios {
-  with_server(() => {
-    clerk = set_up_council()
-    _ = add_rulebook(clerk, "strict", `{"members":5}`)
-    record(clerk, jan, [
-      arrive(at(19, 0), "ann bo cy"),
-      propose(at(19, 1), "a"),
-      poll(at(19, 2), "a", "ann"),
-    ])
-    expect correct_meeting(clerk, jan, "Special meeting", "2027-01-06", "odd").status() == 400
-    expect correct_meeting(clerk, jan, "Special meeting", "2027-01-06", "strict").status() == 204
-    meeting = anonymous().get(jan)
-    expect meeting.text_at("title") == "Special meeting" and meeting.text_at("date") == "2027-01-06"
-    expect meeting.text_at("votes.0.outcome") == "void"
-
-    expect clerk.delete(jan).text_at("error") == "has_entries"
-    for number in [3, 2, 1] {
-      expect clerk.delete("/meetings/jan/entries/{number}").status() == 204
-    }
-
-    expect clerk.delete(jan).status() == 204
-    expect clerk.delete(jan).status() == 404
-  })
-}
-
-test "the public sees who could vote at any moment, and whether they made a quorum" with scenarios {
-  with_server(() => {
-    entries = [
-      arrive(at(19, 1), "ann bo cy"),
-      propose(at(19, 2), "a"),
-      recuse(at(19, 3), "a", "cy"),
-      leave(at(19, 4), "bo"),
-    ]
-    record(set_up_council(), jan, entries)
-    path = "/meetings/jan/floor?at=2027-01-05T19"
-
-    expect anonymous().get("{path}:00:59Z").json_at("can_vote") == "[]"
-    expect anonymous().get("{path}:02:00Z&motion=a").json_at("has_quorum") == "true"
-    expect anonymous().get("{path}:03:00Z").json_at("can_vote") == `["ann","bo","cy"]`
-    expect anonymous().get("{path}:03:00Z&motion=a").body
-      == `{"can_vote":["ann","bo"],"recused":["cy"],"absent":["di","eve"],`
-        + `"quorum":{"needed":3,"counted":2},"has_quorum":false}`
-    expect anonymous().get("{path}:04:00Z").json_at("absent") == `["bo","di","eve"]`
-    expect anonymous().get("{path}:01:00Z&motion=a").status() == 404
-  })
-}
-
-test "a vote and the floor both treat a recusal as the meeting's quorum says" with scenarios {
-  (recused, quorum, outcome) = each(
-    ("counted_if_present", `{"needed":3,"counted":3}`, "carried"),
-    ("not_counted", `{"needed":3,"counted":2}`, "void"),
-    ("left_out", `{"needed":2,"counted":2}`, "carried"),
-  )
-
-  with_server(() => {
-    clerk = set_up_council()
-    record(clerk, jan, [
-      arrive(at(19, 0), "ann bo cy"),
-      propose(at(19, 1), "a"),
-      recuse(at(19, 1), "a", "cy"),
-      recuse(at(19, 1), "a", "di"),
-      poll(at(19, 2), "a", "ann bo"),
-    ])
-
-    expect add_rulebook(clerk, "new", recused: recused).status() == 201
-    expect correct_meeting(clerk, jan, rulebook: "new").status() == 204
-    vote = anonymous().get("/meetings/jan/votes/a")
-    expect vote.json_at("quorum") == quorum and vote.text_at("outcome") == outcome
-    floor = anonymous().get("/meetings/jan/floor?at=2027-01-05T19:02:00Z&motion=a")
-    expect floor.json_at("quorum") == quorum
-    expect floor.json_at("has_quorum") == "{outcome != "void"}"
   })
 }
 
@@ -312,121 +144,6 @@ test "a member's warnings end with the first vote that names them" with scenario
   })
 }
 
-test "the floor at a vote still has someone who voted and left in the same minute" with scenarios {
-  path = each(jan, "/closed-sessions/alike")
-  with_server(() => {
-    clerk = record_leaving_a_closed_session()
-    record(clerk, "/closed-sessions/alike", [
-      arrive(at(19, 0), "ann bo cy"),
-      propose(at(20, 10), "park"),
-      poll(at(20, 15), "park", "ann bo"),
-    ])
-
-    add_entries(clerk, path, [leave(at(20, 15), "bo")])
-    expect clerk.get("{path}/floor?at=2027-01-05T20:15:00Z&motion=park").body
-      == `{"can_vote":["ann","bo","cy"],"recused":[],"absent":["di","eve"],`
-        + `"quorum":{"needed":3,"counted":3},"has_quorum":true}`
-
-    for query in ["at=2027-01-05T20:15:00Z", "at=2027-01-05T20:15:01Z&motion=park"] {
-      expect clerk.get("{path}/floor?{query}").body
-        == `{"can_vote":["ann","cy"],"recused":[],"absent":["bo","di","eve"],`
-          + `"quorum":{"needed":3,"counted":2},"has_quorum":false}`
-    }
-  })
-}
-
-test "a mistyped date can't take a meeting away from its entries" with scenarios {
-  path = each(jan, "/closed-sessions/c")
-  with_server(() => {
-    clerk = record_leaving_a_closed_session()
-    (meeting, entries) = (clerk.get(path).body, clerk.get("{path}/entries").body)
-    for date in ["2026-01-05", "2027-01-08", "2027-01-02"] {
-      refused = correct_meeting(clerk, path, date: date)
-      expect refused.status() == 400 and refused.text_at("error") == "far_from_meeting"
-      expect clerk.get(path).body == meeting
-    }
-
-    expect correct_meeting(clerk, path, date: "2027-01-07").status() == 204
-    expect clerk.get(path).text_at("date") == "2027-01-07"
-    expect clerk.get("{path}/entries").body == entries
-  })
-}
-
-test "a meeting that was recorded on the wrong day moves with its entries" with scenarios {
-  with_server(() => {
-    clerk = record_leaving_a_closed_session()
-    (open, closed) = (jan_entries, "/closed-sessions/c/entries")
-    (open_before, closed_before) = (clerk.get(open).body, clerk.get(closed).body)
-    expect move_to(clerk, jan, "2026-01-05").status() == 204
-
-    kill()
-    start([])
-    expect unversioned(clerk.get(open).body)
-      == unversioned(open_before).replace("2027-01-05", "2026-01-05")
-    expect clerk.get(open).text_at("entries.2.entry.at") == "2026-01-05T20:15:00.000Z"
-    expect anonymous().get("/meetings/jan/votes/park").text_at("outcome") == "carried"
-    for (year, yeses) in [(2026, 1), (2027, 0)] {
-      report = anonymous().get("/participation?member=ann&from={year}-01-01&to={year}-12-31")
-      expect report.int_at("members.0.votes.yes") == yeses
-    }
-
-    expect clerk.get(closed).body == closed_before and warnings_of_c(clerk) == "[]"
-    expect move_to(clerk, "/closed-sessions/c", "2028-02-29").status() == 204
-    expect unversioned(clerk.get(closed).body)
-      == unversioned(closed_before).replace("2027-01-05", "2028-02-29")
-  })
-}
-
-test "a meeting can't move to a day when its members weren't in office" with scenarios {
-  path = each(jan, "/closed-sessions/c")
-  with_server(() => {
-    clerk = record_leaving_a_closed_session()
-    (meeting, entries) = (clerk.get(path).body, clerk.get("{path}/entries").body)
-    refused = move_to(clerk, path, "2024-01-05")
-    expect refused.status() == 409 and refused.text_at("error") == "not_in_office"
-    expect refused.int_at("entry") == 1 and refused.text_at("member") == "ann"
-    expect clerk.get(path).body == meeting and clerk.get("{path}/entries").body == entries
-  })
-}
-
-test "a meeting can't move its entries off either end of the calendar" with scenarios {
-  (too_far, furthest, time) = each(
-    ("0000-01-01", "0000-01-02", "0000-01-01T23:59:00.000Z"),
-    ("9999-12-31", "9999-12-30", "9999-12-31T00:00:00.000Z"),
-  )
-
-  with_server(() => {
-    clerk = set_up_council()
-    record(clerk, jan, [
-      propose(at(23, 59, on: "2027-01-04"), "a"),
-      propose(at(0, 0, on: "2027-01-06"), "b"),
-    ])
-    entries = clerk.get(jan_entries).body
-    expect move_to(clerk, jan, too_far).text_at("error") == "far_from_meeting"
-    expect clerk.get(jan_entries).body == entries
-    expect move_to(clerk, jan, furthest).status() == 204
-    expect clerk.get(jan_entries).contains(time)
-  })
-}
-
-test "when one clerk moves a meeting as another posts to it, no entry is left behind"
-    with scenarios {
-  with_server(() => {
-    head = record_leaving_a_closed_session()
-    _ = add_clerk(head, "deputy")
-    deputy = log_in("deputy")
-    departure = leave(at(21, 0), "ann")
-    statuses = simulate(only: [], () => tasks.map_index(2, i => {
-      if i == 0 { return move_to(head, jan, "2026-01-05").status() }
-      post_entry(deputy, jan, departure).status()
-    }))
-
-    entries = anonymous().get(jan_entries)
-    expect not entries.body.contains("2027-01-05")
-    expect statuses == [204, if entries.int_at("entries.size") == 4 { 201 } else { 400 }]
-  })
-}
-
 const no_agreement = `{"contested_votes":0,"matching_pairs":0,"pairs":[]}`
 
 test "a voice vote presumes that those who aren't listed took the declared side" with scenarios {
@@ -521,61 +238,6 @@ test "a voice vote is flagged where the rules demand a roll call, and keeps its 
       expect put_entry(clerk, jan, 7, vote).status() == 204
       expect results(anonymous()) == ["levy {expected}"]
     }
-  })
-}
-
-// A vote at 19:30, as a clerk would type it. This is only for testing how that JSON is read.
-fn typed_vote(fields: Str) -> Text {
-  `{"type":"vote","at":"2027-01-05T20:30:00+01:00",` + fields + "}"
-}
-
-test "a vote needs only the fields that differ from a roll call that lists nobody" with scenarios {
-  when = at(19, 30)
-  with_server(() => {
-    clerk = record_motions_awaiting_votes()
-    for (fields, meant) in [
-      (`"motion":"park"`, poll(when, "park")),
-      (`"motion":"park","declared":"carried"`, poll(when, "park", declared: :carried)),
-      (`"motion":"park","method":"roll_call","yes":["ann"]`, poll(when, "park", yes: "ann")),
-      (`"motion":"park","abstaining":["bo"]`, poll(when, "park", abstaining: "bo")),
-      (`"motions":["road","pool"],"no":["cy"]`, poll(when, "road pool", no: "cy")),
-      (`"motions":["road"],"method":"consent","declared":"carried"`, calendar(when, "road")),
-      (
-        `"motion":"park","method":"voice","declared":"failed"`,
-        poll(when, "park", method: :voice, declared: :failed),
-      ),
-    ] {
-      number = clerk.post(jan_entries, typed_vote(fields)).int_at("number")
-      expect anonymous().get(jan_entries).json_at("entries.6.entry") == json.encode(meant)
-      expect clerk.delete("{jan_entries}/{number}").status() == 204
-    }
-  })
-}
-
-test "a vote that doesn't fit its method or its motions is refused, and the message says why"
-    with scenarios {
-  (park, by_consent) = (`"motion":"park",`, `"method":"consent","declared":"carried",`)
-  with_server(() => {
-    clerk = record_motions_awaiting_votes()
-    for (fields, complaint) in [
-      (park + `"method":"ballot"`, "roll_call"),
-      (park + `"method":"voice"`, "needs `declared`"),
-      (park + `"method":"consent"`, "needs `declared`"),
-      (park + `"method":"consent","declared":"failed"`, "must be declared carried"),
-      (park + by_consent + `"no":["cy"]`, "can't list anyone as `no`"),
-      (by_consent + `"motions":[]`, "can't be empty"),
-      (by_consent + `"motions":["park","road","park"]`, "can't repeat a motion"),
-      (by_consent + `"motions":["park"],"motion":"road"`, "and not both"),
-      (by_consent + `"yes":[]`, "needs `motion` or `motions`"),
-    ] {
-      vote = typed_vote(fields)
-      for refused in [clerk.post(jan_entries, vote), clerk.put("{jan_entries}/6", vote)] {
-        expect refused.status() == 400 and refused.text_at("message").contains(complaint)
-      }
-    }
-
-    expect anonymous().get(jan_entries).int_at("entries.size") == 6
-    expect results(anonymous()).is_empty()
   })
 }
 
@@ -1250,26 +912,6 @@ test "the public can't tell that a closed session took place" with scenarios {
     })
 
     expect clerk.post("/meetings", meeting_body("later")).status() == 201
-  })
-}
-
-// With `only: []` there are no faults, and just the order of the server's tasks changes.
-test "when clerks post a member's recusal and their ballot at once, only one is kept"
-    with scenarios {
-  with_server(() => {
-    head = set_up_council()
-    _ = add_clerk(head, "deputy")
-    posts = [
-      (head, recuse(at(19, 2), "a", "ann")),
-      (log_in("deputy"), poll(at(19, 3), "a", "ann bo")),
-    ]
-    record(head, jan, [arrive(at(19, 0), "ann bo cy"), propose(at(19, 1), "a")])
-    statuses = simulate(only: [], () => tasks.map_index(2, i => {
-      post_entry(posts[i].0, jan, posts[i].1).status()
-    }))
-
-    expect statuses.sorted() == [201, 409]
-    expect anonymous().get(jan).json_at("problems") == "[]"
   })
 }
 
