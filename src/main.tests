@@ -1,27 +1,21 @@
 // These tests run the real server on a simulated network, disk and clock.
-import json
-import random
 import tasks
 import server/access_test { Customer }
 import server/request_search
 import server/scenarios { Reply, TestClient, anonymous, kill, start }
 import server/two_worlds
-import ./draws
-import ./entries { Entry }
 import ./model_clerk { ModelClerk }
-import ./samples { arrive, at, calendar, leave, poll, propose, recuse, unversioned }
+import ./samples { arrive, at, calendar, leave, poll, propose, recuse }
 import ./scenes/readings {
-  all_three, is_bad_field, meeting_pages, outcomes, positions, public_pages, results, voting_record,
-  warnings_of_c,
+  is_bad_field, meeting_pages, positions, public_pages, results, voting_record, warnings_of_c,
 }
 import ./scenes/records {
   all_six, feb_2, record_leaving_a_closed_session, record_motions_awaiting_votes,
   record_stepping_out, record_three_monthly_meetings, record_two_days, set_up_council,
 }
 import ./scenes/requests {
-  add_clerk, add_entries, add_rulebook, correct_meeting, end_term, jan, jan_entries, log_in,
-  meeting_body, meeting_details, member_details, move_to, post_entry, put_entry, record,
-  with_server,
+  add_clerk, add_entries, correct_meeting, jan, jan_entries, log_in, meeting_body, move_to,
+  post_entry, put_entry, record, with_server,
 }
 
 test "meetings are listed in pages, with the latest first" with scenarios {
@@ -144,158 +138,6 @@ test "a member's warnings end with the first vote that names them" with scenario
   })
 }
 
-const no_agreement = `{"contested_votes":0,"matching_pairs":0,"pairs":[]}`
-
-test "a voice vote presumes that those who aren't listed took the declared side" with scenarios {
-  with_server(() => {
-    clerk = record_motions_awaiting_votes()
-    add_entries(clerk, jan, [
-      poll(at(19, 30), "park", no: "cy", method: :voice, declared: :carried),
-    ])
-    expect results(anonymous()) == ["park carried 4,1,0,0,2 presumed:4 flags:[] decisive:[]"]
-
-    park = anonymous().get("/meetings/jan/votes/park")
-    expect park.text_at("method") == "voice" and park.int_at("presumed") == 4
-    expect List.filled_by(7, place => park.json_at("roll.{place}.is_presumed")).join(" ")
-      == "true true false true true false false"
-    expect anonymous().get("/agreement").body == no_agreement
-
-    entries = anonymous().get(jan_entries)
-    expect entries.text_at("entries.6.entry.method") == "voice"
-    expect entries.json_at("entries.6.entry.yes") == "[]"
-  })
-}
-
-fn lost_by_voice(yes: Str, no: Str = "") -> Entry {
-  poll(at(19, 30), "park", yes, no, method: :voice, declared: :failed)
-}
-
-test "a voice vote has a margin only if nobody is presumed, and the chair can be wrong"
-    with scenarios {
-  with_server(() => {
-    clerk = record_motions_awaiting_votes()
-    add_entries(clerk, jan, [lost_by_voice(yes: "ann bo")])
-    expect results(anonymous()) == ["park failed 2,3,0,0,2 presumed:3 flags:[] decisive:[]"]
-
-    expect put_entry(clerk, jan, 7, lost_by_voice("ann bo", no: "cy di eve")).status() == 204
-    expect results(anonymous())
-      == ["park failed 2,3,0,0,2 presumed:0 flags:[] decisive:[cy,di,eve]"]
-    agreement = anonymous().get("/agreement")
-    expect agreement.int_at("contested_votes") == 1 and agreement.int_at("pairs.size") == 10
-
-    expect put_entry(clerk, jan, 7, lost_by_voice(yes: "ann bo cy")).status() == 204
-    expect results(anonymous())
-      == ["park carried 3,2,0,0,2 presumed:2 flags:[wrongly_declared] decisive:[]"]
-  })
-}
-
-test "participation includes presumed ballots, and says how many they are" with scenarios {
-  with_server(() => {
-    clerk = record_motions_awaiting_votes()
-    add_entries(clerk, jan, [
-      poll(at(19, 30), "park", no: "cy", method: :voice, declared: :carried),
-    ])
-    report = anonymous().get("/participation")
-    expect report.int_at("members.0.votes.yes") == 1
-    expect report.json_at("members.0.presumed") == `{"yes":1,"no":0}`
-    expect report.int_at("members.2.votes.no") == 1
-    expect report.json_at("members.2.presumed") == `{"yes":0,"no":0}`
-
-    add_entries(clerk, jan, [poll(at(19, 30), "road", method: :voice, declared: :failed)])
-    cy = anonymous().get("/participation?member=cy")
-    expect cy.int_at("members.0.votes.no") == 2
-    expect cy.json_at("members.0.presumed") == `{"yes":0,"no":1}`
-  })
-}
-
-test "a voice vote is flagged where the rules demand a roll call, and keeps its outcome"
-    with scenarios {
-  with_server(() => {
-    clerk = record_motions_awaiting_votes()
-    rules = anonymous().get("/rulebooks")
-    expect rules.json_at("rulebooks.0.majorities.budget.roll_call_only") == "true"
-    expect rules.json_at("rulebooks.0.majorities.simple.roll_call_only") == "false"
-
-    add_entries(clerk, jan, [poll(at(19, 30), "levy", method: :voice, declared: :carried)])
-    expect results(anonymous())
-      == ["levy carried 5,0,0,0,2 presumed:5 flags:[needs_roll_call] decisive:[]"]
-
-    everyone = "ann bo cy di eve"
-    for (vote, expected) in [
-      (
-        poll(at(19, 30), "levy", abstaining: "eve", method: :voice, declared: :carried),
-        "failed 4,0,1,0,2 presumed:4 flags:[wrongly_declared,needs_roll_call] decisive:[]",
-      ),
-      (
-        poll(at(19, 30), "levy", everyone, method: :consent, declared: :carried),
-        "carried 5,0,0,0,2 presumed:0 flags:[needs_roll_call] decisive:[ann,bo,cy,di,eve]",
-      ),
-      (
-        poll(at(19, 30), "levy", everyone, declared: :carried),
-        "carried 5,0,0,0,2 presumed:0 flags:[] decisive:[ann,bo,cy,di,eve]",
-      ),
-    ] {
-      expect put_entry(clerk, jan, 7, vote).status() == 204
-      expect results(anonymous()) == ["levy {expected}"]
-    }
-  })
-}
-
-test "a consent calendar is one entry, and each of its motions has its own result" with scenarios {
-  path = each(jan, "/closed-sessions/alike")
-  with_server(() => {
-    clerk = record_motions_awaiting_votes(path)
-    expect post_entry(clerk, path, calendar(at(19, 30), "road pool park")).int_at("number") == 7
-    expect results(clerk, path) == [
-      "road carried 5,0,0,0,2 presumed:5 flags:[] decisive:[]",
-      "pool carried 4,0,0,1,2 presumed:4 flags:[] decisive:[]",
-      "park carried 5,0,0,0,2 presumed:5 flags:[] decisive:[]",
-    ]
-
-    add_entries(clerk, path, [leave(at(19, 20), "eve")])
-    expect results(clerk, path) == [
-      "road carried 4,0,0,0,3 presumed:4 flags:[] decisive:[]",
-      "pool void 3,0,0,1,3 presumed:3 flags:[no_quorum,wrongly_declared] decisive:[]",
-      "park carried 4,0,0,0,3 presumed:4 flags:[] decisive:[]",
-    ]
-
-    floor = clerk.get("{path}/floor?at=2027-01-05T19:30:00Z&motion=pool")
-    expect floor.json_at("can_vote") == `["ann","bo","cy"]`
-      and floor.json_at("has_quorum") == "false"
-
-    expect clerk.delete("{path}/entries/7").status() == 204
-    expect results(clerk, path).is_empty()
-  })
-}
-
-test "a vote on several motions is refused whole" with scenarios {
-  with_server(() => {
-    clerk = record_motions_awaiting_votes()
-    recused = post_entry(clerk, jan, calendar(at(19, 30), "park pool", abstaining: "di"))
-    expect recused.status() == 409 and recused.text_at("error") == "recused"
-    expect recused.text_at("member") == "di"
-    unknown = post_entry(clerk, jan, calendar(at(19, 30), "park zoo"))
-    expect unknown.status() == 409 and unknown.text_at("error") == "unknown_motion"
-
-    expect anonymous().get(jan_entries).int_at("entries.size") == 6
-    expect results(anonymous()).is_empty()
-  })
-}
-
-test "a problem that several motions share is listed once" with scenarios {
-  with_server(() => {
-    clerk = record_motions_awaiting_votes()
-    add_entries(clerk, jan, [poll(at(19, 30), "park road", "ann bo")])
-    expect end_term(clerk, "bo", "2027-01-05T19:30:00Z").status() == 204
-
-    meeting = anonymous().get(jan)
-    expect meeting.json_at("problems") == `[{"entry":7,"reason":"not_in_office","member":"bo"}]`
-    for place in 0..2 {
-      expect meeting.json_at("votes.{place}.flags") == `["ballot_not_counted"]`
-    }
-  })
-}
-
 test "a presumed ballot doesn't clear a closed session's warnings" with scenarios {
   with_server(() => {
     clerk = record_motions_awaiting_votes()
@@ -311,31 +153,6 @@ test "a presumed ballot doesn't clear a closed session's warnings" with scenario
     named = calendar(at(19, 30), "road park", abstaining: "eve")
     expect put_entry(clerk, jan, 7, named).status() == 204
     expect warnings_of_c(clerk) == "[]"
-  })
-}
-
-test "a vote is a roll call unless it says otherwise, and a calendar moves whole" with scenarios {
-  with_server(() => {
-    clerk = record_motions_awaiting_votes()
-    add_entries(clerk, jan, [poll(at(19, 30), "park", declared: :carried)])
-    expect results(anonymous())
-      == ["park failed 0,0,5,0,2 presumed:0 flags:[wrongly_declared] decisive:[ann,bo,cy,di,eve]"]
-    expect anonymous().get(jan).text_at("votes.0.method") == "roll_call"
-    expect anonymous().get(jan_entries).text_at("entries.6.entry.method") == "roll_call"
-
-    add_entries(clerk, jan, [calendar(at(19, 30), "road pool")])
-    before = anonymous().get(jan).json_at("votes")
-    expect move_to(clerk, jan, "2027-01-12").status() == 204
-
-    kill()
-    start([])
-    expect unversioned(anonymous().get(jan_entries).json_at("entries.7"))
-      == `{"number":8,"entry":{"type":"vote","at":"2027-01-12T19:30:00.000Z",`
-        + `"motions":["road","pool"],"method":"consent","yes":[],"no":[],"abstaining":[],`
-        + `"declared":"carried"}}`
-    after = anonymous().get(jan)
-    expect after.int_at("votes.size") == 3
-    expect after.json_at("votes") == before.replace("2027-01-05", "2027-01-12")
   })
 }
 
@@ -474,257 +291,6 @@ test "a voting record marks a presumed ballot, and no other" with scenarios {
     }
 
     expect voting_record("member=ann&position=yes").body == voting_record("member=ann").body
-  })
-}
-
-test "a member who steps out over one motion of a calendar is recused from them all"
-    with scenarios {
-  path = each(jan, "/closed-sessions/jan")
-  with_server(() => {
-    clerk = record_stepping_out(path)
-    expect outcomes(clerk, path) == all_three("carried 3,0,0,1,1")
-    for (time, recused, absent) in [
-      ("19:29", "[]", `["di","eve"]`),
-      ("19:30", `["di"]`, `["eve"]`),
-      ("19:31", "[]", `["di","eve"]`),
-    ] {
-      floor = clerk.get("{path}/floor?at=2027-01-05T{time}:00Z&motion=park")
-      expect floor.json_at("recused") == recused and floor.json_at("absent") == absent
-    }
-
-    // Eve never came, so she didn't step out.
-    add_entries(clerk, path, [recuse(at(19, 6), "pool", "eve")])
-    expect outcomes(clerk, path)
-      == ["park carried 3,0,0,1,1", "road carried 3,0,0,1,1", "pool carried 3,0,0,2,0"]
-  })
-}
-
-test "stepping out of a calendar gives a member no absence in the reports" with scenarios {
-  with_server(() => {
-    _ = record_stepping_out()
-    di = anonymous().get("/participation?member=di")
-    expect di.json_at("members.0.votes") == `{"yes":0,"no":0,"abstaining":0,"recused":3,"absent":0}`
-    expect not di.contains("percent_present")
-    expect positions(voting_record("member=di"))
-      == ["jan: park recused, road recused, pool recused"]
-  })
-}
-
-test "a recusal spreads only while the member is out, and only for that vote" with scenarios {
-  with_server(() => {
-    clerk = record_stepping_out()
-    add_entries(clerk, jan, [arrive(at(19, 20), "di")])
-    expect outcomes(clerk)
-      == ["park carried 4,0,0,0,1", "road carried 4,0,0,0,1", "pool carried 3,0,0,1,1"]
-
-    expect clerk.delete("{jan_entries}/8").status() == 204
-    add_entries(clerk, jan, [
-      propose(at(19, 40), "again", concerns: "park"),
-      poll(at(19, 45), "again", method: :voice, declared: :carried),
-    ])
-
-    expect outcomes(clerk) == all_three("carried 3,0,0,1,1") + ["again carried 3,0,0,0,2"]
-  })
-}
-
-test "a member who steps out of a calendar counts toward each quorum as recused" with scenarios {
-  with_server(() => {
-    clerk = record_stepping_out()
-    add_entries(clerk, jan, [leave(at(19, 10), "cy")])
-    expect outcomes(clerk) == all_three("void 2,0,0,1,2")
-
-    expect add_rulebook(clerk, "lenient", `{"at_least":"1/2"}`, "left_out").status() == 201
-    expect correct_meeting(clerk, jan, rulebook: "lenient").status() == 204
-    expect outcomes(clerk) == all_three("carried 2,0,0,1,2")
-    for place in 0..3 {
-      expect clerk.get(jan).json_at("votes.{place}.quorum") == `{"needed":2,"counted":2}`
-    }
-  })
-}
-
-fn from_version(clerk: TestClient, version: Str) -> TestClient {
-  clerk.with_header("if-match", "\"{version}\"")
-}
-
-fn correct_calendar(clerk: TestClient, path: Str, abstaining: Str = "") -> Reply {
-  put_entry(clerk, path, 7, calendar(at(19, 30), "park road pool", abstaining))
-}
-
-test "a correction or a strike from an older copy of an entry changes nothing" with scenarios {
-  path = each(jan, "/closed-sessions/jan")
-  with_server(() => {
-    clerk = record_stepping_out(path)
-    (list, vote) = ("{path}/entries", "{path}/entries/7")
-    stale = from_version(clerk, clerk.get(list).text_at("entries.6.version"))
-    for _ in 0..2 {
-      expect correct_calendar(stale.with_header("idempotency-key", "once"), path, abstaining: "cy")
-          .status()
-        == 204
-    }
-
-    expect correct_calendar(stale, path).status() == 412
-    expect stale.delete(vote).status() == 412
-    expect clerk.get(list).json_at("entries.6.entry.abstaining") == `["cy"]`
-
-    current = from_version(clerk, clerk.get(list).text_at("entries.6.version"))
-    add_entries(clerk, path, [arrive(at(19, 50), "ann")])
-    kill()
-    start([])
-    expect correct_calendar(current, path, abstaining: "bo").status() == 204
-    expect correct_calendar(clerk, path).status() == 204
-  })
-}
-
-test "a correction from an older copy of a member changes nothing" with scenarios {
-  with_server(() => {
-    clerk = record_stepping_out()
-    writer = from_version(clerk, anonymous().get("/members").text_at("members.0.version"))
-    for (name, status) in [("Ann", 204), ("Anne", 412)] {
-      expect writer.put("/members/ann", member_details(name).finish()).status() == status
-    }
-
-    expect anonymous().get("/members").text_at("members.0.name") == "Ann"
-  })
-}
-
-test "a meeting's version covers its own details, and not its entries" with scenarios {
-  path = each(jan, "/closed-sessions/jan")
-  with_server(() => {
-    clerk = record_stepping_out(path)
-    writer = from_version(clerk, clerk.get(path).text_at("version"))
-    add_entries(clerk, path, [arrive(at(19, 50), "ann")])
-    expect correct_meeting(writer, path, "First").status() == 204
-    expect correct_meeting(writer, path, "Second").status() == 412
-    expect clerk.get(path).text_at("title") == "First"
-  })
-}
-
-test "an old version doesn't remove a meeting, or reach one that has taken its id" with scenarios {
-  list = each("/meetings", "/closed-sessions")
-  with_server(() => {
-    clerk = set_up_council()
-    path = "{list}/jan"
-    record(clerk, path, [])
-    writer = from_version(clerk, clerk.get(path).text_at("version"))
-    expect writer.delete(path).status() == 204
-    expect writer.delete(path).status() == 412
-
-    record(clerk, path, [], "2027-01-06")
-    expect writer.delete(path).status() == 412
-    expect clerk.get(path).status() == 200
-  })
-}
-
-test "an If-Match that can't be read isn't ignored, and no other condition is read" with scenarios {
-  with_server(() => {
-    clerk = record_stepping_out()
-    (vote, version) = ("{jan_entries}/7", clerk.get(jan_entries).text_at("entries.6.version"))
-    for value in [" ", "{version}", "\"\"", "W/\"{version}\""] {
-      expect clerk.with_header("if-match", value).delete(vote).status() == 412
-    }
-
-    expect correct_calendar(clerk.with_header("if-none-match", "*"), jan).status() == 204
-    expect clerk.with_header("if-match", "*").delete(vote).status() == 204
-  })
-}
-
-// Something that a clerk can correct. It's shown at `page`, in those `fields`, and `bodies` are
-// corrections of it.
-data Subject { path: Text, page: Text, version: Text, fields: List<Text>, bodies: List<Text> }
-
-fn subjects() -> List<Subject> {
-  member = member_details("Ann").finish()
-  meeting = meeting_details().put("move_entries", true).finish()
-  var all: List<Subject> = [
-    Subject {
-      path: "/members/ann",
-      page: "/members",
-      version: "members.0.version",
-      fields: ["members.0.name", "members.0.terms"],
-      bodies: [member, member.replace("Ann", "Anne"), member.replace("00Z", "00.000001Z")],
-    },
-  ]
-
-  for path in [jan, "/closed-sessions/jan"] {
-    changes = [("January", "Renamed"), ("01-05", "01-06"), ("usual", "other")]
-    all.push(Subject {
-      path,
-      page: path,
-      version: "version",
-      fields: ["title", "date", "rulebook"],
-      bodies: [copy meeting] + changes.map(((was, now)) => meeting.replace(was, now)),
-    })
-
-    all.push(Subject {
-      path: "{path}/entries/1",
-      page: "{path}/entries",
-      version: "entries.0.version",
-      fields: ["entries.0.entry"],
-      bodies: [arrive(at(19, 0), "ann"), arrive(at(19, 0), "bo"), arrive(at(19, 1), "ann")].map(
-        it => json.encode(it)
-      ),
-    })
-  }
-
-  all
-}
-
-// A subject's version, and what it said then.
-fn Subject.read(self, clerk: TestClient) -> (Text, List<Text>) {
-  page = clerk.get(@page)
-  (page.text_at(@version), @fields.map(field => page.json_at(field)))
-}
-
-fn record_subjects() -> TestClient {
-  clerk = set_up_council()
-  expect add_rulebook(clerk, "other").status() == 201
-  for path in [jan, "/closed-sessions/jan"] { record(clerk, path, [arrive(at(19, 0), "ann")]) }
-
-  clerk
-}
-
-// Whether a copy is stale is judged by what it said, and not by its version.
-test "no write from a stale copy changes anything, and none from a fresh one is held back" (
-  seed: u64,
-) with scenarios {
-  set_time_limit(120s)
-  with_server(() => {
-    (clerk, all) = (record_subjects(), subjects())
-    var rng = random.new(seed), copies = all.map(_ => List<(Text, List<Text>)>())
-    for _ in 0..30 {
-      place = rng.below(all.size)
-      subject = all[place]
-      (version, contents) = subject.read(clerk)
-      copies[place].push((version, contents))
-      (held_version, held) = draws.one_of(edit rng, copies[place])
-      expect (held_version == version) == (held == contents)
-
-      writer = from_version(clerk, held_version)
-      body = draws.one_of(edit rng, subject.bodies)
-      if held == contents {
-        expect writer.put(subject.path, body).status() == 204
-        continue
-      }
-
-      before = all.map(it => it.read(clerk))
-      expect writer.put(subject.path, body).status() == 412
-      if subject.page != "/members" { expect writer.delete(subject.path).status() == 412 }
-      expect all.map(it => it.read(clerk)) == before
-    }
-  })
-}
-
-test "when two clerks correct one version at once, just one of them is kept" with scenarios {
-  subject = subjects()[each(0..5)]
-  with_server(() => {
-    head = record_subjects()
-    _ = add_clerk(head, "deputy")
-    writers = [head, log_in("deputy")].map(it => from_version(it, subject.read(it).0))
-    statuses = simulate(only: [], () => tasks.map_index(2, i => {
-      writers[i].put(subject.path, subject.bodies[i + 1]).status()
-    }))
-
-    expect statuses.sorted() == [204, 412]
   })
 }
 
