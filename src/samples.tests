@@ -2,7 +2,7 @@
 import time { Date }
 import ./council { Member, Roster, Term }
 import ./entries { Ballots, Declared, Entry, Method, Motion, Movement, NumberedEntry, Recusal }
-import ./names { Id }
+import ./names { Id, Label }
 import ./rulebook { Majority, Quorum, Rulebook, Share, Threshold }
 
 // Every test gives a time as a count of minutes, from midnight UTC at the start of this day.
@@ -53,8 +53,8 @@ pub fn propose(at: Int, motion: Id, concerns: Id? = none, majority: Id = "simple
   :motion(Motion { at: minute(at), motion, title: "On {motion}", majority, concerns })
 }
 
-pub fn recuse(at: Int, motion: Id, member: Id) -> Entry {
-  :recusal(Recusal { at: minute(at), motion, member, reason: none })
+pub fn recuse(at: Int, motion: Id, member: Id, reason: Label? = none) -> Entry {
+  :recusal(Recusal { at: minute(at), motion, member, reason })
 }
 
 // Any vote. It's on several `motions` at once if they have spaces between them.

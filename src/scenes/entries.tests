@@ -3,8 +3,8 @@ import json
 import tasks
 import server/scenarios { anonymous }
 import ../samples { arrive, at, calendar, leave, poll, propose, recuse }
-import ./readings { results }
-import ./records { record_motions_awaiting_votes, set_up_council }
+import ./readings { is_bad_field, outcomes, results }
+import ./records { record_motions_awaiting_votes, record_stepping_out, set_up_council }
 import ./requests {
   add_clerk, jan, jan_entries, log_in, post_entry, put_entry, record, with_server,
 }
@@ -74,6 +74,52 @@ test "when clerks post a member's recusal and their ballot at once, only one is 
 
     expect statuses.sorted() == [201, 409]
     expect anonymous().get(jan).json_at("problems") == "[]"
+  })
+}
+
+test "a late recusal takes its place by its time, and anyone can read its reason" {
+  with_server(() => {
+    clerk = record_stepping_out()
+    recusal = json.encode(recuse(at(19, 6), "park", "ann", reason: "Owns the land"))
+    expect is_bad_field(clerk.post(jan_entries, recusal.replace("Owns the land", "  ")), "reason")
+    added = clerk.post(jan_entries, recusal)
+    expect added.status() == 201 and added.int_at("number") == 8
+
+    listed = anonymous().get(jan_entries)
+    numbers =
+      List.filled_by(listed.int_at("entries.size"), i => listed.int_at("entries.{i}.number"))
+    expect numbers == [1, 2, 3, 4, 5, 8, 6, 7]
+    expect listed.text_at("entries.5.entry.reason") == "Owns the land"
+    expect outcomes(anonymous())
+      == ["park void 2,0,0,2,1", "road carried 3,0,0,1,1", "pool carried 3,0,0,1,1"]
+  })
+}
+
+test "a motion's title, its id and its request each have a limit in bytes" {
+  with_server(() => {
+    clerk = record_stepping_out()
+    bus = json.encode(propose(at(19, 40), "bus"))
+    expect clerk.post(jan_entries, bus.pad_end(70_000)).status() == 413
+
+    expect is_bad_field(clerk.post(jan_entries, bus.replace("On bus", "é".repeat(501))), "title")
+    expect clerk.post(jan_entries, bus.replace("On bus", "é".repeat(500))).status() == 201
+
+    expect is_bad_field(clerk.post(jan_entries, bus.replace("bus", "b".repeat(41))), "motion")
+    expect clerk.post(jan_entries, bus.replace("bus", "b".repeat(40))).status() == 201
+  })
+}
+
+test "an idempotency key saves its entry once, and can't be used for another" {
+  with_server(() => {
+    clerk = record_stepping_out().with_header("idempotency-key", "once")
+    for _ in 0..2 {
+      added = post_entry(clerk, jan, propose(at(19, 40), "bus"))
+      expect added.status() == 201 and added.int_at("number") == 8
+    }
+
+    reused = post_entry(clerk, jan, propose(at(19, 40), "zoo"))
+    expect reused.status() == 409 and reused.text_at("error") == "key_reused"
+    expect anonymous().get(jan_entries).int_at("entries.size") == 8
   })
 }
 

@@ -1,6 +1,9 @@
 // Adding and correcting members. terms.tests has what that does to past votes.
+import json
 import server/scenarios { anonymous, kill, start }
-import ./requests { add_member, log_in, member_details, with_server }
+import ./readings { is_bad_field }
+import ./records { record_stepping_out }
+import ./requests { add_member, log_in, member_details, term, with_server }
 
 with scenarios
 
@@ -36,5 +39,18 @@ test "a clerk ends a member's term, and anyone can see that" {
     expect clerk.put("/members/ann", resigned).status() == 204
     expect anonymous().get("/members").text_at("members.0.terms.0.ends")
       == "2024-06-01T00:00:00.000Z"
+  })
+}
+
+test "a member has at most 50 terms" {
+  januaries = List.filled_by(51, i => {
+    term("{1900 + i}-01-01T00:00:00Z", "{1900 + i}-02-01T00:00:00Z").finish_raw()
+  })
+
+  with_server(() => {
+    clerk = record_stepping_out()
+    fay = json.object().put("id", "fay").put("name", "Fay")
+    expect is_bad_field(clerk.post("/members", fay.json_list("terms", januaries).finish()), "terms")
+    expect clerk.post("/members", fay.json_list("terms", januaries[..50]).finish()).status() == 201
   })
 }

@@ -106,3 +106,14 @@ test "every list takes its own cursors, and none that's damaged or from the othe
     }
   })
 }
+
+// The cursor is written out, since readers may hold it from an earlier build.
+test "a cursor from one list of open meetings works in another, with any dates" {
+  with_server(() => {
+    record(record_stepping_out(), "/meetings/feb", [], feb_2)
+    cursor = "Trz2PaIH66ECoQKAZmVi"
+    expect anonymous().get("/meetings?limit=1").text_at("next") == cursor
+    expect positions(voting_record("member=ann&from=2027-01-01&to=2027-01-31&cursor={cursor}"))
+      == ["jan: park yes, road yes, pool yes"]
+  })
+}

@@ -30,6 +30,17 @@ test "a mistyped query name is refused, and isn't taken for another question" {
   })
 }
 
+test "a refused query names its first stray name, a repeated one, or one that's over its limit" {
+  with_server(() => {
+    _ = record_stepping_out()
+    stray = anonymous().get("/participation?a=1&b=2")
+    expect is_bad_field(stray, "a") and stray.text_at("error") == "unknown_name"
+    expect is_bad_field(anonymous().get("/voting-record?member=ann&member=bo"), "member")
+    expect anonymous().get("/agreement?limit=1000").status() == 200
+    expect is_bad_field(anonymous().get("/agreement?limit=1001"), "limit")
+  })
+}
+
 // As README.md lists them. Every other route takes none.
 table names_taken_by(route: Str) -> Str {
   "GET /meetings" or "GET /closed-sessions" => "cursor limit"

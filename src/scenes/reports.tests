@@ -1,8 +1,8 @@
 // Participation, decisive votes and agreement.
 import server/scenarios { anonymous }
 import ../samples { arrive, at, poll, propose }
-import ./records { record_two_days, set_up_council }
-import ./requests { record, with_server }
+import ./records { feb_2, record_stepping_out, record_two_days, set_up_council }
+import ./requests { add_entries, record, with_server }
 
 with scenarios
 
@@ -22,6 +22,21 @@ test "the public reads each member's participation, over any period" {
 
     expect anonymous().get("/participation?member=zed").status() == 404
     expect anonymous().get("/participation?from=2027-01-06&to=2027-01-05").status() == 400
+  })
+}
+
+test "a meeting that nobody came to is missed by all, and changes nobody's share of votes" {
+  with_server(() => {
+    clerk = record_stepping_out()
+    record(clerk, "/meetings/feb", [], feb_2)
+    expect anonymous().get("/meetings/feb").json_at("attendance") == `{}`
+
+    add_entries(clerk, "/meetings/feb", [arrive(at(19, 0, on: feb_2), "")])
+    expect anonymous().get("/meetings/feb").json_at("attendance")
+      == `{"ann":"missed","bo":"missed","cy":"missed","di":"missed","eve":"missed"}`
+    ann = anonymous().get("/participation?member=ann")
+    expect ann.json_at("members.0.meetings") == `{"attended":1,"recused":0,"missed":1}`
+    expect ann.json_at("members.0.percent_present") == "100.0"
   })
 }
 

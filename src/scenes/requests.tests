@@ -19,15 +19,18 @@ pub fn add_clerk(head: TestClient, name: Str) -> Reply {
   head.post("/clerks", json.object().put("name", name).put("password", "{name} password").finish())
 }
 
+pub fn term(starts: Str, ends: Str?) -> json.Writer {
+  endless = json.object().put("starts", starts)
+  if ends is some(end) { endless.put("ends", end) } else { endless }
+}
+
 // A member's name and their one term.
 pub fn member_details(
   name: Str,
   starts: Str = "2026-01-01T00:00:00Z",
   ends: Str? = none,
 ) -> json.Writer {
-  var term = json.object().put("starts", starts)
-  if ends is some(end) { term = term.put("ends", end) }
-  json.object().put("name", name).put("terms", [term.finish_raw()])
+  json.object().put("name", name).put("terms", [term(starts, ends).finish_raw()])
 }
 
 pub fn add_member(clerk: TestClient, id: Str, since: Str = "2026-01-01") -> Reply {
@@ -92,8 +95,8 @@ pub fn correct_meeting(
   clerk.put(path, meeting_details(title, date, rulebook).finish())
 }
 
-pub fn move_to(clerk: TestClient, path: Str, date: Str) -> Reply {
-  clerk.put(path, meeting_details(date: date).put("move_entries", true).finish())
+pub fn move_to(clerk: TestClient, path: Str, date: Str, title: Str = "January") -> Reply {
+  clerk.put(path, meeting_details(title, date).put("move_entries", true).finish())
 }
 
 // Adds the meeting at this path, such as /meetings/jan, and then its entries.

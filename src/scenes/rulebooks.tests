@@ -2,9 +2,11 @@
 import json
 import server/scenarios { anonymous }
 import ../samples { arrive, at, poll, propose, recuse }
-import ./records { set_up_council }
+import ./readings { results }
+import ./records { record_stepping_out, set_up_council }
 import ./requests {
-  add_member, add_rulebook, correct_meeting, jan, log_in, majority, record, with_server,
+  add_entries, add_member, add_rulebook, correct_meeting, jan, log_in, majority, record,
+  usual_majorities, with_server,
 }
 
 with scenarios
@@ -52,6 +54,23 @@ test "a vote's majority is a share of what the meeting's rulebook says" {
     vote = anonymous().get("/meetings/jan/votes/a")
     expect vote.int_at("majority.needed") == needed
     expect vote.text_at("outcome") == if needed == 1 { "carried" } else { "failed" }
+  })
+}
+
+test "a majority of two members needs two yeses, however many say no" {
+  with_server(() => {
+    clerk = record_stepping_out()
+    majorities = usual_majorities().object("pair", majority(`{"members":2}`))
+    expect add_rulebook(clerk, "new", majorities: majorities).status() == 201
+    expect correct_meeting(clerk, jan, rulebook: "new").status() == 204
+    add_entries(clerk, jan, [
+      arrive(at(19, 40), "di eve"),
+      propose(at(19, 41), "ask", majority: "pair"),
+      poll(at(19, 45), "ask", "ann bo", "cy di eve"),
+    ])
+
+    expect results(anonymous())[3] == "ask carried 2,3,0,0,0 presumed:0 flags:[] decisive:[ann,bo]"
+    expect anonymous().get("{jan}/votes/ask").json_at("majority") == `{"needed":2,"counted":2}`
   })
 }
 

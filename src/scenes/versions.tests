@@ -4,11 +4,11 @@ import random
 import tasks
 import server/scenarios { Reply, TestClient, anonymous, kill, start }
 import ../draws
-import ../samples { arrive, at, calendar }
+import ../samples { arrive, at, calendar, jan_5 }
 import ./records { record_stepping_out, set_up_council }
 import ./requests {
   add_clerk, add_entries, add_rulebook, correct_meeting, jan, jan_entries, log_in, meeting_details,
-  member_details, put_entry, record, with_server,
+  member_details, move_to, put_entry, record, with_server,
 }
 
 with scenarios
@@ -96,6 +96,34 @@ test "an If-Match that can't be read isn't ignored, and no other condition is re
 
     expect correct_calendar(clerk.with_header("if-none-match", "*"), jan).status() == 204
     expect clerk.with_header("if-match", "*").delete(vote).status() == 204
+  })
+}
+
+// The meeting's version, and then those of its seven entries.
+fn versions_of_jan() -> List<Text> {
+  entries = anonymous().get(jan_entries)
+  [anonymous().get(jan).text_at("version")]
+    + List.filled_by(7, i => entries.text_at("entries.{i}.version"))
+}
+
+// The version is written out, since clerks may hold it from an earlier build.
+test "a move changes every version, and moving back restores them" {
+  with_server(() => {
+    clerk = record_stepping_out()
+    first = versions_of_jan()
+    expect first[7] == "7b77696b692770f6764695c20a99793e"
+    holder = from_version(clerk, first[7])
+
+    expect move_to(clerk, jan, "2027-01-12", "Meeting jan").status() == 204
+    expect not versions_of_jan().any(version => first.has(version))
+    expect holder.delete("{jan_entries}/7").status() == 412
+
+    expect move_to(clerk, jan, jan_5, "Meeting jan").status() == 204
+    expect versions_of_jan() == first
+    expect holder.delete("{jan_entries}/7").status() == 204
+
+    expect holder.put("/members/zed", member_details("Zed").finish()).status() == 412
+    expect clerk.put("/members/zed", member_details("Zed").finish()).status() == 404
   })
 }
 
