@@ -1,20 +1,10 @@
 import ./samples { arrive, calendar, day, leave, poll, propose, recuse }
-
-// Holds the meeting "may". The entries are stored unchecked, as an earlier version may have left
-// them.
-fn store(date: Date, entries: [Entry]) -> (Council, Archive) {
-  var council = Council {}, archive = Archive {}
-  for id, member in samples.roster() { council.members.insert(id, member) }
-  council.rulebooks.insert("usual", samples.rules())
-  meeting = Meeting { title: "May", date, rulebook: "usual", last_entry_number: entries.size }
-  archive.meetings.insert("may", meeting)
-  for it in samples.numbered(entries) { archive.entries.insert(("may", it.number), it.entry) }
-  (council, archive)
-}
+import ./sittings { sitting, store }
 
 test "a meeting that's already far from its entries can keep its date, or go back to theirs" {
-  (council, stored) =
-    store(day(365), [arrive(0, "ann bo cy"), propose(1, "a"), poll(2, "a", "ann")])
+  (council, stored) = store([
+    sitting("may", [arrive(0, "ann bo cy"), propose(1, "a"), poll(2, "a", "ann")], day: 365),
+  ])
   var archive = copy stored
   archive.correct_meeting(council, "may", "Renamed", day(365), "usual")
   expect archive.meeting("may").title == "Renamed"
@@ -30,7 +20,7 @@ test "a meeting that's already far from its entries can keep its date, or go bac
 }
 
 test "entries that are far from the date would be just as far after a move" {
-  (council, stored) = store(day(365), [arrive(0, "ann bo cy")])
+  (council, stored) = store([sitting("may", [arrive(0, "ann bo cy")], day: 365)])
   var archive = copy stored
   archive.correct_meeting(council, "may", "May", day(365), "usual", move_entries: true)
   expect archive.entries_of("may") == stored.entries_of("may")
@@ -54,7 +44,7 @@ fn is_too_many(write: fn() fails error.Error | minutes.Problem) -> Bool {
 
 test "a vote counts toward the limit on entries once for each motion" {
   opening = [arrive(0, "ann bo cy"), propose(1, "park"), propose(1, "road"), propose(1, "pool")]
-  (council, stored) = store(day(0), opening + List.filled(1_994, arrive(2, "ann")))
+  (council, stored) = store([sitting("may", opening + List.filled(1_994, arrive(2, "ann")))])
   var archive = copy stored
   (two, three) = (calendar(3, "park road"), calendar(3, "park road pool"))
   expect is_too_many(() => _ = archive.add_entry(council, "may", three))
@@ -80,7 +70,7 @@ test "a vote on several motions is refused as the first of its separate votes wo
     ("levy road park zoo", minutes.Problem { entry: 8, reason: :already_voted }),
   )
 
-  (council, stored) = store(day(0), [
+  entries = [
     arrive(0, "ann bo cy di"),
     propose(1, "park"),
     propose(1, "road"),
@@ -89,8 +79,9 @@ test "a vote on several motions is refused as the first of its separate votes wo
     recuse(2, "pool", "di"),
     poll(5, "park", "ann"),
     recuse(6, "road", "bo"),
-  ])
+  ]
 
+  (council, stored) = store([sitting("may", entries)])
   vote = calendar(3, motions, abstaining: "di")
   var archive = copy stored
   if each(true, false) {
@@ -104,12 +95,9 @@ test "a vote on several motions is refused as the first of its separate votes wo
 }
 
 test "a vote that replaces a needed arrival is refused as its first motion would be" {
-  (council, stored) = store(day(0), [
-    arrive(0, "ann"),
-    propose(1, "park"),
-    propose(1, "road"),
-    poll(5, "road", "ann"),
-  ])
+  entries = [arrive(0, "ann"), propose(1, "park"), propose(1, "road"), poll(5, "road", "ann")]
+
+  (council, stored) = store([sitting("may", entries)])
   var archive = copy stored
   expect archive.correct_entry(council, "may", 1, calendar(3, "park zoo")) fails minutes.Problem {
     entry: 4,
@@ -129,7 +117,7 @@ test "a ballot from a member who has stepped out is refused as recused, on any o
     leave(2, "di"),
   ]
 
-  (council, stored) = store(day(0), opening + later)
+  (council, stored) = store([sitting("may", opening + later)])
   var archive = copy stored
   expect archive.add_entry(
     council,

@@ -1,21 +1,8 @@
 import random
-import ./council { Member }
 import ./draws
 import ./model { Cover, Sitting }
 import ./samples { day, unversioned }
-
-fn store(sitting: Sitting) -> (Council, Archive) {
-  var council = Council {}, archive = Archive {}
-  for id, terms in sitting.offices {
-    council.members.insert(id, Member { name: "A member", terms })
-  }
-
-  Cover { id, title, date, rulebook } = sitting.cover
-  council.rulebooks.insert(rulebook, sitting.rules)
-  archive.meetings.insert(id, Meeting { title, date, rulebook })
-  for number, entry in sitting.entries { archive.entries.insert((id, number), entry) }
-  (council, archive)
-}
+import ./sittings { store }
 
 // The entries are stored unchecked, so they have every kind of problem.
 fn draw_sitting(edit rng: random.Rng) -> Sitting {
@@ -35,7 +22,7 @@ fn draw_sitting(edit rng: random.Rng) -> Sitting {
 test "a meeting matches the model, whatever its terms, rules and entries" (seed: u64) {
   var rng = random.new(seed)
   sitting = draw_sitting(edit rng)
-  (council, archive) = store(sitting)
+  (council, archive) = store([sitting])
 
   expect unversioned(json.encode(summary(council, archive, "may")))
     == json.encode(sitting.overview())
@@ -59,7 +46,7 @@ test "a meeting matches the model, whatever its terms, rules and entries" (seed:
 // All that's read about the meeting's other votes. Its problems are left out, since they name
 // entries.
 fn readings(sitting: Sitting, except: [Id]) -> List<Text> {
-  (council, archive) = store(sitting)
+  (council, archive) = store([sitting])
   var meeting = Summary { ..summary(council, archive, "may"), problems: [] }
   meeting.votes.retain(vote => not except.has(vote.motion))
   var pages: List<Text> = [json.encode(meeting)]
@@ -91,7 +78,7 @@ test "one vote on several motions reads as separate votes do, unless someone ste
 test "leaving over one motion never makes a member absent from others in that vote" (seed: u64) {
   var rng = random.new(seed)
   sitting = draw_sitting(edit rng)
-  (council, archive) = store(sitting)
+  (council, archive) = store([sitting])
   votes = archive.minutes(council, council.roster(), "may").votes
   for number, entry in sitting.entries {
     seats = votes.filter(it => it.number == number).flat_map(it => it.vote.roll)

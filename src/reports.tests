@@ -1,9 +1,10 @@
 // Compares the reports with a slow model, which looks each member up in the raw entries afresh for
 // every vote. The entries are stored unchecked, so they include ballots that mustn't count.
-import ./archive { Meeting }
 import ./counting { Tally }
 import ./entries { Entry }
+import ./model { Sitting }
 import ./samples { arrive, leave, poll, propose, recuse }
+import ./sittings { sitting, store }
 
 type Who = ann | bo | cy | di | eve | fay
 type Matter = main | amendment | other
@@ -28,27 +29,15 @@ fn Step.entry(self) -> Entry {
   }
 }
 
-fn store(meetings: [Steps]) -> (Council, Archive) {
-  var council = Council {}, archive = Archive {}
-  for id, member in samples.roster() { council.members.insert(id, member) }
-  council.rulebooks.insert("usual", samples.rules())
-  for place, steps in meetings {
-    id = "meeting-{place}"
-    date = samples.day(0)
-    archive.meetings.insert(id, Meeting { title: "A meeting", date, rulebook: "usual" })
-    opening = [
-      arrive(0, "ann bo cy eve"),
-      propose(0, "main"),
-      propose(0, "amendment", concerns: "main"),
-      propose(0, "other"),
-    ]
+fn meeting_of(id: Id, steps: [Step]) -> Sitting {
+  opening = [
+    arrive(0, "ann bo cy eve"),
+    propose(0, "main"),
+    propose(0, "amendment", concerns: "main"),
+    propose(0, "other"),
+  ]
 
-    for number, entry in opening + steps.map(step => step.entry()) {
-      archive.entries.insert((id, number), entry)
-    }
-  }
-
-  (council, archive)
+  sitting(id, opening + steps.map(step => step.entry()))
 }
 
 fn has_vote_on(steps: [Step], matter: Matter) -> Bool {
@@ -101,7 +90,7 @@ fn is_decisive(vote: [u8], who: Who) -> Bool {
 }
 
 test "participation and agreement match a plain model" (first: Steps, second: Steps) {
-  (council, archive) = store([first, second])
+  (council, archive) = store([meeting_of("first", first), meeting_of("second", second)])
   votes = model_votes(first) + model_votes(second)
   scope = Scope { from: none, to: none, member: none }
 

@@ -1,37 +1,14 @@
 import random { Rng }
-import ./archive { Meeting }
-import ./council { Member }
 import ./draws
 import ./entries { Entry, Movement }
-import ./model { Cover, Sitting }
+import ./model { Sitting }
 import ./samples { arrive, leave, minute, poll, propose, recuse }
+import ./sittings { sitting, store }
 
-// The entries are stored unchecked, so they may have problems, and be far from their date.
 fn warnings_of(session: Sitting, meetings: [Sitting]) -> List<Warning> {
-  var council = Council {}, open = Archive {}, closed = Archive {}
-  for id, terms in session.offices {
-    council.members.insert(id, Member { name: "A member", terms })
-  }
-
-  council.rulebooks.insert(session.cover.rulebook, session.rules)
-  store(edit closed, session)
-  for meeting in meetings { store(edit open, meeting) }
+  (council, closed) = store([session])
+  (_, open) = store(meetings)
   of_session(council, open, closed, session.cover.id)
-}
-
-fn store(edit archive: Archive, sitting: Sitting) {
-  Cover { id, title, date, rulebook } = sitting.cover
-  archive.meetings.insert(id, Meeting { title, date, rulebook })
-  for number, entry in sitting.entries { archive.entries.insert((id, number), entry) }
-}
-
-fn sitting(id: Id, entries: [Entry], day: Int = 0) -> Sitting {
-  Sitting {
-    cover: Cover { id, title: id, date: samples.day(day), rulebook: "usual" },
-    offices: Map.of_pairs(samples.roster().map((who, member) => (copy who, copy member.terms))),
-    rules: samples.rules(),
-    entries: Map.of(samples.numbered(entries), it => (it.number, it.entry)),
-  }
 }
 
 fn listed(warnings: [Warning]) -> Text {
