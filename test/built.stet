@@ -35,10 +35,28 @@ pub fn clients() -> (web.Client, web.Client) {
   (public, clerk)
 }
 
-pub fn post(api: web.Client, path: Url, body: json.Whole) {
-  _ = api.post_json<json.Tree>(path, body)
+pub fn stop(take server: exec.Child) {
+  if exec.stop(server, :term, 10s) is not :exited(0) { panic("the server didn't stop cleanly") }
 }
 
-pub fn put(api: web.Client, path: Url, body: json.Whole) {
-  _ = api.request(path, web.Request { method: "PUT", body: :json(body) })
+pub fn post(api: web.Client, path: Url, take body: json.Writer) {
+  _ = api.post_json<json.Tree>(path, body.finish())
+}
+
+pub fn put(api: web.Client, path: Url, take body: json.Writer) {
+  _ = api.request(path, web.Request { method: "PUT", body: :json(body.finish()) })
+}
+
+// Checks that the write gets a 409, and returns that reply's JSON.
+pub fn refusal(api: web.Client, method: Str, path: Url, take body: json.Writer) -> json.Doc {
+  :response(reply) = api.send(path, web.Request { method, body: :json(body.finish()) })
+    else blame(method, path, "got no reply")
+  if reply.status != 409 { blame(method, path, "got {reply.status}, and not 409") }
+  json.parse(reply.body)
+}
+
+// Fails the script. The route is printed first, since a panic wouldn't show a Url.
+pub fn blame(method: Str, path: Url, fault: Str) -> never {
+  Console.print("{method} {Str(path)} {fault}")
+  panic("a route gave the wrong answer")
 }

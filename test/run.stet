@@ -3,196 +3,140 @@
 import exec
 import json
 import web
-import ./built { post, put, start }
+import ./bodies { arrival, departure, meeting, member, moment, motion, rulebook, vote }
+import ./built { blame, post, put, refusal }
 
 const council_size = 1_000
 const vote_count = 999  // With their motions and two arrivals, these fill a meeting.
 const entries = "/meetings/full/entries"
+const evening = moment("2027-01-12T19:00:00Z")
 
 fn member_id(number: Int) -> Text { "{number}".pad_start(40, '0') }
 
-fn entry(kind: Str, hour: Int = 19) -> json.Writer {
-  json.object().put("type", kind).put("at", "2027-01-12T{hour}:00:00Z")
+fn everyone() -> List<Text> { List.filled_by(council_size, member_id) }
+
+// Checks a number in a route's reply. `field` is written as in "votes.0.tally.yes", or as in
+// "votes.size" for the length of a list.
+fn check_count(api: web.Client, path: Url, field: Str, wanted: Int) {
+  reply = json.parse(api.request(path, web.Request { max_body: 200_000_000 }).body)
+  found = count_at(reply.root(), field) catch e { blame("GET", path, "has no {field}: {e}") }
+  if found != wanted {
+    blame("GET", path, "has {found} as {field}, and not {wanted}")
+  }
 }
 
-fn add_members(api: web.Client, first: Int, end: Int) -> List<Text> {
-  term = json.decode<json.Tree>(`{"starts":"2020-01-01T00:00:00Z"}`)
-  ids = List.filled_by(end - first, place => member_id(first + place))
-  for id in ids {
-    member = json.object().put("id", id).put("name", "n".repeat(1_000)).put("terms", [copy term])
-    post(api, "/members", member.put("recount", true).finish())
+fn count_at(root: json.Node, field: Str) -> Int {
+  var node = root
+  for step in field.split('.') {
+    if step == "size" { return node.items().count() }
+    node = if step.to_int() is some(place) { node.item(place) } else { node.at(step) }
   }
 
-  ids
+  node.int()
 }
 
-fn add_vote(api: web.Client, number: Int, yes: List<Text>, no: List<Text>) {
-  motion = entry("motion").put("motion", "m{number}").put("title", "t".repeat(1_000))
-  post(api, entries, motion.put("majority", "simple").finish())
-  post(
-    api,
-    entries,
-    entry("vote").put("motion", "m{number}").put("yes", yes).put("no", no).finish(),
-  )
+fn add_members(clerk: web.Client, ids: [Text]) {
+  for id in ids {
+    post(clerk, "/members", member(id, "n".repeat(1_000)).put("recount", true))
+  }
+}
+
+fn add_vote(clerk: web.Client, number: Int, yes: List<Text>, no: List<Text>) {
+  post(clerk, entries, motion(evening, "m{number}", "t".repeat(1_000)))
+  post(clerk, entries, vote(evening, yes).put("motion", "m{number}").put("no", no))
 }
 
 // Most members are added last, with terms that reach back, since every write replays the meeting.
 // For the same reason, they skip the check of its outcomes.
-fn fill(api: web.Client) {
-  post(
-    api,
-    "/rulebooks",
-    `{"id":"usual","quorum":{"needs":{"members":2},"recused":"not_counted"},"majorities":{"simple":{"needs":{"more_than":"1/2"},"of":"votes_cast"}}}`,
-  )
-  post(api, "/meetings", `{"id":"full","title":"Full","date":"2027-01-12","rulebook":"usual"}`)
-  early = add_members(api, 0, 2)
-  post(api, entries, entry("arrival").put("members", early).finish())
-  for number in 1..vote_count { add_vote(api, number, [early[0]], [early[1]]) }
+fn fill(clerk: web.Client) {
+  post(clerk, "/rulebooks", rulebook(quorum: `{"members":2}`))
+  post(clerk, "/meetings", meeting(evening).put("id", "full"))
+  ids = everyone()
+  add_members(clerk, ids[..2])
+  post(clerk, entries, arrival(evening, ids[..2]))
+  for number in 1..vote_count { add_vote(clerk, number, [ids[0]], [ids[1]]) }
 
-  everyone = early + add_members(api, 2, council_size)
-  post(api, entries, entry("arrival").put("members", everyone).finish())
-  add_vote(api, vote_count, everyone[..501], everyone[501..])
+  add_members(clerk, ids[2..])
+  post(clerk, entries, arrival(evening, ids))
+  add_vote(clerk, vote_count, ids[..501], ids[501..])
+
+  // The meeting is now full.
+  _ = refusal(clerk, "POST", entries, departure(evening, ids[..1]))
 }
 
-fn check_count(
-  api: web.Client,
-  path: Url,
-  wanted: Int,
-  find: fn(json.Node) -> Int fails json.Error,
-) {
-  found = find(json.parse(api.get(path).body).root())
-  if found != wanted { panic("a count is {found}, and not {wanted}") }
+fn check_meeting(public: web.Client) {
+  check_count(public, "/meetings/full", "votes.0.tally.absent", 998)
+  check_count(public, entries, "entries.1999.number", 2_000)
+  check_count(public, "/meetings/full/votes/m999", "tally.yes", 501)
+  check_count(public, "/meetings/full/floor?at={evening + 1h}", "quorum.counted", council_size)
 }
 
-// Everyone comes early, and leaves a closed session before the votes, most of which name only two.
-fn check_warnings(clerk: web.Client) {
-  everyone = List.filled_by(council_size, member_id)
-  post(
-    clerk,
-    "/closed-sessions",
-    `{"id":"pay","title":"Pay","date":"2027-01-12","rulebook":"usual"}`,
-  )
-  arrival = entry("arrival", hour: 17).put("members", everyone).finish()
-  put(clerk, "/meetings/full/entries/1", arrival)
-  post(clerk, "/closed-sessions/pay/entries", arrival)
-  post(
-    clerk,
-    "/closed-sessions/pay/entries",
-    entry("departure", hour: 18).put("members", everyone).finish(),
-  )
+fn check_reports(public: web.Client) {
+  check_count(public, "/participation", "members.0.votes.yes", vote_count)
+  check_count(public, "/agreement", "matching_pairs", 499_500)
+  check_count(public, "/decisive-votes", "meetings.0.votes.998.tally.no", 499)
 
-  session = clerk.request("/closed-sessions/pay", web.Request { max_body: 200_000_000 })
-  found = json.parse(session.body).root().at("warnings").items().count()
-  if found != (vote_count - 1) * (council_size - 2) { panic("there are {found} warnings") }
-}
-
-// One consent vote of the whole council, on as many motions as a meeting has room for.
-fn check_calendar(clerk: web.Client) {
-  post(clerk, "/meetings", `{"id":"long","title":"Long","date":"2027-01-12","rulebook":"usual"}`)
-  everyone = List.filled_by(council_size, member_id)
-  motions = List.filled_by(vote_count, number => "m{number}")
-  for motion in motions {
-    moved = entry("motion").put("motion", motion).put("title", "t").put("majority", "simple")
-    post(clerk, "/meetings/long/entries", moved.finish())
-  }
-
-  arrival = entry("arrival").put("members", everyone).finish()
-  post(clerk, "/meetings/long/entries", arrival)
-  vote = entry("vote").put("motions", motions).put("method", "consent").put("declared", "carried")
-  post(clerk, "/meetings/long/entries", vote.put("yes", everyone[1..]).finish())
-  post(clerk, "/meetings/long/entries", arrival)
-  refusal =
-    clerk.send("/meetings/long/entries", web.Request { method: "POST", body: :json(arrival) })
-  if refusal.status() != 409 { panic("a vote didn't count once for each of its motions") }
-
-  check_count(clerk, "/meetings/long", vote_count, it => it.at("votes").items().count())
-  check_count(
-    clerk,
-    "/participation",
-    vote_count,
-    it => it.at("members").item(0).at("presumed").at("yes").int(),
-  )
+  // The last member is the slowest to find in each roll, and only came for the last vote.
+  last = member_id(council_size - 1)
+  check_count(public, "/voting-record?member={last}", "meetings.0.votes.size", vote_count)
+  check_count(public, "/voting-record?member={last}&position=no", "meetings.0.votes.size", 1)
 }
 
 // The early votes need this member for their quorum. Finding that replays the full meeting twice.
 fn check_recount(clerk: web.Client) {
-  no_terms = web.Request { method: "PUT", body: :json(`{"name":"Gone","terms":[]}`) }
-  refusal = clerk.send("/members/{member_id(0)}", no_terms)
-  if refusal.status() != 409 { panic("a full meeting's outcomes weren't checked") }
+  no_terms = json.object().put("name", "Gone").raw("terms", "[]")
+  _ = refusal(clerk, "PUT", "/members/{member_id(0)}", no_terms)
+}
+
+// Everyone comes early, and leaves a closed session before the votes, most of which name only two.
+fn check_warnings(clerk: web.Client) {
+  post(clerk, "/closed-sessions", meeting(evening).put("id", "pay"))
+  put(clerk, "/meetings/full/entries/1", arrival(evening - 2h, everyone()))
+  post(clerk, "/closed-sessions/pay/entries", arrival(evening - 2h, everyone()))
+  post(clerk, "/closed-sessions/pay/entries", departure(evening - 1h, everyone()))
+  check_count(clerk, "/closed-sessions/pay", "warnings.size", (vote_count - 1) * (council_size - 2))
+}
+
+// The floor at the last vote is only there if the entries have moved.
+fn check_move(clerk: web.Client, public: web.Client) {
+  moved = moment("2026-01-12T19:00:00Z")
+  put(clerk, "/meetings/full", meeting(moved).put("move_entries", true))
+  check_count(public, "/meetings/full/floor?at={moved}&motion=m999", "quorum.counted", council_size)
+}
+
+// One consent vote of the whole council, on as many motions as a meeting has room for.
+fn check_calendar(clerk: web.Client) {
+  post(clerk, "/meetings", meeting(evening).put("id", "long"))
+  log: Url = "/meetings/long/entries"
+  motions = List.filled_by(vote_count, number => "m{number}")
+  for id in motions { post(clerk, log, motion(evening, id)) }
+
+  post(clerk, log, arrival(evening, everyone()))
+  calendar = vote(evening, everyone()[1..]).put("motions", motions)
+  post(clerk, log, calendar.put("method", "consent").put("declared", "carried"))
+
+  // The vote counts once for each of its motions, which leaves room for just one more entry.
+  post(clerk, log, arrival(evening, everyone()))
+  _ = refusal(clerk, "POST", log, arrival(evening, everyone()))
+
+  check_count(clerk, "/meetings/long", "votes.size", vote_count)
+  check_count(clerk, "/participation", "members.0.presumed.yes", vote_count)
 }
 
 fn main() {
-  var server = start()
+  var server = built.start()
   (public, clerk) = built.clients()
   fill(clerk)
 
-  one_more = entry("departure").put("members", [member_id(0)]).finish()
-  refusal = clerk.send(entries, web.Request { method: "POST", body: :json(one_more) })
-  if refusal.status() != 409 { panic("a full meeting didn't refuse another entry") }
-
   // It's all really on the disk.
   _ = exec.stop(server, :kill, 0s)
-  server = start()
-  check_count(
-    public,
-    "/meetings/full",
-    998,
-    it => it.at("votes").item(0).at("tally").at("absent").int(),
-  )
-  check_count(public, entries, 2_000, it => it.at("entries").item(1_999).at("number").int())
-  check_count(public, "/meetings/full/votes/m999", 501, it => it.at("tally").at("yes").int())
-  check_count(
-    public,
-    "/meetings/full/floor?at=2027-01-12T20:00:00Z",
-    council_size,
-    it => it.at("quorum").at("counted").int(),
-  )
-  check_count(
-    public,
-    "/participation",
-    vote_count,
-    it => it.at("members").item(0).at("votes").at("yes").int(),
-  )
-  check_count(public, "/agreement", 499_500, it => it.at("matching_pairs").int())
-  check_count(
-    public,
-    "/decisive-votes",
-    499,
-    it => it.at("meetings").item(0).at("votes").item(998).at("tally").at("no").int(),
-  )
+  server = built.start()
 
-  // The last member is the slowest to find in each roll, and only came for the last vote.
-  last = member_id(council_size - 1)
-  check_count(
-    public,
-    "/voting-record?member={last}",
-    vote_count,
-    it => it.at("meetings").item(0).at("votes").items().count(),
-  )
-  check_count(
-    public,
-    "/voting-record?member={last}&position=no",
-    1,
-    it => it.at("meetings").item(0).at("votes").items().count(),
-  )
-
+  check_meeting(public)
+  check_reports(public)
   check_recount(clerk)
   check_warnings(clerk)
-
-  // The floor at the last vote is only there if the entries have moved.
-  put(
-    clerk,
-    "/meetings/full",
-    `{"title":"Full","date":"2026-01-12","rulebook":"usual","move_entries":true}`,
-  )
-  check_count(
-    public,
-    "/meetings/full/floor?at=2026-01-12T19:00:00Z&motion=m999",
-    council_size,
-    it => it.at("quorum").at("counted").int(),
-  )
-
+  check_move(clerk, public)
   check_calendar(clerk)
-
-  if exec.stop(server, :term, 10s) is not :exited(0) { panic("the server didn't stop cleanly") }
+  built.stop(server)
 }
