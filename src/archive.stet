@@ -5,8 +5,9 @@ import time { Date }
 import server/store
 import ./council { Council, Roster }
 import ./entries { Ballots, Entry, NumberedEntry }
-import ./minutes { Minutes, Problem }
+import ./minutes { Minutes }
 import ./names { Id, Label }
+import ./problems { Problem }
 import ./rulebook { Rulebook }
 
 // Every write replays its meeting, and other writers wait for that.

@@ -34,7 +34,7 @@ test "entries that are far from the date would be just as far after a move" {
   ) fails error.Error { status: 400, .. }
 }
 
-fn is_too_many(write: fn() fails error.Error | minutes.Problem) -> Bool {
+fn is_too_many(write: fn() fails error.Error | Problem) -> Bool {
   write() catch error.Error(refusal) {
     return refusal.status == 409 and refusal.code == "too_many_entries"
   }
@@ -62,12 +62,12 @@ test "a vote counts toward the limit on entries once for each motion" {
 // Di is recused from "pool". A later entry votes on "park", and an even later one recuses from
 // "road".
 test "a vote on several motions is refused as the first of its separate votes would be" {
-  (motions, expected): (Text, minutes.Problem) = each(
-    ("levy pool zoo", minutes.Problem { entry: 9, reason: :recused, member: "di" }),
-    ("levy zoo pool", minutes.Problem { entry: 9, reason: :unknown_motion }),
-    ("pool park", minutes.Problem { entry: 9, reason: :recused, member: "di" }),
-    ("park pool", minutes.Problem { entry: 7, reason: :already_voted }),
-    ("levy road park zoo", minutes.Problem { entry: 8, reason: :already_voted }),
+  (motions, expected): (Text, Problem) = each(
+    ("levy pool zoo", Problem { entry: 9, reason: :recused, member: "di" }),
+    ("levy zoo pool", Problem { entry: 9, reason: :unknown_motion }),
+    ("pool park", Problem { entry: 9, reason: :recused, member: "di" }),
+    ("park pool", Problem { entry: 7, reason: :already_voted }),
+    ("levy road park zoo", Problem { entry: 8, reason: :already_voted }),
   )
 
   entries = [
@@ -85,11 +85,10 @@ test "a vote on several motions is refused as the first of its separate votes wo
   vote = calendar(3, motions, abstaining: "di")
   var archive = copy stored
   if each(true, false) {
-    expect archive.add_entry(council, "may", vote) fails minutes.Problem(problem)
-      and problem == expected
+    expect archive.add_entry(council, "may", vote) fails Problem(problem) and problem == expected
   } else {
     _ = archive.add_entry(council, "may", calendar(3, "levy"))
-    expect archive.correct_entry(council, "may", 9, vote) fails minutes.Problem(problem)
+    expect archive.correct_entry(council, "may", 9, vote) fails Problem(problem)
       and problem == expected
   }
 }
@@ -99,7 +98,7 @@ test "a vote that replaces a needed arrival is refused as its first motion would
 
   (council, stored) = store([sitting("may", entries)])
   var archive = copy stored
-  expect archive.correct_entry(council, "may", 1, calendar(3, "park zoo")) fails minutes.Problem {
+  expect archive.correct_entry(council, "may", 1, calendar(3, "park zoo")) fails Problem {
     entry: 4,
     reason: :not_present,
     ..,
@@ -123,5 +122,5 @@ test "a ballot from a member who has stepped out is refused as recused, on any o
     council,
     "may",
     calendar(3, "park pool", abstaining: "di"),
-  ) fails minutes.Problem { reason: :recused, member: some("di"), .. }
+  ) fails Problem { reason: :recused, member: some("di"), .. }
 }

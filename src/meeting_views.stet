@@ -8,8 +8,9 @@ import ./archive { Archive, Meeting }
 import ./council { Council, holds_office, Roster }
 import ./counting { Outcome, Position, Requirement, Seat, Tally }
 import ./entries { Declared, Entry, Method, NumberedEntry }
-import ./minutes { Attendance, Problem, RecordedVote }
+import ./minutes { Attendance, RecordedVote }
 import ./names { Id, Label }
+import ./problems { Problem }
 import ./versions
 import ./vote { Answers, Flag, Floor }
 

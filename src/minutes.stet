@@ -1,30 +1,15 @@
 // Replays a meeting's entries in the order of their times, to find who could vote at each moment.
 // Nothing that's worked out here is stored, so a correction reaches everything that follows from
 // it.
-import json { Json }
 import ./council { Member, Roster }
 import ./counting { Tally }
 import ./entries { Ballots, Declared, Entry, Method, Motion, Movement, NumberedEntry, Recusal }
 import ./history
 import ./names { Id }
+import ./problems { Problem, Reason }
 import ./rulebook { Rulebook }
 import ./true_votes { are_results_of, has_sound_ballots }
 import ./vote { Floor, Vote }
-
-pub table Reason   | message: Str {
-  not_in_office    | "The member isn't in office at that time."
-  not_present      | "The member isn't in the room at that time."
-  recused          | "The member is recused from that motion."
-  two_ballots      | "The member is listed twice in that vote."
-  unknown_motion   | "That motion hasn't been entered by that time."
-  repeated_motion  | "The meeting already has a motion with that id."
-  unknown_majority | "The meeting's rulebook has no such majority."
-  already_voted    | "That motion has been voted on by that time."
-}
-
-// Something that an entry says, and that can't have happened. It never adds a ballot to a count.
-pub data Problem { entry: Int, reason: Reason, member: Id? = none }
-pub Problem is Json
 
 // `number` is that of the vote's entry, and `together` is the entry's `motions`.
 pub data RecordedVote {
@@ -309,14 +294,9 @@ fn Minutes.add_vote(
     }
 
     seen.add(member)
-    reason: Reason = match floor.bar(roster, member) {
-      some(:not_in_office) => :not_in_office
-      some(:recused) => :recused
-      some(:not_present) => :not_present
-      none => continue
+    if floor.bar(roster, member) is some(reason) {
+      found.add(Problem { entry: number, reason, member })
     }
-
-    found.add(Problem { entry: number, reason, member })
   }
 
   taken = vote.take_vote(roster, floor, ballots, rules.quorum, majority)

@@ -8,8 +8,8 @@ import ./archive { Archive, Meeting }
 import ./clerks { Clerk }
 import ./council { Council }
 import ./entries { Entry }
-import ./minutes { Problem, Reason }
 import ./names { Id, Label }
+import ./problems { Problem, Reason }
 import ./state { database }
 import ./versions
 

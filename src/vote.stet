@@ -4,6 +4,7 @@ import ./council { Roster }
 import ./counting { has_majority, has_quorum, Position, Seat, Tally, Verdict }
 import ./entries { Ballots, Declared }
 import ./names { Id }
+import ./problems { Reason }
 import ./rulebook { Majority, Quorum }
 import ./true_votes
 
@@ -199,10 +200,8 @@ pub fn take_vote(
   Vote { roll, verdict, flags }
 }
 
-pub type Bar = not_in_office | recused | not_present
-
 // Returns why this member can't vote, or none if they can.
-pub fn Floor.bar(self, roster: Roster, member: Id) -> Bar? {
+pub fn Floor.bar(self, roster: Roster, member: Id) -> Reason? {
   if not council.holds_office(roster, member, @at) { return :not_in_office }
   if @recused.has(member) { return :recused }
   if @present.has(member) { none } else { :not_present }
