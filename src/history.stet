@@ -73,6 +73,9 @@ pub spec fn is_recused(past: [Entry], member: Id, id: Id) -> Bool {
   lineage(past, id).any(motion => has_recusal(past, member, motion))
 }
 
+// The motions that share this vote. A vote on one `motion` has none, so nobody steps out of it.
+pub spec fn voted_together(ballots: Ballots) -> [Id] { ballots.motions else [] }
+
 // They came, are out of the room, and are recused from one of the motions that share a vote.
 pub spec fn has_stepped_out(past: [Entry], member: Id, together: [Id]) -> Bool {
   has_arrived(past, member)

@@ -11,7 +11,7 @@ import ./rulebook { Rulebook }
 import ./true_votes { are_results_of, has_sound_ballots }
 import ./vote { Floor, Vote }
 
-// `number` is that of the vote's entry, and `together` is the entry's `motions`.
+// `number` is that of the vote's entry, and `together` is the motions that shared it.
 pub data RecordedVote {
   number: Int,
   together: ProofOnly<List<Id>>,
@@ -28,7 +28,7 @@ spec fn RecordedVote.adds_up(self, roster: Roster) -> Bool {
 }
 
 spec fn RecordedVote.comes_from(self, number: Int, entry: Entry) -> Bool {
-  @number == number and entry is :vote(ballots) and @together == (ballots.motions else [])
+  @number == number and entry is :vote(ballots) and @together == history.voted_together(ballots)
 }
 
 type Business { motion: Motion, recused: Set<Id> = Set(), voted_at: Moment? = none }
@@ -43,7 +43,7 @@ fn Business.falls_to(self, member: Member, end: Moment) -> Bool {
 }
 
 // A meeting, as far as it has been replayed. `past` is the entries that have taken effect, which
-// only proofs read. A method has to add its entry there before it calls another, such as `note`.
+// only proofs read. A method has to add its entry there before it calls another.
 pub type Minutes {
   pub readonly span: (Moment, Moment)? = none,  // when the whole meeting begins and ends
   arrived: Set<Id> = Set(),
@@ -103,9 +103,11 @@ pub fn Minutes.of(roster: Roster, rules: Rulebook, take entries: List<NumberedEn
 
   var minutes = Minutes { span: span_of(entries) }
   for NumberedEntry { number, entry } in in_order(entries) {
-    minutes.apply(roster, rules, number, entry) catch reason {
-      minutes.problems.push(Problem { entry: number, reason })
+    problems = minutes.apply(roster, rules, number, entry) catch reason {
+      [Problem { entry: number, reason }]
     }
+
+    minutes.problems.append(problems)
   }
 
   minutes
@@ -122,9 +124,15 @@ fn span_of(entries: [NumberedEntry]) -> (Moment, Moment)? {
   (try live.min(), try entries.map(it => it.entry.at()).max())
 }
 
-// Fails with a Reason if the whole entry has to be left out. A vote never does, since each of its
-// motions stands or falls alone.
-fn Minutes.apply(edit self, roster: Roster, rules: Rulebook, number: Int, entry: Entry) {
+// Returns the entry's problems, or fails with a Reason if the whole of it has to be left out. A
+// vote never fails, since each of its motions stands or falls alone.
+fn Minutes.apply(
+  edit self,
+  roster: Roster,
+  rules: Rulebook,
+  number: Int,
+  entry: Entry,
+) -> List<Problem> {
   claim succeeds == (entry is :vote(_) or history.takes_effect(old @past, rules, entry))
   claim @past == history.followed_by(old @past, history.separately(entry), rules)
   claim if are_results_of(old @votes, roster, rules, old @past) {
@@ -139,49 +147,51 @@ fn Minutes.apply(edit self, roster: Roster, rules: Rulebook, number: Int, entry:
     every recorded in @votes { recorded.adds_up(roster) }
   }
 
-  claim if succeeds and @problems.is_empty() {
-    (old @problems).is_empty()
-      and @past == old @past + history.separately(entry)
+  claim if succeeds and result.is_empty() {
+    @past == old @past + history.separately(entry)
       and has_sound_ballots(@past, roster) == has_sound_ballots(old @past, roster)
   }
 
   match entry {
     :arrival(arrival) => @add_arrival(roster, number, arrival)
     :departure(departure) => @add_departure(number, departure)
-    :motion(motion) => @add_motion(rules, motion)
+    :motion(motion) => {
+      @add_motion(rules, motion)
+      []
+    }
     :recusal(recusal) => @add_recusal(roster, number, recusal)
     :vote(ballots) => @add_votes(roster, rules, number, ballots)
   }
 }
 
-fn Minutes.note(edit self, number: Int, reason: Reason, member: Id) {
-  @problems.push(Problem { entry: number, reason, member })
+fn not_in_office(roster: Roster, number: Int, members: [Id], at: Moment) -> List<Problem> {
+  members
+    .filter(member => not council.holds_office(roster, member, at))
+    .map(member => Problem { entry: number, reason: :not_in_office, member })
 }
 
-fn Minutes.check_in_office(edit self, roster: Roster, number: Int, member: Id, at: Moment) {
-  if not council.holds_office(roster, member, at) { @note(number, :not_in_office, member) }
-}
-
-fn Minutes.add_arrival(edit self, roster: Roster, number: Int, arrival: Movement) {
+fn Minutes.add_arrival(edit self, roster: Roster, number: Int, arrival: Movement) -> List<Problem> {
   @arrived.extend(arrival.members)
   @present.extend(arrival.members)
   @past = proof_only(@past + [Entry.arrival(arrival)])
-  for member in arrival.members { @check_in_office(roster, number, member, arrival.at) }
+  not_in_office(roster, number, arrival.members, arrival.at)
 }
 
-fn Minutes.add_departure(edit self, number: Int, departure: Movement) {
-  var not_there = List<Id>()
+fn Minutes.add_departure(edit self, number: Int, departure: Movement) -> List<Problem> {
+  var problems = List<Problem>()
   for place, member in departure.members {
     invariant every other: Id {
       @present.has(other)
         == ((old @present).has(other) and not departure.members[..place].has(other))
     }
 
-    if not @present.swap_remove(member) { not_there.push(member) }
+    if not @present.swap_remove(member) {
+      problems.push(Problem { entry: number, reason: :not_present, member })
+    }
   }
 
   @past = proof_only(@past + [Entry.departure(departure)])
-  for member in not_there { @note(number, :not_present, member) }
+  problems
 }
 
 fn Minutes.add_motion(edit self, rules: Rulebook, motion: Motion) {
@@ -199,39 +209,77 @@ fn awaiting_vote(agenda: Map<Id, Business>, motion: Id) -> edit Business fails R
   business
 }
 
-fn Minutes.add_recusal(edit self, roster: Roster, number: Int, recusal: Recusal) {
+fn Minutes.add_recusal(edit self, roster: Roster, number: Int, recusal: Recusal) -> List<Problem> {
   awaiting_vote(edit @agenda, recusal.motion).recused.add(recusal.member)
   @past = proof_only(@past + [Entry.recusal(recusal)])
-  @check_in_office(roster, number, recusal.member, recusal.at)
+  not_in_office(roster, number, [recusal.member], recusal.at)
 }
 
-// Takes the vote on each of its motions in turn. A problem that they share is listed once.
-fn Minutes.add_votes(edit self, roster: Roster, rules: Rulebook, number: Int, ballots: Ballots) {
-  spec votes = history.separately(:vote(ballots))
-  stepped_out = @stepped_out(ballots.motions else [])
-  var found = Set<Problem>()
-  for place, motion in ballots.motion_ids() {
-    invariant @past == history.followed_by(old @past, votes[..place], rules)
-    invariant every member: Id {
-      stepped_out.has(member) == history.has_stepped_out(@past, member, ballots.motions else [])
-    }
+// The part of a vote entry that's about one of its motions.
+data PendingVote { number: Int, ballots: read Ballots, motion: Motion, floor: Floor }
 
-    @add_vote(roster, rules, number, ballots, motion, stepped_out, edit found) catch reason {
-      found.add(Problem { entry: number, reason })
-    }
+// Takes the vote on each of its motions in turn. A problem that they share is listed once.
+fn Minutes.add_votes(
+  edit self,
+  roster: Roster,
+  rules: Rulebook,
+  number: Int,
+  ballots: Ballots,
+) -> List<Problem> {
+  spec votes = history.separately(:vote(ballots))
+  claim @past == history.followed_by(old @past, votes, rules)
+  claim if are_results_of(old @votes, roster, rules, old @past) {
+    are_results_of(@votes, roster, rules, @past)
   }
 
-  @problems.append(found.into_list())
+  claim every recorded in @votes {
+    (old @votes).any(it => identical(it, recorded))
+      or (recorded.comes_from(number, :vote(ballots)) and recorded.adds_up(roster))
+  }
+
+  claim if result.is_empty() {
+    @past == old @past + votes
+      and has_sound_ballots(@past, roster) == has_sound_ballots(old @past, roster)
+  }
+
+  stepped_out = @stepped_out(ballots)
+  var problems = Set<Problem>()
+  for place, id in ballots.motion_ids() {
+    invariant @past == history.followed_by(old @past, votes[..place], rules)
+    invariant are_stepped_out(stepped_out, @past, ballots)
+    invariant if problems.is_empty() {
+      @past == old @past + votes[..place]
+        and has_sound_ballots(@past, roster) == has_sound_ballots(old @past, roster)
+    }
+
+    pending = @pending_vote(number, ballots, id, stepped_out) catch reason {
+      problems.add(Problem { entry: number, reason })
+      continue
+    }
+
+    own = pending.problems(roster, @past)
+    problems.extend(own)
+    prove own.is_empty() or problems.has(own[0])
+    proof true_votes.vote_adds_nothing_else(@past, history.alone(ballots, id), roster)
+    @add_result(roster, rules, pending)
+  }
+
+  problems.into_list()
+}
+
+spec fn are_stepped_out(members: Set<Id>, past: [Entry], ballots: Ballots) -> Bool {
+  every member: Id {
+    members.has(member) == history.has_stepped_out(past, member, history.voted_together(ballots))
+  }
 }
 
 // Nobody can leave the room for just one of a vote's motions, so these members are recused from
 // them all.
-fn Minutes.stepped_out(self, motions: [Id]) -> Set<Id> {
-  claim every member: Id {
-    result.has(member) == history.has_stepped_out(@past, member, motions)
-  }
+fn Minutes.stepped_out(self, ballots: Ballots) -> Set<Id> {
+  claim are_stepped_out(result, @past, ballots)
 
   var members = Set<Id>()
+  motions = ballots.motions else return members
   for place, id in motions {
     invariant every member: Id {
       members.has(member) == motions[..place].any(done => history.is_recused(@past, member, done))
@@ -244,73 +292,96 @@ fn Minutes.stepped_out(self, motions: [Id]) -> Set<Id> {
   members
 }
 
-fn Minutes.add_vote(
-  edit self,
-  roster: Roster,
-  rules: Rulebook,
+// Its motion awaits a vote, and its floor is how things stand for that vote.
+spec fn PendingVote.is_next(self, past: [Entry]) -> Bool {
+  (id, together) = (@motion.motion, history.voted_together(@ballots))
+  history.motion_named(past, id) == @motion
+    and history.awaits_vote(past, id)
+    and @floor.at == @ballots.at
+    and every member: Id {
+      @floor.present.has(member) == history.is_in_room(past, member)
+        and @floor.recused.has(member)
+          == (history.is_recused(past, member, id)
+            or history.has_stepped_out(past, member, together))
+    }
+}
+
+fn Minutes.pending_vote(
+  self,
   number: Int,
   ballots: Ballots,
   id: Id,
   stepped_out: Set<Id>,
-  edit found: Set<Problem>,
-) {
-  proved require every member: Id {
-    stepped_out.has(member) == history.has_stepped_out(@past, member, ballots.motions else [])
-  }
-
-  spec alone = history.alone(ballots, id)
-  claim succeeds == history.awaits_vote(old @past, id)
-  claim @past == if succeeds { old @past + [Entry.vote(alone)] } else { old @past }
-  claim if fails { identical(@votes, old @votes) }
+) -> PendingVote {
+  from ballots
+  proved require are_stepped_out(stepped_out, @past, ballots)
+  claim succeeds == history.awaits_vote(@past, id)
   claim if succeeds {
-    @votes.last() is some(recorded)
-      and identical(@votes, old @votes + [recorded])
-      and recorded.comes_from(number, :vote(ballots))
-      and true_votes.is_result_of(recorded, alone, roster, rules, old @past)
-      and recorded.adds_up(roster)
+    result.is_next(@past)
+      and result.motion.motion == id
+      and result.number == number
+      and result.ballots == ballots
   }
 
-  claim if succeeds and found.is_empty() {
-    (old found).is_empty() and true_votes.are_sound(alone, roster, old @past)
-  }
-
-  motion = copy awaiting_vote(@agenda, id).motion
-  majority = rules.majorities.get(motion.majority) else panic("add_motion found the majority")
-
+  motion = awaiting_vote(@agenda, id).motion
   var floor = @floor(ballots.at, id)
   floor.recused.add_all(stepped_out)
-  var seen = Set<Id>()
-  casters = ballots.casters()
+  PendingVote { number, ballots, motion, floor }
+}
+
+// Who is listed twice, and who is listed and can't vote.
+fn PendingVote.problems(self, roster: Roster, past: ProofOnly<List<Entry>>) -> List<Problem> {
+  proved require @is_next(past)
+  claim if result.is_empty() {
+    true_votes.are_sound(history.alone(@ballots, @motion.motion), roster, past)
+  }
+
+  var problems = List<Problem>(), seen = Set<Id>()
+  casters = @ballots.casters()
   for place, member in casters {
     invariant every other: Id { seen.has(other) == casters[..place].has(other) }
-    invariant if found.is_empty() {
-      (old found).is_empty() and every other in casters[..place] {
-        floor.bar(roster, other) is none and casters[..place].count_of(other) == 1
+    invariant if problems.is_empty() {
+      every other in casters[..place] {
+        @floor.bar(roster, other) is none and casters[..place].count_of(other) == 1
       }
     }
 
     if seen.has(member) {
-      found.add(Problem { entry: number, reason: :two_ballots, member })
+      problems.push(Problem { entry: @number, reason: :two_ballots, member })
     }
 
     seen.add(member)
-    if floor.bar(roster, member) is some(reason) {
-      found.add(Problem { entry: number, reason, member })
+    if @floor.bar(roster, member) is some(reason) {
+      problems.push(Problem { entry: @number, reason, member })
     }
   }
 
-  taken = vote.take_vote(roster, floor, ballots, rules.quorum, majority)
+  problems
+}
+
+fn Minutes.add_result(edit self, roster: Roster, rules: Rulebook, pending: PendingVote) {
+  proved require pending.is_next(@past)
+  spec alone = history.alone(pending.ballots, pending.motion.motion)
+  claim @past == old @past + [Entry.vote(alone)]
+  claim @votes.last() is some(recorded)
+    and identical(@votes, old @votes + [recorded])
+    and recorded.comes_from(pending.number, :vote(pending.ballots))
+    and true_votes.is_result_of(recorded, alone, roster, rules, old @past)
+    and recorded.adds_up(roster)
+
+  PendingVote { number, ballots, motion, floor } = pending
+  majority = rules.majorities.get(motion.majority) else panic("add_motion found the majority")
   @votes.push(RecordedVote {
     number,
-    together: proof_only(ballots.motions else []),
+    together: proof_only(history.voted_together(ballots)),
     motion,
     at: ballots.at,
     method: ballots.method,
     declared: ballots.declared,
-    vote: taken,
+    vote: vote.take_vote(roster, floor, ballots, rules.quorum, majority),
   })
 
-  @agenda[id].voted_at = ballots.at
+  @agenda[motion.motion].voted_at = ballots.at
   @past = proof_only(@past + [Entry.vote(alone)])
 }
 

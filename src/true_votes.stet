@@ -30,6 +30,8 @@ spec fn is_presumed(ballots: Ballots, past: [Entry], member: Id) -> Bool {
     and not (ballots.yes + ballots.no + ballots.abstaining).has(member)
 }
 
+// Only this has to know of stepping out, which turns an absence into a recusal. Someone who has
+// stepped out isn't in the room, so `is_presumed` and `can_vote` already rule them out.
 spec fn position_in(ballots: Ballots, together: [Id], past: [Entry], member: Id) -> Position {
   if is_recused_in(ballots, past, member) { return :recused }
   if has_stepped_out(past, member, together) { return :recused }
@@ -122,4 +124,19 @@ pub spec fn has_sound_ballots(past: [Entry], roster: Roster) -> Bool {
   earlier = past[..past.size - 1]
   has_sound_ballots(earlier, roster)
     and (entry is not :vote(ballots) or are_sound(ballots, roster, earlier))
+}
+
+// A vote doesn't change who has stepped out, and a sound one leaves the past as sound as it was.
+pub proof fn vote_adds_nothing_else(past: [Entry], ballots: Ballots, roster: Roster) {
+  spec after = past + [Entry.vote(ballots)]
+  claim every member: Id {
+    history.has_arrived(after, member) == history.has_arrived(past, member)
+      and is_in_room(after, member) == is_in_room(past, member)
+      and every id: Id {
+        is_recused(after, member, id) == is_recused(past, member, id)
+      }
+  }
+
+  claim has_sound_ballots(after, roster)
+    == (has_sound_ballots(past, roster) and are_sound(ballots, roster, past))
 }
