@@ -7,7 +7,7 @@ limits src/main.stet
   // `including` lets an operator link a subfolder to another disk, which they name in MORE_DATA.
   may edit ($DATA or data) including $MORE_DATA
   only src/closed, src/privacy, src/recording may use src/state.State.closed_sessions
-  // The store takes a damaged cursor for the first page, so lists go through `Archive.page`.
+  // The store takes a damaged cursor for the first page, so lists go through `pages.of_meetings`.
   // The list of clerks takes no cursor.
-  only src/archive, src/clerks may use store.Iter.page
+  only src/clerks, src/pages may use store.Iter.page
   nobody may use saved_state.Tx.skip_proof

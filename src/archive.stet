@@ -1,5 +1,4 @@
 // Stored meetings and their entries.
-import codec
 import error
 import time { Date }
 import server/store
@@ -42,36 +41,6 @@ pub fn Archive.meetings_between(
   if first is some(date) { walk = walk.from(date) }
   if last is some(date) { walk = walk.through(date) }
   walk
-}
-
-// A page of the meetings between these dates, with the latest first.
-pub fn Archive.page<Item: Owned>(
-  self,
-  first: Date?,
-  last: Date?,
-  cursor: Str,
-  limit: Int,
-  to_item: fn(Id, Meeting) -> Item? fails error.Error,
-) -> store.Page<Item> {
-  if cursor != "" and not @is_cursor(cursor) {
-    fail error.with_field(error.bad_request("isn't a `next` from this list"), "cursor")
-  }
-
-  @meetings_between(first, last).reversed().page(cursor, limit, to_item)
-}
-
-// The store doesn't say when it can't read a cursor, but starts from the top. So this tries it on a
-// copy that has the last key there can be, which no real cursor's page would include.
-fn Archive.is_cursor(self, cursor: Str) -> Bool {
-  // It would also read other spellings of a real one, such as with padding.
-  if codec.from_base64_exact(cursor, codec.base64_url_safe) is none { return false }
-
-  (id, date) = (Id("z".repeat(40)), time.date(Moment.from_ms(time.max_millis)))
-  var trial = copy @meetings
-
-  // allow(lost-edit): this is a dry run.
-  trial.put(id, Meeting { title: "Last", date, rulebook: id })
-  not trial.all_by(it => it.date).reversed().page(cursor, 1, (key, _) => copy key).items.has(id)
 }
 
 pub fn Archive.entries_of(self, id: Id) -> List<NumberedEntry> {

@@ -4,8 +4,9 @@ import json { Json }
 import server/http { Request, Response }
 import server/verbs { Verbs }
 import ./clerks { Clerk }
-import ./meeting_views { Instant, MeetingQuestion, Paging, Summary }
+import ./meeting_views { Instant, MeetingQuestion, Summary }
 import ./names { Id }
+import ./pages { Paging }
 import ./state { database }
 import ./warnings { Warning }
 

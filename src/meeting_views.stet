@@ -10,12 +10,10 @@ import ./counting { Outcome, Position, Requirement, Seat, Tally }
 import ./entries { Declared, Entry, Method, NumberedEntry }
 import ./minutes { Attendance, RecordedVote }
 import ./names { Id, Label }
+import ./pages { Paging }
 import ./problems { Problem }
 import ./versions
 import ./vote { Answers, Flag, Floor }
-
-pub type PageSize = Int where 1 <= it <= 200
-pub data Paging is http.Query { cursor: Text = "", limit: PageSize = 50 }
 
 // Without a motion, nobody is recused.
 pub data Instant is http.Query { at: Moment, motion: Id? }
@@ -46,8 +44,7 @@ fn Heading.of(id: Id, meeting: Meeting) -> Heading {
 data MeetingList is Json { meetings: List<Heading>, next: Text? }
 
 fn list(archive: Archive, paging: Paging) -> MeetingList {
-  page =
-    archive.page(none, none, paging.cursor, paging.limit, (id, meeting) => Heading.of(id, meeting))
+  page = pages.of_meetings(archive, none, none, paging, (id, meeting) => Heading.of(id, meeting))
   MeetingList { meetings: page.items, next: page.next }
 }
 

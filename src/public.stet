@@ -1,8 +1,9 @@
 // The routes by which anyone reads the record of open meetings.
 import server/http { Anyone, Request, Response }
 import server/verbs { Verbs }
-import ./meeting_views { Instant, MeetingQuestion, Paging }
+import ./meeting_views { Instant, MeetingQuestion }
 import ./names { Id }
+import ./pages { Paging }
 import ./reports { AgreementQuery, DecisiveQuery, RecordQuery, Report, Scope }
 import ./state { database, State }
 

@@ -4,7 +4,8 @@ import error
 import format
 import url
 import server/http { Response }
-import ./meeting_views { Instant, Paging }
+import ./meeting_views { Instant }
+import ./pages { Paging }
 import ./reports { AgreementQuery, DecisiveQuery, RecordQuery, Scope }
 
 // A route that reads a query has to be listed here, or all of its names are refused.

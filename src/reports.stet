@@ -8,8 +8,9 @@ import ./agreement { Agreement, Pair }
 import ./archive { Archive }
 import ./council { Council, max_members, Roster }
 import ./counting { Position }
-import ./meeting_views { PageSize, VoteSummary }
+import ./meeting_views { VoteSummary }
 import ./names { Id, Label }
+import ./pages { PageSize, Paging }
 import ./participation { Participation, Totals }
 import ./voting_record { MemberVote }
 
@@ -92,7 +93,8 @@ data DecisiveList is Json { meetings: List<CloseVotes>, next: Text? }
 fn decisive_list(council: Council, archive: Archive, query: DecisiveQuery) -> DecisiveList {
   (roster, scope) = (council.roster(), query.scope.value)
   scope.check(roster)
-  page = archive.page(scope.from, scope.to, query.cursor, query.limit, (id, meeting) => {
+  paging = Paging { cursor: query.cursor, limit: query.limit }
+  page = pages.of_meetings(archive, scope.from, scope.to, paging, (id, meeting) => {
     votes = archive.minutes(council, roster, id).votes
       .map(recorded => VoteSummary.of(id, recorded))
       .filter(vote => vote.decisive.any(member => scope.covers(member)))
@@ -143,7 +145,7 @@ fn record_list(council: Council, archive: Archive, query: RecordQuery) -> Record
   wanted = query.position.map(given => error.check_field("position", given, "can't be blank"))
   roster = council.roster()
   Scope { from, to, member }.check(roster)
-  page = archive.page(from, to, cursor, limit, (id, meeting) => {
+  page = pages.of_meetings(archive, from, to, Paging { cursor, limit }, (id, meeting) => {
     votes = voting_record.votes_of(archive.minutes(council, roster, id), member, wanted)
     if votes.is_empty() { return none }
     some(MemberVotes { id, title: meeting.title, date: meeting.date, votes })
