@@ -10,6 +10,7 @@ import ./council { Council }
 import ./entries { Entry }
 import ./names { Id, Label }
 import ./problems { Problem, Reason }
+import ./revisions { MeetingDetails }
 import ./state { database }
 import ./versions
 
@@ -97,7 +98,6 @@ fn add_closed_routes(edit router: http.Router<Text>) {
 }
 
 data NewMeeting is Json { id: Id, title: Label, date: Date, rulebook: Id }
-data MeetingDetails is Json { title: Label, date: Date, rulebook: Id, move_entries: Bool = false }
 data AddedEntry is Json { number: Int }
 
 // Like the server's other errors, and it also says which entry and member are at fault.
@@ -148,17 +148,18 @@ fn apply(
   match revision {
     :add_meeting(new) => {
       meeting = Meeting { title: new.title, date: new.date, rulebook: new.rulebook }
-      archive.add_meeting(council, new.id, meeting)
+      revisions.add_meeting(edit archive, council, new.id, meeting)
       return Created(new).respond()
     }
-    :correct_meeting(id, new) =>
-      archive.correct_meeting(council, id, new.title, new.date, new.rulebook, new.move_entries)
-    :remove_meeting(id) => archive.remove_meeting(id)
+    :correct_meeting(id, new) => revisions.correct_meeting(edit archive, council, id, new)
+    :remove_meeting(id) => revisions.remove_meeting(edit archive, id)
     :add_entry(id, entry) => {
-      return Created(AddedEntry { number: archive.add_entry(council, id, entry) }).respond()
+      return Created(AddedEntry { number: revisions.add_entry(edit archive, council, id, entry) })
+        .respond()
     }
-    :correct_entry(id, number, entry) => archive.correct_entry(council, id, number, entry)
-    :strike_entry(id, number) => archive.strike_entry(council, id, number)
+    :correct_entry(id, number, entry) =>
+      revisions.correct_entry(edit archive, council, id, number, entry)
+    :strike_entry(id, number) => revisions.strike_entry(edit archive, council, id, number)
   }
 
   http.empty(204)

@@ -1,20 +1,24 @@
 import ./samples { arrive, calendar, day, leave, poll, propose, recuse }
 import ./sittings { sitting, store }
 
+fn details(title: Label, days: Int, move_entries: Bool = false) -> MeetingDetails {
+  MeetingDetails { title, date: day(days), rulebook: "usual", move_entries }
+}
+
 test "a meeting that's already far from its entries can keep its date, or go back to theirs" {
   (council, stored) = store([
     sitting("may", [arrive(0, "ann bo cy"), propose(1, "a"), poll(2, "a", "ann")], day: 365),
   ])
   var archive = copy stored
-  archive.correct_meeting(council, "may", "Renamed", day(365), "usual")
+  correct_meeting(edit archive, council, "may", details("Renamed", 365))
   expect archive.meeting("may").title == "Renamed"
 
-  expect archive.correct_meeting(council, "may", "May", day(364), "usual") fails error.Error {
+  expect correct_meeting(edit archive, council, "may", details("May", 364)) fails error.Error {
     status: 400,
     ..,
   }
 
-  archive.correct_meeting(council, "may", "May", day(0), "usual")
+  correct_meeting(edit archive, council, "may", details("May", 0))
   expect archive.meeting("may").date == day(0)
   expect archive.entries_of("may") == stored.entries_of("may")
 }
@@ -22,15 +26,13 @@ test "a meeting that's already far from its entries can keep its date, or go bac
 test "entries that are far from the date would be just as far after a move" {
   (council, stored) = store([sitting("may", [arrive(0, "ann bo cy")], day: 365)])
   var archive = copy stored
-  archive.correct_meeting(council, "may", "May", day(365), "usual", move_entries: true)
+  correct_meeting(edit archive, council, "may", details("May", 365, move_entries: true))
   expect archive.entries_of("may") == stored.entries_of("may")
-  expect archive.correct_meeting(
+  expect correct_meeting(
+    edit archive,
     council,
     "may",
-    "May",
-    day(0),
-    "usual",
-    move_entries: true,
+    details("May", 0, move_entries: true),
   ) fails error.Error { status: 400, .. }
 }
 
@@ -47,16 +49,16 @@ test "a vote counts toward the limit on entries once for each motion" {
   (council, stored) = store([sitting("may", opening + List.filled(1_994, arrive(2, "ann")))])
   var archive = copy stored
   (two, three) = (calendar(3, "park road"), calendar(3, "park road pool"))
-  expect is_too_many(() => _ = archive.add_entry(council, "may", three))
-  expect archive.add_entry(council, "may", two) == 1_999
-  expect is_too_many(() => archive.correct_entry(council, "may", 1_999, three))
-  expect is_too_many(() => _ = archive.add_entry(council, "may", arrive(2, "ann")))
+  expect is_too_many(() => _ = add_entry(edit archive, council, "may", three))
+  expect add_entry(edit archive, council, "may", two) == 1_999
+  expect is_too_many(() => correct_entry(edit archive, council, "may", 1_999, three))
+  expect is_too_many(() => _ = add_entry(edit archive, council, "may", arrive(2, "ann")))
 
   // A full meeting can still be corrected, and a shorter list makes room.
-  archive.correct_entry(council, "may", 1_999, calendar(3, "pool park"))
-  archive.correct_entry(council, "may", 1_999, calendar(3, "pool"))
-  archive.correct_entry(council, "may", 1_998, two)
-  expect is_too_many(() => _ = archive.add_entry(council, "may", arrive(2, "ann")))
+  correct_entry(edit archive, council, "may", 1_999, calendar(3, "pool park"))
+  correct_entry(edit archive, council, "may", 1_999, calendar(3, "pool"))
+  correct_entry(edit archive, council, "may", 1_998, two)
+  expect is_too_many(() => _ = add_entry(edit archive, council, "may", arrive(2, "ann")))
 }
 
 // Di is recused from "pool". A later entry votes on "park", and an even later one recuses from
@@ -85,10 +87,11 @@ test "a vote on several motions is refused as the first of its separate votes wo
   vote = calendar(3, motions, abstaining: "di")
   var archive = copy stored
   if each(true, false) {
-    expect archive.add_entry(council, "may", vote) fails Problem(problem) and problem == expected
+    expect add_entry(edit archive, council, "may", vote) fails Problem(problem)
+      and problem == expected
   } else {
-    _ = archive.add_entry(council, "may", calendar(3, "levy"))
-    expect archive.correct_entry(council, "may", 9, vote) fails Problem(problem)
+    _ = add_entry(edit archive, council, "may", calendar(3, "levy"))
+    expect correct_entry(edit archive, council, "may", 9, vote) fails Problem(problem)
       and problem == expected
   }
 }
@@ -98,7 +101,7 @@ test "a vote that replaces a needed arrival is refused as its first motion would
 
   (council, stored) = store([sitting("may", entries)])
   var archive = copy stored
-  expect archive.correct_entry(council, "may", 1, calendar(3, "park zoo")) fails Problem {
+  expect correct_entry(edit archive, council, "may", 1, calendar(3, "park zoo")) fails Problem {
     entry: 4,
     reason: :not_present,
     ..,
@@ -118,9 +121,10 @@ test "a ballot from a member who has stepped out is refused as recused, on any o
 
   (council, stored) = store([sitting("may", opening + later)])
   var archive = copy stored
-  expect archive.add_entry(
-    council,
-    "may",
-    calendar(3, "park pool", abstaining: "di"),
-  ) fails Problem { reason: :recused, member: some("di"), .. }
+  vote = calendar(3, "park pool", abstaining: "di")
+  expect add_entry(edit archive, council, "may", vote) fails Problem {
+    reason: :recused,
+    member: some("di"),
+    ..,
+  }
 }
