@@ -1,10 +1,11 @@
-// What a write to a meeting has to pass. Each check fails with the clerk's refusal.
+// What a write to a meeting has to pass. A check fails with the refusal that the clerk gets.
 import error
 import time
 import ./archive { Archive, Meeting }
 import ./council { Council }
 import ./entries { Entry }
 import ./names { Id }
+import ./problems { Problem }
 
 // Every write replays its meeting, and other writers wait for that.
 const max_entries = 2_000
@@ -41,4 +42,15 @@ pub fn check_new_date(meeting: Meeting, entry: Entry) {
     "That date would move an entry outside the years 0 to 9999.",
     code: "far_from_meeting",
   )
+}
+
+// A meeting can already have problems, if a member's term was corrected, and those don't stop a
+// clerk from going on, or from mending them one at a time.
+pub fn first_new_problem(after: Archive, before: Archive, council: Council, id: Id) -> Problem? {
+  roster = council.roster()
+  problems = after.minutes(council, roster, id).problems
+  if problems.is_empty() { return none }  // This is usual, and saves a second replay.
+
+  known = Set.of(before.minutes(council, roster, id).problems)
+  problems.first_where(problem => not known.has(problem))
 }

@@ -5,9 +5,9 @@ import time { Date }
 import ./archive { Archive, Meeting }
 import ./checks { check_new_date, check_room, check_rulebook, check_time }
 import ./council { Council }
-import ./entries { Ballots, Entry }
+import ./entries { Entry }
+import ./leading_motions
 import ./names { Id, Label }
-import ./problems { Problem }
 
 pub fn add_meeting(edit archive: Archive, council: Council, id: Id, meeting: Meeting) {
   if archive.meetings.has(id) { fail error.conflict(code: "id_taken") }
@@ -106,7 +106,7 @@ pub fn add_entry(edit archive: Archive, council: Council, id: Id, entry: Entry) 
   check_room(archive, id, entry.weight())
 
   meeting.last_entry_number += 1
-  check_leading_motions(archive, council, id, meeting.last_entry_number, entry)
+  leading_motions.check(archive, council, id, meeting.last_entry_number, entry)
   revise(edit archive, council, id, draft => {
     draft.meetings.put(id, meeting)
     draft.entries.insert((id, meeting.last_entry_number), entry)
@@ -121,7 +121,7 @@ pub fn correct_entry(edit archive: Archive, council: Council, id: Id, number: In
   replaced = error.found(archive.entries.get((id, number)))
   check_time(archive.meeting(id), entry)
   check_room(archive, id, entry.weight() - replaced.weight())
-  check_leading_motions(archive, council, id, number, entry)
+  leading_motions.check(archive, council, id, number, entry)
   revise(edit archive, council, id, draft => draft.entries.put((id, number), entry))
 }
 
@@ -139,68 +139,11 @@ spec fn has_no_new_problem(archive: Archive, before: Archive, council: Council, 
   }
 }
 
-// Fails with the first Problem that the change adds to the meeting. A meeting can already have
-// problems, if a member's term was corrected, and those don't stop a clerk from going on, or from
-// mending them one at a time.
+// Fails with the first Problem that the change adds to the meeting.
 fn revise(edit archive: Archive, council: Council, id: Id, change: fn(edit Archive)) {
   claim if succeeds { has_no_new_problem(archive, old archive, council, id) }
 
-  (before, roster) = (copy archive, council.roster())
+  before = copy archive
   change(edit archive)
-  problems = archive.minutes(council, roster, id).problems
-  if problems.is_empty() { return }  // This is usual, and saves a second replay.
-
-  known = Set.of(before.minutes(council, roster, id).problems)
-  for problem in problems {
-    if not known.has(problem) { fail problem }
-  }
-}
-
-// A vote on several motions is refused as the first of its separate votes would be. A replay finds
-// the vote's own problems before any that it causes in later entries, so this tries the list as far
-// as each motion that could be the first to cause one. Trying every motion would take too long.
-fn check_leading_motions(archive: Archive, council: Council, id: Id, number: Int, entry: Entry) {
-  :vote(ballots) = entry else return
-  motions = ballots.motions else return
-
-  // If it replaces an entry that later ones depend on, even its first motion is refused.
-  var suspects = List<Int>()
-  if archive.entries.get((id, number)) is some(replaced) and replaced is not :vote(_) {
-    suspects.push(0)
-  }
-
-  pending = motions_pending_after(archive, id, number, ballots.at)
-  if motions.find_where(motion => pending.has(motion)) is some(place) { suspects.push(place) }
-
-  for place in suspects {
-    shorter = Entry.vote(Ballots { ..ballots, motions: copy motions[..place + 1] })
-    var trial = copy archive
-
-    // allow(lost-edit): this is a dry run.
-    revise(
-      edit trial,
-      council,
-      id,
-      draft => draft.entries.put((id, number), shorter),
-    ) catch Problem(problem) {
-      // The vote's own problems are left to the whole list, which says who has stepped out.
-      if problem.entry != number { fail problem }
-      return
-    }
-  }
-}
-
-// The motions that have a recusal or a vote after the entry with this number and time.
-fn motions_pending_after(archive: Archive, id: Id, number: Int, at: Moment) -> Set<Id> {
-  var pending = Set<Id>()
-  for it in archive.entries_of(id) {
-    if it.number == number or (it.entry.at(), it.number) < (at, number) { continue }
-    match it.entry {
-      :recusal(recusal) => pending.add(recusal.motion)
-      :vote(ballots) => pending.extend(ballots.motion_ids())
-      :arrival(_) | :departure(_) | :motion(_) => {}
-    }
-  }
-
-  pending
+  if checks.first_new_problem(archive, before, council, id) is some(problem) { fail problem }
 }

@@ -1,3 +1,4 @@
+import ./problems { Problem }
 import ./samples { arrive, calendar, day, leave, poll, propose, recuse }
 import ./sittings { sitting, store }
 
