@@ -6,7 +6,7 @@ limits src/main.stet
   may read $BACKUP_SENT
   // `including` lets an operator link a subfolder to another disk, which they name in MORE_DATA.
   may edit ($DATA or data) including $MORE_DATA
-  only src/closed, src/privacy, src/recording may use src/state.State.closed_sessions
+  only src/closed_reads, src/privacy, src/recording may use src/state.State.closed_sessions
   // The store takes a damaged cursor for the first page, so lists go through `pages.of_meetings`.
   // The list of clerks takes no cursor.
   only src/clerks, src/pages may use store.Iter.page

@@ -10,7 +10,7 @@ import server/http
 import server/members
 import server/saved_state
 import ./clerks
-import ./closed
+import ./closed_reads
 import ./council_routes
 import ./privacy
 import ./public
@@ -20,7 +20,7 @@ import ./state { clerk_role, database }
 
 fn add_routes(edit router: http.Router<Text>) {
   clerks.add_routes(edit router)
-  closed.add_routes(edit router)
+  closed_reads.add_routes(edit router)
   council_routes.add_routes(edit router)
   public.add_routes(edit router)
   recording.add_routes(edit router)

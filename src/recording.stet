@@ -14,85 +14,64 @@ import ./revisions { MeetingDetails }
 import ./state { database }
 import ./versions
 
+type Kind = open | closed
+
 pub fn add_routes(edit router: http.Router<Text>) {
-  add_open_routes(edit router)
-  add_closed_routes(edit router)
+  add_routes_for(edit router, :open)
+  add_routes_for(edit router, :closed)
 }
 
+// Each path is written out whole, since the compiler checks it against its handler.
 // allow(mass-assignment): a clerk writes the whole of an entry.
-fn add_open_routes(edit router: http.Router<Text>) {
-  router.write("POST /meetings", (clerk: Clerk, request: Request, new: NewMeeting) => {
-    write(clerk, request, :open, :add_meeting(new))
-  })
+fn add_routes_for(edit router: http.Router<Text>, kind: Kind) {
+  is_open = kind is :open
+  router.write(
+    if is_open { "POST /meetings" } else { "POST /closed-sessions" },
+    (clerk: Clerk, request: Request, new: NewMeeting) => {
+      write(clerk, request, kind, :add_meeting(new))
+    },
+  )
 
   router.write(
-    "PUT /meetings/:id",
+    if is_open { "PUT /meetings/:id" } else { "PUT /closed-sessions/:id" },
     (clerk: Clerk, request: Request, id: Id, new: MeetingDetails) => {
-      write(clerk, request, :open, :correct_meeting(id, new))
+      write(clerk, request, kind, :correct_meeting(id, new))
     },
   )
 
-  router.write("DELETE /meetings/:id", (clerk: Clerk, request: Request, id: Id) => {
-    write(clerk, request, :open, :remove_meeting(id))
-  })
+  router.write(
+    if is_open { "DELETE /meetings/:id" } else { "DELETE /closed-sessions/:id" },
+    (clerk: Clerk, request: Request, id: Id) => {
+      write(clerk, request, kind, :remove_meeting(id))
+    },
+  )
 
   router.write(
-    "POST /meetings/:id/entries",
+    if is_open { "POST /meetings/:id/entries" } else { "POST /closed-sessions/:id/entries" },
     (clerk: Clerk, request: Request, id: Id, entry: Entry) => {
-      write(clerk, request, :open, :add_entry(id, entry))
+      write(clerk, request, kind, :add_entry(id, entry))
     },
   )
 
   router.write(
-    "PUT /meetings/:id/entries/:number",
+    if is_open {
+      "PUT /meetings/:id/entries/:number"
+    } else {
+      "PUT /closed-sessions/:id/entries/:number"
+    },
     (clerk: Clerk, request: Request, id: Id, number: Int, entry: Entry) => {
-      write(clerk, request, :open, :correct_entry(id, number, entry))
+      write(clerk, request, kind, :correct_entry(id, number, entry))
     },
   )
 
   router.write(
-    "DELETE /meetings/:id/entries/:number",
+    if is_open {
+      "DELETE /meetings/:id/entries/:number"
+    } else {
+      "DELETE /closed-sessions/:id/entries/:number"
+    },
     (clerk: Clerk, request: Request, id: Id, number: Int) => {
-      write(clerk, request, :open, :strike_entry(id, number))
-    },
-  )
-}
-
-// allow(mass-assignment): a clerk writes the whole of an entry.
-fn add_closed_routes(edit router: http.Router<Text>) {
-  router.write("POST /closed-sessions", (clerk: Clerk, request: Request, new: NewMeeting) => {
-    write(clerk, request, :closed, :add_meeting(new))
-  })
-
-  router.write(
-    "PUT /closed-sessions/:id",
-    (clerk: Clerk, request: Request, id: Id, new: MeetingDetails) => {
-      write(clerk, request, :closed, :correct_meeting(id, new))
-    },
-  )
-
-  router.write("DELETE /closed-sessions/:id", (clerk: Clerk, request: Request, id: Id) => {
-    write(clerk, request, :closed, :remove_meeting(id))
-  })
-
-  router.write(
-    "POST /closed-sessions/:id/entries",
-    (clerk: Clerk, request: Request, id: Id, entry: Entry) => {
-      write(clerk, request, :closed, :add_entry(id, entry))
-    },
-  )
-
-  router.write(
-    "PUT /closed-sessions/:id/entries/:number",
-    (clerk: Clerk, request: Request, id: Id, number: Int, entry: Entry) => {
-      write(clerk, request, :closed, :correct_entry(id, number, entry))
-    },
-  )
-
-  router.write(
-    "DELETE /closed-sessions/:id/entries/:number",
-    (clerk: Clerk, request: Request, id: Id, number: Int) => {
-      write(clerk, request, :closed, :strike_entry(id, number))
+      write(clerk, request, kind, :strike_entry(id, number))
     },
   )
 }
@@ -102,8 +81,6 @@ data AddedEntry is Json { number: Int }
 
 // Like the server's other errors, and it also says which entry and member are at fault.
 data Refusal is Json { error: Reason, message: Text, entry: Int, member: Id? }
-
-type Kind = open | closed
 
 type Revision =
   | add_meeting(NewMeeting)

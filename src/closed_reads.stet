@@ -1,4 +1,7 @@
-// The routes by which clerks read the record of closed sessions.
+// The routes by which clerks read the record of closed sessions. recording.stet has their writes.
+//
+// These repeat the routes for meetings in public.stet on purpose. The limits in package.stet keep
+// that module away from closed sessions, and privacy.stet's proof is about its answers.
 import format
 import json { Json }
 import server/http { Request, Response }
