@@ -6,9 +6,10 @@ import server/verbs { Verbs }
 import ./clerks { Clerk }
 import ./council { Member, Terms }
 import ./names { Id, Label }
-import ./recounts { ChangedVote }
+import ./recounts { ChangedVote, save_member }
+import ./refusals
 import ./rulebook { Majorities, Quorum, Rulebook }
-import ./state { database, State }
+import ./state { database }
 import ./versions
 
 pub fn add_routes(edit router: http.Router<Text>) {
@@ -23,13 +24,14 @@ pub fn add_routes(edit router: http.Router<Text>) {
   })
 }
 
-data ListedMember is Json { id: Id, version: Text, name: Label, terms: Terms }
-data MemberList is Json { members: List<ListedMember> }
+// A member in any reply. Only the list gives a `version`.
+data ShownMember is Json { id: Id, version: Text? = none, name: Label, terms: Terms }
+data MemberList is Json { members: List<ShownMember> }
 
 fn list_members(_: Anyone, request: Request) -> MemberList {
   database.read(request, state => MemberList {
     members: state.council.members.all().to_list().map(((id, member)) => {
-      ListedMember {
+      ShownMember {
         id,
         version: versions.of_member(member),
         name: member.name,
@@ -39,51 +41,35 @@ fn list_members(_: Anyone, request: Request) -> MemberList {
   })
 }
 
+// A correction has the id in its path. These two don't share their fields by `format.Flat`, which
+// would change the field that a 400 names when several are wrong.
 data NewMember is Json { id: Id, name: Label, terms: Terms, recount: Bool = false }
-data NamedMember is Json { id: Id, name: Label, terms: Terms }
+data MemberDetails is Json { name: Label, terms: Terms, recount: Bool = false }
 
 fn add_member(clerk: Clerk, request: Request, new: NewMember) -> Response {
   NewMember { id, name, terms, recount } = new
   database.write(request, clerk, (state, _) => {
     if state.council.members.has(id) { fail error.conflict(code: "id_taken") }
-    reply = Created(NamedMember { id, name, terms }).respond()
-    save(edit state, id, Member { name, terms }, recount, reply)
+    member = Member { name, terms }
+    save_member(edit state.council, state.open, id, member, recount) catch ChangedVote(vote) {
+      return refusals.of_changed_vote(vote)
+    }
+
+    Created(ShownMember { id, name, terms }).respond()
   })
 }
-
-data MemberDetails is Json { name: Label, terms: Terms, recount: Bool = false }
 
 fn correct_member(clerk: Clerk, request: Request, id: Id, new: MemberDetails) -> Response {
   database.write(request, clerk, (state, _) => {
     versions.check(request, state.council.members.get(id).map(it => versions.of_member(it)))
     if not state.council.members.has(id) { fail error.not_found() }
-    save(edit state, id, Member { name: new.name, terms: new.terms }, new.recount, http.empty(204))
-  })
-}
-
-// Like the server's other errors, and it also says which vote would change.
-data Refusal is Json { error: Text, message: Text, meeting: Id, motion: Id }
-
-fn save(
-  edit state: State,
-  id: Id,
-  member: Member,
-  recount: Bool,
-  take reply: Response,
-) -> Response {
-  recounts.save_member(edit state.council, state.open, id, member, recount) catch ChangedVote(it) {
-    // The store discards a change that's answered with a 409.
-    refusal = Refusal {
-      error: "changes_outcome",
-      message: "That would change a vote's outcome. If the terms are right, ask for a `recount`.",
-      meeting: it.meeting,
-      motion: it.motion,
+    member = Member { name: new.name, terms: new.terms }
+    save_member(edit state.council, state.open, id, member, new.recount) catch ChangedVote(vote) {
+      return refusals.of_changed_vote(vote)
     }
 
-    return http.json(409, json.encode(refusal))
-  }
-
-  reply
+    http.empty(204)
+  })
 }
 
 data NamedRulebook is Json { id: Id, quorum: Quorum, majorities: Majorities }

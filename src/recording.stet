@@ -9,7 +9,8 @@ import ./clerks { Clerk }
 import ./council { Council }
 import ./entries { Entry }
 import ./names { Id, Label }
-import ./problems { Problem, Reason }
+import ./problems { Problem }
+import ./refusals
 import ./revisions { MeetingDetails }
 import ./state { database }
 import ./versions
@@ -79,9 +80,6 @@ fn add_routes_for(edit router: http.Router<Text>, kind: Kind) {
 data NewMeeting is Json { id: Id, title: Label, date: Date, rulebook: Id }
 data AddedEntry is Json { number: Int }
 
-// Like the server's other errors, and it also says which entry and member are at fault.
-data Refusal is Json { error: Reason, message: Text, entry: Int, member: Id? }
-
 type Revision =
   | add_meeting(NewMeeting)
   | correct_meeting(Id, MeetingDetails)
@@ -96,9 +94,7 @@ fn write(clerk: Clerk, request: Request, kind: Kind, revision: Revision) -> Resp
       :open => apply(request, revision, state.council, edit state.open)
       :closed => apply(request, revision, copy state.council, edit state.closed_sessions(clerk))
     } catch Problem(problem) {
-      // The store discards a change that's answered with a 409.
-      Problem { entry, reason, member } = problem
-      http.json(409, json.encode(Refusal { error: reason, message: reason.message, entry, member }))
+      refusals.of_problem(problem)
     }
   })
 }

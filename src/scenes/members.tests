@@ -29,6 +29,14 @@ test "a member needs a usable id, and terms that run forward" {
   })
 }
 
+test "a member with several bad fields is refused over the first" {
+  with_server(() => {
+    clerk = log_in("head")
+    expect is_bad_field(clerk.post("/members", `{}`), "id")
+    expect is_bad_field(clerk.put("/members/ann", `{"name":"","terms":[],"recount":1}`), "name")
+  })
+}
+
 test "a clerk ends a member's term, and anyone can see that" {
   with_server(() => {
     clerk = log_in("head")
