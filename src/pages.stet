@@ -7,7 +7,7 @@ import server/store
 import ./archive { Archive, Meeting }
 import ./names { Id }
 
-pub type PageSize = Int where 1 <= it <= 200
+type PageSize = Int where 1 <= it <= 200
 
 // A page has up to `limit` meetings.
 pub data Paging is http.Query { cursor: Text = "", limit: PageSize = 50 }

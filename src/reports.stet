@@ -9,20 +9,18 @@ import ./archive { Archive }
 import ./council { Council, max_members, Roster }
 import ./counting { Position }
 import ./meeting_views { VoteSummary }
+import ./minutes { Minutes }
 import ./names { Id, Label }
-import ./pages { PageSize, Paging }
+import ./pages { Paging }
 import ./participation { Participation, Totals }
 import ./voting_record { MemberVote }
 
 // The dates are meetings' dates, and both are included.
 pub data Scope is http.Query { from: Date?, to: Date?, member: Id? }
 
-// A page has up to `limit` meetings.
-pub data DecisiveQuery is http.Query {
-  scope: format.Flat<Scope>,
-  cursor: Text = "",
-  limit: PageSize = 50,
-}
+// When several values are wrong, a 400 names a query's own fields first, and then its Flat ones in
+// this order.
+pub data DecisiveQuery is http.Query { paging: format.Flat<Paging>, scope: format.Flat<Scope> }
 
 // One member's pairs always fit.
 pub type PairLimit = Int where 1 <= it <= max_members
@@ -34,15 +32,17 @@ pub data AgreementQuery is http.Query {
   limit: PairLimit = max_members,
 }
 
-// A page has up to `limit` meetings. A `position` that's sent blank is `some(none)`.
+// This can't read a Scope, since its `member` is required, and is the first that a 400 names. A
+// `position` that's sent blank is `some(none)`.
 pub data RecordQuery is http.Query {
   member: Id,
   position: Position??,
   from: Date?,
   to: Date?,
-  cursor: Text = "",
-  limit: PageSize = 50,
+  paging: format.Flat<Paging>,
 }
+
+fn RecordQuery.scope(self) -> Scope { Scope { from: @from, to: @to, member: @member } }
 
 pub type Report =
   | participation(Scope)
@@ -86,25 +86,6 @@ fn participation_list(council: Council, archive: Archive, scope: Scope) -> Parti
   }
 }
 
-data CloseVotes is Json { id: Id, title: Label, date: Date, votes: List<VoteSummary> }
-data DecisiveList is Json { meetings: List<CloseVotes>, next: Text? }
-
-// The votes that one member could have swung, with the latest meeting first.
-fn decisive_list(council: Council, archive: Archive, query: DecisiveQuery) -> DecisiveList {
-  (roster, scope) = (council.roster(), query.scope.value)
-  scope.check(roster)
-  paging = Paging { cursor: query.cursor, limit: query.limit }
-  page = pages.of_meetings(archive, scope.from, scope.to, paging, (id, meeting) => {
-    votes = archive.minutes(council, roster, id).votes
-      .map(recorded => VoteSummary.of(id, recorded))
-      .filter(vote => vote.decisive.any(member => scope.covers(member)))
-    if votes.is_empty() { return none }
-    some(CloseVotes { id, title: meeting.title, date: meeting.date, votes })
-  })
-
-  DecisiveList { meetings: page.items, next: page.next }
-}
-
 // `matching_pairs` includes those that `limit` cut off.
 data AgreementList is Json { contested_votes: Size, matching_pairs: Size, pairs: List<Pair> }
 
@@ -129,11 +110,49 @@ fn agreement_list(council: Council, archive: Archive, query: AgreementQuery) -> 
   }
 }
 
-data MemberVotes is Json { id: Id, title: Label, date: Date, votes: List<MemberVote> }
-data RecordList is Json { meetings: List<MemberVotes>, next: Text? }
+data MeetingVotes<Item> { id: Id, title: Label, date: Date, votes: List<Item> }
 
-// How one member voted, with the latest meeting first.
-fn record_list(council: Council, archive: Archive, query: RecordQuery) -> RecordList {
+MeetingVotes<Item: Json> is Json
+data VotePage<Item> { meetings: List<MeetingVotes<Item>>, next: Text? }
+
+VotePage<Item: Json> is Json
+
+// The votes that `pick` takes from each meeting, with the latest meeting first. One that has none
+// is left out.
+fn vote_page<Item: Owned>(
+  council: Council,
+  archive: Archive,
+  scope: Scope,
+  paging: Paging,
+  pick: fn(Id, Minutes) -> List<Item>,
+) -> VotePage<Item> {
+  roster = council.roster()
+  scope.check(roster)
+  page = pages.of_meetings(archive, scope.from, scope.to, paging, (id, meeting) => {
+    votes = pick(id, archive.minutes(council, roster, id))
+    if votes.is_empty() { return none }
+    some(MeetingVotes { id, title: meeting.title, date: meeting.date, votes })
+  })
+
+  VotePage { meetings: page.items, next: page.next }
+}
+
+// The votes that one member could have swung.
+fn decisive_list(
+  council: Council,
+  archive: Archive,
+  query: DecisiveQuery,
+) -> VotePage<VoteSummary> {
+  scope = query.scope.value
+  vote_page(council, archive, scope, query.paging.value, (id, minutes) => {
+    minutes.votes
+      .map(recorded => VoteSummary.of(id, recorded))
+      .filter(vote => vote.decisive.any(member => scope.covers(member)))
+  })
+}
+
+// How one member voted.
+fn record_list(council: Council, archive: Archive, query: RecordQuery) -> VotePage<MemberVote> {
   claim if succeeds {
     every meeting in result.meetings {
       archive.minutes(council, council.roster(), meeting.id) returns minutes
@@ -141,15 +160,8 @@ fn record_list(council: Council, archive: Archive, query: RecordQuery) -> Record
     }
   }
 
-  RecordQuery { member, from, to, cursor, limit, .. } = query
   wanted = query.position.map(given => error.check_field("position", given, "can't be blank"))
-  roster = council.roster()
-  Scope { from, to, member }.check(roster)
-  page = pages.of_meetings(archive, from, to, Paging { cursor, limit }, (id, meeting) => {
-    votes = voting_record.votes_of(archive.minutes(council, roster, id), member, wanted)
-    if votes.is_empty() { return none }
-    some(MemberVotes { id, title: meeting.title, date: meeting.date, votes })
+  vote_page(council, archive, query.scope(), query.paging.value, (_, minutes) => {
+    voting_record.votes_of(minutes, query.member, wanted)
   })
-
-  RecordList { meetings: page.items, next: page.next }
 }

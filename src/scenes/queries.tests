@@ -41,6 +41,19 @@ test "a refused query names its first stray name, a repeated one, or one that's 
   })
 }
 
+test "a query with several bad values is refused over the one that its route reads first" {
+  with_server(() => {
+    for (target, field) in [
+      ("/participation?member=X&to=X", "to"),
+      ("/decisive-votes?to=X&limit=0", "limit"),
+      ("/voting-record?limit=0&to=X&position=X", "member"),
+      ("/voting-record?limit=0&to=X&member=ann", "to"),
+    ] {
+      expect is_bad_field(anonymous().get(target), field)
+    }
+  })
+}
+
 // As README.md lists them. Every other route takes none.
 table names_taken_by(route: Str) -> Str {
   "GET /meetings" or "GET /closed-sessions" => "cursor limit"
