@@ -9,12 +9,12 @@ import ./percent { Percent }
 data MeetingTally is Json { attended: Size = 0, recused: Size = 0, missed: Size = 0 }
 
 // How many of a member's yes and no ballots were presumed.
-data PresumedTally is Json { yes: Size = 0, no: Size = 0 }
+data PresumedTally is Json { yes: Size, no: Size }
 
 pub type Totals {
   meetings: Map<Id, MeetingTally> = Map(),
   votes: Map<Id, Tally> = Map(),
-  presumed: Map<Id, PresumedTally> = Map(),
+  presumed: Map<Id, Tally> = Map(),
   decisive: Map<Id, Int> = Map(),
 }
 
@@ -40,15 +40,11 @@ pub fn Totals.add_meeting(edit self, roster: Roster, minutes: Minutes) {
 
   // Each presumed ballot is reported as presumed, on its own side, and no other ballot is.
   claim every member: Id {
-    presumed_yes(@presumed, member)
-      == presumed_yes(old @presumed, member)
-        + minutes.votes.sum(it => presumed_in(it.vote.roll, member, :yes))
-  }
-
-  claim every member: Id {
-    presumed_no(@presumed, member)
-      == presumed_no(old @presumed, member)
-        + minutes.votes.sum(it => presumed_in(it.vote.roll, member, :no))
+    every side: Position {
+      counted(@presumed, member, side)
+        == counted(old @presumed, member, side)
+          + minutes.votes.sum(it => presumed_in(it.vote.roll, member, side))
+    }
   }
 
   for (member, attendance) in minutes.attendance(roster) {
@@ -93,27 +89,18 @@ spec fn presumed_in(roll: [Seat], member: Id, side: Position) -> Int {
   roll.count(seat => seat.member == member and seat.is_presumed and seat.position == side)
 }
 
-spec fn presumed_yes(presumed: Map<Id, PresumedTally>, member: Id) -> Int {
-  presumed.get(member)?.yes else 0
-}
-
-spec fn presumed_no(presumed: Map<Id, PresumedTally>, member: Id) -> Int {
-  presumed.get(member)?.no else 0
-}
-
-fn add_presumed(edit presumed: Map<Id, PresumedTally>, roll: [Seat]) {
+fn add_presumed(edit presumed: Map<Id, Tally>, roll: [Seat]) {
   claim every member: Id {
-    presumed_yes(presumed, member)
-        == presumed_yes(old presumed, member) + presumed_in(roll, member, :yes)
-      and presumed_no(presumed, member)
-        == presumed_no(old presumed, member) + presumed_in(roll, member, :no)
+    every side: Position {
+      counted(presumed, member, side)
+        == counted(old presumed, member, side) + presumed_in(roll, member, side)
+    }
   }
 
   for seat in roll {
-    if not seat.is_presumed { continue }
-    edit tally = presumed.get_or_insert(seat.member, PresumedTally {})
-    if seat.position is :yes { tally.yes += 1 }
-    if seat.position is :no { tally.no += 1 }
+    if seat.is_presumed {
+      presumed.get_or_insert(seat.member, Tally {}).add(seat.position)
+    }
   }
 }
 
@@ -137,13 +124,17 @@ pub data Participation is Json {
 
 // Someone who wasn't in office for any of the meetings has zeros.
 pub fn Totals.of_member(self, member: Id, name: Label) -> Participation {
+  claim result.presumed.yes == counted(@presumed, member, :yes)
+    and result.presumed.no == counted(@presumed, member, :no)
+
+  presumed = @presumed.get(member) else Tally {}
   votes = @votes.get(member) else Tally {}
   Participation {
     member,
     name,
     meetings: @meetings.get(member) else MeetingTally {},
     votes,
-    presumed: @presumed.get(member) else PresumedTally {},
+    presumed: PresumedTally { yes: presumed.yes, no: presumed.no },
     percent_present: percent_present(votes),
     decisive: @decisive.get(member) else 0,
   }
