@@ -6,9 +6,9 @@ import ./clerks { Clerk }
 import ./public { Question }
 import ./state { State }
 
-type Outcome = replied(Response) | refused(error.Error)
+type ReplyOrRefusal = replied(Response) | refused(error.Error)
 
-fn outcome_of(state: State, question: Question) -> Outcome {
+fn reply_to(state: State, question: Question) -> ReplyOrRefusal {
   :replied(public.answer(state, question) catch refusal { return :refused(refusal) })
 }
 
@@ -22,7 +22,7 @@ pub fn closed_sessions_change_no_answer(
 ) -> ProofOnly<Bool> fails nothing {
   claim result
 
-  before = outcome_of(state, question)
+  before = reply_to(state, question)
   state.closed_sessions(clerk) = take other_sessions
-  proof_only(identical(before, outcome_of(state, question)))
+  proof_only(identical(before, reply_to(state, question)))
 }
