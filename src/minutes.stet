@@ -246,6 +246,8 @@ fn Minutes.add_votes(
   var problems = Set<Problem>()
   for place, id in ballots.motion_ids() {
     invariant @past == history.followed_by(old @past, votes[..place], rules)
+
+    // No vote changes who has stepped out, so they're only found once.
     invariant are_stepped_out(stepped_out, @past, ballots)
     invariant if problems.is_empty() {
       @past == old @past + votes[..place]
@@ -259,6 +261,8 @@ fn Minutes.add_votes(
 
     own = pending.problems(roster, @past)
     problems.extend(own)
+
+    // So if there are still no problems, this motion's ballots are sound.
     prove own.is_empty() or problems.has(own[0])
     proof true_votes.vote_adds_nothing_else(@past, history.alone(ballots, id), roster)
     @add_result(roster, rules, pending)
