@@ -127,8 +127,8 @@ fn apply(
     :correct_meeting(id, new) => revisions.correct_meeting(edit archive, council, id, new)
     :remove_meeting(id) => revisions.remove_meeting(edit archive, id)
     :add_entry(id, entry) => {
-      return Created(AddedEntry { number: revisions.add_entry(edit archive, council, id, entry) })
-        .respond()
+      number = revisions.add_entry(edit archive, council, id, entry)
+      return Created(AddedEntry { number }).respond()
     }
     :correct_entry(id, number, entry) =>
       revisions.correct_entry(edit archive, council, id, number, entry)

@@ -1,7 +1,7 @@
 // Adding, reading, correcting and removing a meeting.
 import server/scenarios { anonymous }
 import ../samples { arrive, at, leave, poll, propose, recuse }
-import ./records { set_up_council }
+import ./records { one_vote, set_up_council }
 import ./requests {
   add_rulebook, correct_meeting, jan, jan_entries, meeting_body, record, with_server,
 }
@@ -59,11 +59,7 @@ test "a clerk corrects a meeting, and can remove it once it's empty" {
   with_server(() => {
     clerk = set_up_council()
     _ = add_rulebook(clerk, "strict", `{"members":5}`)
-    record(clerk, jan, [
-      arrive(at(19, 0), "ann bo cy"),
-      propose(at(19, 1), "a"),
-      poll(at(19, 2), "a", "ann"),
-    ])
+    record(clerk, jan, one_vote())
     expect correct_meeting(clerk, jan, "Special meeting", "2027-01-06", "odd").status() == 400
     expect correct_meeting(clerk, jan, "Special meeting", "2027-01-06", "strict").status() == 204
     meeting = anonymous().get(jan)

@@ -2,7 +2,9 @@
 import server/scenarios { anonymous, kill, start }
 import ../samples { arrive, at, poll, propose }
 import ./readings { is_bad_field, positions, voting_record }
-import ./records { feb_2, record_stepping_out, record_three_monthly_meetings, set_up_council }
+import ./records {
+  feb_2, one_vote, record_stepping_out, record_three_monthly_meetings, set_up_council,
+}
 import ./requests { meeting_body, move_to, record, with_server }
 
 with scenarios
@@ -40,8 +42,7 @@ test "meetings that share a date are paged in a voting record as in decisive vot
   path = each("/voting-record", "/decisive-votes")
   with_server(() => {
     clerk = set_up_council()
-    entries = [arrive(at(19, 0), "ann bo cy"), propose(at(19, 1), "a"), poll(at(19, 2), "a", "ann")]
-    for id in ["b", "c", "a"] { record(clerk, "/meetings/{id}", entries) }
+    for id in ["b", "c", "a"] { record(clerk, "/meetings/{id}", one_vote()) }
 
     first = anonymous().get("{path}?member=ann&limit=2")
     expect first.text_at("meetings.0.id") == "c" and first.text_at("meetings.1.id") == "b"
@@ -78,10 +79,9 @@ test "every list takes its own cursors, and none that's damaged or from the othe
   list = each(paged_lists)
   with_server(() => {
     clerk = set_up_council()
-    entries = [arrive(at(19, 0), "ann bo cy"), propose(at(19, 1), "a"), poll(at(19, 2), "a", "ann")]
     ids: List<Text> = ["z".repeat(40), "b", "a"]
     for kind in ["/meetings", "/closed-sessions"] {
-      for id in ids { record(clerk, "{kind}/{id}", entries) }
+      for id in ids { record(clerk, "{kind}/{id}", one_vote()) }
       expect move_to(clerk, "{kind}/{ids[0]}", "9999-12-31").status() == 204
     }
 

@@ -1,5 +1,6 @@
 // The records that scenes start from. The meeting "jan" differs in each, as its name says.
 import server/scenarios { TestClient }
+import ../entries { Entry }
 import ../samples { arrive, at, calendar, leave, poll, propose, recuse }
 import ./requests { add_member, add_rulebook, correct_meeting, jan, log_in, record }
 
@@ -9,6 +10,11 @@ pub fn set_up_council() -> TestClient {
   for id in ["ann", "bo", "cy", "di", "eve"] { expect add_member(clerk, id).status() == 201 }
   expect add_rulebook(clerk, "usual").status() == 201
   clerk
+}
+
+// The shortest meeting that has a result. Three members come, and Ann's yes carries the motion "a".
+pub fn one_vote() -> List<Entry> {
+  [arrive(at(19, 0), "ann bo cy"), propose(at(19, 1), "a"), poll(at(19, 2), "a", "ann")]
 }
 
 // Two meetings, a day apart. Eve comes to neither.

@@ -3,7 +3,7 @@ import json
 import server/scenarios { anonymous }
 import ../samples { arrive, at, poll, propose, recuse }
 import ./readings { results }
-import ./records { record_stepping_out, set_up_council }
+import ./records { one_vote, record_stepping_out, set_up_council }
 import ./requests {
   add_entries, add_member, add_rulebook, correct_meeting, jan, log_in, majority, record,
   usual_majorities, with_server,
@@ -25,11 +25,7 @@ test "a clerk adds a rulebook, which anyone can read and nobody can replace" {
 test "new rules don't change an earlier vote" {
   with_server(() => {
     clerk = set_up_council()
-    record(clerk, jan, [
-      arrive(at(19, 0), "ann bo cy"),
-      propose(at(19, 1), "a"),
-      poll(at(19, 2), "a", "ann"),
-    ])
+    record(clerk, jan, one_vote())
     expect add_rulebook(clerk, "very-strict", `{"members":5}`).status() == 201
     expect anonymous().get("/meetings/jan/votes/a").text_at("outcome") == "carried"
   })
@@ -77,11 +73,7 @@ test "a majority of two members needs two yeses, however many say no" {
 test "a meeting can't move to a rulebook that lacks one of its majorities" {
   with_server(() => {
     clerk = set_up_council()
-    record(clerk, jan, [
-      arrive(at(19, 0), "ann bo cy"),
-      propose(at(19, 1), "a"),
-      poll(at(19, 2), "a", "ann"),
-    ])
+    record(clerk, jan, one_vote())
     before = anonymous().get(jan).body
 
     majorities = json.object().object("special", majority())

@@ -65,7 +65,7 @@ test "a problem that several motions share is listed once" {
   })
 }
 
-test "a vote is a roll call unless it says otherwise, and a calendar moves whole" {
+test "a roll call presumes nobody, and a calendar moves whole" {
   with_server(() => {
     clerk = record_motions_awaiting_votes()
     add_entries(clerk, jan, [poll(at(19, 30), "park", declared: :carried)])

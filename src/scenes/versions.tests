@@ -27,10 +27,9 @@ test "a correction or a strike from an older copy of an entry changes nothing" {
     clerk = record_stepping_out(path)
     (list, vote) = ("{path}/entries", "{path}/entries/7")
     stale = from_version(clerk, clerk.get(list).text_at("entries.6.version"))
+    retrying = stale.with_header("idempotency-key", "once")
     for _ in 0..2 {
-      expect correct_calendar(stale.with_header("idempotency-key", "once"), path, abstaining: "cy")
-          .status()
-        == 204
+      expect correct_calendar(retrying, path, abstaining: "cy").status() == 204
     }
 
     expect correct_calendar(stale, path).status() == 412
