@@ -145,9 +145,10 @@ fn decisive_list(
 ) -> VotePage<VoteSummary> {
   scope = query.scope.value
   vote_page(council, archive, scope, query.paging.value, (id, minutes) => {
-    minutes.votes
-      .map(recorded => VoteSummary.of(id, recorded))
-      .filter(vote => vote.decisive.any(member => scope.covers(member)))
+    // `filter` would copy them, and a request has no room for that in the largest meeting.
+    var votes = minutes.votes.map(recorded => VoteSummary.of(id, recorded))
+    votes.retain(vote => vote.decisive.any(member => scope.covers(member)))
+    votes
   })
 }
 

@@ -97,6 +97,12 @@ fn check_warnings(clerk: web.Client) {
   check_count(clerk, "/closed-sessions/pay", "warnings.size", (vote_count - 1) * (council_size - 2))
 }
 
+// Now that everyone came early, nearly all of them are decisive in every vote. That reply takes most
+// of a request's memory.
+fn check_largest_page(public: web.Client) {
+  check_count(public, "/decisive-votes", "meetings.0.votes.997.decisive.size", council_size - 1)
+}
+
 // The floor at the last vote is only there if the entries have moved.
 fn check_move(clerk: web.Client, public: web.Client) {
   moved = moment("2026-01-12T19:00:00Z")
@@ -136,6 +142,7 @@ fn main() {
   check_reports(public)
   check_recount(clerk)
   check_warnings(clerk)
+  check_largest_page(public)
   check_move(clerk, public)
   check_calendar(clerk)
   built.stop(server)
