@@ -32,6 +32,8 @@
 ### Entries and recusals
 - The public sees each entry of an open meeting at once, including a recusal's reason.
 - A second arrival of someone who is in the room changes nothing, as at a roll call after a recess.
+- A floor includes every entry that has its time. But the floor for a motion, at exactly the time of its
+  vote, is as it stood when that vote was taken.
 - A motion is voted on once. It has to be entered before a recusal from it, so enter it early for a
   conflict that's declared at the start. A recusal is refused if it would take effect after the
   vote, so one that's posted late needs an earlier time than the vote's.
@@ -72,11 +74,6 @@
   arrived. Otherwise they missed it, unless they have a recusal, and are recused from every motion of
   their own term. A motion is of their term if they were in office at its vote, or, if it had none,
   while it waited for one.
-- `percent_present` is the share of votes that a member was there for, leaving out their recusals.
-- A member is decisive if they could vote, and another ballot of theirs alone would have changed the
-  outcome. That can be someone who abstained.
-- A vote is contested if it has a quorum, a yes, a no and no presumed ballot. Two members agree or
-  disagree on it only if both said yes or no. Pairs who never did aren't listed.
 - A void vote counts toward participation, and is in a voting record.
 - In a voting record, a meeting with no vote to list is left out, and doesn't count toward `limit`. A
   presumed ballot is under its side, so `position=yes` keeps a presumed yes.

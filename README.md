@@ -1,20 +1,27 @@
 # Council Voting Records
 
-An HTTP service for one council. Clerks post who entered, left, stepped aside and voted. The service
-works out who could vote at each moment, and checks each outcome against the council's own rules.
-Anyone can read each member's participation and voting record, the votes in which one person was
-decisive, and who tends to agree with whom. Closed sessions are for clerks alone.
+This is an HTTP service that keeps one council's voting record. During a meeting, a clerk posts who
+arrives, leaves, steps aside over a conflict of interest, and votes. The service works out who could
+vote at each moment, and checks each outcome against the council's own rules. Anyone can then read
+how each member voted, the votes in which one person was decisive, and who tends to agree with whom.
+Closed sessions are for clerks alone.
+
+This page shows how to [run it](#running-it), [keep the record](#keeping-the-record) and
+[read the record](#reading-the-record), and then says [what is proved](#what-is-proved-and-what-is-only-tested).
+NOTES.md has the finer rules and the limits.
 
 ## Running it
-    stet build
-    HEAD_CLERK_NAME=head HEAD_CLERK_PASSWORD='a long password' tmp/main
+Build the server, and start it with a name and a password for the head clerk.
+
+```sh
+stet build
+HEAD_CLERK_NAME=head HEAD_CLERK_PASSWORD='a long password' tmp/main
+```
 
 It listens on `HOST` (127.0.0.1) and `PORT` (8080), and keeps its data in the folder `DATA` (data).
-The head clerk's account is made the first time that its name is given. To replace them, restart
-with a new name and password, and have the new head clerk remove the old one. Any used name but the
-current head clerk's logs a warning, and changes nobody's rights.
 
-To try it, in another shell:
+In another shell, sign in and record a meeting. Di steps aside from the vote on a park, which carries
+2 to 1. She then comes back, and two more motions pass together by consent.
 
 ```sh
 api=http://127.0.0.1:8080
@@ -36,124 +43,182 @@ post $log '{"type":"recusal","at":"2027-01-05T19:11:00Z","motion":"park","member
 post $log '{"type":"departure","at":"2027-01-05T19:11:00Z","members":["di"]}'
 post $log '{"type":"vote","at":"2027-01-05T19:30:00Z","motion":"park","yes":["ann","bo"],"no":["cy"],"declared":"carried"}'
 
-curl -s $api/meetings/jan/votes/park  # carried 2 to 1, with Di recused and Eve absent
-curl -s "$api/meetings/jan/floor?at=2027-01-05T19:20:00Z&motion=park"
-curl -s "$api/participation?member=di"
-curl -s "$api/voting-record?member=cy&position=no"
-curl -s $api/decisive-votes
-curl -s $api/agreement
+post $log '{"type":"arrival","at":"2027-01-05T19:32:00Z","members":["di"]}'
+post $log '{"type":"motion","at":"2027-01-05T19:35:00Z","motion":"road","title":"Mend the road","majority":"simple"}'
+post $log '{"type":"motion","at":"2027-01-05T19:35:00Z","motion":"pool","title":"Open the pool","majority":"simple"}'
+post $log '{"type":"vote","at":"2027-01-05T19:40:00Z","motions":["road","pool"],"method":"consent","declared":"carried"}'
 ```
 
-## Routes
-| Anyone may `GET` | For |
-|-|-|
-| `/members`, `/rulebooks` | The members with their terms, and the council's rules |
-| `/meetings` | Meetings, latest first |
-| `/meetings/:id` | Attendance, each vote's result, and any problems in the record |
-| `/meetings/:id/entries` | The clerk's entries, in order |
-| `/meetings/:id/votes/:motion` | One vote, with each member's position |
-| `/meetings/:id/floor?at=&motion=` | Who could vote at a moment, and whether they made a quorum. `motion` is optional |
-| `/participation` | Each member's meetings, ballots and decisive votes |
-| `/voting-record?member=` | How one member voted, by meeting. It takes a `position` |
-| `/decisive-votes` | The votes that one member could have swung, by meeting |
-| `/agreement` | Pairs of members, those who agree most first. It takes `min_votes`, and a `limit` of up to 1,000 |
+Anyone can now read the results, without signing in.
 
-The last four take `member`, and the dates `from` and `to`. `/meetings`, `/voting-record` and
-`/decisive-votes` come in pages of `limit` meetings (50, and up to 200): pass a reply's `next` as
-`cursor`. A page of very large meetings can end early, so go on until there's no `next`.
+```sh
+get() { curl -s "$api$1"; echo; }
 
-A query name that a route doesn't take gets 400, with that name as `field`. Only `/healthz` ignores
-its query. A `cursor` that's cut short or made up gets 400 too, and a blank one gives the first page. A
-real one still works after a restart, or once its meeting has been removed.
+get /meetings/jan/votes/park    # It carried 2 to 1, with Di recused and Eve absent.
+get /meetings/jan/votes/road    # It carried with four presumed yeses.
+get '/meetings/jan/floor?at=2027-01-05T19:20:00Z&motion=park'  # Ann, Bo and Cy could vote.
+get '/participation?member=di'  # Di has two yeses, one recusal and no absence.
+get '/voting-record?member=cy&position=no'  # Cy voted against the park.
+get /decisive-votes             # Ann or Bo could have swung the park.
+get /agreement                  # Only the park was contested, and Ann and Bo agreed on it.
+```
+
+## Keeping the record
+These routes are for clerks, who send the `token` from `/login` as in the example above.
 
 | A clerk may | To |
 |-|-|
-| `POST /members`, `PUT /members/:id` | Add a member, or replace their `name` and `terms` (`starts`, and perhaps `ends`) |
-| `POST /rulebooks` | Adopt rules. A rulebook never changes, so new rules get a new id |
-| `POST /meetings`, `PUT` or `DELETE /meetings/:id` | Add a meeting, replace its `title`, `date` and `rulebook`, or remove an empty one |
-| `POST /meetings/:id/entries`, `PUT` or `DELETE /meetings/:id/entries/:number` | Add, correct or strike an entry |
-| Use every `/meetings` route as `/closed-sessions` | Record and read a closed session, and see its `warnings` |
 | `POST /login`, `/logout` or `/password` | Sign in or out, or send an `old_password` and a `new_password` |
 | `GET /clerks` | List the clerks. The head clerk may also `POST` a `name` and a `password`, or `DELETE /clerks/:id` |
+| `POST /members`, `PUT /members/:id` | Add a member, or replace their `name` and `terms` (`starts`, and perhaps `ends`) |
+| `POST /rulebooks` | Adopt rules |
+| `POST /meetings`, `PUT` or `DELETE /meetings/:id` | Add a meeting, replace its `title`, `date` and `rulebook`, or remove an empty one |
+| `POST /meetings/:id/entries`, `PUT` or `DELETE /meetings/:id/entries/:number` | Add, correct or strike an entry |
+| Use every `/meetings` route as `/closed-sessions` | Record and read a closed session |
 
-To retry a write safely, send an `Idempotency-Key` header. A refusal has an `error` code and a
-`message`. If an entry contradicts the record, as a ballot from someone who has left does, the 409
-also names the `entry` and any `member` at fault.
+A refusal has an `error` code and a `message`. To retry a write safely, send an `Idempotency-Key`
+header. Sending that key again with another body gets 409 `key_reused`.
 
-**Versions.** Each member in `/members`, each listed entry and `/meetings/:id` have a `version`, which
-changes just when they do. A meeting's covers only its title, date and rulebook. Send it with a
-correction or a removal, as `If-Match: "<version>"`, so that you can't undo another clerk's work. If
-it's no longer current, the write gets 412 `stale_version` and changes nothing, so read it again.
-Without the header, the write replaces whatever is there.
+### Before the first meeting
+The head clerk's account is made the first time that its name is given. To replace them, restart with
+a new name and password, and have the new head clerk remove the old one. Starting with any used name
+but the current head clerk's logs a warning, and changes nobody's rights.
 
-**Entries** have the five shapes above. A vote may also list who is `abstaining`, and `declared` is
-the chair's `carried` or `failed`. A motion that amends, postpones or reconsiders another names it in
-`concerns`, and recusals from that one then cover it.
+Add the members, and then a rulebook. A rulebook never changes, so new rules get a new id. It has one
+`quorum`, which is the attendance that a vote needs, and named `majorities`, of which each motion
+names one.
+- What each of them `needs` is written as `{"more_than":"1/2"}`, `{"at_least":"2/3"}` or
+  `{"members":5}`. A majority of `{"members":2}` needs two yeses, however many say no.
+- A majority is `of` the `votes_cast`, or of those `present` and able to vote, `not_recused` or
+  `in_office`. One with `"roll_call_only":true` demands a roll call.
+- A quorum is of those in office. Its `recused` members are `counted_if_present`, `not_counted`, or
+  `left_out` of both sides of the fraction. Under the last two, a recusal can cost a vote its quorum.
 
-**Voice votes and consent.** A vote's `method` is `roll_call`, unless it says `voice` or `consent`. In
-those two, list only the members whose ballots you know. Everyone else who could vote is presumed to
-have taken the `declared` side, which has to be given. A consent vote must be declared carried, and
-list no `no`. Each seat in a roll says whether it `is_presumed`, and each result and each member's
-participation say how many ballots are `presumed`. A vote with any has no known margin, so it has
-nobody decisive and is left out of agreement.
+### During a meeting
+An entry is an `arrival`, a `departure`, a `motion`, a `recusal` or a `vote`, and the example above has
+each of them. Entries take effect in the order of their times, and then of their numbers, so one can be
+posted late. Each time has to be within two days of the meeting's date. If it contradicts the record, as
+a ballot from someone who has left does, it gets a 409 that names the `entry` and any `member` at fault.
 
-**Several motions at once.** A vote of any method may give `motions` in place of `motion`. It stays one
-entry, and each motion gets the result that a vote on it alone would, unless someone has stepped out.
-If any of those votes would be refused, the whole entry is.
+A motion that amends, postpones or reconsiders another names it in `concerns`, and recusals from that
+one then cover it.
 
-    {"type":"vote","at":"2027-01-05T19:40:00Z","motions":["road","pool"],"method":"consent","declared":"carried"}
+A vote lists who said `yes`, who said `no` and who is `abstaining`, and `declared` is the chair's
+`carried` or `failed`. Its `method` is `roll_call`, unless it says `voice` or `consent`. In those two,
+list only the members whose ballots you know. Everyone else who could vote is presumed to have taken the
+`declared` side, which has to be given. A consent vote must be declared carried, and list no `no`.
 
-**Stepping out.** The record can't say why someone left, so one rule decides. A member who has arrived
-earlier in the meeting, is out of the room for a vote on several motions, and is recused from any of
-them, is recused from them all. That counts as any recusal does, toward quorums and majorities too. It
-holds for that vote alone, and not for other votes that concern its motions, or for floors at other
-times.
+A vote of any method may give `motions` in place of `motion`. It stays one entry, and each motion gets
+the result that a vote on it alone would. If any of those votes would be refused, the whole entry is.
 
-**Voting records.** `/voting-record` needs a `member`. It lists `meetings`, latest first, with the
-`votes` that were taken while that member was in office. Each has its `motion`, `title`, `at`,
-`outcome` and `flags`, and the member's `position`: `yes`, `no`, `abstaining`, `recused` or `absent`.
-Give one of those as `position` to keep only such votes. If the member's ballot was presumed, and only
-then, the vote also has `"is_presumed":true`.
+The one exception is for a member who has *stepped out*, since the record can't say why someone left. A
+member who has arrived earlier in the meeting, is out of the room for a vote on several motions, and is
+recused from any of them, is recused from them all. That counts as any recusal does, toward quorums and
+majorities too. It holds for that vote alone, and not for other votes that concern its motions, or for
+floors at other times.
 
-**Dates.** An entry has to be within two days of its meeting's date, so a correction that would take
-the date further from one gets 400 `far_from_meeting`. If a meeting was recorded on the wrong day,
-add `"move_entries":true` to the correction, and every entry moves by as many days as the date does.
+### Around a closed session
+Nothing carries over between a closed session and an open meeting, so a member who goes home during a
+session still counts toward the open meeting's quorum. `GET /closed-sessions/:id` has `warnings`, with
+a `member`, `meeting` and `motion` for each later open vote that counts someone who left the session,
+and whom no arrival or ballot has named since.
 
-**Recounts.** Votes are counted from the members' terms as they now stand. So adding or correcting a
-member gets 409 `changes_outcome` if it would change the outcome of a vote in an open meeting. The
-refusal names the `meeting` and `motion` of the first, by meeting date, meeting id and then the order
-of votes. If the terms are right, send them again with `"recount":true`. Closed sessions aren't
-checked.
+No write mentions these warnings. So look at them after each open vote that follows a closed session,
+and again once both records are complete or either is corrected. If the member had gone, post their
+departure in the open meeting, which recounts its votes. If they came back, post an arrival there, timed
+between their leaving and the vote.
+
+### Correcting a mistake
+Each member in `/members`, each listed entry and `/meetings/:id` have a `version`, which changes just
+when they do. A meeting's covers only its title, date and rulebook. Send it with a correction or a
+removal, as `If-Match: "<version>"`, so that you can't undo another clerk's work. If it's no longer
+current, the write gets 412 `stale_version` and changes nothing, so read it again. Without the header,
+the write replaces whatever is there.
+
+Giving a meeting another rulebook judges its votes again. A new date that's more than two days from one
+of its entries gets 400 `far_from_meeting`. If the meeting was recorded on the wrong day, add
+`"move_entries":true` to the correction, and every entry moves by as many days as the date does.
+
+Votes are counted from the members' terms as they now stand. So adding or correcting a member gets 409
+`changes_outcome` if it would change the outcome of a vote in an open meeting. The refusal names the
+`meeting` and `motion` of the first, by meeting date, meeting id and then the order of votes. If the
+terms are right, send them again with `"recount":true`. Closed sessions aren't checked. Terms that
+change no outcome can still change tallies and flags, and entries that no longer fit show as the
+meeting's `problems`.
 
 Ten years of a 15-member council, with 100 votes a week, take about a second to check. If a record is
 too large to check in five, the write gets 422 `over_cpu` and changes nothing. Then check the terms'
 dates yourself, and send it with `"recount":true`, which skips the check. To see what that changed,
 compare the outcomes in a long-serving member's `/voting-record` before and after.
 
-**Warnings.** Nothing carries over from a closed session, so a member who goes home during one still
-counts toward the open meeting's quorum. `GET /closed-sessions/:id` has `warnings`, with a `member`,
-`meeting` and `motion` for each later open vote that counts someone who left the session, and whom no
-arrival or ballot has named since. Clerks should look at them after each open vote that follows a
-closed session, and again once both records are complete or either is corrected, since no write
-mentions them. If the member had gone, post their departure in the open meeting, which recounts its
-votes. If they came back, post an arrival there, timed between their leaving and the vote.
+## Reading the record
+| Anyone may `GET` | For |
+|-|-|
+| `/members`, `/rulebooks` | The members with their terms, and the council's rules |
+| `/meetings` | The meetings, latest first |
+| `/meetings/:id` | Attendance, each vote's result, and any problems in the record |
+| `/meetings/:id/entries` | The clerk's entries, in order |
+| `/meetings/:id/votes/:motion` | One vote, with its `roll` of each member's position |
+| `/meetings/:id/floor?at=&motion=` | Who could vote at a moment, and whether they made a quorum. `motion` is optional |
+| `/participation` | Each member's meetings, ballots and decisive votes |
+| `/voting-record?member=` | How one member voted, by meeting |
+| `/decisive-votes` | The votes that one member could have swung, by meeting |
+| `/agreement` | Pairs of members, those who agree most first |
 
-**Rules.** `needs` is `{"more_than":"1/2"}`, `{"at_least":"2/3"}` or `{"members":5}`. A majority is
-`of` the `votes_cast`, or of those `present` and able to vote, `not_recused` or `in_office`. A quorum
-is of those in office, and its `recused` members are `counted_if_present`, `not_counted`, or
-`left_out` of both sides of the fraction. A majority with `"roll_call_only":true` demands a roll call.
-A majority of `{"members":2}` needs two yeses, however many say no.
+### A vote's result
+A vote is `carried`, `failed`, or `void` for lack of a quorum. Each member in office has one position
+in it: `yes`, `no`, `abstaining`, `recused` or `absent`. Each seat in its roll says whether that
+`is_presumed`, and the result says how many ballots are `presumed`. A vote can have these flags:
+- `no_quorum` means that too few members attended.
+- `wrongly_declared` means that the chair declared it carried and it wasn't, or the other way round.
+- `ballot_not_counted` means that it lists someone who couldn't vote.
+- `needs_roll_call` means that its majority demands a roll call, and it was taken another way.
 
-**Results.** A vote is `carried`, `failed`, or `void` for lack of a quorum. Its flags are `no_quorum`,
-`wrongly_declared`, `ballot_not_counted` and `needs_roll_call`. NOTES.md defines the other terms.
+### The four reports
+Each report takes a `member`, and the meetings' dates `from` and `to`.
+- `/participation` counts each member's meetings and positions, and how many of their ballots were
+  `presumed`. Its `percent_present` is the share of votes that they were there for, leaving out their
+  recusals.
+- `/voting-record` needs its `member`. It lists `meetings`, latest first, with the `votes` that were
+  taken while that member was in office. Each has its `motion`, `title`, `at`, `outcome` and `flags`,
+  and the member's `position`. If their ballot was presumed, and only then, it also has
+  `"is_presumed":true`. Give a `position` to keep only such votes.
+- `/decisive-votes` lists the votes in which someone was *decisive*. A member is decisive if they could
+  vote, and another ballot of theirs alone would have changed the outcome. That can be someone who
+  abstained. A vote with a presumed ballot has no known margin, so nobody is decisive in it.
+- `/agreement` counts only *contested* votes, which are those that have a quorum, a yes, a no and no
+  presumed ballot. Two members agree or disagree on one only if both said yes or no, and pairs who
+  never did aren't listed. `min_votes` leaves out the pairs who did so in fewer votes than that, and
+  `limit` keeps up to 1,000 pairs.
 
-## What's proved, and what's tested
+### Pages and queries
+`/meetings`, `/voting-record` and `/decisive-votes` come in pages of `limit` meetings, which is 50 by
+default and can be up to 200. Pass a reply's `next` as `cursor` to get the following page. A page of
+very large meetings can end early, so go on until there's no `next`.
+
+A `cursor` that's cut short or made up gets 400, and a blank one gives the first page. A real one still
+works after a restart, or once its meeting has been removed. A query name that a route doesn't take gets
+400, with that name as `field`. Only `/healthz` ignores its query.
+
+## What is proved, and what is only tested
+SPEC.md makes five promises. The first four are proved, and the last is only tested.
+1. Yes, no, abstaining, recused and absent add up exactly to those in office, for every vote.
+2. A recusal never counts as an absence or a disagreement. A member who is recused from a vote is never
+   counted as absent from it, and it never changes their agreement with anyone.
+3. A vote that's taken without the required attendance is flagged, and is void.
+4. Closed sessions never affect public totals.
+5. Only clerks can see a closed session's details.
+
+The rest of this section says exactly how far that goes. `stet prove` checks the proofs, and
+`stet test --scripts` runs the tests.
+
 The proofs cover the code that works out an answer, whenever it gives one. That each route hands this
 code the right meeting, motion and options, and puts its answer into the reply, is only tested. The
 proofs also trust the store's library. src/history.stet and src/true_votes.stet have the exact
 meaning of the rules about entries and votes.
 
-**Proved of a meeting,** for any entries, terms and rulebook:
+### Proved of a meeting
+These hold for any entries, terms and rulebook.
 - Entries take effect in the order of their times, and then of their numbers. If a meeting has no
   `problems`, no entry was left out, and everyone listed in a vote could vote and is listed once.
 - A member is in the room from an arrival until their next departure. They're recused if they stepped
@@ -182,8 +247,9 @@ meaning of the rules about entries and votes.
 - Attendance lists those who were in office while the meeting ran, and nobody before it has begun. Each
   is marked attended, recused or missed as NOTES.md says.
 
-**Proved of the reports,** for each meeting that they include. Which meetings they include is only
-tested, and so is that participation and a voting record include the same ones.
+### Proved of the reports
+These hold for each meeting that a report includes. Which meetings it includes is only tested, and so
+is that participation and a voting record include the same ones.
 - A member's participation counts each of their votes once, under their position in its roll. Its
   `presumed` counts just their presumed ballots.
 - A meeting isn't counted as missed by a member who came, whose recusals covered every motion of their
@@ -195,7 +261,7 @@ tested, and so is that participation and a voting record include the same ones.
   and whether that was presumed.
 - A member's whole record of a meeting adds up to the five counts that it gives their participation.
 
-**Proved of the server:**
+### Proved of the server
 - Nothing that's stored about closed sessions changes a reply from `/meetings` and the reads below it,
   `/participation`, `/voting-record`, `/decisive-votes` or `/agreement`. This proof covers the whole
   reply, but not how long it takes.
@@ -214,12 +280,14 @@ tested, and so is that participation and a voting record include the same ones.
   vote for which it puts that member in or out of office. That it can't change another meeting's, which
   vote a refusal names, and that a harmless write is accepted, are only tested.
 
-**Checked on every write:** the limits on members and rulebooks, and that adding, correcting or
-striking an entry, or correcting a meeting, adds no new problem. It's proved that those four are
+### Checked on every write
+The server checks the limits on members and rulebooks. It also checks that adding, correcting or
+striking an entry, or correcting a meeting, adds no new problem, and it's proved that those four are
 refused if they do. A correction to a member's terms has no such check, and can leave a meeting with
 problems.
 
-**Only tested, against a plain model** (src/model.tests), with random terms, rulebooks, agendas and
+### Only tested
+These are tested against a plain model (src/model.tests), with random terms, rulebooks, agendas and
 corrections:
 - That a valid request is accepted, and a refused write leaves nothing behind.
 - Reading an entry's time, exactly which problems a meeting has, and the `needed` and `counted`
@@ -231,7 +299,7 @@ corrections:
 - The reports' other totals, including how often two members agree, their percentages and order, and
   the JSON.
 
-**Only tested, by examples and simulations:** sign-in and who may read a closed session, paging,
-reading a rulebook's fractions, which votes, query names and cursors get 400, versions and that a stale
-one changes nothing, the warning about the head clerk's name, the limit on entries, clerks who write at
-the same time, and that acknowledged entries survive crashes and disk faults.
+Examples and simulations test the rest: sign-in and who may read a closed session, paging, reading a
+rulebook's fractions, which votes, query names and cursors get 400, versions and that a stale one
+changes nothing, the warning about the head clerk's name, the limits on entries and texts, retries,
+clerks who write at the same time, and that acknowledged entries survive crashes and disk faults.

@@ -1,6 +1,7 @@
-// A slow, plain version of the rules in NOTES.md. It keeps no running state, but looks each member
-// up in the entries afresh, and it calls none of the program's functions. Its replies have types of
-// their own, so that comparing JSON also catches a field that's renamed or filled in wrongly.
+// A slow, plain version of the rules in README.md and NOTES.md. It keeps no running state, but
+// looks each member up in the entries afresh, and it calls none of the program's functions. Its
+// replies have types of their own, so that comparing JSON also catches a field that's renamed or
+// filled in wrongly.
 import format
 import json { Json }
 import time { Date }
