@@ -97,8 +97,8 @@ fn check_warnings(clerk: web.Client) {
   check_count(clerk, "/closed-sessions/pay", "warnings.size", (vote_count - 1) * (council_size - 2))
 }
 
-// Now that everyone came early, nearly all of them are decisive in every vote. That reply takes most
-// of a request's memory.
+// Now that everyone came early, nearly all of them are decisive in every vote. That reply takes
+// most of a request's memory.
 fn check_largest_page(public: web.Client) {
   check_count(public, "/decisive-votes", "meetings.0.votes.997.decisive.size", council_size - 1)
 }
